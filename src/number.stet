@@ -53,7 +53,7 @@ internal fn Number.to_float(self) -> F64? { @digits.divide_to_float(ten.pow(@pla
 fn Number.digits_at(self, places: Size) -> Integer {
   require places >= @places
 
-  shifted(@digits, places - @places)
+  shifted(copy @digits, places - @places)
 }
 
 internal fn Number.sign(self) -> Int { @digits.sign() }
