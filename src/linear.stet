@@ -54,3 +54,16 @@ internal fn Linear.times(self, factor: Number) -> Linear {
 
 internal fn Linear.negated(self) -> Linear { @times(one.negated()) }
 internal fn Linear.minus(self, other: Linear) -> Linear { Linear.sum([self, other.negated()]) }
+
+// Returns the same sum, with a term of 0 for each column that it lacks and `is_wanted` marks.
+internal fn Linear.mentioning(self, is_wanted: [Bool]) -> Linear {
+  var coefficients = is_wanted.map(wanted => if wanted { some(zero) } else { none })
+  for term in @terms { coefficients[term.column] = term.coefficient }
+
+  var terms = List<Term>()
+  for column, found in coefficients {
+    if found is some(coefficient) { terms.push(Term { column, coefficient }) }
+  }
+
+  Linear { terms, constant: @constant }
+}

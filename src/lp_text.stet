@@ -1,0 +1,179 @@
+// Writes columns and rows in the CPLEX LP format, keeping to what other solvers' readers take too.
+
+import ./linear { Linear, Term }
+import ./names { are_distinct, unique_names }
+import ./number { Number, one, zero }
+import ./refusal { Refusal }
+
+// A label is in the planner's words. It becomes a name when the file is written.
+internal data Column {
+  label: Text,
+  is_integer: Bool = false,
+  lower: Number? = none,
+  upper: Number? = none,
+}
+
+internal table Sense | symbol: Str {
+  at_most            | "<="
+  equal              | "="
+  at_least           | ">="
+}
+
+// Compares a sum with zero.
+internal data Row { label: Text, sum: Linear, sense: Sense }
+
+internal table Direction | heading: Str {
+  minimize               | "Minimize"
+  maximize               | "Maximize"
+}
+
+internal data Program {
+  columns: List<Column>,
+  rows: List<Row>,
+  direction: Direction,
+  objective: Linear,
+}
+
+// The names are in the order of the program's columns and rows.
+internal data Written {
+  text: Text,
+  column_names: List<Text>,
+  row_names: List<Text>,
+  objective_name: Text,
+}
+
+internal const objective_label = "objective"
+
+internal fn Column.is_binary(self) -> Bool { @is_integer and @lower == zero and @upper == one }
+
+// CPLEX, HiGHS and SCIP read a number of this size as infinite, and would solve another model.
+const solver_infinity = 1e20
+
+internal fn check_size(number: Number, within: Str) {
+  fits = number.to_float() is some(float) and float.abs() < solver_infinity
+  if not fits { fail Refusal.too_large(within, "{number}") }
+}
+
+internal fn check_sizes(sum: Linear, within: Str) {
+  for term in sum.terms { check_size(term.coefficient, within) }
+  check_size(sum.constant, within)
+}
+
+// Some readers refuse a file with no column or no row, or drop an objective's constant. A column
+// that a row fixes at 1 covers all three.
+internal fn Program.make_portable(edit self) {
+  if @is_portable() { return }
+
+  unit = Linear.of_column(@columns.size)
+  @objective = Linear(@objective.terms + unit.times(@objective.constant).terms, zero)
+  @columns.push(Column { label: "constant" })
+  @rows.push(Row {
+    label: "constant.is_one",
+    sum: unit.minus(Linear.of_constant(one)),
+    sense: :equal,
+  })
+}
+
+fn Program.is_portable(self) -> Bool {
+  @objective.constant.is_zero() and not @columns.is_empty() and not @rows.is_empty()
+}
+
+internal fn Program.write(self) -> Written {
+  require @is_portable()
+  claim are_distinct(result.column_names + result.row_names + [result.objective_name])
+
+  labels = @columns.map(column => column.label) + @rows.map(row => row.label) + [objective_label]
+  all_names = unique_names(labels)
+  column_names = all_names[..@columns.size]
+  row_names = all_names[@columns.size..all_names.size - 1]
+  objective_name = all_names[all_names.size - 1]
+
+  var text = "{@direction.heading}\n"
+  add_sum(edit text, objective_name, @objective.mentioning(@unconstrained()), column_names)
+  text.add("\nSubject To\n")
+  for at, row in @rows {
+    add_sum(edit text, row_names[at], row.sum, column_names)
+    text.add(" {row.sense.symbol} {row.sum.constant.negated()}\n")
+  }
+
+  @add_domains(edit text, column_names)
+  text.add("End\n")
+  Written { text, column_names, row_names, objective_name }
+}
+
+// Says of each column whether it's in no row. Some readers would leave such a column out of the
+// solution, unless the objective mentions it.
+fn Program.unconstrained(self) -> List<Bool> {
+  var is_unconstrained = List.filled(@columns.size, true)
+  for row in @rows {
+    for term in row.sum.terms { is_unconstrained[term.column] = false }
+  }
+
+  is_unconstrained
+}
+
+data NamedTerm { name: Text, coefficient: Number }
+
+// The format has no empty sum, so that's written as 0 times a column.
+fn named_terms(sum: Linear, column_names: [Text]) -> List<NamedTerm> {
+  proved require are_distinct(column_names)
+  claim are_distinct(result.map(term => term.name))
+
+  if sum.terms.is_empty() {
+    return [NamedTerm { name: column_names[0], coefficient: zero }]
+  }
+
+  sum.terms.map(term => NamedTerm {
+    name: column_names[term.column],
+    coefficient: term.coefficient,
+  })
+}
+
+// Some readers limit a line to 510 characters, so a sum moves to a new line after this many.
+const line_width = 72
+
+fn add_sum(edit text: Text, row_name: Str, sum: Linear, column_names: [Text]) {
+  proved require are_distinct(column_names)
+
+  var line_start = text.size
+  text.add(" {row_name}:")
+  for at, term in named_terms(sum, column_names) {
+    if text.size - line_start > line_width {
+      text.add("\n")
+      line_start = text.size
+      text.add("  ")
+    }
+
+    if term.coefficient.sign() < 0 { text.add(" -") } else if at > 0 { text.add(" +") }
+    magnitude = term.coefficient.abs()
+    if magnitude != one { text.add(" {magnitude}") }
+    text.add(" {term.name}")
+  }
+}
+
+fn Program.add_domains(self, edit text: Text, column_names: [Text]) {
+  var bounds = "", generals = "", binaries = ""
+  for at, column in @columns {
+    name = column_names[at]
+    if column.is_binary() {
+      binaries.add(" {name}\n")
+    } else {
+      bounds.add(" {column.bounds(name)}\n")
+      if column.is_integer { generals.add(" {name}\n") }
+    }
+  }
+
+  if not bounds.is_empty() { text.add("Bounds\n{bounds}") }
+  if not generals.is_empty() { text.add("Generals\n{generals}") }
+  if not binaries.is_empty() { text.add("Binaries\n{binaries}") }
+}
+
+// The lower bound is always written, since a reader would assume 0.
+fn Column.bounds(self, name: Str) -> Text {
+  match (@lower, @upper) {
+    (some(lower), some(upper)) => "{lower} <= {name} <= {upper}"
+    (some(lower), none) => "{name} >= {lower}"
+    (none, some(upper)) => "-inf <= {name} <= {upper}"
+    (none, none) => "{name} free"
+  }
+}

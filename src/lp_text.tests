@@ -1,0 +1,73 @@
+fn whole(value: Int) -> Number { Number.from_int(value) }
+
+fn sum_of(factors: [Int], constant: Int = 0) -> Linear {
+  terms =
+    List.filled_by(factors.size, column => Term { column, coefficient: whole(factors[column]) })
+  Linear(terms, whole(constant))
+}
+
+fn text_of(take columns: List<Column>, take rows: List<Row>, take objective: Linear) -> Text {
+  var program = Program { columns, rows, direction: :minimize, objective }
+  program.make_portable()
+  program.write().text
+}
+
+test "each kind of bound is written, and a column that's in no row is still mentioned" {
+  columns: List<Column> = [
+    Column { label: "a" },
+    Column { label: "b", upper: whole(-4) },
+    Column { label: "c", is_integer: true, lower: zero },
+    Column { label: "d", is_integer: true, lower: zero, upper: one },
+    Column { label: "f", lower: zero, upper: one },
+  ]
+
+  rows: List<Row> = [
+    Row { label: "a", sum: sum_of([-1, 1, -3], 7), sense: :at_least },
+    Row { label: "objective", sum: sum_of([], 1), sense: :at_most },
+  ]
+
+  expect text_of(columns, rows, sum_of([2, 0, 0, 5])) == """
+    Minimize
+     objective.2: 2 a + 5 d + 0 f
+    Subject To
+     a.2: - a + b - 3 c >= -7
+     objective: 0 a <= -1
+    Bounds
+     a free
+     -inf <= b <= -4
+     c >= 0
+     0 <= f <= 1
+    Generals
+     c
+    Binaries
+     d
+    End
+
+    """
+}
+
+test "an objective's constant multiplies a column that's fixed at 1" {
+  expect text_of([], [], sum_of([], -8)) == """
+    Minimize
+     objective: - 8 constant
+    Subject To
+     constant.is_one: constant = 1
+    Bounds
+     constant free
+    End
+
+    """
+}
+
+test "a long sum is spread over short lines" {
+  columns = List.filled(100, Column { label: "x".repeat(200) })
+  text = text_of(columns, [], sum_of(List.filled(100, Int.max_value())))
+  expect text.lines().all(line => line.size < 255)
+  expect text.count("{Int.max_value()} x") == 100
+}
+
+test "a number that a solver would read as infinity is refused" {
+  check_size(whole(Int.max_value()), "cap")
+  large = whole(10_000_000_000).times(whole(-10_000_000_000))
+  expect check_size(large, "cap") fails :too_large("cap", "-100000000000000000000")
+}
