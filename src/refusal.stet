@@ -1,14 +1,21 @@
 // Everything that the package fails with.
 
-pub type Side = lower | upper
-
 // `within` is the name of the constraint or the variable that was refused, or "objective".
-pub type Refusal = | too_large(within: Text, number: Text)
+pub type Refusal =
+  | not_finite(number: Text)
+  | too_large(within: Text, number: Text)
+  | empty_domain(variable: Text)
+  | declared_twice(name: Text)
+  | unknown_variable(variable: Text)
 
 pub Refusal is Shown {
   fn text(self) -> Text {
     match self {
+      :not_finite(number) => "{number} isn't a finite number"
       :too_large(within, number) => "{within} needs {number}, which solvers would read as infinity"
+      :empty_domain(variable) => "no value is within the bounds of {variable}"
+      :declared_twice(name) => "{name} is declared twice"
+      :unknown_variable(variable) => "the model has no variable {variable}"
     }
   }
 }

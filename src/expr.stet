@@ -1,0 +1,80 @@
+// Expressions as the planner wrote them. They're plain values, and building one changes no model.
+
+import ./number { Number, one, zero }
+import ./refusal { Refusal }
+
+// An Int, an F64 or a Decimal. Each stands for the number that it prints as, so 0.1 is one tenth.
+pub trait Numeric { internal printed(self) -> Text }
+
+Int is Numeric {
+  fn printed(self) -> Text { "{self}" }
+}
+
+F64 is Numeric {
+  fn printed(self) -> Text { "{self}" }
+}
+
+every Decimal is Numeric {
+  fn printed(self) -> Text { "{self}" }
+}
+
+internal fn exact(number: any Numeric) -> Number {
+  Number.parse(number.printed()) else fail Refusal.not_finite(number.printed())
+}
+
+// An Expr, or a Numeric that stands for a constant.
+pub trait Operand { to_expr(self) -> Expr fails Refusal }
+
+pub Expr is Operand {
+  fn to_expr(self) -> Expr { self }
+}
+
+every other Numeric is Operand {
+  fn to_expr(self) -> Expr { constant(self) }
+}
+
+// The label lets a model tell its own variable from another model's in the same column.
+internal data Variable { column: Size, label: Text }
+
+internal data Multiple { coefficient: Number, variable: Variable }
+
+// Like terms are collected when a model takes the expression, so that adding to it stays cheap.
+pub type Expr { internal terms: List<Multiple>, internal constant: Number }
+
+internal fn Expr.of_variable(take variable: Variable) -> Expr {
+  Expr { terms: [Multiple { coefficient: one, variable }], constant: zero }
+}
+
+pub fn constant(number: any Numeric) -> Expr { Expr { terms: [], constant: exact(number) } }
+
+pub fn sum(take addends: List<Expr>) -> Expr {
+  var total = Expr { terms: [], constant: zero }
+  for addend in take addends { total.add(addend) }
+  total
+}
+
+fn Expr.add(edit self, take addend: Expr) {
+  @constant = @constant.plus(addend.constant)
+  @terms.append(addend.terms)
+}
+
+pub fn Expr.plus(take self, other: any Operand) -> Expr fails Refusal {
+  var total = take self
+  total.add(other.to_expr())
+  total
+}
+
+pub fn Expr.minus(take self, other: any Operand) -> Expr fails Refusal {
+  @plus(other.to_expr().negated())
+}
+
+pub fn Expr.times(take self, factor: any Numeric) -> Expr fails Refusal { @scaled(exact(factor)) }
+
+pub fn Expr.negated(take self) -> Expr { @scaled(one.negated()) }
+
+fn Expr.scaled(take self, factor: Number) -> Expr {
+  var product = take self
+  for edit term in product.terms { term.coefficient = term.coefficient.times(factor) }
+  product.constant = product.constant.times(factor)
+  product
+}

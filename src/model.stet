@@ -1,0 +1,83 @@
+// Collects a planner's variables and constraints, and writes them as a file.
+
+import ./expr { Expr, Variable }
+import ./linear { Linear }
+import ./lp_file { LpFile }
+import ./lp_text { Column, Direction, Program, Row, check_sizes, objective_label }
+import ./number { zero }
+import ./refusal { Refusal }
+import ./rewrite { Rewriter }
+import ./variables { Domain, Family, member_label }
+
+pub type Model {
+  declared_names: Set<Text> = Set(),
+  columns: List<Column> = [],
+  rows: List<Row> = [],
+}
+
+pub type Goal = minimize(Expr) | maximize(Expr) | any_feasible
+
+pub fn Model.new() -> Model { Model {} }
+
+// Declares a variable that has no key.
+pub fn Model.variable(edit self, name: Str, domain: Domain) -> Expr fails Refusal {
+  claim if fails { identical(self, old self) }
+
+  if @declared_names.has(name) { fail :declared_twice(name) }
+  column = domain.column(name)
+  variable = Variable { column: @columns.size, label: name }
+
+  @declared_names.add(name)
+  @columns.push(column)
+  Expr.of_variable(variable)
+}
+
+// Declares a variable for each key, all with the same domain.
+pub fn Model.variables<K: Key + Copy + Shown>(
+  edit self,
+  name: Str,
+  keys: [K],
+  domain: Domain,
+) -> Family<K> fails Refusal {
+  claim if fails { identical(self, old self) }
+
+  @variables_by(name, keys, _ => domain)
+}
+
+// Declares a variable for each key, with the domain that `domain_of` gives for that key.
+pub fn Model.variables_by<K: Key + Copy + Shown, E>(
+  edit self,
+  name: Str,
+  keys: [K],
+  domain_of: fn(K) -> Domain fails E,
+) -> Family<K> fails Refusal | E {
+  claim if fails { identical(self, old self) }
+
+  if @declared_names.has(name) { fail :declared_twice(name) }
+  var members = Map<K, Variable>(), columns = List<Column>()
+  for key in keys {
+    label = member_label(name, "{key}")
+    if members.has(key) { fail :declared_twice(label) }
+    members[key] = Variable { column: @columns.size + columns.size, label }
+    columns.push(domain_of(key).column(label))
+  }
+
+  @declared_names.add(name)
+  @columns.append(columns)
+  Family { name, members }
+}
+
+// Writes the model with this goal. The model doesn't change, so it can be written with another.
+pub fn Model.to_lp(self, goal: Goal = :any_feasible) -> LpFile fails Refusal {
+  rewriter = Rewriter(@columns)
+  (direction, objective) = match goal {
+    :minimize(cost) => (Direction.minimize, rewriter.linear(cost))
+    :maximize(gain) => (Direction.maximize, rewriter.linear(gain))
+    :any_feasible => (Direction.minimize, Linear.of_constant(zero))
+  }
+
+  check_sizes(objective, objective_label)
+  var program = Program { columns: @columns, rows: @rows, direction, objective }
+  program.make_portable()
+  LpFile(program)
+}

@@ -1,0 +1,42 @@
+// The values that a variable may take, and families of variables that are indexed by keys.
+
+import ./expr { Expr, Numeric, Variable, exact }
+import ./lp_text { Column, check_size }
+import ./number { Number, one }
+import ./refusal { Refusal }
+
+pub type Domain { is_integer: Bool, lower: Number?, upper: Number? }
+
+pub fn domain(is_integer: Bool, lower: any Numeric, upper: any Numeric) -> Domain {
+  Domain { is_integer, lower: bound(lower, -F64.infinity()), upper: bound(upper, F64.infinity()) }
+}
+
+fn bound(number: any Numeric, no_bound: F64) -> Number? {
+  if number.printed() == no_bound.printed() { none } else { exact(number) }
+}
+
+// Some solvers refuse a fractional bound on an integer, so those are rounded inward.
+internal fn Domain.column(self, label: Str) -> Column {
+  lower = if @is_integer { @lower.map(number => number.round_up(one)) } else { @lower }
+  upper = if @is_integer { @upper.map(number => number.round_down(one)) } else { @upper }
+  if lower is some(least) { check_size(least, label) }
+  if upper is some(most) { check_size(most, label) }
+  if lower is some(least) and upper is some(most) and most.is_below(least) {
+    fail Refusal.empty_domain(label)
+  }
+
+  Column { label, is_integer: @is_integer, lower, upper }
+}
+
+// One variable for each key.
+pub type Family<K: Key> { internal name: Text, internal members: Map<K, Variable> }
+
+// Returns the key's variable, or fails with :unknown_variable if the family has no such key.
+pub fn Family.at<K: Key + Shown>(self, key: K) -> Expr fails Refusal {
+  Expr.of_variable(@members.get(key) else fail :unknown_variable(member_label(@name, "{key}")))
+}
+
+// A tuple prints with its own parentheses.
+internal fn member_label(family: Str, key: Str) -> Text {
+  if key.starts_with("(") and key.ends_with(")") { "{family}{key}" } else { "{family}({key})" }
+}

@@ -1,0 +1,80 @@
+import lpmodel { Model, binary, constant, continuous, infinity, integer, sum }
+
+type Shift = early | late
+type Usd = Decimal(2)
+
+test "variables are named after their keys, and each can have its own bounds" {
+  var model = Model()
+  routes: List<(Text, Int)> = [("New York", 3), ("Oslo", 5)]
+  ship = model.variables_by("ship", routes, ((_, trucks)) => continuous(0, trucks * 10))
+  staff = model.variables("staff", Shift.all, integer(0.5, infinity))
+  _ = model.variable("open", binary)
+
+  expect model.to_lp(:maximize(sum(routes, route => ship.at(route)).minus(staff.at(:late)))).text
+    == """
+      Maximize
+       objective: ship(New_York,3) + ship(Oslo,5) + 0 staff(early) - staff(late)
+         + 0 open
+      Subject To
+       constant.is_one: constant = 1
+      Bounds
+       0 <= ship(New_York,3) <= 30
+       0 <= ship(Oslo,5) <= 50
+       staff(early) >= 1
+       staff(late) >= 1
+       constant free
+      Generals
+       staff(early)
+       staff(late)
+      Binaries
+       open
+      End
+
+      """
+}
+
+test "like terms are collected exactly" {
+  var model = Model()
+  x = model.variables("x", [1, 2], continuous(-infinity, infinity))
+  nothing = x.at(1).times(0.1).plus(x.at(1).times(0.2)).minus(x.at(1).times(0.3))
+  price: Usd = 2.5
+  cost = nothing.plus(x.at(2).plus(4).times(price)).plus(x.at(2))
+  expect model.to_lp(:minimize(cost)).text.contains("objective: 0 x(1) + 3.5 x(2) + 10 constant\n")
+}
+
+test "keys can be literal strings, and a size is a number" {
+  var model = Model()
+  names = ["a", "b"]
+  x = model.variables("x", names, integer(0, names.size))
+  expect model.to_lp(:minimize(x.at("b").times(names.size))).text.contains("2 x(b)")
+}
+
+test "a declaration that's refused leaves the model as it was" {
+  var model = Model()
+  _ = model.variable("x", binary)
+  before = model.to_lp().text
+
+  expect model.variable("x", binary) fails :declared_twice("x")
+  expect model.variables("x", [1], binary) fails :declared_twice("x")
+  expect model.variables("y", [1, 2, 1], binary) fails :declared_twice("y(1)")
+  expect model.variables_by("y", [1, -1], key => continuous(0, key)) fails :empty_domain("y(-1)")
+  expect model.variable("y", integer(0.2, 0.8)) fails :empty_domain("y")
+  expect model.variable("y", continuous(0, 1e30)) fails :too_large("y", _)
+  expect model.to_lp().text == before
+}
+
+test "a number has to be finite, unless it stands for no bound" {
+  expect constant(0.0 / 0.0) fails :not_finite(_)
+  expect constant(1).times(infinity) fails :not_finite(_)
+  expect continuous(infinity, infinity) fails :not_finite(_)
+}
+
+test "a key that wasn't declared is refused, and so is another model's variable" {
+  var model = Model(), other = Model()
+  x = model.variables("x", [1, 2], binary)
+  _ = other.variable("y", binary)
+
+  expect x.at(3) fails :unknown_variable("x(3)")
+  expect other.to_lp(:minimize(x.at(1))) fails :unknown_variable("x(1)")
+  expect other.to_lp(:minimize(x.at(2))) fails :unknown_variable("x(2)")
+}
