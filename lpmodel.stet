@@ -3,6 +3,7 @@
 
 pub module
 
+import ./src/condition
 import ./src/expr
 import ./src/lp_file
 import ./src/model
@@ -14,6 +15,7 @@ pub type Goal = model.Goal
 pub type Domain = variables.Domain
 pub type Family<K: Key> = variables.Family<K>
 pub type Expr = expr.Expr
+pub type Condition = condition.Condition
 pub type LpFile = lp_file.LpFile
 pub type Refusal = refusal.Refusal
 

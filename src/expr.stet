@@ -1,5 +1,6 @@
 // Expressions as the planner wrote them. They're plain values, and building one changes no model.
 
+import ./condition { Condition }
 import ./number { Number, one, zero }
 import ./refusal { Refusal }
 
@@ -77,4 +78,16 @@ fn Expr.scaled(take self, factor: Number) -> Expr {
   for edit term in product.terms { term.coefficient = term.coefficient.times(factor) }
   product.constant = product.constant.times(factor)
   product
+}
+
+pub fn Expr.at_most(take self, other: any Operand) -> Condition fails Refusal {
+  Condition { difference: @minus(other), sense: :at_most }
+}
+
+pub fn Expr.at_least(take self, other: any Operand) -> Condition fails Refusal {
+  Condition { difference: @minus(other), sense: :at_least }
+}
+
+pub fn Expr.equal_to(take self, other: any Operand) -> Condition fails Refusal {
+  Condition { difference: @minus(other), sense: :equal }
 }

@@ -1,5 +1,6 @@
 // Collects a planner's variables and constraints, and writes them as a file.
 
+import ./condition { Condition }
 import ./expr { Expr, Variable }
 import ./linear { Linear }
 import ./lp_file { LpFile }
@@ -65,6 +66,15 @@ pub fn Model.variables_by<K: Key + Copy + Shown, E>(
   @declared_names.add(name)
   @columns.append(columns)
   Family { name, members }
+}
+
+// Requires a condition to hold. Its rows are named after `name`, which needn't be unique.
+pub fn Model.add(edit self, name: Str, required: Condition) fails Refusal {
+  claim if fails { identical(self, old self) }
+
+  sum = Rewriter(@columns).linear(required.difference)
+  check_sizes(sum, name)
+  @rows.push(Row { label: name, sum, sense: required.sense })
 }
 
 // Writes the model with this goal. The model doesn't change, so it can be written with another.

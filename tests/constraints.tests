@@ -1,0 +1,44 @@
+import lpmodel { Model, continuous, infinity, sum }
+import ./helpers { rows_of }
+
+test "a linear constraint is one row, with its variables on the left, and needs no bounds" {
+  var model = Model()
+  x = model.variable("x", continuous(-infinity, infinity))
+  y = model.variable("y", continuous(-infinity, infinity))
+  model.add("low", y.plus(x).plus(x).plus(1).at_most(y.times(3).minus(2.5)))
+  model.add("high", x.at_least(-4))
+  model.add("same", x.plus(y).equal_to(x.negated()))
+
+  expect rows_of(model) == """
+    low: 2 x - 2 y <= -3.5
+    high: x >= -4
+    same: 2 x + y = 0
+    """
+}
+
+test "a constraint whose variables all cancel is kept, since it may be false" {
+  var model = Model()
+  x = model.variable("x", continuous(0, 1))
+  model.add("never", x.at_least(x.plus(1)))
+  expect rows_of(model) == "never: 0 x >= 1"
+}
+
+test "keys and constraints that would share a name stay apart" {
+  var model = Model()
+  keys = ["a b", "a-b", "a_b"]
+  x = model.variables("x", keys, continuous(0, 1))
+  model.add("cap", sum(keys, key => x.at(key)).at_most(2))
+  model.add("cap", x.at("a-b").at_most(0.5))
+
+  expect rows_of(model) == """
+    cap: x(a_b) + x(a_b).2 + x(a_b).3 <= 2
+    cap.2: x(a_b).2 <= 0.5
+    """
+}
+
+test "a constraint with a number that solvers can't hold is refused" {
+  var model = Model()
+  x = model.variable("x", continuous(0, 1))
+  expect model.add("cap", x.times(1e300).times(1e300).at_most(1)) fails :too_large("cap", _)
+  expect model.add("cap", x.at_least(1e20)) fails :too_large("cap", _)
+}
