@@ -6,6 +6,7 @@ pub module
 import ./src/condition
 import ./src/expr
 import ./src/lp_file
+import ./src/lp_text
 import ./src/model
 import ./src/refusal
 import ./src/variables
@@ -17,6 +18,8 @@ pub type Family<K: Key> = variables.Family<K>
 pub type Expr = expr.Expr
 pub type Condition = condition.Condition
 pub type LpFile = lp_file.LpFile
+pub type Meaning = lp_text.Meaning
+pub type Solution = lp_file.Solution
 pub type Refusal = refusal.Refusal
 
 pub trait Numeric = expr.Numeric

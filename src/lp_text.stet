@@ -5,9 +5,20 @@ import ./names { are_distinct, unique_names }
 import ./number { Number, one, zero }
 import ./refusal { Refusal }
 
+// What a name in a file stands for.
+pub type Meaning =
+  // A declared variable. The key is as it prints, or none if the variable has no key.
+  | variable(family: Text, key: Text?)
+  // One of the rows that a constraint became.
+  | row(constraint: Text)
+  | objective
+  // The column that's always 1, or the row that keeps it there.
+  | constant
+
 // A label is in the planner's words. It becomes a name when the file is written.
 internal data Column {
   label: Text,
+  meaning: Meaning,
   is_integer: Bool = false,
   lower: Number? = none,
   upper: Number? = none,
@@ -20,7 +31,7 @@ internal table Sense | symbol: Str {
 }
 
 // Compares a sum with zero.
-internal data Row { label: Text, sum: Linear, sense: Sense }
+internal data Row { label: Text, meaning: Meaning, sum: Linear, sense: Sense }
 
 internal table Direction | heading: Str {
   minimize               | "Minimize"
@@ -66,9 +77,10 @@ internal fn Program.make_portable(edit self) {
 
   unit = Linear.of_column(@columns.size)
   @objective = Linear(@objective.terms + unit.times(@objective.constant).terms, zero)
-  @columns.push(Column { label: "constant" })
+  @columns.push(Column { label: "constant", meaning: :constant })
   @rows.push(Row {
     label: "constant.is_one",
+    meaning: :constant,
     sum: unit.minus(Linear.of_constant(one)),
     sense: :equal,
   })

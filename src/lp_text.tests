@@ -1,5 +1,7 @@
 fn whole(value: Int) -> Number { Number.from_int(value) }
 
+fn free(label: Str) -> Column { Column { label, meaning: :variable(label, none) } }
+
 fn sum_of(factors: [Int], constant: Int = 0) -> Linear {
   terms =
     List.filled_by(factors.size, column => Term { column, coefficient: whole(factors[column]) })
@@ -14,16 +16,16 @@ fn text_of(take columns: List<Column>, take rows: List<Row>, take objective: Lin
 
 test "each kind of bound is written, and a column that's in no row is still mentioned" {
   columns: List<Column> = [
-    Column { label: "a" },
-    Column { label: "b", upper: whole(-4) },
-    Column { label: "c", is_integer: true, lower: zero },
-    Column { label: "d", is_integer: true, lower: zero, upper: one },
-    Column { label: "f", lower: zero, upper: one },
+    free("a"),
+    Column { ..free("b"), upper: whole(-4) },
+    Column { ..free("c"), is_integer: true, lower: zero },
+    Column { ..free("d"), is_integer: true, lower: zero, upper: one },
+    Column { ..free("f"), lower: zero, upper: one },
   ]
 
   rows: List<Row> = [
-    Row { label: "a", sum: sum_of([-1, 1, -3], 7), sense: :at_least },
-    Row { label: "objective", sum: sum_of([], 1), sense: :at_most },
+    Row { label: "a", meaning: :row("a"), sum: sum_of([-1, 1, -3], 7), sense: :at_least },
+    Row { label: "objective", meaning: :row("objective"), sum: sum_of([], 1), sense: :at_most },
   ]
 
   expect text_of(columns, rows, sum_of([2, 0, 0, 5])) == """
@@ -60,7 +62,7 @@ test "an objective's constant multiplies a column that's fixed at 1" {
 }
 
 test "a long sum is spread over short lines" {
-  columns = List.filled(100, Column { label: "x".repeat(200) })
+  columns = List.filled(100, free("x".repeat(200)))
   text = text_of(columns, [], sum_of(List.filled(100, Int.max_value())))
   expect text.lines().all(line => line.size < 255)
   expect text.count("{Int.max_value()} x") == 100

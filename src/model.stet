@@ -8,7 +8,7 @@ import ./lp_text { Column, Direction, Program, Row, check_sizes, objective_label
 import ./number { zero }
 import ./refusal { Refusal }
 import ./rewrite { Rewriter }
-import ./variables { Domain, Family, member_label }
+import ./variables { Domain, Family }
 
 pub type Model {
   declared_names: Set<Text> = Set(),
@@ -25,7 +25,7 @@ pub fn Model.variable(edit self, name: Str, domain: Domain) -> Expr fails Refusa
   claim if fails { identical(self, old self) }
 
   if @declared_names.has(name) { fail :declared_twice(name) }
-  column = domain.column(name)
+  column = domain.column(name, none)
   variable = Variable { column: @columns.size, label: name }
 
   @declared_names.add(name)
@@ -57,10 +57,10 @@ pub fn Model.variables_by<K: Key + Copy + Shown, E>(
   if @declared_names.has(name) { fail :declared_twice(name) }
   var members = Map<K, Variable>(), columns = List<Column>()
   for key in keys {
-    label = member_label(name, "{key}")
-    if members.has(key) { fail :declared_twice(label) }
-    members[key] = Variable { column: @columns.size + columns.size, label }
-    columns.push(domain_of(key).column(label))
+    column = domain_of(key).column(name, "{key}")
+    if members.has(key) { fail :declared_twice(column.label) }
+    members[key] = Variable { column: @columns.size + columns.size, label: column.label }
+    columns.push(column)
   }
 
   @declared_names.add(name)
@@ -74,7 +74,7 @@ pub fn Model.add(edit self, name: Str, required: Condition) fails Refusal {
 
   sum = Rewriter(@columns).linear(required.difference)
   check_sizes(sum, name)
-  @rows.push(Row { label: name, sum, sense: required.sense })
+  @rows.push(Row { label: name, meaning: :row(name), sum, sense: required.sense })
 }
 
 // Writes the model with this goal. The model doesn't change, so it can be written with another.

@@ -7,6 +7,7 @@ pub type Refusal =
   | empty_domain(variable: Text)
   | declared_twice(name: Text)
   | unknown_variable(variable: Text)
+  | missing_value(variable: Text)
 
 pub Refusal is Shown {
   fn text(self) -> Text {
@@ -16,6 +17,7 @@ pub Refusal is Shown {
       :empty_domain(variable) => "no value is within the bounds of {variable}"
       :declared_twice(name) => "{name} is declared twice"
       :unknown_variable(variable) => "the model has no variable {variable}"
+      :missing_value(variable) => "the solver's answer has no value for {variable}"
     }
   }
 }

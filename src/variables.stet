@@ -16,7 +16,8 @@ fn bound(number: any Numeric, no_bound: F64) -> Number? {
 }
 
 // Some solvers refuse a fractional bound on an integer, so those are rounded inward.
-internal fn Domain.column(self, label: Str) -> Column {
+internal fn Domain.column(self, family: Str, take key: Text?) -> Column {
+  label: Text = if key is some(printed) { member_label(family, printed) } else { family }
   lower = if @is_integer { @lower.map(number => number.round_up(one)) } else { @lower }
   upper = if @is_integer { @upper.map(number => number.round_down(one)) } else { @upper }
   if lower is some(least) { check_size(least, label) }
@@ -25,7 +26,7 @@ internal fn Domain.column(self, label: Str) -> Column {
     fail Refusal.empty_domain(label)
   }
 
-  Column { label, is_integer: @is_integer, lower, upper }
+  Column { label, meaning: :variable(family, key), is_integer: @is_integer, lower, upper }
 }
 
 // One variable for each key.
@@ -37,6 +38,6 @@ pub fn Family.at<K: Key + Shown>(self, key: K) -> Expr fails Refusal {
 }
 
 // A tuple prints with its own parentheses.
-internal fn member_label(family: Str, key: Str) -> Text {
+fn member_label(family: Str, key: Str) -> Text {
   if key.starts_with("(") and key.ends_with(")") { "{family}{key}" } else { "{family}({key})" }
 }
