@@ -21,6 +21,7 @@ pub type LpFile = lp_file.LpFile
 pub type Meaning = lp_text.Meaning
 pub type Solution = lp_file.Solution
 pub type Refusal = refusal.Refusal
+pub type Side = refusal.Side
 
 pub trait Numeric = expr.Numeric
 pub trait Operand = expr.Operand
@@ -47,3 +48,9 @@ pub fn constant(number: any Numeric) -> Expr fails Refusal { expr.constant(numbe
 pub fn sum<T, E>(items: [T], term_of: fn(T) -> Expr fails E) -> Expr fails E {
   expr.sum(items.map(item => term_of(item)))
 }
+
+// Holds if every part does, and so holds if there are none.
+pub fn all_of(take parts: List<Condition>) -> Condition { condition.all_of(parts) }
+
+// Holds if at least one part does.
+pub fn any_of(take parts: List<Condition>) -> Condition { condition.any_of(parts) }

@@ -81,13 +81,13 @@ fn Expr.scaled(take self, factor: Number) -> Expr {
 }
 
 pub fn Expr.at_most(take self, other: any Operand) -> Condition fails Refusal {
-  Condition { difference: @minus(other), sense: :at_most }
+  Condition { form: :comparison(@minus(other), :at_most) }
 }
 
 pub fn Expr.at_least(take self, other: any Operand) -> Condition fails Refusal {
-  Condition { difference: @minus(other), sense: :at_least }
+  Condition { form: :comparison(@minus(other), :at_least) }
 }
 
 pub fn Expr.equal_to(take self, other: any Operand) -> Condition fails Refusal {
-  Condition { difference: @minus(other), sense: :equal }
+  Condition { form: :comparison(@minus(other), :equal) }
 }

@@ -2,12 +2,10 @@
 
 import ./condition { Condition }
 import ./expr { Expr, Variable }
-import ./linear { Linear }
 import ./lp_file { LpFile }
-import ./lp_text { Column, Direction, Program, Row, check_sizes, objective_label }
-import ./number { zero }
+import ./lp_text { Column, Direction, Program, Row }
 import ./refusal { Refusal }
-import ./rewrite { Rewriter }
+import ./rewrite { Additions, rewrite_constraint, rewrite_objective }
 import ./variables { Domain, Family }
 
 pub type Model {
@@ -72,22 +70,27 @@ pub fn Model.variables_by<K: Key + Copy + Shown, E>(
 pub fn Model.add(edit self, name: Str, required: Condition) fails Refusal {
   claim if fails { identical(self, old self) }
 
-  sum = Rewriter(@columns).linear(required.difference)
-  check_sizes(sum, name)
-  @rows.push(Row { label: name, meaning: :row(name), sum, sense: required.sense })
+  Additions { helpers, rows } = take rewrite_constraint(name, required, @columns)
+  @columns.append(helpers)
+  @rows.append(rows)
 }
 
 // Writes the model with this goal. The model doesn't change, so it can be written with another.
-pub fn Model.to_lp(self, goal: Goal = :any_feasible) -> LpFile fails Refusal {
-  rewriter = Rewriter(@columns)
-  (direction, objective) = match goal {
-    :minimize(cost) => (Direction.minimize, rewriter.linear(cost))
-    :maximize(gain) => (Direction.maximize, rewriter.linear(gain))
-    :any_feasible => (Direction.minimize, Linear.of_constant(zero))
+pub fn Model.to_lp(self, take goal: Goal = :any_feasible) -> LpFile fails Refusal {
+  (direction, expression) = match take goal {
+    :minimize(cost) => (Direction.minimize, cost)
+    :maximize(gain) => (Direction.maximize, gain)
+    :any_feasible => (Direction.minimize, expr.constant(0))
   }
 
-  check_sizes(objective, objective_label)
-  var program = Program { columns: @columns, rows: @rows, direction, objective }
+  (objective, added) = rewrite_objective(expression, @columns)
+  var program = Program {
+    columns: @columns + added.helpers,
+    rows: @rows + added.rows,
+    direction,
+    objective,
+  }
+
   program.make_portable()
   LpFile(program)
 }

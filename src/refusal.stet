@@ -1,7 +1,15 @@
 // Everything that the package fails with.
 
+pub type Side = lower | upper
+
+internal table Side.opposite(self) -> Side {
+  :lower => :upper
+  :upper => :lower
+}
+
 // `within` is the name of the constraint or the variable that was refused, or "objective".
 pub type Refusal =
+  | missing_bound(within: Text, variable: Text, side: Side)
   | not_finite(number: Text)
   | too_large(within: Text, number: Text)
   | empty_domain(variable: Text)
@@ -12,6 +20,7 @@ pub type Refusal =
 pub Refusal is Shown {
   fn text(self) -> Text {
     match self {
+      :missing_bound(within, variable, side) => "{within} needs a finite {side} bound on {variable}"
       :not_finite(number) => "{number} isn't a finite number"
       :too_large(within, number) => "{within} needs {number}, which solvers would read as infinity"
       :empty_domain(variable) => "no value is within the bounds of {variable}"

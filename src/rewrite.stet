@@ -1,27 +1,104 @@
-// Rewrites one constraint or objective in terms of a model's columns.
+// Rewrites one constraint or objective as linear rows.
+//
+// A part of a condition may only have to hold some of the time, so it's given a *waiver*: a sum of
+// binaries that's 0 when the part has to hold, and 1 or more when it needn't. `sum <= 0` then
+// becomes `sum <= M * waiver`, where M is the most that the bounds let the sum be.
 
-import ./expr { Expr, Variable }
-import ./linear { Linear, Term }
-import ./lp_text { Column }
+import ./columns { Columns }
+import ./condition { Condition }
+import ./expr { Expr }
+import ./formula { Formula }
+import ./linear { Linear }
+import ./lp_text { Column, Row, Sense, check_sizes, objective_label }
+import ./number { one, zero }
 import ./refusal { Refusal }
 
-internal type Rewriter { known: [Column] }
+// What a model has to append to its columns and its rows.
+internal data Additions { helpers: List<Column>, rows: List<Row> }
 
-internal fn Rewriter.new(known: [Column]) -> Rewriter { Rewriter { known } }
-
-internal fn Rewriter.linear(self, expression: Expr) -> Linear {
-  var terms = List<Term>()
-  for term in expression.terms {
-    terms.push(Term { column: @column_of(term.variable), coefficient: term.coefficient })
-  }
-
-  Linear(terms, expression.constant)
+internal fn rewrite_constraint(name: Str, required: Condition, known: [Column]) -> Additions {
+  var rewriter = Rewriter { scope: Columns(name, known) }
+  rewriter.impose(required)
+  rewriter.finish()
 }
 
-fn Rewriter.column_of(self, variable: Variable) -> Size {
-  if @known.get(variable.column)?.label != variable.label {
-    fail Refusal.unknown_variable(variable.label)
+internal fn rewrite_objective(objective: Expr, known: [Column]) -> (Linear, Additions) {
+  rewriter = Rewriter { scope: Columns(objective_label, known) }
+  sum = rewriter.scope.linear(objective)
+  check_sizes(sum, objective_label)
+  (sum, rewriter.finish())
+}
+
+type Rewriter { scope: Columns, rows: List<Row> = [] }
+
+const never_waived = Linear.of_constant(zero)
+
+// A comparison that always applies is written as it stands, even if the bounds decide it, since the
+// planner may look for its row in the solver's report.
+fn Rewriter.impose(edit self, required: Condition) {
+  match required.form {
+    :comparison(difference, sense) => @add_row(@scope.linear(difference), sense)
+    :all_of(parts) => for part in parts { @impose(part) }
+    :any_of(_) => @enforce(Formula(required, @scope), never_waived)
+  }
+}
+
+// Adds rows that can be satisfied exactly when the formula holds or the waiver isn't 0.
+fn Rewriter.enforce(edit self, required: Formula, waiver: Linear) {
+  if @scope.is_always_positive(waiver) { return }
+
+  match required {
+    :at_most_zero(sum) => @add_row(sum.minus(@allowance(sum, waiver)), :at_most)
+    :all_of(parts) => for part in parts { @enforce(part, waiver) }
+    :any_of(options) => @enforce_any(options, waiver)
+  }
+}
+
+// Returns M * waiver.
+fn Rewriter.allowance(self, sum: Linear, waiver: Linear) -> Linear {
+  if waiver == never_waived { return never_waived }
+
+  match @scope.bound(sum, :upper) {
+    :finite(most) => waiver.times(most)
+    :missing(variable, side) => fail Refusal.missing_bound(@scope.constraint, variable, side)
+  }
+}
+
+// Each option but one has a flag, which can only be 1 if that option holds. The one that's left has
+// to hold unless a flag is 1.
+fn Rewriter.enforce_any(edit self, options: [Formula], waiver: Linear) {
+  var flags = options.filter_map(option => @own_flag(option))
+  var unflagged = options.filter(option => @own_flag(option) is none)
+  fallback = unflagged.pop()
+  for option in unflagged {
+    flag = @scope.add_choice()
+    @enforce(option, one_minus(flag))
+    flags.push(flag)
   }
 
-  variable.column
+  fallback_waiver = Linear.sum(flags + [waiver])
+  match fallback {
+    some(option) => @enforce(option, fallback_waiver)
+    none => @add_row(one_minus(fallback_waiver).negated(), :at_least)
+  }
 }
+
+// An option that only tests a binary needs no helper. The bounds didn't decide it, so it holds for
+// just one of the binary's two values.
+fn Rewriter.own_flag(self, option: Formula) -> Linear? {
+  :at_most_zero(sum) = option else return none
+  [term] = sum.terms else return none
+  if not @scope.at(term.column).is_binary() { return none }
+
+  binary = Linear.of_column(term.column)
+  if term.coefficient.sign() < 0 { binary } else { one_minus(binary) }
+}
+
+fn one_minus(sum: Linear) -> Linear { Linear.of_constant(one).minus(sum) }
+
+fn Rewriter.add_row(edit self, take sum: Linear, sense: Sense) {
+  check_sizes(sum, @scope.constraint)
+  @rows.push(Row { label: @scope.constraint, meaning: :row(@scope.constraint), sum, sense })
+}
+
+fn Rewriter.finish(take self) -> Additions { Additions { helpers: @scope.helpers, rows: @rows } }

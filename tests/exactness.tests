@@ -1,0 +1,173 @@
+// States generated rules to the package, and has the judge check that the file allows a plan
+// exactly when the rules, worked out directly, are true of it.
+
+import lpmodel {
+  Condition, Expr, Model, all_of, any_of, binary, constant, continuous, infinity, integer,
+}
+import random
+import ./judge { Judge, unit }
+
+type Name = x | y | count | spare | open | busy
+type Relation = at_most | equal_to | at_least
+
+// Numbers are in halves.
+type Amount = variable(Name) | halves(Int) | plus(Amount, Amount) | times_halves(Amount, Int)
+
+type Rule = compare(Amount, Relation, Amount) | all_of(List<Rule>) | any_of(List<Rule>)
+
+data Range { is_whole: Bool, lower_halves: Int?, upper_halves: Int? }
+
+// The value of each variable, in millionths.
+type Plan = Map<Text, Int>
+
+fn Amount.value(self, plan: Plan) -> Int {
+  match self {
+    :variable(variable) => plan[variable.name]
+    :halves(halves) => halves * unit / 2
+    :plus(left, right) => left.value(plan) + right.value(plan)
+    :times_halves(amount, halves) => amount.value(plan) * halves / 2
+  }
+}
+
+fn Rule.holds(self, plan: Plan) -> Bool {
+  match self {
+    :compare(left, :at_most, right) => left.value(plan) <= right.value(plan)
+    :compare(left, :equal_to, right) => left.value(plan) == right.value(plan)
+    :compare(left, :at_least, right) => left.value(plan) >= right.value(plan)
+    :all_of(rules) => rules.all(rule => rule.holds(plan))
+    :any_of(rules) => rules.any(rule => rule.holds(plan))
+  }
+}
+
+fn Range.has(self, value: Int) -> Bool {
+  if @lower_halves is some(lower) and value * 2 < lower * unit { return false }
+  if @upper_halves is some(upper) and value * 2 > upper * unit { return false }
+  not @is_whole or value % unit == 0
+}
+
+fn half(halves: Int) -> F64 { F64(halves) / 2.0 }
+
+fn Amount.stated(self, variables: [Expr]) -> Expr {
+  match self {
+    :variable(variable) => variables[Int(variable)]
+    :halves(halves) => constant(half(halves))
+    :plus(left, right) => left.stated(variables).plus(right.stated(variables))
+    :times_halves(amount, halves) => amount.stated(variables).times(half(halves))
+  }
+}
+
+fn Rule.stated(self, variables: [Expr]) -> Condition {
+  match self {
+    :compare(first, relation, second) => {
+      (left, right) = (first.stated(variables), second.stated(variables))
+      match relation {
+        :at_most => left.at_most(right)
+        :equal_to => left.equal_to(right)
+        :at_least => left.at_least(right)
+      }
+    }
+    :all_of(rules) => all_of(rules.map(rule => rule.stated(variables)))
+    :any_of(rules) => any_of(rules.map(rule => rule.stated(variables)))
+  }
+}
+
+fn Range.declare(self, name: Str, edit model: Model) -> Expr {
+  lower = @lower_halves.map(half) else -infinity
+  upper = @upper_halves.map(half) else infinity
+  model.variable(name, if @is_whole { integer(lower, upper) } else { continuous(lower, upper) })
+}
+
+type Dice { source: random.Rng }
+
+fn Dice.roll(edit self, least: Int, most: Int) -> Int { least + @source.below(most - least + 1) }
+
+fn Dice.range(edit self, name: Name) -> Range {
+  if name is :open | :busy {
+    return Range { is_whole: true, lower_halves: 0, upper_halves: 2 }
+  }
+
+  lower = @roll(-5, 1)
+  Range {
+    is_whole: name is :count | :spare,
+    lower_halves: if @roll(1, 8) == 1 { none } else { lower },
+    upper_halves: if @roll(1, 8) == 1 { none } else { lower + @roll(1, 8) },
+  }
+}
+
+fn Dice.amount(edit self, depth: Int) -> Amount {
+  match @roll(1, if depth == 0 { 3 } else { 5 }) {
+    1 | 2 => :variable(Name.all[@roll(0, Name.all.size - 1)])
+    3 => :halves(@roll(-3, 3))
+    4 => :plus(@amount(depth - 1), @amount(depth - 1))
+    else => :times_halves(@amount(depth - 1), @roll(-4, 4))
+  }
+}
+
+fn Dice.rule(edit self, depth: Int) -> Rule {
+  match @roll(1, if depth == 0 { 1 } else { 4 }) {
+    1 => :compare(@amount(2), Relation.all[@roll(0, Relation.all.size - 1)], @amount(1))
+    2 => :all_of(List.filled_by(@roll(0, 3), _ => @rule(depth - 1)))
+    else => :any_of(List.filled_by(@roll(0, 3), _ => @rule(depth - 1)))
+  }
+}
+
+// Values are quarters, so that they often tie. Many are on a bound, and a few are out of range.
+fn Dice.value(edit self, range: Range) -> Int {
+  lower = 2 * (range.lower_halves else -12)
+  upper = 2 * (range.upper_halves else 12)
+  if @roll(1, 40) == 1 { return @roll(lower - 2, upper + 2) * unit / 4 }
+
+  step = if range.is_whole { 4 } else { 1 }
+  (first, last) = (lower.ceil_div(step), upper.floor_div(step))
+  @roll(first - 1, last + 1).clamp(first, last) * step * unit / 4
+}
+
+// A trial says most if its rules allow some of the plans that are in range, and not others.
+type Trial = refused | one_sided | telling
+
+fn run_trial(seed: u64) -> Trial {
+  var dice = Dice { source: random.new(seed) }, model = Model()
+  ranges = Name.all.map(name => dice.range(name))
+  variables = Name.all.map(name => ranges[Int(name)].declare(name.name, edit model))
+  var rules = List.filled_by(dice.roll(1, 2), _ => dice.rule(dice.roll(0, 3)))
+  rules.retain(rule => is_accepted(rule.stated(variables), ranges, edit model))
+
+  file = Judge(model.to_lp().text)
+  var verdicts = Set<Bool>()
+  for _ in 0..30 {
+    plan: Plan = Map.of(Name.all, name => (Text(name.name), dice.value(ranges[Int(name)])))
+    is_in_range = Name.all.all(name => ranges[Int(name)].has(plan[name.name]))
+    obeys = rules.all(rule => rule.holds(plan))
+    expect file.allows(plan) == (is_in_range and obeys)
+    if is_in_range { verdicts.add(obeys) }
+  }
+
+  if rules.is_empty() { :refused } else if verdicts.size == 2 { :telling } else { :one_sided }
+}
+
+// A refusal has to name a variable that really has the fault.
+fn is_accepted(required: Condition, ranges: [Range], edit model: Model) -> Bool {
+  model.add("rule", required) catch refusal {
+    expect match refusal {
+      :missing_bound("rule", name, :lower) => range_of(name, ranges).lower_halves is none
+      :missing_bound("rule", name, :upper) => range_of(name, ranges).upper_halves is none
+      else => false
+    }
+
+    return false
+  }
+
+  true
+}
+
+fn range_of(name: Str, ranges: [Range]) -> Range {
+  ranges[Int(Name.from_name(name) else panic("{name} wasn't declared"))]
+}
+
+test "a file allows exactly the plans that obey its rules" (seed: u64) { _ = run_trial(seed) }
+
+test "the same holds for a thousand fixed seeds, and many of those trials are telling" {
+  set_time_limit(120s)
+  trials = List.filled_by(1000, seed => run_trial(u64(seed)))
+  expect trials.count(trial => trial == :telling) > 250
+}
