@@ -17,6 +17,10 @@ internal type Columns {
 // A bound on a sum, or the bound that a declared variable would need for there to be one.
 internal type Bound = finite(Number) | missing(variable: Text, side: Side)
 
+// A number whose multiples include every value of a sum, or the declared variable that rules one
+// out.
+internal type Step = discrete(Number) | continuous(variable: Text)
+
 internal fn Columns.new(constraint: Str, known: [Column]) -> Columns {
   Columns { constraint, known }
 }
@@ -84,4 +88,21 @@ internal fn Columns.is_always_positive(self, sum: Linear) -> Bool {
 
 internal fn Columns.is_never_positive(self, sum: Linear) -> Bool {
   @bound(sum, :upper) is :finite(most) and most.sign() <= 0
+}
+
+// Returns the step of the sum's terms, without its constant.
+internal fn Columns.step(self, sum: Linear) -> Step {
+  var common = zero
+  for term in sum.terms {
+    step = @column_step(term.column)
+    :discrete(size) = step else return step
+    common = common.gcd(term.coefficient.times(size))
+  }
+
+  :discrete(common)
+}
+
+fn Columns.column_step(self, column: Size) -> Step {
+  found = @at(column)
+  if found.is_integer { :discrete(one) } else { :continuous(found.label) }
 }

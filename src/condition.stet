@@ -1,12 +1,43 @@
-// Conditions as the planner wrote them.
+// Conditions as the planner wrote them, except that a negation is pushed down to the comparisons.
 
 import ./expr { Expr }
-import ./lp_text { Sense }
 
 pub type Condition { internal form: Form }
 
+internal type Relation = below | at_most | equal | at_least | above | unequal
+
 // A comparison is between its expression and zero.
-internal type Form = comparison(Expr, Sense) | all_of(List<Condition>) | any_of(List<Condition>)
+internal type Form = comparison(Expr, Relation) | all_of(List<Condition>) | any_of(List<Condition>)
 
 pub fn all_of(take parts: List<Condition>) -> Condition { Condition { form: :all_of(parts) } }
 pub fn any_of(take parts: List<Condition>) -> Condition { Condition { form: :any_of(parts) } }
+
+// If this condition holds, then the consequence has to.
+pub fn Condition.implies(take self, take consequence: Condition) -> Condition {
+  any_of([@negated(), consequence])
+}
+
+// Both conditions hold, or neither does.
+pub fn Condition.exactly_when(take self, take other: Condition) -> Condition {
+  all_of([@implies(other), other.implies(self)])
+}
+
+// Holds exactly when this condition doesn't.
+pub fn Condition.negated(self) -> Condition {
+  match @form {
+    :comparison(difference, relation) => Condition {
+      form: :comparison(difference, relation.negated()),
+    }
+    :all_of(parts) => any_of(parts.map(part => part.negated()))
+    :any_of(parts) => all_of(parts.map(part => part.negated()))
+  }
+}
+
+table Relation.negated(self) -> Relation {
+  :below    => :at_least
+  :at_most  => :above
+  :equal    => :unequal
+  :at_least => :below
+  :above    => :at_most
+  :unequal  => :equal
+}

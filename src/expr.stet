@@ -91,3 +91,15 @@ pub fn Expr.at_least(take self, other: any Operand) -> Condition fails Refusal {
 pub fn Expr.equal_to(take self, other: any Operand) -> Condition fails Refusal {
   Condition { form: :comparison(@minus(other), :equal) }
 }
+
+pub fn Expr.below(take self, other: any Operand) -> Condition fails Refusal {
+  Condition { form: :comparison(@minus(other), :below) }
+}
+
+pub fn Expr.above(take self, other: any Operand) -> Condition fails Refusal {
+  Condition { form: :comparison(@minus(other), :above) }
+}
+
+pub fn Expr.unequal_to(take self, other: any Operand) -> Condition fails Refusal {
+  Condition { form: :comparison(@minus(other), :unequal) }
+}

@@ -1,24 +1,33 @@
 // Reduces a condition to one kind of comparison, and drops the parts that the bounds decide.
 
 import ./columns { Columns }
-import ./condition { Condition }
+import ./condition { Condition, Relation }
 import ./linear { Linear }
 
 // An empty `all_of` is true, and an empty `any_of` is false.
-internal type Formula = at_most_zero(Linear) | all_of(List<Formula>) | any_of(List<Formula>)
+internal type Formula =
+  | at_most_zero(Linear)
+  // A strict comparison that no row can express. It's only refused if it isn't dropped.
+  | strict_on_continuous(variable: Text)
+  | all_of(List<Formula>)
+  | any_of(List<Formula>)
 
 internal fn Formula.new(source: Condition, scope: Columns) -> Formula {
   match source.form {
-    :comparison(difference, sense) => {
-      sum = scope.linear(difference)
-      match sense {
-        :at_most => at_most_zero(sum, scope)
-        :at_least => at_most_zero(sum.negated(), scope)
-        :equal => conjunction([at_most_zero(sum, scope), at_most_zero(sum.negated(), scope)])
-      }
-    }
+    :comparison(difference, relation) => comparison(scope.linear(difference), relation, scope)
     :all_of(parts) => conjunction(parts.map(part => Formula(part, scope)))
     :any_of(parts) => disjunction(parts.map(part => Formula(part, scope)))
+  }
+}
+
+fn comparison(take sum: Linear, relation: Relation, scope: Columns) -> Formula {
+  match relation {
+    :at_most => at_most_zero(sum, scope)
+    :at_least => at_most_zero(sum.negated(), scope)
+    :equal => conjunction([at_most_zero(sum, scope), at_most_zero(sum.negated(), scope)])
+    :below => below_zero(sum, scope)
+    :above => below_zero(sum.negated(), scope)
+    :unequal => disjunction([below_zero(sum, scope), below_zero(sum.negated(), scope)])
   }
 }
 
@@ -26,6 +35,18 @@ fn at_most_zero(take sum: Linear, scope: Columns) -> Formula {
   if scope.is_never_positive(sum) { return :all_of([]) }
   if scope.is_always_positive(sum) { return :any_of([]) }
   :at_most_zero(sum)
+}
+
+// If the terms move in steps, being below a limit is being at most the last step before it.
+fn below_zero(take sum: Linear, scope: Columns) -> Formula {
+  if scope.is_always_positive(sum.negated()) { return :all_of([]) }
+  if scope.is_never_positive(sum.negated()) { return :any_of([]) }
+
+  match scope.step(sum) {
+    :discrete(step) =>
+      at_most_zero(Linear(sum.terms, sum.constant.round_down(step).plus(step)), scope)
+    :continuous(variable) => :strict_on_continuous(variable)
+  }
 }
 
 fn conjunction(take parts: List<Formula>) -> Formula {

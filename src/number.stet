@@ -84,6 +84,12 @@ internal fn Number.round_down(self, step: Number) -> Number {
 
 internal fn Number.round_up(self, step: Number) -> Number { @negated().round_down(step).negated() }
 
+// Returns the greatest number that both are whole multiples of, or zero if both are zero.
+internal fn Number.gcd(self, other: Number) -> Number {
+  places = max(@places, other.places)
+  Number(@digits_at(places).magnitude.gcd(other.digits_at(places).magnitude).to_integer(), places)
+}
+
 // A fraction that would begin with more zeros than this is written with an exponent.
 const most_leading_zeros = 6
 

@@ -27,6 +27,7 @@ test "arithmetic agrees with whole thousandths" (a: Sample, b: Sample) {
   expect a.number().times(b.number()) == parsed("{x * y}e-6")
   expect a.number().is_below(b.number()) == (x < y)
   expect a.number().abs() == parsed("{x.abs()}e-3")
+  expect a.number().gcd(b.number()) == parsed("{x.gcd(y)}e-3")
   if y > 0 {
     expect a.number().round_down(b.number()) == parsed("{x.floor_div(y) * y}e-3")
     expect a.number().round_up(b.number()) == parsed("{x.ceil_div(y) * y}e-3")

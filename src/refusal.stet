@@ -10,6 +10,7 @@ internal table Side.opposite(self) -> Side {
 // `within` is the name of the constraint or the variable that was refused, or "objective".
 pub type Refusal =
   | missing_bound(within: Text, variable: Text, side: Side)
+  | strict_on_continuous(within: Text, variable: Text)
   | not_finite(number: Text)
   | too_large(within: Text, number: Text)
   | empty_domain(variable: Text)
@@ -21,6 +22,10 @@ pub Refusal is Shown {
   fn text(self) -> Text {
     match self {
       :missing_bound(within, variable, side) => "{within} needs a finite {side} bound on {variable}"
+      :strict_on_continuous(within, variable) => {
+        "{within} needs a strict comparison on {variable}, which is continuous. "
+          + "Use above or below in an if, and at_most or at_least in what's required"
+      }
       :not_finite(number) => "{number} isn't a finite number"
       :too_large(within, number) => "{within} needs {number}, which solvers would read as infinity"
       :empty_domain(variable) => "no value is within the bounds of {variable}"

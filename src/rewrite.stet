@@ -33,13 +33,15 @@ type Rewriter { scope: Columns, rows: List<Row> = [] }
 
 const never_waived = Linear.of_constant(zero)
 
-// A comparison that always applies is written as it stands, even if the bounds decide it, since the
+// A plain linear constraint is written as it stands, even if the bounds decide it, since the
 // planner may look for its row in the solver's report.
 fn Rewriter.impose(edit self, required: Condition) {
   match required.form {
-    :comparison(difference, sense) => @add_row(@scope.linear(difference), sense)
+    :comparison(difference, :at_most) => @add_row(@scope.linear(difference), :at_most)
+    :comparison(difference, :equal) => @add_row(@scope.linear(difference), :equal)
+    :comparison(difference, :at_least) => @add_row(@scope.linear(difference), :at_least)
     :all_of(parts) => for part in parts { @impose(part) }
-    :any_of(_) => @enforce(Formula(required, @scope), never_waived)
+    :comparison(_, _) | :any_of(_) => @enforce(Formula(required, @scope), never_waived)
   }
 }
 
@@ -49,6 +51,8 @@ fn Rewriter.enforce(edit self, required: Formula, waiver: Linear) {
 
   match required {
     :at_most_zero(sum) => @add_row(sum.minus(@allowance(sum, waiver)), :at_most)
+    :strict_on_continuous(variable) =>
+      fail Refusal.strict_on_continuous(@scope.constraint, variable)
     :all_of(parts) => for part in parts { @enforce(part, waiver) }
     :any_of(options) => @enforce_any(options, waiver)
   }

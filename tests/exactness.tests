@@ -8,12 +8,18 @@ import random
 import ./judge { Judge, unit }
 
 type Name = x | y | count | spare | open | busy
-type Relation = at_most | equal_to | at_least
+type Relation = at_most | equal_to | at_least | below | above | unequal_to
 
 // Numbers are in halves.
 type Amount = variable(Name) | halves(Int) | plus(Amount, Amount) | times_halves(Amount, Int)
 
-type Rule = compare(Amount, Relation, Amount) | all_of(List<Rule>) | any_of(List<Rule>)
+type Rule =
+  | compare(Amount, Relation, Amount)
+  | all_of(List<Rule>)
+  | any_of(List<Rule>)
+  | negated(Rule)
+  | implies(Rule, Rule)
+  | exactly_when(Rule, Rule)
 
 data Range { is_whole: Bool, lower_halves: Int?, upper_halves: Int? }
 
@@ -34,8 +40,14 @@ fn Rule.holds(self, plan: Plan) -> Bool {
     :compare(left, :at_most, right) => left.value(plan) <= right.value(plan)
     :compare(left, :equal_to, right) => left.value(plan) == right.value(plan)
     :compare(left, :at_least, right) => left.value(plan) >= right.value(plan)
+    :compare(left, :below, right) => left.value(plan) < right.value(plan)
+    :compare(left, :above, right) => left.value(plan) > right.value(plan)
+    :compare(left, :unequal_to, right) => left.value(plan) != right.value(plan)
     :all_of(rules) => rules.all(rule => rule.holds(plan))
     :any_of(rules) => rules.any(rule => rule.holds(plan))
+    :negated(rule) => not rule.holds(plan)
+    :implies(first, second) => not first.holds(plan) or second.holds(plan)
+    :exactly_when(first, second) => first.holds(plan) == second.holds(plan)
   }
 }
 
@@ -64,10 +76,16 @@ fn Rule.stated(self, variables: [Expr]) -> Condition {
         :at_most => left.at_most(right)
         :equal_to => left.equal_to(right)
         :at_least => left.at_least(right)
+        :below => left.below(right)
+        :above => left.above(right)
+        :unequal_to => left.unequal_to(right)
       }
     }
     :all_of(rules) => all_of(rules.map(rule => rule.stated(variables)))
     :any_of(rules) => any_of(rules.map(rule => rule.stated(variables)))
+    :negated(rule) => rule.stated(variables).negated()
+    :implies(first, second) => first.stated(variables).implies(second.stated(variables))
+    :exactly_when(first, second) => first.stated(variables).exactly_when(second.stated(variables))
   }
 }
 
@@ -104,9 +122,12 @@ fn Dice.amount(edit self, depth: Int) -> Amount {
 }
 
 fn Dice.rule(edit self, depth: Int) -> Rule {
-  match @roll(1, if depth == 0 { 1 } else { 4 }) {
+  match @roll(1, if depth == 0 { 1 } else { 7 }) {
     1 => :compare(@amount(2), Relation.all[@roll(0, Relation.all.size - 1)], @amount(1))
     2 => :all_of(List.filled_by(@roll(0, 3), _ => @rule(depth - 1)))
+    3 => :negated(@rule(depth - 1))
+    4 => :implies(@rule(depth - 1), @rule(depth - 1))
+    5 => :exactly_when(@rule(depth - 1), @rule(depth - 1))
     else => :any_of(List.filled_by(@roll(0, 3), _ => @rule(depth - 1)))
   }
 }
@@ -151,6 +172,7 @@ fn is_accepted(required: Condition, ranges: [Range], edit model: Model) -> Bool 
     expect match refusal {
       :missing_bound("rule", name, :lower) => range_of(name, ranges).lower_halves is none
       :missing_bound("rule", name, :upper) => range_of(name, ranges).upper_halves is none
+      :strict_on_continuous("rule", name) => not range_of(name, ranges).is_whole
       else => false
     }
 
