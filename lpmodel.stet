@@ -49,6 +49,12 @@ pub fn sum<T, E>(items: [T], term_of: fn(T) -> Expr fails E) -> Expr fails E {
   expr.sum(items.map(item => term_of(item)))
 }
 
+// The greatest of one or more expressions.
+pub fn maximum(take arguments: List<Expr>) -> Expr fails Refusal { expr.maximum(arguments) }
+
+// The least of one or more expressions.
+pub fn minimum(arguments: [Expr]) -> Expr fails Refusal { expr.minimum(arguments) }
+
 // Holds if every part does, and so holds if there are none.
 pub fn all_of(take parts: List<Condition>) -> Condition { condition.all_of(parts) }
 

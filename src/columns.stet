@@ -3,7 +3,7 @@
 import ./expr { Expr, Variable }
 import ./linear { Linear, Term }
 import ./lp_text { Column }
-import ./number { Number, one, zero }
+import ./number { Number, greatest, one, zero }
 import ./refusal { Refusal, Side }
 
 // Helpers are numbered after the model's columns, and are kept apart from them until the whole
@@ -12,10 +12,19 @@ internal type Columns {
   internal readonly constraint: Str,
   known: [Column],
   internal readonly helpers: List<Column> = [],
+  // The helpers that stand for maximums, by column. Each comes after those in its arguments.
+  internal readonly maximums: Map<Size, Maximum> = Map(),
+  maximum_columns: Map<List<Linear>, Size> = Map(),
 }
+
+internal data Maximum { arguments: List<Linear>, lower: Bound, upper: Bound, step: Step }
 
 // A bound on a sum, or the bound that a declared variable would need for there to be one.
 internal type Bound = finite(Number) | missing(variable: Text, side: Side)
+
+fn Bound.value(self) -> Number? {
+  if self is :finite(value) { value } else { none }
+}
 
 // A number whose multiples include every value of a sum, or the declared variable that rules one
 // out.
@@ -29,26 +38,98 @@ internal fn Columns.at(self, column: Size) -> read Column {
   if column < @known.size { @known[column] } else { @helpers[column - @known.size] }
 }
 
+fn Columns.add_helper(edit self, take helper: Column) -> Size {
+  @helpers.push(helper)
+  @known.size + @helpers.size - 1
+}
+
 // Adds a binary helper.
 internal fn Columns.add_choice(edit self) -> Linear {
-  @helpers.push(Column {
+  Linear.of_column(@add_helper(Column {
     label: "{@constraint}.choice",
     meaning: :helper(@constraint),
     is_integer: true,
     lower: zero,
     upper: one,
-  })
-
-  Linear.of_column(@known.size + @helpers.size - 1)
+  }))
 }
 
-internal fn Columns.linear(self, expression: Expr) -> Linear {
-  var terms = List<Term>()
+// Returns the expression with a helper in place of each maximum.
+internal fn Columns.linear(edit self, expression: Expr) -> Linear {
+  var parts: List<Linear> = [Linear.of_constant(expression.constant)]
   for term in expression.terms {
-    terms.push(Term { column: @find(term.variable), coefficient: term.coefficient })
+    quantity = match term.quantity {
+      :variable(variable) => Linear.of_column(@find(variable))
+      :maximum(arguments) => @maximum(arguments.map(argument => @linear(argument)))
+    }
+
+    parts.push(quantity.times(term.coefficient))
   }
 
-  Linear(terms, expression.constant)
+  Linear.sum(parts)
+}
+
+// Equal maximums share a helper, so that they're collected as like terms.
+fn Columns.maximum(edit self, candidates: [Linear]) -> Linear {
+  lower = @highest_lower_bound(candidates)
+  arguments: List<Linear> = if lower is :finite(floor) {
+    @contenders(candidates, floor)
+  } else {
+    candidates
+  }
+
+  if arguments is [only] { return only }
+  if @maximum_columns.get(arguments) is some(shared_column) {
+    return Linear.of_column(shared_column)
+  }
+
+  upper = @highest_upper_bound(arguments)
+  helper = Column {
+    label: "{@constraint}.max",
+    meaning: :helper(@constraint),
+    lower: lower.value(),
+    upper: upper.value(),
+  }
+
+  helper.check_bounds(@constraint)
+
+  column = @add_helper(helper)
+  @maximum_columns[arguments] = column
+  @maximums[column] = Maximum { lower, upper, step: @common_step(arguments), arguments }
+  Linear.of_column(column)
+}
+
+// `floor` is the greatest of the candidates' lower bounds. This returns the candidates that can be
+// above it, and the floor itself if all of those can be below it.
+fn Columns.contenders(self, candidates: [Linear], floor: Number) -> List<Linear> {
+  kept = candidates.filter(each => not @is_never_positive(each.minus(Linear.of_constant(floor))))
+  if kept.any(each => @bound(each, :lower).value() == floor) { return kept }
+  kept + [Linear.of_constant(floor)]
+}
+
+// One argument's lower bound is enough to bound a maximum.
+fn Columns.highest_lower_bound(self, arguments: [Linear]) -> Bound {
+  bounds = arguments.map(argument => @bound(argument, :lower))
+  :finite(greatest(bounds.filter_map(bound => bound.value())) else return bounds[0])
+}
+
+fn Columns.highest_upper_bound(self, arguments: [Linear]) -> Bound {
+  bounds = arguments.map(argument => @bound(argument, :upper))
+  if bounds.first_where(bound => bound is :missing(_, _)) is some(missing) { return missing }
+  :finite(
+    greatest(bounds.filter_map(bound => bound.value())) else panic("a maximum has an argument")
+  )
+}
+
+fn Columns.common_step(self, arguments: [Linear]) -> Step {
+  var common = zero
+  for argument in arguments {
+    step = @step(argument)
+    :discrete(size) = step else return step
+    common = common.gcd(size).gcd(argument.constant)
+  }
+
+  :discrete(common)
 }
 
 fn Columns.find(self, variable: Variable) -> Size {
@@ -73,12 +154,12 @@ internal fn Columns.bound(self, sum: Linear, side: Side) -> Bound {
 }
 
 fn Columns.column_bound(self, column: Size, side: Side) -> Bound {
-  found = @at(column)
-  value = match side {
-    :lower => found.lower
-    :upper => found.upper
+  if @maximums.get(column) is some(helper) {
+    return if side == :lower { helper.lower } else { helper.upper }
   }
 
+  found = @at(column)
+  value = if side == :lower { found.lower } else { found.upper }
   :finite(value else return :missing(found.label, side))
 }
 
@@ -103,6 +184,8 @@ internal fn Columns.step(self, sum: Linear) -> Step {
 }
 
 fn Columns.column_step(self, column: Size) -> Step {
+  if @maximums.get(column) is some(helper) { return helper.step }
+
   found = @at(column)
   if found.is_integer { :discrete(one) } else { :continuous(found.label) }
 }

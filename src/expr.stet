@@ -37,13 +37,20 @@ every other Numeric is Operand {
 // The label lets a model tell its own variable from another model's in the same column.
 internal data Variable { column: Size, label: Text }
 
-internal data Multiple { coefficient: Number, variable: Variable }
+// A maximum has at least one argument. Minimums and absolute values are written as maximums.
+internal type Quantity = variable(Variable) | maximum(List<Expr>)
+
+internal data Multiple { coefficient: Number, quantity: Quantity }
 
 // Like terms are collected when a model takes the expression, so that adding to it stays cheap.
 pub type Expr { internal terms: List<Multiple>, internal constant: Number }
 
 internal fn Expr.of_variable(take variable: Variable) -> Expr {
-  Expr { terms: [Multiple { coefficient: one, variable }], constant: zero }
+  Expr.of_quantity(:variable(variable))
+}
+
+fn Expr.of_quantity(take quantity: Quantity) -> Expr {
+  Expr { terms: [Multiple { coefficient: one, quantity }], constant: zero }
 }
 
 pub fn constant(number: any Numeric) -> Expr { Expr { terms: [], constant: exact(number) } }
@@ -52,6 +59,15 @@ pub fn sum(take addends: List<Expr>) -> Expr {
   var total = Expr { terms: [], constant: zero }
   for addend in take addends { total.add(addend) }
   total
+}
+
+pub fn maximum(take arguments: List<Expr>) -> Expr {
+  if arguments.is_empty() { fail Refusal.no_arguments }
+  Expr.of_quantity(:maximum(arguments))
+}
+
+pub fn minimum(arguments: [Expr]) -> Expr {
+  maximum(arguments.map(argument => argument.negated())).negated()
 }
 
 fn Expr.add(edit self, take addend: Expr) {
@@ -72,6 +88,8 @@ pub fn Expr.minus(take self, other: any Operand) -> Expr fails Refusal {
 pub fn Expr.times(take self, factor: any Numeric) -> Expr fails Refusal { @scaled(exact(factor)) }
 
 pub fn Expr.negated(take self) -> Expr { @scaled(one.negated()) }
+
+pub fn Expr.abs(take self) -> Expr { Expr.of_quantity(:maximum([self, @negated()])) }
 
 fn Expr.scaled(take self, factor: Number) -> Expr {
   var product = take self

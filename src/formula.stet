@@ -12,11 +12,11 @@ internal type Formula =
   | all_of(List<Formula>)
   | any_of(List<Formula>)
 
-internal fn Formula.new(source: Condition, scope: Columns) -> Formula {
+internal fn Formula.new(source: Condition, edit scope: Columns) -> Formula {
   match source.form {
     :comparison(difference, relation) => comparison(scope.linear(difference), relation, scope)
-    :all_of(parts) => conjunction(parts.map(part => Formula(part, scope)))
-    :any_of(parts) => disjunction(parts.map(part => Formula(part, scope)))
+    :all_of(parts) => conjunction(parts.map(part => Formula(part, edit scope)))
+    :any_of(parts) => disjunction(parts.map(part => Formula(part, edit scope)))
   }
 }
 

@@ -2,7 +2,7 @@
 
 import ./expr { Expr, Variable, exact }
 import ./lp_text { Meaning, Program }
-import ./number { Number }
+import ./number { Number, greatest }
 import ./refusal { Refusal }
 import ./variables { Family }
 
@@ -70,7 +70,12 @@ pub fn Solution.values<K: Key + Copy>(self, family: Family<K>) -> Map<K, F64> fa
 fn Solution.evaluate(self, expression: Expr) -> Number fails Refusal {
   var total = expression.constant
   for term in expression.terms {
-    value = @numbers.get(term.variable) else fail :unknown_variable(term.variable.label)
+    value: Number = match term.quantity {
+      :variable(variable) => @numbers.get(variable) else fail :unknown_variable(variable.label)
+      :maximum(arguments) => greatest(arguments.map(argument => @evaluate(argument)))
+        else panic("a maximum has an argument")
+    }
+
     total = total.plus(term.coefficient.times(value))
   }
 

@@ -62,7 +62,7 @@ internal fn Column.is_binary(self) -> Bool { @is_integer and @lower == zero and 
 // CPLEX, HiGHS and SCIP read a number of this size as infinite, and would solve another model.
 const solver_infinity = 1e20
 
-internal fn check_size(number: Number, within: Str) {
+fn check_size(number: Number, within: Str) {
   fits = number.to_float() is some(float) and float.abs() < solver_infinity
   if not fits { fail Refusal.too_large(within, "{number}") }
 }
@@ -70,6 +70,11 @@ internal fn check_size(number: Number, within: Str) {
 internal fn check_sizes(sum: Linear, within: Str) {
   for term in sum.terms { check_size(term.coefficient, within) }
   check_size(sum.constant, within)
+}
+
+internal fn Column.check_bounds(self, within: Str) {
+  if @lower is some(least) { check_size(least, within) }
+  if @upper is some(most) { check_size(most, within) }
 }
 
 // Some readers refuse a file with no column or no row, or drop an objective's constant. A column

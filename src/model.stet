@@ -83,7 +83,7 @@ pub fn Model.to_lp(self, take goal: Goal = :any_feasible) -> LpFile fails Refusa
     :any_feasible => (Direction.minimize, expr.constant(0))
   }
 
-  (objective, added) = rewrite_objective(expression, @columns)
+  (objective, added) = rewrite_objective(expression, direction, @columns)
   var program = Program {
     columns: @columns + added.helpers,
     rows: @rows + added.rows,

@@ -43,7 +43,10 @@ internal fn Number.parse(text: Str) -> Number? {
   (whole, after_point) = mantissa.cut('.')
   fraction = after_point else ""
   digits = try Integer.parse_decimal(whole + fraction)
-  Number(digits, fraction.size - try (exponent else "0").to_int())
+
+  // A float's exponent has three digits at most.
+  power = try i16.of(try (exponent else "0").to_int())
+  Number(digits, fraction.size - power)
 }
 
 // Returns the nearest float, or none if the number is too large for one.
@@ -73,6 +76,16 @@ internal fn Number.times(self, other: Number) -> Number {
 internal fn Number.is_below(self, other: Number) -> Bool {
   places = max(@places, other.places)
   @digits_at(places).compare(other.digits_at(places)) < 0
+}
+
+// Returns none for an empty list.
+internal fn greatest(numbers: [Number]) -> Number? {
+  var most = try numbers.first()
+  for number in numbers {
+    if most.is_below(number) { most = number }
+  }
+
+  most
 }
 
 // Returns the greatest multiple of `step` that's at most this number. The step has to be positive.

@@ -6,6 +6,7 @@ expect "{parsed("1e+21").plus(parsed("-0.001"))}" == "999999999999999999999.999"
 expect "{parsed("-0.05")}" == "-0.05"
 expect "{parsed("-1.5e-300")}" == "-15e-301"
 expect "{parsed("-0.00")}" == "0"
+expect Number.parse(".5e-9223372036854775807") is none
 
 test "a finite float is written as a number that reads back the same, and no other is read" (
   x: F64,

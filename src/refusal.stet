@@ -13,6 +13,7 @@ pub type Refusal =
   | strict_on_continuous(within: Text, variable: Text)
   | not_finite(number: Text)
   | too_large(within: Text, number: Text)
+  | no_arguments
   | empty_domain(variable: Text)
   | declared_twice(name: Text)
   | unknown_variable(variable: Text)
@@ -28,6 +29,7 @@ pub Refusal is Shown {
       }
       :not_finite(number) => "{number} isn't a finite number"
       :too_large(within, number) => "{within} needs {number}, which solvers would read as infinity"
+      :no_arguments => "an empty list has no maximum or minimum"
       :empty_domain(variable) => "no value is within the bounds of {variable}"
       :declared_twice(name) => "{name} is declared twice"
       :unknown_variable(variable) => "the model has no variable {variable}"

@@ -3,15 +3,18 @@
 // A part of a condition may only have to hold some of the time, so it's given a *waiver*: a sum of
 // binaries that's 0 when the part has to hold, and 1 or more when it needn't. `sum <= 0` then
 // becomes `sum <= M * waiver`, where M is the most that the bounds let the sum be.
+//
+// A maximum is replaced by a helper. A solver only gains by a wrong value for that helper in the
+// direction that eases a row or improves the objective, so rows are only added to stop that one.
 
 import ./columns { Columns }
 import ./condition { Condition }
 import ./expr { Expr }
 import ./formula { Formula }
 import ./linear { Linear }
-import ./lp_text { Column, Row, Sense, check_sizes, objective_label }
+import ./lp_text { Column, Direction, Row, Sense, check_sizes, objective_label }
 import ./number { one, zero }
-import ./refusal { Refusal }
+import ./refusal { Refusal, Side }
 
 // What a model has to append to its columns and its rows.
 internal data Additions { helpers: List<Column>, rows: List<Row> }
@@ -22,14 +25,24 @@ internal fn rewrite_constraint(name: Str, required: Condition, known: [Column]) 
   rewriter.finish()
 }
 
-internal fn rewrite_objective(objective: Expr, known: [Column]) -> (Linear, Additions) {
-  rewriter = Rewriter { scope: Columns(objective_label, known) }
+internal fn rewrite_objective(
+  objective: Expr,
+  direction: Direction,
+  known: [Column],
+) -> (Linear, Additions) {
+  var rewriter = Rewriter { scope: Columns(objective_label, known) }
   sum = rewriter.scope.linear(objective)
   check_sizes(sum, objective_label)
+  rewriter.note_gain(sum, if direction == :minimize { :lower } else { :upper })
   (sum, rewriter.finish())
 }
 
-type Rewriter { scope: Columns, rows: List<Row> = [] }
+type Rewriter {
+  scope: Columns,
+  rows: List<Row> = [],
+  // The maximums' helpers that a solver would gain by moving, and toward which side.
+  gains: Set<(Size, Side)> = Set(),
+}
 
 const never_waived = Linear.of_constant(zero)
 
@@ -41,7 +54,7 @@ fn Rewriter.impose(edit self, required: Condition) {
     :comparison(difference, :equal) => @add_row(@scope.linear(difference), :equal)
     :comparison(difference, :at_least) => @add_row(@scope.linear(difference), :at_least)
     :all_of(parts) => for part in parts { @impose(part) }
-    :comparison(_, _) | :any_of(_) => @enforce(Formula(required, @scope), never_waived)
+    :comparison(_, _) | :any_of(_) => @enforce(Formula(required, edit @scope), never_waived)
   }
 }
 
@@ -102,7 +115,43 @@ fn one_minus(sum: Linear) -> Linear { Linear.of_constant(one).minus(sum) }
 
 fn Rewriter.add_row(edit self, take sum: Linear, sense: Sense) {
   check_sizes(sum, @scope.constraint)
+  if sense != :at_least { @note_gain(sum, :lower) }
+  if sense != :at_most { @note_gain(sum, :upper) }
   @rows.push(Row { label: @scope.constraint, meaning: :row(@scope.constraint), sum, sense })
 }
 
-fn Rewriter.finish(take self) -> Additions { Additions { helpers: @scope.helpers, rows: @rows } }
+// Records that a solver would gain by moving the sum toward this side.
+fn Rewriter.note_gain(edit self, sum: Linear, side: Side) {
+  for term in sum.terms {
+    if @scope.maximums.has(term.column) {
+      @gains.add((term.column, if term.coefficient.sign() > 0 { side } else { side.opposite() }))
+    }
+  }
+}
+
+fn Rewriter.finish(edit self) -> Additions {
+  // An outer maximum goes first, since its rows decide what the inner ones need.
+  maximums = @scope.maximums.entry_list()
+  for entry in reverse maximums { @pin_maximum(entry.key, entry.value.arguments) }
+  Additions { helpers: @scope.helpers, rows: replace(edit @rows, []) }
+}
+
+// A helper that's at least every argument isn't too low, and one that's at most some argument isn't
+// too high. Only the second takes binaries and bounds.
+fn Rewriter.pin_maximum(edit self, column: Size, arguments: [Linear]) {
+  // These are read first, since the helper's own rows mustn't count.
+  could_be_too_low = @gains.has((column, :lower))
+  could_be_too_high = @gains.has((column, :upper))
+  helper = Linear.of_column(column)
+
+  if could_be_too_low {
+    for argument in arguments { @add_row(argument.minus(helper), :at_most) }
+  }
+
+  if could_be_too_high {
+    @enforce_any(
+      arguments.map(argument => Formula.at_most_zero(helper.minus(argument))),
+      never_waived,
+    )
+  }
+}

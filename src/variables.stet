@@ -1,7 +1,7 @@
 // The values that a variable may take, and families of variables that are indexed by keys.
 
 import ./expr { Expr, Numeric, Variable, exact }
-import ./lp_text { Column, check_size }
+import ./lp_text { Column }
 import ./number { Number, one }
 import ./refusal { Refusal }
 
@@ -20,13 +20,13 @@ internal fn Domain.column(self, family: Str, take key: Text?) -> Column {
   label: Text = if key is some(printed) { member_label(family, printed) } else { family }
   lower = if @is_integer { @lower.map(number => number.round_up(one)) } else { @lower }
   upper = if @is_integer { @upper.map(number => number.round_down(one)) } else { @upper }
-  if lower is some(least) { check_size(least, label) }
-  if upper is some(most) { check_size(most, label) }
   if lower is some(least) and upper is some(most) and most.is_below(least) {
     fail Refusal.empty_domain(label)
   }
 
-  Column { label, meaning: :variable(family, key), is_integer: @is_integer, lower, upper }
+  column = Column { label, meaning: :variable(family, key), is_integer: @is_integer, lower, upper }
+  column.check_bounds(column.label)
+  column
 }
 
 // One variable for each key.

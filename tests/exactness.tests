@@ -2,7 +2,8 @@
 // exactly when the rules, worked out directly, are true of it.
 
 import lpmodel {
-  Condition, Expr, Model, all_of, any_of, binary, constant, continuous, infinity, integer,
+  Condition, Expr, Model, all_of, any_of, binary, constant, continuous, infinity, integer, maximum,
+  minimum,
 }
 import random
 import ./judge { Judge, unit }
@@ -11,7 +12,14 @@ type Name = x | y | count | spare | open | busy
 type Relation = at_most | equal_to | at_least | below | above | unequal_to
 
 // Numbers are in halves.
-type Amount = variable(Name) | halves(Int) | plus(Amount, Amount) | times_halves(Amount, Int)
+type Amount =
+  | variable(Name)
+  | halves(Int)
+  | plus(Amount, Amount)
+  | times_halves(Amount, Int)
+  | abs(Amount)
+  | maximum(List<Amount>)
+  | minimum(List<Amount>)
 
 type Rule =
   | compare(Amount, Relation, Amount)
@@ -32,6 +40,9 @@ fn Amount.value(self, plan: Plan) -> Int {
     :halves(halves) => halves * unit / 2
     :plus(left, right) => left.value(plan) + right.value(plan)
     :times_halves(amount, halves) => amount.value(plan) * halves / 2
+    :abs(amount) => amount.value(plan).abs()
+    :maximum(amounts) => amounts.map(amount => amount.value(plan)).max() else panic("no amounts")
+    :minimum(amounts) => amounts.map(amount => amount.value(plan)).min() else panic("no amounts")
   }
 }
 
@@ -65,6 +76,9 @@ fn Amount.stated(self, variables: [Expr]) -> Expr {
     :halves(halves) => constant(half(halves))
     :plus(left, right) => left.stated(variables).plus(right.stated(variables))
     :times_halves(amount, halves) => amount.stated(variables).times(half(halves))
+    :abs(amount) => amount.stated(variables).abs()
+    :maximum(amounts) => maximum(amounts.map(amount => amount.stated(variables)))
+    :minimum(amounts) => minimum(amounts.map(amount => amount.stated(variables)))
   }
 }
 
@@ -113,10 +127,15 @@ fn Dice.range(edit self, name: Name) -> Range {
 }
 
 fn Dice.amount(edit self, depth: Int) -> Amount {
-  match @roll(1, if depth == 0 { 3 } else { 5 }) {
+  match @roll(1, if depth == 0 { 3 } else { 9 }) {
     1 | 2 => :variable(Name.all[@roll(0, Name.all.size - 1)])
     3 => :halves(@roll(-3, 3))
-    4 => :plus(@amount(depth - 1), @amount(depth - 1))
+    4 | 5 => :plus(@amount(depth - 1), @amount(depth - 1))
+    6 => :abs(@amount(depth - 1))
+    7 => {
+      amounts = List.filled_by(@roll(1, 3), _ => @amount(depth - 1))
+      if @roll(0, 1) == 0 { :maximum(amounts) } else { :minimum(amounts) }
+    }
     else => :times_halves(@amount(depth - 1), @roll(-4, 4))
   }
 }
@@ -150,8 +169,13 @@ fn run_trial(seed: u64) -> Trial {
   var dice = Dice { source: random.new(seed) }, model = Model()
   ranges = Name.all.map(name => dice.range(name))
   variables = Name.all.map(name => ranges[Int(name)].declare(name.name, edit model))
-  var rules = List.filled_by(dice.roll(1, 2), _ => dice.rule(dice.roll(0, 3)))
-  rules.retain(rule => is_accepted(rule.stated(variables), ranges, edit model))
+  var rules = List<Rule>()
+  wanted = dice.roll(1, 2)
+  for _ in 0..10 {
+    rule = dice.rule(dice.roll(0, 3))
+    if is_accepted(rule.stated(variables), ranges, edit model) { rules.push(rule) }
+    if rules.size == wanted { break }
+  }
 
   file = Judge(model.to_lp().text)
   var verdicts = Set<Bool>()
