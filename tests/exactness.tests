@@ -2,8 +2,8 @@
 // exactly when the rules, worked out directly, are true of it.
 
 import lpmodel {
-  Condition, Expr, Model, all_of, any_of, binary, constant, continuous, infinity, integer, maximum,
-  minimum,
+  Condition, Expr, Model, Refusal, all_of, any_of, binary, constant, continuous, infinity, integer,
+  maximum, minimum,
 }
 import random
 import ./judge { Judge, unit }
@@ -162,6 +162,14 @@ fn Dice.value(edit self, range: Range) -> Int {
   @roll(first - 1, last + 1).clamp(first, last) * step * unit / 4
 }
 
+fn Dice.plan(edit self, ranges: [Range]) -> Plan {
+  Map.of(Name.all, name => (Text(name.name), @value(ranges[Int(name)])))
+}
+
+fn is_in_range(plan: Plan, ranges: [Range]) -> Bool {
+  Name.all.all(name => ranges[Int(name)].has(plan[name.name]))
+}
+
 // A trial says most if its rules allow some of the plans that are in range, and not others.
 type Trial = refused | one_sided | telling
 
@@ -180,30 +188,32 @@ fn run_trial(seed: u64) -> Trial {
   file = Judge(model.to_lp().text)
   var verdicts = Set<Bool>()
   for _ in 0..30 {
-    plan: Plan = Map.of(Name.all, name => (Text(name.name), dice.value(ranges[Int(name)])))
-    is_in_range = Name.all.all(name => ranges[Int(name)].has(plan[name.name]))
+    plan = dice.plan(ranges)
     obeys = rules.all(rule => rule.holds(plan))
-    expect file.allows(plan) == (is_in_range and obeys)
-    if is_in_range { verdicts.add(obeys) }
+    expect file.allows(plan) == (is_in_range(plan, ranges) and obeys)
+    if is_in_range(plan, ranges) { verdicts.add(obeys) }
   }
 
   if rules.is_empty() { :refused } else if verdicts.size == 2 { :telling } else { :one_sided }
 }
 
-// A refusal has to name a variable that really has the fault.
 fn is_accepted(required: Condition, ranges: [Range], edit model: Model) -> Bool {
   model.add("rule", required) catch refusal {
-    expect match refusal {
-      :missing_bound("rule", name, :lower) => range_of(name, ranges).lower_halves is none
-      :missing_bound("rule", name, :upper) => range_of(name, ranges).upper_halves is none
-      :strict_on_continuous("rule", name) => not range_of(name, ranges).is_whole
-      else => false
-    }
-
+    expect is_fair(refusal, ranges)
     return false
   }
 
   true
+}
+
+// A refusal has to name a variable that really has the fault.
+fn is_fair(refusal: Refusal, ranges: [Range]) -> Bool {
+  match refusal {
+    :missing_bound(_, name, :lower) => range_of(name, ranges).lower_halves is none
+    :missing_bound(_, name, :upper) => range_of(name, ranges).upper_halves is none
+    :strict_on_continuous(_, name) => not range_of(name, ranges).is_whole
+    else => false
+  }
 }
 
 fn range_of(name: Str, ranges: [Range]) -> Range {
@@ -216,4 +226,36 @@ test "the same holds for a thousand fixed seeds, and many of those trials are te
   set_time_limit(120s)
   trials = List.filled_by(1000, seed => run_trial(u64(seed)))
   expect trials.count(trial => trial == :telling) > 250
+}
+
+// Returns false if the objective was refused.
+fn run_objective_trial(seed: u64) -> Bool {
+  var dice = Dice { source: random.new(seed) }, model = Model()
+  ranges = Name.all.map(name => dice.range(name))
+  variables = Name.all.map(name => ranges[Int(name)].declare(name.name, edit model))
+  amount = dice.amount(3)
+  objective = amount.stated(variables)
+  is_cost = dice.roll(0, 1) == 0
+  written = model.to_lp(
+    if is_cost { :minimize(objective) } else { :maximize(objective) }
+  ) catch refusal {
+    expect is_fair(refusal, ranges)
+    return false
+  }
+
+  file = Judge(written.text)
+  improvement = if is_cost { -unit / 64 } else { unit / 64 }
+  for _ in 0..10 {
+    plan = dice.plan(ranges)
+    expect file.reaches(plan, amount.value(plan)) == is_in_range(plan, ranges)
+    expect not file.reaches(plan, amount.value(plan) + improvement)
+  }
+
+  true
+}
+
+test "the best that helpers can make of an objective is its true value" {
+  set_time_limit(120s)
+  accepted = List.filled_by(1000, seed => run_objective_trial(u64(seed)))
+  expect accepted.count(was_accepted => was_accepted) > 800
 }

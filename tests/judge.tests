@@ -9,6 +9,8 @@ data Inequality { factors: Map<Text, Int>, limit: Int }
 
 pub type Judge {
   inequalities: List<Inequality> = [],
+  // The objective's words, and then the comparison that a better value would pass.
+  objective: List<Text> = [],
   generals: List<Text> = [],
   binaries: List<Text> = [],
 }
@@ -31,7 +33,11 @@ pub fn Judge.new(text: Str) -> Judge {
 // Returns the name that the line introduces.
 fn Judge.read_line(edit self, heading: Str, words: [Str]) -> Text {
   match (heading, words) {
-    ("Minimize" | "Maximize", [name, ..]) => name.trim_suffix(":")
+    ("Minimize" | "Maximize", [name, ..]) => {
+      @objective =
+        words[1..].map(word => Text(word)) + [if heading == "Minimize" { "<=" } else { ">=" }]
+      name.trim_suffix(":")
+    }
     ("Subject To", [name, ..]) => {
       @add(words[1..])
       name.trim_suffix(":")
@@ -109,6 +115,14 @@ pub fn Judge.allows(self, plan: Map<Text, Int>) -> Bool {
   @generals.all(name => plan[name] % unit == 0)
     and @binaries.all(name => not plan.has(name) or plan[name] == 0 or plan[name] == unit)
     and search(substitute(@inequalities, plan), @binaries.filter(name => not plan.has(name)))
+}
+
+// Says whether the file allows the plan with an objective that's as good as the target, or better.
+pub fn Judge.reaches(self, plan: Map<Text, Int>, target: Int) -> Bool {
+  words = @objective + ["{F64(target) / F64(unit)}"]
+  var stricter = copy self
+  stricter.add(words.map(word => word[..]))
+  stricter.allows(plan)
 }
 
 fn substitute(inequalities: [Inequality], plan: Map<Text, Int>) -> List<Inequality> {
