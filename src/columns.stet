@@ -71,18 +71,14 @@ internal fn Columns.linear(edit self, expression: Expr) -> Linear {
 
 // Equal maximums share a helper, so that they're collected as like terms.
 fn Columns.maximum(edit self, candidates: [Linear]) -> Linear {
-  lower = @highest_lower_bound(candidates)
-  arguments: List<Linear> = if lower is :finite(floor) {
-    @contenders(candidates, floor)
-  } else {
-    candidates
-  }
-
+  arguments = @contenders(candidates)
   if arguments is [only] { return only }
   if @maximum_columns.get(arguments) is some(shared_column) {
     return Linear.of_column(shared_column)
   }
 
+  is_absolute_value = arguments is [first, second] and first == second.negated()
+  lower: Bound = if is_absolute_value { :finite(zero) } else { @highest_lower_bound(arguments) }
   upper = @highest_upper_bound(arguments)
   helper = Column {
     label: "{@constraint}.max",
@@ -99,12 +95,13 @@ fn Columns.maximum(edit self, candidates: [Linear]) -> Linear {
   Linear.of_column(column)
 }
 
-// `floor` is the greatest of the candidates' lower bounds. This returns the candidates that can be
-// above it, and the floor itself if all of those can be below it.
-fn Columns.contenders(self, candidates: [Linear], floor: Number) -> List<Linear> {
-  kept = candidates.filter(each => not @is_never_positive(each.minus(Linear.of_constant(floor))))
-  if kept.any(each => @bound(each, :lower).value() == floor) { return kept }
-  kept + [Linear.of_constant(floor)]
+// The floor is the greatest of the candidates' lower bounds. This returns the candidates that can
+// be above it, and the floor itself if all of those can be below it.
+fn Columns.contenders(self, candidates: [Linear]) -> List<Linear> {
+  :finite(least) = @highest_lower_bound(candidates) else return candidates
+  floor = Linear.of_constant(least)
+  kept = candidates.filter(each => not @is_never_positive(each.minus(floor)))
+  if kept.any(each => @bound(each, :lower).value() == least) { kept } else { kept + [floor] }
 }
 
 // One argument's lower bound is enough to bound a maximum.
@@ -116,9 +113,8 @@ fn Columns.highest_lower_bound(self, arguments: [Linear]) -> Bound {
 fn Columns.highest_upper_bound(self, arguments: [Linear]) -> Bound {
   bounds = arguments.map(argument => @bound(argument, :upper))
   if bounds.first_where(bound => bound is :missing(_, _)) is some(missing) { return missing }
-  :finite(
-    greatest(bounds.filter_map(bound => bound.value())) else panic("a maximum has an argument")
-  )
+  most = greatest(bounds.filter_map(bound => bound.value()))
+  :finite(most else panic("a maximum has an argument"))
 }
 
 fn Columns.common_step(self, arguments: [Linear]) -> Step {

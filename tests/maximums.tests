@@ -1,4 +1,4 @@
-import lpmodel { Model, constant, continuous, infinity, integer, maximum, minimum }
+import lpmodel { Model, binary, constant, continuous, infinity, integer, maximum, minimum }
 import ./helpers { rows_of }
 
 test "a limit on an absolute value needs no bounds or binaries, and equal ones are collected" {
@@ -23,6 +23,16 @@ test "a floor under an absolute value gets a binary, and constants from the boun
     far.2: - x + far.max + 8 far.choice <= 8
     far.3: x + far.max - 10 far.choice <= 0
     """
+}
+
+test "an absolute value is known not to be negative, which gives smaller constants" {
+  var model = Model()
+  x = model.variable("x", continuous(-300, 500))
+  on = model.variable("on", binary)
+  model.add("far", on.equal_to(1).implies(x.abs().at_least(2)))
+
+  expect rows_of(model).starts_with("far: 2 on - far.max <= 0\n")
+  expect model.to_lp().text.contains(" 0 <= far.max <= 500\n")
 }
 
 test "a missing bound is blamed on the declared variable, however deep it is" {
