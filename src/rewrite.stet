@@ -67,6 +67,7 @@ fn Rewriter.enforce(edit self, required: Formula, waiver: Linear) {
     :strict_on_continuous(variable) =>
       fail Refusal.strict_on_continuous(@scope.constraint, variable)
     :all_of(parts) => for part in parts { @enforce(part, waiver) }
+    // allow(may-not-terminate): each option is a part of this formula.
     :any_of(options) => @enforce_any(options, waiver)
   }
 }
