@@ -99,6 +99,7 @@ fn Program.is_portable(self) -> Bool {
 
 internal fn Program.write(self) -> Written {
   require @is_portable()
+  claim result.column_names.size == @columns.size and result.row_names.size == @rows.size
   claim are_distinct(result.column_names + result.row_names + [result.objective_name])
 
   labels = @columns.map(column => column.label) + @rows.map(row => row.label) + [objective_label]
