@@ -3,6 +3,7 @@
 ## Open questions about the spec
 - **What should "if x >= 5 then …" do when x is continuous?** It allows every x below 5 and not 5 itself, which no LP file can say. Other tools move the edge by a small epsilon, but SPEC.md says that rewriting is exact. So it's refused, naming x. "If x > 5 then …" is exact and is accepted, as is either form over integer variables.
 - **Which LP text?** SPEC.md names no solver. It's the CPLEX LP format, which most solvers read, with no indicator constraints or other extensions.
+- **Which "other programs"?** Stet programs. Keys are generic, so nothing is exported to other languages.
 
 ## Rules that must always hold
 1. The file allows exactly the plans that my model allows: none is lost, and none is let in.
@@ -11,3 +12,14 @@
 4. No two things in the file have the same name, and no name or key of mine can break the file.
 5. The value that I read back for a key is the one that the solver gave to that key's variable.
 6. Something that's refused leaves my model as it was.
+
+## Other rules
+- An integer variable's bounds are rounded inward, and bounds that leave no value are refused.
+- A variable's or family's name can be declared once, and a key once in its family. Constraints may share a name.
+- A variable from another model is refused, unless this model has one with the same name and key in the same position, as a copy of that model does.
+- A plain linear constraint is always written as one row. Parts of other conditions that the bounds decide are dropped, and a condition that can never hold becomes a row that can't, such as `0 x >= 1`.
+- Only declared bounds count. A constraint such as `x <= 10` doesn't supply a missing one.
+- Helpers are shared within a constraint, and not between constraints.
+- A name keeps ASCII letters, digits and `_(),.`, loses its quotation marks, has `_` for anything else, and is cut at 80 characters before any suffix. One that a reader could take for a keyword or a number, such as `end`, `energy` or `inflow`, begins with `_`.
+- A variable that's in no row and not in the objective is written there with a coefficient of 0, so that solvers report it.
+- An objective's constant, or a model with no variable or no row, adds a column `constant` that a row fixes at 1.

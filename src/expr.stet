@@ -110,6 +110,8 @@ pub fn Expr.equal_to(take self, other: any Operand) -> Condition fails Refusal {
   Condition { form: :comparison(@minus(other), :equal) }
 }
 
+// This, `above` and `unequal_to` are strict. Over continuous variables, a model accepts them as the
+// if of an if-then, and not as something that has to hold.
 pub fn Expr.below(take self, other: any Operand) -> Condition fails Refusal {
   Condition { form: :comparison(@minus(other), :below) }
 }

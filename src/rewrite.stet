@@ -66,8 +66,8 @@ fn Rewriter.enforce(edit self, required: Formula, waiver: Linear) {
     :at_most_zero(sum) => @add_row(sum.minus(@allowance(sum, waiver)), :at_most)
     :strict_on_continuous(variable) =>
       fail Refusal.strict_on_continuous(@scope.constraint, variable)
+    // allow(may-not-terminate): each call is given a part of this formula.
     :all_of(parts) => for part in parts { @enforce(part, waiver) }
-    // allow(may-not-terminate): each option is a part of this formula.
     :any_of(options) => @enforce_any(options, waiver)
   }
 }
