@@ -2,7 +2,7 @@ import lpmodel { Goal, Model }
 
 // Returns the rows of a model's file, one on each line.
 pub fn rows_of(model: Model, goal: Goal = :any_feasible) -> Text {
-  text = model.to_lp(goal).text
+  text = model.to_lp(goal).text.replace("\n   ", " ")
   var rows = List<Str>(), heading: Str = ""
   for line in text.lines() {
     if not line.starts_with(" ") {
