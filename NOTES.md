@@ -1,7 +1,9 @@
 # Notes
 
 ## Open questions about the spec
-- **What should "if x >= 5 then …" do when x is continuous?** It allows every x below 5 and not 5 itself, which no LP file can say. Other tools move the edge by a small epsilon, but SPEC.md says that rewriting is exact. So it's refused, naming x. "If x > 5 then …" is exact and is accepted, as is either form over integer variables.
+- **What should "if x >= 5 then …" do when x is continuous?** It allows every x below 5 and not 5 itself, which no LP file can say. Other tools move the edge by a small epsilon, but SPEC.md says that rewriting is exact. So it's refused, naming x. "If x > 5 then …" is exact and is accepted, as is either form over integer variables, if its step isn't too fine.
+- **Should other numbers that a solver may blur be refused too?** The limits look only at a strict comparison's step and its own constant. These are still written exactly: a comparison that isn't strict, such as `n >= 8.0000000001`, which a solver lets 8 pass; a large constant inside a maximum, as in `abs(n - 1e17) < 1`; and one that's derived from very wide bounds.
+- **Is a fine step refused if it only tests one binary,** as in "if 0.000001 open >= 0.000001 then …"? Yes, to keep the rule simple, though that could be written with the binary alone.
 - **Which LP text?** SPEC.md names no solver. It's the CPLEX LP format, which most solvers read, with no indicator constraints or other extensions.
 - **Which "other programs"?** Stet programs. Keys are generic, so nothing is exported to other languages.
 
@@ -12,12 +14,15 @@
 4. No two things in the file have the same name, and no name or key of mine can break the file.
 5. The value that I read back for a key is the one that the solver gave to that key's variable.
 6. Something that's refused leaves my model as it was.
+7. A strict comparison is never written with a step below 0.00001, or below 1e-12 of the size of the constant that its terms are compared with. It's refused, and my numbers are never rounded.
 
 ## Other rules
 - An integer variable's bounds are rounded inward, and bounds that leave no value are refused.
 - A variable's or family's name can be declared once, and a key once in its family. Constraints may share a name.
 - A variable from another model is refused, unless this model has one with the same name and key in the same position, as a copy of that model does.
 - A plain linear constraint is always written as one row. Parts of other conditions that the bounds decide are dropped, and a condition that can never hold becomes a row that can't, such as `0 x >= 1`.
+- A strict comparison's step and constant are taken after like terms are collected, and before its limit is moved. A maximum's step counts its arguments' constants too, so `maximum([n, 2.5])` has a step of 0.5.
+- The bounds make a strict comparison irrelevant only if it's dropped. Each part of a constraint's outermost `all_of` is written, and so can be refused, even if another part can never hold.
 - Only declared bounds count. A constraint such as `x <= 10` doesn't supply a missing one.
 - Helpers are shared within a constraint, and not between constraints.
 - A name keeps ASCII letters, digits and `_(),.`, loses its quotation marks, has `_` for anything else, and is cut at 80 characters before any suffix. One that a reader could take for a keyword or a number, such as `end`, `energy` or `inflow`, begins with `_`.

@@ -62,10 +62,28 @@ demo/main.stet is a larger example, with tuples for keys.
 A number is an Int, an F64 or a Decimal. It stands for the decimal that it prints as, and the package's arithmetic never rounds, so `0.1 x + 0.2 x - 0.3 x` cancels. A solver still has tolerances, so keep bounds tight and coefficients of similar sizes.
 
 ## What's refused
-A call fails with a `Refusal`. Apart from slips such as an unknown key, there are three:
+A call fails with a `Refusal`. Apart from slips such as an unknown key, there are four:
 - **`:missing_bound`** names the variable and the side. A comparison that only applies some of the time needs bounds on how far it can be broken. So does a maximum or an absolute value that the solver would like to be larger, or a minimum that it would like to be smaller. Limiting or minimizing a maximum needs none.
-- **`:strict_on_continuous`** names the variable. No LP file can say `x < 5` of a continuous x, and "if x >= 5 then …" needs just that. Use `above` or `below` in the if, and `at_most`, `at_least` or `equal_to` in what's required. Over integer variables, every comparison works everywhere.
+- **`:strict_on_continuous`** names the variable. No LP file can say `x < 5` of a continuous x, and "if x >= 5 then …" needs just that. Use `above` or `below` in the if, and `at_most`, `at_least` or `equal_to` in what's required.
+- **`:step_too_fine`** names the constraint and gives the step of a strict comparison over integer variables, if that's too fine for a solver. See below.
 - **`:too_large`** means that the file would hold a number of 1e20 or more, which solvers read as infinity.
+
+### Steps that are too fine
+Over integer variables, a strict comparison has a *step*, the spacing of the values that its terms can take. It's written by moving its limit to the last step before it, so `20 chairs + 60 desks < 480` has a step of 20, and becomes `<= 460`. A solver has tolerances and reads numbers as 64-bit floats, so it would miss a very small move. **A step is refused if it's below 0.00001, or below a trillionth (1e-12) of the size of the constant that the terms are compared with.** So `n < 1e12` is accepted, and `n < 1e17` isn't.
+
+That goes for `below`, `above` and `unequal_to`, whether you state them or they come from an if, a negation or `exactly_when`, and also around maximums, minimums and absolute values. A comparison that the bounds decide, or make irrelevant, is accepted. So is one that isn't strict, and a solver's tolerance still applies to that: it may let 8 pass `n >= 8.0000000001`.
+
+The way around it is to use other units or rounder numbers. If a chair takes 20 minutes and a desk an hour, count in minutes:
+
+```stet
+// This is refused, since 0.3333333333333333 chairs + desks has a step of 1e-16.
+hours = chairs.times(20.0 / 60.0).plus(desks)
+model.add("shift", hours.at_least(8).implies(overtime.equal_to(1)))
+
+// This is accepted, with a step of 20.
+minutes = chairs.times(20).plus(desks.times(60))
+model.add("shift", minutes.at_least(480).implies(overtime.equal_to(1)))
+```
 
 ## What's proved and what's tested
 Proved:
@@ -75,6 +93,7 @@ Proved:
 
 Only tested:
 - The file allows exactly the plans that the model does, and its objective keeps its value. For thousands of generated models, an exact judge that shares no code with the package reads the text, and searches for helper values at sampled plans.
+- A strict comparison is refused just when its step is too fine, and one that's accepted allows the same plans when its rows are read as floats, with a tolerance. That's tried on thousands of generated rules, whose variables have narrow ranges.
 - A refusal names a variable that really lacks that bound, or really is continuous.
 - Like terms get the right total, names are legal, and solutions are read back under the right keys.
 

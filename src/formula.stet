@@ -3,12 +3,14 @@
 import ./columns { Columns }
 import ./condition { Condition, Relation }
 import ./linear { Linear }
+import ./number { Number }
+import ./refusal { Refusal }
 
 // An empty `all_of` is true, and an empty `any_of` is false.
 internal type Formula =
   | at_most_zero(Linear)
-  // A strict comparison that no row can express. It's only refused if it isn't dropped.
-  | strict_on_continuous(variable: Text)
+  // A strict comparison that no row can express to a solver. It's only refused if it isn't dropped.
+  | unwritable(Refusal)
   | all_of(List<Formula>)
   | any_of(List<Formula>)
 
@@ -43,10 +45,21 @@ fn below_zero(take sum: Linear, scope: Columns) -> Formula {
   if scope.is_never_positive(sum.negated()) { return :any_of([]) }
 
   match scope.step(sum) {
+    :discrete(step) if is_too_fine(step, sum.constant) =>
+      :unwritable(:step_too_fine(scope.constraint, "{step}"))
     :discrete(step) =>
       at_most_zero(Linear(sum.terms, sum.constant.round_down(step).plus(step)), scope)
-    :continuous(variable) => :strict_on_continuous(variable)
+    :continuous(variable) => :unwritable(:strict_on_continuous(scope.constraint, variable))
   }
+}
+
+const finest_step = Number.power_of_ten(-5)
+const finest_relative_step = Number.power_of_ten(-12)
+
+// A solver has a tolerance and reads numbers as floats, so it may not see that a limit was moved by
+// such a step.
+fn is_too_fine(step: Number, constant: Number) -> Bool {
+  step.is_below(finest_step) or step.is_below(constant.abs().times(finest_relative_step))
 }
 
 fn conjunction(take parts: List<Formula>) -> Formula {

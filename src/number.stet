@@ -33,6 +33,7 @@ fn shifted(take digits: Integer, zeros: Size) -> Integer {
 }
 
 internal fn Number.from_int(whole: Int) -> Number { Number(Integer.from_int(whole), 0) }
+internal fn Number.power_of_ten(power: i16) -> Number { Number(Integer.from_int(1), -Int(power)) }
 
 internal const zero = Number.from_int(0)
 internal const one = Number.from_int(1)

@@ -11,6 +11,7 @@ internal table Side.opposite(self) -> Side {
 pub type Refusal =
   | missing_bound(within: Text, variable: Text, side: Side)
   | strict_on_continuous(within: Text, variable: Text)
+  | step_too_fine(within: Text, step: Text)
   | not_finite(number: Text)
   | too_large(within: Text, number: Text)
   | no_arguments
@@ -26,6 +27,10 @@ pub Refusal is Shown {
       :strict_on_continuous(within, variable) => {
         "{within} needs a strict comparison on {variable}, which is continuous. "
           + "Use above or below in an if, and at_most or at_least in what's required"
+      }
+      :step_too_fine(within, step) => {
+        "{within} needs a strict comparison with a step of {step}, which is too fine for solvers. "
+          + "Restate the rule in other units or with rounder numbers"
       }
       :not_finite(number) => "{number} isn't a finite number"
       :too_large(within, number) => "{within} needs {number}, which solvers would read as infinity"

@@ -64,8 +64,7 @@ fn Rewriter.enforce(edit self, required: Formula, waiver: Linear) {
 
   match required {
     :at_most_zero(sum) => @add_row(sum.minus(@allowance(sum, waiver)), :at_most)
-    :strict_on_continuous(variable) =>
-      fail Refusal.strict_on_continuous(@scope.constraint, variable)
+    :unwritable(reason) => fail reason
     // allow(may-not-terminate): each call is given a part of this formula.
     :all_of(parts) => for part in parts { @enforce(part, waiver) }
     :any_of(options) => @enforce_any(options, waiver)

@@ -36,6 +36,11 @@ fn Rule.amount(self, x: Int, y: Int) -> i128 {
 }
 
 fn Rule.limit(self) -> i128 { @amount(@center, 1) + @offset }
+fn Rule.step(self) -> Int { @x_factor.gcd(@y_factor) }
+
+fn Rule.is_too_fine(self) -> Bool {
+  @step() < whole / 100_000 or i128(@step()) * 1_000_000_000_000 < @limit().abs()
+}
 
 fn Rule.holds(self, plan: Plan) -> Bool {
   amount = @amount(plan.x, plan.y)
@@ -50,6 +55,12 @@ fn Rule.holds(self, plan: Plan) -> Bool {
     :if_then => is_met or plan.on == 1
     :exactly_when => is_met == (plan.on == 1)
   }
+}
+
+// When `on` is 0, "exactly when" requires the opposite comparison. That isn't strict, so its limit
+// is written as it was stated, and a solver lets a plan miss it by 1e-16.
+fn Rule.is_tolerated(self, plan: Plan) -> Bool {
+  @wording == :exactly_when and plan.on == 0 and (@amount(plan.x, plan.y) - @limit()).abs() == 1
 }
 
 fn Rule.stated(self, x: Expr, y: Expr, on: Expr) -> Condition {
@@ -141,10 +152,10 @@ fn FloatRow.new(line: Str) -> FloatRow {
   row
 }
 
-// Says whether the helpers have values that satisfy the rows. A rule has at most one helper of each
-// kind.
+// Says whether the helpers have values that satisfy the rows. A rule has at most one maximum, a
+// choice of that maximum's argument, and a choice between below and above.
 fn allows(rows: [FloatRow], plan: Plan, tolerance: F64) -> Bool {
-  [0.0, 1.0].any(choice => {
+  [(0.0, 0.0), (0.0, 1.0), (1.0, 0.0), (1.0, 1.0)].any(choices => {
     var least = -F64.infinity(), most = F64.infinity()
     for row in rows {
       var room = row.limit + tolerance, max_factor = 0.0
@@ -153,7 +164,8 @@ fn allows(rows: [FloatRow], plan: Plan, tolerance: F64) -> Bool {
           "x" => room -= factor * F64(plan.x)
           "y" => room -= factor * F64(plan.y)
           "on" => room -= factor * F64(plan.on)
-          "rule.choice" => room -= factor * choice
+          "rule.choice" => room -= factor * choices.0
+          "rule.choice.2" => room -= factor * choices.1
           "rule.max" => max_factor = factor
           else => panic("{name} is an unexpected helper")
         }
@@ -178,7 +190,14 @@ fn run_trial(seed: u64) -> Bool {
     model.variable("on", binary),
   )
 
-  model.add("rule", condition) catch _ { return false }
+  model.add("rule", condition) catch refusal {
+    expect rule.is_too_fine()
+    expect refusal is :step_too_fine("rule", step)
+      and step.to_float() == "{rule.step()}e-16".to_float()
+    return false
+  }
+
+  expect not rule.is_too_fine()
 
   // Solvers let a row be broken by a millionth, and adding floats loses a few last digits.
   tolerance = 1e-6 + 1e-14 * F64(Int(rule.limit().abs() / whole))
@@ -187,7 +206,7 @@ fn run_trial(seed: u64) -> Bool {
     for y in -reach..=reach {
       for on in 0..=1 {
         plan = Plan { x, y, on }
-        expect allows(rows, plan, tolerance) == rule.holds(plan)
+        expect allows(rows, plan, tolerance) == (rule.holds(plan) or rule.is_tolerated(plan))
       }
     }
   }
