@@ -6,7 +6,8 @@ import lpmodel {
   maximum, minimum,
 }
 import random
-import ./judge { Judge, unit }
+import ./fraction { Fraction }
+import ./judge { Judge }
 
 type Name = x | y | count | spare | open | busy
 type Relation = at_most | equal_to | at_least | below | above | unequal_to
@@ -31,29 +32,35 @@ type Rule =
 
 data Range { is_whole: Bool, lower_halves: Int?, upper_halves: Int? }
 
-// The value of each variable, in millionths.
-type Plan = Map<Text, Int>
+// The value of each variable, by name.
+type Plan = Map<Text, Fraction>
 
-fn Amount.value(self, plan: Plan) -> Int {
+fn Amount.value(self, plan: Plan) -> Fraction {
   match self {
     :variable(variable) => plan[variable.name]
-    :halves(halves) => halves * unit / 2
-    :plus(left, right) => left.value(plan) + right.value(plan)
-    :times_halves(amount, halves) => amount.value(plan) * halves / 2
+    :halves(halves) => Fraction(halves, 2)
+    :plus(left, right) => left.value(plan).plus(right.value(plan))
+    :times_halves(amount, halves) => amount.value(plan).times(Fraction(halves, 2))
     :abs(amount) => amount.value(plan).abs()
-    :maximum(amounts) => amounts.map(amount => amount.value(plan)).max() else panic("no amounts")
-    :minimum(amounts) => amounts.map(amount => amount.value(plan)).min() else panic("no amounts")
+    :maximum(amounts) => rising_values(amounts, plan)[amounts.size - 1]
+    :minimum(amounts) => rising_values(amounts, plan)[0]
   }
+}
+
+fn rising_values(amounts: [Amount], plan: Plan) -> List<Fraction> {
+  var values = amounts.map(amount => amount.value(plan))
+  values.sort_with((first, second) => first.compare(second) < 0)
+  values
 }
 
 fn Rule.holds(self, plan: Plan) -> Bool {
   match self {
-    :compare(left, :at_most, right) => left.value(plan) <= right.value(plan)
-    :compare(left, :equal_to, right) => left.value(plan) == right.value(plan)
-    :compare(left, :at_least, right) => left.value(plan) >= right.value(plan)
-    :compare(left, :below, right) => left.value(plan) < right.value(plan)
-    :compare(left, :above, right) => left.value(plan) > right.value(plan)
-    :compare(left, :unequal_to, right) => left.value(plan) != right.value(plan)
+    :compare(left, :at_most, right) => left.value(plan).compare(right.value(plan)) <= 0
+    :compare(left, :equal_to, right) => left.value(plan).compare(right.value(plan)) == 0
+    :compare(left, :at_least, right) => left.value(plan).compare(right.value(plan)) >= 0
+    :compare(left, :below, right) => left.value(plan).compare(right.value(plan)) < 0
+    :compare(left, :above, right) => left.value(plan).compare(right.value(plan)) > 0
+    :compare(left, :unequal_to, right) => left.value(plan).compare(right.value(plan)) != 0
     :all_of(rules) => rules.all(rule => rule.holds(plan))
     :any_of(rules) => rules.any(rule => rule.holds(plan))
     :negated(rule) => not rule.holds(plan)
@@ -62,10 +69,10 @@ fn Rule.holds(self, plan: Plan) -> Bool {
   }
 }
 
-fn Range.has(self, value: Int) -> Bool {
-  if @lower_halves is some(lower) and value * 2 < lower * unit { return false }
-  if @upper_halves is some(upper) and value * 2 > upper * unit { return false }
-  not @is_whole or value % unit == 0
+fn Range.has(self, value: Fraction) -> Bool {
+  if @lower_halves is some(lower) and value.compare(Fraction(lower, 2)) < 0 { return false }
+  if @upper_halves is some(upper) and value.compare(Fraction(upper, 2)) > 0 { return false }
+  not @is_whole or value.is_whole()
 }
 
 fn half(halves: Int) -> F64 { F64(halves) / 2.0 }
@@ -152,14 +159,14 @@ fn Dice.rule(edit self, depth: Int) -> Rule {
 }
 
 // Values are quarters, so that they often tie. Many are on a bound, and a few are out of range.
-fn Dice.value(edit self, range: Range) -> Int {
+fn Dice.value(edit self, range: Range) -> Fraction {
   lower = 2 * (range.lower_halves else -12)
   upper = 2 * (range.upper_halves else 12)
-  if @roll(1, 40) == 1 { return @roll(lower - 2, upper + 2) * unit / 4 }
+  if @roll(1, 40) == 1 { return Fraction(@roll(lower - 2, upper + 2), 4) }
 
   step = if range.is_whole { 4 } else { 1 }
   (first, last) = (lower.ceil_div(step), upper.floor_div(step))
-  @roll(first - 1, last + 1).clamp(first, last) * step * unit / 4
+  Fraction(@roll(first - 1, last + 1).clamp(first, last) * step, 4)
 }
 
 fn Dice.plan(edit self, ranges: [Range]) -> Plan {
@@ -244,11 +251,11 @@ fn run_objective_trial(seed: u64) -> Bool {
   }
 
   file = Judge(written.text)
-  improvement = if is_cost { -unit / 64 } else { unit / 64 }
+  improvement = Fraction.parse(if is_cost { "-1e-80" } else { "1e-80" })
   for _ in 0..10 {
     plan = dice.plan(ranges)
     expect file.reaches(plan, amount.value(plan)) == is_in_range(plan, ranges)
-    expect not file.reaches(plan, amount.value(plan) + improvement)
+    expect not file.reaches(plan, amount.value(plan).plus(improvement))
   }
 
   true

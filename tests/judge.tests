@@ -1,32 +1,41 @@
 // A slow, exact judge of which plans an LP file allows. It reads only the text, as a solver would,
 // and shares no code with the package.
 
-// Numbers are held as whole millionths.
-pub const unit = 1_000_000
+import ./fraction { Fraction }
+
+const zero = Fraction(0)
+const one = Fraction(1)
 
 // Says that the sum of each factor times its variable is at most the limit.
-data Inequality { factors: Map<Text, Int>, limit: Int }
+data Inequality { factors: Map<Text, Fraction>, limit: Fraction }
 
 pub type Judge {
   inequalities: List<Inequality> = [],
-  // The objective's words, and then the comparison that a better value would pass.
-  objective: List<Text> = [],
+  objective: Map<Text, Fraction> = Map(),
+  is_minimized: Bool = true,
   generals: List<Text> = [],
   binaries: List<Text> = [],
 }
 
-// Reads a file, and panics if it repeats a name, or a variable in a row.
+// Reads a file, and panics if it repeats a name, has a variable twice in a row, or uses a variable
+// that has no domain, which a solver would assume isn't negative.
 pub fn Judge.new(text: Str) -> Judge {
-  var judge = Judge {}, heading = "", names = List<Text>()
+  var judge = Judge {}, heading = "", names = List<Text>(), columns = List<Text>()
   for line in text.replace("\n   ", " ").lines() {
     if not line.starts_with(" ") {
       heading = line
     } else {
-      names.push(judge.read_line(heading, line.words().list()))
+      name = judge.read_line(heading, line.words().list())
+      if heading is "Bounds" | "Binaries" { columns.push(name) }
+      names.push(name)
     }
   }
 
   if Set.of(names).size < names.size { panic("a name is repeated") }
+  for factors in judge.inequalities.map(each => each.factors) + [judge.objective] {
+    if factors.any((name, _) => not columns.has(name)) { panic("a variable has no domain") }
+  }
+
   judge
 }
 
@@ -34,8 +43,8 @@ pub fn Judge.new(text: Str) -> Judge {
 fn Judge.read_line(edit self, heading: Str, words: [Str]) -> Text {
   match (heading, words) {
     ("Minimize" | "Maximize", [name, ..]) => {
-      @objective =
-        words[1..].map(word => Text(word)) + [if heading == "Minimize" { "<=" } else { ">=" }]
+      @objective = read_terms(words[1..])
+      @is_minimized = heading == "Minimize"
       name.trim_suffix(":")
     }
     ("Subject To", [name, ..]) => {
@@ -66,77 +75,78 @@ fn Judge.read_line(edit self, heading: Str, words: [Str]) -> Text {
 
 // Adds a comparison such as `- 2 x + y >= 3`.
 fn Judge.add(edit self, words: [Str]) {
-  var factors = Map<Text, Int>(), factor = unit
-  for word in words[..words.size - 2] {
+  sense = words[words.size - 2]
+  at_most = Inequality {
+    factors: read_terms(words[..words.size - 2]),
+    limit: Fraction.parse(words[words.size - 1]),
+  }
+
+  if sense != "<=" { @inequalities.push(at_most.reversed()) }
+  if sense != ">=" { @inequalities.push(at_most) }
+}
+
+fn read_terms(words: [Str]) -> Map<Text, Fraction> {
+  var factors = Map<Text, Fraction>(), factor = one
+  for word in words {
     if word == "-" {
-      factor = -unit
+      factor = one.negated()
     } else if word[0].is_digit() {
-      factor = factor.sign() * millionths(word)
+      factor = factor.times(Fraction.parse(word))
     } else if word != "+" {
       if factors.has(word) { panic("{word} is in a row twice") }
-      factors[word] = replace(edit factor, unit)
+      factors[word] = replace(edit factor, one)
     }
   }
 
-  sense = words[words.size - 2]
-  at_most = Inequality { factors, limit: millionths(words[words.size - 1]) }
-  if sense != ">=" { @inequalities.push(combine([(1, at_most)])) }
-  if sense != "<=" { @inequalities.push(combine([(-1, at_most)])) }
+  factors.retain((_, each) => each != zero)
+  factors
 }
 
-fn millionths(number: Str) -> Int {
-  (whole, after_point) = number.cut('.')
-  fraction = after_point else ""
-  if fraction.size > 6 { panic("{number} is too fine for the judge") }
-  (whole + fraction.pad_end(6, '0')).to_int() else panic("{number} isn't a number")
-}
+// Turns "at most" into "at least".
+fn Inequality.reversed(self) -> Inequality { combine([(one.negated(), self)]) }
 
-// Adds up multiples of inequalities, in lowest terms.
-fn combine(parts: [(Int, Inequality)]) -> Inequality {
-  var factors = Map<Text, Int>(), limit = 0
+// Adds up multiples of inequalities.
+fn combine(parts: [(Fraction, Inequality)]) -> Inequality {
+  var factors = Map<Text, Fraction>(), limit = zero
   for (multiple, part) in parts {
-    limit += multiple * part.limit
-    for name, factor in part.factors { factors.get_or_insert(name, 0) += multiple * factor }
+    limit = limit.plus(multiple.times(part.limit))
+    for name, factor in part.factors {
+      factors[name] = multiple.times(factor).plus(factors.get(name) else zero)
+    }
   }
 
-  factors.retain((_, factor) => factor != 0)
-  var divisor = limit.abs()
-  for _, factor in factors { divisor = divisor.gcd(factor) }
-  if divisor == 0 { return Inequality { factors, limit } }
-
-  Inequality {
-    factors: Map.of_pairs(factors.map((name, factor) => (name, factor / divisor))),
-    limit: limit / divisor,
-  }
+  factors.retain((_, factor) => factor != zero)
+  Inequality { factors, limit }
 }
 
 // Says whether the variables that the plan leaves out have values that satisfy the file.
-pub fn Judge.allows(self, plan: Map<Text, Int>) -> Bool {
-  @generals.all(name => plan[name] % unit == 0)
-    and @binaries.all(name => not plan.has(name) or plan[name] == 0 or plan[name] == unit)
+pub fn Judge.allows(self, plan: Map<Text, Fraction>) -> Bool {
+  @generals.all(name => plan[name].is_whole())
+    and @binaries.all(name => not plan.has(name) or plan[name] == zero or plan[name] == one)
     and search(substitute(@inequalities, plan), @binaries.filter(name => not plan.has(name)))
 }
 
 // Says whether the file allows the plan with an objective that's as good as the target, or better.
-pub fn Judge.reaches(self, plan: Map<Text, Int>, target: Int) -> Bool {
-  words = @objective + ["{F64(target) / F64(unit)}"]
+pub fn Judge.reaches(self, plan: Map<Text, Fraction>, target: Fraction) -> Bool {
+  at_most = Inequality { factors: @objective, limit: target }
   var stricter = copy self
-  stricter.add(words.map(word => word[..]))
+  stricter.inequalities.push(if @is_minimized { at_most } else { at_most.reversed() })
   stricter.allows(plan)
 }
 
-fn substitute(inequalities: [Inequality], plan: Map<Text, Int>) -> List<Inequality> {
-  inequalities.map(inequality => {
-    var rest = Inequality { factors: Map(), limit: inequality.limit * unit }
+// This leaves out the inequalities that the plan alone satisfies.
+fn substitute(inequalities: [Inequality], plan: Map<Text, Fraction>) -> List<Inequality> {
+  inequalities.filter_map(inequality => {
+    var rest = Inequality { factors: Map(), limit: inequality.limit }
     for name, factor in inequality.factors {
       if plan.get(name) is some(value) {
-        rest.limit -= factor * value
+        rest.limit = rest.limit.minus(factor.times(value))
       } else {
-        rest.factors[name] = factor * unit
+        rest.factors[name] = factor
       }
     }
 
-    combine([(1, rest)])
+    if rest.factors.is_empty() and rest.limit.sign() >= 0 { none } else { some(rest) }
   })
 }
 
@@ -146,20 +156,25 @@ fn search(inequalities: [Inequality], open: [Text]) -> Bool {
   if not has_real_solution(settled) { return false }
 
   next = open.first() else return true
-  [0, unit].any(value => search(substitute(inequalities, Map.of_pairs([(next, value)])), open[1..]))
+  [zero, one].any(
+    value => search(substitute(inequalities, Map.of_pairs([(next, value)])), open[1..])
+  )
 }
 
 // This is Fourier-Motzkin elimination.
 fn has_real_solution(inequalities: [Inequality]) -> Bool {
-  if inequalities.any(each => each.factors.is_empty() and each.limit < 0) { return false }
+  if inequalities.any(each => each.factors.is_empty() and each.limit.sign() < 0) { return false }
 
   open = inequalities.filter(each => not each.factors.is_empty())
   first = open.first() else return true
   name = first.factors.keys()[0]
   var rest = open.filter(each => not each.factors.has(name))
-  for ceiling in open.filter(each => (each.factors.get(name) else 0) > 0) {
-    for floor in open.filter(each => (each.factors.get(name) else 0) < 0) {
-      rest.push_unique(combine([(-floor.factors[name], ceiling), (ceiling.factors[name], floor)]))
+  for ceiling in open.filter(each => each.factors.get(name)?.sign() == 1) {
+    for floor in open.filter(each => each.factors.get(name)?.sign() == -1) {
+      rest.push_unique(combine([
+        (floor.factors[name].abs(), ceiling),
+        (ceiling.factors[name], floor),
+      ]))
     }
   }
 
@@ -186,5 +201,5 @@ test "the judge finds values for a hand-written file's helpers exactly when ther
 
   halves = each(-10..=10)
   is_allowed = -6 <= halves <= -4 or 4 <= halves <= 8
-  expect judge.allows(Map.of_pairs([("x", halves * unit / 2)])) == is_allowed
+  expect judge.allows(Map.of_pairs([("x", Fraction(halves, 2))])) == is_allowed
 }
