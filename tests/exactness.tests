@@ -1,194 +1,25 @@
 // States generated rules to the package, and has the judge check that the file allows a plan
 // exactly when the rules, worked out directly, are true of it.
 
-import lpmodel {
-  Condition, Expr, Model, Refusal, all_of, any_of, binary, constant, continuous, infinity, integer,
-  maximum, minimum,
-}
-import random
+import lpmodel { Expr, Model, binary }
+import ./dice { Dice, Numbers }
 import ./fraction { Fraction }
 import ./judge { Judge }
-
-type Name = x | y | count | spare | open | busy
-type Relation = at_most | equal_to | at_least | below | above | unequal_to
-
-// Numbers are in halves.
-type Amount =
-  | variable(Name)
-  | halves(Int)
-  | plus(Amount, Amount)
-  | times_halves(Amount, Int)
-  | abs(Amount)
-  | maximum(List<Amount>)
-  | minimum(List<Amount>)
-
-type Rule =
-  | compare(Amount, Relation, Amount)
-  | all_of(List<Rule>)
-  | any_of(List<Rule>)
-  | negated(Rule)
-  | implies(Rule, Rule)
-  | exactly_when(Rule, Rule)
-
-data Range { is_whole: Bool, lower_halves: Int?, upper_halves: Int? }
-
-// The value of each variable, by name.
-type Plan = Map<Text, Fraction>
-
-fn Amount.value(self, plan: Plan) -> Fraction {
-  match self {
-    :variable(variable) => plan[variable.name]
-    :halves(halves) => Fraction(halves, 2)
-    :plus(left, right) => left.value(plan).plus(right.value(plan))
-    :times_halves(amount, halves) => amount.value(plan).times(Fraction(halves, 2))
-    :abs(amount) => amount.value(plan).abs()
-    :maximum(amounts) => rising_values(amounts, plan)[amounts.size - 1]
-    :minimum(amounts) => rising_values(amounts, plan)[0]
-  }
-}
-
-fn rising_values(amounts: [Amount], plan: Plan) -> List<Fraction> {
-  var values = amounts.map(amount => amount.value(plan))
-  values.sort_with((first, second) => first.compare(second) < 0)
-  values
-}
-
-fn Rule.holds(self, plan: Plan) -> Bool {
-  match self {
-    :compare(left, :at_most, right) => left.value(plan).compare(right.value(plan)) <= 0
-    :compare(left, :equal_to, right) => left.value(plan).compare(right.value(plan)) == 0
-    :compare(left, :at_least, right) => left.value(plan).compare(right.value(plan)) >= 0
-    :compare(left, :below, right) => left.value(plan).compare(right.value(plan)) < 0
-    :compare(left, :above, right) => left.value(plan).compare(right.value(plan)) > 0
-    :compare(left, :unequal_to, right) => left.value(plan).compare(right.value(plan)) != 0
-    :all_of(rules) => rules.all(rule => rule.holds(plan))
-    :any_of(rules) => rules.any(rule => rule.holds(plan))
-    :negated(rule) => not rule.holds(plan)
-    :implies(first, second) => not first.holds(plan) or second.holds(plan)
-    :exactly_when(first, second) => first.holds(plan) == second.holds(plan)
-  }
-}
-
-fn Range.has(self, value: Fraction) -> Bool {
-  if @lower_halves is some(lower) and value.compare(Fraction(lower, 2)) < 0 { return false }
-  if @upper_halves is some(upper) and value.compare(Fraction(upper, 2)) > 0 { return false }
-  not @is_whole or value.is_whole()
-}
-
-fn half(halves: Int) -> F64 { F64(halves) / 2.0 }
-
-fn Amount.stated(self, variables: [Expr]) -> Expr {
-  match self {
-    :variable(variable) => variables[Int(variable)]
-    :halves(halves) => constant(half(halves))
-    :plus(left, right) => left.stated(variables).plus(right.stated(variables))
-    :times_halves(amount, halves) => amount.stated(variables).times(half(halves))
-    :abs(amount) => amount.stated(variables).abs()
-    :maximum(amounts) => maximum(amounts.map(amount => amount.stated(variables)))
-    :minimum(amounts) => minimum(amounts.map(amount => amount.stated(variables)))
-  }
-}
-
-fn Rule.stated(self, variables: [Expr]) -> Condition {
-  match self {
-    :compare(first, relation, second) => {
-      (left, right) = (first.stated(variables), second.stated(variables))
-      match relation {
-        :at_most => left.at_most(right)
-        :equal_to => left.equal_to(right)
-        :at_least => left.at_least(right)
-        :below => left.below(right)
-        :above => left.above(right)
-        :unequal_to => left.unequal_to(right)
-      }
-    }
-    :all_of(rules) => all_of(rules.map(rule => rule.stated(variables)))
-    :any_of(rules) => any_of(rules.map(rule => rule.stated(variables)))
-    :negated(rule) => rule.stated(variables).negated()
-    :implies(first, second) => first.stated(variables).implies(second.stated(variables))
-    :exactly_when(first, second) => first.stated(variables).exactly_when(second.stated(variables))
-  }
-}
-
-fn Range.declare(self, name: Str, edit model: Model) -> Expr {
-  lower = @lower_halves.map(half) else -infinity
-  upper = @upper_halves.map(half) else infinity
-  model.variable(name, if @is_whole { integer(lower, upper) } else { continuous(lower, upper) })
-}
-
-type Dice { source: random.Rng }
-
-fn Dice.roll(edit self, least: Int, most: Int) -> Int { least + @source.below(most - least + 1) }
-
-fn Dice.range(edit self, name: Name) -> Range {
-  if name is :open | :busy {
-    return Range { is_whole: true, lower_halves: 0, upper_halves: 2 }
-  }
-
-  lower = @roll(-5, 1)
-  Range {
-    is_whole: name is :count | :spare,
-    lower_halves: if @roll(1, 8) == 1 { none } else { lower },
-    upper_halves: if @roll(1, 8) == 1 { none } else { lower + @roll(1, 8) },
-  }
-}
-
-fn Dice.amount(edit self, depth: Int) -> Amount {
-  match @roll(1, if depth == 0 { 3 } else { 9 }) {
-    1 | 2 => :variable(Name.all[@roll(0, Name.all.size - 1)])
-    3 => :halves(@roll(-3, 3))
-    4 | 5 => :plus(@amount(depth - 1), @amount(depth - 1))
-    6 => :abs(@amount(depth - 1))
-    7 => {
-      amounts = List.filled_by(@roll(1, 3), _ => @amount(depth - 1))
-      if @roll(0, 1) == 0 { :maximum(amounts) } else { :minimum(amounts) }
-    }
-    else => :times_halves(@amount(depth - 1), @roll(-4, 4))
-  }
-}
-
-fn Dice.rule(edit self, depth: Int) -> Rule {
-  match @roll(1, if depth == 0 { 1 } else { 7 }) {
-    1 => :compare(@amount(2), Relation.all[@roll(0, Relation.all.size - 1)], @amount(1))
-    2 => :all_of(List.filled_by(@roll(0, 3), _ => @rule(depth - 1)))
-    3 => :negated(@rule(depth - 1))
-    4 => :implies(@rule(depth - 1), @rule(depth - 1))
-    5 => :exactly_when(@rule(depth - 1), @rule(depth - 1))
-    else => :any_of(List.filled_by(@roll(0, 3), _ => @rule(depth - 1)))
-  }
-}
-
-// Values are quarters, so that they often tie. Many are on a bound, and a few are out of range.
-fn Dice.value(edit self, range: Range) -> Fraction {
-  lower = 2 * (range.lower_halves else -12)
-  upper = 2 * (range.upper_halves else 12)
-  if @roll(1, 40) == 1 { return Fraction(@roll(lower - 2, upper + 2), 4) }
-
-  step = if range.is_whole { 4 } else { 1 }
-  (first, last) = (lower.ceil_div(step), upper.floor_div(step))
-  Fraction(@roll(first - 1, last + 1).clamp(first, last) * step, 4)
-}
-
-fn Dice.plan(edit self, ranges: [Range]) -> Plan {
-  Map.of(Name.all, name => (Text(name.name), @value(ranges[Int(name)])))
-}
-
-fn is_in_range(plan: Plan, ranges: [Range]) -> Bool {
-  Name.all.all(name => ranges[Int(name)].has(plan[name.name]))
-}
+import ./needs { goal_needs, is_fair, rule_needs }
+import ./rules { Amount, Name, Range, Rule, is_in_range }
 
 // A trial says most if its rules allow some of the plans that are in range, and not others.
 type Trial = refused | one_sided | telling
 
-fn run_trial(seed: u64) -> Trial {
-  var dice = Dice { source: random.new(seed) }, model = Model()
-  ranges = Name.all.map(name => dice.range(name))
+fn run_trial(seed: u64, numbers: Numbers) -> Trial {
+  var dice = Dice(seed, numbers), model = Model()
+  ranges = dice.ranges()
   variables = Name.all.map(name => ranges[Int(name)].declare(name.name, edit model))
   var rules = List<Rule>()
   wanted = dice.roll(1, 2)
   for _ in 0..10 {
     rule = dice.rule(dice.roll(0, 3))
-    if is_accepted(rule.stated(variables), ranges, edit model) { rules.push(rule) }
+    if is_accepted(rule, variables, ranges, edit model) { rules.push(rule) }
     if rules.size == wanted { break }
   }
 
@@ -204,58 +35,63 @@ fn run_trial(seed: u64) -> Trial {
   if rules.is_empty() { :refused } else if verdicts.size == 2 { :telling } else { :one_sided }
 }
 
-fn is_accepted(required: Condition, ranges: [Range], edit model: Model) -> Bool {
-  model.add("rule", required) catch refusal {
-    expect is_fair(refusal, ranges)
+fn is_accepted(rule: Rule, variables: [Expr], ranges: [Range], edit model: Model) -> Bool {
+  model.add("rule", rule.stated(variables)) catch refusal {
+    expect is_fair(refusal, "rule", rule_needs(rule), ranges)
     return false
   }
 
   true
 }
 
-// A refusal has to name a variable that really has the fault.
-fn is_fair(refusal: Refusal, ranges: [Range]) -> Bool {
-  match refusal {
-    :missing_bound(_, name, :lower) => range_of(name, ranges).lower_halves is none
-    :missing_bound(_, name, :upper) => range_of(name, ranges).upper_halves is none
-    :strict_on_continuous(_, name) => not range_of(name, ranges).is_whole
-    else => false
-  }
+test "a file allows exactly the plans that obey its rules" (seed: u64, numbers: Numbers) {
+  _ = run_trial(seed, numbers)
 }
-
-fn range_of(name: Str, ranges: [Range]) -> Range {
-  ranges[Int(Name.from_name(name) else panic("{name} wasn't declared"))]
-}
-
-test "a file allows exactly the plans that obey its rules" (seed: u64) { _ = run_trial(seed) }
 
 test "the same holds for a thousand fixed seeds, and many of those trials are telling" {
   set_time_limit(120s)
-  trials = List.filled_by(1000, seed => run_trial(u64(seed)))
+  numbers = each(Numbers.all)
+  trials = List.filled_by(1000, seed => run_trial(u64(seed), numbers))
   expect trials.count(trial => trial == :telling) > 250
 }
 
-// Returns false if the objective was refused.
-fn run_objective_trial(seed: u64) -> Bool {
-  var dice = Dice { source: random.new(seed) }, model = Model()
-  ranges = Name.all.map(name => dice.range(name))
-  variables = Name.all.map(name => ranges[Int(name)].declare(name.name, edit model))
-  amount = dice.amount(3)
+// Returns none if the objective was refused.
+fn text_with_goal(
+  model: Model,
+  amount: Amount,
+  variables: [Expr],
+  is_cost: Bool,
+  ranges: [Range],
+) -> Text? {
   objective = amount.stated(variables)
-  is_cost = dice.roll(0, 1) == 0
   written = model.to_lp(
     if is_cost { :minimize(objective) } else { :maximize(objective) }
   ) catch refusal {
-    expect is_fair(refusal, ranges)
-    return false
+    expect is_fair(refusal, "objective", goal_needs(amount, is_cost), ranges)
+    return none
   }
 
-  file = Judge(written.text)
-  improvement = Fraction.parse(if is_cost { "-1e-80" } else { "1e-80" })
+  written.text
+}
+
+const hair = Fraction.parse("1e-80")
+
+fn better_than(value: Fraction, is_cost: Bool) -> Fraction {
+  if is_cost { value.minus(hair) } else { value.plus(hair) }
+}
+
+// Returns false if the objective was refused.
+fn run_objective_trial(seed: u64, numbers: Numbers) -> Bool {
+  var dice = Dice(seed, numbers), model = Model()
+  ranges = dice.ranges()
+  variables = Name.all.map(name => ranges[Int(name)].declare(name.name, edit model))
+  amount = dice.amount(3)
+  is_cost = dice.roll(0, 1) == 0
+  file = Judge(text_with_goal(model, amount, variables, is_cost, ranges) else return false)
   for _ in 0..10 {
     plan = dice.plan(ranges)
     expect file.reaches(plan, amount.value(plan)) == is_in_range(plan, ranges)
-    expect not file.reaches(plan, amount.value(plan).plus(improvement))
+    expect not file.reaches(plan, better_than(amount.value(plan), is_cost))
   }
 
   true
@@ -263,6 +99,69 @@ fn run_objective_trial(seed: u64) -> Bool {
 
 test "the best that helpers can make of an objective is its true value" {
   set_time_limit(120s)
-  accepted = List.filled_by(1000, seed => run_objective_trial(u64(seed)))
+  numbers = each(Numbers.all)
+  accepted = List.filled_by(1000, seed => run_objective_trial(u64(seed), numbers))
   expect accepted.count(was_accepted => was_accepted) > 800
 }
+
+// Adds a rule that the anchor obeys, and returns it.
+fn add_feasible_rule(
+  edit dice: Dice,
+  variables: [Expr],
+  ranges: [Range],
+  edit model: Model,
+) -> Rule {
+  for _ in 0..20 {
+    rule = dice.rule(dice.roll(0, 2))
+    if rule.holds(dice.anchor) and is_accepted(rule, variables, ranges, edit model) { return rule }
+  }
+
+  :all_of([])
+}
+
+// States two rules and a goal, with a variable that's declared after the first rule's helpers.
+// Returns true if the rules and the goal both had helpers, and some plan was allowed.
+fn run_whole_trial(seed: u64, numbers: Numbers) -> Bool {
+  var dice = Dice(seed, numbers), model = Model()
+  ranges = dice.ranges()
+  variables = Name.all.map(name => ranges[Int(name)].declare(name.name, edit model))
+  first = add_feasible_rule(edit dice, variables, ranges, edit model)
+
+  var late_variables = copy variables
+  late_variables[Int(Name.open)] = model.variable("also_open", binary)
+  second = add_feasible_rule(edit dice, late_variables, ranges, edit model)
+
+  // Half of the goals repeat an amount of the first rule, which may push it the other way.
+  amount = if first is :compare(left, _, _) and dice.roll(0, 1) == 0 {
+    left
+  } else {
+    dice.amount(3)
+  }
+
+  is_cost = dice.roll(0, 1) == 0
+  text = text_with_goal(model, amount, late_variables, is_cost, ranges) else return false
+
+  file = Judge(text)
+  var allows_some = false
+  for _ in 0..10 {
+    var plan = dice.plan(ranges)
+    plan["also_open"] = plan["open"]
+    is_allowed = is_in_range(plan, ranges) and first.holds(plan) and second.holds(plan)
+    expect file.reaches(plan, amount.value(plan)) == is_allowed
+    expect not file.reaches(plan, better_than(amount.value(plan), is_cost))
+    if is_allowed { allows_some = true }
+  }
+
+  allows_some
+    and text.contains("objective.max")
+    and (text.contains("rule.max") or text.contains("rule.choice"))
+}
+
+test "rules and a goal in one file keep their plans and its value" {
+  set_time_limit(120s)
+  numbers = each(Numbers.all)
+  telling = List.filled_by(2000, seed => run_whole_trial(u64(seed), numbers))
+  expect telling.count(was_telling => was_telling) > 50
+}
+
+test "they do so for any seed" (seed: u64, numbers: Numbers) { _ = run_whole_trial(seed, numbers) }
