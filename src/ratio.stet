@@ -1,6 +1,6 @@
 // Exact fractions for claims to use, with the laws of their arithmetic. None of this is built.
 
-part proofs/ratio
+part proofs/ratio, proofs/algebra
 
 // It's in lowest terms, so `==` compares values.
 internal spec type Ratio { internal readonly numerator: Int, denominator: Int }
@@ -63,3 +63,9 @@ internal spec fn Ratio.is_whole(self) -> Bool {
 internal spec fn Ratio.negated(self) -> Ratio { @times(whole(-1)) }
 internal spec fn Ratio.minus(self, other: Ratio) -> Ratio { @plus(other.negated()) }
 internal spec fn Ratio.below(self, other: Ratio) -> Bool { not other.at_most(self) }
+
+internal spec fn Ratio.is_multiple_of(self, step: Ratio) -> Bool {
+  opaque
+
+  any count: Ratio { count.is_whole() and self == count.times(step) }
+}
