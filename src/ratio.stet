@@ -64,6 +64,12 @@ internal spec fn Ratio.negated(self) -> Ratio { @times(whole(-1)) }
 internal spec fn Ratio.minus(self, other: Ratio) -> Ratio { @plus(other.negated()) }
 internal spec fn Ratio.below(self, other: Ratio) -> Bool { not other.at_most(self) }
 
+internal spec fn Ratio.max(self, other: Ratio) -> Ratio {
+  if @at_most(other) { other } else { self }
+}
+
+internal spec fn Ratio.abs(self) -> Ratio { @max(@negated()) }
+
 internal spec fn Ratio.is_multiple_of(self, step: Ratio) -> Bool {
   opaque
 
