@@ -1,6 +1,10 @@
 // Sums of a file's columns, with like terms collected. Every row of a file is made from one.
 
 import ./number { Number, one, zero }
+import ./plans { Plan }
+import ./ratio { Ratio, whole }
+
+part proofs/linear
 
 internal data Term { column: Size, coefficient: Number }
 
@@ -14,32 +18,118 @@ spec fn is_rising(terms: [Term]) -> Bool {
   }
 }
 
+internal spec fn Term.value(self, plan: Plan) -> Ratio {
+  @coefficient.value().times(plan.at(@column))
+}
+
+internal spec fn total(terms: [Term], plan: Plan) -> Ratio {
+  if terms.size == 0 { return whole(0) }
+  total(terms[..terms.size - 1], plan).plus(terms[terms.size - 1].value(plan))
+}
+
+internal spec fn Linear.value(self, plan: Plan) -> Ratio {
+  opaque
+
+  total(@terms, plan).plus(@constant.value())
+}
+
+// Says that the sum only uses the first `count` columns.
+internal spec fn Linear.fits(self, count: Int) -> Bool {
+  every term in @terms { term.column < count }
+}
+
+internal spec fn total_of_sums(parts: [Linear], plan: Plan) -> Ratio {
+  if parts.size == 0 { return whole(0) }
+  total_of_sums(parts[..parts.size - 1], plan).plus(parts[parts.size - 1].value(plan))
+}
+
 // Collects like terms, and leaves out those that cancel.
 internal fn Linear.new(take terms: List<Term>, take constant: Number) -> Linear {
-  var collected = List<Term>()
-  for term in terms.sorted_by(each => each.column) {
-    if collected.last()?.column == term.column {
-      edit like = collected[collected.size - 1]
-      like.coefficient = like.coefficient.plus(term.coefficient)
-    } else {
-      collected.push(term)
-    }
+  claim every plan: Plan {
+    result.value(plan) == total(terms, plan).plus(constant.value())
+  }
 
-    if collected[collected.size - 1].coefficient.is_zero() { _ = collected.pop() }
+  claim result.constant == constant
+  claim every count: Int {
+    if every term in terms { term.column < count } { result.fits(count) }
+  }
+
+  sorted = terms.sorted_by(each => each.column)
+  prove every plan: Plan { total(sorted, plan) == total(old terms, plan) } by {
+    total_ignores_order(sorted, old terms, plan)
+  }
+
+  var collected = List<Term>()
+  for at, term in sorted {
+    invariant is_rising(collected)
+    invariant every kept in collected { at > 0 and kept.column <= sorted[at - 1].column }
+    invariant every plan: Plan { total(collected, plan) == total(sorted[..at], plan) }
+
+    add_last_term(edit collected, term)
+    prove every plan: Plan { total(collected, plan) == total(sorted[..at + 1], plan) }
   }
 
   Linear { terms: collected, constant }
 }
 
-internal fn Linear.of_constant(take constant: Number) -> Linear { Linear { terms: [], constant } }
+fn add_last_term(edit collected: List<Term>, term: Term) {
+  proved require is_rising(collected), every kept in collected { kept.column <= term.column }
+  claim is_rising(collected), every kept in collected { kept.column <= term.column }
+  claim every plan: Plan {
+    total(collected, plan) == total(old collected, plan).plus(term.value(plan))
+  }
+
+  if collected.last()?.column == term.column {
+    edit like = collected[collected.size - 1]
+    like.coefficient = like.coefficient.plus(term.coefficient)
+    proof like_terms_add(old collected, term, collected)
+  } else {
+    collected.push(term)
+  }
+
+  prove every plan: Plan {
+    total(collected, plan) == total(old collected, plan).plus(term.value(plan))
+  }
+
+  if collected[collected.size - 1].coefficient.is_zero() { _ = collected.pop() }
+}
+
+internal fn Linear.of_constant(take constant: Number) -> Linear {
+  claim result.terms.is_empty(), every plan: Plan { result.value(plan) == constant.value() }
+
+  Linear { terms: [], constant }
+}
 
 internal fn Linear.of_column(column: Size) -> Linear {
+  claim result.fits(column + 1), every plan: Plan { result.value(plan) == plan.at(column) }
+
   Linear { terms: [Term { column, coefficient: one }], constant: zero }
 }
 
 internal fn Linear.sum(parts: [Linear]) -> Linear {
+  claim every plan: Plan { result.value(plan) == total_of_sums(parts, plan) }
+  claim every count: Int {
+    if every part in parts { part.fits(count) } { result.fits(count) }
+  }
+
   var terms = List<Term>(), constant = zero
-  for part in parts {
+  for at, part in parts {
+    invariant every plan: Plan {
+      total(terms, plan).plus(constant.value()) == total_of_sums(parts[..at], plan)
+    }
+
+    invariant every count: Int {
+      if every each in parts { each.fits(count) } {
+        every term in terms { term.column < count }
+      }
+    }
+
+    proof sums_add(terms, constant, part)
+    prove every plan: Plan {
+      total_of_sums(parts[..at + 1], plan)
+        == total_of_sums(parts[..at], plan).plus(part.value(plan))
+    }
+
     terms.extend(part.terms)
     constant = constant.plus(part.constant)
   }
@@ -48,12 +138,33 @@ internal fn Linear.sum(parts: [Linear]) -> Linear {
 }
 
 internal fn Linear.times(self, factor: Number) -> Linear {
+  claim every plan: Plan { result.value(plan) == @value(plan).times(factor.value()) }
+  claim every count: Int {
+    if @fits(count) { result.fits(count) }
+  }
+
   terms = @terms.map(term => Term { ..term, coefficient: term.coefficient.times(factor) })
+  proof sum_scales(self, terms, factor.value())
   Linear(terms, @constant.times(factor))
 }
 
-internal fn Linear.negated(self) -> Linear { @times(one.negated()) }
-internal fn Linear.minus(self, other: Linear) -> Linear { Linear.sum([self, other.negated()]) }
+internal fn Linear.negated(self) -> Linear {
+  claim every plan: Plan { result.value(plan) == @value(plan).negated() }
+  claim every count: Int {
+    if @fits(count) { result.fits(count) }
+  }
+
+  @times(one.negated())
+}
+
+internal fn Linear.minus(self, other: Linear) -> Linear {
+  claim every plan: Plan { result.value(plan) == @value(plan).minus(other.value(plan)) }
+  claim every count: Int {
+    if @fits(count) and other.fits(count) { result.fits(count) }
+  }
+
+  Linear.sum([self, other.negated()])
+}
 
 // Returns the same sum, with a term of 0 for each column that it lacks and `is_wanted` marks.
 internal fn Linear.mentioning(self, is_wanted: [Bool]) -> Linear {

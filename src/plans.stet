@@ -1,0 +1,31 @@
+// A value for every column, for claims to range over. None of this is built.
+
+import ./ratio { Ratio, whole }
+
+internal spec type Plan = zeros | changed(Plan, Int, Ratio)
+
+internal spec fn Plan.at(self, column: Int) -> Ratio {
+  opaque
+
+  match self {
+    :zeros => whole(0)
+    :changed(earlier, changed, value) => if column == changed { value } else { earlier.at(column) }
+  }
+}
+
+internal spec fn Plan.with_value(self, column: Int, value: Ratio) -> Plan {
+  opaque
+
+  :changed(self, column, value)
+}
+
+// Says that both plans have the same values in their first `count` columns.
+internal spec fn Plan.agrees_with(self, other: Plan, count: Int) -> Bool {
+  every column in 0..count { @at(column) == other.at(column) }
+}
+
+internal proof fn one_value_changes(plan: Plan, column: Int, value: Ratio, other: Int) {
+  about plan.with_value(column, value).at(other)
+  claim plan.with_value(column, value).at(other)
+    == if other == column { value } else { plan.at(other) }
+}
