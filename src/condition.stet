@@ -1,6 +1,8 @@
 // Conditions as the planner wrote them, except that a negation is pushed down to the comparisons.
 
 import ./expr { Expr }
+import ./plans { Plan }
+import ./ratio { Ratio, whole }
 
 pub type Condition { internal form: Form }
 
@@ -9,21 +11,49 @@ internal type Relation = below | at_most | equal | at_least | above | unequal
 // A comparison is between its expression and zero.
 internal type Form = comparison(Expr, Relation) | all_of(List<Condition>) | any_of(List<Condition>)
 
+// What a condition means. It's what the rows that it becomes are proved against.
+internal spec fn Condition.holds(self, plan: Plan) -> Bool {
+  match @form {
+    :comparison(difference, relation) => relation.holds(difference.value(plan))
+    :all_of(parts) => every part in parts { part.holds(plan) }
+    :any_of(parts) => any part in parts { part.holds(plan) }
+  }
+}
+
+internal spec fn Relation.holds(self, difference: Ratio) -> Bool {
+  match self {
+    :below => difference.below(whole(0))
+    :at_most => difference.at_most(whole(0))
+    :equal => difference == whole(0)
+    :at_least => whole(0).at_most(difference)
+    :above => whole(0).below(difference)
+    :unequal => difference != whole(0)
+  }
+}
+
 pub fn all_of(take parts: List<Condition>) -> Condition { Condition { form: :all_of(parts) } }
 pub fn any_of(take parts: List<Condition>) -> Condition { Condition { form: :any_of(parts) } }
 
 // If this condition holds, then the consequence has to.
 pub fn Condition.implies(take self, take consequence: Condition) -> Condition {
+  claim every plan: Plan {
+    result.holds(plan) == (not @holds(plan) or consequence.holds(plan))
+  }
+
   any_of([@negated(), consequence])
 }
 
 // Both conditions hold, or neither does.
 pub fn Condition.exactly_when(take self, take other: Condition) -> Condition {
+  claim every plan: Plan { result.holds(plan) == (@holds(plan) == other.holds(plan)) }
+
   all_of([@implies(other), other.implies(self)])
 }
 
 // Holds exactly when this condition doesn't.
 pub fn Condition.negated(self) -> Condition {
+  claim every plan: Plan { result.holds(plan) == not @holds(plan) }
+
   match @form {
     :comparison(difference, relation) => Condition {
       form: :comparison(difference, relation.negated()),

@@ -2,7 +2,11 @@
 
 import ./condition { Condition }
 import ./number { Number, one, zero }
+import ./plans { Plan }
+import ./ratio { Ratio, whole }
 import ./refusal { Refusal }
+
+part proofs/expr
 
 // An Int, an F64 or a Decimal. Each stands for the number that it prints as, so 0.1 is one tenth.
 pub trait Numeric { internal printed(self) -> Text }
@@ -45,11 +49,40 @@ internal data Multiple { coefficient: Number, quantity: Quantity }
 // Like terms are collected when a model takes the expression, so that adding to it stays cheap.
 pub type Expr { internal terms: List<Multiple>, internal constant: Number }
 
+// What an expression comes to, for these values of its variables.
+internal spec fn Expr.value(self, plan: Plan) -> Ratio {
+  total_of_first(@terms, @terms.size, plan).plus(@constant.value())
+}
+
+internal spec fn Quantity.value(self, plan: Plan) -> Ratio {
+  match self {
+    :variable(variable) => plan.at(variable.column)
+    :maximum(arguments) => greatest_of_first(arguments, arguments.size, plan)
+  }
+}
+
+internal spec fn total_of_first(terms: [Multiple], count: Int, plan: Plan) -> Ratio {
+  if count <= 0 or count > terms.size { return whole(0) }
+  term = terms[count - 1]
+  total_of_first(terms, count - 1, plan)
+    .plus(term.quantity.value(plan).times(term.coefficient.value()))
+}
+
+internal spec fn greatest_of_first(arguments: [Expr], count: Int, plan: Plan) -> Ratio {
+  if count <= 0 or count > arguments.size { return whole(0) }
+  last = arguments[count - 1].value(plan)
+  if count == 1 { last } else { greatest_of_first(arguments, count - 1, plan).max(last) }
+}
+
 internal fn Expr.of_variable(take variable: Variable) -> Expr {
+  claim every plan: Plan { result.value(plan) == plan.at(variable.column) }
+
   Expr.of_quantity(:variable(variable))
 }
 
 fn Expr.of_quantity(take quantity: Quantity) -> Expr {
+  claim every plan: Plan { result.value(plan) == quantity.value(plan) }
+
   Expr { terms: [Multiple { coefficient: one, quantity }], constant: zero }
 }
 
@@ -62,36 +95,89 @@ pub fn sum(take addends: List<Expr>) -> Expr {
 }
 
 pub fn maximum(take arguments: List<Expr>) -> Expr {
+  claim if succeeds {
+    every plan: Plan {
+      (every argument in arguments { argument.value(plan).at_most(result.value(plan)) })
+        and any argument in arguments { argument.value(plan) == result.value(plan) }
+    }
+  }
+
+  proof greatest_is_reached(arguments, arguments.size)
+
   if arguments.is_empty() { fail Refusal.no_arguments }
   Expr.of_quantity(:maximum(arguments))
 }
 
 pub fn minimum(arguments: [Expr]) -> Expr {
+  claim if succeeds {
+    every plan: Plan {
+      (every argument in arguments { result.value(plan).at_most(argument.value(plan)) })
+        and any argument in arguments { argument.value(plan) == result.value(plan) }
+    }
+  }
+
+  prove every x: Ratio { x.negated().negated() == x } by { ratio.negation_cancels(x) }
+  prove every x: Ratio {
+    every y: Ratio { y.negated().at_most(x.negated()) == x.at_most(y) }
+  } by {
+    ratio.negation_reverses_order(x, y)
+  }
+
   maximum(arguments.map(argument => argument.negated())).negated()
 }
 
 fn Expr.add(edit self, take addend: Expr) {
+  claim every plan: Plan {
+    @value(plan) == (old self).value(plan).plus(addend.value(plan))
+  } by {
+    value_of_join(old self, addend, self, plan)
+  }
+
   @constant = @constant.plus(addend.constant)
   @terms.append(addend.terms)
 }
 
 pub fn Expr.plus(take self, other: any Operand) -> Expr fails Refusal {
+  claim every plan: Plan {
+    if succeeds {
+      result.value(plan) == @value(plan).plus(other.to_expr().value(plan))
+    }
+  }
+
   var total = take self
   total.add(other.to_expr())
   total
 }
 
 pub fn Expr.minus(take self, other: any Operand) -> Expr fails Refusal {
+  claim every plan: Plan {
+    if succeeds {
+      result.value(plan) == @value(plan).minus(other.to_expr().value(plan))
+    }
+  }
+
   @plus(other.to_expr().negated())
 }
 
 pub fn Expr.times(take self, factor: any Numeric) -> Expr fails Refusal { @scaled(exact(factor)) }
 
-pub fn Expr.negated(take self) -> Expr { @scaled(one.negated()) }
+pub fn Expr.negated(take self) -> Expr {
+  claim every plan: Plan { result.value(plan) == @value(plan).negated() }
 
-pub fn Expr.abs(take self) -> Expr { Expr.of_quantity(:maximum([self, @negated()])) }
+  @scaled(one.negated())
+}
+
+pub fn Expr.abs(take self) -> Expr {
+  claim every plan: Plan { result.value(plan) == @value(plan).abs() }
+
+  Expr.of_quantity(:maximum([self, @negated()]))
+}
 
 fn Expr.scaled(take self, factor: Number) -> Expr {
+  claim every plan: Plan { result.value(plan) == @value(plan).times(factor.value()) } by {
+    value_scales(self, result, factor.value(), plan)
+  }
+
   var product = take self
   for edit term in product.terms { term.coefficient = term.coefficient.times(factor) }
   product.constant = product.constant.times(factor)
