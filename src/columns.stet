@@ -129,10 +129,10 @@ fn Columns.common_step(self, arguments: [Linear]) -> Step {
 }
 
 fn Columns.find(self, variable: Variable) -> Size {
-  if @known.get(variable.column)?.label != variable.label {
-    fail Refusal.unknown_variable(variable.label)
-  }
-
+  is_known = @known.get(variable.column) is some(column)
+    and column.is_declared()
+    and column.label == variable.label
+  if not is_known { fail Refusal.unknown_variable(variable.label) }
   variable.column
 }
 

@@ -20,7 +20,7 @@ internal fn LpFile.new(program: Program) -> LpFile {
   for at, column in program.columns {
     name = written.column_names[at]
     meanings[name] = column.meaning
-    if column.meaning is :variable(_, _) {
+    if column.is_declared() {
       declared[name] = Variable { column: at, label: column.label }
     }
   }

@@ -57,6 +57,7 @@ internal data Written {
 
 internal const objective_label = "objective"
 
+internal fn Column.is_declared(self) -> Bool { @meaning is :variable(_, _) }
 internal fn Column.is_binary(self) -> Bool { @is_integer and @lower == zero and @upper == one }
 
 // CPLEX, HiGHS and SCIP read a number of this size as infinite, and would solve another model.

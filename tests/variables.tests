@@ -78,3 +78,13 @@ test "a key that wasn't declared is refused, and so is another model's variable"
   expect other.to_lp(:minimize(x.at(1))) fails :unknown_variable("x(1)")
   expect other.to_lp(:minimize(x.at(2))) fails :unknown_variable("x(2)")
 }
+
+test "another model's variable isn't taken for a helper that has its name and position" {
+  var model = Model(), other = Model()
+  x = model.variable("x", continuous(-5, 5))
+  model.add("load", x.abs().at_most(4))
+  _ = other.variable("x", continuous(-5, 5))
+  foreign = other.variable("load.max", continuous(0, 9))
+
+  expect model.add("cap", foreign.at_most(1)) fails :unknown_variable("load.max")
+}
