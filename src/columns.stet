@@ -1,10 +1,15 @@
 // The columns that one constraint can use, and what their bounds say about a sum of them.
 
 import ./expr { Expr, Variable }
-import ./linear { Linear, Term }
+import ./feasibility { is_in_domain, is_in_domains, share_variables }
+import ./linear { Linear, Term, all_fit, greatest_of_sums, total_of_sums }
 import ./lp_text { Column }
 import ./number { Number, greatest, one, zero }
+import ./plans { Plan }
+import ./ratio { Ratio, whole }
 import ./refusal { Refusal, Side }
+
+part proofs/bounds
 
 // Helpers are numbered after the model's columns, and are kept apart from them until the whole
 // constraint has been accepted.
@@ -30,11 +35,52 @@ fn Bound.value(self) -> Number? {
 // out.
 internal type Step = discrete(Number) | continuous(variable: Text)
 
+internal spec fn Bound.limits(self, value: Ratio, side: Side) -> Bool {
+  :finite(limit) = self else return true
+  if side == :lower { limit.value().at_most(value) } else { value.at_most(limit.value()) }
+}
+
+internal spec fn Step.reaches(self, value: Ratio) -> Bool {
+  self is not :discrete(size) or value.is_multiple_of(size.value())
+}
+
+internal spec fn Columns.count(self) -> Int { @known.size + @helpers.size }
+
+// Says that each column, and each helper, has a value in its domain.
+internal spec fn Columns.admits(self, plan: Plan) -> Bool { is_in_domains(plan, @known + @helpers) }
+
+// Says that each maximum's helper also holds that maximum.
+internal spec fn Columns.is_true_to(self, plan: Plan) -> Bool {
+  @admits(plan) and are_settled(@maximums, plan)
+}
+
+internal spec fn are_settled(maximums: Map<Size, Maximum>, plan: Plan) -> Bool {
+  opaque
+
+  every column, helper in maximums { plan.at(column) == greatest_of_sums(helper.arguments, plan) }
+}
+
+// Says that what's recorded of each maximum is true.
+internal spec fn Columns.is_sound(self) -> Bool {
+  opaque
+
+  every column, helper in @maximums {
+    every plan: Plan {
+      (if @admits(plan) {
+        helper.lower.limits(plan.at(column), :lower)
+          and helper.upper.limits(plan.at(column), :upper)
+      }) and if @is_true_to(plan) { helper.step.reaches(plan.at(column)) }
+    }
+  }
+}
+
 internal fn Columns.new(constraint: Str, known: [Column]) -> Columns {
   Columns { constraint, known }
 }
 
 internal fn Columns.at(self, column: Size) -> read Column {
+  claim column < @count() and result == (@known + @helpers)[column]
+
   if column < @known.size { @known[column] } else { @helpers[column - @known.size] }
 }
 
@@ -98,19 +144,56 @@ fn Columns.maximum(edit self, candidates: [Linear]) -> Linear {
 // The floor is the greatest of the candidates' lower bounds. This returns the candidates that can
 // be above it, and the floor itself if all of those can be below it.
 fn Columns.contenders(self, candidates: [Linear]) -> List<Linear> {
+  claim result.size > 0, if all_fit(candidates, @count()) { all_fit(result, @count()) }
+  claim every plan: Plan {
+    if @is_sound() and @admits(plan) {
+      greatest_of_sums(result, plan) == greatest_of_sums(candidates, plan)
+    }
+  }
+
   :finite(least) = @highest_lower_bound(candidates) else return candidates
   floor = Linear.of_constant(least)
-  kept = candidates.filter(each => not @is_never_positive(each.minus(floor)))
+  kept = candidates.filter(each => not @is_never_above(each, floor))
+  prove every plan: Plan {
+    if @is_sound() and @admits(plan) {
+      greatest_of_sums(kept + [floor], plan) == greatest_of_sums(candidates, plan)
+    }
+  } by {
+    prove every each in candidates {
+      kept.has(each) or each.value(plan).at_most(floor.value(plan))
+    }
+
+    floor_stands_in(candidates, kept, floor, plan)
+  }
+
   if kept.any(each => @bound(each, :lower).value() == least) { kept } else { kept + [floor] }
+}
+
+fn Columns.is_never_above(self, sum: Linear, other: Linear) -> Bool {
+  claim every plan: Plan {
+    if result and @is_sound() and @admits(plan) { sum.value(plan).at_most(other.value(plan)) }
+  } by {
+    ratio.sign_of_difference(sum.value(plan), other.value(plan))
+  }
+
+  @is_never_positive(sum.minus(other))
 }
 
 // One argument's lower bound is enough to bound a maximum.
 fn Columns.highest_lower_bound(self, arguments: [Linear]) -> Bound {
+  claim every plan: Plan {
+    if @is_sound() and @admits(plan) { result.limits(greatest_of_sums(arguments, plan), :lower) }
+  }
+
   bounds = arguments.map(argument => @bound(argument, :lower))
   :finite(greatest(bounds.filter_map(bound => bound.value())) else return bounds[0])
 }
 
 fn Columns.highest_upper_bound(self, arguments: [Linear]) -> Bound {
+  claim every plan: Plan {
+    if @is_sound() and @admits(plan) { result.limits(greatest_of_sums(arguments, plan), :upper) }
+  }
+
   bounds = arguments.map(argument => @bound(argument, :upper))
   if bounds.first_where(bound => bound is :missing(_, _)) is some(missing) { return missing }
   most = greatest(bounds.filter_map(bound => bound.value()))
@@ -118,11 +201,26 @@ fn Columns.highest_upper_bound(self, arguments: [Linear]) -> Bound {
 }
 
 fn Columns.common_step(self, arguments: [Linear]) -> Step {
+  claim every plan: Plan {
+    if @is_sound() and @is_true_to(plan) {
+      every argument in arguments { result.reaches(argument.value(plan)) }
+    }
+  }
+
   var common = zero
-  for argument in arguments {
+  for at, argument in arguments {
+    invariant every plan: Plan {
+      if @is_sound() and @is_true_to(plan) {
+        every done in 0..at { arguments[done].value(plan).is_multiple_of(common.value()) }
+      }
+    }
+
     step = @step(argument)
     :discrete(size) = step else return step
-    common = common.gcd(size).gcd(argument.constant)
+    of_terms = common.gcd(size)
+    spec earlier = common
+    common = of_terms.gcd(argument.constant)
+    proof steps_join(argument, earlier.value(), size.value(), of_terms.value(), common.value())
   }
 
   :discrete(common)
@@ -138,11 +236,22 @@ fn Columns.find(self, variable: Variable) -> Size {
 
 // Returns a number that the sum can't pass on this side while each column is within its bounds.
 internal fn Columns.bound(self, sum: Linear, side: Side) -> Bound {
+  claim every plan: Plan {
+    if @is_sound() and @admits(plan) { result.limits(sum.value(plan), side) }
+  }
+
   var total = sum.constant
-  for term in sum.terms {
+  for at, term in sum.terms {
+    invariant every plan: Plan {
+      if @is_sound() and @admits(plan) {
+        Bound.finite(total).limits(value_so_far(sum, at, plan), side)
+      }
+    }
+
     bound =
       @column_bound(term.column, if term.coefficient.sign() > 0 { side } else { side.opposite() })
     :finite(value) = bound else return bound
+    proof bounds_add(sum, at, total.value(), value.value())
     total = total.plus(term.coefficient.times(value))
   }
 
@@ -150,6 +259,10 @@ internal fn Columns.bound(self, sum: Linear, side: Side) -> Bound {
 }
 
 fn Columns.column_bound(self, column: Size, side: Side) -> Bound {
+  claim every plan: Plan {
+    if @is_sound() and @admits(plan) { result.limits(plan.at(column), side) }
+  }
+
   if @maximums.get(column) is some(helper) {
     return if side == :lower { helper.lower } else { helper.upper }
   }
@@ -160,26 +273,54 @@ fn Columns.column_bound(self, column: Size, side: Side) -> Bound {
 }
 
 internal fn Columns.is_always_positive(self, sum: Linear) -> Bool {
+  claim every plan: Plan {
+    if result and @is_sound() and @admits(plan) { whole(0).below(sum.value(plan)) }
+  }
+
   @bound(sum, :lower) is :finite(least) and least.sign() > 0
 }
 
 internal fn Columns.is_never_positive(self, sum: Linear) -> Bool {
+  claim every plan: Plan {
+    if result and @is_sound() and @admits(plan) { sum.value(plan).at_most(whole(0)) }
+  }
+
   @bound(sum, :upper) is :finite(most) and most.sign() <= 0
 }
 
 // Returns the step of the sum's terms, without its constant.
 internal fn Columns.step(self, sum: Linear) -> Step {
+  claim every plan: Plan {
+    if @is_sound() and @is_true_to(plan) { result.reaches(linear.total(sum.terms, plan)) }
+  }
+
+  proof ratio.plain_multiples(whole(0))
+
   var common = zero
-  for term in sum.terms {
+  for at, term in sum.terms {
+    invariant every plan: Plan {
+      if @is_sound() and @is_true_to(plan) {
+        linear.total(sum.terms[..at], plan).is_multiple_of(common.value())
+      }
+    }
+
     step = @column_step(term.column)
     :discrete(size) = step else return step
+    spec earlier = common
     common = common.gcd(term.coefficient.times(size))
+    proof steps_add(sum, at, earlier.value(), size.value(), common.value())
   }
 
   :discrete(common)
 }
 
 fn Columns.column_step(self, column: Size) -> Step {
+  claim every plan: Plan {
+    if @is_sound() and @is_true_to(plan) { result.reaches(plan.at(column)) }
+  } by {
+    ratio.plain_multiples(plan.at(column))
+  }
+
   if @maximums.get(column) is some(helper) { return helper.step }
 
   found = @at(column)

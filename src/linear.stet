@@ -43,6 +43,19 @@ internal spec fn total_of_sums(parts: [Linear], plan: Plan) -> Ratio {
   total_of_sums(parts[..parts.size - 1], plan).plus(parts[parts.size - 1].value(plan))
 }
 
+internal spec fn greatest_of_sums(parts: [Linear], plan: Plan) -> Ratio {
+  claim every part in parts { part.value(plan).at_most(result) }
+  claim parts.size == 0 or any part in parts { part.value(plan) == result }
+
+  if parts.size == 0 { return whole(0) }
+  last = parts[parts.size - 1].value(plan)
+  if parts.size == 1 { last } else { greatest_of_sums(parts[..parts.size - 1], plan).max(last) }
+}
+
+internal spec fn all_fit(parts: [Linear], count: Int) -> Bool {
+  every part in parts { part.fits(count) }
+}
+
 // Collects like terms, and leaves out those that cancel.
 internal fn Linear.new(take terms: List<Term>, take constant: Number) -> Linear {
   claim every plan: Plan {
@@ -109,7 +122,7 @@ internal fn Linear.of_column(column: Size) -> Linear {
 internal fn Linear.sum(parts: [Linear]) -> Linear {
   claim every plan: Plan { result.value(plan) == total_of_sums(parts, plan) }
   claim every count: Int {
-    if every part in parts { part.fits(count) } { result.fits(count) }
+    if all_fit(parts, count) { result.fits(count) }
   }
 
   var terms = List<Term>(), constant = zero
@@ -119,7 +132,7 @@ internal fn Linear.sum(parts: [Linear]) -> Linear {
     }
 
     invariant every count: Int {
-      if every each in parts { each.fits(count) } {
+      if all_fit(parts, count) {
         every term in terms { term.column < count }
       }
     }

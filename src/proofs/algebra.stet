@@ -195,3 +195,13 @@ internal proof fn multiples_are_apart(x: Ratio, y: Ratio, step: Ratio) {
     times_keeps_order(m.plus(whole(1)), n, step)
   }
 }
+
+internal proof fn signs_of_differences() {
+  claim every x: Ratio {
+    every y: Ratio {
+      x.minus(y).at_most(whole(0)) == x.at_most(y) and whole(0).at_most(x.minus(y)) == y.at_most(x)
+    }
+  } by {
+    sign_of_difference(x, y)
+  }
+}

@@ -106,3 +106,42 @@ proof fn sum_scales(sum: Linear, scaled: [Term], factor: Ratio) {
     ratio.times_distributes(total(sum.terms, plan), sum.constant.value(), factor)
   }
 }
+
+internal proof fn total_keeps_order(terms: [Term], plan: Plan, other: Plan) {
+  require every term in terms { term.value(plan).at_most(term.value(other)) }
+  decreases terms.size
+  claim total(terms, plan).at_most(total(terms, other))
+
+  if terms.last() is some(last) {
+    rest = terms[..terms.size - 1]
+    total_keeps_order(rest, plan, other)
+    ratio.sums_keep_order(
+      total(rest, plan),
+      last.value(plan),
+      total(rest, other),
+      last.value(other),
+    )
+  }
+}
+
+internal proof fn sum_ignores_later_columns(sum: Linear, plan: Plan, other: Plan, count: Int) {
+  require sum.fits(count), plan.agrees_with(other, count)
+  claim sum.value(plan) == sum.value(other)
+
+  total_keeps_order(sum.terms, plan, other)
+  total_keeps_order(sum.terms, other, plan)
+}
+
+internal proof fn greatest_ignores_later_columns(
+  parts: [Linear],
+  plan: Plan,
+  other: Plan,
+  count: Int,
+) {
+  require all_fit(parts, count), plan.agrees_with(other, count)
+  claim greatest_of_sums(parts, plan) == greatest_of_sums(parts, other)
+
+  prove every part in parts { part.value(plan) == part.value(other) } by {
+    sum_ignores_later_columns(part, plan, other, count)
+  }
+}

@@ -1,0 +1,57 @@
+// Which plans some columns and rows allow. These are words for claims, and none of them is built.
+
+import ./lp_text { Column, Row, Sense }
+import ./plans { Plan }
+import ./ratio { Ratio, whole }
+
+internal spec fn is_in_domain(value: Ratio, column: Column) -> Bool {
+  (column.lower is not some(least) or least.value().at_most(value))
+    and (column.upper is not some(most) or value.at_most(most.value()))
+    and (value.is_whole() or not column.is_integer)
+}
+
+internal spec fn is_in_domains(plan: Plan, columns: [Column]) -> Bool {
+  opaque
+
+  every at, column in columns { is_in_domain(plan.at(at), column) }
+}
+
+internal spec fn has_sign(value: Ratio, sense: Sense) -> Bool {
+  match sense {
+    :at_most => value.at_most(whole(0))
+    :equal => value == whole(0)
+    :at_least => whole(0).at_most(value)
+  }
+}
+
+internal spec fn satisfies(plan: Plan, rows: [Row]) -> Bool {
+  opaque
+
+  every row in rows { has_sign(row.sum.value(plan), row.sense) }
+}
+
+// Says that two plans give each declared variable the same value, whatever their helpers hold.
+internal spec fn share_variables(plan: Plan, other: Plan, columns: [Column]) -> Bool {
+  opaque
+
+  every at, column in columns {
+    if column.meaning is :variable(_, _) { plan.at(at) == other.at(at) }
+  }
+}
+
+// Says that `solved` is the plan, with values for the helpers that satisfy every domain and row.
+internal spec fn solves(solved: Plan, plan: Plan, columns: [Column], rows: [Row]) -> Bool {
+  opaque
+
+  share_variables(solved, plan, columns)
+    and is_in_domains(solved, columns)
+    and satisfies(solved, rows)
+}
+
+internal spec fn is_feasible(plan: Plan, columns: [Column], rows: [Row]) -> Bool {
+  any solved: Plan { solves(solved, plan, columns, rows) }
+}
+
+internal spec fn rows_fit(rows: [Row], column_count: Int) -> Bool {
+  every row in rows { row.sum.fits(column_count) }
+}
