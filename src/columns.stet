@@ -1,7 +1,7 @@
 // The columns that one constraint can use, and what their bounds say about a sum of them.
 
-import ./expr { Expr, Variable }
-import ./feasibility { is_in_domain, is_in_domains, share_variables }
+import ./expr { Expr, Quantity, Variable }
+import ./feasibility { is_bit, is_in_domain, is_in_domains, is_zero_or_one, share_variables }
 import ./linear { Linear, Term, all_fit, greatest_of_sums, total_of_sums }
 import ./lp_text { Column }
 import ./number { Number, greatest, one, zero }
@@ -9,13 +9,13 @@ import ./plans { Plan }
 import ./ratio { Ratio, whole }
 import ./refusal { Refusal, Side }
 
-part proofs/bounds
+part proofs/bounds, proofs/helpers
 
 // Helpers are numbered after the model's columns, and are kept apart from them until the whole
 // constraint has been accepted.
 internal type Columns {
   internal readonly constraint: Str,
-  known: [Column],
+  internal readonly known: [Column],
   internal readonly helpers: List<Column> = [],
   // The helpers that stand for maximums, by column. Each comes after those in its arguments.
   internal readonly maximums: Map<Size, Maximum> = Map(),
@@ -74,7 +74,61 @@ internal spec fn Columns.is_sound(self) -> Bool {
   }
 }
 
+// Says that each helper is a binary or a maximum, and has room for the value that it's meant to
+// hold.
+internal spec fn Columns.is_valid(self) -> Bool {
+  @is_sound() and @is_well_formed() and @is_indexed()
+}
+
+internal spec fn Columns.is_well_formed(self) -> Bool {
+  opaque
+
+  (every at, helper in @helpers {
+    helper.meaning is :helper(_) and (@maximums.has(@known.size + at) or is_zero_or_one(helper))
+  })
+    and every column, helper in @maximums {
+      @known.size <= column < @count()
+        and can_hold((@known + @helpers)[column], helper.arguments, (@known + @helpers)[..column])
+    }
+}
+
+// Says that the helper's domain has the maximum of these sums of earlier columns.
+internal spec fn can_hold(helper: Column, arguments: [Linear], earlier: [Column]) -> Bool {
+  opaque
+
+  arguments.size > 0 and all_fit(arguments, earlier.size) and every plan: Plan {
+    if is_in_domains(plan, earlier) { is_in_domain(greatest_of_sums(arguments, plan), helper) }
+  }
+}
+
+internal spec fn Columns.is_indexed(self) -> Bool {
+  opaque
+
+  every arguments, column in @maximum_columns { @maximums.get(column)?.arguments == arguments }
+}
+
+// Says that helpers have only been added.
+internal spec fn Columns.extends(self, earlier: Columns) -> Bool {
+  @is_valid()
+    and @known == earlier.known
+    and earlier.count() <= @count()
+    and (every column in 0..earlier.count() {
+      @maximums.has(column) == earlier.maximums.has(column)
+    })
+    and every plan: Plan {
+      (if @admits(plan) { earlier.admits(plan) })
+        and if are_settled(@maximums, plan) { are_settled(earlier.maximums, plan) }
+    }
+}
+
+// Says that `solved` is the planner's plan, with true values for the helpers.
+internal spec fn Columns.completes(self, solved: Plan, plan: Plan) -> Bool {
+  @is_true_to(solved) and share_variables(solved, plan, @known)
+}
+
 internal fn Columns.new(constraint: Str, known: [Column]) -> Columns {
+  claim result.is_valid() and result.known == known and result.helpers.is_empty()
+
   Columns { constraint, known }
 }
 
@@ -90,41 +144,107 @@ fn Columns.add_helper(edit self, take helper: Column) -> Size {
 }
 
 // Adds a binary helper.
-internal fn Columns.add_choice(edit self) -> Linear {
-  Linear.of_column(@add_helper(Column {
+internal fn Columns.add_choice(edit self) -> Size {
+  proved require @is_valid()
+  claim @extends(old self) and identical(@maximums, old @maximums)
+  claim result == (old self).count() and @count() == result + 1
+  claim every plan: Plan {
+    if @admits(plan) { is_bit(plan.at(result)) }
+  }
+
+  column = @add_helper(Column {
     label: "{@constraint}.choice",
     meaning: :helper(@constraint),
     is_integer: true,
     lower: zero,
     upper: one,
-  }))
+  })
+
+  proof choice_keeps_validity(old self, self, @helpers[@helpers.size - 1])
+  proof binaries_are_bits(self, column)
+  column
 }
 
 // Returns the expression with a helper in place of each maximum.
 internal fn Columns.linear(edit self, expression: Expr) -> Linear {
-  var parts: List<Linear> = [Linear.of_constant(expression.constant)]
-  for term in expression.terms {
-    quantity = match term.quantity {
-      :variable(variable) => Linear.of_column(@find(variable))
-      :maximum(arguments) => @maximum(arguments.map(argument => @linear(argument)))
+  proved require @is_valid()
+  claim if succeeds { @extends(old self) and result.fits(@count()) }
+  claim if succeeds {
+    every solved: Plan {
+      every plan: Plan {
+        if @completes(solved, plan) { result.value(solved) == expression.value(plan) }
+      }
     }
-
-    parts.push(quantity.times(term.coefficient))
   }
 
+  var parts = List<Linear>()
+  for at, term in expression.terms {
+    invariant @extends(old self) and all_fit(parts, @count())
+    invariant every solved: Plan {
+      every plan: Plan {
+        if @completes(solved, plan) {
+          total_of_sums(parts, solved) == expr.total_of_first(expression.terms, at, plan)
+        }
+      }
+    }
+
+    parts.push(@quantity(term.quantity).times(term.coefficient))
+  }
+
+  parts.push(Linear.of_constant(expression.constant))
   Linear.sum(parts)
+}
+
+fn Columns.quantity(edit self, quantity: Quantity) -> Linear {
+  proved require @is_valid()
+  claim if succeeds { @extends(old self) and result.fits(@count()) }
+  claim if succeeds {
+    every solved: Plan {
+      every plan: Plan {
+        if @completes(solved, plan) { result.value(solved) == quantity.value(plan) }
+      }
+    }
+  }
+
+  match quantity {
+    :variable(variable) => Linear.of_column(@find(variable))
+    :maximum(arguments) => {
+      var candidates = List<Linear>()
+      for at, argument in arguments {
+        invariant @extends(old self) and all_fit(candidates, @count()) and candidates.size == at
+        invariant every solved: Plan {
+          every plan: Plan {
+            if @completes(solved, plan) {
+              greatest_of_sums(candidates, solved) == expr.greatest_of_first(arguments, at, plan)
+            }
+          }
+        }
+
+        candidates.push(@linear(argument))
+      }
+
+      @maximum(candidates)
+    }
+  }
 }
 
 // Equal maximums share a helper, so that they're collected as like terms.
 fn Columns.maximum(edit self, candidates: [Linear]) -> Linear {
+  proved require @is_valid(), all_fit(candidates, @count())
+  claim if succeeds { @extends(old self) and result.fits(@count()) }
+  claim if succeeds {
+    every plan: Plan {
+      if @is_true_to(plan) { result.value(plan) == greatest_of_sums(candidates, plan) }
+    }
+  }
+
   arguments = @contenders(candidates)
   if arguments is [only] { return only }
   if @maximum_columns.get(arguments) is some(shared_column) {
     return Linear.of_column(shared_column)
   }
 
-  is_absolute_value = arguments is [first, second] and first == second.negated()
-  lower: Bound = if is_absolute_value { :finite(zero) } else { @highest_lower_bound(arguments) }
+  lower = @floor_of_maximum(arguments)
   upper = @highest_upper_bound(arguments)
   helper = Column {
     label: "{@constraint}.max",
@@ -135,10 +255,24 @@ fn Columns.maximum(edit self, candidates: [Linear]) -> Linear {
 
   helper.check_bounds(@constraint)
 
+  step = @common_step(arguments)
   column = @add_helper(helper)
   @maximum_columns[arguments] = column
-  @maximums[column] = Maximum { lower, upper, step: @common_step(arguments), arguments }
+  @maximums[column] = Maximum { lower, upper, step, arguments }
+  proof maximum_keeps_validity(old self, self, @helpers[@helpers.size - 1], @maximums[column])
   Linear.of_column(column)
+}
+
+// An absolute value is never negative.
+fn Columns.floor_of_maximum(self, arguments: [Linear]) -> Bound {
+  claim every plan: Plan {
+    if @is_sound() and @admits(plan) { result.limits(greatest_of_sums(arguments, plan), :lower) }
+  } by {
+    ratio.sign_of_negation(arguments[arguments.size - 1].value(plan))
+  }
+
+  is_absolute_value = arguments is [first, second] and first == second.negated()
+  if is_absolute_value { :finite(zero) } else { @highest_lower_bound(arguments) }
 }
 
 // The floor is the greatest of the candidates' lower bounds. This returns the candidates that can
@@ -227,6 +361,15 @@ fn Columns.common_step(self, arguments: [Linear]) -> Step {
 }
 
 fn Columns.find(self, variable: Variable) -> Size {
+  claim if succeeds { result == variable.column and result < @known.size }
+  claim if succeeds {
+    every solved: Plan {
+      every plan: Plan {
+        if share_variables(solved, plan, @known) { solved.at(result) == plan.at(result) }
+      }
+    }
+  }
+
   is_known = @known.get(variable.column) is some(column)
     and column.is_declared()
     and column.label == variable.label

@@ -16,6 +16,12 @@ internal spec fn is_in_domains(plan: Plan, columns: [Column]) -> Bool {
   every at, column in columns { is_in_domain(plan.at(at), column) }
 }
 
+internal spec fn is_zero_or_one(column: Column) -> Bool {
+  column.is_integer and column.lower?.value() == whole(0) and column.upper?.value() == whole(1)
+}
+
+internal spec fn is_bit(value: Ratio) -> Bool { value == whole(0) or value == whole(1) }
+
 internal spec fn has_sign(value: Ratio, sense: Sense) -> Bool {
   match sense {
     :at_most => value.at_most(whole(0))

@@ -88,7 +88,7 @@ fn Rewriter.enforce_any(edit self, options: [Formula], waiver: Linear) {
   var unflagged = options.filter(option => @own_flag(option) is none)
   fallback = unflagged.pop()
   for option in unflagged {
-    flag = @scope.add_choice()
+    flag = Linear.of_column(@scope.add_choice())
     @enforce(option, one_minus(flag))
     flags.push(flag)
   }

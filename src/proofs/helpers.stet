@@ -1,0 +1,81 @@
+// Adding a helper keeps all that's known of the earlier columns.
+
+part of columns
+
+internal proof fn binaries_are_bits(scope: Columns, column: Int) {
+  require 0 <= column < scope.count(), is_zero_or_one((scope.known + scope.helpers)[column])
+  claim every plan: Plan {
+    if scope.admits(plan) { is_bit(plan.at(column)) }
+  } by {
+    prove is_in_domain(plan.at(column), (scope.known + scope.helpers)[column])
+    ratio.whole_is_its_numerator(plan.at(column))
+  }
+}
+
+proof fn earlier_columns_stay(before: Columns, after: Columns, helper: Column) {
+  require after.known == before.known, after.helpers == before.helpers + [helper]
+  claim every plan: Plan {
+    if after.admits(plan) {
+      before.admits(plan) and is_in_domain(plan.at(before.count()), helper)
+    }
+  }
+
+  claim every count in 0..=before.count() {
+    (after.known + after.helpers)[..count] == (before.known + before.helpers)[..count]
+  }
+
+  prove after.known + after.helpers == (before.known + before.helpers) + [helper]
+}
+
+proof fn choice_keeps_validity(before: Columns, after: Columns, helper: Column) {
+  require before.is_valid(), after.known == before.known, after.helpers == before.helpers + [helper]
+  require helper.meaning is :helper(_), is_zero_or_one(helper)
+  require identical(after.maximums, before.maximums)
+  require identical(after.maximum_columns, before.maximum_columns)
+  claim after.extends(before)
+
+  earlier_columns_stay(before, after, helper)
+  prove after.is_sound()
+  prove after.is_indexed()
+  prove after.is_well_formed()
+}
+
+proof fn maximum_keeps_validity(before: Columns, after: Columns, helper: Column, added: Maximum) {
+  require before.is_valid(), after.known == before.known, after.helpers == before.helpers + [helper]
+  require helper.meaning is :helper(_), not helper.is_integer
+  require helper.lower == added.lower.value(), helper.upper == added.upper.value()
+  require after.maximums.get(before.count()) == added
+  require every other: Size {
+    other == before.count() or after.maximums.get(other) == before.maximums.get(other)
+  }
+
+  require every arguments, column in after.maximum_columns {
+    before.maximum_columns.get(arguments) == column
+      or (arguments == added.arguments and column == before.count())
+  }
+
+  require added.arguments.size > 0, all_fit(added.arguments, before.count())
+  require every plan: Plan {
+    most = greatest_of_sums(added.arguments, plan)
+    (if before.admits(plan) {
+      added.lower.limits(most, :lower) and added.upper.limits(most, :upper)
+    }) and if before.is_true_to(plan) { added.step.reaches(most) }
+  }
+
+  claim after.extends(before)
+
+  earlier_columns_stay(before, after, helper)
+  prove not before.maximums.has(before.count())
+  prove every column, earlier in before.maximums { after.maximums.get(column) == earlier }
+  prove every plan: Plan {
+    if are_settled(after.maximums, plan) {
+      are_settled(before.maximums, plan)
+        and plan.at(before.count()) == greatest_of_sums(added.arguments, plan)
+    }
+  }
+
+  prove can_hold(helper, added.arguments, before.known + before.helpers)
+  prove after.is_sound()
+  prove after.is_indexed()
+  prove after.is_well_formed()
+}
