@@ -7,14 +7,21 @@
 // A maximum is replaced by a helper. A solver only gains by a wrong value for that helper in the
 // direction that eases a row or improves the objective, so rows are only added to stop that one.
 
-import ./columns { Columns }
+import ./columns { Columns, Maximum, are_settled }
 import ./condition { Condition }
 import ./expr { Expr }
+import ./feasibility {
+  has_sign, is_bit, is_in_domain, is_in_domains, rows_fit, satisfies, share_variables, solves,
+}
 import ./formula { Formula }
-import ./linear { Linear }
+import ./linear { Linear, Term, all_fit, greatest_of_sums, total_of_sums }
 import ./lp_text { Column, Direction, Row, Sense, check_sizes, objective_label }
 import ./number { one, zero }
+import ./plans { Plan }
+import ./ratio { Ratio, whole }
 import ./refusal { Refusal, Side }
+
+part proofs/rewriter, proofs/waivers
 
 // What a model has to append to its columns and its rows.
 internal data Additions { helpers: List<Column>, rows: List<Row> }
@@ -37,11 +44,15 @@ internal fn rewrite_objective(
   (sum, rewriter.finish())
 }
 
+type Gains = Set<(Size, Side)>
+
 type Rewriter {
   scope: Columns,
   rows: List<Row> = [],
   // The maximums' helpers that a solver would gain by moving, and toward which side.
-  gains: Set<(Size, Side)> = Set(),
+  gains: Gains = Set(),
+  // The option that each binary helper stands for, by column.
+  choices: ProofOnly<SpecMap<Size, Formula>> = proof_only(SpecMap<Size, Formula>()),
 }
 
 const never_waived = Linear.of_constant(zero)
@@ -49,34 +60,137 @@ const never_waived = Linear.of_constant(zero)
 // A plain linear constraint is written as it stands, even if the bounds decide it, since the
 // planner may look for its row in the solver's report.
 fn Rewriter.impose(edit self, required: Condition) {
-  match required.form {
-    :comparison(difference, :at_most) => @add_row(@scope.linear(difference), :at_most)
-    :comparison(difference, :equal) => @add_row(@scope.linear(difference), :equal)
-    :comparison(difference, :at_least) => @add_row(@scope.linear(difference), :at_least)
-    :all_of(parts) => for part in parts { @impose(part) }
-    :comparison(_, _) | :any_of(_) => @enforce(Formula(required, edit @scope), never_waived)
+  proved require @is_valid()
+  claim if succeeds { @extends(old self) }
+  claim if succeeds {
+    every solved: Plan {
+      every plan: Plan {
+        if @scope.completes(solved, plan) { @decides(old self, solved, required.holds(plan)) }
+      }
+    }
   }
+
+  match required.form {
+    :comparison(difference, :at_most) => @add_comparison(difference, :at_most)
+    :comparison(difference, :equal) => @add_comparison(difference, :equal)
+    :comparison(difference, :at_least) => @add_comparison(difference, :at_least)
+    :all_of(parts) => for at, part in parts {
+      invariant @extends(old self)
+      invariant every solved: Plan {
+        every plan: Plan {
+          if @scope.completes(solved, plan) {
+            @decides(old self, solved, every done in 0..at { parts[done].holds(plan) })
+          }
+        }
+      }
+
+      @impose(part)
+    }
+    :comparison(_, _) | :any_of(_) => @add_formula(required)
+  }
+}
+
+fn Rewriter.add_comparison(edit self, difference: Expr, sense: Sense) {
+  proved require @is_valid()
+  claim if succeeds { @extends(old self) }
+  claim if succeeds {
+    every solved: Plan {
+      every plan: Plan {
+        if @scope.completes(solved, plan) {
+          @decides(old self, solved, has_sign(difference.value(plan), sense))
+        }
+      }
+    }
+  }
+
+  sum = @scope.linear(difference)
+  proof wider_scope_is_valid(old self, self)
+  @add_row(sum, sense)
+}
+
+fn Rewriter.add_formula(edit self, required: Condition) {
+  proved require @is_valid()
+  claim if succeeds { @extends(old self) }
+  claim if succeeds {
+    every solved: Plan {
+      every plan: Plan {
+        if @scope.completes(solved, plan) { @decides(old self, solved, required.holds(plan)) }
+      }
+    }
+  }
+
+  reduced = Formula(required, edit @scope)
+  proof wider_scope_is_valid(old self, self)
+  prove every plan: Plan { never_waived.value(plan) == whole(0) }
+  @enforce(reduced, never_waived)
 }
 
 // Adds rows that can be satisfied exactly when the formula holds or the waiver isn't 0.
 fn Rewriter.enforce(edit self, required: Formula, waiver: Linear) {
+  proved require @is_valid(), required.fits(@scope.count()), waiver.fits(@scope.count())
+  claim if succeeds { @adds_rows_to(old self) }
+  claim if succeeds {
+    every plan: Plan {
+      if @accepts(plan) and waiver.value(plan).at_most(whole(0)) {
+        required.holds(plan, unknown: false)
+      }
+    }
+  }
+
+  claim if succeeds {
+    every plan: Plan {
+      if is_met(required.holds(plan, unknown: true), waiver.value(plan)) { @keeps(old self, plan) }
+    }
+  }
+
   if @scope.is_always_positive(waiver) { return }
 
   match required {
-    :at_most_zero(sum) => @add_row(sum.minus(@allowance(sum, waiver)), :at_most)
+    :at_most_zero(sum) => @add_row(@relaxed(sum, waiver), :at_most)
     :unwritable(reason) => fail reason
-    // allow(may-not-terminate): each call is given a part of this formula.
-    :all_of(parts) => for part in parts { @enforce(part, waiver) }
+    :all_of(parts) => for at, part in parts {
+      invariant @adds_rows_to(old self)
+      invariant every plan: Plan {
+        if @accepts(plan) and waiver.value(plan).at_most(whole(0)) {
+          every done in 0..at { parts[done].holds(plan, unknown: false) }
+        }
+      }
+
+      invariant every plan: Plan {
+        if is_met(required.holds(plan, unknown: true), waiver.value(plan)) {
+          @keeps(old self, plan)
+        }
+      }
+
+      // allow(may-not-terminate): each call is given a part of this formula.
+      @enforce(part, waiver)
+    }
     :any_of(options) => @enforce_any(options, waiver)
   }
 }
 
-// Returns M * waiver.
-fn Rewriter.allowance(self, sum: Linear, waiver: Linear) -> Linear {
-  if waiver == never_waived { return never_waived }
+// Returns sum - M * waiver.
+fn Rewriter.relaxed(self, sum: Linear, waiver: Linear) -> Linear {
+  proved require @scope.is_sound(), sum.fits(@scope.count()), waiver.fits(@scope.count())
+  claim if succeeds { result.fits(@scope.count()) }
+
+  // M lets no plan in while there's no waiver, and is large enough to cut none off when there is.
+  claim if succeeds {
+    every plan: Plan {
+      if @scope.admits(plan) {
+        is_relaxation(result.value(plan), sum.value(plan), waiver.value(plan))
+      }
+    }
+  }
+
+  if waiver == never_waived { return sum }
 
   match @scope.bound(sum, :upper) {
-    :finite(most) => waiver.times(most)
+    :finite(most) if most.sign() <= 0 => sum
+    :finite(most) => {
+      proof constant_is_enough(most.value())
+      sum.minus(waiver.times(most))
+    }
     :missing(variable, side) => fail Refusal.missing_bound(@scope.constraint, variable, side)
   }
 }
@@ -84,45 +198,161 @@ fn Rewriter.allowance(self, sum: Linear, waiver: Linear) -> Linear {
 // Each option but one has a flag, which can only be 1 if that option holds. The one that's left has
 // to hold unless a flag is 1.
 fn Rewriter.enforce_any(edit self, options: [Formula], waiver: Linear) {
-  var flags = options.filter_map(option => @own_flag(option))
-  var unflagged = options.filter(option => @own_flag(option) is none)
-  fallback = unflagged.pop()
-  for option in unflagged {
-    flag = Linear.of_column(@scope.add_choice())
-    @enforce(option, one_minus(flag))
-    flags.push(flag)
+  proved require @is_valid(), waiver.fits(@scope.count())
+  proved require every option in options { option.fits(@scope.count()) }
+  claim if succeeds { @adds_rows_to(old self) }
+  claim if succeeds {
+    every plan: Plan {
+      if @accepts(plan) and waiver.value(plan).at_most(whole(0)) {
+        any_holds(options, plan, unknown: false)
+      }
+    }
   }
 
+  claim if succeeds {
+    every plan: Plan {
+      if is_met(any_holds(options, plan, unknown: true), waiver.value(plan)) {
+        @keeps(old self, plan)
+      }
+    }
+  }
+
+  var flags = List<Linear>(), fallback: Size? = none
+  for at, option in options {
+    invariant @adds_rows_to(old self) and all_fit(flags, @scope.count())
+    invariant fallback is not some(last) or last < at
+    invariant every plan: Plan { @keeps(old self, plan) }
+    invariant every plan: Plan {
+      if @accepts(plan) {
+        total_of_sums(flags, plan).at_most(whole(0)) or any_holds(options, plan, unknown: false)
+      }
+    }
+
+    invariant every plan: Plan {
+      if @intends(plan) {
+        whole(0).at_most(total_of_sums(flags, plan)) and every done in 0..at {
+          if fallback != done and options[done].holds(plan, unknown: true) {
+            whole(1).at_most(total_of_sums(flags, plan))
+          }
+        }
+      }
+    }
+
+    if @own_flag(option) is some(flag) {
+      proof one_more_flag(flags, flag)
+      flags.push(flag)
+    } else if replace(edit fallback, at) is some(earlier) {
+      flag = @add_flag(options[earlier])
+      proof one_more_flag(flags, flag)
+      flags.push(flag)
+    }
+  }
+
+  proof one_more_flag(flags, waiver)
   fallback_waiver = Linear.sum(flags + [waiver])
   match fallback {
-    some(option) => @enforce(option, fallback_waiver)
-    none => @add_row(one_minus(fallback_waiver).negated(), :at_least)
+    some(last) => @enforce(options[last], fallback_waiver)
+    none => @require_waiver(fallback_waiver)
   }
 }
 
-// An option that only tests a binary needs no helper. The bounds didn't decide it, so it holds for
-// just one of the binary's two values.
+fn Rewriter.require_waiver(edit self, waiver: Linear) {
+  proved require @is_valid(), waiver.fits(@scope.count())
+  claim if succeeds { @adds_rows_to(old self) }
+  claim if succeeds {
+    every plan: Plan {
+      satisfies(plan, @rows)
+        == (satisfies(plan, old @rows) and whole(1).at_most(waiver.value(plan)))
+    }
+  }
+
+  proof ratio.signs_of_differences()
+  @add_row(waiver.minus(Linear.of_constant(one)), :at_least)
+}
+
+// Adds a binary helper that can only be 1 if the option holds.
+fn Rewriter.add_flag(edit self, option: Formula) -> Linear {
+  proved require @is_valid(), option.fits(@scope.count())
+  claim if succeeds { @adds_rows_to(old self) and result.fits(@scope.count()) }
+  claim if succeeds {
+    every plan: Plan { @keeps(old self, plan) and @is_flag(result, option, plan) }
+  }
+
+  column = @scope.add_choice()
+  @choices = proof_only(@choices.with_entry(column, option))
+  proof choice_is_valid(old self, self, column, option)
+
+  flag = Linear.of_column(column)
+  @enforce(option, one_minus(flag))
+  flag
+}
+
+// An option that only tests a binary needs no helper.
 fn Rewriter.own_flag(self, option: Formula) -> Linear? {
+  claim if result is some(flag) {
+    flag.fits(@scope.count()) and every plan: Plan { @is_flag(flag, option, plan) }
+  }
+
   :at_most_zero(sum) = option else return none
   [term] = sum.terms else return none
   if not @scope.at(term.column).is_binary() { return none }
 
+  proof columns.binaries_are_bits(@scope, term.column)
+  prove every plan: Plan {
+    sum.value(plan) == term.value(plan).plus(sum.constant.value())
+  }
+
   binary = Linear.of_column(term.column)
-  if term.coefficient.sign() < 0 { binary } else { one_minus(binary) }
+  holds_at_zero = sum.constant.sign() <= 0
+  holds_at_one = term.coefficient.plus(sum.constant).sign() <= 0
+  if holds_at_zero == holds_at_one { return none }
+  if holds_at_one { binary } else { one_minus(binary) }
 }
 
-fn one_minus(sum: Linear) -> Linear { Linear.of_constant(one).minus(sum) }
+fn one_minus(sum: Linear) -> Linear {
+  claim every count: Int {
+    if sum.fits(count) { result.fits(count) }
+  }
+
+  claim every plan: Plan {
+    (if sum.value(plan) == whole(0) { result.value(plan) == whole(1) })
+      and if sum.value(plan) == whole(1) { result.value(plan) == whole(0) }
+  } by {
+    ratio.negation_cancels(whole(1))
+  }
+
+  Linear.of_constant(one).minus(sum)
+}
 
 fn Rewriter.add_row(edit self, take sum: Linear, sense: Sense) {
+  proved require @is_valid(), sum.fits(@scope.count())
+  claim if succeeds { @adds_rows_to(old self) }
+  claim if succeeds {
+    every plan: Plan {
+      satisfies(plan, @rows) == (satisfies(plan, old @rows) and has_sign(sum.value(plan), sense))
+    }
+  }
+
   check_sizes(sum, @scope.constraint)
   if sense != :at_least { @note_gain(sum, :lower) }
   if sense != :at_most { @note_gain(sum, :upper) }
   @rows.push(Row { label: @scope.constraint, meaning: :row(@scope.constraint), sum, sense })
+  proof row_is_valid(old self, self, @rows[@rows.size - 1])
 }
 
 // Records that a solver would gain by moving the sum toward this side.
 fn Rewriter.note_gain(edit self, sum: Linear, side: Side) {
-  for term in sum.terms {
+  claim identical(@scope, old @scope),
+    identical(@rows, old @rows),
+    identical(@choices, old @choices)
+  claim has_gains(@gains, old @gains), is_noted(sum, side, @gains, @scope.maximums)
+
+  for at, term in sum.terms {
+    invariant has_gains(@gains, old @gains)
+    invariant every done in 0..at {
+      is_term_noted(sum.terms[done], side, @gains, @scope.maximums)
+    }
+
     if @scope.maximums.has(term.column) {
       @gains.add((term.column, if term.coefficient.sign() > 0 { side } else { side.opposite() }))
     }
