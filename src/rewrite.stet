@@ -21,7 +21,7 @@ import ./plans { Plan }
 import ./ratio { Ratio, whole }
 import ./refusal { Refusal, Side }
 
-part proofs/rewriter, proofs/waivers
+part proofs/rewriter, proofs/waivers, proofs/maximums
 
 // What a model has to append to its columns and its rows.
 internal data Additions { helpers: List<Column>, rows: List<Row> }
@@ -360,28 +360,111 @@ fn Rewriter.note_gain(edit self, sum: Linear, side: Side) {
 }
 
 fn Rewriter.finish(edit self) -> Additions {
-  // An outer maximum goes first, since its rows decide what the inner ones need.
-  maximums = @scope.maximums.entry_list()
-  for entry in reverse maximums { @pin_maximum(entry.key, entry.value.arguments) }
+  @pin_maximums()
   Additions { helpers: @scope.helpers, rows: replace(edit @rows, []) }
+}
+
+fn Rewriter.pin_maximums(edit self) {
+  proved require @is_valid()
+  claim if succeeds {
+    @adds_rows_to(old self) and every plan: Plan { @keeps(old self, plan) }
+  }
+
+  // Whatever a solver puts in the helpers, their true values would do at least as well.
+  claim if succeeds { @can_repair(old self, from: 0) }
+
+  // An outer maximum goes first, since its rows decide what the inner ones need.
+  first = @scope.known.size
+  end = first + @scope.helpers.size
+  proof nothing_to_repair(self)
+  for column in reverse first..end {
+    invariant @adds_rows_to(old self) and every plan: Plan { @keeps(old self, plan) }
+    invariant @can_repair(old self, from: column)
+
+    spec before = self
+    if @scope.maximums.get(column) is some(helper) {
+      @pin_maximum(column, helper.arguments)
+      proof one_more_repair(old self, before, self, column)
+    } else {
+      proof no_maximum_between(old self, self, column, column + 1)
+    }
+  }
+
+  proof no_maximum_between(old self, self, 0, first)
 }
 
 // A helper that's at least every argument isn't too low, and one that's at most some argument isn't
 // too high. Only the second takes binaries and bounds.
 fn Rewriter.pin_maximum(edit self, column: Size, arguments: [Linear]) {
+  proved require @is_valid(), @scope.maximums.get(column)?.arguments == arguments
+  claim if succeeds {
+    @adds_rows_to(old self) and every plan: Plan { @keeps(old self, plan) }
+  }
+
+  claim if succeeds {
+    every plan: Plan {
+      if @accepts(plan) {
+        is_no_worse(greatest_of_sums(arguments, plan), plan.at(column), column, old @gains)
+      }
+    }
+  }
+
   // These are read first, since the helper's own rows mustn't count.
   could_be_too_low = @gains.has((column, :lower))
   could_be_too_high = @gains.has((column, :upper))
   helper = Linear.of_column(column)
 
-  if could_be_too_low {
-    for argument in arguments { @add_row(argument.minus(helper), :at_most) }
+  proof facts_of_maximum(@scope, column)
+  if could_be_too_low { @require_at_least_all(helper, arguments) }
+  if could_be_too_high { @require_at_most_some(helper, arguments) }
+}
+
+fn Rewriter.require_at_least_all(edit self, sum: Linear, arguments: [Linear]) {
+  proved require @is_valid(), sum.fits(@scope.count()), all_fit(arguments, @scope.count())
+  claim if succeeds { @adds_rows_to(old self) }
+  claim if succeeds {
+    every plan: Plan {
+      @decides(old self, plan, every each in arguments {
+        each.value(plan).at_most(sum.value(plan))
+      })
+    }
   }
 
-  if could_be_too_high {
-    @enforce_any(
-      arguments.map(argument => Formula.at_most_zero(helper.minus(argument))),
-      never_waived,
-    )
+  proof ratio.signs_of_differences()
+  for at, argument in arguments {
+    invariant @adds_rows_to(old self)
+    invariant every plan: Plan {
+      @decides(old self, plan, every done in 0..at {
+        arguments[done].value(plan).at_most(sum.value(plan))
+      })
+    }
+
+    @add_row(argument.minus(sum), :at_most)
   }
+}
+
+fn Rewriter.require_at_most_some(edit self, sum: Linear, arguments: [Linear]) {
+  proved require @is_valid(), sum.fits(@scope.count()), all_fit(arguments, @scope.count())
+  claim if succeeds { @adds_rows_to(old self) }
+  claim if succeeds {
+    every plan: Plan {
+      if @scope.admits(plan) {
+        @decides(old self, plan, any each in arguments {
+          sum.value(plan).at_most(each.value(plan))
+        })
+      }
+    }
+  }
+
+  proof ratio.signs_of_differences()
+  options = arguments.map(argument => Formula.at_most_zero(sum.minus(argument)))
+  prove every plan: Plan {
+    every unknown: Bool {
+      any_holds(options, plan, unknown)
+        == any each in arguments { sum.value(plan).at_most(each.value(plan)) }
+    }
+  }
+
+  prove every plan: Plan { never_waived.value(plan) == whole(0) }
+  @enforce_any(options, never_waived)
 }
