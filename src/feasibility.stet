@@ -1,6 +1,6 @@
 // Which plans some columns and rows allow. These are words for claims, and none of them is built.
 
-import ./lp_text { Column, Row, Sense }
+import ./lp_text { Column, Direction, Row, Sense }
 import ./plans { Plan }
 import ./ratio { Ratio, whole }
 
@@ -60,4 +60,18 @@ internal spec fn is_feasible(plan: Plan, columns: [Column], rows: [Row]) -> Bool
 
 internal spec fn rows_fit(rows: [Row], column_count: Int) -> Bool {
   every row in rows { row.sum.fits(column_count) }
+}
+
+internal spec fn is_as_good(value: Ratio, other: Ratio, direction: Direction) -> Bool {
+  if direction == :minimize { value.at_most(other) } else { other.at_most(value) }
+}
+
+internal proof fn helpers_are_not_shared(
+  plan: Plan,
+  other: Plan,
+  known: [Column],
+  helpers: [Column],
+) {
+  require every helper in helpers { helper.meaning is not :variable(_, _) }
+  claim share_variables(plan, other, known + helpers) == share_variables(plan, other, known)
 }

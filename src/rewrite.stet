@@ -11,7 +11,8 @@ import ./columns { Columns, Maximum, are_settled }
 import ./condition { Condition }
 import ./expr { Expr }
 import ./feasibility {
-  has_sign, is_bit, is_in_domain, is_in_domains, rows_fit, satisfies, share_variables, solves,
+  has_sign, is_as_good, is_bit, is_in_domain, is_in_domains, rows_fit, satisfies, share_variables,
+  solves,
 }
 import ./formula { Formula }
 import ./linear { Linear, Term, all_fit, greatest_of_sums, total_of_sums }
@@ -21,13 +22,48 @@ import ./plans { Plan }
 import ./ratio { Ratio, whole }
 import ./refusal { Refusal, Side }
 
-part proofs/rewriter, proofs/waivers, proofs/maximums
+part proofs/rewriter, proofs/waivers, proofs/maximums, proofs/solutions
 
 // What a model has to append to its columns and its rows.
 internal data Additions { helpers: List<Column>, rows: List<Row> }
 
+internal spec fn Additions.fit_after(self, known: [Column]) -> Bool {
+  rows_fit(@rows, known.size + @helpers.size)
+    and every helper in @helpers { helper.meaning is not :variable(_, _) }
+}
+
+internal spec fn Additions.are_solved(self, solved: Plan, plan: Plan, known: [Column]) -> Bool {
+  solves(solved, plan, known + @helpers, @rows)
+}
+
 internal fn rewrite_constraint(name: Str, required: Condition, known: [Column]) -> Additions {
-  var rewriter = Rewriter { scope: Columns(name, known) }
+  claim if succeeds { result.fit_after(known) }
+
+  // No plan is let in.
+  claim if succeeds {
+    every solved: Plan {
+      every plan: Plan {
+        if result.are_solved(solved, plan, known) { required.holds(plan) }
+      }
+    }
+  }
+
+  // No plan is lost, whatever the earlier constraints' helpers hold.
+  claim if succeeds {
+    every start: Plan {
+      every plan: Plan {
+        if is_in_domains(start, known)
+            and share_variables(start, plan, known)
+            and required.holds(plan) {
+          any solved: Plan {
+            solved.agrees_with(start, known.size) and result.are_solved(solved, plan, known)
+          }
+        }
+      }
+    }
+  }
+
+  var rewriter = Rewriter(name, known)
   rewriter.impose(required)
   rewriter.finish()
 }
@@ -37,10 +73,44 @@ internal fn rewrite_objective(
   direction: Direction,
   known: [Column],
 ) -> (Linear, Additions) {
-  var rewriter = Rewriter { scope: Columns(objective_label, known) }
-  sum = rewriter.scope.linear(objective)
+  claim if succeeds {
+    result.1.fit_after(known) and result.0.fits(known.size + result.1.helpers.size)
+  }
+
+  // No values for the helpers make a plan look better than it is.
+  claim if succeeds {
+    every solved: Plan {
+      every plan: Plan {
+        if result.1.are_solved(solved, plan, known) {
+          is_as_good(objective.value(plan), result.0.value(solved), direction)
+        }
+      }
+    }
+  }
+
+  // Some values give it its true value.
+  claim if succeeds {
+    every start: Plan {
+      every plan: Plan {
+        if is_in_domains(start, known) and share_variables(start, plan, known) {
+          any solved: Plan {
+            solved.agrees_with(start, known.size)
+              and result.1.are_solved(solved, plan, known)
+              and result.0.value(solved) == objective.value(plan)
+          }
+        }
+      }
+    }
+  }
+
+  var rewriter = Rewriter(objective_label, known)
+  sum = rewriter.linear(objective)
   check_sizes(sum, objective_label)
-  rewriter.note_gain(sum, if direction == :minimize { :lower } else { :upper })
+  side: Side = if direction == :minimize { :lower } else { :upper }
+  spec before = rewriter
+  rewriter.note_gain(sum, side)
+  proof wider_scope_is_valid(before, rewriter)
+  proof repairs_improve(rewriter, sum, side)
   (sum, rewriter.finish())
 }
 
@@ -56,6 +126,32 @@ type Rewriter {
 }
 
 const never_waived = Linear.of_constant(zero)
+
+fn Rewriter.new(name: Str, known: [Column]) -> Rewriter {
+  claim result.is_valid() and result.scope.known == known
+  claim every plan: Plan { satisfies(plan, result.rows) }
+
+  Rewriter { scope: Columns(name, known) }
+}
+
+fn Rewriter.linear(edit self, expression: Expr) -> Linear {
+  proved require @is_valid()
+  claim if succeeds {
+    @extends(old self) and @rows == old @rows and result.fits(@scope.count())
+  }
+
+  claim if succeeds {
+    every solved: Plan {
+      every plan: Plan {
+        if @scope.completes(solved, plan) { result.value(solved) == expression.value(plan) }
+      }
+    }
+  }
+
+  sum = @scope.linear(expression)
+  proof wider_scope_is_valid(old self, self)
+  sum
+}
 
 // A plain linear constraint is written as it stands, even if the bounds decide it, since the
 // planner may look for its row in the solver's report.
@@ -103,9 +199,7 @@ fn Rewriter.add_comparison(edit self, difference: Expr, sense: Sense) {
     }
   }
 
-  sum = @scope.linear(difference)
-  proof wider_scope_is_valid(old self, self)
-  @add_row(sum, sense)
+  @add_row(@linear(difference), sense)
 }
 
 fn Rewriter.add_formula(edit self, required: Condition) {
@@ -360,7 +454,11 @@ fn Rewriter.note_gain(edit self, sum: Linear, side: Side) {
 }
 
 fn Rewriter.finish(edit self) -> Additions {
+  proved require @is_valid()
+  claim if succeeds { (old self).is_finished_by(result) }
+
   @pin_maximums()
+  proof finishing_is_exact(old self, self, Additions { helpers: @scope.helpers, rows: @rows })
   Additions { helpers: @scope.helpers, rows: replace(edit @rows, []) }
 }
 

@@ -38,3 +38,17 @@ proof fn limit_moves(constant: Ratio, rounded: Ratio, step: Ratio) {
     ratio.plus_keeps_order(whole(0), terms.plus(rounded), step)
   }
 }
+
+internal proof fn ignores_later_columns(part: Formula, plan: Plan, other: Plan, count: Int) {
+  require part.fits(count), plan.agrees_with(other, count)
+  claim part.holds(plan, unknown: true) == part.holds(other, unknown: true)
+
+  if part is :at_most_zero(sum) { linear.sum_ignores_later_columns(sum, plan, other, count) }
+  if part is :all_of(inner) | :any_of(inner) {
+    prove every each in inner {
+      each.holds(plan, unknown: true) == each.holds(other, unknown: true)
+    } by {
+      ignores_later_columns(each, plan, other, count)
+    }
+  }
+}

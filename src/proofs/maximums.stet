@@ -194,3 +194,20 @@ proof fn one_more_repair(start: Rewriter, before: Rewriter, after: Rewriter, col
     prove any repaired: Plan { start.is_repair(repaired, next) }
   }
 }
+
+proof fn repairs_improve(start: Rewriter, sum: Linear, side: Side) {
+  require is_noted(sum, side, start.gains, start.scope.maximums)
+  claim every repaired: Plan {
+    every plan: Plan {
+      if start.is_repair(repaired, plan) {
+        is_as_good(
+          sum.value(repaired),
+          sum.value(plan),
+          if side == :lower { :minimize } else { :maximize },
+        )
+      }
+    }
+  } by {
+    if start.is_repair(repaired, plan) { noted_sum_improves(sum, side, repaired, plan, start) }
+  }
+}

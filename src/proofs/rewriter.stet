@@ -92,7 +92,7 @@ spec fn Rewriter.has_ordered_choices(self) -> Bool {
 
 proof fn wider_scope_is_valid(before: Rewriter, after: Rewriter) {
   require before.is_valid(), after.scope.extends(before.scope), identical(after.rows, before.rows)
-  require identical(after.gains, before.gains), identical(after.choices, before.choices)
+  require has_gains(after.gains, before.gains), identical(after.choices, before.choices)
   claim after.extends(before)
 
   rows_stay_noted(before, after)

@@ -1,0 +1,200 @@
+// Every plan has values for the helpers that are the intended ones. Each helper depends only on
+// earlier columns, so they can be filled in from left to right.
+
+part of rewrite
+
+spec fn Rewriter.intended_value(self, column: Size, plan: Plan) -> Ratio {
+  opaque
+
+  if @scope.maximums.get(column) is some(helper) { return greatest_of_sums(helper.arguments, plan) }
+  if @choices.get(column) is some(option) { truth_of(option, plan) } else { whole(0) }
+}
+
+// Says that `plan` is `start`, with the intended value in each helper that comes before `end`.
+spec fn Rewriter.is_filled(self, plan: Plan, start: Plan, end: Int) -> Bool {
+  opaque
+
+  require @scope.known.size <= end <= @scope.count()
+
+  plan.agrees_with(start, @scope.known.size)
+    and is_in_domains(plan, (@scope.known + @scope.helpers)[..end])
+    and every column in @scope.known.size..end { plan.at(column) == @intended_value(column, plan) }
+}
+
+spec fn Rewriter.filled(self, start: Plan, end: Int) -> Plan {
+  require end <= @scope.count()
+  decreases max(end, 0)
+
+  if end <= @scope.known.size { return start }
+  earlier = @filled(start, end - 1)
+  earlier.with_value(end - 1, @intended_value(end - 1, earlier))
+}
+
+proof fn helper_ignores_later_columns(now: Rewriter, column: Size, plan: Plan, other: Plan) {
+  require now.is_valid(), plan.agrees_with(other, column)
+  claim now.intended_value(column, plan) == now.intended_value(column, other)
+
+  if now.scope.maximums.get(column) is some(helper) {
+    facts_of_maximum(now.scope, column)
+    linear.greatest_ignores_later_columns(helper.arguments, plan, other, column)
+  }
+
+  if now.choices.get(column) is some(option) {
+    formula.ignores_later_columns(option, plan, other, column)
+  }
+}
+
+proof fn helper_has_room(now: Rewriter, column: Size, plan: Plan) {
+  spec all = now.scope.known + now.scope.helpers
+
+  require now.is_valid(), now.scope.known.size <= column < now.scope.count()
+  require is_in_domains(plan, all[..column])
+
+  claim is_in_domain(now.intended_value(column, plan), all[column])
+
+  if now.scope.maximums.has(column) {
+    facts_of_maximum(now.scope, column)
+  } else {
+    prove feasibility.is_zero_or_one(now.scope.helpers[column - now.scope.known.size])
+  }
+}
+
+proof fn filling_works(now: Rewriter, start: Plan, end: Int) {
+  require now.is_valid(), is_in_domains(start, now.scope.known)
+  require now.scope.known.size <= end <= now.scope.count()
+  decreases end
+  claim now.is_filled(now.filled(start, end), start, end)
+
+  all = now.scope.known + now.scope.helpers
+  if end == now.scope.known.size {
+    prove all[..end] == now.scope.known
+    return
+  }
+
+  (earlier, plan) = (now.filled(start, end - 1), now.filled(start, end))
+  filling_works(now, start, end - 1)
+  unfold now.is_filled(earlier, start, end - 1)
+  helper_has_room(now, end - 1, earlier)
+  prove plan.agrees_with(earlier, end - 1)
+    and plan.at(end - 1) == now.intended_value(end - 1, earlier)
+  prove is_in_domains(plan, all[..end])
+  prove every column in now.scope.known.size..end {
+    plan.at(column) == now.intended_value(column, plan)
+  } by {
+    helper_ignores_later_columns(now, column, plan, earlier)
+  }
+}
+
+proof fn intended_values_exist(now: Rewriter, start: Plan) {
+  require now.is_valid(), is_in_domains(start, now.scope.known)
+
+  spec plan = now.filled(start, now.scope.count())
+  claim now.intends(plan) and plan.agrees_with(start, now.scope.known.size)
+
+  filling_works(now, start, now.scope.count())
+  unfold now.is_filled(plan, start, now.scope.count())
+  prove every column, helper in now.scope.maximums {
+    plan.at(column) == greatest_of_sums(helper.arguments, plan)
+  } by {
+    facts_of_maximum(now.scope, column)
+    unfold now.intended_value(column, plan)
+  }
+
+  prove every column, option in now.choices { plan.at(column) == truth_of(option, plan) } by {
+    unfold now.has_ordered_choices()
+    unfold now.intended_value(column, plan)
+  }
+}
+
+// Says that the additions allow just what this rewriter's rows do when each maximum is true.
+spec fn Rewriter.is_finished_by(self, added: Additions) -> Bool {
+  added.fit_after(@scope.known) and @lets_none_in(added) and @loses_none(added)
+}
+
+spec fn Rewriter.lets_none_in(self, added: Additions) -> Bool {
+  every solved: Plan {
+    every plan: Plan {
+      if added.are_solved(solved, plan, @scope.known) {
+        any repaired: Plan {
+          @is_repair(repaired, solved) and @scope.completes(repaired, plan)
+        }
+      }
+    }
+  }
+}
+
+spec fn Rewriter.loses_none(self, added: Additions) -> Bool {
+  every start: Plan {
+    every plan: Plan {
+      if is_in_domains(start, @scope.known) and share_variables(start, plan, @scope.known) {
+        any solved: Plan { @is_witness(added, solved, start, plan) }
+      }
+    }
+  }
+}
+
+spec fn Rewriter.is_witness(self, added: Additions, solved: Plan, start: Plan, plan: Plan) -> Bool {
+  solved.agrees_with(start, @scope.known.size)
+    and @intends(solved)
+    and share_variables(solved, plan, @scope.known)
+    and if satisfies(solved, @rows) { added.are_solved(solved, plan, @scope.known) }
+}
+
+proof fn finishing_is_exact(before: Rewriter, after: Rewriter, added: Additions) {
+  require after.adds_rows_to(before), after.can_repair(before, from: 0)
+  require every plan: Plan { after.keeps(before, plan) }
+  require added.helpers == after.scope.helpers, added.rows == after.rows
+  claim before.is_finished_by(added)
+
+  known = before.scope.known
+  prove added.fit_after(known)
+  prove every column in 0..known.size { not before.scope.maximums.has(column) }
+  prove every solved: Plan {
+    every plan: Plan {
+      if added.are_solved(solved, plan, known) {
+        any repaired: Plan {
+          before.is_repair(repaired, solved) and before.scope.completes(repaired, plan)
+        }
+      }
+    }
+  } by {
+    if added.are_solved(solved, plan, known) { solution_is_repaired(before, after, solved, plan) }
+  }
+
+  prove every start: Plan {
+    every plan: Plan {
+      if is_in_domains(start, known) and share_variables(start, plan, known) {
+        any solved: Plan { before.is_witness(added, solved, start, plan) }
+      }
+    }
+  } by {
+    if is_in_domains(start, known) and share_variables(start, plan, known) {
+      filled = after.filled(start, after.scope.count())
+      intended_values_exist(after, start)
+      prove share_variables(filled, plan, known)
+      feasibility.helpers_are_not_shared(filled, plan, known, added.helpers)
+      prove before.is_witness(added, filled, start, plan)
+    }
+  }
+}
+
+proof fn solution_is_repaired(before: Rewriter, after: Rewriter, solved: Plan, plan: Plan) {
+  spec known = before.scope.known
+
+  require after.scope.known == known, after.can_repair(before, from: 0)
+  require solves(solved, plan, known + after.scope.helpers, after.rows)
+  require every column in 0..known.size { not before.scope.maximums.has(column) }
+
+  claim any repaired: Plan {
+    before.is_repair(repaired, solved) and before.scope.completes(repaired, plan)
+  }
+
+  prove after.accepts(solved) and are_settled_before(before.scope.maximums, solved, 0)
+  prove share_variables(solved, plan, known)
+  prove any repaired: Plan { before.is_repair(repaired, solved) }
+  prove every repaired: Plan {
+    if eases(repaired, solved, before.gains, before.scope.maximums) {
+      share_variables(repaired, plan, known)
+    }
+  }
+}
