@@ -1,8 +1,11 @@
 // Which plans some columns and rows allow. These are words for claims, and none of them is built.
 
+import ./linear
 import ./lp_text { Column, Direction, Row, Sense }
 import ./plans { Plan }
 import ./ratio { Ratio, whole }
+
+part proofs/feasibility
 
 internal spec fn is_in_domain(value: Ratio, column: Column) -> Bool {
   (column.lower is not some(least) or least.value().at_most(value))
@@ -64,14 +67,4 @@ internal spec fn rows_fit(rows: [Row], column_count: Int) -> Bool {
 
 internal spec fn is_as_good(value: Ratio, other: Ratio, direction: Direction) -> Bool {
   if direction == :minimize { value.at_most(other) } else { other.at_most(value) }
-}
-
-internal proof fn helpers_are_not_shared(
-  plan: Plan,
-  other: Plan,
-  known: [Column],
-  helpers: [Column],
-) {
-  require every helper in helpers { helper.meaning is not :variable(_, _) }
-  claim share_variables(plan, other, known + helpers) == share_variables(plan, other, known)
 }

@@ -2,8 +2,11 @@
 
 import ./condition { Condition }
 import ./expr { Expr, Variable }
+import ./feasibility { is_as_good, is_feasible, is_in_domain, rows_fit, solves }
 import ./lp_file { LpFile }
 import ./lp_text { Column, Direction, Program, Row }
+import ./plans { Plan }
+import ./ratio { Ratio, whole }
 import ./refusal { Refusal }
 import ./rewrite { Additions, rewrite_constraint, rewrite_objective }
 import ./variables { Domain, Family }
@@ -13,21 +16,37 @@ pub type Model {
   columns: List<Column> = [],
   rows: List<Row> = [],
 }
+  claim rows_fit(@rows, @columns.size)
+
+// Says that the helpers have values that satisfy every row, when the variables have the plan's.
+internal spec fn Model.allows(self, plan: Plan) -> Bool { is_feasible(plan, @columns, @rows) }
 
 pub type Goal = minimize(Expr) | maximize(Expr) | any_feasible
 
-pub fn Model.new() -> Model { Model {} }
+pub fn Model.new() -> Model {
+  claim every plan: Plan { result.allows(plan) } by { prove solves(plan, plan, [], []) }
+
+  Model {}
+}
 
 // Declares a variable that has no key.
 pub fn Model.variable(edit self, name: Str, domain: Domain) -> Expr fails Refusal {
   claim if fails { identical(self, old self) }
+  claim if succeeds {
+    every plan: Plan {
+      @allows(plan) == ((old self).allows(plan) and domain.has(result.value(plan)))
+    }
+  }
+
+  claim if succeeds {
+    every plan: Plan { result.value(plan) == plan.at(old @columns.size) }
+  }
 
   if @declared_names.has(name) { fail :declared_twice(name) }
   column = domain.column(name, none)
   variable = Variable { column: @columns.size, label: name }
 
-  @declared_names.add(name)
-  @columns.push(column)
+  @declare(name, [column])
   Expr.of_variable(variable)
 }
 
@@ -52,25 +71,68 @@ pub fn Model.variables_by<K: Key + Copy + Shown, E>(
 ) -> Family<K> fails Refusal | E {
   claim if fails { identical(self, old self) }
 
+  // Each key gets a new column of its own, with that key's domain.
+  claim if succeeds {
+    every at, key in keys { result.members.get(key)?.column == old @columns.size + at }
+  }
+
+  claim if succeeds and every key in keys { domain_of(key) returns _ } {
+    every plan: Plan {
+      @allows(plan)
+        == ((old self).allows(plan)
+          and every at, key in keys { domain_of(key).has(plan.at(old @columns.size + at)) })
+    }
+  }
+
   if @declared_names.has(name) { fail :declared_twice(name) }
   var members = Map<K, Variable>(), columns = List<Column>()
-  for key in keys {
+  for at, key in keys {
+    invariant columns.size == at and every column in columns { column.meaning is :variable(_, _) }
+    invariant every done in 0..at { members.get(keys[done])?.column == @columns.size + done }
+    invariant every done in 0..at {
+      if domain_of(keys[done]) returns domain {
+        every value: Ratio { is_in_domain(value, columns[done]) == domain.has(value) }
+      }
+    }
+
     column = domain_of(key).column(name, "{key}")
     if members.has(key) { fail :declared_twice(column.label) }
     members[key] = Variable { column: @columns.size + columns.size, label: column.label }
     columns.push(column)
   }
 
+  @declare(name, columns)
+  Family { name, members }
+}
+
+fn Model.declare(edit self, name: Str, take columns: List<Column>) {
+  proved require every column in columns { column.meaning is :variable(_, _) }
+  claim @columns == old @columns + columns
+  claim every plan: Plan {
+    @allows(plan)
+      == ((old self).allows(plan)
+        and every at, column in columns { is_in_domain(plan.at(old @columns.size + at), column) })
+  } by {
+    feasibility.variables_join(plan, old @columns, @rows, columns)
+  }
+
   @declared_names.add(name)
   @columns.append(columns)
-  Family { name, members }
 }
 
 // Requires a condition to hold. Its rows are named after `name`, which needn't be unique.
 pub fn Model.add(edit self, name: Str, required: Condition) fails Refusal {
   claim if fails { identical(self, old self) }
 
+  // The plans that are left are exactly those that the condition is true of.
+  claim if succeeds {
+    every plan: Plan {
+      @allows(plan) == ((old self).allows(plan) and required.holds(plan))
+    }
+  }
+
   Additions { helpers, rows } = take rewrite_constraint(name, required, @columns)
+  proof feasibility.solutions_join(@columns, @rows, helpers, rows)
   @columns.append(helpers)
   @rows.append(rows)
 }

@@ -175,7 +175,35 @@ internal fn Number.round_down(self, step: Number) -> Number {
   step.times(Number(steps.quotient, 0))
 }
 
-internal fn Number.round_up(self, step: Number) -> Number { @negated().round_down(step).negated() }
+internal fn Number.floor(self) -> Number {
+  claim every n: Ratio {
+    if n.is_whole() { n.at_most(result.value()) == n.at_most(@value()) }
+  } by {
+    ratio.plain_multiples(n)
+    if n.is_whole() { ratio.multiples_are_apart(result.value(), n, whole(1)) }
+  }
+
+  @round_down(one)
+}
+
+internal fn Number.ceiling(self) -> Number {
+  claim every n: Ratio {
+    if n.is_whole() { result.value().at_most(n) == @value().at_most(n) }
+  }
+
+  mirrored = @negated().floor()
+  prove every n: Ratio {
+    if n.is_whole() { mirrored.value().negated().at_most(n) == @value().at_most(n) }
+  } by {
+    ratio.whole_is_its_numerator(n)
+    ratio.arithmetic_of_wholes(n.numerator, -1)
+    ratio.negation_cancels(n)
+    ratio.negation_reverses_order(n.negated(), mirrored.value())
+    ratio.negation_reverses_order(@value(), n)
+  }
+
+  mirrored.negated()
+}
 
 // Returns the greatest number that both are whole multiples of, or zero if both are zero.
 // This is Euclid's algorithm, since nothing is proved about `big.Nat.gcd`.

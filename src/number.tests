@@ -29,8 +29,9 @@ test "arithmetic agrees with whole thousandths" (a: Sample, b: Sample) {
   expect a.number().is_below(b.number()) == (x < y)
   expect a.number().abs() == parsed("{x.abs()}e-3")
   expect a.number().gcd(b.number()) == parsed("{x.gcd(y)}e-3")
+  expect a.number().floor() == Number.from_int(x.floor_div(1000))
+  expect a.number().ceiling() == Number.from_int(x.ceil_div(1000))
   if y > 0 {
     expect a.number().round_down(b.number()) == parsed("{x.floor_div(y) * y}e-3")
-    expect a.number().round_up(b.number()) == parsed("{x.ceil_div(y) * y}e-3")
   }
 }

@@ -1,11 +1,19 @@
 // The values that a variable may take, and families of variables that are indexed by keys.
 
 import ./expr { Expr, Numeric, Variable, exact }
+import ./feasibility { is_in_domain }
 import ./lp_text { Column }
 import ./number { Number, one }
+import ./ratio { Ratio, whole }
 import ./refusal { Refusal }
 
 pub type Domain { is_integer: Bool, lower: Number?, upper: Number? }
+
+internal spec fn Domain.has(self, value: Ratio) -> Bool {
+  if @is_integer and not value.is_whole() { return false }
+  if @lower is some(least) and value.below(least.value()) { return false }
+  @upper is not some(most) or value.at_most(most.value())
+}
 
 pub fn domain(is_integer: Bool, lower: any Numeric, upper: any Numeric) -> Domain {
   Domain { is_integer, lower: bound(lower, -F64.infinity()), upper: bound(upper, F64.infinity()) }
@@ -17,9 +25,14 @@ fn bound(number: any Numeric, no_bound: F64) -> Number? {
 
 // Some solvers refuse a fractional bound on an integer, so those are rounded inward.
 internal fn Domain.column(self, family: Str, take key: Text?) -> Column {
+  claim if succeeds { result.meaning == :variable(family, key) }
+  claim if succeeds {
+    every value: Ratio { is_in_domain(value, result) == @has(value) }
+  }
+
   label: Text = if key is some(printed) { member_label(family, printed) } else { family }
-  lower = if @is_integer { @lower.map(number => number.round_up(one)) } else { @lower }
-  upper = if @is_integer { @upper.map(number => number.round_down(one)) } else { @upper }
+  lower = if @is_integer { @lower.map(number => number.ceiling()) } else { @lower }
+  upper = if @is_integer { @upper.map(number => number.floor()) } else { @upper }
   if lower is some(least) and upper is some(most) and most.is_below(least) {
     fail Refusal.empty_domain(label)
   }

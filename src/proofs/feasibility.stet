@@ -1,0 +1,124 @@
+// What happens to the feasible plans when columns and rows are appended.
+
+part of feasibility
+
+internal proof fn helpers_are_not_shared(
+  plan: Plan,
+  other: Plan,
+  known: [Column],
+  helpers: [Column],
+) {
+  require every helper in helpers { helper.meaning is not :variable(_, _) }
+  claim share_variables(plan, other, known + helpers) == share_variables(plan, other, known)
+}
+
+proof fn solution_ignores_later_columns(
+  solved: Plan,
+  other: Plan,
+  plan: Plan,
+  columns: [Column],
+  rows: [Row],
+) {
+  require rows_fit(rows, columns.size)
+  claim if solves(solved, plan, columns, rows) and other.agrees_with(solved, columns.size) {
+    solves(other, plan, columns, rows)
+  } by {
+    prove every row in rows { row.sum.value(other) == row.sum.value(solved) } by {
+      linear.sum_ignores_later_columns(row.sum, other, solved, columns.size)
+    }
+
+    prove satisfies(other, rows)
+    prove is_in_domains(other, columns)
+    prove share_variables(other, plan, columns)
+  }
+}
+
+proof fn solution_splits(
+  solved: Plan,
+  plan: Plan,
+  columns: [Column],
+  rows: [Row],
+  more: [Column],
+  added: [Row],
+) {
+  claim solves(solved, plan, columns + more, rows + added)
+    == (solves(solved, plan, columns, rows) and solves(solved, plan, columns + more, added))
+
+  prove satisfies(solved, rows + added) == (satisfies(solved, rows) and satisfies(solved, added))
+  prove if is_in_domains(solved, columns + more) { is_in_domains(solved, columns) }
+  prove if share_variables(solved, plan, columns + more) { share_variables(solved, plan, columns) }
+}
+
+// A solution of the whole is one of the earlier part, carried on to solve the added rows.
+internal proof fn solutions_join(columns: [Column], rows: [Row], more: [Column], added: [Row]) {
+  require rows_fit(rows, columns.size)
+  claim every solved: Plan {
+    every plan: Plan {
+      solves(solved, plan, columns + more, rows + added)
+        == (solves(solved, plan, columns, rows) and solves(solved, plan, columns + more, added))
+    }
+  } by {
+    solution_splits(solved, plan, columns, rows, more, added)
+  }
+
+  claim every start: Plan {
+    every plan: Plan {
+      if solves(start, plan, columns, rows) {
+        is_in_domains(start, columns) and share_variables(start, plan, columns)
+      }
+    }
+  }
+
+  claim every start: Plan {
+    every plan: Plan {
+      every solved: Plan {
+        if solves(start, plan, columns, rows)
+            and solved.agrees_with(start, columns.size)
+            and solves(solved, plan, columns + more, added) {
+          solves(solved, plan, columns + more, rows + added)
+        }
+      }
+    }
+  } by {
+    solution_ignores_later_columns(start, solved, plan, columns, rows)
+    solution_splits(solved, plan, columns, rows, more, added)
+  }
+}
+
+// Returns `start`, with the plan's values in `count` columns from `first` on.
+spec fn copied(start: Plan, plan: Plan, first: Int, count: Int) -> Plan {
+  decreases max(count, 0)
+  claim every column in 0..first { result.at(column) == start.at(column) }
+  claim every column in first..first + count { result.at(column) == plan.at(column) }
+
+  if count <= 0 { return start }
+  copied(start, plan, first, count - 1).with_value(first + count - 1, plan.at(first + count - 1))
+}
+
+internal proof fn variables_join(plan: Plan, columns: [Column], rows: [Row], more: [Column]) {
+  require rows_fit(rows, columns.size), every column in more { column.meaning is :variable(_, _) }
+
+  spec is_in_range = every at, column in more { is_in_domain(plan.at(columns.size + at), column) }
+  claim is_feasible(plan, columns + more, rows)
+    == (is_feasible(plan, columns, rows) and is_in_range)
+
+  prove every at, column in more { (columns + more)[columns.size + at] == column }
+  prove every solved: Plan {
+    if solves(solved, plan, columns + more, rows) {
+      solves(solved, plan, columns, rows) and is_in_range
+    }
+  }
+
+  prove every start: Plan {
+    if solves(start, plan, columns, rows) and is_in_range {
+      is_feasible(plan, columns + more, rows)
+    }
+  } by {
+    solved = copied(start, plan, columns.size, more.size)
+    solution_ignores_later_columns(start, solved, plan, columns, rows)
+    prove solves(solved, plan, columns, rows)
+    prove is_in_domains(solved, columns + more)
+    prove share_variables(solved, plan, columns + more)
+    prove solves(solved, plan, columns + more, rows)
+  }
+}
