@@ -88,9 +88,21 @@ fn Expr.of_quantity(take quantity: Quantity) -> Expr {
 
 pub fn constant(number: any Numeric) -> Expr { Expr { terms: [], constant: exact(number) } }
 
+internal spec fn total_of(addends: [Expr], plan: Plan) -> Ratio {
+  last = addends.last() else return whole(0)
+  total_of(addends[..addends.size - 1], plan).plus(last.value(plan))
+}
+
 pub fn sum(take addends: List<Expr>) -> Expr {
+  claim every plan: Plan { result.value(plan) == total_of(addends, plan) }
+
   var total = Expr { terms: [], constant: zero }
-  for addend in take addends { total.add(addend) }
+  for at, addend in take addends {
+    invariant every plan: Plan { total.value(plan) == total_of((old addends)[..at], plan) }
+
+    total.add(addend)
+  }
+
   total
 }
 
@@ -159,7 +171,15 @@ pub fn Expr.minus(take self, other: any Operand) -> Expr fails Refusal {
   @plus(other.to_expr().negated())
 }
 
-pub fn Expr.times(take self, factor: any Numeric) -> Expr fails Refusal { @scaled(exact(factor)) }
+pub fn Expr.times(take self, factor: any Numeric) -> Expr fails Refusal {
+  claim every plan: Plan {
+    if succeeds {
+      result.value(plan) == @value(plan).times(exact(factor).value())
+    }
+  }
+
+  @scaled(exact(factor))
+}
 
 pub fn Expr.negated(take self) -> Expr {
   claim every plan: Plan { result.value(plan) == @value(plan).negated() }
@@ -208,4 +228,17 @@ pub fn Expr.above(take self, other: any Operand) -> Condition fails Refusal {
 
 pub fn Expr.unequal_to(take self, other: any Operand) -> Condition fails Refusal {
   Condition { form: :comparison(@minus(other), :unequal) }
+}
+
+internal proof fn comparisons_say_what_they_are_named(left: Expr, right: Expr, plan: Plan) {
+  spec x = left.value(plan)
+  spec y = right.value(plan)
+  claim left.at_most(right).holds(plan) == x.at_most(y)
+  claim left.at_least(right).holds(plan) == y.at_most(x)
+  claim left.equal_to(right).holds(plan) == (x == y)
+  claim left.below(right).holds(plan) == x.below(y)
+  claim left.above(right).holds(plan) == y.below(x)
+  claim left.unequal_to(right).holds(plan) == (x != y)
+
+  ratio.sign_of_difference(x, y)
 }

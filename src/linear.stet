@@ -179,6 +179,15 @@ internal fn Linear.minus(self, other: Linear) -> Linear {
   Linear.sum([self, other.negated()])
 }
 
+// Returns the same sum, with its constant as the coefficient of a column that's always 1.
+internal fn Linear.with_constant_on(take self, column: Size) -> Linear {
+  claim every plan: Plan {
+    if plan.at(column) == whole(1) { result.value(plan) == @value(plan) }
+  }
+
+  Linear(@terms + [Term { column, coefficient: @constant }], zero)
+}
+
 // Returns the same sum, with a term of 0 for each column that it lacks and `is_wanted` marks.
 internal fn Linear.mentioning(self, is_wanted: [Bool]) -> Linear {
   var coefficients = is_wanted.map(wanted => if wanted { some(zero) } else { none })

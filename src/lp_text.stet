@@ -1,8 +1,11 @@
 // Writes columns and rows in the CPLEX LP format, keeping to what other solvers' readers take too.
 
+import ./feasibility { rows_fit, solves }
 import ./linear { Linear, Term }
 import ./names { are_distinct, unique_names }
 import ./number { Number, one, zero }
+import ./plans { Plan }
+import ./ratio
 import ./refusal { Refusal }
 
 // What a name in a file stands for.
@@ -78,20 +81,48 @@ internal fn Column.check_bounds(self, within: Str) {
   if @upper is some(most) { check_size(most, within) }
 }
 
+internal spec fn Program.is_solved(self, solved: Plan, plan: Plan) -> Bool {
+  solves(solved, plan, @columns, @rows)
+}
+
 // Some readers refuse a file with no column or no row, or drop an objective's constant. A column
 // that a row fixes at 1 covers all three.
 internal fn Program.make_portable(edit self) {
+  proved require rows_fit(@rows, @columns.size), @objective.fits(@columns.size)
+  claim @direction == old @direction, (old @columns).is_prefix_of(@columns)
+  claim every solved: Plan {
+    every plan: Plan {
+      if @is_solved(solved, plan) {
+        (old self).is_solved(solved, plan)
+          and @objective.value(solved) == (old @objective).value(solved)
+      }
+    }
+  }
+
+  claim every start: Plan {
+    every plan: Plan {
+      if (old self).is_solved(start, plan) {
+        any solved: Plan {
+          @is_solved(solved, plan) and @objective.value(solved) == (old @objective).value(start)
+        }
+      }
+    }
+  }
+
   if @is_portable() { return }
 
-  unit = Linear.of_column(@columns.size)
-  @objective = Linear(@objective.terms + unit.times(@objective.constant).terms, zero)
-  @columns.push(Column { label: "constant", meaning: :constant })
-  @rows.push(Row {
+  column = Column { label: "constant", meaning: :constant }
+  row = Row {
     label: "constant.is_one",
     meaning: :constant,
-    sum: unit.minus(Linear.of_constant(one)),
+    sum: Linear.of_column(@columns.size).minus(Linear.of_constant(one)),
     sense: :equal,
-  })
+  }
+
+  proof feasibility.unit_column_joins(@columns, @rows, column, row, @objective)
+  @objective = @objective.with_constant_on(@columns.size)
+  @columns.push(column)
+  @rows.push(row)
 }
 
 fn Program.is_portable(self) -> Bool {

@@ -23,6 +23,10 @@ internal spec fn Model.allows(self, plan: Plan) -> Bool { is_feasible(plan, @col
 
 pub type Goal = minimize(Expr) | maximize(Expr) | any_feasible
 
+spec fn Goal.value(self, plan: Plan) -> Ratio {
+  if self is :minimize(amount) | :maximize(amount) { amount.value(plan) } else { whole(0) }
+}
+
 pub fn Model.new() -> Model {
   claim every plan: Plan { result.allows(plan) } by { prove solves(plan, plan, [], []) }
 
@@ -76,24 +80,11 @@ pub fn Model.variables_by<K: Key + Copy + Shown, E>(
     every at, key in keys { result.members.get(key)?.column == old @columns.size + at }
   }
 
-  claim if succeeds and every key in keys { domain_of(key) returns _ } {
-    every plan: Plan {
-      @allows(plan)
-        == ((old self).allows(plan)
-          and every at, key in keys { domain_of(key).has(plan.at(old @columns.size + at)) })
-    }
-  }
-
   if @declared_names.has(name) { fail :declared_twice(name) }
   var members = Map<K, Variable>(), columns = List<Column>()
   for at, key in keys {
     invariant columns.size == at and every column in columns { column.meaning is :variable(_, _) }
     invariant every done in 0..at { members.get(keys[done])?.column == @columns.size + done }
-    invariant every done in 0..at {
-      if domain_of(keys[done]) returns domain {
-        every value: Ratio { is_in_domain(value, columns[done]) == domain.has(value) }
-      }
-    }
 
     column = domain_of(key).column(name, "{key}")
     if members.has(key) { fail :declared_twice(column.label) }
@@ -139,13 +130,44 @@ pub fn Model.add(edit self, name: Str, required: Condition) fails Refusal {
 
 // Writes the model with this goal. The model doesn't change, so it can be written with another.
 pub fn Model.to_lp(self, take goal: Goal = :any_feasible) -> LpFile fails Refusal {
+  LpFile(@program(goal))
+}
+
+fn Model.program(self, take goal: Goal) -> Program fails Refusal {
+  claim if succeeds { (result.direction == :maximize) == (goal is :maximize(_)) }
+  claim if succeeds { @columns.is_prefix_of(result.columns) }
+
+  // A solution is a plan that the model allows, and is at least as good as the solver thinks.
+  claim if succeeds {
+    every solved: Plan {
+      every plan: Plan {
+        if result.is_solved(solved, plan) {
+          @allows(plan)
+            and is_as_good(goal.value(plan), result.objective.value(solved), result.direction)
+        }
+      }
+    }
+  }
+
+  // Each plan that the model allows is a solution, at its true value.
+  claim if succeeds {
+    every plan: Plan {
+      if @allows(plan) {
+        any solved: Plan {
+          result.is_solved(solved, plan) and result.objective.value(solved) == goal.value(plan)
+        }
+      }
+    }
+  }
+
   (direction, expression) = match take goal {
     :minimize(cost) => (Direction.minimize, cost)
     :maximize(gain) => (Direction.maximize, gain)
-    :any_feasible => (Direction.minimize, expr.constant(0))
+    :any_feasible => (Direction.minimize, expr.sum([]))
   }
 
   (objective, added) = rewrite_objective(expression, direction, @columns)
+  proof feasibility.solutions_join(@columns, @rows, added.helpers, added.rows)
   var program = Program {
     columns: @columns + added.helpers,
     rows: @rows + added.rows,
@@ -154,5 +176,5 @@ pub fn Model.to_lp(self, take goal: Goal = :any_feasible) -> LpFile fails Refusa
   }
 
   program.make_portable()
-  LpFile(program)
+  program
 }

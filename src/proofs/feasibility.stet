@@ -122,3 +122,46 @@ internal proof fn variables_join(plan: Plan, columns: [Column], rows: [Row], mor
     prove solves(solved, plan, columns + more, rows)
   }
 }
+
+internal proof fn unit_column_joins(
+  columns: [Column],
+  rows: [Row],
+  unit: Column,
+  row: Row,
+  sum: linear.Linear,
+) {
+  require rows_fit(rows, columns.size), sum.fits(columns.size)
+  require unit.meaning == :constant, unit.lower is none, unit.upper is none, row.sense == :equal
+  require every plan: Plan { row.sum.value(plan) == plan.at(columns.size).minus(whole(1)) }
+  claim every solved: Plan {
+    every plan: Plan {
+      if solves(solved, plan, columns + [unit], rows + [row]) {
+        solves(solved, plan, columns, rows) and solved.at(columns.size) == whole(1)
+      }
+    }
+  } by {
+    solution_splits(solved, plan, columns, rows, [unit], [row])
+    ratio.sign_of_difference(solved.at(columns.size), whole(1))
+    prove satisfies(solved, [row])
+  }
+
+  claim every start: Plan {
+    every plan: Plan {
+      if solves(start, plan, columns, rows) {
+        any solved: Plan {
+          solves(solved, plan, columns + [unit], rows + [row])
+            and sum.value(solved) == sum.value(start)
+        }
+      }
+    }
+  } by {
+    next = start.with_value(columns.size, whole(1))
+    solution_ignores_later_columns(start, next, plan, columns, rows)
+    linear.sum_ignores_later_columns(sum, next, start, columns.size)
+    solution_splits(next, plan, columns, rows, [unit], [row])
+    helpers_are_not_shared(next, plan, columns, [unit])
+    ratio.negation_cancels(whole(1))
+    prove satisfies(next, [row]) and is_in_domains(next, columns + [unit])
+    prove solves(next, plan, columns + [unit], [row])
+  }
+}
