@@ -190,11 +190,32 @@ internal fn Linear.with_constant_on(take self, column: Size) -> Linear {
 
 // Returns the same sum, with a term of 0 for each column that it lacks and `is_wanted` marks.
 internal fn Linear.mentioning(self, is_wanted: [Bool]) -> Linear {
+  claim every plan: Plan { result.value(plan) == @value(plan) } by {
+    zeros_add_nothing(@terms, result.terms, plan)
+  }
+
+  claim result.constant == @constant
+
   var coefficients = is_wanted.map(wanted => if wanted { some(zero) } else { none })
-  for term in @terms { coefficients[term.column] = term.coefficient }
+  for at, term in @terms {
+    invariant every done in 0..at {
+      coefficients.get(@terms[done].column) == some(some(@terms[done].coefficient))
+    }
+
+    invariant every column, found in coefficients {
+      found is not some(coefficient)
+        or coefficient.value() == whole(0)
+        or @terms.has(Term { column, coefficient })
+    }
+
+    coefficients[term.column] = term.coefficient
+  }
 
   var terms = List<Term>()
   for column, found in coefficients {
+    invariant every each in @terms { each.column >= column or terms.has(each) }
+    invariant every each in terms { each.coefficient.value() == whole(0) or @terms.has(each) }
+
     if found is some(coefficient) { terms.push(Term { column, coefficient }) }
   }
 

@@ -2,11 +2,14 @@
 
 import ./feasibility { rows_fit, solves }
 import ./linear { Linear, Term }
-import ./names { are_distinct, unique_names }
+import ./names { are_distinct, is_legal, unique_names }
 import ./number { Number, one, zero }
 import ./plans { Plan }
 import ./ratio
 import ./refusal { Refusal }
+import ./words { add_blank, add_heading, add_word, is_word }
+
+part lp_words
 
 // What a name in a file stands for.
 pub type Meaning =
@@ -133,6 +136,13 @@ internal fn Program.write(self) -> Written {
   require @is_portable()
   claim result.column_names.size == @columns.size and result.row_names.size == @rows.size
   claim are_distinct(result.column_names + result.row_names + [result.objective_name])
+  claim are_legal(result.column_names + result.row_names + [result.objective_name])
+  claim result.text.word_list() == @words(
+    @objective.mentioning(@unconstrained()),
+    result.objective_name,
+    result.row_names,
+    result.column_names,
+  )
 
   labels = @columns.map(column => column.label) + @rows.map(row => row.label) + [objective_label]
   all_names = unique_names(labels)
@@ -140,17 +150,39 @@ internal fn Program.write(self) -> Written {
   row_names = all_names[@columns.size..all_names.size - 1]
   objective_name = all_names[all_names.size - 1]
 
-  var text = "{@direction.heading}\n"
+  var text = ""
+  add_heading(edit text, @direction.heading)
   add_sum(edit text, objective_name, @objective.mentioning(@unconstrained()), column_names)
-  text.add("\nSubject To\n")
-  for at, row in @rows {
-    add_sum(edit text, row_names[at], row.sum, column_names)
-    text.add(" {row.sense.symbol} {row.sum.constant.negated()}\n")
-  }
-
-  @add_domains(edit text, column_names)
-  text.add("End\n")
+  add_heading(edit text, "Subject")
+  add_word(edit text, "To")
+  add_rows(edit text, @rows, row_names, column_names)
+  add_section(edit text, :bounds, @columns, column_names)
+  add_section(edit text, :generals, @columns, column_names)
+  add_section(edit text, :binaries, @columns, column_names)
+  add_heading(edit text, "End")
+  add_blank(edit text, '\n')
   Written { text, column_names, row_names, objective_name }
+}
+
+fn add_rows(edit text: Text, rows: [Row], row_names: [Text], column_names: [Text]) {
+  proved require are_distinct(column_names), are_legal(column_names), are_legal(row_names)
+  claim text.word_list()
+    == (old text).word_list() + row_words(rows, rows.size, row_names, column_names)
+
+  for at, row in rows {
+    invariant text.word_list()
+      == (old text).word_list() + row_words(rows, at, row_names, column_names)
+
+    add_sum(edit text, row_names[at], row.sum, column_names)
+    add_word(edit text, row.sense.symbol)
+    add_number(edit text, row.sum.constant.negated())
+  }
+}
+
+fn add_number(edit text: Text, number: Number) {
+  claim text.word_list() == (old text).word_list() + [number.spelling()]
+
+  add_word(edit text, number.text())
 }
 
 // Says of each column whether it's in no row. Some readers would leave such a column out of the
@@ -185,47 +217,96 @@ fn named_terms(sum: Linear, column_names: [Text]) -> List<NamedTerm> {
 const line_width = 72
 
 fn add_sum(edit text: Text, row_name: Str, sum: Linear, column_names: [Text]) {
-  proved require are_distinct(column_names)
+  proved require are_distinct(column_names), are_legal(column_names), is_legal(row_name)
+  claim text.word_list() == (old text).word_list() + sum_words(row_name, sum, column_names)
 
+  add_blank(edit text, '\n')
   var line_start = text.size
-  text.add(" {row_name}:")
+  add_word(edit text, "{row_name}:")
+  spec before = text.word_list()
   for at, term in named_terms(sum, column_names) {
+    invariant text.word_list() == before + first_term_words(sum, at, column_names)
+
     if text.size - line_start > line_width {
-      text.add("\n")
+      add_blank(edit text, '\n')
       line_start = text.size
-      text.add("  ")
+      add_blank(edit text, ' ')
+      add_blank(edit text, ' ')
     }
 
-    if term.coefficient.sign() < 0 { text.add(" -") } else if at > 0 { text.add(" +") }
-    magnitude = term.coefficient.abs()
-    if magnitude != one { text.add(" {magnitude}") }
-    text.add(" {term.name}")
+    add_term(edit text, term, is_first: at == 0)
   }
 }
 
-fn Program.add_domains(self, edit text: Text, column_names: [Text]) {
-  var bounds = "", generals = "", binaries = ""
-  for at, column in @columns {
-    name = column_names[at]
-    if column.is_binary() {
-      binaries.add(" {name}\n")
-    } else {
-      bounds.add(" {column.bounds(name)}\n")
-      if column.is_integer { generals.add(" {name}\n") }
-    }
+fn add_term(edit text: Text, term: NamedTerm, is_first: Bool) {
+  proved require is_legal(term.name)
+  claim text.word_list()
+    == (old text).word_list() + factor_words(term.coefficient, is_first) + [term.name]
+
+  if term.coefficient.sign() < 0 {
+    add_word(edit text, "-")
+  } else if not is_first {
+    add_word(edit text, "+")
   }
 
-  if not bounds.is_empty() { text.add("Bounds\n{bounds}") }
-  if not generals.is_empty() { text.add("Generals\n{generals}") }
-  if not binaries.is_empty() { text.add("Binaries\n{binaries}") }
+  magnitude = term.coefficient.abs().text()
+  if magnitude != "1" { add_word(edit text, magnitude) }
+  add_word(edit text, term.name)
+}
+
+table Section | heading: Str {
+  bounds      | "Bounds"
+  generals    | "Generals"
+  binaries    | "Binaries"
+}
+
+fn Section.lists(self, column: Column) -> Bool {
+  claim result == is_listed(column, self)
+
+  match self {
+    :bounds => not column.is_binary()
+    :generals => column.is_integer and not column.is_binary()
+    :binaries => column.is_binary()
+  }
+}
+
+fn add_section(edit text: Text, section: Section, columns: [Column], column_names: [Text]) {
+  proved require are_legal(column_names)
+  claim text.word_list() == (old text).word_list() + section_words(section, columns, column_names)
+
+  if columns.any(column => section.lists(column)) { add_heading(edit text, section.heading) }
+  spec before = text.word_list()
+  for at, column in columns {
+    invariant text.word_list() == before + entry_words(section, columns, at, column_names)
+
+    if not section.lists(column) { continue }
+    add_blank(edit text, '\n')
+    name = column_names[at]
+    if section == :bounds { add_bounds(edit text, column, name) } else { add_word(edit text, name) }
+  }
 }
 
 // The lower bound is always written, since a reader would assume 0.
-fn Column.bounds(self, name: Str) -> Text {
-  match (@lower, @upper) {
-    (some(lower), some(upper)) => "{lower} <= {name} <= {upper}"
-    (some(lower), none) => "{name} >= {lower}"
-    (none, some(upper)) => "-inf <= {name} <= {upper}"
-    (none, none) => "{name} free"
+fn add_bounds(edit text: Text, column: Column, name: Str) {
+  proved require is_legal(name)
+  claim text.word_list() == (old text).word_list() + bound_words(column, name)
+
+  match (column.lower, column.upper) {
+    (lower, some(upper)) => {
+      if lower is some(least) { add_number(edit text, least) } else { add_word(edit text, "-inf") }
+      add_word(edit text, "<=")
+      add_word(edit text, name)
+      add_word(edit text, "<=")
+      add_number(edit text, upper)
+    }
+    (some(lower), none) => {
+      add_word(edit text, name)
+      add_word(edit text, ">=")
+      add_number(edit text, lower)
+    }
+    (none, none) => {
+      add_word(edit text, name)
+      add_word(edit text, "free")
+    }
   }
 }

@@ -5,12 +5,17 @@
 internal fn unique_names(labels: [Text]) -> List<Text> {
   claim result.size == labels.size
   claim are_distinct(result)
+  claim every name in result { is_legal(name) }
 
   var names = List<Text>(), taken = Set<Text>(), last_suffixes = Map<Text, Int>()
   for label in labels {
+    invariant every _, last in last_suffixes { last >= 1 }
+
     stem = safe_name(label)
     var name = stem
     while taken.has(name) {
+      invariant is_legal(name)
+
       edit suffix = last_suffixes.get_or_insert(stem, 1)
       suffix += 1
       name = "{stem}.{suffix}"
@@ -29,6 +34,19 @@ internal spec fn are_distinct(names: [Text]) -> Bool {
   }
 }
 
+// Says that a name has only the format's characters, and can't be taken for a sign or digits.
+internal spec fn is_legal(name: [u8]) -> Bool {
+  starts_like_a_name(name) and every byte in name { is_name_byte(byte) }
+}
+
+internal spec fn starts_like_a_name(word: [u8]) -> Bool {
+  word.size > 0 and word[0] is 'a'..='z' | 'A'..='Z' | '_'
+}
+
+internal spec fn is_name_byte(byte: u8) -> Bool {
+  byte is 'a'..='z' | 'A'..='Z' | '0'..='9' | '_' | '(' | ')' | ',' | '.'
+}
+
 // CBC allows 100 characters in a name. This leaves room for any suffix.
 const longest_stem = 80
 
@@ -43,8 +61,12 @@ const keywords: List<Text> = [
 const risky_starts: List<Text> = ["e", "inf", "nan"]
 
 fn safe_name(label: Str) -> Text {
+  claim is_legal(result), result.size <= 80
+
   var name = ""
   for character in label.replace(", ", ",").chars {
+    invariant every byte in name.bytes { is_name_byte(byte) }
+
     match character {
       'a'..='z' | 'A'..='Z' | '0'..='9' | '(' | ')' | ',' | '.' => name.push_char(character)
       '"' => {}

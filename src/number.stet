@@ -104,12 +104,18 @@ internal fn Number.is_zero(self) -> Bool {
 }
 
 internal fn Number.negated(self) -> Number {
+  claim result.spelling() == @negated_spelling()
   claim result.value() == @value().negated() by { negated_digits(self) }
 
   Number { digits: @digits.neg(), places: @places }
 }
 
 internal fn Number.abs(self) -> Number {
+  claim result.spelling()
+      == if @value().below(whole(0)) { @negated_spelling() } else { @spelling() } by {
+    sign_of_digits(self)
+  }
+
   claim result.value() == @value().abs() by {
     negated_digits(self)
     sign_of_digits(self)
@@ -237,9 +243,33 @@ internal fn Number.gcd(self, other: Number) -> Number {
 // A fraction that would begin with more zeros than this is written with an exponent.
 const most_leading_zeros = 6
 
+internal spec fn Number.spelling(self) -> [u8] { spelled(@digits.value(), @places) }
+internal spec fn Number.negated_spelling(self) -> [u8] { spelled(-@digits.value(), @places) }
+
+// What `text` writes. That it's one word is proved, and that it reads back as the value is tested.
+internal spec fn spelled(value: Int, places: Size) -> [u8] {
+  opaque
+
+  claim result.size > 0 and result[0] is '0'..='9' | '-'
+  claim every byte in result { byte is '0'..='9' | '-' | '.' | 'e' }
+
+  signed = signed_decimal(value)
+  if places == 0 { return signed }
+
+  digits = decimal(value.abs())
+  if places - digits.size > most_leading_zeros { return signed + ['e', '-'] + decimal(places) }
+
+  padded = digits.pad_start(places + 1, '0')
+  point = padded.size - places
+  unsigned = padded[..point] + ['.'] + padded[point..]
+  if value < 0 { ['-'] + unsigned } else { unsigned }
+}
+
 // Every digit is written.
 pub Number is Shown {
   fn text(self) -> Text {
+    claim result == @spelling()
+
     if @places == 0 { return @digits.decimal() }
 
     digits = @digits.magnitude.decimal()

@@ -145,3 +145,20 @@ internal proof fn greatest_ignores_later_columns(
     sum_ignores_later_columns(part, plan, other, count)
   }
 }
+
+proof fn zeros_add_nothing(terms: [Term], padded: [Term], plan: Plan) {
+  require is_rising(terms), is_rising(padded), every term in terms { padded.has(term) }
+  require every term in padded { term.coefficient.value() == whole(0) or terms.has(term) }
+  decreases padded.size
+  claim total(padded, plan) == total(terms, plan)
+
+  if padded.last() is some(last) {
+    rest = padded[..padded.size - 1]
+    if terms.has(last) {
+      prove padded.has(terms[terms.size - 1]) and terms[terms.size - 1] == last
+      zeros_add_nothing(terms[..terms.size - 1], rest, plan)
+    } else {
+      zeros_add_nothing(terms, rest, plan)
+    }
+  }
+}
