@@ -230,7 +230,7 @@ pub fn Expr.unequal_to(take self, other: any Operand) -> Condition fails Refusal
   Condition { form: :comparison(@minus(other), :unequal) }
 }
 
-internal proof fn comparisons_say_what_they_are_named(left: Expr, right: Expr, plan: Plan) {
+pub proof fn comparisons_say_what_they_are_named(left: Expr, right: Expr, plan: Plan) {
   spec x = left.value(plan)
   spec y = right.value(plan)
   claim left.at_most(right).holds(plan) == x.at_most(y)

@@ -1,8 +1,11 @@
 // A model's text, and the way back from a solver's names to the planner's variables.
 
-import ./expr { Expr, Variable, exact }
-import ./lp_text { Meaning, Program }
-import ./number { Number, greatest }
+import ./expr { Expr, Variable }
+import ./lp_text { Column, Meaning, Program }
+import ./names { are_distinct }
+import ./number { Number, greatest, zero }
+import ./plans { Plan }
+import ./ratio
 import ./refusal { Refusal }
 import ./variables { Family }
 
@@ -13,26 +16,69 @@ pub type LpFile {
   // The planner's variables, by their names in the text.
   declared: Map<Text, Variable>,
 }
+  claim has_one_name_each(@declared)
+
+spec fn has_one_name_each(declared: Map<Text, Variable>) -> Bool {
+  every name, variable in declared {
+    every other_name, other in declared { name == other_name or variable.column != other.column }
+  }
+}
+
+// Says that each declared column is found under the name that's in its position.
+internal spec fn is_indexed_by(
+  declared: Map<Text, Variable>,
+  columns: [Column],
+  column_names: [Text],
+) -> Bool {
+  columns.size <= column_names.size and every at, column in columns {
+    if column.meaning is :variable(_, _) {
+      declared.get(column_names[at]) is some(variable)
+        and variable.column == at
+        and variable.label == column.label
+    }
+  }
+}
 
 internal fn LpFile.new(program: Program) -> LpFile {
+  claim result.text == program.write().text
+  claim is_indexed_by(result.declared, program.columns, program.write().column_names)
+
   written = program.write()
-  var meanings = Map<Text, Meaning>(), declared = Map<Text, Variable>()
-  for at, column in program.columns {
-    name = written.column_names[at]
-    meanings[name] = column.meaning
+  var meanings = Map<Text, Meaning>()
+  for at, column in program.columns { meanings[written.column_names[at]] = column.meaning }
+  for at, row in program.rows { meanings[written.row_names[at]] = row.meaning }
+  meanings[written.objective_name] = :objective
+  declared = variables_by_name(program.columns, written.column_names)
+  LpFile { text: written.text, meanings, declared }
+}
+
+fn variables_by_name(columns: [Column], column_names: [Text]) -> Map<Text, Variable> {
+  proved require are_distinct(column_names), column_names.size == columns.size
+  claim is_indexed_by(result, columns, column_names), has_one_name_each(result)
+
+  var declared = Map<Text, Variable>()
+  for at, column in columns {
+    invariant is_indexed_by(declared, columns[..at], column_names)
+    invariant every name, variable in declared { column_names.get(variable.column) == name }
+
     if column.is_declared() {
-      declared[name] = Variable { column: at, label: column.label }
+      declared[column_names[at]] = Variable { column: at, label: column.label }
     }
   }
 
-  for at, row in program.rows { meanings[written.row_names[at]] = row.meaning }
-  meanings[written.objective_name] = :objective
-  LpFile { text: written.text, meanings, declared }
+  declared
 }
 
 // Reads a solver's answer, which has to give a value for each declared variable. It may also give
 // values for helpers and rows. Any other name means that it's another file's answer.
 pub fn LpFile.read(self, answer: Map<Text, F64>) -> Solution fails Refusal {
+  claim if succeeds {
+    every name, variable in @declared {
+      answer.has(name)
+        and result.numbers.get(variable) == Number.of_float(answer.get(name) else 0.0)
+    }
+  }
+
   for name, variable in @declared {
     if not answer.has(name) { fail :missing_value(variable.label) }
   }
@@ -42,12 +88,27 @@ pub fn LpFile.read(self, answer: Map<Text, F64>) -> Solution fails Refusal {
 
 // Like `read`, for a solver that leaves out the variables that are 0.
 pub fn LpFile.read_sparse(self, answer: Map<Text, F64>) -> Solution fails Refusal {
+  // Each variable gets the value that the solver gave to its name.
+  claim if succeeds {
+    every name, variable in @declared {
+      result.numbers.get(variable) == Number.of_float(answer.get(name) else 0.0)
+    }
+  }
+
   for name, _ in answer {
     if not @meanings.has(name) { fail :unknown_variable(name) }
   }
 
   var numbers = Map<Variable, Number>()
-  for name, variable in @declared { numbers[variable] = exact(answer.get(name) else 0.0) }
+  for name, variable in @declared {
+    invariant every done, earlier in @declared {
+      _rest.has(done) or numbers.get(earlier) == Number.of_float(answer.get(done) else 0.0)
+    }
+
+    given = answer.get(name) else 0.0
+    numbers[variable] = Number.of_float(given) else fail :not_finite("{given}")
+  }
+
   Solution { numbers }
 }
 
@@ -56,28 +117,75 @@ pub type Solution { numbers: Map<Variable, Number> }
 
 // Works out an expression from the declared variables' values.
 pub fn Solution.value(self, expression: Expr) -> F64 fails Refusal {
-  total = @evaluate(expression)
-  total.to_float() else fail :too_large("the expression", "{total}")
+  nearest_float(@evaluate(expression))
+}
+
+fn nearest_float(number: Number) -> F64 fails Refusal {
+  number.to_float() else fail :too_large("the expression", "{number}")
 }
 
 // Returns the value for each of a family's keys, in the order that they were declared.
 pub fn Solution.values<K: Key + Copy>(self, family: Family<K>) -> Map<K, F64> fails Refusal {
+  // Each key gets the value of its own variable.
+  claim if succeeds {
+    every key, variable in family.members {
+      result.has(key)
+        and @numbers.get(variable) is some(number)
+        and identical(result.get(key), number.to_float())
+    }
+  }
+
   var values = Map<K, F64>()
-  for key, variable in family.members { values[key] = @value(Expr.of_variable(variable)) }
+  for key, variable in family.members { values[key] = nearest_float(@number_of(variable)) }
   values
 }
 
+fn Solution.number_of(self, variable: Variable) -> Number fails Refusal {
+  @numbers.get(variable) else fail :unknown_variable(variable.label)
+}
+
+spec fn Solution.is_part_of(self, plan: Plan) -> Bool {
+  every variable, number in @numbers { plan.at(variable.column) == number.value() }
+}
+
 fn Solution.evaluate(self, expression: Expr) -> Number fails Refusal {
-  var total = expression.constant
-  for term in expression.terms {
-    value: Number = match term.quantity {
-      :variable(variable) => @numbers.get(variable) else fail :unknown_variable(variable.label)
-      :maximum(arguments) => greatest(arguments.map(argument => @evaluate(argument)))
-        else panic("a maximum has an argument")
+  claim every plan: Plan {
+    if succeeds and @is_part_of(plan) { result.value() == expression.value(plan) }
+  }
+
+  var total = zero
+  for at, term in expression.terms {
+    invariant every plan: Plan {
+      if @is_part_of(plan) {
+        total.value() == expr.total_of_first(expression.terms, at, plan)
+      }
+    }
+
+    value = match term.quantity {
+      :variable(variable) => @number_of(variable)
+      :maximum(arguments) => @greatest_of(arguments)
     }
 
     total = total.plus(term.coefficient.times(value))
   }
 
-  total
+  total.plus(expression.constant)
+}
+
+fn Solution.greatest_of(self, arguments: [Expr]) -> Number fails Refusal {
+  claim every plan: Plan {
+    if succeeds and @is_part_of(plan) {
+      result.value() == expr.greatest_of_first(arguments, arguments.size, plan)
+    }
+  }
+
+  proof expr.greatest_is_reached(arguments, arguments.size)
+  values = arguments.map(argument => @evaluate(argument))
+  prove every plan: Plan {
+    if @is_part_of(plan) {
+      every at, argument in arguments { values[at].value() == argument.value(plan) }
+    }
+  }
+
+  greatest(values) else panic("a maximum has an argument")
 }

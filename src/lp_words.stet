@@ -119,7 +119,12 @@ spec fn bound_words(column: Column, name: [u8]) -> Words {
 }
 
 // No variable's name is printed twice in a row, or in the objective.
-proof fn no_name_is_printed_twice(row_name: [u8], sum: Linear, column_names: [Text], column: Int) {
+pub proof fn no_name_is_printed_twice(
+  row_name: [u8],
+  sum: Linear,
+  column_names: [Text],
+  column: Int,
+) {
   require are_distinct(column_names), are_legal(column_names), 0 <= column < column_names.size
   claim sum_words(row_name, sum, column_names).count_of(name_at(column_names, column)) <= 1
 

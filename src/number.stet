@@ -77,6 +77,9 @@ internal fn Number.parse(text: Str) -> Number? {
   Number(digits, fraction.size - power)
 }
 
+// Returns the decimal that the float prints as, or none if it isn't finite.
+internal fn Number.of_float(float: F64) -> Number? { Number.parse("{float}") }
+
 // Returns the nearest float, or none if the number is too large for one.
 internal fn Number.to_float(self) -> F64? { @digits.divide_to_float(ten.pow(@places)) }
 

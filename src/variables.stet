@@ -47,6 +47,9 @@ pub type Family<K: Key> { internal name: Text, internal members: Map<K, Variable
 
 // Returns the key's variable, or fails with :unknown_variable if the family has no such key.
 pub fn Family.at<K: Key + Shown>(self, key: K) -> Expr fails Refusal {
+  claim succeeds == @members.has(key)
+  claim if succeeds { result == Expr.of_variable(@members[key]) }
+
   Expr.of_variable(@members.get(key) else fail :unknown_variable(member_label(@name, "{key}")))
 }
 

@@ -85,7 +85,7 @@ proof fn value_scales(source: Expr, scaled: Expr, factor: Ratio, plan: Plan) {
   )
 }
 
-proof fn greatest_is_reached(arguments: [Expr], count: Int) {
+internal proof fn greatest_is_reached(arguments: [Expr], count: Int) {
   require 0 <= count <= arguments.size
   decreases count
   claim every plan: Plan {
