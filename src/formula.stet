@@ -120,6 +120,20 @@ fn at_most_zero(take sum: Linear, scope: Columns) -> Formula {
 fn below_zero(take sum: Linear, scope: Columns) -> Formula {
   proved require scope.is_sound(), sum.fits(scope.count())
   claim result.fits(scope.count())
+
+  // A plan that's forbidden breaks what's written by enough for a solver to see.
+  claim if result is :at_most_zero(written) {
+    every plan: Plan {
+      if scope.is_true_to(plan) and whole(0).at_most(sum.value(plan)) {
+        is_coarse_enough(written.value(plan), sum.constant.value())
+      }
+    }
+  }
+
+  claim if result is :unwritable(:step_too_fine(_, _)) {
+    scope.step(sum) is :discrete(step) and not is_coarse_enough(step.value(), sum.constant.value())
+  }
+
   claim every plan: Plan {
     if scope.is_true_to(plan) { result.says(plan, sum.value(plan).below(whole(0))) }
   } by {

@@ -130,6 +130,8 @@ pub fn Model.add(edit self, name: Str, required: Condition) fails Refusal {
 
 // Writes the model with this goal. The model doesn't change, so it can be written with another.
 pub fn Model.to_lp(self, take goal: Goal = :any_feasible) -> LpFile fails Refusal {
+  claim if succeeds { result.text == @program(goal).write().text }
+
   LpFile(@program(goal))
 }
 
