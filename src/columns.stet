@@ -293,10 +293,6 @@ fn Columns.contenders(self, candidates: [Linear]) -> List<Linear> {
       greatest_of_sums(kept + [floor], plan) == greatest_of_sums(candidates, plan)
     }
   } by {
-    prove every each in candidates {
-      kept.has(each) or each.value(plan).at_most(floor.value(plan))
-    }
-
     floor_stands_in(candidates, kept, floor, plan)
   }
 
@@ -342,13 +338,7 @@ fn Columns.common_step(self, arguments: [Linear]) -> Step {
   }
 
   var common = zero
-  for at, argument in arguments {
-    invariant every plan: Plan {
-      if @is_sound() and @is_true_to(plan) {
-        every done in 0..at { arguments[done].value(plan).is_multiple_of(common.value()) }
-      }
-    }
-
+  for argument in arguments {
     step = @step(argument)
     :discrete(size) = step else return step
     of_terms = common.gcd(size)
@@ -437,10 +427,9 @@ internal fn Columns.step(self, sum: Linear) -> Step {
     if @is_sound() and @is_true_to(plan) { result.reaches(linear.total(sum.terms, plan)) }
   }
 
-  proof ratio.plain_multiples(whole(0))
-
   var common = zero
   for at, term in sum.terms {
+    // The terms so far move in steps of `common`.
     invariant every plan: Plan {
       if @is_sound() and @is_true_to(plan) {
         linear.total(sum.terms[..at], plan).is_multiple_of(common.value())

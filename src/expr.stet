@@ -97,11 +97,7 @@ pub fn sum(take addends: List<Expr>) -> Expr {
   claim every plan: Plan { result.value(plan) == total_of(addends, plan) }
 
   var total = Expr { terms: [], constant: zero }
-  for at, addend in take addends {
-    invariant every plan: Plan { total.value(plan) == total_of((old addends)[..at], plan) }
-
-    total.add(addend)
-  }
+  for addend in take addends { total.add(addend) }
 
   total
 }

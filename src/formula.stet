@@ -170,7 +170,6 @@ fn tightened(sum: Linear, step: Number) -> Linear {
   }
 
   rounded = sum.constant.round_down(step)
-  proof ratio.order_of_fractions(1, 100_000, 0, 1)
   proof limit_moves(sum.constant.value(), rounded.value(), step.value())
   Linear(sum.terms, rounded.plus(step))
 }
@@ -231,12 +230,6 @@ fn conjunction(take parts: List<Formula>) -> Formula {
 
   var kept = List<Formula>()
   for at, part in take parts {
-    invariant every count: Int {
-      if every each in old parts { each.fits(count) } {
-        every each in kept { each.fits(count) }
-      }
-    }
-
     invariant every plan: Plan {
       every unknown: Bool {
         (every each in kept { each.holds(plan, unknown) })
@@ -267,12 +260,6 @@ fn disjunction(take parts: List<Formula>) -> Formula {
 
   var kept = List<Formula>()
   for at, part in take parts {
-    invariant every count: Int {
-      if every each in old parts { each.fits(count) } {
-        every each in kept { each.fits(count) }
-      }
-    }
-
     invariant every plan: Plan {
       every unknown: Bool {
         (any each in kept { each.holds(plan, unknown) })

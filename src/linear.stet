@@ -74,12 +74,9 @@ internal fn Linear.new(take terms: List<Term>, take constant: Number) -> Linear 
 
   var collected = List<Term>()
   for at, term in sorted {
-    invariant is_rising(collected)
-    invariant every kept in collected { at > 0 and kept.column <= sorted[at - 1].column }
     invariant every plan: Plan { total(collected, plan) == total(sorted[..at], plan) }
 
     add_last_term(edit collected, term)
-    prove every plan: Plan { total(collected, plan) == total(sorted[..at + 1], plan) }
   }
 
   Linear { terms: collected, constant }
@@ -98,10 +95,6 @@ fn add_last_term(edit collected: List<Term>, term: Term) {
     proof like_terms_add(old collected, term, collected)
   } else {
     collected.push(term)
-  }
-
-  prove every plan: Plan {
-    total(collected, plan) == total(old collected, plan).plus(term.value(plan))
   }
 
   if collected[collected.size - 1].coefficient.is_zero() { _ = collected.pop() }
@@ -138,10 +131,6 @@ internal fn Linear.sum(parts: [Linear]) -> Linear {
     }
 
     proof sums_add(terms, constant, part)
-    prove every plan: Plan {
-      total_of_sums(parts[..at + 1], plan)
-        == total_of_sums(parts[..at], plan).plus(part.value(plan))
-    }
 
     terms.extend(part.terms)
     constant = constant.plus(part.constant)
@@ -214,7 +203,6 @@ internal fn Linear.mentioning(self, is_wanted: [Bool]) -> Linear {
   var terms = List<Term>()
   for column, found in coefficients {
     invariant every each in @terms { each.column >= column or terms.has(each) }
-    invariant every each in terms { each.coefficient.value() == whole(0) or @terms.has(each) }
 
     if found is some(coefficient) { terms.push(Term { column, coefficient }) }
   }

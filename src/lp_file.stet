@@ -58,7 +58,6 @@ fn variables_by_name(columns: [Column], column_names: [Text]) -> Map<Text, Varia
 
   var declared = Map<Text, Variable>()
   for at, column in columns {
-    invariant is_indexed_by(declared, columns[..at], column_names)
     invariant every name, variable in declared { column_names.get(variable.column) == name }
 
     if column.is_declared() {

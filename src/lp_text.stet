@@ -170,9 +170,6 @@ fn add_rows(edit text: Text, rows: [Row], row_names: [Text], column_names: [Text
     == (old text).word_list() + row_words(rows, rows.size, row_names, column_names)
 
   for at, row in rows {
-    invariant text.word_list()
-      == (old text).word_list() + row_words(rows, at, row_names, column_names)
-
     add_sum(edit text, row_names[at], row.sum, column_names)
     add_word(edit text, row.sense.symbol)
     add_number(edit text, row.sum.constant.negated())

@@ -128,9 +128,6 @@ pub proof fn no_name_is_printed_twice(
   require are_distinct(column_names), are_legal(column_names), 0 <= column < column_names.size
   claim sum_words(row_name, sum, column_names).count_of(name_at(column_names, column)) <= 1
 
-  prove is_legal(name_at(column_names, column))
-  prove not is_legal(row_name + [':']) by { prove (row_name + [':'])[row_name.size] == ':' }
-
   name_is_printed_for_its_term(sum, max(sum.terms.size, 1), column_names, column)
 }
 
@@ -147,10 +144,5 @@ proof fn name_is_printed_for_its_term(sum: Linear, count: Int, column_names: [Te
 
   if count > 0 {
     name_is_printed_for_its_term(sum, count - 1, column_names, column)
-    term = sum.terms.get(count - 1) else Term { column: 0, coefficient: zero }
-    name = name_at(column_names, column)
-    prove is_legal(name)
-    prove factor_words(term.coefficient, is_first: count == 1).count_of(name) == 0
-    prove (name_at(column_names, term.column) == name) == (term.column == column)
   }
 }

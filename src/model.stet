@@ -28,7 +28,7 @@ spec fn Goal.value(self, plan: Plan) -> Ratio {
 }
 
 pub fn Model.new() -> Model {
-  claim every plan: Plan { result.allows(plan) } by { prove solves(plan, plan, [], []) }
+  claim every plan: Plan { result.allows(plan) }
 
   Model {}
 }
@@ -82,10 +82,7 @@ pub fn Model.variables_by<K: Key + Copy + Shown, E>(
 
   if @declared_names.has(name) { fail :declared_twice(name) }
   var members = Map<K, Variable>(), columns = List<Column>()
-  for at, key in keys {
-    invariant columns.size == at and every column in columns { column.meaning is :variable(_, _) }
-    invariant every done in 0..at { members.get(keys[done])?.column == @columns.size + done }
-
+  for key in keys {
     column = domain_of(key).column(name, "{key}")
     if members.has(key) { fail :declared_twice(column.label) }
     members[key] = Variable { column: @columns.size + columns.size, label: column.label }

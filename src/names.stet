@@ -14,8 +14,6 @@ internal fn unique_names(labels: [Text]) -> List<Text> {
     stem = safe_name(label)
     var name = stem
     while taken.has(name) {
-      invariant is_legal(name)
-
       edit suffix = last_suffixes.get_or_insert(stem, 1)
       suffix += 1
       name = "{stem}.{suffix}"

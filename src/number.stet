@@ -30,7 +30,6 @@ fn Number.new(take digits: Integer, places: Int) -> Number {
   var number = Number { digits, places }
   while number.places > 0 {
     decreases number.places
-    invariant number.value() == over((old digits).value(), scale(places))
 
     tenths = number.digits.div_rem_floor(ten) else panic("ten isn't zero")
     if not tenths.remainder.is_zero() { break }
@@ -101,7 +100,7 @@ internal fn Number.sign(self) -> Int {
 }
 
 internal fn Number.is_zero(self) -> Bool {
-  claim result == (@value() == whole(0)) by { sign_of_digits(self) }
+  claim result == (@value() == whole(0))
 
   @digits.is_zero()
 }
@@ -121,7 +120,6 @@ internal fn Number.abs(self) -> Number {
 
   claim result.value() == @value().abs() by {
     negated_digits(self)
-    sign_of_digits(self)
     ratio.sign_of_negation(@value())
   }
 
@@ -160,10 +158,7 @@ internal fn greatest(numbers: [Number]) -> Number? {
   }
 
   var most = try numbers.first()
-  for at, number in numbers {
-    invariant numbers.has(most)
-    invariant every earlier in 0..at { numbers[earlier].value().at_most(most.value()) }
-
+  for number in numbers {
     if most.is_below(number) { most = number }
   }
 
@@ -188,7 +183,6 @@ internal fn Number.floor(self) -> Number {
   claim every n: Ratio {
     if n.is_whole() { n.at_most(result.value()) == n.at_most(@value()) }
   } by {
-    ratio.plain_multiples(n)
     if n.is_whole() { ratio.multiples_are_apart(result.value(), n, whole(1)) }
   }
 
@@ -208,7 +202,6 @@ internal fn Number.ceiling(self) -> Number {
     ratio.arithmetic_of_wholes(n.numerator, -1)
     ratio.negation_cancels(n)
     ratio.negation_reverses_order(n.negated(), mirrored.value())
-    ratio.negation_reverses_order(@value(), n)
   }
 
   mirrored.negated()

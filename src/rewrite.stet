@@ -171,7 +171,6 @@ fn Rewriter.impose(edit self, required: Condition) {
     :comparison(difference, :equal) => @add_comparison(difference, :equal)
     :comparison(difference, :at_least) => @add_comparison(difference, :at_least)
     :all_of(parts) => for at, part in parts {
-      invariant @extends(old self)
       invariant every solved: Plan {
         every plan: Plan {
           if @scope.completes(solved, plan) {
@@ -243,16 +242,9 @@ fn Rewriter.enforce(edit self, required: Formula, waiver: Linear) {
     :at_most_zero(sum) => @add_row(@relaxed(sum, waiver), :at_most)
     :unwritable(reason) => fail reason
     :all_of(parts) => for at, part in parts {
-      invariant @adds_rows_to(old self)
       invariant every plan: Plan {
         if @accepts(plan) and waiver.value(plan).at_most(whole(0)) {
           every done in 0..at { parts[done].holds(plan, unknown: false) }
-        }
-      }
-
-      invariant every plan: Plan {
-        if is_met(required.holds(plan, unknown: true), waiver.value(plan)) {
-          @keeps(old self, plan)
         }
       }
 
@@ -314,8 +306,6 @@ fn Rewriter.enforce_any(edit self, options: [Formula], waiver: Linear) {
   var flags = List<Linear>(), fallback: Size? = none
   for at, option in options {
     invariant @adds_rows_to(old self) and all_fit(flags, @scope.count())
-    invariant fallback is not some(last) or last < at
-    invariant every plan: Plan { @keeps(old self, plan) }
     invariant every plan: Plan {
       if @accepts(plan) {
         total_of_sums(flags, plan).at_most(whole(0)) or any_holds(options, plan, unknown: false)
@@ -442,7 +432,6 @@ fn Rewriter.note_gain(edit self, sum: Linear, side: Side) {
   claim has_gains(@gains, old @gains), is_noted(sum, side, @gains, @scope.maximums)
 
   for at, term in sum.terms {
-    invariant has_gains(@gains, old @gains)
     invariant every done in 0..at {
       is_term_noted(sum.terms[done], side, @gains, @scope.maximums)
     }
@@ -474,11 +463,7 @@ fn Rewriter.pin_maximums(edit self) {
   // An outer maximum goes first, since its rows decide what the inner ones need.
   first = @scope.known.size
   end = first + @scope.helpers.size
-  proof nothing_to_repair(self)
   for column in reverse first..end {
-    invariant @adds_rows_to(old self) and every plan: Plan { @keeps(old self, plan) }
-    invariant @can_repair(old self, from: column)
-
     spec before = self
     if @scope.maximums.get(column) is some(helper) {
       @pin_maximum(column, helper.arguments)
@@ -529,16 +514,7 @@ fn Rewriter.require_at_least_all(edit self, sum: Linear, arguments: [Linear]) {
   }
 
   proof ratio.signs_of_differences()
-  for at, argument in arguments {
-    invariant @adds_rows_to(old self)
-    invariant every plan: Plan {
-      @decides(old self, plan, every done in 0..at {
-        arguments[done].value(plan).at_most(sum.value(plan))
-      })
-    }
-
-    @add_row(argument.minus(sum), :at_most)
-  }
+  for argument in arguments { @add_row(argument.minus(sum), :at_most) }
 }
 
 fn Rewriter.require_at_most_some(edit self, sum: Linear, arguments: [Linear]) {

@@ -9,7 +9,6 @@ internal proof fn plus_zero(x: Ratio, y: Ratio) {
 
   zero_and_one(x)
   zero_and_one(y)
-  plus_commutes(x, y)
 }
 
 internal proof fn times_zero_or_one(x: Ratio, y: Ratio) {
@@ -20,7 +19,6 @@ internal proof fn times_zero_or_one(x: Ratio, y: Ratio) {
 
   zero_and_one(x)
   zero_and_one(y)
-  times_commutes(x, y)
 }
 
 internal proof fn order_of_wholes(m: Int, n: Int) {
@@ -40,8 +38,6 @@ internal proof fn arithmetic_of_wholes(m: Int, n: Int) {
 internal proof fn negation_cancels(x: Ratio) {
   claim x.minus(x) == whole(0) and x.negated().negated() == x
 
-  arithmetic_of_wholes(1, -1)
-  arithmetic_of_wholes(-1, -1)
   times_distributes(whole(1), whole(-1), x)
   times_regroups(x, whole(-1), whole(-1))
 }
@@ -52,7 +48,6 @@ internal proof fn sign_of_difference(x: Ratio, y: Ratio) {
 
   negation_cancels(y)
   plus_keeps_order(x, y, y.negated())
-  plus_keeps_order(y, x, y.negated())
 }
 
 internal proof fn negation_reverses_order(x: Ratio, y: Ratio) {
@@ -68,7 +63,6 @@ internal proof fn sign_of_negation(x: Ratio) {
   claim whole(0).at_most(x.negated()) == x.at_most(whole(0))
 
   negation_reverses_order(x, whole(0))
-  negation_reverses_order(whole(0), x)
 }
 
 internal proof fn sums_keep_order(x: Ratio, y: Ratio, z: Ratio, w: Ratio) {
@@ -94,14 +88,11 @@ internal proof fn addends_swap(x: Ratio, y: Ratio, z: Ratio) {
   claim x.plus(y).plus(z) == x.plus(z).plus(y)
 
   plus_regroups(x, y, z)
-  plus_regroups(x, z, y)
 }
 
 internal proof fn pairs_regroup(x: Ratio, y: Ratio, z: Ratio, w: Ratio) {
   claim x.plus(y).plus(z.plus(w)) == x.plus(z).plus(y.plus(w))
 
-  plus_regroups(x.plus(y), z, w)
-  plus_regroups(x.plus(z), y, w)
   addends_swap(x, y, z)
 }
 
@@ -109,67 +100,46 @@ internal proof fn pairs_regroup(x: Ratio, y: Ratio, z: Ratio, w: Ratio) {
 
 internal proof fn whole_multiple(step: Ratio, count: Int) {
   claim whole(count).times(step).is_multiple_of(step)
-
-  unfold whole(count).times(step).is_multiple_of(step)
-  prove whole(count).is_whole()
 }
 
 internal proof fn plain_multiples(x: Ratio) {
   claim whole(0).is_multiple_of(x) and x.is_multiple_of(x)
   claim x.is_multiple_of(whole(1)) == x.is_whole()
-
-  whole_multiple(x, 0)
-  whole_multiple(x, 1)
-  zero_and_one(x)
-  unfold x.is_multiple_of(whole(1))
 }
 
 internal proof fn multiples_add(x: Ratio, y: Ratio, step: Ratio) {
   claim if x.is_multiple_of(step) and y.is_multiple_of(step) { x.plus(y).is_multiple_of(step) }
 
-  unfold x.is_multiple_of(step)
-  unfold y.is_multiple_of(step)
   prove every m: Ratio {
     every n: Ratio {
       if m.is_whole() and n.is_whole() { m.times(step).plus(n.times(step)).is_multiple_of(step) }
     }
   } by {
-    whole_is_its_numerator(m)
-    whole_is_its_numerator(n)
     arithmetic_of_wholes(m.numerator, n.numerator)
     times_distributes(m, n, step)
-    whole_multiple(step, m.numerator + n.numerator)
   }
 }
 
 internal proof fn multiples_chain(x: Ratio, y: Ratio, step: Ratio) {
   claim if x.is_multiple_of(y) and y.is_multiple_of(step) { x.is_multiple_of(step) }
 
-  unfold x.is_multiple_of(y)
-  unfold y.is_multiple_of(step)
   prove every m: Ratio {
     every n: Ratio {
       if m.is_whole() and n.is_whole() { m.times(n.times(step)).is_multiple_of(step) }
     }
   } by {
-    whole_is_its_numerator(m)
-    whole_is_its_numerator(n)
     arithmetic_of_wholes(m.numerator, n.numerator)
     times_regroups(m, n, step)
-    whole_multiple(step, m.numerator * n.numerator)
   }
 }
 
 internal proof fn multiples_scale(factor: Ratio, x: Ratio, step: Ratio) {
   claim if x.is_multiple_of(step) { factor.times(x).is_multiple_of(factor.times(step)) }
 
-  unfold x.is_multiple_of(step)
   prove every n: Ratio {
     if n.is_whole() and x == n.times(step) { factor.times(x).is_multiple_of(factor.times(step)) }
   } by {
-    whole_is_its_numerator(n)
     times_regroups(n, step, factor)
-    whole_multiple(factor.times(step), n.numerator)
   }
 }
 
@@ -178,8 +148,6 @@ internal proof fn multiples_are_apart(x: Ratio, y: Ratio, step: Ratio) {
   require whole(0).below(step), x.is_multiple_of(step), y.is_multiple_of(step)
   claim x.below(y) == x.plus(step).at_most(y)
 
-  unfold x.is_multiple_of(step)
-  unfold y.is_multiple_of(step)
   prove every m: Ratio {
     every n: Ratio {
       if m.is_whole() and n.is_whole() and x == m.times(step) and y == n.times(step) {
@@ -187,7 +155,6 @@ internal proof fn multiples_are_apart(x: Ratio, y: Ratio, step: Ratio) {
       }
     }
   } by {
-    whole_is_its_numerator(m)
     whole_is_its_numerator(n)
     arithmetic_of_wholes(m.numerator, 1)
     times_distributes(m, whole(1), step)

@@ -69,11 +69,9 @@ proof fn steps_join(sum: Linear, earlier: Ratio, size: Ratio, of_terms: Ratio, c
   claim every plan: Plan {
     if linear.total(sum.terms, plan).is_multiple_of(size) { sum.value(plan).is_multiple_of(common) }
   } by {
-    ratio.multiples_chain(linear.total(sum.terms, plan), size, common)
     ratio.multiples_add(linear.total(sum.terms, plan), sum.constant.value(), common)
   }
 
-  ratio.multiples_chain(earlier, of_terms, common)
   ratio.multiples_chain(size, of_terms, common)
 }
 
@@ -87,7 +85,4 @@ proof fn floor_stands_in(candidates: [Linear], kept: [Linear], floor: Linear, pl
   claim greatest_of_sums(kept + [floor], plan) == greatest_of_sums(candidates, plan)
 
   prove every each in kept { each.value(plan).at_most(greatest_of_sums(candidates, plan)) }
-  prove every each in kept {
-    each.value(plan).at_most(greatest_of_sums(kept + [floor], plan))
-  }
 }

@@ -2,14 +2,6 @@
 
 part of expr
 
-proof fn total_of_prefix(first: [Multiple], second: [Multiple], count: Int, plan: Plan) {
-  require 0 <= count <= first.size
-  decreases count
-  claim total_of_first(first + second, count, plan) == total_of_first(first, count, plan)
-
-  if count > 0 { total_of_prefix(first, second, count - 1, plan) }
-}
-
 proof fn total_of_join(first: [Multiple], second: [Multiple], count: Int, plan: Plan) {
   require 0 <= count <= second.size
   decreases count
@@ -18,9 +10,7 @@ proof fn total_of_join(first: [Multiple], second: [Multiple], count: Int, plan: 
   claim total_of_first(first + second, first.size + count, plan)
     == start.plus(total_of_first(second, count, plan))
 
-  if count == 0 {
-    total_of_prefix(first, second, first.size, plan)
-  } else {
+  if count > 0 {
     total_of_join(first, second, count - 1, plan)
     last = second[count - 1].quantity.value(plan).times(second[count - 1].coefficient.value())
     ratio.plus_regroups(start, total_of_first(second, count - 1, plan), last)

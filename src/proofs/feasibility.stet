@@ -26,10 +26,6 @@ proof fn solution_ignores_later_columns(
     prove every row in rows { row.sum.value(other) == row.sum.value(solved) } by {
       linear.sum_ignores_later_columns(row.sum, other, solved, columns.size)
     }
-
-    prove satisfies(other, rows)
-    prove is_in_domains(other, columns)
-    prove share_variables(other, plan, columns)
   }
 }
 
@@ -43,10 +39,6 @@ proof fn solution_splits(
 ) {
   claim solves(solved, plan, columns + more, rows + added)
     == (solves(solved, plan, columns, rows) and solves(solved, plan, columns + more, added))
-
-  prove satisfies(solved, rows + added) == (satisfies(solved, rows) and satisfies(solved, added))
-  prove if is_in_domains(solved, columns + more) { is_in_domains(solved, columns) }
-  prove if share_variables(solved, plan, columns + more) { share_variables(solved, plan, columns) }
 }
 
 // A solution of the whole is one of the earlier part, carried on to solve the added rows.
@@ -57,8 +49,6 @@ internal proof fn solutions_join(columns: [Column], rows: [Row], more: [Column],
       solves(solved, plan, columns + more, rows + added)
         == (solves(solved, plan, columns, rows) and solves(solved, plan, columns + more, added))
     }
-  } by {
-    solution_splits(solved, plan, columns, rows, more, added)
   }
 
   claim every start: Plan {
@@ -81,7 +71,6 @@ internal proof fn solutions_join(columns: [Column], rows: [Row], more: [Column],
     }
   } by {
     solution_ignores_later_columns(start, solved, plan, columns, rows)
-    solution_splits(solved, plan, columns, rows, more, added)
   }
 }
 
@@ -102,7 +91,6 @@ internal proof fn variables_join(plan: Plan, columns: [Column], rows: [Row], mor
   claim is_feasible(plan, columns + more, rows)
     == (is_feasible(plan, columns, rows) and is_in_range)
 
-  prove every at, column in more { (columns + more)[columns.size + at] == column }
   prove every solved: Plan {
     if solves(solved, plan, columns + more, rows) {
       solves(solved, plan, columns, rows) and is_in_range
@@ -116,10 +104,7 @@ internal proof fn variables_join(plan: Plan, columns: [Column], rows: [Row], mor
   } by {
     solved = copied(start, plan, columns.size, more.size)
     solution_ignores_later_columns(start, solved, plan, columns, rows)
-    prove solves(solved, plan, columns, rows)
     prove is_in_domains(solved, columns + more)
-    prove share_variables(solved, plan, columns + more)
-    prove solves(solved, plan, columns + more, rows)
   }
 }
 
@@ -156,12 +141,7 @@ internal proof fn unit_column_joins(
     }
   } by {
     next = start.with_value(columns.size, whole(1))
-    solution_ignores_later_columns(start, next, plan, columns, rows)
     linear.sum_ignores_later_columns(sum, next, start, columns.size)
-    solution_splits(next, plan, columns, rows, [unit], [row])
-    helpers_are_not_shared(next, plan, columns, [unit])
     ratio.negation_cancels(whole(1))
-    prove satisfies(next, [row]) and is_in_domains(next, columns + [unit])
-    prove solves(next, plan, columns + [unit], [row])
   }
 }

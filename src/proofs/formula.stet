@@ -1,3 +1,5 @@
+// Which columns a formula depends on, and why a strict comparison's limit can move.
+
 part of formula
 
 internal proof fn fits_more_columns(part: Formula, count: Int, more: Int) {

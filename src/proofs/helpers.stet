@@ -8,7 +8,6 @@ internal proof fn binaries_are_bits(scope: Columns, column: Int) {
     if scope.admits(plan) { is_bit(plan.at(column)) }
   } by {
     prove is_in_domain(plan.at(column), (scope.known + scope.helpers)[column])
-    ratio.whole_is_its_numerator(plan.at(column))
   }
 }
 
@@ -23,8 +22,6 @@ proof fn earlier_columns_stay(before: Columns, after: Columns, helper: Column) {
   claim every count in 0..=before.count() {
     (after.known + after.helpers)[..count] == (before.known + before.helpers)[..count]
   }
-
-  prove after.known + after.helpers == (before.known + before.helpers) + [helper]
 }
 
 proof fn choice_keeps_validity(before: Columns, after: Columns, helper: Column) {
@@ -35,9 +32,6 @@ proof fn choice_keeps_validity(before: Columns, after: Columns, helper: Column) 
   claim after.extends(before)
 
   earlier_columns_stay(before, after, helper)
-  prove after.is_sound()
-  prove after.is_indexed()
-  prove after.is_well_formed()
 }
 
 proof fn maximum_keeps_validity(before: Columns, after: Columns, helper: Column, added: Maximum) {

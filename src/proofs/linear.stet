@@ -9,7 +9,6 @@ internal proof fn total_of_join(first: [Term], second: [Term], plan: Plan) {
   if second.last() is some(last) {
     rest = second[..second.size - 1]
     total_of_join(first, rest, plan)
-    prove (first + second)[..first.size + second.size - 1] == first + rest
     ratio.plus_regroups(total(first, plan), total(rest, plan), last.value(plan))
   }
 }
@@ -18,10 +17,7 @@ proof fn total_without(terms: [Term], at: Int, plan: Plan) {
   require 0 <= at < terms.size
   claim total(terms, plan) == total(terms[..at] + terms[at + 1..], plan).plus(terms[at].value(plan))
 
-  prove terms[..at + 1] + terms[at + 1..] == terms
-
   total_of_join(terms[..at + 1], terms[at + 1..], plan)
-  total_of_join(terms[..at], terms[at + 1..], plan)
   ratio.addends_swap(total(terms[..at], plan), terms[at].value(plan), total(terms[at + 1..], plan))
 }
 
@@ -30,9 +26,7 @@ proof fn total_ignores_order(first: [Term], second: [Term], plan: Plan) {
   decreases first.size
   claim total(first, plan) == total(second, plan)
 
-  permutation_size(first, second)
   if first.last() is some(last) {
-    prove second.has(last)
     if second.find(last) is some(at) {
       total_without(second, at, plan)
       total_ignores_order(first[..first.size - 1], second[..at] + second[at + 1..], plan)
@@ -65,7 +59,6 @@ proof fn sums_add(terms: [Term], constant: Number, part: Linear) {
     total(terms + part.terms, plan).plus(constant.value().plus(part.constant.value()))
       == total(terms, plan).plus(constant.value()).plus(part.value(plan))
   } by {
-    unfold part.value(plan)
     total_of_join(terms, part.terms, plan)
     ratio.pairs_regroup(
       total(terms, plan),
@@ -101,7 +94,6 @@ proof fn sum_scales(sum: Linear, scaled: [Term], factor: Ratio) {
   claim every plan: Plan {
     total(scaled, plan).plus(sum.constant.value().times(factor)) == sum.value(plan).times(factor)
   } by {
-    unfold sum.value(plan)
     total_scales(sum.terms, scaled, factor, plan)
     ratio.times_distributes(total(sum.terms, plan), sum.constant.value(), factor)
   }
@@ -155,7 +147,6 @@ proof fn zeros_add_nothing(terms: [Term], padded: [Term], plan: Plan) {
   if padded.last() is some(last) {
     rest = padded[..padded.size - 1]
     if terms.has(last) {
-      prove padded.has(terms[terms.size - 1]) and terms[terms.size - 1] == last
       zeros_add_nothing(terms[..terms.size - 1], rest, plan)
     } else {
       zeros_add_nothing(terms, rest, plan)

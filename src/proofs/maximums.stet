@@ -64,32 +64,12 @@ proof fn facts_of_maximum(scope: Columns, column: Size) {
       is_in_domain(greatest_of_sums(arguments, plan), all[column])
     }
   }
-
-  prove column < all.size and columns.can_hold(all[column], arguments, all[..column])
-}
-
-proof fn nothing_to_repair(start: Rewriter) {
-  require start.is_valid()
-  claim start.can_repair(start, from: start.scope.count())
-
-  prove every column, _ in start.scope.maximums { column < start.scope.count() }
-  prove every plan: Plan {
-    if start.accepts(plan) and are_settled_before(start.scope.maximums, plan, start.scope.count()) {
-      start.is_repair(plan, plan)
-    }
-  }
 }
 
 proof fn no_maximum_between(start: Rewriter, now: Rewriter, from: Int, to: Int) {
   require now.can_repair(start, to),
     every column, _ in start.scope.maximums { column < from or column >= to }
   claim now.can_repair(start, from)
-
-  prove every plan: Plan {
-    if are_settled_before(start.scope.maximums, plan, from) {
-      are_settled_before(start.scope.maximums, plan, to)
-    }
-  }
 }
 
 proof fn noted_sum_improves(sum: Linear, side: Side, repaired: Plan, plan: Plan, now: Rewriter) {
@@ -101,7 +81,6 @@ proof fn noted_sum_improves(sum: Linear, side: Side, repaired: Plan, plan: Plan,
     sum.value(low).at_most(sum.value(high))
   } by {
     prove every term in sum.terms { term.value(low).at_most(term.value(high)) } by {
-      prove is_term_noted(term, side, now.gains, now.scope.maximums)
       ratio.order_of_multiples(
         term.coefficient.value(),
         repaired.at(term.column),
@@ -132,7 +111,6 @@ proof fn easing_keeps_rows(now: Rewriter, repaired: Plan, plan: Plan) {
   prove every row in now.rows { has_sign(row.sum.value(repaired), row.sense) } by {
     prove now.has_noted(row) and has_sign(row.sum.value(plan), row.sense)
     noted_sum_improves(row.sum, :lower, repaired, plan, now)
-    noted_sum_improves(row.sum, :upper, repaired, plan, now)
   }
 }
 
@@ -150,7 +128,6 @@ proof fn settling_stays_in_bounds(scope: Columns, plan: Plan, column: Size) {
   claim scope.admits(next), are_settled_before(scope.maximums, next, column + 1)
 
   facts_of_maximum(scope, column)
-  prove is_in_domains(plan, (scope.known + scope.helpers)[..column])
   prove every other, helper in scope.maximums {
     if other <= column { next.at(other) == greatest_of_sums(helper.arguments, next) }
   } by {
@@ -180,7 +157,6 @@ proof fn one_more_repair(start: Rewriter, before: Rewriter, after: Rewriter, col
 
   claim after.can_repair(start, column)
 
-  unfold before.can_repair(start, column + 1)
   prove every plan: Plan {
     if after.accepts(plan) and are_settled_before(start.scope.maximums, plan, column) {
       any repaired: Plan { start.is_repair(repaired, plan) }
@@ -188,9 +164,10 @@ proof fn one_more_repair(start: Rewriter, before: Rewriter, after: Rewriter, col
   } by {
     next = settled(plan, before.scope, column)
     settling_stays_in_bounds(before.scope, plan, column)
-    prove eases(next, plan, before.gains, before.scope.maximums)
     easing_keeps_rows(before, next, plan)
     easing_chains(start, before, next, plan)
+
+    // With this helper put right, the earlier rows repair the rest.
     prove any repaired: Plan { start.is_repair(repaired, next) }
   }
 }

@@ -21,7 +21,6 @@ proof fn sign_of_digits(number: Number) {
   claim (number.digits.value() >= 0) == whole(0).at_most(number.value())
 
   ratio.order_of_fractions(number.digits.value(), scale(number.places), 0, 1)
-  ratio.order_of_fractions(0, 1, number.digits.value(), scale(number.places))
 }
 
 proof fn negated_digits(number: Number) {

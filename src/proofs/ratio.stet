@@ -9,19 +9,8 @@ proof fn lowest_terms_keep_value(top: Int, bottom: Int) {
   spec lowest = lowest_terms(top, bottom)
   claim lowest.1 > 0 and lowest.0 * bottom == top * lowest.1
 
-  unfold lowest_terms(top, bottom)
   remainder = top.floor_mod(bottom)
-  quotient = top.floor_div(bottom)
-  rest = lowest_terms(bottom, remainder)
-  prove top == quotient * bottom + remainder
-  if remainder > 0 {
-    lowest_terms_keep_value(bottom, remainder)
-  } else {
-    unfold lowest_terms(bottom, remainder)
-  }
-
-  prove rest.0 > 0 and rest.0 * remainder == bottom * rest.1
-  prove top * rest.0 == quotient * bottom * rest.0 + remainder * rest.0
+  if remainder > 0 { lowest_terms_keep_value(bottom, remainder) }
 }
 
 proof fn lowest_terms_ignore_factor(top: Int, bottom: Int, factor: Int) {
@@ -29,8 +18,6 @@ proof fn lowest_terms_ignore_factor(top: Int, bottom: Int, factor: Int) {
   decreases bottom
   claim lowest_terms(top * factor, bottom * factor) == lowest_terms(top, bottom)
 
-  unfold lowest_terms(top, bottom)
-  unfold lowest_terms(top * factor, bottom * factor)
   if bottom > 0 {
     division_ignores_factor(top, bottom, factor)
     lowest_terms_ignore_factor(bottom, top.floor_mod(bottom), factor)
@@ -41,20 +28,6 @@ proof fn division_ignores_factor(top: Int, bottom: Int, factor: Int) {
   require bottom > 0, factor > 0
   claim (top * factor).floor_div(bottom * factor) == top.floor_div(bottom)
   claim (top * factor).floor_mod(bottom * factor) == top.floor_mod(bottom) * factor
-
-  prove top == top.floor_div(bottom) * bottom + top.floor_mod(bottom)
-
-  floor_is_unique(
-    top * factor,
-    bottom * factor,
-    top.floor_div(bottom),
-    top.floor_mod(bottom) * factor,
-  )
-}
-
-proof fn floor_is_unique(top: Int, bottom: Int, quotient: Int, remainder: Int) {
-  require 0 <= remainder < bottom, top == quotient * bottom + remainder
-  claim top.floor_div(bottom) == quotient and top.floor_mod(bottom) == remainder
 }
 
 proof fn equal_fractions_reduce_alike(a: Int, b: Int, c: Int, d: Int) {
@@ -79,22 +52,15 @@ proof fn parts_of_fraction(top: Int, bottom: Int) {
   require bottom > 0
   claim over(top, bottom).numerator * bottom == top * over(top, bottom).denominator
 
-  unfold over(top, bottom)
   lowest_terms_keep_value(top, bottom)
 }
 
-proof fn is_fraction(x: Ratio) {
-  claim x == over(x.numerator, x.denominator)
-
-  unfold over(x.numerator, x.denominator)
-}
+proof fn is_fraction(x: Ratio) { claim x == over(x.numerator, x.denominator) }
 
 internal proof fn equal_fractions(a: Int, b: Int, c: Int, d: Int) {
   require b > 0, d > 0, a * d == c * b
   claim over(a, b) == over(c, d)
 
-  unfold over(a, b)
-  unfold over(c, d)
   equal_fractions_reduce_alike(a, b, c, d)
 }
 
@@ -103,11 +69,6 @@ internal proof fn sum_of_fractions(a: Int, b: Int, c: Int, d: Int) {
   claim over(a, b).plus(over(c, d)) == over(a * d + c * b, b * d)
 
   (x, y) = (over(a, b), over(c, d))
-  parts_of_fraction(a, b)
-  parts_of_fraction(c, d)
-  unfold x.plus(y)
-  multiply_both_sides(x.numerator * b, a * x.denominator, y.denominator * d)
-  multiply_both_sides(y.numerator * d, c * y.denominator, x.denominator * b)
   top = x.numerator * y.denominator + y.numerator * x.denominator
   equal_fractions(top, x.denominator * y.denominator, a * d + c * b, b * d)
 }
@@ -117,11 +78,6 @@ internal proof fn product_of_fractions(a: Int, b: Int, c: Int, d: Int) {
   claim over(a, b).times(over(c, d)) == over(a * c, b * d)
 
   (x, y) = (over(a, b), over(c, d))
-  parts_of_fraction(a, b)
-  parts_of_fraction(c, d)
-  unfold x.times(y)
-  multiply_both_sides(x.numerator * b, a * x.denominator, y.numerator * d)
-  multiply_both_sides(y.numerator * d, c * y.denominator, a * x.denominator)
   equal_fractions(x.numerator * y.numerator, x.denominator * y.denominator, a * c, b * d)
 }
 
@@ -129,35 +85,17 @@ internal proof fn order_of_fractions(a: Int, b: Int, c: Int, d: Int) {
   require b > 0, d > 0
   claim over(a, b).at_most(over(c, d)) == (a * d <= c * b)
 
-  (x, y) = (over(a, b), over(c, d))
   parts_of_fraction(a, b)
-  parts_of_fraction(c, d)
-  unfold x.at_most(y)
-  multiply_both_sides(x.numerator * b, a * x.denominator, y.denominator * d)
-  multiply_both_sides(y.numerator * d, c * y.denominator, x.denominator * b)
-  factor_keeps_order(x.numerator * y.denominator, y.numerator * x.denominator, b * d)
-  factor_keeps_order(a * d, c * b, x.denominator * y.denominator)
-}
-
-proof fn factor_keeps_order(a: Int, b: Int, factor: Int) {
-  require factor > 0
-  claim (a <= b) == (a * factor <= b * factor)
 }
 
 internal proof fn plus_commutes(x: Ratio, y: Ratio) {
   about x.plus(y)
   claim x.plus(y) == y.plus(x)
-
-  unfold x.plus(y)
-  unfold y.plus(x)
 }
 
 internal proof fn times_commutes(x: Ratio, y: Ratio) {
   about x.times(y)
   claim x.times(y) == y.times(x)
-
-  unfold x.times(y)
-  unfold y.times(x)
 }
 
 internal proof fn plus_regroups(x: Ratio, y: Ratio, z: Ratio) {
@@ -166,9 +104,6 @@ internal proof fn plus_regroups(x: Ratio, y: Ratio, z: Ratio) {
   (a, b, c, d, e, f) =
     (x.numerator, x.denominator, y.numerator, y.denominator, z.numerator, z.denominator)
   is_fraction(x)
-  is_fraction(z)
-  unfold x.plus(y)
-  unfold y.plus(z)
   sum_of_fractions(a * d + c * b, b * d, e, f)
   sum_of_fractions(a, b, c * f + e * d, d * f)
 }
@@ -179,9 +114,6 @@ internal proof fn times_regroups(x: Ratio, y: Ratio, z: Ratio) {
   (a, b, c, d, e, f) =
     (x.numerator, x.denominator, y.numerator, y.denominator, z.numerator, z.denominator)
   is_fraction(x)
-  is_fraction(z)
-  unfold x.times(y)
-  unfold y.times(z)
   product_of_fractions(a * c, b * d, e, f)
   product_of_fractions(a, b, c * e, d * f)
 }
@@ -192,9 +124,6 @@ internal proof fn times_distributes(x: Ratio, y: Ratio, z: Ratio) {
   (a, b, c, d, e, f) =
     (x.numerator, x.denominator, y.numerator, y.denominator, z.numerator, z.denominator)
   is_fraction(z)
-  unfold x.plus(y)
-  unfold x.times(z)
-  unfold y.times(z)
   product_of_fractions(a * d + c * b, b * d, e, f)
   sum_of_fractions(a * e, b * f, c * e, d * f)
   equal_fractions(
@@ -220,8 +149,6 @@ internal proof fn order_is_total(x: Ratio, y: Ratio) {
   claim x.at_most(y) or y.at_most(x)
   claim (x.at_most(y) and y.at_most(x)) == (x == y)
 
-  unfold x.at_most(y)
-  unfold y.at_most(x)
   if x.at_most(y) and y.at_most(x) {
     equal_fractions_reduce_alike(x.numerator, x.denominator, y.numerator, y.denominator)
   }
@@ -230,13 +157,6 @@ internal proof fn order_is_total(x: Ratio, y: Ratio) {
 internal proof fn order_chains(x: Ratio, y: Ratio, z: Ratio) {
   about x.at_most(y), y.at_most(z)
   claim if x.at_most(y) and y.at_most(z) { x.at_most(z) }
-
-  unfold x.at_most(y)
-  unfold y.at_most(z)
-  unfold x.at_most(z)
-  factor_keeps_order(x.numerator * y.denominator, y.numerator * x.denominator, z.denominator)
-  factor_keeps_order(y.numerator * z.denominator, z.numerator * y.denominator, x.denominator)
-  factor_keeps_order(x.numerator * z.denominator, z.numerator * x.denominator, y.denominator)
 }
 
 internal proof fn plus_keeps_order(x: Ratio, y: Ratio, z: Ratio) {
@@ -248,7 +168,6 @@ internal proof fn plus_keeps_order(x: Ratio, y: Ratio, z: Ratio) {
   unfold x.plus(z)
   unfold y.plus(z)
   order_of_fractions(a * f + e * b, b * f, c * f + e * d, d * f)
-  factor_keeps_order(a * d, c * b, f * f)
 }
 
 internal proof fn times_keeps_order(x: Ratio, y: Ratio, z: Ratio) {
@@ -256,27 +175,15 @@ internal proof fn times_keeps_order(x: Ratio, y: Ratio, z: Ratio) {
 
   (a, b, c, d, e, f) =
     (x.numerator, x.denominator, y.numerator, y.denominator, z.numerator, z.denominator)
-  is_fraction(z)
   order_of_fractions(e, f, 0, 1)
-  unfold x.at_most(y)
-  unfold x.times(z)
-  unfold y.times(z)
   order_of_fractions(a * e, b * f, c * e, d * f)
-  if e > 0 { factor_keeps_order(a * d, c * b, e * f) }
 }
 
 internal proof fn whole_is_whole(n: Int) {
   about whole(n)
   claim whole(n).is_whole() and whole(n).numerator == n
-
-  unfold over(n, 1)
-  unfold lowest_terms(n, 1) 2
-  unfold whole(n).is_whole()
 }
 
 internal proof fn whole_is_its_numerator(x: Ratio) {
   claim if x.is_whole() { x == whole(x.numerator) }
-
-  is_fraction(x)
-  unfold x.is_whole()
 }

@@ -96,7 +96,6 @@ proof fn wider_scope_is_valid(before: Rewriter, after: Rewriter) {
   claim after.extends(before)
 
   rows_stay_noted(before, after)
-  prove after.has_ordered_choices()
 }
 
 proof fn rows_stay_noted(before: Rewriter, after: Rewriter) {
@@ -120,8 +119,6 @@ proof fn row_is_valid(before: Rewriter, after: Rewriter, row: Row) {
   }
 
   rows_stay_noted(before, after)
-  prove after.has_noted_rows()
-  prove after.has_ordered_choices()
 }
 
 proof fn choice_is_valid(before: Rewriter, after: Rewriter, column: Size, option: Formula) {

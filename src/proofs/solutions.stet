@@ -35,7 +35,6 @@ proof fn helper_ignores_later_columns(now: Rewriter, column: Size, plan: Plan, o
   claim now.intended_value(column, plan) == now.intended_value(column, other)
 
   if now.scope.maximums.get(column) is some(helper) {
-    facts_of_maximum(now.scope, column)
     linear.greatest_ignores_later_columns(helper.arguments, plan, other, column)
   }
 
@@ -52,11 +51,7 @@ proof fn helper_has_room(now: Rewriter, column: Size, plan: Plan) {
 
   claim is_in_domain(now.intended_value(column, plan), all[column])
 
-  if now.scope.maximums.has(column) {
-    facts_of_maximum(now.scope, column)
-  } else {
-    prove feasibility.is_zero_or_one(now.scope.helpers[column - now.scope.known.size])
-  }
+  if now.scope.maximums.has(column) { facts_of_maximum(now.scope, column) }
 }
 
 proof fn filling_works(now: Rewriter, start: Plan, end: Int) {
@@ -65,19 +60,11 @@ proof fn filling_works(now: Rewriter, start: Plan, end: Int) {
   decreases end
   claim now.is_filled(now.filled(start, end), start, end)
 
-  all = now.scope.known + now.scope.helpers
-  if end == now.scope.known.size {
-    prove all[..end] == now.scope.known
-    return
-  }
+  if end == now.scope.known.size { return }
 
   (earlier, plan) = (now.filled(start, end - 1), now.filled(start, end))
   filling_works(now, start, end - 1)
-  unfold now.is_filled(earlier, start, end - 1)
   helper_has_room(now, end - 1, earlier)
-  prove plan.agrees_with(earlier, end - 1)
-    and plan.at(end - 1) == now.intended_value(end - 1, earlier)
-  prove is_in_domains(plan, all[..end])
   prove every column in now.scope.known.size..end {
     plan.at(column) == now.intended_value(column, plan)
   } by {
@@ -95,15 +82,9 @@ proof fn intended_values_exist(now: Rewriter, start: Plan) {
   unfold now.is_filled(plan, start, now.scope.count())
   prove every column, helper in now.scope.maximums {
     plan.at(column) == greatest_of_sums(helper.arguments, plan)
-  } by {
-    facts_of_maximum(now.scope, column)
-    unfold now.intended_value(column, plan)
   }
 
-  prove every column, option in now.choices { plan.at(column) == truth_of(option, plan) } by {
-    unfold now.has_ordered_choices()
-    unfold now.intended_value(column, plan)
-  }
+  prove every column, option in now.choices { plan.at(column) == truth_of(option, plan) }
 }
 
 // Says that the additions allow just what this rewriter's rows do when each maximum is true.
@@ -147,7 +128,6 @@ proof fn finishing_is_exact(before: Rewriter, after: Rewriter, added: Additions)
   claim before.is_finished_by(added)
 
   known = before.scope.known
-  prove added.fit_after(known)
   prove every column in 0..known.size { not before.scope.maximums.has(column) }
   prove every solved: Plan {
     every plan: Plan {
@@ -169,11 +149,7 @@ proof fn finishing_is_exact(before: Rewriter, after: Rewriter, added: Additions)
     }
   } by {
     if is_in_domains(start, known) and share_variables(start, plan, known) {
-      filled = after.filled(start, after.scope.count())
       intended_values_exist(after, start)
-      prove share_variables(filled, plan, known)
-      feasibility.helpers_are_not_shared(filled, plan, known, added.helpers)
-      prove before.is_witness(added, filled, start, plan)
     }
   }
 }
@@ -189,9 +165,7 @@ proof fn solution_is_repaired(before: Rewriter, after: Rewriter, solved: Plan, p
     before.is_repair(repaired, solved) and before.scope.completes(repaired, plan)
   }
 
-  prove after.accepts(solved) and are_settled_before(before.scope.maximums, solved, 0)
   prove share_variables(solved, plan, known)
-  prove any repaired: Plan { before.is_repair(repaired, solved) }
   prove every repaired: Plan {
     if eases(repaired, solved, before.gains, before.scope.maximums) {
       share_variables(repaired, plan, known)

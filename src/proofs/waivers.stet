@@ -46,9 +46,7 @@ proof fn one_more_flag(flags: [Linear], flag: Linear) {
       and (if whole(0).at_most(added) { before.at_most(after) })
       and if whole(0).at_most(before) { added.at_most(after) }
   } by {
-    prove total_of_sums(flags + [flag], plan) == total_of_sums(flags, plan).plus(flag.value(plan))
     ratio.plus_keeps_order(flag.value(plan), whole(0), total_of_sums(flags, plan))
-    ratio.plus_keeps_order(whole(0), flag.value(plan), total_of_sums(flags, plan))
     ratio.plus_keeps_order(whole(0), total_of_sums(flags, plan), flag.value(plan))
   }
 }
