@@ -17,6 +17,8 @@ pub type Model {
   rows: List<Row> = [],
 }
   claim rows_fit(@rows, @columns.size)
+  // A variable keeps its column, and that column keeps its domain.
+  claim every method { (old @columns).is_prefix_of(@columns) }
 
 // Says that the helpers have values that satisfy every row, when the variables have the plan's.
 internal spec fn Model.allows(self, plan: Plan) -> Bool { is_feasible(plan, @columns, @rows) }
@@ -62,6 +64,9 @@ pub fn Model.variables<K: Key + Copy + Shown>(
   domain: Domain,
 ) -> Family<K> fails Refusal {
   claim if fails { identical(self, old self) }
+  claim if succeeds {
+    every at, key in keys { result.members.get(key)?.column == old @columns.size + at }
+  }
 
   @variables_by(name, keys, _ => domain)
 }
@@ -75,7 +80,7 @@ pub fn Model.variables_by<K: Key + Copy + Shown, E>(
 ) -> Family<K> fails Refusal | E {
   claim if fails { identical(self, old self) }
 
-  // Each key gets a new column of its own, with that key's domain.
+  // Each key gets a new column of its own.
   claim if succeeds {
     every at, key in keys { result.members.get(key)?.column == old @columns.size + at }
   }
