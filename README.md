@@ -86,15 +86,25 @@ model.add("shift", minutes.at_least(480).implies(overtime.equal_to(1)))
 ```
 
 ## What's proved and what's tested
+A *plan* gives a value to each variable. The proofs cover every plan whose values are fractions, which includes all finite floats. They're about calls that return, and they rely on the claims of Stet's `std` and `big`. What they say about families is proved for Int keys and the demo's.
+
 Proved:
-- The names given to a file's columns, rows and objective are all different.
-- No variable's name is twice among the terms of a row or the objective. Printing those names and terms is only tested.
-- A declaration or a constraint that's refused leaves the model as it was. For a family of variables, that's proved for Int keys and the demo's.
+- **Rewriting keeps exactly the feasible plans.** Once a constraint is accepted, the helpers can satisfy the rows for just those plans that were allowed before and that the condition is true of. That takes in the totals of like terms, the bounds of sums, the constants derived from them, maximums, and moving a strict comparison's limit. The claim is on `Model.add`.
+- **The objective keeps its value.** Adding a goal loses no plan and lets none in, and the best that the helpers can make of a plan is its true value.
+- Expressions, comparisons and logic mean what their names say, with no rounding, and rounding an integer's bounds inward changes none of its values. This starts once your numbers have been read as decimals.
+- **A strict comparison is never written with too fine a step.** A plan that it forbids misses the moved limit by at least 0.00001, and by at least 1e-12 of the size of the constant.
+- **The text has just the words of those rows,** the objective and the domains, in order: each heading, name, sign, number and comparison. This stops short of whether a number's printed digits read back as its value, and of where lines break.
+- The names of a file's columns, rows and objective are all different, and no variable's name is printed twice in a row or the objective. Each starts with a letter or `_`, and has only letters, digits and `_(),.`.
+- **A value is read back under the right key.** Each key has a column of its own, and gets the value that the answer has for that column's printed name. An expression is worked out exactly from those values. Converting them from and to floats is only tested.
+- A declaration or a constraint that's refused leaves the model as it was.
 
 Only tested:
-- The file allows exactly the plans that the model does, and its objective keeps its value. For thousands of generated models, an exact judge that shares no code with the package reads the text, and searches for helper values at sampled plans.
-- A strict comparison is refused just when its step is too fine, and one that's accepted allows the same plans when its rows are read as floats, with a tolerance. That's tried on thousands of generated rules, whose variables have narrow ranges.
-- A refusal names a variable that really lacks that bound, or really is continuous.
-- Like terms get the right total, names are legal, and solutions are read back under the right keys.
+- **What's accepted and what's refused.** The proofs would hold if too much were refused. In thousands of generated models, a refusal has to name a variable that lacks a bound, or a step, that the condition's wording needs. With every other fault mended it's still refused, and with that one mended too, the rows depend on it. That second test leaves out a bound that's one of several which would do.
+- A strict comparison's step is the largest one that fits, so it's refused no sooner than it has to be. One that's accepted allows the same plans when its rows are read as floats, with a tolerance. That's tried on thousands of generated rules, whose variables have narrow ranges.
+- The whole way from your numbers to the text, including what the proofs leave out. For thousands of generated models, with decimals of many sizes and with constraints, a goal or both, an exact judge reads the text and searches for helper values at sampled plans. It shares only `big` with the package.
+- Each key of a family gets the domain that you gave it, and `meanings` describes each name.
+- No name is a keyword, reads as an exponent or an infinity, or is too long, and a number of 1e20 or more is refused.
 
 No real solver has read these files yet.
+
+To read the claims, start with src/model.stet, and then src/feasibility.stet and src/lp_words.stet for their words. The lemmas are in src/proofs/.
