@@ -91,7 +91,7 @@ A *plan* gives a value to each variable. The proofs cover every plan whose value
 Proved:
 - **Rewriting keeps exactly the feasible plans.** Once a constraint is accepted, the helpers can satisfy the rows for just those plans that were allowed before and that the condition is true of. That takes in the totals of like terms, the bounds of sums, the constants derived from them, maximums, and moving a strict comparison's limit. The claim is on `Model.add`.
 - **The objective keeps its value.** Adding a goal loses no plan and lets none in, and the best that the helpers can make of a plan is its true value.
-- Expressions, comparisons and logic mean what their names say, with no rounding, and rounding an integer's bounds inward changes none of its values. This starts once your numbers have been read as decimals.
+- Expressions, comparisons and logic mean what their names say, with no rounding, and rounding an integer's bounds inward changes none of its values. Reading your numbers as decimals is only tested, as are the one-line functions in lpmodel.stet.
 - **A strict comparison is never written with too fine a step.** A plan that it forbids misses the moved limit by at least 0.00001, and by at least 1e-12 of the size of the constant.
 - **The text has just the words of those rows,** the objective and the domains, in order: each heading, name, sign, number and comparison. This stops short of whether a number's printed digits read back as its value, and of where lines break.
 - The names of a file's columns, rows and objective are all different, and no variable's name is printed twice in a row or the objective. Each starts with a letter or `_`, and has only letters, digits and `_(),.`.
