@@ -88,3 +88,17 @@ test "another model's variable isn't taken for a helper that has its name and po
 
   expect model.add("cap", foreign.at_most(1)) fails :unknown_variable("load.max")
 }
+
+test "a refusal tells a key in parentheses from the same key without them" {
+  var model = Model()
+  depots = ["north", "(north)"]
+  stock = model.variables_by(
+    "stock",
+    depots,
+    depot => continuous(0, if depot == "north" { 5.0 } else { infinity }),
+  )
+  open = model.variable("open", binary)
+
+  rule = stock.at("(north)").above(0).implies(open.equal_to(1))
+  expect model.add("setup", rule) fails :missing_bound("setup", "stock((north))", :upper)
+}
