@@ -1,4 +1,4 @@
-import lpmodel { Model, binary, constant, continuous, infinity, integer, sum }
+import lpmodel { Expr, Model, binary, constant, continuous, infinity, integer, sum }
 
 type Shift = early | late
 type Usd = Decimal(2)
@@ -101,4 +101,40 @@ test "a refusal tells a key in parentheses from the same key without them" {
 
   rule = stock.at("(north)").above(0).implies(open.equal_to(1))
   expect model.add("setup", rule) fails :missing_bound("setup", "stock((north))", :upper)
+}
+
+// A key that prints as any mix of the marks that a label puts around keys.
+table Mark | printed: Str {
+  opening  | "("
+  closing  | ")"
+  comma    | ", "
+  quote    | "\""
+  letter   | "a"
+}
+
+data Tag { marks: List<Mark> }
+
+Tag is Shown {
+  fn text(self) -> Text { @marks.map(mark => mark.printed).join("") }
+}
+
+fn blamed_by(model: Model, unbounded: Expr) -> Text {
+  _ = model.to_lp(:maximize(unbounded.abs())) catch :missing_bound(_, variable, _) {
+    return variable
+  }
+
+  panic("the goal was accepted")
+}
+
+test "a refusal gives the key in full, and names no two keys of a family alike" (drawn: List<Tag>) {
+  wrapped = drawn.map(tag => Tag { marks: [Mark.opening] + tag.marks + [Mark.closing] })
+  tags = Set.of(drawn + wrapped).keys()
+  var model = Model()
+  x = model.variables("x", tags, continuous(-infinity, infinity))
+
+  blamed = tags.map(tag => blamed_by(model, x.at(tag)))
+  expect Set.of(blamed).size == tags.size
+  for at, tag in tags {
+    expect blamed[at].starts_with("x") and blamed[at].contains("{tag}")
+  }
 }
