@@ -19,7 +19,7 @@
 ## Other rules
 - An integer variable's bounds are rounded inward, and bounds that leave no value are refused.
 - A variable's or family's name can be declared once, and a key once in its family. Constraints may share a name.
-- A variable from another model is refused, unless this model declared one in the same position whose name and key print the same, as a copy of that model has. A helper never counts.
+- A variable from another model is refused, unless this model declared one in the same position whose name prints the same with its key, as a copy of that model has. A helper never counts.
 - A plain linear constraint is always written as one row. Parts of other conditions that the bounds decide are dropped, and a condition that can never hold becomes a row that can't, such as `0 x >= 1`.
 - A strict comparison's step and constant are taken after like terms are collected, and before its limit is moved. A maximum's step counts its arguments' constants too, so `maximum([n, 2.5])` has a step of 0.5.
 - The bounds make a strict comparison irrelevant only if it's dropped. Each part of a constraint's outermost `all_of` is written, and so can be refused, even if another part can never hold.

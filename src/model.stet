@@ -9,7 +9,7 @@ import ./plans { Plan }
 import ./ratio { Ratio, whole }
 import ./refusal { Refusal }
 import ./rewrite { Additions, rewrite_constraint, rewrite_objective }
-import ./variables { Domain, Family }
+import ./variables { Domain, Family, Labeler }
 
 pub type Model {
   declared_names: Set<Text> = Set(),
@@ -49,7 +49,7 @@ pub fn Model.variable(edit self, name: Str, domain: Domain) -> Expr fails Refusa
   }
 
   if @declared_names.has(name) { fail :declared_twice(name) }
-  column = domain.column(name, none)
+  column = domain.column(name, none, label: name)
   variable = Variable { column: @columns.size, label: name }
 
   @declare(name, [column])
@@ -86,16 +86,18 @@ pub fn Model.variables_by<K: Key + Copy + Shown, E>(
   }
 
   if @declared_names.has(name) { fail :declared_twice(name) }
+  printed = keys.map(key => "{key}")
+  labeler = Labeler(name, printed)
   var members = Map<K, Variable>(), columns = List<Column>()
-  for key in keys {
-    column = domain_of(key).column(name, "{key}")
+  for at, key in keys {
+    column = domain_of(key).column(name, printed[at], labeler.label(printed[at]))
     if members.has(key) { fail :declared_twice(column.label) }
     members[key] = Variable { column: @columns.size + columns.size, label: column.label }
     columns.push(column)
   }
 
   @declare(name, columns)
-  Family { name, members }
+  Family { labeler, members }
 }
 
 fn Model.declare(edit self, name: Str, take columns: List<Column>) {

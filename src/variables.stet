@@ -24,13 +24,12 @@ fn bound(number: any Numeric, no_bound: F64) -> Number? {
 }
 
 // Some solvers refuse a fractional bound on an integer, so those are rounded inward.
-internal fn Domain.column(self, family: Str, take key: Text?) -> Column {
+internal fn Domain.column(self, family: Str, take key: Text?, take label: Text) -> Column {
   claim if succeeds { result.meaning == :variable(family, key) }
   claim if succeeds {
     every value: Ratio { is_in_domain(value, result) == @has(value) }
   }
 
-  label: Text = if key is some(printed) { member_label(family, printed) } else { family }
   lower = if @is_integer { @lower.map(number => number.ceiling()) } else { @lower }
   upper = if @is_integer { @upper.map(number => number.floor()) } else { @upper }
   if lower is some(least) and upper is some(most) and most.is_below(least) {
@@ -43,17 +42,26 @@ internal fn Domain.column(self, family: Str, take key: Text?) -> Column {
 }
 
 // One variable for each key.
-pub type Family<K: Key> { internal name: Text, internal members: Map<K, Variable> }
+pub type Family<K: Key> { internal labeler: Labeler, internal members: Map<K, Variable> }
 
 // Returns the key's variable, or fails with :unknown_variable if the family has no such key.
 pub fn Family.at<K: Key + Shown>(self, key: K) -> Expr fails Refusal {
   claim succeeds == @members.has(key)
   claim if succeeds { result == Expr.of_variable(@members[key]) }
 
-  Expr.of_variable(@members.get(key) else fail :unknown_variable(member_label(@name, "{key}")))
+  Expr.of_variable(@members.get(key) else fail :unknown_variable(@labeler.label("{key}")))
 }
 
-// A tuple prints with its own parentheses.
-fn member_label(family: Str, key: Str) -> Text {
-  if key.starts_with("(") and key.ends_with(")") { "{family}{key}" } else { "{family}({key})" }
+// Writes a family's name with a key in parentheses. A tuple prints with its own, but those only
+// serve if every key has them, or else "a" and "(a)" would get the same label.
+internal type Labeler { family: Text, are_keys_enclosed: Bool }
+
+internal fn Labeler.new(family: Str, keys: [Text]) -> Labeler {
+  Labeler { family, are_keys_enclosed: keys.all(key => is_enclosed(key)) }
 }
+
+internal fn Labeler.label(self, key: Str) -> Text {
+  if @are_keys_enclosed and is_enclosed(key) { "{@family}{key}" } else { "{@family}({key})" }
+}
+
+fn is_enclosed(key: Str) -> Bool { key.starts_with("(") and key.ends_with(")") }
