@@ -76,3 +76,16 @@ test "a maximum is read back from its arguments, whatever its helper holds" {
 
 expect maximum([]) fails :no_arguments
 expect minimum([]) fails :no_arguments
+
+test "a limit on an absolute value is accepted however wide the bounds are" {
+  var model = Model()
+  count = model.variable("count", integer(0, Int.max_value()))
+  model.add("near", count.times(20).minus(50).abs().at_most(40))
+
+  expect rows_of(model) == """
+    near: near.max <= 40
+    near.2: 20 count - near.max <= 50
+    near.3: - 20 count - near.max <= -50
+    """
+  expect model.to_lp().text.contains("\n near.max >= 0\n")
+}
