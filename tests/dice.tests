@@ -2,7 +2,7 @@
 
 import random
 import ./fraction { Fraction }
-import ./rules { Amount, Name, Plan, Range, Relation, Rule, exact }
+import ./rules { Amount, Name, Plan, Range, Relation, Rule, Statement, exact }
 
 // Halves often tie and cancel. Decimals have many sizes and lengths, and none is over 60.
 pub type Numbers = halves | decimals
@@ -69,6 +69,14 @@ pub fn Dice.rule(edit self, depth: Int) -> Rule {
     4 => :implies(@rule(depth - 1), @rule(depth - 1))
     5 => :exactly_when(@rule(depth - 1), @rule(depth - 1))
     else => :any_of(List.filled_by(@roll(0, 3), _ => @rule(depth - 1)))
+  }
+}
+
+pub fn Dice.statement(edit self) -> Statement {
+  match @roll(1, 6) {
+    1 => :minimize(@amount(3))
+    2 => :maximize(@amount(3))
+    else => :constraint(@rule(@roll(0, 3)))
   }
 }
 

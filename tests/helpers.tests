@@ -1,10 +1,12 @@
 import lpmodel { Goal, Model }
 
 // Returns the rows of a model's file, one on each line.
-pub fn rows_of(model: Model, goal: Goal = :any_feasible) -> Text {
-  text = model.to_lp(goal).text.replace("\n   ", " ")
+pub fn rows_of(model: Model, goal: Goal = :any_feasible) -> Text { rows_in(model.to_lp(goal).text) }
+
+pub fn rows_in(text: Str) -> Text {
+  joined = text.replace("\n   ", " ")
   var rows = List<Str>(), heading: Str = ""
-  for line in text.lines() {
+  for line in joined.lines() {
     if not line.starts_with(" ") {
       heading = line
     } else if heading == "Subject To" {

@@ -2,11 +2,9 @@
 
 import lpmodel { Expr, Model, Refusal, Side, continuous, infinity, integer }
 import ./dice { Dice }
-import ./helpers { rows_of }
+import ./helpers { rows_in }
 import ./needs { Need, goal_needs, rule_needs }
-import ./rules { Amount, Name, Range, Rule }
-
-type Statement = constraint(Rule) | minimize(Amount) | maximize(Amount)
+import ./rules { Name, Range, Statement }
 
 fn Statement.needs(self) -> List<Need> {
   match self {
@@ -39,18 +37,7 @@ fn distance(name: Name, side: Side, exception: Exception) -> F64 {
 fn Statement.mended_rows(self, ranges: [Range], exception: Exception) -> Text {
   var model = Model()
   variables = Name.all.map(name => declare_mended(name, ranges[Int(name)], exception, edit model))
-  @rows(variables, model)
-}
-
-fn Statement.rows(self, variables: [Expr], take model: Model) -> Text {
-  match self {
-    :constraint(rule) => {
-      model.add("rule", rule.stated(variables))
-      rows_of(model)
-    }
-    :minimize(cost) => rows_of(model, :minimize(cost.stated(variables)))
-    :maximize(gain) => rows_of(model, :maximize(gain.stated(variables)))
-  }
+  rows_in(@written(variables, model))
 }
 
 fn Statement.expect_bound_matters(self, ranges: [Range], name: Name, side: Side) {
@@ -73,13 +60,9 @@ fn run_trial(seed: u64) -> Refusal? {
   var dice = Dice(seed, :halves), model = Model()
   ranges = dice.ranges()
   variables = Name.all.map(name => ranges[Int(name)].declare(name.name, edit model))
-  statement: Statement = match dice.roll(1, 6) {
-    1 => :minimize(dice.amount(3))
-    2 => :maximize(dice.amount(3))
-    else => :constraint(dice.rule(dice.roll(0, 3)))
-  }
+  statement = dice.statement()
 
-  _ = statement.rows(variables, model) catch refusal {
+  _ = statement.written(variables, model) catch refusal {
     match refusal {
       :missing_bound(_, name, side) => statement.expect_bound_matters(ranges, declared(name), side)
       :strict_on_continuous(_, name) => statement.expect_step_matters(ranges, declared(name))

@@ -26,6 +26,8 @@ pub type Rule =
   | implies(Rule, Rule)
   | exactly_when(Rule, Rule)
 
+pub type Statement = constraint(Rule) | minimize(Amount) | maximize(Amount)
+
 pub data Range { is_whole: Bool, lower: F64?, upper: F64? }
 
 // The value of each variable, by name.
@@ -111,6 +113,18 @@ pub fn Rule.stated(self, variables: [Expr]) -> Condition {
     :negated(rule) => rule.stated(variables).negated()
     :implies(first, second) => first.stated(variables).implies(second.stated(variables))
     :exactly_when(first, second) => first.stated(variables).exactly_when(second.stated(variables))
+  }
+}
+
+// Returns the text of the model with this constraint or goal.
+pub fn Statement.written(self, variables: [Expr], take model: Model) -> Text {
+  match self {
+    :constraint(rule) => {
+      model.add("rule", rule.stated(variables))
+      model.to_lp().text
+    }
+    :minimize(cost) => model.to_lp(:minimize(cost.stated(variables))).text
+    :maximize(gain) => model.to_lp(:maximize(gain.stated(variables))).text
   }
 }
 
