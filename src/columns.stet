@@ -3,7 +3,7 @@
 import ./expr { Expr, Quantity, Variable }
 import ./feasibility { is_bit, is_in_domain, is_in_domains, is_zero_or_one, share_variables }
 import ./linear { Linear, Term, all_fit, greatest_of_sums, total_of_sums }
-import ./lp_text { Column }
+import ./lp_text { Column, check_size }
 import ./number { Number, greatest, one, zero }
 import ./plans { Plan }
 import ./ratio { Ratio, whole }
@@ -24,11 +24,20 @@ internal type Columns {
 
 internal data Maximum { arguments: List<Linear>, lower: Bound, upper: Bound, step: Step }
 
-// A bound on a sum, or the bound that a declared variable would need for there to be one.
-internal type Bound = finite(Number) | missing(variable: Text, side: Side)
+// A bound on a sum, or why a row that needs one has to be refused.
+internal type Bound = finite(Number) | missing(Refusal)
 
 fn Bound.value(self) -> Number? {
   if self is :finite(value) { value } else { none }
+}
+
+// A helper does without a bound that a file can't hold, since no row may need it.
+fn Bound.if_writable(take self, within: Str) -> Bound {
+  if self is :finite(limit) {
+    check_size(limit, within) catch reason { return :missing(reason) }
+  }
+
+  self
 }
 
 // A number whose multiples include every value of a sum, or the declared variable that rules one
@@ -244,16 +253,14 @@ fn Columns.maximum(edit self, candidates: [Linear]) -> Linear {
     return Linear.of_column(shared_column)
   }
 
-  lower = @floor_of_maximum(arguments)
-  upper = @highest_upper_bound(arguments)
+  lower = @floor_of_maximum(arguments).if_writable(@constraint)
+  upper = @highest_upper_bound(arguments).if_writable(@constraint)
   helper = Column {
     label: "{@constraint}.max",
     meaning: :helper(@constraint),
     lower: lower.value(),
     upper: upper.value(),
   }
-
-  helper.check_bounds(@constraint)
 
   step = @common_step(arguments)
   column = @add_helper(helper)
@@ -325,7 +332,7 @@ fn Columns.highest_upper_bound(self, arguments: [Linear]) -> Bound {
   }
 
   bounds = arguments.map(argument => @bound(argument, :upper))
-  if bounds.first_where(bound => bound is :missing(_, _)) is some(missing) { return missing }
+  if bounds.first_where(bound => bound is :missing(_)) is some(missing) { return missing }
   most = greatest(bounds.filter_map(bound => bound.value()))
   :finite(most else panic("a maximum has an argument"))
 }
@@ -402,7 +409,7 @@ fn Columns.column_bound(self, column: Size, side: Side) -> Bound {
 
   found = @at(column)
   value = if side == :lower { found.lower } else { found.upper }
-  :finite(value else return :missing(found.label, side))
+  :finite(value else return :missing(:missing_bound(@constraint, found.label, side)))
 }
 
 internal fn Columns.is_always_positive(self, sum: Linear) -> Bool {

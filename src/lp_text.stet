@@ -69,7 +69,7 @@ internal fn Column.is_binary(self) -> Bool { @is_integer and @lower == zero and 
 // CPLEX, HiGHS and SCIP read a number of this size as infinite, and would solve another model.
 const solver_infinity = 1e20
 
-fn check_size(number: Number, within: Str) {
+internal fn check_size(number: Number, within: Str) {
   fits = number.to_float() is some(float) and float.abs() < solver_infinity
   if not fits { fail Refusal.too_large(within, "{number}") }
 }
@@ -79,9 +79,9 @@ internal fn check_sizes(sum: Linear, within: Str) {
   check_size(sum.constant, within)
 }
 
-internal fn Column.check_bounds(self, within: Str) {
-  if @lower is some(least) { check_size(least, within) }
-  if @upper is some(most) { check_size(most, within) }
+internal fn Column.check_bounds(self) {
+  if @lower is some(least) { check_size(least, @label) }
+  if @upper is some(most) { check_size(most, @label) }
 }
 
 internal spec fn Program.is_solved(self, solved: Plan, plan: Plan) -> Bool {

@@ -277,7 +277,7 @@ fn Rewriter.relaxed(self, sum: Linear, waiver: Linear) -> Linear {
       proof constant_is_enough(most.value())
       sum.minus(waiver.times(most))
     }
-    :missing(variable, side) => fail Refusal.missing_bound(@scope.constraint, variable, side)
+    :missing(reason) => fail reason
   }
 }
 

@@ -37,7 +37,7 @@ internal fn Domain.column(self, family: Str, take key: Text?, take label: Text) 
   }
 
   column = Column { label, meaning: :variable(family, key), is_integer: @is_integer, lower, upper }
-  column.check_bounds(column.label)
+  column.check_bounds()
   column
 }
 
