@@ -1,4 +1,4 @@
-import lpmodel { Model, continuous, infinity, sum }
+import lpmodel { Model, constant, continuous, infinity, sum }
 import ./helpers { rows_of }
 
 test "a linear constraint is one row, with its variables on the left, and needs no bounds" {
@@ -41,4 +41,14 @@ test "a constraint with a number that solvers can't hold is refused" {
   x = model.variable("x", continuous(0, 1))
   expect model.add("cap", x.times(1e300).times(1e300).at_most(1)) fails :too_large("cap", _)
   expect model.add("cap", x.at_least(1e20)) fails :too_large("cap", _)
+}
+
+test "discounting over forty years doesn't give a file that readers can't take" {
+  var model = Model(), worth = constant(0)
+  years = List.filled_by(40, year => year)
+  income = model.variables("income", years, continuous(0, 10))
+  for year in reverse years { worth = worth.times(1.0 / 1.05).plus(income.at(year)) }
+
+  model.add("worth", worth.at_least(100)) catch _ {}
+  expect model.to_lp().text.lines().all(line => line.size <= 510)
 }
