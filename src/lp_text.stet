@@ -69,9 +69,15 @@ internal fn Column.is_binary(self) -> Bool { @is_integer and @lower == zero and 
 // CPLEX, HiGHS and SCIP read a number of this size as infinite, and would solve another model.
 const solver_infinity = 1e20
 
+// GLPK reads no longer word. Exact products get this long, as in discounting over many years.
+const longest_number = 255
+
 internal fn check_size(number: Number, within: Str) {
   fits = number.to_float() is some(float) and float.abs() < solver_infinity
   if not fits { fail Refusal.too_large(within, "{number}") }
+
+  size = number.abs().text().size
+  if size > longest_number { fail Refusal.too_long(within, size) }
 }
 
 internal fn check_sizes(sum: Linear, within: Str) {
@@ -171,9 +177,33 @@ fn add_rows(edit text: Text, rows: [Row], row_names: [Text], column_names: [Text
 
   for at, row in rows {
     add_sum(edit text, row_names[at], row.sum, column_names)
-    add_word(edit text, row.sense.symbol)
-    add_number(edit text, row.sum.constant.negated())
+    add_limit(edit text, row.sense, row.sum.constant.negated())
   }
+}
+
+// Some readers allow no more characters on a line.
+const longest_line = 510
+
+// The format keeps a comparison's sign and its number on one line.
+fn add_limit(edit text: Text, sense: Sense, limit: Number) {
+  claim text.word_list() == (old text).word_list() + [sense.symbol] + [limit.spelling()]
+
+  digits = limit.text()
+  (_, line) = text.cut_last('\n')
+  if (line else text).size + sense.symbol.size + digits.size + 2 > longest_line {
+    continue_line(edit text)
+  }
+
+  add_word(edit text, sense.symbol)
+  add_word(edit text, digits)
+}
+
+fn continue_line(edit text: Text) {
+  claim text.word_list() == (old text).word_list()
+
+  add_blank(edit text, '\n')
+  add_blank(edit text, ' ')
+  add_blank(edit text, ' ')
 }
 
 fn add_number(edit text: Text, number: Number) {
@@ -210,7 +240,7 @@ fn named_terms(sum: Linear, column_names: [Text]) -> List<NamedTerm> {
   })
 }
 
-// Some readers limit a line to 510 characters, so a sum moves to a new line after this many.
+// A sum moves to a new line after this many characters, which leaves room for the longest term.
 const line_width = 72
 
 fn add_sum(edit text: Text, row_name: Str, sum: Linear, column_names: [Text]) {
@@ -225,10 +255,8 @@ fn add_sum(edit text: Text, row_name: Str, sum: Linear, column_names: [Text]) {
     invariant text.word_list() == before + first_term_words(sum, at, column_names)
 
     if text.size - line_start > line_width {
-      add_blank(edit text, '\n')
-      line_start = text.size
-      add_blank(edit text, ' ')
-      add_blank(edit text, ' ')
+      line_start = text.size + 1
+      continue_line(edit text)
     }
 
     add_term(edit text, term, is_first: at == 0)
@@ -293,8 +321,7 @@ fn add_bounds(edit text: Text, column: Column, name: Str) {
       if lower is some(least) { add_number(edit text, least) } else { add_word(edit text, "-inf") }
       add_word(edit text, "<=")
       add_word(edit text, name)
-      add_word(edit text, "<=")
-      add_number(edit text, upper)
+      add_limit(edit text, :at_most, upper)
     }
     (some(lower), none) => {
       add_word(edit text, name)

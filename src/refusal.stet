@@ -14,6 +14,7 @@ pub type Refusal =
   | step_too_fine(within: Text, step: Text)
   | not_finite(number: Text)
   | too_large(within: Text, number: Text)
+  | too_long(within: Text, characters: Int)
   | no_arguments
   | empty_domain(variable: Text)
   | declared_twice(name: Text)
@@ -34,6 +35,10 @@ pub Refusal is Shown {
       }
       :not_finite(number) => "{number} isn't a finite number"
       :too_large(within, number) => "{within} needs {number}, which solvers would read as infinity"
+      :too_long(within, characters) => {
+        "{within} needs a number of {characters} characters, which is too long for some solvers. "
+          + "Multiply your factors together first, and apply the result once"
+      }
       :no_arguments => "an empty list has no maximum or minimum"
       :empty_domain(variable) => "no value is within the bounds of {variable}"
       :declared_twice(name) => "{name} is declared twice"

@@ -49,6 +49,9 @@ test "discounting over forty years doesn't give a file that readers can't take" 
   income = model.variables("income", years, continuous(0, 10))
   for year in reverse years { worth = worth.times(1.0 / 1.05).plus(income.at(year)) }
 
-  model.add("worth", worth.at_least(100)) catch _ {}
+  expect model.add("worth", worth.at_least(100)) fails :too_long("worth", 258)
+
+  discounted = sum(years, year => income.at(year).times(1.0 / 1.05.pow(F64(year))))
+  model.add("worth", discounted.at_least(100))
   expect model.to_lp().text.lines().all(line => line.size <= 510)
 }

@@ -85,8 +85,8 @@ test "a number of up to 255 characters is written readably in any place, and no 
   // The number is 1.00…01.
   last_digit = "1e-{size - 2}".to_float() else panic("it's a float")
   fits = size <= 255 or place == :helper_bounds
-  text = text_with(sign, sign * last_digit, place, name_size) catch _ {
-    expect not fits
+  text = text_with(sign, sign * last_digit, place, name_size) catch :too_long(_, characters) {
+    expect not fits and characters == size
     return
   }
 
