@@ -1,6 +1,6 @@
 // Builds long rules a piece at a time, to see that their cost keeps in step with their size.
 
-import lpmodel { Model, continuous }
+import lpmodel { Expr, Model, continuous, maximum, minimum }
 import tasks
 
 const modest = tasks.Limits { memory: 32 << 20 }
@@ -15,4 +15,35 @@ test "twenty absolute values, one inside another, take little memory" {
   })
 
   expect text.contains("objective.max.20 ")
+}
+
+type Operation = plus | minus | times | negated | abs | maximum | minimum
+
+fn Operation.applied(self, take so_far: Expr, take next: Expr) -> Expr {
+  match self {
+    :plus => so_far.plus(next)
+    :minus => so_far.minus(next)
+    :times => maximum([so_far, next]).times(-1)
+    :negated => maximum([so_far, next]).negated()
+    :abs => so_far.minus(next).abs()
+    :maximum => maximum([so_far, next])
+    :minimum => minimum([so_far, next])
+  }
+}
+
+test "no operation copies the expression that it extends" {
+  // Copying would take several times this long.
+  set_time_limit(20s)
+  operation = each(Operation.all)
+  keys = List.filled_by(20_000, key => key)
+
+  text = tasks.isolated(limits: tasks.Limits { memory: 512 << 20 }, () => {
+    var model = Model()
+    x = model.variables("x", keys, continuous(-1, 1))
+    var so_far = x.at(0)
+    for key in keys[1..] { so_far = operation.applied(so_far, x.at(key)) }
+    model.to_lp(:minimize(so_far)).text
+  })
+
+  expect text.size < 1000 * keys.size
 }
