@@ -53,7 +53,7 @@ pub fn sum<T, E>(items: [T], term_of: fn(T) -> Expr fails E) -> Expr fails E {
 pub fn maximum(take arguments: List<Expr>) -> Expr fails Refusal { expr.maximum(arguments) }
 
 // The least of one or more expressions.
-pub fn minimum(arguments: [Expr]) -> Expr fails Refusal { expr.minimum(arguments) }
+pub fn minimum(take arguments: List<Expr>) -> Expr fails Refusal { expr.minimum(arguments) }
 
 // Holds if every part does, and so holds if there are none.
 pub fn all_of(take parts: List<Condition>) -> Condition { condition.all_of(parts) }

@@ -234,6 +234,10 @@ fn Columns.quantity(edit self, quantity: Quantity) -> Linear {
 
       @maximum(candidates)
     }
+    :abs(argument) => {
+      sum = @linear(argument)
+      @maximum([sum, sum.negated()])
+    }
   }
 }
 

@@ -41,8 +41,8 @@ every other Numeric is Operand {
 // The label lets a model tell its own variable from another model's in the same column.
 internal data Variable { column: Size, label: Text }
 
-// A maximum has at least one argument. Minimums and absolute values are written as maximums.
-internal type Quantity = variable(Variable) | maximum(List<Expr>)
+// A maximum has at least one argument. A minimum is written as a maximum.
+internal type Quantity = variable(Variable) | maximum(List<Expr>) | abs(Expr)
 
 internal data Multiple { coefficient: Number, quantity: Quantity }
 
@@ -58,6 +58,7 @@ internal spec fn Quantity.value(self, plan: Plan) -> Ratio {
   match self {
     :variable(variable) => plan.at(variable.column)
     :maximum(arguments) => greatest_of_first(arguments, arguments.size, plan)
+    :abs(argument) => argument.value(plan).abs()
   }
 }
 
@@ -116,7 +117,7 @@ pub fn maximum(take arguments: List<Expr>) -> Expr {
   Expr.of_quantity(:maximum(arguments))
 }
 
-pub fn minimum(arguments: [Expr]) -> Expr {
+pub fn minimum(take arguments: List<Expr>) -> Expr {
   claim if succeeds {
     every plan: Plan {
       (every argument in arguments { result.value(plan).at_most(argument.value(plan)) })
@@ -131,7 +132,10 @@ pub fn minimum(arguments: [Expr]) -> Expr {
     ratio.negation_reverses_order(x, y)
   }
 
-  maximum(arguments.map(argument => argument.negated())).negated()
+  var mirrored = List<Expr>()
+  for argument in take arguments { mirrored.push(argument.negated()) }
+
+  maximum(mirrored).negated()
 }
 
 fn Expr.add(edit self, take addend: Expr) {
@@ -186,7 +190,7 @@ pub fn Expr.negated(take self) -> Expr {
 pub fn Expr.abs(take self) -> Expr {
   claim every plan: Plan { result.value(plan) == @value(plan).abs() }
 
-  Expr.of_quantity(:maximum([self, @negated()]))
+  Expr.of_quantity(:abs(self))
 }
 
 fn Expr.scaled(take self, factor: Number) -> Expr {

@@ -163,6 +163,7 @@ fn Solution.evaluate(self, expression: Expr) -> Number fails Refusal {
     value = match term.quantity {
       :variable(variable) => @number_of(variable)
       :maximum(arguments) => @greatest_of(arguments)
+      :abs(argument) => @evaluate(argument).abs()
     }
 
     total = total.plus(term.coefficient.times(value))

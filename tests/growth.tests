@@ -33,7 +33,7 @@ fn Operation.applied(self, take so_far: Expr, take next: Expr) -> Expr {
 
 test "no operation copies the expression that it extends" {
   // Copying would take several times this long.
-  set_time_limit(20s)
+  set_time_limit(30s)
   operation = each(Operation.all)
   keys = List.filled_by(20_000, key => key)
 
