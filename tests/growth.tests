@@ -1,6 +1,6 @@
 // Builds long rules a piece at a time, to see that their cost keeps in step with their size.
 
-import lpmodel { Expr, Model, continuous, maximum, minimum }
+import lpmodel { Expr, Model, all_of, binary, continuous, maximum, minimum }
 import tasks
 
 const modest = tasks.Limits { memory: 32 << 20 }
@@ -46,4 +46,15 @@ test "no operation copies the expression that it extends" {
   })
 
   expect text.size < 1000 * keys.size
+}
+
+test "if 500 sites are all closed then 500 routes are all empty, in a small file" {
+  keys = List.filled_by(500, key => key)
+  var model = Model()
+  open = model.variables("open", keys, binary)
+  ship = model.variables("ship", keys, continuous(0, 10))
+
+  closed = all_of(keys.map(key => open.at(key).equal_to(0)))
+  model.add("idle", closed.implies(all_of(keys.map(key => ship.at(key).at_most(0)))))
+  expect model.to_lp().text.size < 100_000
 }
