@@ -1,6 +1,6 @@
 // Builds long rules a piece at a time, to see that their cost keeps in step with their size.
 
-import lpmodel { Expr, Model, all_of, binary, continuous, maximum, minimum }
+import lpmodel { Condition, Expr, Model, all_of, any_of, binary, continuous, maximum, minimum }
 import tasks
 
 const modest = tasks.Limits { memory: 32 << 20 }
@@ -57,4 +57,36 @@ test "if 500 sites are all closed then 500 routes are all empty, in a small file
   closed = all_of(keys.map(key => open.at(key).equal_to(0)))
   model.add("idle", closed.implies(all_of(keys.map(key => ship.at(key).at_most(0)))))
   expect model.to_lp().text.size < 100_000
+}
+
+// A layer joins the rule so far with some new comparisons. Wide layers grow with the scale.
+data Layer { is_choice: Bool, is_wide: Bool, is_on_binaries: Bool, rest_goes_first: Bool }
+
+// Returns the file's size for each comparison, when the layers are repeated and widened like this.
+fn size_per_comparison(layers: [Layer], repeats: Size, width: Size) -> Int {
+  var model = Model(), rule = all_of([]), count = 0
+  for _ in 0..repeats {
+    for layer in layers {
+      domain = if layer.is_on_binaries { binary } else { continuous(0, 10) }
+      var parts = List.filled_by(
+        if layer.is_wide { width } else { 1 },
+        at => model.variable("x{count + at}", domain).equal_to(1),
+      )
+      is_innermost = count == 0
+      count += parts.size
+      if not is_innermost {
+        parts.insert(if layer.rest_goes_first { 0 } else { parts.size }, rule)
+      }
+
+      rule = if layer.is_choice { any_of(parts) } else { all_of(parts) }
+    }
+  }
+
+  model.add("rule", rule)
+  model.to_lp().text.size / count
+}
+
+test "a file keeps in step with its rule, however wide or deep that is" (layers: [Layer; 3]) {
+  expect size_per_comparison(layers, repeats: 1, width: 400) < 1500
+  expect size_per_comparison(layers, repeats: 300, width: 1) < 1500
 }
