@@ -26,6 +26,7 @@
 - If a maximum needs a lower bound, one argument's is enough, and the refusal names a variable of the first argument. The same goes for a minimum's upper bound.
 - Only declared bounds count. A constraint such as `x <= 10` doesn't supply a missing one.
 - Helpers are shared within a constraint, and not between constraints.
+- A part that takes several rows, and is let off by any of more than 32 binaries, gets one binary of its own, so that those aren't repeated in each row.
 - A helper is written without a bound that a file can't hold. It's only refused if a row's constant has to be derived from that bound.
 - A name keeps ASCII letters, digits and `_(),.`, loses its quotation marks, has `_` for anything else, and is cut at 80 characters before any suffix. One that a reader could take for a keyword or a number, such as `end`, `energy` or `inflow`, begins with `_`.
 - A variable that's in no row and not in the objective is written there with a coefficient of 0, so that solvers report it.

@@ -127,6 +127,10 @@ type Rewriter {
 
 const never_waived = Linear.of_constant(zero)
 
+// Repeating a waiver in each row of an `all_of` saves a binary. But a long one would make the file
+// grow as the square of the condition, so a waiver with more terms than this is written just once.
+const longest_repeated_waiver = 32
+
 fn Rewriter.new(name: Str, known: [Column]) -> Rewriter {
   claim result.is_valid() and result.scope.known == known
   claim every plan: Plan { satisfies(plan, result.rows) }
@@ -241,6 +245,12 @@ fn Rewriter.enforce(edit self, required: Formula, waiver: Linear) {
   match required {
     :at_most_zero(sum) => @add_row(@relaxed(sum, waiver), :at_most)
     :unwritable(reason) => fail reason
+    :all_of(_) if waiver.terms.size > longest_repeated_waiver => {
+      // allow(may-not-terminate): each call is given a part of this formula, or a short waiver.
+      flag = @add_flag(required)
+      proof one_more_flag([flag], waiver)
+      @require_waiver(Linear.sum([flag, copy waiver]))
+    }
     :all_of(parts) => for at, part in parts {
       invariant every plan: Plan {
         if @accepts(plan) and waiver.value(plan).at_most(whole(0)) {
@@ -248,7 +258,6 @@ fn Rewriter.enforce(edit self, required: Formula, waiver: Linear) {
         }
       }
 
-      // allow(may-not-terminate): each call is given a part of this formula.
       @enforce(part, waiver)
     }
     :any_of(options) => @enforce_any(options, waiver)

@@ -1,5 +1,7 @@
 import lpmodel { Model, all_of, any_of, binary, continuous, infinity }
+import ./fraction { Fraction }
 import ./helpers { rows_of }
+import ./judge { Judge }
 
 test "a choice of two gets one binary helper, and constants from the bounds" {
   var model = Model()
@@ -58,4 +60,20 @@ test "a derived constant that solvers can't hold is refused" {
     "rule",
     _,
   )
+}
+
+test "a long if means the same whether or not it's repeated in each row of the then" {
+  sites = List.filled_by(each(32, 33), site => site)
+  var model = Model()
+  open = model.variables("open", sites, binary)
+  ship = model.variable("ship", continuous(0, 10))
+  model.add("idle", all_of(sites.map(site => open.at(site).equal_to(0))).implies(ship.equal_to(4)))
+  file = model.to_lp()
+  expect file.meanings.has("idle.choice") == (sites.size > 32)
+
+  (open_count, shipped) = (each(0, 1, sites.size), each(0, 4, 10))
+  var plan =
+    Map.of(sites, site => ("open({site})", Fraction(if site < open_count { 1 } else { 0 })))
+  plan["ship"] = Fraction(shipped)
+  expect Judge(file.text).allows(plan) == (open_count > 0 or shipped == 4)
 }
