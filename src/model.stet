@@ -19,6 +19,8 @@ pub type Model {
   claim rows_fit(@rows, @columns.size)
   // A variable keeps its column, and that column keeps its domain.
   claim every method { (old @columns).is_prefix_of(@columns) }
+  // A constraint is never lost.
+  claim every method { (old @rows).is_prefix_of(@rows) }
 
 // Says that the helpers have values that satisfy every row, when the variables have the plan's.
 internal spec fn Model.allows(self, plan: Plan) -> Bool { is_feasible(plan, @columns, @rows) }
@@ -68,7 +70,15 @@ pub fn Model.variables<K: Key + Copy + Shown>(
     every at, key in keys { result.members.get(key)?.column == old @columns.size + at }
   }
 
-  @variables_by(name, keys, _ => domain)
+  claim if succeeds {
+    every plan: Plan {
+      @allows(plan)
+        == ((old self).allows(plan)
+          and every at in 0..keys.size { domain.has(plan.at(old @columns.size + at)) })
+    }
+  }
+
+  @family(name, keys, List.filled(keys.size, domain))
 }
 
 // Declares a variable for each key, with the domain that `domain_of` gives for that key.
@@ -79,10 +89,34 @@ pub fn Model.variables_by<K: Key + Copy + Shown, E>(
   domain_of: fn(K) -> Domain fails E,
 ) -> Family<K> fails Refusal | E {
   claim if fails { identical(self, old self) }
+  claim if succeeds {
+    every at, key in keys { result.members.get(key)?.column == old @columns.size + at }
+  }
+
+  @family(name, keys, keys.map(key => domain_of(key)))
+}
+
+fn Model.family<K: Key + Copy + Shown>(
+  edit self,
+  name: Str,
+  keys: [K],
+  domains: [Domain],
+) -> Family<K> fails Refusal {
+  proved require domains.size == keys.size
+  claim if fails { identical(self, old self) }
 
   // Each key gets a new column of its own.
   claim if succeeds {
     every at, key in keys { result.members.get(key)?.column == old @columns.size + at }
+  }
+
+  // The plans that are left are exactly those that give each key a value in its own domain.
+  claim if succeeds {
+    every plan: Plan {
+      @allows(plan)
+        == ((old self).allows(plan)
+          and every at, domain in domains { domain.has(plan.at(old @columns.size + at)) })
+    }
   }
 
   if @declared_names.has(name) { fail :declared_twice(name) }
@@ -90,7 +124,7 @@ pub fn Model.variables_by<K: Key + Copy + Shown, E>(
   labeler = Labeler(name, printed)
   var members = Map<K, Variable>(), columns = List<Column>()
   for at, key in keys {
-    column = domain_of(key).column(name, printed[at], labeler.label(printed[at]))
+    column = domains[at].column(name, printed[at], labeler.label(printed[at]))
     if members.has(key) { fail :declared_twice(column.label) }
     members[key] = Variable { column: @columns.size + columns.size, label: column.label }
     columns.push(column)

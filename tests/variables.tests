@@ -1,4 +1,5 @@
 import lpmodel { Expr, Model, binary, constant, continuous, infinity, integer, sum }
+import ./helpers { rows_of }
 
 type Shift = early | late
 type Usd = Decimal(2)
@@ -61,6 +62,17 @@ test "a declaration that's refused leaves the model as it was" {
   expect model.variable("y", integer(0.2, 0.8)) fails :empty_domain("y")
   expect model.variable("y", continuous(0, 1e30)) fails :too_large("y", _)
   expect model.to_lp().text == before
+}
+
+test "a family keeps the constraints that came before it, and takes up its name" {
+  var model = Model()
+  model.add("closed", model.variable("open", binary).equal_to(0))
+  _ = model.variables("x", [1], binary)
+  _ = model.variables_by("y", [1], _ => binary)
+
+  expect rows_of(model) == "closed: open = 0"
+  expect model.variables("x", [2], binary) fails :declared_twice("x")
+  expect model.variable("y", binary) fails :declared_twice("y")
 }
 
 test "a number has to be finite, unless it stands for no bound" {
