@@ -87,7 +87,13 @@ fn Expr.of_quantity(take quantity: Quantity) -> Expr {
   Expr { terms: [Multiple { coefficient: one, quantity }], constant: zero }
 }
 
-pub fn constant(number: any Numeric) -> Expr { Expr { terms: [], constant: exact(number) } }
+pub fn constant(number: any Numeric) -> Expr {
+  claim if succeeds {
+    every plan: Plan { result.value(plan) == exact(number).value() }
+  }
+
+  Expr { terms: [], constant: exact(number) }
+}
 
 internal spec fn total_of(addends: [Expr], plan: Plan) -> Ratio {
   last = addends.last() else return whole(0)

@@ -116,6 +116,8 @@ pub type Solution { numbers: Map<Variable, Number> }
 
 // Works out an expression from the declared variables' values.
 pub fn Solution.value(self, expression: Expr) -> F64 fails Refusal {
+  claim if succeeds { identical(some(result), @evaluate(expression).to_float()) }
+
   nearest_float(@evaluate(expression))
 }
 

@@ -77,12 +77,14 @@ spec fn factor_words(coefficient: Number, is_first: Bool) -> Words {
 spec fn section_words(section: Section, columns: [Column], column_names: [Text]) -> Words {
   opaque
 
-  entries = entry_words(section, columns, columns.size, column_names)
-  if any column in columns { is_listed(column, section) } {
-    word(section.heading) + entries
-  } else {
-    entries
+  heading = match section {
+    :bounds => word("Bounds")
+    :generals => word("Generals")
+    :binaries => word("Binaries")
   }
+
+  entries = entry_words(section, columns, columns.size, column_names)
+  if any column in columns { is_listed(column, section) } { heading + entries } else { entries }
 }
 
 spec fn is_listed(column: Column, section: Section) -> Bool {

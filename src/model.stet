@@ -168,7 +168,7 @@ pub fn Model.add(edit self, name: Str, required: Condition) fails Refusal {
 
 // Writes the model with this goal. The model doesn't change, so it can be written with another.
 pub fn Model.to_lp(self, take goal: Goal = :any_feasible) -> LpFile fails Refusal {
-  claim if succeeds { result.text == @program(goal).write().text }
+  claim if succeeds { identical(result, LpFile(@program(goal))) }
 
   LpFile(@program(goal))
 }

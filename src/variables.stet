@@ -16,6 +16,16 @@ internal spec fn Domain.has(self, value: Ratio) -> Bool {
 }
 
 pub fn domain(is_integer: Bool, lower: any Numeric, upper: any Numeric) -> Domain {
+  claim if succeeds {
+    every value: Ratio {
+      result.has(value)
+        == ((value.is_whole() or not is_integer)
+          and (lower.printed() == (-F64.infinity()).printed()
+            or exact(lower).value().at_most(value))
+          and (upper.printed() == F64.infinity().printed() or value.at_most(exact(upper).value())))
+    }
+  }
+
   Domain { is_integer, lower: bound(lower, -F64.infinity()), upper: bound(upper, F64.infinity()) }
 }
 
