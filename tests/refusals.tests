@@ -14,43 +14,72 @@ fn Statement.needs(self) -> List<Need> {
   }
 }
 
-// Every fault is mended, except as this says. A missing bound becomes 1000, which is too far away
+// Every fault is mended, except as these say. A missing bound becomes 1000, which is too far away
 // to decide any comparison, and a continuous variable is counted in hundredths.
-type Exception = nothing | continuous(Name) | bound_at(Name, Side, F64)
+type Exception = continuous(Name) | bound_at(Name, Side, F64)
 
-fn declare_mended(name: Name, range: Range, exception: Exception, edit model: Model) -> Expr {
-  lower = range.lower else -distance(name, :lower, exception)
-  upper = range.upper else distance(name, :upper, exception)
+fn declare_mended(name: Name, range: Range, exceptions: [Exception], edit model: Model) -> Expr {
+  lower = range.lower else -distance(name, :lower, exceptions)
+  upper = range.upper else distance(name, :upper, exceptions)
   if range.is_whole { return model.variable(name.name, integer(lower, upper)) }
-  if exception == :continuous(name) { return model.variable(name.name, continuous(lower, upper)) }
+  if exceptions.has(:continuous(name)) {
+    return model.variable(name.name, continuous(lower, upper))
+  }
+
   model.variable(name.name, integer(lower * 100.0, upper * 100.0)).times(0.01)
 }
 
-fn distance(name: Name, side: Side, exception: Exception) -> F64 {
-  if exception is :bound_at(moved, moved_side, far) and (moved, moved_side) == (name, side) {
-    far
-  } else {
-    1000.0
+fn distance(name: Name, side: Side, exceptions: [Exception]) -> F64 {
+  for exception in exceptions {
+    if exception is :bound_at(moved, moved_side, far) and (moved, moved_side) == (name, side) {
+      return far
+    }
   }
+
+  1000.0
 }
 
-fn Statement.mended_rows(self, ranges: [Range], exception: Exception) -> Text {
+fn Statement.mended_rows(self, ranges: [Range], exceptions: [Exception]) -> Text {
   var model = Model()
-  variables = Name.all.map(name => declare_mended(name, ranges[Int(name)], exception, edit model))
+  variables = Name.all.map(name => declare_mended(name, ranges[Int(name)], exceptions, edit model))
   rows_in(@written(variables, model))
 }
 
+// A bound that's one of several which would do only has to matter while some others stay missing.
 fn Statement.expect_bound_matters(self, ranges: [Range], name: Name, side: Side) {
-  if @needs().has(:alternative_bound(name, side)) { return }
+  var subsets: List<List<Exception>> = [[]]
+  if @needs().has(:alternative_bound(name, side)) {
+    for need in Set.of(@needs()) {
+      if need is :alternative_bound(other, other_side) and ranges[Int(other)].lacks(other_side) {
+        subsets += subsets.map(subset => subset + [Exception.bound_at(other, other_side, infinity)])
+      }
+    }
+  }
 
-  expect @mended_rows(ranges, :bound_at(name, side, infinity)) fails :missing_bound(_, _, _)
-  expect @mended_rows(ranges, :bound_at(name, side, 1e8))
-    != @mended_rows(ranges, :bound_at(name, side, 2e8))
+  expect subsets.any(others => @is_needed(ranges, name, side, others))
+}
+
+fn Statement.is_needed(
+  self,
+  ranges: [Range],
+  name: Name,
+  side: Side,
+  others: List<Exception>,
+) -> Bool {
+  rows = [infinity, 1e8, 2e8].map(far => {
+    some(
+      @mended_rows(ranges, [Exception.bound_at(name, side, far)] + others)
+    ) catch :missing_bound(_, _, _) {
+      none
+    }
+  })
+
+  rows is [none, some(near), some(further)] and near != further
 }
 
 fn Statement.expect_step_matters(self, ranges: [Range], name: Name) {
-  expect @mended_rows(ranges, :continuous(name)) fails :strict_on_continuous(_, _)
-  expect @mended_rows(ranges, :nothing).words().has(name.name)
+  expect @mended_rows(ranges, [:continuous(name)]) fails :strict_on_continuous(_, _)
+  expect @mended_rows(ranges, []).words().has(name.name)
 }
 
 fn declared(name: Str) -> Name { Name.from_name(name) else panic("{name} wasn't declared") }
