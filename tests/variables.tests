@@ -61,6 +61,7 @@ test "a declaration that's refused leaves the model as it was" {
   expect model.variables_by("y", [1, -1], key => continuous(0, key)) fails :empty_domain("y(-1)")
   expect model.variable("y", integer(0.2, 0.8)) fails :empty_domain("y")
   expect model.variable("y", continuous(0, 1e30)) fails :too_large("y", _)
+  expect model.variable("y", continuous(-1e20, 0)) fails :too_large("y", _)
   expect model.to_lp().text == before
 }
 
