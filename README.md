@@ -61,6 +61,8 @@ demo/main.stet is a larger example, with tuples for keys.
 
 A number is an Int, an F64 or a Decimal. It stands for the decimal that it prints as, and the package's arithmetic never rounds, so `0.1 x + 0.2 x - 0.3 x` cancels. A solver still has tolerances, so keep bounds tight and coefficients of similar sizes.
 
+For a large model, give `sum`, `maximum`, `all_of` and `any_of` whole lists. In a loop, write `total.plus(term)`, since `term.plus(total)` copies the total. `exactly_when` states both of its sides twice, so a chain of them doubles at each link. Give each link a binary and a constraint of its own.
+
 ## What's refused
 A call fails with a `Refusal`. Apart from slips such as an unknown key, there are five:
 - **`:missing_bound`** names the variable and the side. A comparison that only applies some of the time needs bounds on how far it can be broken. So does a maximum or an absolute value that the solver would like to be larger, or a minimum that it would like to be smaller. Limiting or minimizing a maximum needs none.
@@ -92,19 +94,21 @@ A *plan* gives a value to each variable. The proofs cover every plan whose value
 Proved:
 - **Rewriting keeps exactly the feasible plans.** Once a constraint is accepted, the helpers can satisfy the rows for just those plans that were allowed before and that the condition is true of. That takes in the totals of like terms, the bounds of sums, the constants derived from them, maximums, and moving a strict comparison's limit. The claim is on `Model.add`.
 - **The objective keeps its value.** Adding a goal loses no plan and lets none in, and the best that the helpers can make of a plan is its true value.
+- **A declaration limits just its own variables,** each to its domain, and no constraint is lost. That `variables_by` passes on the domains that your closure returns is only tested.
 - Expressions, comparisons and logic mean what their names say, with no rounding, and rounding an integer's bounds inward changes none of its values. Reading your numbers as decimals is only tested, as are the one-line functions in lpmodel.stet.
-- **A strict comparison is never written with too fine a step.** A plan that it forbids misses the moved limit by at least 0.00001, and by at least 1e-12 of the size of the constant.
+- **A strict comparison is never written with too fine a step.** A plan that it forbids misses the moved limit by at least 0.00001, and by at least 1e-12 of the size of the constant. That's with each maximum at its true value, and the rows that hold a maximum there may be missed by less.
 - **The text has just the words of those rows,** the objective and the domains, in order: each heading, name, sign, number and comparison. This stops short of whether a number's printed digits read back as its value, and of where lines break.
 - The names of a file's columns, rows and objective are all different, and no variable's name is printed twice in a row or the objective. Each starts with a letter or `_`, and has only letters, digits and `_(),.`.
 - **A value is read back under the right key.** Each key has a column of its own, and gets the value that the answer has for that column's printed name. An expression is worked out exactly from those values. Converting them from and to floats is only tested.
 - A declaration or a constraint that's refused leaves the model as it was.
 
 Only tested:
-- **What's accepted and what's refused.** The proofs would hold if too much were refused. In thousands of generated models, a refusal has to name a variable that lacks a bound, or a step, that the condition's wording needs. With every other fault mended it's still refused, and with that one mended too, the rows depend on it. That second test leaves out a bound that's one of several which would do.
-- A strict comparison's step is the largest one that fits, so it's refused no sooner than it has to be. One that's accepted allows the same plans when its rows are read as floats, with a tolerance. That's tried on thousands of generated rules, whose variables have narrow ranges.
+- **What's accepted and what's refused.** The proofs would hold if too much were refused. In thousands of generated models, a refusal has to name a variable that lacks a bound, or a step, that the condition's wording needs. With every other fault mended it's still refused, and with that one mended too, the rows depend on it. A bound that's one of several which would do only has to matter while some of the others stay missing.
+- A strict comparison's step is the largest one that fits, so it's refused no sooner than it has to be. One that's accepted allows the same plans when its rows are read as floats, with a tolerance. That's tried on thousands of generated rules, whose variables have narrow ranges and whose maximums aren't scaled. It can fail for others, which NOTES.md lists.
 - The whole way from your numbers to the text, including what the proofs leave out. For thousands of generated models, with decimals of many sizes and with constraints, a goal or both, an exact judge reads the text and searches for helper values at sampled plans. It shares only `big` with the package.
-- Each key of a family gets the domain that you gave it, and `meanings` describes each name.
-- No name is a keyword, reads as an exponent or an infinity, or is too long, and a number of 1e20 or more is refused.
+- `meanings` describes each name, a refusal tells apart keys that print differently, and another model's variable is refused unless it has the same name and position as one of yours.
+- No name is a keyword, reads as an exponent or an infinity, or is too long. No line is too long, and no number is too long or too large.
+- Extending an expression doesn't copy it, and a file's size keeps in step with a wide or deep mix of `all_of` and `any_of`.
 
 No real solver has read these files yet.
 
