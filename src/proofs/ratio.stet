@@ -164,9 +164,6 @@ internal proof fn plus_keeps_order(x: Ratio, y: Ratio, z: Ratio) {
 
   (a, b, c, d, e, f) =
     (x.numerator, x.denominator, y.numerator, y.denominator, z.numerator, z.denominator)
-  unfold x.at_most(y)
-  unfold x.plus(z)
-  unfold y.plus(z)
   order_of_fractions(a * f + e * b, b * f, c * f + e * d, d * f)
 }
 

@@ -165,7 +165,6 @@ proof fn solution_is_repaired(before: Rewriter, after: Rewriter, solved: Plan, p
     before.is_repair(repaired, solved) and before.scope.completes(repaired, plan)
   }
 
-  prove share_variables(solved, plan, known)
   prove every repaired: Plan {
     if eases(repaired, solved, before.gains, before.scope.maximums) {
       share_variables(repaired, plan, known)

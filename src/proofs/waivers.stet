@@ -47,6 +47,8 @@ proof fn one_more_flag(flags: [Linear], flag: Linear) {
       and if whole(0).at_most(before) { added.at_most(after) }
   } by {
     ratio.plus_keeps_order(flag.value(plan), whole(0), total_of_sums(flags, plan))
+
+    // The earlier flags can only add to this one.
     ratio.plus_keeps_order(whole(0), total_of_sums(flags, plan), flag.value(plan))
   }
 }
