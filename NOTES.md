@@ -1,27 +1,19 @@
 # Notes
 
 ## Open questions about the spec
-- **What should "if x >= 5 then …" do when x is continuous?** It allows every x below 5 and not 5 itself, which no LP file can say. Other tools move the edge by a small epsilon, but SPEC.md says that rewriting is exact. So it's refused, naming x. "If x > 5 then …" is exact and is accepted, as is either form over integer variables, if its step isn't too fine.
-- **Should other numbers that a solver may blur be refused too?** The limits look only at a strict comparison's step and its own constant. These are still accepted and written exactly, though they'd mean something else to a solver:
-  - A maximum that's scaled up. `1e7 * maximum([1e-7 n, 1e-7 k]) < 10` has a step of 1, but n = 10 only breaks a row by 1e-7.
-  - A constant that's derived from very wide bounds. If n goes up to the largest Int, "if on then n < 5" is `n + 9223372036854775803 on <= 9223372036854775807`, and those two numbers are the same float.
-  - A large constant inside a maximum, as in `abs(n - 1e17) < 1`.
-  - A comparison that isn't strict, such as `n >= 8.0000000001`, which a solver lets 8 pass.
-  - A number as small as 1e-600, which reads as 0.
-- **May a very long number be written as its nearest float?** A solver that uses floats would read the same model, and discounting by `times(1.0 / 1.05)` each year wouldn't be refused after 16 years. But the text would no longer be exact, so it's refused.
-- **Are long chains of `exactly_when` needed?** Each link doubles the file. Avoiding that would take binaries that the parts of a condition share, and would change the rows. README.md gives the way around it.
-- **Is a fine step refused if it only tests one binary,** as in "if 0.000001 open >= 0.000001 then …"? Yes, to keep the rule simple, though that could be written with the binary alone.
-- **Which LP text?** SPEC.md names no solver. It's the CPLEX LP format, which most solvers read, with no indicator constraints or other extensions. Names avoid that format's keywords, and a solver that reserves others would need them added.
-- **Which "other programs"?** Stet programs. Keys are generic, so nothing is exported to other languages.
+- **Should a value in a solver's text keep more digits than a float has?** The ticket treats values "as today", and calls 1e999 not finite. So each is read as the nearest float, and stands for the decimal that this prints as: 0.10000000000000001 is 0.1, and 1e-999 is 0. An Int or a Decimal in my own plan keeps every digit.
 
 ## Rules that must always hold
 1. The file allows exactly the plans that my model allows: none is lost, and none is let in.
 2. If my condition needs a bound that I didn't give, it's refused, and I'm told which variable lacks it. No constant is ever guessed.
 3. No variable appears twice in a row.
 4. No two things in the file have the same name, and no name or key of mine can break the file.
-5. The value that I read back for a key is the one that the solver gave to that key's variable.
+5. The value that I read back for a key, without checking, is the one that the solver gave to that key's variable.
 6. Something that's refused leaves my model as it was.
 7. A strict comparison is never written with a step below 0.00001, or below 1e-12 of the size of the constant that its terms are compared with. It's refused, and my numbers are never rounded.
+8. With a tolerance of 0, the report is empty exactly when my model, as it was when the file was made, allows the plan.
+9. Checking never moves a value by more than the tolerance, and a plan that my model allows passes unchanged at every tolerance.
+10. Checking changes neither the file nor the plan that I gave.
 
 ## Other rules
 - An integer variable's bounds are rounded inward, and bounds that leave no value are refused.
@@ -41,3 +33,28 @@
 - No line has more than 510 characters.
 - A variable that's in no row and not in the objective is written there with a coefficient of 0, so that solvers report it.
 - An objective's constant, or a model with no variable or no row, adds a column `constant` that a row fixes at 1.
+- A solver's text is refused at its first bad line, even if that's a helper's. Next comes a name that isn't in the file, and then a missing variable.
+- In plain text, a comment's # may be indented. CBC text has no comments.
+- CBC's status is on the first line that isn't blank, and is given with one space between its words. One that has no plan is refused before any number is read. A text with no such line is refused as line 1.
+- CBC's index has to be digits, and its objective value and last column finite numbers. None of them is used.
+- My own plan gives values to variables. Any other expression there, such as `2 x`, is refused with its position in the list, from 1.
+- A plan from another file can be checked if it has just this file's variables. Otherwise it's refused, naming one that's missing or extra.
+- A strict comparison whose sides are equal is broken, with a miss of 0.
+- A negated if-then is an all-of: its if, and its negated then. Negating anything twice gives it back, so an if-then still has its then's miss.
+- A finding lists every variable that its constraint mentions, even one that cancels or is in a part that holds.
+- A report's numbers are the floats nearest to the exact ones, so a miss or a goal's value that's too large for a float is infinite.
+- A printed finding escapes line breaks and other control characters in names and keys. Its fields have them as I wrote them.
+
+### Settled by the owner
+- "If x >= 5 then …" is refused when x is continuous, naming x. No edge is moved by an epsilon.
+- A number that's too long is refused, and never written as its nearest float.
+- Long chains of `exactly_when` aren't needed, so each link may double the file.
+- A fine step is refused even if it only tests one binary, as in "if 0.000001 open >= 0.000001 then …".
+- The text is in the CPLEX LP format, with no indicator constraints or other extensions. Names avoid only that format's keywords.
+- The package is for Stet programs, and exports nothing to other languages.
+- The limits on fine numbers look only at a strict comparison's step and its own constant. These are accepted and written exactly, though a solver may blur them:
+  - A maximum that's scaled up. `1e7 * maximum([1e-7 n, 1e-7 k]) < 10` has a step of 1, but n = 10 only breaks a row by 1e-7.
+  - A constant that's derived from very wide bounds. If n goes up to the largest Int, "if on then n < 5" is `n + 9223372036854775803 on <= 9223372036854775807`, and those two numbers are the same float.
+  - A large constant inside a maximum, as in `abs(n - 1e17) < 1`.
+  - A comparison that isn't strict, such as `n >= 8.0000000001`, which a solver lets 8 pass.
+  - A number as small as 1e-600, which reads as 0.
