@@ -9,6 +9,7 @@ import ./src/lp_file
 import ./src/lp_text
 import ./src/model
 import ./src/refusal
+import ./src/solution
 import ./src/variables
 
 pub type Model = model.Model
@@ -19,7 +20,7 @@ pub type Expr = expr.Expr
 pub type Condition = condition.Condition
 pub type LpFile = lp_file.LpFile
 pub type Meaning = lp_text.Meaning
-pub type Solution = lp_file.Solution
+pub type Solution = solution.Solution
 pub type Refusal = refusal.Refusal
 pub type Side = refusal.Side
 

@@ -1,13 +1,11 @@
 // A model's text, and the way back from a solver's names to the planner's variables.
 
-import ./expr { Expr, Variable }
+import ./expr { Variable }
 import ./lp_text { Column, Meaning, Program }
 import ./names { are_distinct }
-import ./number { Number, greatest, zero }
-import ./plans { Plan }
-import ./ratio
+import ./number { Number }
 import ./refusal { Refusal }
-import ./variables { Family }
+import ./solution { Solution }
 
 pub type LpFile {
   pub readonly text: Text,
@@ -109,85 +107,4 @@ pub fn LpFile.read_sparse(self, answer: Map<Text, F64>) -> Solution fails Refusa
   }
 
   Solution { numbers }
-}
-
-// The values are as the solver gave them. They aren't rounded, or checked against the constraints.
-pub type Solution { numbers: Map<Variable, Number> }
-
-// Works out an expression from the declared variables' values.
-pub fn Solution.value(self, expression: Expr) -> F64 fails Refusal {
-  claim if succeeds { identical(some(result), @evaluate(expression).to_float()) }
-
-  nearest_float(@evaluate(expression))
-}
-
-fn nearest_float(number: Number) -> F64 fails Refusal {
-  number.to_float() else fail :too_large("the expression", "{number}")
-}
-
-// Returns the value for each of a family's keys, in the order that they were declared.
-pub fn Solution.values<K: Key + Copy>(self, family: Family<K>) -> Map<K, F64> fails Refusal {
-  // Each key gets the value of its own variable.
-  claim if succeeds {
-    every key, variable in family.members {
-      result.has(key)
-        and @numbers.get(variable) is some(number)
-        and identical(result.get(key), number.to_float())
-    }
-  }
-
-  var values = Map<K, F64>()
-  for key, variable in family.members { values[key] = nearest_float(@number_of(variable)) }
-  values
-}
-
-fn Solution.number_of(self, variable: Variable) -> Number fails Refusal {
-  @numbers.get(variable) else fail :unknown_variable(variable.label)
-}
-
-spec fn Solution.is_part_of(self, plan: Plan) -> Bool {
-  every variable, number in @numbers { plan.at(variable.column) == number.value() }
-}
-
-fn Solution.evaluate(self, expression: Expr) -> Number fails Refusal {
-  claim every plan: Plan {
-    if succeeds and @is_part_of(plan) { result.value() == expression.value(plan) }
-  }
-
-  var total = zero
-  for at, term in expression.terms {
-    invariant every plan: Plan {
-      if @is_part_of(plan) {
-        total.value() == expr.total_of_first(expression.terms, at, plan)
-      }
-    }
-
-    value = match term.quantity {
-      :variable(variable) => @number_of(variable)
-      :maximum(arguments) => @greatest_of(arguments)
-      :abs(argument) => @evaluate(argument).abs()
-    }
-
-    total = total.plus(term.coefficient.times(value))
-  }
-
-  total.plus(expression.constant)
-}
-
-fn Solution.greatest_of(self, arguments: [Expr]) -> Number fails Refusal {
-  claim every plan: Plan {
-    if succeeds and @is_part_of(plan) {
-      result.value() == expr.greatest_of_first(arguments, arguments.size, plan)
-    }
-  }
-
-  proof expr.greatest_is_reached(arguments, arguments.size)
-  values = arguments.map(argument => @evaluate(argument))
-  prove every plan: Plan {
-    if @is_part_of(plan) {
-      every at, argument in arguments { values[at].value() == argument.value(plan) }
-    }
-  }
-
-  greatest(values) else panic("a maximum has an argument")
 }
