@@ -3,6 +3,7 @@
 
 pub module
 
+import ./src/answer
 import ./src/condition
 import ./src/expr
 import ./src/lp_file
@@ -20,8 +21,10 @@ pub type Expr = expr.Expr
 pub type Condition = condition.Condition
 pub type LpFile = lp_file.LpFile
 pub type Meaning = lp_text.Meaning
+pub type AnswerForm = answer.AnswerForm
 pub type Solution = solution.Solution
 pub type Refusal = refusal.Refusal
+pub type LineFault = refusal.LineFault
 pub type Side = refusal.Side
 
 pub trait Numeric = expr.Numeric

@@ -1,5 +1,6 @@
 // A model's text, and the way back from a solver's names to the planner's variables.
 
+import ./answer { AnswerForm, parse_plain }
 import ./expr { Variable }
 import ./lp_text { Column, Meaning, Program }
 import ./names { are_distinct }
@@ -92,9 +93,7 @@ pub fn LpFile.read_sparse(self, answer: Map<Text, F64>) -> Solution fails Refusa
     }
   }
 
-  for name, _ in answer {
-    if not @meanings.has(name) { fail :unknown_variable(name) }
-  }
+  @check_names(answer)
 
   var numbers = Map<Variable, Number>()
   for name, variable in @declared {
@@ -107,4 +106,23 @@ pub fn LpFile.read_sparse(self, answer: Map<Text, F64>) -> Solution fails Refusa
   }
 
   Solution { numbers }
+}
+
+fn LpFile.check_names(self, answer: Map<Text, F64>) fails Refusal {
+  for name, _ in answer {
+    if not @meanings.has(name) { fail :unknown_variable(name) }
+  }
+}
+
+// Reads the text that a solver wrote.
+pub fn LpFile.read_text(self, text: Str, form: AnswerForm) -> Solution fails Refusal {
+  match form {
+    :plain => {
+      values = parse_plain(text)
+
+      // If a wrong name stands in place of a variable's, that name is the better clue.
+      @check_names(values)
+      @read(values)
+    }
+  }
 }

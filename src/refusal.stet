@@ -7,6 +7,9 @@ internal table Side.opposite(self) -> Side {
   :upper => :lower
 }
 
+// What's wrong with a line of a solver's text.
+pub type LineFault = malformed | not_finite(number: Text) | repeated(name: Text)
+
 // `within` is the name of the constraint or the variable that was refused, or "objective".
 pub type Refusal =
   | missing_bound(within: Text, variable: Text, side: Side)
@@ -20,6 +23,7 @@ pub type Refusal =
   | declared_twice(name: Text)
   | unknown_variable(variable: Text)
   | missing_value(variable: Text)
+  | bad_line(line: Int, fault: LineFault)
 
 pub Refusal is Shown {
   fn text(self) -> Text {
@@ -44,6 +48,9 @@ pub Refusal is Shown {
       :declared_twice(name) => "{name} is declared twice"
       :unknown_variable(variable) => "the model has no variable {variable}"
       :missing_value(variable) => "the solver's answer has no value for {variable}"
+      :bad_line(line, :malformed) => "line {line} doesn't fit this form of answer"
+      :bad_line(line, :not_finite(number)) => "line {line} has {number} in place of a finite number"
+      :bad_line(line, :repeated(name)) => "line {line} gives {name} a second value"
     }
   }
 }
