@@ -5,6 +5,8 @@ import ./refusal { Refusal }
 pub type AnswerForm =
   // Each line has a name and a value, or is a comment that starts with #.
   | plain
+  // CBC's solution file: a status line, and then a line for each variable that isn't 0.
+  | cbc
 
 // A line that isn't blank. Its number counts the blank ones too.
 data Line { number: Int, fields: List<Str> }
@@ -29,6 +31,39 @@ internal fn parse_plain(text: Str) -> Map<Text, F64> fails Refusal {
   }
 
   values
+}
+
+// Returns the status and the values.
+internal fn parse_cbc(text: Str) -> (Text, Map<Text, F64>) fails Refusal {
+  lines = filled_lines(text)
+  status = (lines.first() else fail :bad_line(1, :malformed)).cbc_status()
+
+  var values = Map<Text, F64>()
+  for line in lines[1..] {
+    // CBC marks a value that's out of its bounds.
+    fields = if line.fields[0] == "**" { line.fields[1..] } else { line.fields[..] }
+    [index, name, value, reduced_cost] = fields else fail :bad_line(line.number, :malformed)
+    if not index.bytes.all(byte => byte.is_digit()) { fail :bad_line(line.number, :malformed) }
+    line.add_value(name, value, edit values)
+    _ = line.finite_number(reduced_cost)
+  }
+
+  (status, values)
+}
+
+// CBC lists values even when it has found no plan, so only the status can tell.
+fn Line.cbc_status(self) -> Text fails Refusal {
+  [_, "-", "objective", "value", objective] =
+    @fields.last_items(5) else fail :bad_line(@number, :malformed)
+  status = @fields[..@fields.size - 4].join(" ")
+  if not gives_plan(status) { fail :no_plan(status) }
+  _ = @finite_number(objective)
+  status
+}
+
+fn gives_plan(status: Str) -> Bool {
+  (status.starts_with("Optimal") or status.starts_with("Stopped"))
+    and not status.contains("no integer solution")
 }
 
 fn Line.add_value(self, name: Str, value: Str, edit values: Map<Text, F64>) fails Refusal {

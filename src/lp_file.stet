@@ -1,6 +1,6 @@
 // A model's text, and the way back from a solver's names to the planner's variables.
 
-import ./answer { AnswerForm, parse_plain }
+import ./answer { AnswerForm, parse_cbc, parse_plain }
 import ./expr { Variable }
 import ./lp_text { Column, Meaning, Program }
 import ./names { are_distinct }
@@ -123,6 +123,10 @@ pub fn LpFile.read_text(self, text: Str, form: AnswerForm) -> Solution fails Ref
       // If a wrong name stands in place of a variable's, that name is the better clue.
       @check_names(values)
       @read(values)
+    }
+    :cbc => {
+      (status, values) = parse_cbc(text)
+      Solution { ..@read_sparse(values), status }
     }
   }
 }

@@ -24,6 +24,7 @@ pub type Refusal =
   | unknown_variable(variable: Text)
   | missing_value(variable: Text)
   | bad_line(line: Int, fault: LineFault)
+  | no_plan(status: Text)
 
 pub Refusal is Shown {
   fn text(self) -> Text {
@@ -51,6 +52,7 @@ pub Refusal is Shown {
       :bad_line(line, :malformed) => "line {line} doesn't fit this form of answer"
       :bad_line(line, :not_finite(number)) => "line {line} has {number} in place of a finite number"
       :bad_line(line, :repeated(name)) => "line {line} gives {name} a second value"
+      :no_plan(status) => "the solver's status is \"{status}\", so its answer has no plan"
     }
   }
 }

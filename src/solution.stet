@@ -8,7 +8,11 @@ import ./refusal { Refusal }
 import ./variables { Family }
 
 // The values are as the solver gave them. They aren't rounded, or checked against the constraints.
-pub type Solution { internal numbers: Map<Variable, Number> }
+pub type Solution {
+  internal numbers: Map<Variable, Number>,
+  // The status that CBC's text began with, or none if the plan was given in another way.
+  pub status: Text? = none,
+}
 
 // Works out an expression from the declared variables' values.
 pub fn Solution.value(self, expression: Expr) -> F64 fails Refusal {

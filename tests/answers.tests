@@ -1,5 +1,5 @@
 import lpmodel { Model, Refusal, Solution, binary }
-import ./shop { Shop, closed_shop_answer }
+import ./shop { Shop, closed_shop_answer, optimal_answer, stopped_answer }
 
 fn plain(text: Str) -> Solution { Shop().file.read_text(text, :plain) }
 
@@ -59,6 +59,63 @@ test "any finite float reads back from its text, and no other is read" (value: F
     expect open_from("{value}") fails :bad_line(4, :not_finite(_))
   }
 }
+
+fn cbc(text: Str) -> Solution { Shop().file.read_text(text, :cbc) }
+
+test "CBC's text gives a plan and its status" {
+  solution = cbc(each("", " \r\n") + optimal_answer.replace(" ", each(" ", "\t", "  ")))
+  expect solution.status == "Optimal"
+  expect Shop().values(solution) == [299.99999, 500.0, 0.9999999]
+}
+
+test "CBC may mark a line, and leave out variables that are 0" {
+  solution = cbc(stopped_answer)
+  expect solution.status == "Stopped on time"
+  expect Shop().values(solution) == [-0.0000001, 0.000002, 0.0]
+  expect Shop().values(cbc("Optimal - objective value 0")) == [0.0, 0.0, 0.0]
+}
+
+expect plain(closed_shop_answer).status is none
+expect cbc("Optimal (gap - 1%) - objective value -1e+3").status == "Optimal (gap - 1%)"
+
+test "a status that has no plan is refused, and quoted whole" {
+  status = each(
+    "Infeasible",
+    "Integer infeasible",
+    "Unbounded",
+    "Stopped on time (no integer solution - continuous used)",
+    "Optimal (no integer solution)",
+    "Not Optimal",
+  )
+  text = optimal_answer.replace("Optimal", status).replace("3099.99988000", each("3099.9", "inf"))
+  expect cbc(text) fails :no_plan(quoted) and quoted == status
+}
+
+test "CBC's text has to begin with a status" {
+  text =
+    each("", "\n\n", "Optimal", "- objective value 1", "Optimal - objective value", "0 open 1 0")
+  expect cbc(text) fails :bad_line(1, :malformed)
+  expect cbc(closed_shop_answer) fails :bad_line(1, :malformed)
+  expect cbc("\nOptimal - objective value nan") fails :bad_line(2, :not_finite("nan"))
+}
+
+fn cbc_with_sixth_line(line: Str) -> Solution { cbc("{optimal_answer}\n\n{line}") }
+
+test "a bad line of CBC's is refused by its number" {
+  line = each("**", "3 balance.max 1", "3 balance.max 1 0 0", "x balance.max 1 0", "# a comment")
+  expect cbc_with_sixth_line(line) fails :bad_line(6, :malformed)
+  expect cbc_with_sixth_line("3 balance.max 1e999 0") fails :bad_line(6, :not_finite("1e999"))
+  expect cbc_with_sixth_line("3 balance.max 1 x") fails :bad_line(6, :not_finite("x"))
+  expect cbc_with_sixth_line("** 3 open 1 0") fails :bad_line(6, :repeated("open"))
+}
+
+test "CBC's text may list rows, but no name from another file" {
+  expect cbc_with_sixth_line("0 demand.2 500 3") succeeds
+  expect cbc_with_sixth_line("3 make(sofa) 1 0") fails :unknown_variable("make(sofa)")
+}
+
+expect "{Refusal.no_plan("Unbounded")}"
+  == `the solver's status is "Unbounded", so its answer has no plan`
 
 expect "{Refusal.bad_line(4, :malformed)}" == "line 4 doesn't fit this form of answer"
 expect "{Refusal.bad_line(4, :not_finite("0,5"))}" == "line 4 has 0,5 in place of a finite number"

@@ -33,3 +33,16 @@ pub const closed_shop_answer = """
   open 4e-07
   balance.max 999
   """
+
+pub const optimal_answer = """
+  Optimal - objective value 3099.99988000
+        0 make(chair)      299.99999        2
+        1 make(desk)             500        3
+        2 open             0.9999999     1000
+  """
+
+pub const stopped_answer = """
+  Stopped on time - objective value 0.00000580\r
+  **    0 make(chair)         -1e-07        2\r
+        1 make(desk)           2e-06        3\r\n
+  """
