@@ -3,7 +3,7 @@
 import ./expr { Expr, Quantity, Variable }
 import ./feasibility { is_bit, is_in_domain, is_in_domains, is_zero_or_one, share_variables }
 import ./linear { Linear, Term, all_fit, greatest_of_sums, total_of_sums }
-import ./lp_text { Column, check_size }
+import ./lp_text { Column, check_size, declares }
 import ./number { Number, greatest, one, zero }
 import ./plans { Plan }
 import ./ratio { Ratio, whole }
@@ -371,10 +371,7 @@ fn Columns.find(self, variable: Variable) -> Size {
     }
   }
 
-  is_known = @known.get(variable.column) is some(column)
-    and column.is_declared()
-    and column.label == variable.label
-  if not is_known { fail Refusal.unknown_variable(variable.label) }
+  if not declares(@known, variable) { fail Refusal.unknown_variable(variable.label) }
   variable.column
 }
 

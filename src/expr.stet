@@ -81,6 +81,13 @@ internal fn Expr.of_variable(take variable: Variable) -> Expr {
   Expr.of_quantity(:variable(variable))
 }
 
+// Returns none unless the expression is just one variable.
+internal fn Expr.as_variable(self) -> Variable? {
+  [term] = @terms else return none
+  :variable(variable) = term.quantity else return none
+  if term.coefficient == one and @constant.is_zero() { variable } else { none }
+}
+
 fn Expr.of_quantity(take quantity: Quantity) -> Expr {
   claim every plan: Plan { result.value(plan) == quantity.value(plan) }
 

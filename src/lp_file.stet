@@ -1,12 +1,13 @@
 // A model's text, and the way back from a solver's names to the planner's variables.
 
 import ./answer { AnswerForm, parse_cbc, parse_plain }
-import ./expr { Variable }
+import ./expr { Expr, Numeric, Variable, exact }
 import ./lp_text { Column, Meaning, Program }
 import ./names { are_distinct }
 import ./number { Number }
 import ./refusal { Refusal }
 import ./solution { Solution }
+import ./stated { StatedModel }
 
 pub type LpFile {
   pub readonly text: Text,
@@ -14,6 +15,7 @@ pub type LpFile {
   pub readonly meanings: Map<Text, Meaning>,
   // The planner's variables, by their names in the text.
   declared: Map<Text, Variable>,
+  stated: StatedModel,
 }
   claim has_one_name_each(@declared)
 
@@ -38,7 +40,7 @@ internal spec fn is_indexed_by(
   }
 }
 
-internal fn LpFile.new(program: Program) -> LpFile {
+internal fn LpFile.new(program: Program, take stated: StatedModel) -> LpFile {
   claim result.text == program.write().text
   claim is_indexed_by(result.declared, program.columns, program.write().column_names)
 
@@ -48,7 +50,7 @@ internal fn LpFile.new(program: Program) -> LpFile {
   for at, row in program.rows { meanings[written.row_names[at]] = row.meaning }
   meanings[written.objective_name] = :objective
   declared = variables_by_name(program.columns, written.column_names)
-  LpFile { text: written.text, meanings, declared }
+  LpFile { text: written.text, meanings, declared, stated }
 }
 
 fn variables_by_name(columns: [Column], column_names: [Text]) -> Map<Text, Variable> {
@@ -129,4 +131,18 @@ pub fn LpFile.read_text(self, text: Str, form: AnswerForm) -> Solution fails Ref
       Solution { ..@read_sparse(values), status }
     }
   }
+}
+
+// Makes a plan from the planner's own variables, as in `[(make.at("desk"), 500), (open, 1)]`. Each
+// of the file's declared variables has to be given once.
+pub fn LpFile.plan<N: Numeric>(self, values: [(Expr, N)]) -> Solution fails Refusal {
+  var own = Solution { numbers: Map() }
+  for at, (expression, value) in values {
+    variable = expression.as_variable() else fail :not_a_variable(at + 1)
+    if own.numbers.has(variable) { fail :repeated_in_plan(variable.label) }
+    own.numbers[variable] = exact(value)
+  }
+
+  @stated.check_variables(own)
+  own
 }

@@ -1,5 +1,6 @@
 // Writes columns and rows in the CPLEX LP format, keeping to what other solvers' readers take too.
 
+import ./expr { Variable }
 import ./feasibility { rows_fit, solves }
 import ./linear { Linear, Term }
 import ./names { are_distinct, is_legal, unique_names }
@@ -65,6 +66,12 @@ internal const objective_label = "objective"
 
 internal fn Column.is_declared(self) -> Bool { @meaning is :variable(_, _) }
 internal fn Column.is_binary(self) -> Bool { @is_integer and @lower == zero and @upper == one }
+
+internal fn declares(columns: [Column], variable: Variable) -> Bool {
+  columns.get(variable.column) is some(column)
+    and column.is_declared()
+    and column.label == variable.label
+}
 
 // CPLEX, HiGHS and SCIP read a number of this size as infinite, and would solve another model.
 const solver_infinity = 1e20

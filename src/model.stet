@@ -9,6 +9,7 @@ import ./plans { Plan }
 import ./ratio { Ratio, whole }
 import ./refusal { Refusal }
 import ./rewrite { Additions, rewrite_constraint, rewrite_objective }
+import ./stated { StatedModel }
 import ./variables { Domain, Family, Labeler }
 
 pub type Model {
@@ -168,10 +169,12 @@ pub fn Model.add(edit self, name: Str, required: Condition) fails Refusal {
 
 // Writes the model with this goal. The model doesn't change, so it can be written with another.
 pub fn Model.to_lp(self, take goal: Goal = :any_feasible) -> LpFile fails Refusal {
-  claim if succeeds { identical(result, LpFile(@program(goal))) }
+  claim if succeeds { identical(result, LpFile(@program(goal), @stated())) }
 
-  LpFile(@program(goal))
+  LpFile(@program(goal), @stated())
 }
+
+fn Model.stated(self) -> StatedModel { StatedModel { columns: @columns } }
 
 fn Model.program(self, take goal: Goal) -> Program fails Refusal {
   claim if succeeds { (result.direction == :maximize) == (goal is :maximize(_)) }

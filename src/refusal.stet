@@ -25,6 +25,9 @@ pub type Refusal =
   | missing_value(variable: Text)
   | bad_line(line: Int, fault: LineFault)
   | no_plan(status: Text)
+  | missing_from_plan(variable: Text)
+  | repeated_in_plan(variable: Text)
+  | not_a_variable(entry: Int)
 
 pub Refusal is Shown {
   fn text(self) -> Text {
@@ -53,6 +56,9 @@ pub Refusal is Shown {
       :bad_line(line, :not_finite(number)) => "line {line} has {number} in place of a finite number"
       :bad_line(line, :repeated(name)) => "line {line} gives {name} a second value"
       :no_plan(status) => "the solver's status is \"{status}\", so its answer has no plan"
+      :missing_from_plan(variable) => "the plan has no value for {variable}"
+      :repeated_in_plan(variable) => "the plan gives {variable} a second value"
+      :not_a_variable(entry) => "entry {entry} of the plan isn't a variable"
     }
   }
 }
