@@ -10,6 +10,7 @@ import ./src/lp_file
 import ./src/lp_text
 import ./src/model
 import ./src/refusal
+import ./src/report
 import ./src/solution
 import ./src/variables
 
@@ -23,6 +24,9 @@ pub type LpFile = lp_file.LpFile
 pub type Meaning = lp_text.Meaning
 pub type AnswerForm = answer.AnswerForm
 pub type Solution = solution.Solution
+pub type Report = report.Report
+pub type Finding = report.Finding
+pub type VariableValue = report.VariableValue
 pub type Refusal = refusal.Refusal
 pub type LineFault = refusal.LineFault
 pub type Side = refusal.Side

@@ -4,8 +4,9 @@ import ./answer { AnswerForm, parse_cbc, parse_plain }
 import ./expr { Expr, Numeric, Variable, exact }
 import ./lp_text { Column, Meaning, Program }
 import ./names { are_distinct }
-import ./number { Number }
+import ./number { Number, half }
 import ./refusal { Refusal }
+import ./report { Report }
 import ./solution { Solution }
 import ./stated { StatedModel }
 
@@ -145,4 +146,17 @@ pub fn LpFile.plan<N: Numeric>(self, values: [(Expr, N)]) -> Solution fails Refu
 
   @stated.check_variables(own)
   own
+}
+
+// Checks a plan against the model as it was stated when this file was made.
+pub fn LpFile.check(self, given: Solution, tolerance: any Numeric = 0.00001) -> Report
+    fails Refusal {
+  @stated.check(given, exact_tolerance(tolerance.printed()))
+}
+
+// At 0.5, a value could be within the tolerance of two whole numbers.
+fn exact_tolerance(printed: Str) -> Number fails Refusal {
+  tolerance = Number.parse(printed) else fail :bad_tolerance(printed)
+  if tolerance.sign() < 0 or not tolerance.is_below(half) { fail :bad_tolerance(printed) }
+  tolerance
 }

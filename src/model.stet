@@ -169,14 +169,22 @@ pub fn Model.add(edit self, name: Str, required: Condition) fails Refusal {
 
 // Writes the model with this goal. The model doesn't change, so it can be written with another.
 pub fn Model.to_lp(self, take goal: Goal = :any_feasible) -> LpFile fails Refusal {
-  claim if succeeds { identical(result, LpFile(@program(goal), @stated())) }
+  claim if succeeds { identical(result, LpFile(@program(goal), @stated(goal))) }
 
-  LpFile(@program(goal), @stated())
+  program = @program(goal)
+  LpFile(program, @stated(goal))
 }
 
-fn Model.stated(self) -> StatedModel { StatedModel { columns: @columns } }
+fn Model.stated(self, take goal: Goal) -> StatedModel {
+  amount = match take goal {
+    :minimize(expression) | :maximize(expression) => some(expression)
+    :any_feasible => none
+  }
 
-fn Model.program(self, take goal: Goal) -> Program fails Refusal {
+  StatedModel { columns: @columns, goal: amount }
+}
+
+fn Model.program(self, goal: Goal) -> Program fails Refusal {
   claim if succeeds { (result.direction == :maximize) == (goal is :maximize(_)) }
   claim if succeeds { @columns.is_prefix_of(result.columns) }
 
@@ -203,13 +211,12 @@ fn Model.program(self, take goal: Goal) -> Program fails Refusal {
     }
   }
 
-  (direction, expression) = match take goal {
-    :minimize(cost) => (Direction.minimize, cost)
-    :maximize(gain) => (Direction.maximize, gain)
-    :any_feasible => (Direction.minimize, expr.sum([]))
+  direction: Direction = if goal is :maximize(_) { :maximize } else { :minimize }
+  (objective, added) = match goal {
+    :minimize(amount) | :maximize(amount) => rewrite_objective(amount, direction, @columns)
+    :any_feasible => rewrite_objective(expr.sum([]), direction, @columns)
   }
 
-  (objective, added) = rewrite_objective(expression, direction, @columns)
   proof feasibility.solutions_join(@columns, @rows, added.helpers, added.rows)
   var program = Program {
     columns: @columns + added.helpers,

@@ -63,6 +63,7 @@ internal fn Number.power_of_ten(power: i16) -> Number { Number(Integer.from_int(
 
 internal const zero = Number.from_int(0)
 internal const one = Number.from_int(1)
+internal const half = Number(Integer.from_int(5), 1)
 
 // Reads a number as Stet prints one, such as 12.50 or 1.5e-7. Returns none for NaN or an infinity.
 internal fn Number.parse(text: Str) -> Number? {
@@ -135,6 +136,8 @@ internal fn Number.plus(self, other: Number) -> Number {
   Number(left.add(right), places)
 }
 
+internal fn Number.distance_to(self, other: Number) -> Number { @plus(other.negated()).abs() }
+
 internal fn Number.times(self, other: Number) -> Number {
   claim result.value() == @value().times(other.value()) by { product_of_digits(self, other) }
 
@@ -206,6 +209,9 @@ internal fn Number.ceiling(self) -> Number {
 
   mirrored.negated()
 }
+
+// Returns the nearest whole number, or the greater of two.
+internal fn Number.round(self) -> Number { @plus(half).floor() }
 
 // Returns the greatest number that both are whole multiples of, or zero if both are zero.
 // This is Euclid's algorithm, since nothing is proved about `big.Nat.gcd`.

@@ -28,6 +28,7 @@ pub type Refusal =
   | missing_from_plan(variable: Text)
   | repeated_in_plan(variable: Text)
   | not_a_variable(entry: Int)
+  | bad_tolerance(tolerance: Text)
 
 pub Refusal is Shown {
   fn text(self) -> Text {
@@ -59,6 +60,7 @@ pub Refusal is Shown {
       :missing_from_plan(variable) => "the plan has no value for {variable}"
       :repeated_in_plan(variable) => "the plan gives {variable} a second value"
       :not_a_variable(entry) => "entry {entry} of the plan isn't a variable"
+      :bad_tolerance(tolerance) => "a tolerance has to be at least 0 and below 0.5, not {tolerance}"
     }
   }
 }

@@ -7,7 +7,7 @@ import ./ratio
 import ./refusal { Refusal }
 import ./variables { Family }
 
-// The values are as the solver gave them. They aren't rounded, or checked against the constraints.
+// The values are as they were given, unless this is a report's cleaned plan.
 pub type Solution {
   internal numbers: Map<Variable, Number>,
   // The status that CBC's text began with, or none if the plan was given in another way.
@@ -41,7 +41,7 @@ pub fn Solution.values<K: Key + Copy>(self, family: Family<K>) -> Map<K, F64> fa
   values
 }
 
-fn Solution.number_of(self, variable: Variable) -> Number fails Refusal {
+internal fn Solution.number_of(self, variable: Variable) -> Number fails Refusal {
   @numbers.get(variable) else fail :unknown_variable(variable.label)
 }
 
@@ -49,7 +49,7 @@ spec fn Solution.is_part_of(self, plan: Plan) -> Bool {
   every variable, number in @numbers { plan.at(variable.column) == number.value() }
 }
 
-fn Solution.evaluate(self, expression: Expr) -> Number fails Refusal {
+internal fn Solution.evaluate(self, expression: Expr) -> Number fails Refusal {
   claim every plan: Plan {
     if succeeds and @is_part_of(plan) { result.value() == expression.value(plan) }
   }

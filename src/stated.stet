@@ -1,11 +1,13 @@
 // A model as the planner stated it, which a file keeps so that plans can be held against it.
 
-import ./expr { Variable }
+import ./expr { Expr, Variable }
 import ./lp_text { Column, declares }
+import ./number { Number }
 import ./refusal { Refusal }
+import ./report { Finding, Report, VariableValue }
 import ./solution { Solution }
 
-internal data StatedModel { columns: List<Column> }
+internal data StatedModel { columns: List<Column>, goal: Expr? }
 
 // Refuses a plan unless it has a value for each declared variable, and for nothing else.
 internal fn StatedModel.check_variables(self, given: Solution) fails Refusal {
@@ -14,9 +16,53 @@ internal fn StatedModel.check_variables(self, given: Solution) fails Refusal {
   }
 
   for at, column in @columns {
-    if column.is_declared()
-        and not given.numbers.has(Variable { column: at, label: column.label }) {
+    if column.is_declared() and not given.numbers.has(@variable(at)) {
       fail :missing_from_plan(column.label)
     }
   }
 }
+
+fn StatedModel.variable(self, column: Size) -> Variable {
+  Variable { column, label: @columns[column].label }
+}
+
+internal fn StatedModel.check(self, given: Solution, tolerance: Number) -> Report fails Refusal {
+  @check_variables(given)
+  (cleaned, findings) = @clean(given, tolerance)
+  goal_value = if @goal is some(amount) { some(reported(cleaned.evaluate(amount))) } else { none }
+  Report { cleaned, goal_value, findings }
+}
+
+// Returns the cleaned plan, and a finding for each value that's too far from its domain to move.
+fn StatedModel.clean(self, given: Solution, tolerance: Number) -> (Solution, List<Finding>) {
+  var cleaned = given, findings = List<Finding>()
+  for at, column in @columns {
+    if not column.is_declared() { continue }
+
+    value = given.number_of(@variable(at))
+    nearest = nearest_allowed(value, column)
+    distance = value.distance_to(nearest)
+    if tolerance.is_below(distance) {
+      findings.push(:variable(described(column, value), reported(distance)))
+    } else {
+      cleaned.numbers[@variable(at)] = nearest
+    }
+  }
+
+  (cleaned, findings)
+}
+
+// An integer's bounds are whole, so rounding a value that's between them can't pass one.
+fn nearest_allowed(value: Number, column: Column) -> Number {
+  if column.lower is some(least) and value.is_below(least) { return least }
+  if column.upper is some(most) and most.is_below(value) { return most }
+  if column.is_integer { value.round() } else { value }
+}
+
+fn described(column: Column, value: Number) -> VariableValue {
+  :variable(name, key) = column.meaning else panic("a plan has only declared variables")
+  VariableValue { name, key, label: column.label, value: reported(value) }
+}
+
+// A plan that's wildly wrong still gets its report, so this overflows as float arithmetic would.
+fn reported(number: Number) -> F64 { number.to_float() else (F64(number.sign()) * F64.infinity()) }
