@@ -4,7 +4,12 @@ import ./expr { Expr }
 import ./plans { Plan }
 import ./ratio { Ratio, whole }
 
-pub type Condition { internal form: Form }
+pub type Condition {
+  internal form: Form,
+  // An if-then is an `any_of` whose last part is its then, which gives a broken one its miss. Its
+  // negation keeps the mark, so that negating that gives the if-then back.
+  internal is_from_if_then: Bool = false,
+}
 
 internal type Relation = below | at_most | equal | at_least | above | unequal
 
@@ -40,7 +45,7 @@ pub fn Condition.implies(take self, take consequence: Condition) -> Condition {
     result.holds(plan) == (not @holds(plan) or consequence.holds(plan))
   }
 
-  any_of([@negated(), consequence])
+  Condition { form: :any_of([@negated(), consequence]), is_from_if_then: true }
 }
 
 // Both conditions hold, or neither does.
@@ -54,12 +59,20 @@ pub fn Condition.exactly_when(take self, take other: Condition) -> Condition {
 pub fn Condition.negated(self) -> Condition {
   claim every plan: Plan { result.holds(plan) == not @holds(plan) }
 
+  form: Form = match @form {
+    :comparison(difference, relation) => :comparison(difference, relation.negated())
+    :all_of(parts) => :any_of(parts.map(part => part.negated()))
+    :any_of(parts) => :all_of(parts.map(part => part.negated()))
+  }
+
+  Condition { form, is_from_if_then: @is_from_if_then }
+}
+
+// Adds the column of each variable that the condition mentions.
+internal fn Condition.add_columns_to(self, edit columns: Set<Size>) {
   match @form {
-    :comparison(difference, relation) => Condition {
-      form: :comparison(difference, relation.negated()),
-    }
-    :all_of(parts) => any_of(parts.map(part => part.negated()))
-    :any_of(parts) => all_of(parts.map(part => part.negated()))
+    :comparison(difference, _) => difference.add_columns_to(edit columns)
+    :all_of(parts) | :any_of(parts) => for part in parts { part.add_columns_to(edit columns) }
   }
 }
 

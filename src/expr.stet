@@ -88,6 +88,16 @@ internal fn Expr.as_variable(self) -> Variable? {
   if term.coefficient == one and @constant.is_zero() { variable } else { none }
 }
 
+internal fn Expr.add_columns_to(self, edit columns: Set<Size>) {
+  for term in @terms {
+    match term.quantity {
+      :variable(variable) => columns.add(variable.column)
+      :maximum(arguments) => for argument in arguments { argument.add_columns_to(edit columns) }
+      :abs(argument) => argument.add_columns_to(edit columns)
+    }
+  }
+}
+
 fn Expr.of_quantity(take quantity: Quantity) -> Expr {
   claim every plan: Plan { result.value(plan) == quantity.value(plan) }
 

@@ -9,13 +9,14 @@ import ./plans { Plan }
 import ./ratio { Ratio, whole }
 import ./refusal { Refusal }
 import ./rewrite { Additions, rewrite_constraint, rewrite_objective }
-import ./stated { StatedModel }
+import ./stated { Constraint, StatedModel }
 import ./variables { Domain, Family, Labeler }
 
 pub type Model {
   declared_names: Set<Text> = Set(),
   columns: List<Column> = [],
   rows: List<Row> = [],
+  constraints: List<Frozen<Constraint>> = [],
 }
   claim rows_fit(@rows, @columns.size)
   // A variable keeps its column, and that column keeps its domain.
@@ -151,7 +152,7 @@ fn Model.declare(edit self, name: Str, take columns: List<Column>) {
 }
 
 // Requires a condition to hold. Its rows are named after `name`, which needn't be unique.
-pub fn Model.add(edit self, name: Str, required: Condition) fails Refusal {
+pub fn Model.add(edit self, name: Str, take required: Condition) fails Refusal {
   claim if fails { identical(self, old self) }
 
   // The plans that are left are exactly those that the condition is true of.
@@ -165,6 +166,7 @@ pub fn Model.add(edit self, name: Str, required: Condition) fails Refusal {
   proof feasibility.solutions_join(@columns, @rows, helpers, rows)
   @columns.append(helpers)
   @rows.append(rows)
+  @constraints.push(Frozen.of(Constraint { name, required }))
 }
 
 // Writes the model with this goal. The model doesn't change, so it can be written with another.
@@ -181,7 +183,7 @@ fn Model.stated(self, take goal: Goal) -> StatedModel {
     :any_feasible => none
   }
 
-  StatedModel { columns: @columns, goal: amount }
+  StatedModel { columns: @columns, constraints: @constraints, goal: amount }
 }
 
 fn Model.program(self, goal: Goal) -> Program fails Refusal {

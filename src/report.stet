@@ -14,6 +14,9 @@ pub data Report {
 pub type Finding =
   // The miss is the distance to the nearest value that the variable allows.
   | variable(variable: VariableValue, miss: F64)
+  // The number counts the accepted constraints of this name, from 1. Each of the constraint's
+  // variables is listed once, in the order declared.
+  | constraint(name: Text, number: Int, miss: F64, variables: List<VariableValue>)
 
 // A variable with its cleaned value. The key is as it prints, and the label is the name and the key
 // together, such as make(chair).

@@ -1,13 +1,22 @@
 // A model as the planner stated it, which a file keeps so that plans can be held against it.
 
+import ./condition { Condition }
 import ./expr { Expr, Variable }
 import ./lp_text { Column, declares }
+import ./misses { miss_of }
 import ./number { Number }
 import ./refusal { Refusal }
 import ./report { Finding, Report, VariableValue }
 import ./solution { Solution }
 
-internal data StatedModel { columns: List<Column>, goal: Expr? }
+internal data Constraint { name: Text, required: Condition }
+
+// A model shares its constraints with each file that's made from it.
+internal data StatedModel {
+  columns: List<Column>,
+  constraints: List<Frozen<Constraint>>,
+  goal: Expr?,
+}
 
 // Refuses a plan unless it has a value for each declared variable, and for nothing else.
 internal fn StatedModel.check_variables(self, given: Solution) fails Refusal {
@@ -28,7 +37,8 @@ fn StatedModel.variable(self, column: Size) -> Variable {
 
 internal fn StatedModel.check(self, given: Solution, tolerance: Number) -> Report fails Refusal {
   @check_variables(given)
-  (cleaned, findings) = @clean(given, tolerance)
+  (cleaned, out_of_domain) = @clean(given, tolerance)
+  findings = out_of_domain + @broken_constraints(cleaned, tolerance)
   goal_value = if @goal is some(amount) { some(reported(cleaned.evaluate(amount))) } else { none }
   Report { cleaned, goal_value, findings }
 }
@@ -57,6 +67,24 @@ fn nearest_allowed(value: Number, column: Column) -> Number {
   if column.lower is some(least) and value.is_below(least) { return least }
   if column.upper is some(most) and most.is_below(value) { return most }
   if column.is_integer { value.round() } else { value }
+}
+
+fn StatedModel.broken_constraints(self, cleaned: Solution, tolerance: Number) -> List<Finding> {
+  var findings = List<Finding>(), counts = Map<Text, Int>()
+  for constraint in @constraints {
+    counts.increment(constraint.name)
+    miss = miss_of(constraint.required, cleaned, tolerance) else continue
+    variables = @values_in(constraint.required, cleaned)
+    findings.push(:constraint(constraint.name, counts[constraint.name], reported(miss), variables))
+  }
+
+  findings
+}
+
+fn StatedModel.values_in(self, required: Condition, cleaned: Solution) -> List<VariableValue> {
+  var mentioned = Set<Size>()
+  required.add_columns_to(edit mentioned)
+  mentioned.keys().sorted().map(at => described(@columns[at], cleaned.number_of(@variable(at))))
 }
 
 fn described(column: Column, value: Number) -> VariableValue {

@@ -1,0 +1,52 @@
+// Judges a condition at a plan, and measures how far a broken one is from holding.
+
+import ./condition { Condition, Relation }
+import ./number { Number, zero }
+import ./refusal { Refusal }
+import ./solution { Solution }
+
+// Returns none if the condition holds. One that's broken may still miss by 0.
+internal fn miss_of(required: Condition, values: Solution, tolerance: Number) -> Number?
+    fails Refusal {
+  match required.form {
+    :comparison(difference, relation) => {
+      gap = values.evaluate(difference)
+      if is_met(relation, gap, tolerance) { none } else { gap.abs() }
+    }
+    :all_of(parts) => {
+      var largest: Number? = none
+      for part in parts {
+        miss = miss_of(part, values, tolerance) else continue
+        if largest is not some(so_far) or so_far.is_below(miss) { largest = miss }
+      }
+
+      largest
+    }
+    :any_of([negated_if, consequence]) if required.is_from_if_then => {
+      if miss_of(negated_if, values, tolerance) is none { return none }
+      miss_of(consequence, values, tolerance)
+    }
+    :any_of(parts) => {
+      var smallest = zero
+      for at, part in parts {
+        miss = try miss_of(part, values, tolerance)
+        if at == 0 or miss.is_below(smallest) { smallest = miss }
+      }
+
+      smallest
+    }
+  }
+}
+
+// The gap is a comparison's left side minus its right. A strict one gets no tolerance.
+fn is_met(relation: Relation, gap: Number, tolerance: Number) -> Bool {
+  is_close = not tolerance.is_below(gap.abs())
+  match relation {
+    :at_most => gap.sign() < 0 or is_close
+    :at_least => gap.sign() > 0 or is_close
+    :equal => is_close
+    :below => gap.sign() < 0
+    :above => gap.sign() > 0
+    :unequal => not gap.is_zero()
+  }
+}
