@@ -21,3 +21,41 @@ pub type Finding =
 // A variable with its cleaned value. The key is as it prints, and the label is the name and the key
 // together, such as make(chair).
 pub data VariableValue { name: Text, key: Text?, label: Text, value: F64 }
+
+pub VariableValue is Shown {
+  fn text(self) -> Text { "{on_one_line(@label)} = {@value}" }
+}
+
+pub Finding is Shown {
+  fn text(self) -> Text {
+    match self {
+      :variable(variable, miss) => "variable {variable} misses its allowed values by {miss}"
+      :constraint(name, number, miss, variables) =>
+        "constraint \"{on_one_line(name)}\" {number} misses by {miss}{listing(variables)}"
+    }
+  }
+}
+
+const most_shown = 10
+
+fn listing(variables: [VariableValue]) -> Text {
+  if variables.is_empty() { return "" }
+
+  shown = variables.first_items(most_shown).map(variable => variable.text())
+  hidden = variables.size - shown.size
+  ", with {shown.join(", ")}{if hidden > 0 { " and {hidden} more" } else { "" }}"
+}
+
+// A name or a key may hold any character, such as a line break.
+fn on_one_line(name: Str) -> Text {
+  var line = ""
+  for character in name.chars {
+    if character.is_unsafe_to_print() {
+      line.add("\\u\{{Int(character).hex(1)}}")
+    } else {
+      line.push_char(character)
+    }
+  }
+
+  line
+}
