@@ -69,7 +69,7 @@ pub fn Rule.holds(self, plan: Plan) -> Bool {
   }
 }
 
-fn Range.has(self, value: Fraction) -> Bool {
+pub fn Range.has(self, value: Fraction) -> Bool {
   if @lower is some(lower) and value.compare(exact(lower)) < 0 { return false }
   if @upper is some(upper) and value.compare(exact(upper)) > 0 { return false }
   not @is_whole or value.is_whole()
