@@ -8,7 +8,7 @@ import ./number { Number, half }
 import ./refusal { Refusal }
 import ./report { Report }
 import ./solution { Solution }
-import ./stated { StatedModel }
+import ./stated { Constraint, StatedModel }
 
 pub type LpFile {
   pub readonly text: Text,
@@ -41,7 +41,11 @@ internal spec fn is_indexed_by(
   }
 }
 
-internal fn LpFile.new(program: Program, take stated: StatedModel) -> LpFile {
+internal fn LpFile.new(
+  take program: Program,
+  take constraints: List<Constraint>,
+  take goal: Expr?,
+) -> LpFile {
   claim result.text == program.write().text
   claim is_indexed_by(result.declared, program.columns, program.write().column_names)
 
@@ -51,6 +55,7 @@ internal fn LpFile.new(program: Program, take stated: StatedModel) -> LpFile {
   for at, row in program.rows { meanings[written.row_names[at]] = row.meaning }
   meanings[written.objective_name] = :objective
   declared = variables_by_name(program.columns, written.column_names)
+  stated = StatedModel { columns: program.columns, constraints, goal }
   LpFile { text: written.text, meanings, declared, stated }
 }
 

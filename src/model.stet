@@ -9,14 +9,14 @@ import ./plans { Plan }
 import ./ratio { Ratio, whole }
 import ./refusal { Refusal }
 import ./rewrite { Additions, rewrite_constraint, rewrite_objective }
-import ./stated { Constraint, StatedModel }
+import ./stated { Constraint }
 import ./variables { Domain, Family, Labeler }
 
 pub type Model {
   declared_names: Set<Text> = Set(),
   columns: List<Column> = [],
   rows: List<Row> = [],
-  constraints: List<Frozen<Constraint>> = [],
+  constraints: List<Constraint> = [],
 }
   claim rows_fit(@rows, @columns.size)
   // A variable keeps its column, and that column keeps its domain.
@@ -31,6 +31,13 @@ pub type Goal = minimize(Expr) | maximize(Expr) | any_feasible
 
 spec fn Goal.value(self, plan: Plan) -> Ratio {
   if self is :minimize(amount) | :maximize(amount) { amount.value(plan) } else { whole(0) }
+}
+
+fn Goal.amount(take self) -> Expr? {
+  match take self {
+    :minimize(amount) | :maximize(amount) => amount
+    :any_feasible => none
+  }
 }
 
 pub fn Model.new() -> Model {
@@ -166,24 +173,17 @@ pub fn Model.add(edit self, name: Str, take required: Condition) fails Refusal {
   proof feasibility.solutions_join(@columns, @rows, helpers, rows)
   @columns.append(helpers)
   @rows.append(rows)
-  @constraints.push(Frozen.of(Constraint { name, required }))
+  @constraints.push(Constraint { name, required })
 }
 
 // Writes the model with this goal. The model doesn't change, so it can be written with another.
 pub fn Model.to_lp(self, take goal: Goal = :any_feasible) -> LpFile fails Refusal {
-  claim if succeeds { identical(result, LpFile(@program(goal), @stated(goal))) }
-
-  program = @program(goal)
-  LpFile(program, @stated(goal))
-}
-
-fn Model.stated(self, take goal: Goal) -> StatedModel {
-  amount = match take goal {
-    :minimize(expression) | :maximize(expression) => some(expression)
-    :any_feasible => none
+  claim if succeeds {
+    identical(result, LpFile(@program(goal), @constraints, goal.amount()))
   }
 
-  StatedModel { columns: @columns, constraints: @constraints, goal: amount }
+  program = @program(goal)
+  LpFile(program, @constraints, goal.amount())
 }
 
 fn Model.program(self, goal: Goal) -> Program fails Refusal {

@@ -11,12 +11,7 @@ import ./solution { Solution }
 
 internal data Constraint { name: Text, required: Condition }
 
-// A model shares its constraints with each file that's made from it.
-internal data StatedModel {
-  columns: List<Column>,
-  constraints: List<Frozen<Constraint>>,
-  goal: Expr?,
-}
+internal data StatedModel { columns: List<Column>, constraints: List<Constraint>, goal: Expr? }
 
 // Refuses a plan unless it has a value for each declared variable, and for nothing else.
 internal fn StatedModel.check_variables(self, given: Solution) fails Refusal {

@@ -55,3 +55,18 @@ test "discounting over forty years doesn't give a file that readers can't take" 
   model.add("worth", discounted.at_least(100))
   expect model.to_lp().text.lines().all(line => line.size <= 510)
 }
+
+fn model_with_a_constraint() -> Model {
+  var model = Model()
+  x = model.variable("x", continuous(0, 9))
+  model.add("least", x.at_least(1))
+  model
+}
+
+const built_model = model_with_a_constraint()
+const built_file = built_model.to_lp()
+
+test "a model and its file can be constants" {
+  expect rows_of(built_model) == "least: x >= 1"
+  expect built_file.text == built_model.to_lp().text
+}
