@@ -5,10 +5,11 @@ import ./expr { Expr, Numeric, Variable, exact }
 import ./lp_text { Column, Meaning, Program }
 import ./names { are_distinct }
 import ./number { Number, half }
+import ./plans { Plan }
 import ./refusal { Refusal }
 import ./report { Report }
 import ./solution { Solution }
-import ./stated { Constraint, StatedModel }
+import ./stated { Constraint, StatedModel, obeys }
 
 pub type LpFile {
   pub readonly text: Text,
@@ -19,6 +20,10 @@ pub type LpFile {
   stated: StatedModel,
 }
   claim has_one_name_each(@declared)
+
+internal spec fn LpFile.allows(self, plan: Plan) -> Bool {
+  obeys(plan, @stated.columns, @stated.constraints)
+}
 
 spec fn has_one_name_each(declared: Map<Text, Variable>) -> Bool {
   every name, variable in declared {
@@ -48,6 +53,7 @@ internal fn LpFile.new(
 ) -> LpFile {
   claim result.text == program.write().text
   claim is_indexed_by(result.declared, program.columns, program.write().column_names)
+  claim result.stated.columns == program.columns, result.stated.constraints == constraints
 
   written = program.write()
   var meanings = Map<Text, Meaning>()

@@ -9,7 +9,7 @@ import ./plans { Plan }
 import ./ratio { Ratio, whole }
 import ./refusal { Refusal }
 import ./rewrite { Additions, rewrite_constraint, rewrite_objective }
-import ./stated { Constraint }
+import ./stated { Constraint, obeys }
 import ./variables { Domain, Family, Labeler }
 
 pub type Model {
@@ -19,6 +19,10 @@ pub type Model {
   constraints: List<Constraint> = [],
 }
   claim rows_fit(@rows, @columns.size)
+  // The rows allow the same plans as the constraints that are kept for checking.
+  claim every plan: Plan {
+    is_feasible(plan, @columns, @rows) == obeys(plan, @columns, @constraints)
+  }
   // A variable keeps its column, and that column keeps its domain.
   claim every method { (old @columns).is_prefix_of(@columns) }
   // A constraint is never lost.
@@ -182,6 +186,11 @@ pub fn Model.to_lp(self, take goal: Goal = :any_feasible) -> LpFile fails Refusa
     identical(result, LpFile(@program(goal), @constraints, goal.amount()))
   }
 
+  // The file checks plans against this model.
+  claim if succeeds {
+    every plan: Plan { result.allows(plan) == @allows(plan) }
+  }
+
   program = @program(goal)
   LpFile(program, @constraints, goal.amount())
 }
@@ -189,6 +198,11 @@ pub fn Model.to_lp(self, take goal: Goal = :any_feasible) -> LpFile fails Refusa
 fn Model.program(self, goal: Goal) -> Program fails Refusal {
   claim if succeeds { (result.direction == :maximize) == (goal is :maximize(_)) }
   claim if succeeds { @columns.is_prefix_of(result.columns) }
+  claim if succeeds {
+    every at in @columns.size..result.columns.size {
+      result.columns[at].meaning is not :variable(_, _)
+    }
+  }
 
   // A solution is a plan that the model allows, and is at least as good as the solver thinks.
   claim if succeeds {

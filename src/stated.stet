@@ -2,9 +2,11 @@
 
 import ./condition { Condition }
 import ./expr { Expr, Variable }
+import ./feasibility { is_in_domain }
 import ./lp_text { Column, declares }
 import ./misses { miss_of }
 import ./number { Number }
+import ./plans { Plan }
 import ./refusal { Refusal }
 import ./report { Finding, Report, VariableValue }
 import ./solution { Solution }
@@ -12,6 +14,21 @@ import ./solution { Solution }
 internal data Constraint { name: Text, required: Condition }
 
 internal data StatedModel { columns: List<Column>, constraints: List<Constraint>, goal: Expr? }
+
+// Says that a plan is in the declared variables' domains, and that each constraint is true of it.
+internal spec fn obeys(plan: Plan, columns: [Column], constraints: [Constraint]) -> Bool {
+  obeys_domains(plan, columns) and obeys_constraints(plan, constraints)
+}
+
+internal spec fn obeys_domains(plan: Plan, columns: [Column]) -> Bool {
+  every at, column in columns {
+    if column.meaning is :variable(_, _) { is_in_domain(plan.at(at), column) }
+  }
+}
+
+internal spec fn obeys_constraints(plan: Plan, constraints: [Constraint]) -> Bool {
+  every constraint in constraints { constraint.required.holds(plan) }
+}
 
 // Refuses a plan unless it has a value for each declared variable, and for nothing else.
 internal fn StatedModel.check_variables(self, given: Solution) fails Refusal {
