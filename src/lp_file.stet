@@ -6,6 +6,7 @@ import ./lp_text { Column, Meaning, Program }
 import ./names { are_distinct }
 import ./number { Number, half }
 import ./plans { Plan }
+import ./ratio { whole }
 import ./refusal { Refusal }
 import ./report { Report }
 import ./solution { Solution }
@@ -162,6 +163,23 @@ pub fn LpFile.plan<N: Numeric>(self, values: [(Expr, N)]) -> Solution fails Refu
 // Checks a plan against the model as it was stated when this file was made.
 pub fn LpFile.check(self, given: Solution, tolerance: any Numeric = 0.00001) -> Report
     fails Refusal {
+  // With a tolerance of 0, the report is empty exactly when the model allows the plan.
+  claim every plan: Plan {
+    if succeeds and given.is_part_of(plan) and exact(tolerance).value() == whole(0) {
+      result.findings.is_empty() == @allows(plan)
+    }
+  }
+
+  // A plan that the model allows passes unchanged at every tolerance.
+  claim every plan: Plan {
+    if succeeds and given.is_part_of(plan) and @allows(plan) {
+      result.findings.is_empty() and result.cleaned.is_part_of(plan)
+    }
+  }
+
+  // No value moves by more than the tolerance.
+  claim if succeeds { result.cleaned.is_near(given, exact(tolerance).value()) }
+
   @stated.check(given, exact_tolerance(tolerance.printed()))
 }
 

@@ -2,12 +2,26 @@
 
 import ./condition { Condition, Relation }
 import ./number { Number, zero }
+import ./plans { Plan }
+import ./ratio { whole }
 import ./refusal { Refusal }
 import ./solution { Solution }
+
+// Says that whatever is true passes, and that nothing else does if the tolerance is 0.
+internal spec fn is_fair(passes: Bool, is_true: Bool, tolerance: Number) -> Bool {
+  if tolerance.value() == whole(0) { passes == is_true } else { passes or not is_true }
+}
 
 // Returns none if the condition holds. One that's broken may still miss by 0.
 internal fn miss_of(required: Condition, values: Solution, tolerance: Number) -> Number?
     fails Refusal {
+  proved require whole(0).at_most(tolerance.value())
+  claim every plan: Plan {
+    if succeeds and values.is_part_of(plan) {
+      is_fair(result is none, required.holds(plan), tolerance)
+    }
+  }
+
   match required.form {
     :comparison(difference, relation) => {
       gap = values.evaluate(difference)
@@ -15,7 +29,13 @@ internal fn miss_of(required: Condition, values: Solution, tolerance: Number) ->
     }
     :all_of(parts) => {
       var largest: Number? = none
-      for part in parts {
+      for at, part in parts {
+        invariant every plan: Plan {
+          if values.is_part_of(plan) {
+            is_fair(largest is none, every done in 0..at { parts[done].holds(plan) }, tolerance)
+          }
+        }
+
         miss = miss_of(part, values, tolerance) else continue
         if largest is not some(so_far) or so_far.is_below(miss) { largest = miss }
       }
@@ -40,6 +60,11 @@ internal fn miss_of(required: Condition, values: Solution, tolerance: Number) ->
 
 // The gap is a comparison's left side minus its right. A strict one gets no tolerance.
 fn is_met(relation: Relation, gap: Number, tolerance: Number) -> Bool {
+  proved require whole(0).at_most(tolerance.value())
+  claim is_fair(result, relation.holds(gap.value()), tolerance) by {
+    ratio.sign_of_negation(gap.value())
+  }
+
   is_close = not tolerance.is_below(gap.abs())
   match relation {
     :at_most => gap.sign() < 0 or is_close

@@ -136,7 +136,11 @@ internal fn Number.plus(self, other: Number) -> Number {
   Number(left.add(right), places)
 }
 
-internal fn Number.distance_to(self, other: Number) -> Number { @plus(other.negated()).abs() }
+internal fn Number.distance_to(self, other: Number) -> Number {
+  claim result.value() == @value().distance_to(other.value())
+
+  @plus(other.negated()).abs()
+}
 
 internal fn Number.times(self, other: Number) -> Number {
   claim result.value() == @value().times(other.value()) by { product_of_digits(self, other) }
@@ -211,7 +215,13 @@ internal fn Number.ceiling(self) -> Number {
 }
 
 // Returns the nearest whole number, or the greater of two.
-internal fn Number.round(self) -> Number { @plus(half).floor() }
+internal fn Number.round(self) -> Number {
+  claim (result.value() == @value()) == @value().is_whole() by {
+    half_a_step(@value(), result.value())
+  }
+
+  @plus(half).floor()
+}
 
 // Returns the greatest number that both are whole multiples of, or zero if both are zero.
 // This is Euclid's algorithm, since nothing is proved about `big.Nat.gcd`.

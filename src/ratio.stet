@@ -70,6 +70,8 @@ internal spec fn Ratio.max(self, other: Ratio) -> Ratio {
 
 internal spec fn Ratio.abs(self) -> Ratio { @max(@negated()) }
 
+internal spec fn Ratio.distance_to(self, other: Ratio) -> Ratio { @minus(other).abs() }
+
 internal spec fn Ratio.is_multiple_of(self, step: Ratio) -> Bool {
   opaque
 

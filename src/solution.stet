@@ -3,7 +3,7 @@
 import ./expr { Expr, Variable }
 import ./number { Number, greatest, zero }
 import ./plans { Plan }
-import ./ratio
+import ./ratio { Ratio }
 import ./refusal { Refusal }
 import ./variables { Family }
 
@@ -45,7 +45,14 @@ internal fn Solution.number_of(self, variable: Variable) -> Number fails Refusal
   @numbers.get(variable) else fail :unknown_variable(variable.label)
 }
 
-spec fn Solution.is_part_of(self, plan: Plan) -> Bool {
+// Says that each of the other's variables has a value here, no further from it than the limit.
+internal spec fn Solution.is_near(self, other: Solution, limit: Ratio) -> Bool {
+  every variable, number in other.numbers {
+    @numbers.get(variable) is some(own) and number.value().distance_to(own.value()).at_most(limit)
+  }
+}
+
+internal spec fn Solution.is_part_of(self, plan: Plan) -> Bool {
   every variable, number in @numbers { plan.at(variable.column) == number.value() }
 }
 

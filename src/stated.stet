@@ -4,9 +4,10 @@ import ./condition { Condition }
 import ./expr { Expr, Variable }
 import ./feasibility { is_in_domain }
 import ./lp_text { Column, declares }
-import ./misses { miss_of }
+import ./misses { is_fair, miss_of }
 import ./number { Number }
 import ./plans { Plan }
+import ./ratio { whole }
 import ./refusal { Refusal }
 import ./report { Finding, Report, VariableValue }
 import ./solution { Solution }
@@ -48,6 +49,8 @@ fn StatedModel.variable(self, column: Size) -> Variable {
 }
 
 internal fn StatedModel.check(self, given: Solution, tolerance: Number) -> Report fails Refusal {
+  proved require whole(0).at_most(tolerance.value())
+
   @check_variables(given)
   (cleaned, out_of_domain) = @clean(given, tolerance)
   findings = out_of_domain + @broken_constraints(cleaned, tolerance)
@@ -57,13 +60,37 @@ internal fn StatedModel.check(self, given: Solution, tolerance: Number) -> Repor
 
 // Returns the cleaned plan, and a finding for each value that's too far from its domain to move.
 fn StatedModel.clean(self, given: Solution, tolerance: Number) -> (Solution, List<Finding>) {
+  proved require whole(0).at_most(tolerance.value())
+  claim if succeeds { result.0.is_near(given, tolerance.value()) }
+  claim every plan: Plan {
+    if succeeds and given.is_part_of(plan) {
+      is_fair(result.1.is_empty(), obeys_domains(plan, @columns), tolerance)
+        and if obeys_domains(plan, @columns) { result.0.is_part_of(plan) }
+    }
+  }
+
+  prove every _, value in given.numbers {
+    value.value().distance_to(value.value()) == whole(0)
+  } by {
+    ratio.sign_of_distance(value.value(), value.value())
+  }
+
   var cleaned = given, findings = List<Finding>()
   for at, column in @columns {
+    invariant cleaned.is_near(given, tolerance.value())
+    invariant every plan: Plan {
+      if given.is_part_of(plan) {
+        is_fair(findings.is_empty(), obeys_domains(plan, @columns[..at]), tolerance)
+          and if obeys_domains(plan, @columns[..at]) { cleaned.is_part_of(plan) }
+      }
+    }
+
     if not column.is_declared() { continue }
 
     value = given.number_of(@variable(at))
     nearest = nearest_allowed(value, column)
     distance = value.distance_to(nearest)
+    proof ratio.sign_of_distance(value.value(), nearest.value())
     if tolerance.is_below(distance) {
       findings.push(:variable(described(column, value), reported(distance)))
     } else {
@@ -76,14 +103,29 @@ fn StatedModel.clean(self, given: Solution, tolerance: Number) -> (Solution, Lis
 
 // An integer's bounds are whole, so rounding a value that's between them can't pass one.
 fn nearest_allowed(value: Number, column: Column) -> Number {
+  claim (result.value() == value.value()) == is_in_domain(value.value(), column)
+
   if column.lower is some(least) and value.is_below(least) { return least }
   if column.upper is some(most) and most.is_below(value) { return most }
   if column.is_integer { value.round() } else { value }
 }
 
 fn StatedModel.broken_constraints(self, cleaned: Solution, tolerance: Number) -> List<Finding> {
+  proved require whole(0).at_most(tolerance.value())
+  claim every plan: Plan {
+    if succeeds and cleaned.is_part_of(plan) {
+      is_fair(result.is_empty(), obeys_constraints(plan, @constraints), tolerance)
+    }
+  }
+
   var findings = List<Finding>(), counts = Map<Text, Int>()
-  for constraint in @constraints {
+  for at, constraint in @constraints {
+    invariant every plan: Plan {
+      if cleaned.is_part_of(plan) {
+        is_fair(findings.is_empty(), obeys_constraints(plan, @constraints[..at]), tolerance)
+      }
+    }
+
     counts.increment(constraint.name)
     miss = miss_of(constraint.required, cleaned, tolerance) else continue
     variables = @values_in(constraint.required, cleaned)

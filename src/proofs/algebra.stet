@@ -65,6 +65,13 @@ internal proof fn sign_of_negation(x: Ratio) {
   negation_reverses_order(x, whole(0))
 }
 
+internal proof fn sign_of_distance(x: Ratio, y: Ratio) {
+  claim whole(0).at_most(x.distance_to(y)), (x.distance_to(y) == whole(0)) == (x == y)
+
+  sign_of_difference(x, y)
+  sign_of_negation(x.minus(y))
+}
+
 internal proof fn sums_keep_order(x: Ratio, y: Ratio, z: Ratio, w: Ratio) {
   claim if x.at_most(z) and y.at_most(w) { x.plus(y).at_most(z.plus(w)) }
 

@@ -100,3 +100,18 @@ proof fn euclid_end(common: Int, places: Int) {
   counted_steps(common.abs(), if common < 0 { -1 } else { 1 }, places)
   counted_steps(common.abs(), 0, places)
 }
+
+proof fn half_a_step(x: Ratio, rounded: Ratio) {
+  spec raised = x.plus(over(5, 10))
+  claim x.at_most(raised)
+  claim rounded.is_multiple_of(whole(1)) == rounded.is_whole()
+  claim if x.is_whole() and rounded.is_whole() and rounded.at_most(raised) { rounded.at_most(x) }
+
+  ratio.order_of_fractions(0, 1, 5, 10)
+  ratio.order_of_fractions(1, 1, 5, 10)
+  ratio.plus_keeps_order(whole(0), over(5, 10), x)
+  ratio.plus_keeps_order(whole(1), over(5, 10), x)
+  ratio.plain_multiples(x)
+  ratio.plain_multiples(rounded)
+  if x.is_whole() and rounded.is_whole() { ratio.multiples_are_apart(x, rounded, whole(1)) }
+}
