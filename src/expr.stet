@@ -83,6 +83,10 @@ internal fn Expr.of_variable(take variable: Variable) -> Expr {
 
 // Returns none unless the expression is just one variable.
 internal fn Expr.as_variable(self) -> Variable? {
+  claim if result is some(variable) {
+    every plan: Plan { @value(plan) == plan.at(variable.column) }
+  }
+
   [term] = @terms else return none
   :variable(variable) = term.quantity else return none
   if term.coefficient == one and @constant.is_zero() { variable } else { none }

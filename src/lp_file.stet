@@ -149,6 +149,13 @@ pub fn LpFile.read_text(self, text: Str, form: AnswerForm) -> Solution fails Ref
 // Makes a plan from the planner's own variables, as in `[(make.at("desk"), 500), (open, 1)]`. Each
 // of the file's declared variables has to be given once.
 pub fn LpFile.plan<N: Numeric>(self, values: [(Expr, N)]) -> Solution fails Refusal {
+  // Each variable gets the value that it's listed with.
+  claim if succeeds {
+    every entry in values {
+      entry.0.as_variable() is some(variable) and result.numbers.get(variable) == exact(entry.1)
+    }
+  }
+
   var own = Solution { numbers: Map() }
   for at, (expression, value) in values {
     variable = expression.as_variable() else fail :not_a_variable(at + 1)
