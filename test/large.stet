@@ -1,5 +1,5 @@
-// Writes a model of 100,000 routes and reads it back, which would take far too long if any step
-// were quadratic.
+// Writes a model of 100,000 routes, and reads and checks an answer, which would take far too long
+// if any step were quadratic.
 
 import lpmodel { Model, any_of, binary, constant, continuous, maximum }
 
@@ -29,4 +29,9 @@ fn main() {
 
   solution = file.read(Map.of(file.meanings.keys(), name => (name, 1.0)))
   if solution.value(total) != 20_000.0 { panic("the total is {solution.value(total)}") }
+
+  findings = file.check(solution).findings
+  if not (findings is [:constraint("peak", 1, _, variables)] and variables.size == routes.size) {
+    panic("peak isn't the one finding, with every route")
+  }
 }
