@@ -1,6 +1,6 @@
 # lpmodel
 
-A Stet package that turns indexed variables, linear expressions and logical conditions into CPLEX LP text for an outside solver. It rewrites maximums, absolute values and if-then conditions as linear rows, with constants that it derives from your bounds, and reads the solver's answer back by your own keys.
+A Stet package that turns indexed variables, linear expressions and logical conditions into CPLEX LP text for an outside solver. It rewrites maximums, absolute values and if-then conditions as linear rows, with constants that it derives from your bounds. It reads the solver's answer back by your own keys, and checks that or any other plan against your rules.
 
 Add it to your program with `stet add PATH planning/lpmodel`, where PATH is this folder.
 
@@ -10,40 +10,56 @@ import planning/lpmodel { Model, binary, continuous, sum }
 fn main() {
   products = ["chair", "desk"]
   var model = Model()
-  make = model.variables("make", products, continuous(0, 80))
+  make = model.variables("make", products, continuous(0, 1e9))
   open = model.variable("open", binary)
 
   total = sum(products, product => make.at(product))
   model.add("setup", total.above(0).implies(open.equal_to(1)))
-  model.add("balance", make.at("chair").minus(make.at("desk")).abs().at_most(10))
+  model.add("demand", total.at_least(800))
+  model.add("balance", make.at("chair").minus(make.at("desk")).abs().at_most(250))
 
-  profit = total.times(2.5).minus(open.times(100))
-  file = model.to_lp(:maximize(profit))
-  Console.print(file.text)  // Give this to a solver.
+  file = model.to_lp(:minimize(total.times(2.5).plus(open.times(1000))))
+  Console.print(file.text)  // Give this to a solver, which writes an answer like the one below.
 
-  answer: List<(Text, F64)> = [("make(chair)", 80.0), ("make(desk)", 80.0), ("open", 1.0)]
-  solution = file.read(Map.of_pairs(answer))
-  Console.print("{solution.value(make.at("desk"))} desks, profit {solution.value(profit)}")
+  answer = """
+    Optimal - objective value 2000.00040000
+          0 make(chair)     400     2.5
+          1 make(desk)      400     2.5
+          2 open          4e-07    1000
+    """
+  report = file.check(file.read_text(answer, :cbc))
+  Console.print("{report.cleaned.value(make.at("desk"))} desks")
+  if report.goal_value is some(cost) { Console.print("cost {cost}") }
+  for finding in report.findings { Console.print("solver: {finding}") }
+
+  last_week = file.plan([(make.at("chair"), 600), (make.at("desk"), 300), (open, 1)])
+  for finding in file.check(last_week).findings { Console.print("last week: {finding}") }
 }
 ```
 ```text
-Maximize
- objective: 2.5 make(chair) + 2.5 make(desk) - 100 open
+Minimize
+ objective: 2.5 make(chair) + 2.5 make(desk) + 1000 open
 Subject To
- setup: make(chair) + make(desk) - 160 open <= 0
- balance: balance.max <= 10
+ setup: make(chair) + make(desk) - 2000000000 open <= 0
+ demand: make(chair) + make(desk) >= 800
+ balance: balance.max <= 250
  balance.2: make(chair) - make(desk) - balance.max <= 0
  balance.3: - make(chair) + make(desk) - balance.max <= 0
 Bounds
- 0 <= make(chair) <= 80
- 0 <= make(desk) <= 80
- 0 <= balance.max <= 80
+ 0 <= make(chair) <= 1000000000
+ 0 <= make(desk) <= 1000000000
+ 0 <= balance.max <= 1000000000
 Binaries
  open
 End
 
-80 desks, profit 300
+400 desks
+cost 2000
+solver: constraint "setup" 1 misses by 1, with make(chair) = 400, make(desk) = 400, open = 0
+last week: constraint "balance" 1 misses by 50, with make(chair) = 600, make(desk) = 300
 ```
+
+With bounds this wide, open = 0.0000004 satisfies the setup row, and a solver counts that as a whole number. The check shows that it's running a closed factory.
 
 demo/main.stet is a larger example, with tuples for keys.
 
@@ -57,14 +73,36 @@ demo/main.stet is a larger example, with tuples for keys.
 | Logic | `implies`, `exactly_when` and `negated`, and the functions `all_of` and `any_of` |
 | Constraints | `model.add(name, condition)` |
 | The file | `model.to_lp(:minimize(cost))`, `:maximize(gain)` or no goal. It has `text`, and `meanings`, a table of what each name in the text stands for. |
-| Solutions | `file.read(answer)`, or `read_sparse` if your solver leaves out zeros. Then `value(expression)` and `values(family)`. You run the solver, and put its values in a Map by name. |
+| A solver's answer | You run the solver. Then call `file.read_text(text, :plain)` or `:cbc`. For a Map of values by name, call `file.read(answer)`, or `read_sparse` if it leaves out zeros. |
+| Your own plan | `file.plan([(variable, number), …])`, with each variable once. For a family, that list is `keys.map(key => (make.at(key), amounts[key]))`. |
+| Values | Each of those gives a `Solution`, which has `value(expression)`, `values(family)` and CBC's `status`. Its values are as given, and unchecked. |
+| Checking | `file.check(solution)`, or `file.check(solution, tolerance: 0)` |
 
 A number is an Int, an F64 or a Decimal. It stands for the decimal that it prints as, and the package's arithmetic never rounds, so `0.1 x + 0.2 x - 0.3 x` cancels. A solver still has tolerances, so keep bounds tight and coefficients of similar sizes.
 
 For a large model, give `sum`, `maximum`, `all_of` and `any_of` whole lists. In a loop, write `total.plus(term)`, since `term.plus(total)` copies the total. `exactly_when` states both of its sides twice, so a chain of them doubles at each link. Give each link a binary and a constraint of its own.
 
+## Reading a solver's text
+- **`:plain`** has a name and a value on each line, and skips lines that start with #. Every declared variable has to appear.
+- **`:cbc`** starts with `STATUS - objective value NUMBER`. Each other line has an index, a name, a value and another number, perhaps after `**`. Variables that are left out are 0. A status that starts with "Optimal" or "Stopped" gives a plan, unless it says "no integer solution". Any other is refused with `:no_plan`, which quotes it.
+
+Spaces or tabs separate fields, blank lines are skipped, and Windows line ends are fine. Values are read as floats. A line that doesn't fit, a value that isn't finite or a repeated name is refused with `:bad_line`, which has the line's number, counting every line from 1.
+
+## Checking a plan
+`check` uses your constraints as you'd stated them when the file was made, even those that the bounds decided. It ignores helpers, and its arithmetic is exact. The tolerance is 0.00001 unless you give another, which has to be at least 0 and below 0.5.
+
+1. A value within the tolerance of one that its variable allows moves to the nearest such value. Any other stays, and is reported with that distance as its *miss*.
+2. Each constraint is judged on that *cleaned* plan. An if-then holds if its negated if or its then does, `exactly_when` is two if-thens, and negations are carried down to the comparisons. There, `at_most`, `at_least` and `equal_to` may miss by the tolerance, and the strict ones have to hold exactly.
+3. A broken comparison's miss is the distance between its sides. `all_of` takes the largest among its broken parts, `any_of` the smallest (0 if it's empty), and an if-then that of its then.
+
+The `Report` has `cleaned`, which is a `Solution`, the `goal_value` there if the file has a goal, and `findings`: variables in the order declared, and then constraints in the order added. A finding prints as one line with ten variables at most, or you can match on it:
+- **`:variable(variable, miss)`**, where the variable has its `name`, its `key` as that prints, a `label` with both, and its `value`.
+- **`:constraint(name, number, miss, variables)`**, where the number counts the accepted constraints of that name from 1, and the variables have their cleaned values.
+
+**Passing doesn't mean that a plan is the best.** It only means that the plan keeps your rules, within the tolerance.
+
 ## What's refused
-A call fails with a `Refusal`. Apart from slips such as an unknown key, there are five:
+A call fails with a `Refusal`. Apart from slips such as an unknown key, a model can be refused in five ways:
 - **`:missing_bound`** names the variable and the side. A comparison that only applies some of the time needs bounds on how far it can be broken. So does a maximum or an absolute value that the solver would like to be larger, or a minimum that it would like to be smaller. Limiting or minimizing a maximum needs none.
 - **`:strict_on_continuous`** names the variable. No LP file can say `x < 5` of a continuous x, and "if x >= 5 then …" needs just that. Use `above` or `below` in the if, and `at_most`, `at_least` or `equal_to` in what's required.
 - **`:step_too_fine`** names the constraint and gives the step of a strict comparison over integer variables, if that's too fine for a solver. See below.
@@ -99,17 +137,20 @@ Proved:
 - **A strict comparison is never written with too fine a step.** A plan that it forbids misses the moved limit by at least 0.00001, and by at least 1e-12 of the size of the constant. That's with each maximum at its true value, and the rows that hold a maximum there may be missed by less.
 - **The text has just the words of those rows,** the objective and the domains, in order: each heading, name, sign, number and comparison. This stops short of whether a number's printed digits read back as its value, and of where lines break.
 - The names of a file's columns, rows and objective are all different, and no variable's name is printed twice in a row or the objective. Each starts with a letter or `_`, and has only letters, digits and `_(),.`.
-- **A value is read back under the right key.** Each key has a column of its own, and gets the value that the answer has for that column's printed name. An expression is worked out exactly from those values. Converting them from and to floats is only tested.
+- **A value is read back under the right key.** Each key has a column of its own, and gets the value that the answer has for that column's printed name. An expression is worked out exactly from those values. In your own plan, each variable gets the value that you list it with. Reading a solver's text, and converting values from and to floats, are only tested.
+- **With a tolerance of 0, a report is empty exactly when the model allowed the plan** at the time that the file was made.
+- **Checking moves no value by more than the tolerance,** and a plan that the model allows passes unchanged at every tolerance.
 - A declaration or a constraint that's refused leaves the model as it was.
 
 Only tested:
 - **What's accepted and what's refused.** The proofs would hold if too much were refused. In thousands of generated models, a refusal has to name a variable that lacks a bound, or a step, that the condition's wording needs. With every other fault mended it's still refused, and with that one mended too, the rows depend on it. A bound that's one of several which would do only has to matter while some of the others stay missing.
 - A strict comparison's step is the largest one that fits, so it's refused no sooner than it has to be. One that's accepted allows the same plans when its rows are read as floats, with a tolerance. That's tried on thousands of generated rules, whose variables have narrow ranges and whose maximums aren't scaled. It can fail for others, which NOTES.md lists.
 - The whole way from your numbers to the text, including what the proofs leave out. For thousands of generated models, with decimals of many sizes and with constraints, a goal or both, an exact judge reads the text and searches for helper values at sampled plans. It shares only `big` with the package.
+- **The rest of a report:** which other plans pass at a tolerance above 0, where their values move to, each finding's miss, order, number, variables and printed line, and the goal's value. For thousands of generated models, a slow auditor works out the cleaned plan and the findings from the rules' wording. Which texts, plans and tolerances are refused is tested on examples.
 - `meanings` describes each name, a refusal tells apart keys that print differently, and another model's variable is refused unless it has the same name and position as one of yours.
 - No name is a keyword, reads as an exponent or an infinity, or is too long. No line is too long, and no number is too long or too large.
 - Extending an expression doesn't copy it, and a file's size keeps in step with a wide or deep mix of `all_of` and `any_of`.
 
-No real solver has read these files yet.
+No real solver has read these files yet, and the tests' answers weren't taken from one.
 
-To read the claims, start with src/model.stet, and then src/feasibility.stet and src/lp_words.stet for their words. The lemmas are in src/proofs/.
+To read the claims, start with src/model.stet, and then src/feasibility.stet and src/lp_words.stet for their words. Those on checking are in src/lp_file.stet. The lemmas are in src/proofs/.

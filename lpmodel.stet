@@ -1,5 +1,5 @@
-// Turns indexed variables, linear expressions and logical conditions into LP text for a solver.
-// Start with Model.
+// Turns indexed variables, linear expressions and logical conditions into LP text for a solver, and
+// checks the solver's answer against them. Start with Model.
 
 pub module
 
