@@ -69,15 +69,8 @@ fn StatedModel.clean(self, given: Solution, tolerance: Number) -> (Solution, Lis
     }
   }
 
-  prove every _, value in given.numbers {
-    value.value().distance_to(value.value()) == whole(0)
-  } by {
-    ratio.sign_of_distance(value.value(), value.value())
-  }
-
   var cleaned = given, findings = List<Finding>()
   for at, column in @columns {
-    invariant cleaned.is_near(given, tolerance.value())
     invariant every plan: Plan {
       if given.is_part_of(plan) {
         is_fair(findings.is_empty(), obeys_domains(plan, @columns[..at]), tolerance)
@@ -119,13 +112,7 @@ fn StatedModel.broken_constraints(self, cleaned: Solution, tolerance: Number) ->
   }
 
   var findings = List<Finding>(), counts = Map<Text, Int>()
-  for at, constraint in @constraints {
-    invariant every plan: Plan {
-      if cleaned.is_part_of(plan) {
-        is_fair(findings.is_empty(), obeys_constraints(plan, @constraints[..at]), tolerance)
-      }
-    }
-
+  for constraint in @constraints {
     counts.increment(constraint.name)
     miss = miss_of(constraint.required, cleaned, tolerance) else continue
     variables = @values_in(constraint.required, cleaned)

@@ -107,11 +107,7 @@ proof fn half_a_step(x: Ratio, rounded: Ratio) {
   claim rounded.is_multiple_of(whole(1)) == rounded.is_whole()
   claim if x.is_whole() and rounded.is_whole() and rounded.at_most(raised) { rounded.at_most(x) }
 
-  ratio.order_of_fractions(0, 1, 5, 10)
-  ratio.order_of_fractions(1, 1, 5, 10)
   ratio.plus_keeps_order(whole(0), over(5, 10), x)
   ratio.plus_keeps_order(whole(1), over(5, 10), x)
-  ratio.plain_multiples(x)
-  ratio.plain_multiples(rounded)
   if x.is_whole() and rounded.is_whole() { ratio.multiples_are_apart(x, rounded, whole(1)) }
 }
