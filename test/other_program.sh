@@ -1,0 +1,23 @@
+#!/bin/sh
+# Adds the package to a new program as README.md says, with no trust and no grants, and uses it from
+# there. Stet only holds a package to its limits once it's been added, so no test in here meets them.
+set -eu
+
+package=$PWD
+scratch=$(mktemp -d)
+trap 'rm -rf "$scratch"' EXIT
+
+# Prints README.md's first block of code in this language.
+first_block() {
+  awk -v fence='```'"$1" '$0 == fence { on = 1; next } on && $0 == "```" { exit } on' \
+    "$package/README.md"
+}
+
+stet new "$scratch/planner" tool empty
+cd "$scratch/planner"
+stet add "$package" planning/lpmodel
+
+# README.md's first example prints just what's shown below it.
+first_block stet > src/main.stet
+stet run > "$scratch/printed"
+first_block text | diff -u - "$scratch/printed"
