@@ -14,6 +14,7 @@
 8. With a tolerance of 0, the report is empty exactly when my model, as it was when the file was made, allows the plan.
 9. Checking never moves a value by more than the tolerance, and a plan that my model allows passes unchanged at every tolerance.
 10. Checking changes neither the file nor the plan that I gave.
+11. Another program can add the package and use all that README.md describes, without trusting it or granting it anything.
 
 ## Other rules
 - An integer variable's bounds are rounded inward, and bounds that leave no value are refused.

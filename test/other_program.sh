@@ -21,3 +21,17 @@ stet add "$package" planning/lpmodel
 first_block stet > src/main.stet
 stet run > "$scratch/printed"
 first_block text | diff -u - "$scratch/printed"
+
+# A missing grant is only an error in a function that the program reaches. So the demo runs from
+# here too, and so does everything in tests/, which has to call each public function.
+copy_in() { sed 's|^import lpmodel|import planning/lpmodel|' "$package/$1" > "$2"; }
+
+copy_in demo/main.stet src/main.stet
+stet run
+
+mkdir tests
+for path in "$package"/tests/*.tests; do
+  name=tests/${path##*/}
+  copy_in "$name" "$name"
+done
+stet test
