@@ -2,7 +2,7 @@
 
 A Stet package that turns indexed variables, linear expressions and logical conditions into CPLEX LP text for an outside solver. It rewrites maximums, absolute values and if-then conditions as linear rows, with constants that it derives from your bounds. It reads the solver's answer back by your own keys, and checks that or any other plan against your rules.
 
-Add it to your program with `stet add PATH planning/lpmodel`, where PATH is this folder.
+Add it to your program with `stet add PATH planning/lpmodel`, where PATH is this folder. It needs no trust and no permissions.
 
 ```stet
 import planning/lpmodel { Model, binary, continuous, sum }
@@ -78,7 +78,7 @@ demo/main.stet is a larger example, with tuples for keys.
 | Values | Each of those gives a `Solution`, which has `value(expression)`, `values(family)` and CBC's `status`. Its values are as given, and unchecked. |
 | Checking | `file.check(solution)`, or `file.check(solution, tolerance: 0)` |
 
-A number is an Int, an F64 or a Decimal. It stands for the decimal that it prints as, and the package's arithmetic never rounds, so `0.1 x + 0.2 x - 0.3 x` cancels. A solver still has tolerances, so keep bounds tight and coefficients of similar sizes.
+A number is an Int, an F64 or a Decimal, except that a tolerance has to be an F64. Each stands for the decimal that it prints as, and the package's arithmetic never rounds, so `0.1 x + 0.2 x - 0.3 x` cancels. A solver still has tolerances, so keep bounds tight and coefficients of similar sizes.
 
 For a large model, give `sum`, `maximum`, `all_of` and `any_of` whole lists. In a loop, write `total.plus(term)`, since `term.plus(total)` copies the total. `exactly_when` states both of its sides twice, so a chain of them doubles at each link. Give each link a binary and a constraint of its own.
 
@@ -89,7 +89,7 @@ For a large model, give `sum`, `maximum`, `all_of` and `any_of` whole lists. In 
 Spaces or tabs separate fields, blank lines are skipped, and Windows line ends are fine. Values are read as floats. A line that doesn't fit, a value that isn't finite or a repeated name is refused with `:bad_line`, which has the line's number, counting every line from 1.
 
 ## Checking a plan
-`check` uses your constraints as you'd stated them when the file was made, even those that the bounds decided. It ignores helpers, and its arithmetic is exact. The tolerance is 0.00001 unless you give another, which has to be at least 0 and below 0.5.
+`check` uses your constraints as you'd stated them when the file was made, even those that the bounds decided. It ignores helpers, and its arithmetic is exact. The tolerance is 0.00001 unless you give another, which has to be a float that's at least 0 and below 0.5. You can write it as `0`, and it stands for the decimal that it prints as.
 
 1. A value within the tolerance of one that its variable allows moves to the nearest such value. Any other stays, and is reported with that distance as its *miss*.
 2. Each constraint is judged on that *cleaned* plan. An if-then holds if its negated if or its then does, `exactly_when` is two if-thens, and negations are carried down to the comparisons. There, `at_most`, `at_least` and `equal_to` may miss by the tolerance, and the strict ones have to hold exactly.
@@ -149,6 +149,7 @@ Only tested:
 - **The rest of a report:** which other plans pass at a tolerance above 0, where their values move to, each finding's miss, order, number, variables and printed line, and the goal's value. For thousands of generated models, a slow auditor works out the cleaned plan and the findings from the rules' wording. Which texts, plans and tolerances are refused is tested on examples.
 - `meanings` describes each name, a refusal tells apart keys that print differently, and another model's variable is refused unless it has the same name and position as one of yours.
 - No name is a keyword, reads as an exponent or an infinity, or is too long. No line is too long, and no number is too long or too large.
+- **Another program can use the package with no trust and no permissions.** test/other_program.sh adds it to a new program, and from there runs the first example above, the demo and everything in tests/. The example has to print just what's shown.
 - Extending an expression doesn't copy it, and a file's size keeps in step with a wide or deep mix of `all_of` and `any_of`.
 
 No real solver has read these files yet, and the tests' answers weren't taken from one.

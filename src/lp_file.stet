@@ -167,9 +167,9 @@ pub fn LpFile.plan<N: Numeric>(self, values: [(Expr, N)]) -> Solution fails Refu
   own
 }
 
-// Checks a plan against the model as it was stated when this file was made.
-pub fn LpFile.check(self, given: Solution, tolerance: any Numeric = 0.00001) -> Report
-    fails Refusal {
+// Checks a plan against the model as it was stated when this file was made. The tolerance is an
+// F64, since only a trusted package can give a default to an `any Numeric`.
+pub fn LpFile.check(self, given: Solution, tolerance: F64 = 0.00001) -> Report fails Refusal {
   // With a tolerance of 0, the report is empty exactly when the model allows the plan.
   claim every plan: Plan {
     if succeeds and given.is_part_of(plan) and exact(tolerance).value() == whole(0) {
