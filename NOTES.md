@@ -1,7 +1,7 @@
 # Notes
 
 ## Open questions about the spec
-- **Should a value in a solver's text keep more digits than a float has?** The ticket treats values "as today", and calls 1e999 not finite. So each is read as the nearest float, and stands for the decimal that this prints as: 0.10000000000000001 is 0.1, and 1e-999 is 0. An Int or a Decimal in my own plan keeps every digit.
+None.
 
 ## Rules that must always hold
 1. The file allows exactly the plans that my model allows: none is lost, and none is let in.
@@ -47,6 +47,7 @@
 - A printed finding escapes line breaks and other control characters in names and keys. Its fields have them as I wrote them.
 
 ### Settled by the owner
+- A value in a solver's text is read as the nearest float, and stands for the decimal that this prints as: 0.10000000000000001 is 0.1, and 1e-999 is 0. An Int or a Decimal in my own plan keeps every digit.
 - "If x >= 5 then …" is refused when x is continuous, naming x. No edge is moved by an epsilon.
 - A number that's too long is refused, and never written as its nearest float.
 - Long chains of `exactly_when` aren't needed, so each link may double the file.
