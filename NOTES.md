@@ -1,7 +1,8 @@
 # Notes
 
 ## Open questions about the spec
-None.
+- When should new bounds be refused if a constraint that I've already added can't be written with them, as when they take away a bound that it needs? For now `set_bounds` accepts them, and `to_lp` refuses until they're mended. So the order of several changes doesn't matter, and a change doesn't have to rewrite a large constraint.
+- Is it enough that `set_bounds` tells another model's variable by its name and position, as every other call does? One that matches in both is taken for this model's own, so that a copy of a model works with the original's variables.
 
 ## Rules that must always hold
 1. The file allows exactly the plans that my model allows: none is lost, and none is let in.
@@ -15,6 +16,8 @@ None.
 9. Checking never moves a value by more than the tolerance, and a plan that my model allows passes unchanged at every tolerance.
 10. Checking changes neither the file nor the plan that I gave.
 11. Another program can add the package and use all that README.md describes, without trusting it or granting it anything.
+12. Changing one variable's bounds changes those of none of my other variables.
+13. A file that I've already made keeps its text, and gives the same reports.
 
 ## Other rules
 - An integer variable's bounds are rounded inward, and bounds that leave no value are refused.
@@ -25,7 +28,9 @@ None.
 - The bounds make a strict comparison irrelevant only if it's dropped. Each part of a constraint's outermost `all_of` is written, and so can be refused, even if another part can never hold.
 - If a maximum needs a lower bound, one argument's is enough, and the refusal names a variable of the first argument. The same goes for a minimum's upper bound.
 - A maximum that a solver would like to be larger needs bounds on each argument, even for a term that they share, such as t in `maximum([t + a, t + b])`.
-- Only declared bounds count. A constraint such as `x <= 10` doesn't supply a missing one.
+- Only bounds from a declaration or `set_bounds` count. A constraint such as `x <= 10` doesn't supply a missing one.
+- Once I've changed a bound, each file has every constraint rewritten with the bounds of that time. So its constants and helpers may differ from an earlier file's, and a part that the old bounds decided comes back. My variables' names never change.
+- A constraint is accepted or refused by the bounds at the time that I add it. One that was refused isn't brought back by new bounds.
 - Helpers are shared within a constraint, and not between constraints.
 - A part that takes several rows, and is let off by any of more than 32 binaries, gets one binary of its own, so that those aren't repeated in each row.
 - A helper is written without a bound that a file can't hold. It's only refused if a row's constant has to be derived from that bound.
