@@ -58,7 +58,10 @@ internal fn LpFile.new(
 
   written = program.write()
   var meanings = Map<Text, Meaning>()
-  for at, column in program.columns { meanings[written.column_names[at]] = column.meaning }
+  for at, column in program.columns {
+    if not column.is_retired { meanings[written.column_names[at]] = column.meaning }
+  }
+
   for at, row in program.rows { meanings[written.row_names[at]] = row.meaning }
   meanings[written.objective_name] = :objective
   declared = variables_by_name(program.columns, written.column_names)

@@ -31,6 +31,9 @@ internal data Column {
   is_integer: Bool = false,
   lower: Number? = none,
   upper: Number? = none,
+  // A helper whose rows are gone is left out of the text. It keeps its column and its label, since
+  // those decide the positions and the names of the variables that were declared after it.
+  is_retired: Bool = false,
 }
 
 internal table Sense | symbol: Str {
@@ -66,6 +69,10 @@ internal const objective_label = "objective"
 
 internal fn Column.is_declared(self) -> Bool { @meaning is :variable(_, _) }
 internal fn Column.is_binary(self) -> Bool { @is_integer and @lower == zero and @upper == one }
+
+internal fn Column.retired(self) -> Column {
+  Column { label: @label, meaning: @meaning, is_retired: true }
+}
 
 internal fn declares(columns: [Column], variable: Variable) -> Bool {
   columns.get(variable.column) is some(column)
@@ -145,8 +152,21 @@ fn Program.is_portable(self) -> Bool {
   @objective.constant.is_zero() and not @columns.is_empty() and not @rows.is_empty()
 }
 
+// Says that each retired column is a helper that no sum uses, so the text loses nothing with it.
+fn Program.can_omit_retired(self) -> Bool {
+  not @columns.any(column => column.is_retired and column.is_declared())
+    and not @uses_retired(@objective)
+    and not @rows.any(row => @uses_retired(row.sum))
+}
+
+// An empty sum is written with the first column.
+fn Program.uses_retired(self, sum: Linear) -> Bool {
+  if sum.terms.is_empty() { return @columns[0].is_retired }
+  sum.terms.any(term => @columns[term.column].is_retired)
+}
+
 internal fn Program.write(self) -> Written {
-  require @is_portable()
+  require @is_portable(), @can_omit_retired()
   claim result.column_names.size == @columns.size and result.row_names.size == @rows.size
   claim are_distinct(result.column_names + result.row_names + [result.objective_name])
   claim are_legal(result.column_names + result.row_names + [result.objective_name])
@@ -219,10 +239,10 @@ fn add_number(edit text: Text, number: Number) {
   add_word(edit text, number.text())
 }
 
-// Says of each column whether it's in no row. Some readers would leave such a column out of the
-// solution, unless the objective mentions it.
+// Says of each column whether it's in the file but in no row. Some readers would leave such a
+// column out of the solution, unless the objective mentions it.
 fn Program.unconstrained(self) -> List<Bool> {
-  var is_unconstrained = List.filled(@columns.size, true)
+  var is_unconstrained = @columns.map(column => not column.is_retired)
   for row in @rows {
     for term in row.sum.terms { is_unconstrained[term.column] = false }
   }
@@ -294,6 +314,8 @@ table Section | heading: Str {
 
 fn Section.lists(self, column: Column) -> Bool {
   claim result == is_listed(column, self)
+
+  if column.is_retired { return false }
 
   match self {
     :bounds => not column.is_binary()

@@ -61,6 +61,24 @@ test "an objective's constant multiplies a column that's fixed at 1" {
     """
 }
 
+test "a retired helper is left out, and a variable that it clashed with keeps its name" {
+  helper = Column { label: "gap.max", meaning: :helper("gap"), lower: zero }
+  columns: List<Column> = [free("x"), helper.retired(), free("gap.max")]
+  row = Row { label: "gap", meaning: :row("gap"), sum: sum_of([1, 0, 1]), sense: :at_most }
+
+  expect text_of(columns, [row], sum_of([1])) == """
+    Minimize
+     objective: x
+    Subject To
+     gap: x + gap.max.2 <= 0
+    Bounds
+     x free
+     gap.max.2 free
+    End
+
+    """
+}
+
 test "a long sum is spread over short lines" {
   columns = List.filled(100, free("x".repeat(200)))
   text = text_of(columns, [], sum_of(List.filled(100, Int.max_value())))

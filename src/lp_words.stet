@@ -88,6 +88,7 @@ spec fn section_words(section: Section, columns: [Column], column_names: [Text])
 }
 
 spec fn is_listed(column: Column, section: Section) -> Bool {
+  if column.is_retired { return false }
   if column.is_integer and column.lower == zero and column.upper == one {
     return section == :binaries
   }
