@@ -1,10 +1,12 @@
 // Collects a planner's variables and constraints, and writes them as a file.
 
 import ./condition { Condition }
-import ./expr { Expr, Variable }
-import ./feasibility { is_as_good, is_feasible, is_in_domain, rows_fit, solves }
+import ./expr { Expr, Numeric, Variable }
+import ./feasibility {
+  have_same_variables, is_as_good, is_feasible, is_in_domain, rows_fit, solves,
+}
 import ./lp_file { LpFile }
-import ./lp_text { Column, Direction, Program, Row }
+import ./lp_text { Column, Direction, Program, Row, declares }
 import ./plans { Plan }
 import ./ratio { Ratio, whole }
 import ./refusal { Refusal }
@@ -17,19 +19,22 @@ pub type Model {
   columns: List<Column> = [],
   rows: List<Row> = [],
   constraints: List<Constraint> = [],
+  // Rows and helpers are derived from bounds, so these can't be written once a bound has changed.
+  are_rows_stale: Bool = false,
 }
   claim rows_fit(@rows, @columns.size)
   // The rows allow the same plans as the constraints that are kept for checking.
   claim every plan: Plan {
-    is_feasible(plan, @columns, @rows) == obeys(plan, @columns, @constraints)
+    @are_rows_stale or is_feasible(plan, @columns, @rows) == obeys(plan, @columns, @constraints)
   }
-  // A variable keeps its column, and that column keeps its domain.
-  claim every method { (old @columns).is_prefix_of(@columns) }
+  // A variable keeps its column, and that column keeps its domain until it's given new bounds.
+  claim every method except [set_bounds] { (old @columns).is_prefix_of(@columns) }
   // A constraint is never lost.
-  claim every method { (old @rows).is_prefix_of(@rows) }
+  claim every method {
+    (old @rows).is_prefix_of(@rows) and (old @constraints).is_prefix_of(@constraints)
+  }
 
-// Says that the helpers have values that satisfy every row, when the variables have the plan's.
-internal spec fn Model.allows(self, plan: Plan) -> Bool { is_feasible(plan, @columns, @rows) }
+internal spec fn Model.allows(self, plan: Plan) -> Bool { obeys(plan, @columns, @constraints) }
 
 pub type Goal = minimize(Expr) | maximize(Expr) | any_feasible
 
@@ -64,7 +69,7 @@ pub fn Model.variable(edit self, name: Str, domain: Domain) -> Expr fails Refusa
   }
 
   if @declared_names.has(name) { fail :declared_twice(name) }
-  column = domain.column(name, none, label: name)
+  column = domain.column(:variable(name, none), label: name)
   variable = Variable { column: @columns.size, label: name }
 
   @declare(name, [column])
@@ -137,7 +142,7 @@ fn Model.family<K: Key + Copy + Shown>(
   labeler = Labeler(name, printed)
   var members = Map<K, Variable>(), columns = List<Column>()
   for at, key in keys {
-    column = domains[at].column(name, printed[at], labeler.label(printed[at]))
+    column = domains[at].column(:variable(name, printed[at]), labeler.label(printed[at]))
     if members.has(key) { fail :declared_twice(column.label) }
     members[key] = Variable { column: @columns.size + columns.size, label: column.label }
     columns.push(column)
@@ -180,6 +185,21 @@ pub fn Model.add(edit self, name: Str, take required: Condition) fails Refusal {
   @constraints.push(Constraint { name, required })
 }
 
+// Replaces a variable's bounds, which are given as in a declaration. If a constraint can't be
+// written with the new ones, it's `to_lp` that refuses.
+pub fn Model.set_bounds(edit self, variable: Expr, lower: any Numeric, upper: any Numeric)
+    fails Refusal {
+  claim if fails { identical(self, old self) }
+
+  target = variable.as_variable() else fail :bounds_on_expression
+  if not declares(@columns, target) { fail :unknown_variable(target.label) }
+
+  column = @columns[target.column]
+  domain = variables.domain(column.is_integer, lower, upper)
+  @columns[target.column] = domain.column(column.meaning, column.label)
+  @are_rows_stale = true
+}
+
 // Writes the model with this goal. The model doesn't change, so it can be written with another.
 pub fn Model.to_lp(self, take goal: Goal = :any_feasible) -> LpFile fails Refusal {
   claim if succeeds {
@@ -197,12 +217,7 @@ pub fn Model.to_lp(self, take goal: Goal = :any_feasible) -> LpFile fails Refusa
 
 fn Model.program(self, goal: Goal) -> Program fails Refusal {
   claim if succeeds { (result.direction == :maximize) == (goal is :maximize(_)) }
-  claim if succeeds { @columns.is_prefix_of(result.columns) }
-  claim if succeeds {
-    every at in @columns.size..result.columns.size {
-      result.columns[at].meaning is not :variable(_, _)
-    }
-  }
+  claim if succeeds { have_same_variables(@columns, result.columns) }
 
   // A solution is a plan that the model allows, and is at least as good as the solver thinks.
   claim if succeeds {
@@ -227,20 +242,34 @@ fn Model.program(self, goal: Goal) -> Program fails Refusal {
     }
   }
 
+  (columns, rows) = if @are_rows_stale { @rewritten() } else { (@columns, @rows) }
   direction: Direction = if goal is :maximize(_) { :maximize } else { :minimize }
   (objective, added) = match goal {
-    :minimize(amount) | :maximize(amount) => rewrite_objective(amount, direction, @columns)
-    :any_feasible => rewrite_objective(expr.sum([]), direction, @columns)
+    :minimize(amount) | :maximize(amount) => rewrite_objective(amount, direction, columns)
+    :any_feasible => rewrite_objective(expr.sum([]), direction, columns)
   }
 
-  proof feasibility.solutions_join(@columns, @rows, added.helpers, added.rows)
+  proof feasibility.solutions_join(columns, rows, added.helpers, added.rows)
   var program = Program {
-    columns: @columns + added.helpers,
-    rows: @rows + added.rows,
+    columns: columns + added.helpers,
+    rows: rows + added.rows,
     direction,
     objective,
   }
 
   program.make_portable()
   program
+}
+
+// Rewrites every constraint with the bounds as they are now, and with new helpers.
+fn Model.rewritten(self) -> (List<Column>, List<Row>) fails Refusal {
+  var columns = @columns.map(column => if column.is_declared() { column } else { column.retired() })
+  var rows = List<Row>()
+  for constraint in @constraints {
+    added = rewrite_constraint(constraint.name, constraint.required, columns)
+    columns.append(added.helpers)
+    rows.append(added.rows)
+  }
+
+  (columns, rows)
 }

@@ -29,6 +29,7 @@ pub type Refusal =
   | repeated_in_plan(variable: Text)
   | not_a_variable(entry: Int)
   | bad_tolerance(tolerance: Text)
+  | bounds_on_expression
 
 pub Refusal is Shown {
   fn text(self) -> Text {
@@ -61,6 +62,7 @@ pub Refusal is Shown {
       :repeated_in_plan(variable) => "the plan gives {variable} a second value"
       :not_a_variable(entry) => "entry {entry} of the plan isn't a variable"
       :bad_tolerance(tolerance) => "a tolerance has to be at least 0 and below 0.5, not {tolerance}"
+      :bounds_on_expression => "only a variable can be given bounds, and this expression isn't one"
     }
   }
 }

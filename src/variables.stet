@@ -2,7 +2,7 @@
 
 import ./expr { Expr, Numeric, Variable, exact }
 import ./feasibility { is_in_domain }
-import ./lp_text { Column }
+import ./lp_text { Column, Meaning }
 import ./number { Number, one }
 import ./ratio { Ratio, whole }
 import ./refusal { Refusal }
@@ -34,8 +34,8 @@ fn bound(number: any Numeric, no_bound: F64) -> Number? {
 }
 
 // Some solvers refuse a fractional bound on an integer, so those are rounded inward.
-internal fn Domain.column(self, family: Str, take key: Text?, take label: Text) -> Column {
-  claim if succeeds { result.meaning == :variable(family, key) }
+internal fn Domain.column(self, take meaning: Meaning, take label: Text) -> Column {
+  claim if succeeds { result.meaning == meaning }
   claim if succeeds {
     every value: Ratio { is_in_domain(value, result) == @has(value) }
   }
@@ -46,7 +46,7 @@ internal fn Domain.column(self, family: Str, take key: Text?, take label: Text) 
     fail Refusal.empty_domain(label)
   }
 
-  column = Column { label, meaning: :variable(family, key), is_integer: @is_integer, lower, upper }
+  column = Column { label, meaning, is_integer: @is_integer, lower, upper }
   column.check_bounds()
   column
 }

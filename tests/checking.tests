@@ -1,15 +1,8 @@
 import lpmodel {
   Condition, Expr, Finding, Model, Report, all_of, any_of, binary, continuous, integer, maximum,
 }
+import ./helpers { misses }
 import ./shop { Shop, closed_shop_answer, optimal_answer, stopped_answer }
-
-// Returns what each finding is about, with its miss.
-fn misses(report: Report) -> List<(Text, F64)> {
-  report.findings.map(finding => match finding {
-    :variable(variable, miss) => (variable.label, miss)
-    :constraint(name, number, miss, _) => ("{name} {number}", miss)
-  })
-}
 
 fn values_in(finding: Finding) -> List<(Text, F64)> {
   :constraint(_, _, _, variables) = finding else panic("that isn't a constraint's finding")

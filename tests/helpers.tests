@@ -1,4 +1,4 @@
-import lpmodel { Goal, Model }
+import lpmodel { Goal, Model, Report }
 
 // Returns the rows of a model's file, one on each line.
 pub fn rows_of(model: Model, goal: Goal = :any_feasible) -> Text { rows_in(model.to_lp(goal).text) }
@@ -15,4 +15,12 @@ pub fn rows_in(text: Str) -> Text {
   }
 
   rows.join("\n")
+}
+
+// Returns what each finding is about, with its miss.
+pub fn misses(report: Report) -> List<(Text, F64)> {
+  report.findings.map(finding => match finding {
+    :variable(variable, miss) => (variable.label, miss)
+    :constraint(name, number, miss, _) => ("{name} {number}", miss)
+  })
 }
