@@ -178,7 +178,8 @@ internal fn Program.write(self) -> Written {
   )
 
   labels = @columns.map(column => column.label) + @rows.map(row => row.label) + [objective_label]
-  all_names = unique_names(labels)
+  var all_names = unique_names(labels)
+  pass_on_names(edit all_names, @columns)
   column_names = all_names[..@columns.size]
   row_names = all_names[@columns.size..all_names.size - 1]
   objective_name = all_names[all_names.size - 1]
@@ -195,6 +196,28 @@ internal fn Program.write(self) -> Written {
   add_heading(edit text, "End")
   add_blank(edit text, '\n')
   Written { text, column_names, row_names, objective_name }
+}
+
+// Gives the names of retired helpers to those that replace them, so that two files of one model
+// don't differ in every helper.
+fn pass_on_names(edit all_names: List<Text>, columns: [Column]) {
+  proved require are_distinct(all_names), are_legal(all_names)
+  claim all_names.size == old all_names.size, are_distinct(all_names), are_legal(all_names)
+
+  // The retired columns for each label, in the order of the names that they hold.
+  var retired = Map<Text, Deque<Size>>()
+  for at, column in columns {
+    if column.is_retired {
+      retired.get_or_insert(column.label, Deque()).push_back(at)
+    } else if column.meaning is :helper(_) {
+      edit holders = retired.get(column.label) else continue
+      holder = holders.pop_front() else panic("a label keeps its retired columns")
+      all_names.swap(holder, at)
+
+      // The name that it got in return goes to a later helper, so that no suffix is skipped.
+      holders.push_back(holder)
+    }
+  }
 }
 
 fn add_rows(edit text: Text, rows: [Row], row_names: [Text], column_names: [Text]) {

@@ -71,6 +71,20 @@ test "a variable keeps its name and its value when an earlier helper comes or go
   expect misses(second.check(first.read_text(answer, :plain))) == [("load.max", 1.0)]
 }
 
+test "a constraint that a change doesn't touch keeps its rows and its helpers' names" {
+  var model = Model()
+  (x, y) = (model.variable("x", continuous(-5, 5)), model.variable("y", continuous(0, 5)))
+  model.add("gap", x.abs().at_least(1))
+  model.add("gap", x.minus(2).abs().at_least(1))
+  first = model.to_lp()
+  model.set_bounds(y, 1, 2)
+  second = model.to_lp()
+
+  expect first.meanings.has("gap.max.2") and first.meanings.has("gap.choice.2")
+  expect second.text == first.text.replace("0 <= y <= 5", "1 <= y <= 2")
+  expect second.meanings == first.meanings
+}
+
 test "a helper can't be given bounds through another model's variable" {
   var model = Model(), other = Model()
   model.add("load", model.variable("x", continuous(-5, 5)).abs().at_most(4))
