@@ -34,6 +34,13 @@ pub fn Dice.ranges(edit self) -> List<Range> {
   ranges
 }
 
+// Draws another range for one variable, in which a binary is like any integer.
+pub fn Dice.changed_range(edit self, name: Name) -> Range {
+  range = @range(if name is :open | :busy { :count } else { name })
+  @anchor[name.name] = @value(range)
+  range
+}
+
 fn Dice.range(edit self, name: Name) -> Range {
   if name is :open | :busy { return Range { is_whole: true, lower: 0.0, upper: 1.0 } }
 
