@@ -11,7 +11,7 @@ import ./plans { Plan }
 import ./ratio { Ratio, whole }
 import ./refusal { Refusal }
 import ./rewrite { Additions, rewrite_constraint, rewrite_objective }
-import ./stated { Constraint, obeys }
+import ./stated { Constraint, obeys, obeys_domains }
 import ./variables { Domain, Family, Labeler }
 
 pub type Model {
@@ -190,6 +190,28 @@ pub fn Model.add(edit self, name: Str, take required: Condition) fails Refusal {
 pub fn Model.set_bounds(edit self, variable: Expr, lower: any Numeric, upper: any Numeric)
     fails Refusal {
   claim if fails { identical(self, old self) }
+  claim @constraints == old @constraints and @columns.size == old @columns.size
+
+  // No other variable changes.
+  claim every at, column in @columns {
+    variable.as_variable()?.column == at or column == (old @columns)[at]
+  }
+
+  // Each keeps its label and its key, and stays integer or continuous.
+  claim every at, column in @columns {
+    before = (old @columns)[at]
+    column.label == before.label
+      and column.meaning == before.meaning
+      and column.is_integer == before.is_integer
+  }
+
+  // This one takes just the values that it would if it had been declared with these bounds.
+  claim if succeeds {
+    variable.as_variable() is some(own) and declares(@columns, own) and every value: Ratio {
+      is_in_domain(value, @columns[own.column])
+        == variables.domain(@columns[own.column].is_integer, lower, upper).has(value)
+    }
+  }
 
   target = variable.as_variable() else fail :bounds_on_expression
   if not declares(@columns, target) { fail :unknown_variable(target.label) }
@@ -263,10 +285,30 @@ fn Model.program(self, goal: Goal) -> Program fails Refusal {
 
 // Rewrites every constraint with the bounds as they are now, and with new helpers.
 fn Model.rewritten(self) -> (List<Column>, List<Row>) fails Refusal {
+  claim if succeeds {
+    have_same_variables(@columns, result.0) and rows_fit(result.1, result.0.size)
+  }
+
+  claim if succeeds {
+    every plan: Plan { is_feasible(plan, result.0, result.1) == @allows(plan) }
+  }
+
   var columns = @columns.map(column => if column.is_declared() { column } else { column.retired() })
   var rows = List<Row>()
-  for constraint in @constraints {
+  prove every plan: Plan {
+    is_feasible(plan, columns, rows) == obeys_domains(plan, @columns)
+  } by {
+    prove if obeys_domains(plan, @columns) { solves(plan, plan, columns, rows) }
+  }
+
+  for at, constraint in @constraints {
+    invariant have_same_variables(@columns, columns) and rows_fit(rows, columns.size)
+    invariant every plan: Plan {
+      is_feasible(plan, columns, rows) == obeys(plan, @columns, @constraints[..at])
+    }
+
     added = rewrite_constraint(constraint.name, constraint.required, columns)
+    proof feasibility.solutions_join(columns, rows, added.helpers, added.rows)
     columns.append(added.helpers)
     rows.append(added.rows)
   }
