@@ -72,6 +72,7 @@ demo/main.stet is a larger example, with tuples for keys.
 | Comparisons | `at_most`, `at_least`, `equal_to`, `below`, `above` and `unequal_to`, with an expression or a number |
 | Logic | `implies`, `exactly_when` and `negated`, and the functions `all_of` and `any_of` |
 | Constraints | `model.add(name, condition)` |
+| New bounds | `model.set_bounds(variable, lower, upper)` |
 | The file | `model.to_lp(:minimize(cost))`, `:maximize(gain)` or no goal. It has `text`, and `meanings`, a table of what each name in the text stands for. |
 | A solver's answer | You run the solver. Then call `file.read_text(text, :plain)` or `:cbc`. For a Map of values by name, call `file.read(answer)`, or `read_sparse` if it leaves out zeros. |
 | Your own plan | `file.plan([(variable, number), …])`, with each variable once. For a family, that list is `keys.map(key => (make.at(key), amounts[key]))`. |
@@ -81,6 +82,47 @@ demo/main.stet is a larger example, with tuples for keys.
 A number is an Int, an F64 or a Decimal, except that a tolerance has to be an F64. Each stands for the decimal that it prints as, and the package's arithmetic never rounds, so `0.1 x + 0.2 x - 0.3 x` cancels. A solver still has tolerances, so keep bounds tight and coefficients of similar sizes.
 
 For a large model, give `sum`, `maximum`, `all_of` and `any_of` whole lists. In a loop, write `total.plus(term)`, since `term.plus(total)` copies the total. `exactly_when` states both of its sides twice, so a chain of them doubles at each link. Give each link a binary and a constraint of its own.
+
+## Asking what if
+`set_bounds` replaces the bounds of one variable, or one key of a family, as often as you like. What if the line could make 150 chairs in place of 100?
+
+```stet
+import planning/lpmodel { Model, binary, continuous }
+
+fn main() {
+  var model = Model()
+  chairs = model.variable("chairs", continuous(0, 100))
+  open = model.variable("open", binary)
+  model.add("setup", chairs.above(0).implies(open.equal_to(1)))
+  today = model.to_lp(:maximize(chairs))
+
+  model.set_bounds(chairs, 0, 150)
+  what_if = model.to_lp(:maximize(chairs))
+  Console.print(what_if.text)
+
+  busy = what_if.plan([(chairs, 150), (open, 1)])
+  Console.print("what if: {what_if.check(busy).findings.size} findings")
+  for finding in today.check(busy).findings { Console.print("today: {finding}") }
+}
+```
+```text
+Maximize
+ objective: chairs
+Subject To
+ setup: chairs - 150 open <= 0
+Bounds
+ 0 <= chairs <= 150
+Binaries
+ open
+End
+
+what if: 0 findings
+today: variable chairs = 150 misses its allowed values by 50
+```
+
+Bounds are given, rounded and refused as in a declaration. Equal ones fix the variable, and `infinity` or `-infinity` leaves a side open. A continuous variable stays continuous, and an integer or a binary stays an integer. An expression such as `chairs.times(2)` is refused with `:bounds_on_expression`, and another model's variable with `:unknown_variable`.
+
+The next file has your constraints rewritten with the new bounds, as the 150 in setup shows. If one can't be, it's `to_lp` that refuses. Here, leaving chairs with no upper bound would give `:missing_bound` until you set one again. Files that you've already made stay as they were.
 
 ## Reading a solver's text
 - **`:plain`** has a name and a value on each line, and skips lines that start with #. Every declared variable has to appear.
@@ -130,26 +172,28 @@ model.add("shift", minutes.at_least(480).implies(overtime.equal_to(1)))
 A *plan* gives a value to each variable. The proofs cover every plan whose values are fractions, which includes all finite floats. They're about calls that return, and they rely on the claims of Stet's `std` and `big`. What they say about families is proved for Int keys and the demo's.
 
 Proved:
-- **Rewriting keeps exactly the feasible plans.** Once a constraint is accepted, the helpers can satisfy the rows for just those plans that were allowed before and that the condition is true of. That takes in the totals of like terms, the bounds of sums, the constants derived from them, maximums, and moving a strict comparison's limit. The claim is on `Model.add`.
+- **Rewriting keeps exactly the feasible plans.** Once a constraint is accepted, the helpers can satisfy the rows for just those plans that were allowed before and that the condition is true of. That takes in the totals of like terms, the bounds of sums, the constants derived from them, maximums, and moving a strict comparison's limit. The claims are on `Model.add` and `Model.program`.
 - **The objective keeps its value.** Adding a goal loses no plan and lets none in, and the best that the helpers can make of a plan is its true value.
 - **A declaration limits just its own variables,** each to its domain, and no constraint is lost. That `variables_by` passes on the domains that your closure returns is only tested.
+- **New bounds change just their own variable.** It takes the values that it would if it had been declared with them, keeps its key, and stays integer or continuous. No constraint is lost, and the next file's rows allow exactly the plans that are within the new bounds and keep every constraint.
 - Expressions, comparisons and logic mean what their names say, with no rounding, and rounding an integer's bounds inward changes none of its values. Reading your numbers as decimals is only tested, as are the one-line functions in lpmodel.stet.
 - **A strict comparison is never written with too fine a step.** A plan that it forbids misses the moved limit by at least 0.00001, and by at least 1e-12 of the size of the constant. That's with each maximum at its true value, and the rows that hold a maximum there may be missed by less.
-- **The text has just the words of those rows,** the objective and the domains, in order: each heading, name, sign, number and comparison. This stops short of whether a number's printed digits read back as its value, and of where lines break.
+- **The text has just the words of those rows,** the objective and the domains, in order: each heading, name, sign, number and comparison. This stops short of whether a number's printed digits read back as its value, and of where lines break. Helpers from before a change of bounds are left out, and it's checked on every call that no row uses one.
 - The names of a file's columns, rows and objective are all different, and no variable's name is printed twice in a row or the objective. Each starts with a letter or `_`, and has only letters, digits and `_(),.`.
 - **A value is read back under the right key.** Each key has a column of its own, and gets the value that the answer has for that column's printed name. An expression is worked out exactly from those values. In your own plan, each variable gets the value that you list it with. Reading a solver's text, and converting values from and to floats, are only tested.
 - **With a tolerance of 0, a report is empty exactly when the model allowed the plan** at the time that the file was made.
 - **Checking moves no value by more than the tolerance,** and a plan that the model allows passes unchanged at every tolerance.
-- A declaration or a constraint that's refused leaves the model as it was.
+- A declaration, a constraint or a change of bounds that's refused leaves the model as it was.
 
 Only tested:
 - **What's accepted and what's refused.** The proofs would hold if too much were refused. In thousands of generated models, a refusal has to name a variable that lacks a bound, or a step, that the condition's wording needs. With every other fault mended it's still refused, and with that one mended too, the rows depend on it. A bound that's one of several which would do only has to matter while some of the others stay missing.
 - A strict comparison's step is the largest one that fits, so it's refused no sooner than it has to be. One that's accepted allows the same plans when its rows are read as floats, with a tolerance. That's tried on thousands of generated rules, whose variables have narrow ranges and whose maximums aren't scaled. It can fail for others, which NOTES.md lists.
 - The whole way from your numbers to the text, including what the proofs leave out. For thousands of generated models, with decimals of many sizes and with constraints, a goal or both, an exact judge reads the text and searches for helper values at sampled plans. It shares only `big` with the package.
 - **The rest of a report:** which other plans pass at a tolerance above 0, where their values move to, each finding's miss, order, number, variables and printed line, and the goal's value. For thousands of generated models, a slow auditor works out the cleaned plan and the findings from the rules' wording. Which texts, plans and tolerances are refused is tested on examples.
+- **A file that you've made keeps its text and its reports** when bounds change. It holds its own copy of the model, and that's tried on thousands of generated changes. If the variables were declared first, such changes also have to give the very text, or the refusal, that building the model again would. Which bounds are refused, and that a variable keeps its name in the text, are tested on examples.
 - `meanings` describes each name, a refusal tells apart keys that print differently, and another model's variable is refused unless it has the same name and position as one of yours.
 - No name is a keyword, reads as an exponent or an infinity, or is too long. No line is too long, and no number is too long or too large.
-- **Another program can use the package with no trust and no permissions.** test/other_program.sh adds it to a new program, and from there runs the first example above, the demo and everything in tests/. The example has to print just what's shown.
+- **Another program can use the package with no trust and no permissions.** test/other_program.sh adds it to a new program, and from there runs the first example above, the what-if, the demo and everything in tests/. Both examples have to print just what's shown.
 - Extending an expression doesn't copy it, and a file's size keeps in step with a wide or deep mix of `all_of` and `any_of`.
 
 No real solver has read these files yet, and the tests' answers weren't taken from one.

@@ -7,20 +7,25 @@ package=$PWD
 scratch=$(mktemp -d)
 trap 'rm -rf "$scratch"' EXIT
 
-# Prints README.md's first block of code in this language.
+# Prints README.md's first block of code in this language, after this heading.
 first_block() {
-  awk -v fence='```'"$1" '$0 == fence { on = 1; next } on && $0 == "```" { exit } on' \
-    "$package/README.md"
+  awk -v fence='```'"$1" -v heading="$2" '
+    $0 == heading { found = 1 }
+    found && $0 == fence { on = 1; next }
+    on && $0 == "```" { exit }
+    on' "$package/README.md"
 }
 
 stet new "$scratch/planner" tool empty
 cd "$scratch/planner"
 stet add "$package" planning/lpmodel
 
-# README.md's first example prints just what's shown below it.
-first_block stet > src/main.stet
-stet run > "$scratch/printed"
-first_block text | diff -u - "$scratch/printed"
+# README.md's programs print just what's shown below them.
+for heading in '# lpmodel' '## Asking what if'; do
+  first_block stet "$heading" > src/main.stet
+  stet run > "$scratch/printed"
+  first_block text "$heading" | diff -u - "$scratch/printed"
+done
 
 # A missing grant is only an error in a function that the program reaches. So the demo runs from
 # here too, and so does everything in tests/, which has to call each public function.
