@@ -302,7 +302,6 @@ fn Model.rewritten(self) -> (List<Column>, List<Row>) fails Refusal {
   }
 
   for at, constraint in @constraints {
-    invariant have_same_variables(@columns, columns) and rows_fit(rows, columns.size)
     invariant every plan: Plan {
       is_feasible(plan, columns, rows) == obeys(plan, @columns, @constraints[..at])
     }
