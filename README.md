@@ -120,7 +120,7 @@ what if: 0 findings
 today: variable chairs = 150 misses its allowed values by 50
 ```
 
-Bounds are given, rounded and refused as in a declaration. Equal ones fix the variable, and `infinity` or `-infinity` leaves a side open. A continuous variable stays continuous, and an integer or a binary stays an integer. An expression such as `chairs.times(2)` is refused with `:bounds_on_expression`, and another model's variable with `:unknown_variable`.
+Bounds are given, rounded and refused as in a declaration. Equal ones fix the variable, and `infinity` or `-infinity` leaves a side open. A continuous variable stays continuous, and an integer or a binary stays an integer. An expression such as `chairs.times(2)` is refused with `:bounds_on_expression`, and another model's variable with `:unknown_variable`. But if that variable has the same name and position as one of this model's, as when one function builds both models, it's taken for this model's own.
 
 The next file has your constraints rewritten with the new bounds, as the 150 in setup shows. If one can't be, it's `to_lp` that refuses. Here, leaving chairs with no upper bound would give `:missing_bound` until you set one again. Files that you've already made stay as they were.
 
@@ -169,24 +169,24 @@ model.add("shift", minutes.at_least(480).implies(overtime.equal_to(1)))
 ```
 
 ## What's proved and what's tested
-A *plan* gives a value to each variable. The proofs cover every plan whose values are fractions, which includes all finite floats. They're about calls that return, and they rely on the claims of Stet's `std` and `big`. What they say about families is proved for Int keys and the demo's.
+A *plan* gives a value to each variable. The proofs cover every plan whose values are fractions, which includes all finite floats. They're about calls that return, and they rely on the claims of Stet's `std` and `big`. What they say about families is proved for two types of key: Ints, and the pairs in the demo.
 
 Proved:
 - **Rewriting keeps exactly the feasible plans.** Once a constraint is accepted, the helpers can satisfy the rows for just those plans that were allowed before and that the condition is true of. That takes in the totals of like terms, the bounds of sums, the constants derived from them, maximums, and moving a strict comparison's limit. The claims are on `Model.add` and `Model.program`.
 - **The objective keeps its value.** Adding a goal loses no plan and lets none in, and the best that the helpers can make of a plan is its true value.
 - **A declaration limits just its own variables,** each to its domain, and no constraint is lost. That `variables_by` passes on the domains that your closure returns is only tested.
 - **New bounds change just their own variable.** It takes the values that it would if it had been declared with them, keeps its key, and stays integer or continuous. No constraint is lost, and the next file's rows allow exactly the plans that are within the new bounds and keep every constraint.
-- Expressions, comparisons and logic mean what their names say, with no rounding, and rounding an integer's bounds inward changes none of its values. Reading your numbers as decimals is only tested, as are the one-line functions in lpmodel.stet.
-- **A strict comparison is never written with too fine a step.** A plan that it forbids misses the moved limit by at least 0.00001, and by at least 1e-12 of the size of the constant. That's with each maximum at its true value, and the rows that hold a maximum there may be missed by less.
-- **The text has just the words of those rows,** the objective and the domains, in order: each heading, name, sign, number and comparison. This stops short of whether a number's printed digits read back as its value, and of where lines break. Helpers from before a change of bounds are left out, and it's checked on every call that no row uses one.
-- The names of a file's columns, rows and objective are all different, and no variable's name is printed twice in a row or the objective. Each starts with a letter or `_`, and has only letters, digits and `_(),.`.
+- **Arithmetic and logic are exact.** `plus`, `minus`, `times`, `negated`, `abs`, the comparisons, `implies` and `exactly_when` mean what their names say. So does the code behind `constant`, `sum`, `maximum`, `minimum` and the domains, though the one-line functions that you call it by are only tested. Rounding an integer's bounds inward changes none of its values. That `all_of` means all and `any_of` means any is only tested, as is reading your numbers as decimals.
+- **A strict comparison is never written with too fine a step.** A plan that it forbids misses the moved limit by at least 0.00001, and by at least 1e-12 of the size of the constant that its terms are compared with. That doesn't prove that a solver will reject the plan. It may still let one in if a maximum is scaled up, if a large constant is inside one, as in `abs(n - 1e17) < 1`, or if an if-then has wide bounds. So check its answer.
+- **The text states the rows, the objective and the domains, and nothing else.** Each heading, name, sign, number and comparison is there, in order. That a number's printed digits read back as its value is only tested, as is where lines break. Helpers from before a change of bounds are left out, and it's checked on every call that no row uses one.
+- The names of a file's columns, rows and objective are all different, and no variable's name is printed twice in a row or the objective. Each starts with a letter or `_`, and has only letters, digits and `_(),.`. That a name spells out your own name and key, as `make(chair)` does, is only tested.
 - **A value is read back under the right key.** Each key has a column of its own, and gets the value that the answer has for that column's printed name. An expression is worked out exactly from those values. In your own plan, each variable gets the value that you list it with. Reading a solver's text, and converting values from and to floats, are only tested.
 - **With a tolerance of 0, a report is empty exactly when the model allowed the plan** at the time that the file was made.
 - **Checking moves no value by more than the tolerance,** and a plan that the model allows passes unchanged at every tolerance.
 - A declaration, a constraint or a change of bounds that's refused leaves the model as it was.
 
 Only tested:
-- **What's accepted and what's refused.** The proofs would hold if too much were refused. In thousands of generated models, a refusal has to name a variable that lacks a bound, or a step, that the condition's wording needs. With every other fault mended it's still refused, and with that one mended too, the rows depend on it. A bound that's one of several which would do only has to matter while some of the others stay missing.
+- **What's accepted and what's refused.** The proofs would hold if too much were refused. In thousands of generated models, each refusal has to name a bound or a step that the condition really needs. If any one of several bounds would do, it may name any of them.
 - A strict comparison's step is the largest one that fits, so it's refused no sooner than it has to be. One that's accepted allows the same plans when its rows are read as floats, with a tolerance. That's tried on thousands of generated rules, whose variables have narrow ranges and whose maximums aren't scaled. It can fail for others, which NOTES.md lists.
 - The whole way from your numbers to the text, including what the proofs leave out. For thousands of generated models, with decimals of many sizes and with constraints, a goal or both, an exact judge reads the text and searches for helper values at sampled plans. It shares only `big` with the package.
 - **The rest of a report:** which other plans pass at a tolerance above 0, where their values move to, each finding's miss, order, number, variables and printed line, and the goal's value. For thousands of generated models, a slow auditor works out the cleaned plan and the findings from the rules' wording. Which texts, plans and tolerances are refused is tested on examples.
