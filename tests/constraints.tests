@@ -43,6 +43,14 @@ test "a constraint with a number that solvers can't hold is refused" {
   expect model.add("cap", x.at_least(1e20)) fails :too_large("cap", _)
 }
 
+test "a limit that's too large is given with its own sign" {
+  var model = Model()
+  x = model.variable("x", continuous(0, 10))
+  expect model.add("cap", x.at_most(1e21)) fails :too_large("cap", "1000000000000000000000")
+  expect model.add("cap", x.at_least(1e21)) fails :too_large("cap", "1000000000000000000000")
+  expect model.add("cap", x.at_least(-1e21)) fails :too_large("cap", "-1000000000000000000000")
+}
+
 test "discounting over forty years doesn't give a file that readers can't take" {
   var model = Model(), worth = constant(0)
   years = List.filled_by(40, year => year)
