@@ -102,3 +102,19 @@ test "a number below 1e20 is written in any place, and no larger one is" {
     expect text_with(sign * half, sign * half, place, 1) fails :too_large(_, _)
   }
 }
+
+// Returns the sign that a reader gives to the first number that has these digits.
+fn sign_of_first(digits: Str, text: Str) -> Str {
+  (before, after) = text.cut_text(digits)
+  expect after is not none
+  if before.trim_end().ends_with("-") { "-" } else { "" }
+}
+
+test "a number that's too large has the sign that the file gives a smaller one in its place" {
+  (place, sign) = (each(Place.all.filter(one => one != :helper_bounds)), each(1.0, -1.0))
+  text = text_with(sign * 4.9e19, sign * 4.9e19, place, 1)
+  expected = sign_of_first("98000000000000000000", text) + "180000000000000000000"
+
+  given = text_with(sign * 9e19, sign * 9e19, place, 1) catch :too_large(_, number) { number }
+  expect given == expected
+}
