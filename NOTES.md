@@ -34,6 +34,7 @@
 - Helpers are shared within a constraint, and not between constraints.
 - A part that takes several rows, and is let off by any of more than 32 binaries, gets one binary of its own, so that those aren't repeated in each row.
 - A helper is written without a bound that a file can't hold. It's only refused if a row's constant has to be derived from that bound.
+- A number that's too large is given as the file would have held it. For a row's limit, that's with the terms on the left and the limit on the right.
 - A name keeps ASCII letters, digits and `_(),.`, loses its quotation marks, has `_` for anything else, and is cut at 80 characters before any suffix. One that a reader could take for a keyword or a number, such as `end`, `energy` or `inflow`, begins with `_`.
 - A key is put in parentheses, unless every key of its family prints with its own, as tuples do.
 - No line has more than 510 characters.

@@ -45,6 +45,9 @@ internal table Sense | symbol: Str {
 // Compares a sum with zero.
 internal data Row { label: Text, meaning: Meaning, sum: Linear, sense: Sense }
 
+// The number that the text compares the row's terms with.
+fn Row.limit(self) -> Number { @sum.constant.negated() }
+
 internal table Direction | heading: Str {
   minimize               | "Minimize"
   maximize               | "Maximize"
@@ -94,9 +97,14 @@ internal fn check_size(number: Number, within: Str) {
   if size > longest_number { fail Refusal.too_long(within, size) }
 }
 
-internal fn check_sizes(sum: Linear, within: Str) {
-  for term in sum.terms { check_size(term.coefficient, within) }
-  check_size(sum.constant, within)
+internal fn Row.check_sizes(self) {
+  for term in @sum.terms { check_size(term.coefficient, @label) }
+  check_size(@limit(), @label)
+}
+
+internal fn check_objective_sizes(objective: Linear) {
+  for term in objective.terms { check_size(term.coefficient, objective_label) }
+  check_size(objective.constant, objective_label)
 }
 
 internal fn Column.check_bounds(self) {
@@ -227,7 +235,7 @@ fn add_rows(edit text: Text, rows: [Row], row_names: [Text], column_names: [Text
 
   for at, row in rows {
     add_sum(edit text, row_names[at], row.sum, column_names)
-    add_limit(edit text, row.sense, row.sum.constant.negated())
+    add_limit(edit text, row.sense, row.limit())
   }
 }
 

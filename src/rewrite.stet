@@ -16,7 +16,7 @@ import ./feasibility {
 }
 import ./formula { Formula }
 import ./linear { Linear, Term, all_fit, greatest_of_sums, total_of_sums }
-import ./lp_text { Column, Direction, Row, Sense, check_sizes, objective_label }
+import ./lp_text { Column, Direction, Row, Sense, check_objective_sizes, objective_label }
 import ./number { one, zero }
 import ./plans { Plan }
 import ./ratio { Ratio, whole }
@@ -105,7 +105,7 @@ internal fn rewrite_objective(
 
   var rewriter = Rewriter(objective_label, known)
   sum = rewriter.linear(objective)
-  check_sizes(sum, objective_label)
+  check_objective_sizes(sum)
   side: Side = if direction == :minimize { :lower } else { :upper }
   spec before = rewriter
   rewriter.note_gain(sum, side)
@@ -426,10 +426,11 @@ fn Rewriter.add_row(edit self, take sum: Linear, sense: Sense) {
     }
   }
 
-  check_sizes(sum, @scope.constraint)
-  if sense != :at_least { @note_gain(sum, :lower) }
-  if sense != :at_most { @note_gain(sum, :upper) }
-  @rows.push(Row { label: @scope.constraint, meaning: :row(@scope.constraint), sum, sense })
+  row = Row { label: @scope.constraint, meaning: :row(@scope.constraint), sum, sense }
+  row.check_sizes()
+  if sense != :at_least { @note_gain(row.sum, :lower) }
+  if sense != :at_most { @note_gain(row.sum, :upper) }
+  @rows.push(row)
   proof row_is_valid(old self, self, @rows[@rows.size - 1])
 }
 
