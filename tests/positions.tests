@@ -1,7 +1,9 @@
 // Carries variables and plans between models that declare the same variables.
 
 import lpmodel { Expr, LpFile, Model, constant, continuous, integer, maximum }
+import ./dice { Dice }
 import ./helpers { misses }
+import ./rules { Name }
 
 // Returns the file and its second variable. Overtime only needs a helper if the top is above 40.
 fn week(top: Int, second_name: Str) -> (LpFile, Expr) {
@@ -28,4 +30,44 @@ test "a model with another variable in that position refuses the plan" {
   (file, _) = week(each(40, 60), "crews")
   (other, _) = week(each(40, 60), "trucks")
   expect other.check(file.read_text("hours 40\ncrews 1", :plain)) fails :unknown_variable("crews")
+}
+
+// Declares the usual variables with drawn bounds, and adds a drawn constraint after each.
+fn drawn_model(edit dice: Dice) -> (Model, List<Expr>) {
+  var model = Model(), variables = List<Expr>()
+  for at, range in dice.ranges() {
+    variables.push(range.declare(Name.all[at].name, edit model))
+    so_far = List.filled_by(Name.all.size, name => variables[name % variables.size])
+
+    // A constraint that's refused leaves the model as it was, which serves as well.
+    model.add("rule", dice.rule(1).stated(so_far)) catch _ {}
+  }
+
+  (model, variables)
+}
+
+// Gives the variables to each call that takes one, and returns all that comes back.
+fn answers(take model: Model, variables: [Expr]) -> List<Text> {
+  file = model.to_lp()
+  plan = file.plan(List.filled_by(variables.size, at => (variables[at], at)))
+  for at, variable in variables {
+    model.set_bounds(variable, at, at)
+    model.add("cap", variable.at_most(at))
+  }
+
+  ["{file.check(plan).findings}", model.to_lp(:minimize(variables[3])).text]
+}
+
+test "models that declare the same variables share them, whatever their constraints and bounds" (
+  seed: u64,
+) {
+  var dice = Dice(seed, :halves)
+  (model, own) = drawn_model(edit dice)
+  (other, others) = drawn_model(edit dice)
+  expect answers(model, others) == answers(model, own)
+
+  text = Name.all.map(name => "{name.name} {Int(name)}").join("\n")
+  (file, plan) = (model.to_lp(), other.to_lp().read_text(text, :plain))
+  expect "{file.check(plan).findings}" == "{file.check(file.read_text(text, :plain)).findings}"
+  for at, variable in own { expect plan.value(variable) == F64(at) }
 }
