@@ -1,8 +1,7 @@
 # Notes
 
 ## Open questions about the spec
-- When should new bounds be refused if a constraint that I've already added can't be written with them, as when they take away a bound that it needs? For now `set_bounds` accepts them, and `to_lp` refuses until they're mended. So the order of several changes doesn't matter, and a change doesn't have to rewrite a large constraint.
-- Is it enough that `set_bounds` tells another model's variable by its name and position, as every other call does? One that matches in both is taken for this model's own, so that a copy of a model works with the original's variables.
+None.
 
 ## Rules that must always hold
 1. The file allows exactly the plans that my model allows: none is lost, and none is let in.
@@ -18,11 +17,12 @@
 11. Another program can add the package and use all that README.md describes, without trusting it or granting it anything.
 12. Changing one variable's bounds changes those of none of my other variables.
 13. A file that I've already made keeps its text, and gives the same reports.
+14. Whether a plan fits a file depends only on the variables that I declared, and never on constraints or bounds.
 
 ## Other rules
 - An integer variable's bounds are rounded inward, and bounds that leave no value are refused.
 - A variable's or family's name can be declared once, and a key once in its family. Constraints may share a name.
-- A variable from another model is refused, unless this model declared one in the same position whose name prints the same with its key, as a copy of that model has. A helper never counts.
+- A variable from another model is refused, unless this model declared one in the same position whose name prints the same with its key, as a copy of that model has. A position counts only the variables that I declared, and a helper is never taken for one.
 - A plain linear constraint is always written as one row. Parts of other conditions that the bounds decide are dropped, and a condition that can never hold becomes a row that can't, such as `0 x >= 1`.
 - A strict comparison's step and constant are taken after like terms are collected, and before its limit is moved. A maximum's step counts its arguments' constants too, so `maximum([n, 2.5])` has a step of 0.5.
 - The bounds make a strict comparison irrelevant only if it's dropped. Each part of a constraint's outermost `all_of` is written, and so can be refused, even if another part can never hold.
@@ -45,7 +45,7 @@
 - CBC's status is on the first line that isn't blank, and is given with one space between its words. One that has no plan is refused before any number is read. A text with no such line is refused as line 1.
 - CBC's index has to be digits, and its objective value and last column finite numbers. None of them is used.
 - My own plan gives values to variables. Any other expression there, such as `2 x`, is refused with its position in the list, from 1.
-- A plan from another file can be checked if it has just this file's variables. Otherwise it's refused, naming one that's missing or extra.
+- A plan from another file can be checked if it has just this file's variables, declared in the same order. Otherwise it's refused, naming one that's missing or extra.
 - A strict comparison whose sides are equal is broken, with a miss of 0.
 - A negated if-then is an all-of: its if, and its negated then. Negating anything twice gives it back, so an if-then still has its then's miss.
 - A finding lists every variable that its constraint mentions, even one that cancels or is in a part that holds.
@@ -53,6 +53,8 @@
 - A printed finding escapes line breaks and other control characters in names and keys. Its fields have them as I wrote them.
 
 ### Settled by the owner
+- `set_bounds` accepts new bounds even if a constraint that I've already added can't be written with them, and `to_lp` refuses until they're mended. So the order of several changes doesn't matter.
+- `set_bounds` tells another model's variable by its name and position, as every other call does. One that matches in both is taken for this model's own.
 - A value in a solver's text is read as the nearest float, and stands for the decimal that this prints as: 0.10000000000000001 is 0.1, and 1e-999 is 0. An Int or a Decimal in my own plan keeps every digit.
 - "If x >= 5 then …" is refused when x is continuous, naming x. No edge is moved by an epsilon.
 - A number that's too long is refused, and never written as its nearest float.

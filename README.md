@@ -120,7 +120,7 @@ what if: 0 findings
 today: variable chairs = 150 misses its allowed values by 50
 ```
 
-Bounds are given, rounded and refused as in a declaration. Equal ones fix the variable, and `infinity` or `-infinity` leaves a side open. A continuous variable stays continuous, and an integer or a binary stays an integer. An expression such as `chairs.times(2)` is refused with `:bounds_on_expression`, and another model's variable with `:unknown_variable`. But if that variable has the same name and position as one of this model's, as when one function builds both models, it's taken for this model's own.
+Bounds are given, rounded and refused as in a declaration. Equal ones fix the variable, and `infinity` or `-infinity` leaves a side open. A continuous variable stays continuous, and an integer or a binary stays an integer. An expression such as `chairs.times(2)` is refused with `:bounds_on_expression`, and another model's variable with `:unknown_variable`. But if that variable has the same name and position as one of this model's, as when one function builds both models, it's taken for this model's own. A position counts only the variables that you declared.
 
 The next file has your constraints rewritten with the new bounds, as the 150 in setup shows. If one can't be, it's `to_lp` that refuses. Here, leaving chairs with no upper bound would give `:missing_bound` until you set one again. Files that you've already made stay as they were.
 
@@ -130,7 +130,11 @@ The next file has your constraints rewritten with the new bounds, as the 150 in 
 
 Spaces or tabs separate fields, blank lines are skipped, and Windows line ends are fine. Values are read as floats. A line that doesn't fit, a value that isn't finite or a repeated name is refused with `:bad_line`, which has the line's number, counting every line from 1.
 
+**A solver's text belongs only to the file that it answers.** Keys such as A+ and A- are told apart there only by their order, as `stock(A_)` and `stock(A_).2`. A file that has them the other way round would read the text with their values swapped, and no refusal. So read a text with its own file, and give the `Solution` to any other.
+
 ## Checking a plan
+A plan fits any file whose model declared the same variables in the same order, whatever its constraints and bounds.
+
 `check` uses your constraints as you'd stated them when the file was made, even those that the bounds decided. It ignores helpers, and its arithmetic is exact. The tolerance is 0.00001 unless you give another, which has to be a float that's at least 0 and below 0.5. You can write it as `0`, and it stands for the decimal that it prints as.
 
 1. A value within the tolerance of one that its variable allows moves to the nearest such value. Any other stays, and is reported with that distance as its *miss*.

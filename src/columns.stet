@@ -3,7 +3,7 @@
 import ./expr { Expr, Quantity, Variable }
 import ./feasibility { is_bit, is_in_domain, is_in_domains, is_zero_or_one, share_variables }
 import ./linear { Linear, Term, all_fit, greatest_of_sums, total_of_sums }
-import ./lp_text { Column, check_size, declares }
+import ./lp_text { Column, check_size, find_column }
 import ./number { Number, greatest, one, zero }
 import ./plans { Plan }
 import ./ratio { Ratio, whole }
@@ -16,6 +16,8 @@ part proofs/bounds, proofs/helpers
 internal type Columns {
   internal readonly constraint: Str,
   internal readonly known: [Column],
+  // The column of each declared variable, by its position.
+  declared: [Size],
   internal readonly helpers: List<Column> = [],
   // The helpers that stand for maximums, by column. Each comes after those in its arguments.
   internal readonly maximums: Map<Size, Maximum> = Map(),
@@ -135,10 +137,10 @@ internal spec fn Columns.completes(self, solved: Plan, plan: Plan) -> Bool {
   @is_true_to(solved) and share_variables(solved, plan, @known)
 }
 
-internal fn Columns.new(constraint: Str, known: [Column]) -> Columns {
+internal fn Columns.new(constraint: Str, known: [Column], declared: [Size]) -> Columns {
   claim result.is_valid() and result.known == known and result.helpers.is_empty()
 
-  Columns { constraint, known }
+  Columns { constraint, known, declared }
 }
 
 internal fn Columns.at(self, column: Size) -> read Column {
@@ -362,17 +364,16 @@ fn Columns.common_step(self, arguments: [Linear]) -> Step {
 }
 
 fn Columns.find(self, variable: Variable) -> Size {
-  claim if succeeds { result == variable.column and result < @known.size }
+  claim if succeeds { result < @known.size }
   claim if succeeds {
     every solved: Plan {
       every plan: Plan {
-        if share_variables(solved, plan, @known) { solved.at(result) == plan.at(result) }
+        if share_variables(solved, plan, @known) { solved.at(result) == plan.at(variable.position) }
       }
     }
   }
 
-  if not declares(@known, variable) { fail Refusal.unknown_variable(variable.label) }
-  variable.column
+  find_column(variable, @known, @declared)
 }
 
 // Returns a number that the sum can't pass on this side while each column is within its bounds.

@@ -68,11 +68,11 @@ pub fn Condition.negated(self) -> Condition {
   Condition { form, is_from_if_then: @is_from_if_then }
 }
 
-// Adds the column of each variable that the condition mentions.
-internal fn Condition.add_columns_to(self, edit columns: Set<Size>) {
+// Adds the position of each variable that the condition mentions.
+internal fn Condition.add_positions_to(self, edit positions: Set<Size>) {
   match @form {
-    :comparison(difference, _) => difference.add_columns_to(edit columns)
-    :all_of(parts) | :any_of(parts) => for part in parts { part.add_columns_to(edit columns) }
+    :comparison(difference, _) => difference.add_positions_to(edit positions)
+    :all_of(parts) | :any_of(parts) => for part in parts { part.add_positions_to(edit positions) }
   }
 }
 

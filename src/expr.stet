@@ -38,8 +38,9 @@ every other Numeric is Operand {
   fn to_expr(self) -> Expr { constant(self) }
 }
 
-// The label lets a model tell its own variable from another model's in the same column.
-internal data Variable { column: Size, label: Text }
+// The position counts the variables that were declared before this one, and no helpers. The label
+// lets a model tell its own variable from another model's in the same position.
+internal data Variable { position: Size, label: Text }
 
 // A maximum has at least one argument. A minimum is written as a maximum.
 internal type Quantity = variable(Variable) | maximum(List<Expr>) | abs(Expr)
@@ -56,7 +57,7 @@ internal spec fn Expr.value(self, plan: Plan) -> Ratio {
 
 internal spec fn Quantity.value(self, plan: Plan) -> Ratio {
   match self {
-    :variable(variable) => plan.at(variable.column)
+    :variable(variable) => plan.at(variable.position)
     :maximum(arguments) => greatest_of_first(arguments, arguments.size, plan)
     :abs(argument) => argument.value(plan).abs()
   }
@@ -76,7 +77,7 @@ internal spec fn greatest_of_first(arguments: [Expr], count: Int, plan: Plan) ->
 }
 
 internal fn Expr.of_variable(take variable: Variable) -> Expr {
-  claim every plan: Plan { result.value(plan) == plan.at(variable.column) }
+  claim every plan: Plan { result.value(plan) == plan.at(variable.position) }
 
   Expr.of_quantity(:variable(variable))
 }
@@ -84,7 +85,7 @@ internal fn Expr.of_variable(take variable: Variable) -> Expr {
 // Returns none unless the expression is just one variable.
 internal fn Expr.as_variable(self) -> Variable? {
   claim if result is some(variable) {
-    every plan: Plan { @value(plan) == plan.at(variable.column) }
+    every plan: Plan { @value(plan) == plan.at(variable.position) }
   }
 
   [term] = @terms else return none
@@ -92,12 +93,12 @@ internal fn Expr.as_variable(self) -> Variable? {
   if term.coefficient == one and @constant.is_zero() { variable } else { none }
 }
 
-internal fn Expr.add_columns_to(self, edit columns: Set<Size>) {
+internal fn Expr.add_positions_to(self, edit positions: Set<Size>) {
   for term in @terms {
     match term.quantity {
-      :variable(variable) => columns.add(variable.column)
-      :maximum(arguments) => for argument in arguments { argument.add_columns_to(edit columns) }
-      :abs(argument) => argument.add_columns_to(edit columns)
+      :variable(variable) => positions.add(variable.position)
+      :maximum(arguments) => for argument in arguments { argument.add_positions_to(edit positions) }
+      :abs(argument) => argument.add_positions_to(edit positions)
     }
   }
 }

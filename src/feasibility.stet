@@ -39,13 +39,25 @@ internal spec fn satisfies(plan: Plan, rows: [Row]) -> Bool {
   every row in rows { has_sign(row.sum.value(plan), row.sense) }
 }
 
-// Says that two plans give each declared variable the same value, whatever their helpers hold.
-internal spec fn share_variables(plan: Plan, other: Plan, columns: [Column]) -> Bool {
+// Says that each declared variable's column holds the value that the planner's plan gives it.
+internal spec fn share_variables(solved: Plan, plan: Plan, columns: [Column]) -> Bool {
   opaque
 
   every at, column in columns {
-    if column.meaning is :variable(_, _) { plan.at(at) == other.at(at) }
+    if column.meaning is :variable(_, _) { solved.at(at) == plan.at(column.position) }
   }
+}
+
+// Says that the declared variables' positions count them from 0, and `declared` has their columns.
+internal spec fn are_numbered(columns: [Column], declared: [Size]) -> Bool {
+  (every at, column in columns {
+    if column.meaning is :variable(_, _) { declared.get(column.position) == at }
+  })
+    and every position, at in declared {
+      at < columns.size
+        and columns[at].meaning is :variable(_, _)
+        and columns[at].position == position
+    }
 }
 
 // Says that `later` has the same declared variables in the same columns, whatever its helpers are.

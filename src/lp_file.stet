@@ -28,7 +28,19 @@ internal spec fn LpFile.allows(self, plan: Plan) -> Bool {
 
 spec fn has_one_name_each(declared: Map<Text, Variable>) -> Bool {
   every name, variable in declared {
-    every other_name, other in declared { name == other_name or variable.column != other.column }
+    every other_name, other in declared {
+      name == other_name or variable.position != other.position
+    }
+  }
+}
+
+spec fn have_own_positions(columns: [Column]) -> Bool {
+  every at, column in columns {
+    every other_at, other in columns {
+      if column.is_declared() and other.is_declared() and at != other_at {
+        column.position != other.position
+      }
+    }
   }
 }
 
@@ -39,11 +51,7 @@ internal spec fn is_indexed_by(
   column_names: [Text],
 ) -> Bool {
   columns.size <= column_names.size and every at, column in columns {
-    if column.meaning is :variable(_, _) {
-      declared.get(column_names[at]) is some(variable)
-        and variable.column == at
-        and variable.label == column.label
-    }
+    if column.meaning is :variable(_, _) { declared.get(column_names[at]) == column.variable() }
   }
 }
 
@@ -52,9 +60,11 @@ internal fn LpFile.new(
   take constraints: List<Constraint>,
   take goal: Expr?,
 ) -> LpFile {
+  proved require have_own_positions(program.columns)
   claim result.text == program.write().text
   claim is_indexed_by(result.declared, program.columns, program.write().column_names)
-  claim result.stated.columns == program.columns, result.stated.constraints == constraints
+  claim result.stated.columns == program.columns.filter(column => column.is_declared())
+  claim result.stated.constraints == constraints
 
   written = program.write()
   var meanings = Map<Text, Meaning>()
@@ -65,21 +75,26 @@ internal fn LpFile.new(
   for at, row in program.rows { meanings[written.row_names[at]] = row.meaning }
   meanings[written.objective_name] = :objective
   declared = variables_by_name(program.columns, written.column_names)
-  stated = StatedModel { columns: program.columns, constraints, goal }
+  var columns = take program.columns
+  columns.retain(column => column.is_declared())
+  stated = StatedModel { columns, constraints, goal }
   LpFile { text: written.text, meanings, declared, stated }
 }
 
 fn variables_by_name(columns: [Column], column_names: [Text]) -> Map<Text, Variable> {
   proved require are_distinct(column_names), column_names.size == columns.size
+  proved require have_own_positions(columns)
   claim is_indexed_by(result, columns, column_names), has_one_name_each(result)
 
   var declared = Map<Text, Variable>()
   for at, column in columns {
-    invariant every name, variable in declared { column_names.get(variable.column) == name }
-
-    if column.is_declared() {
-      declared[column_names[at]] = Variable { column: at, label: column.label }
+    invariant every name, variable in declared {
+      any done in 0..at {
+        column_names[done] == name and columns[done].declares(variable)
+      }
     }
+
+    if column.is_declared() { declared[column_names[at]] = column.variable() }
   }
 
   declared

@@ -28,11 +28,13 @@ pub type Meaning =
 internal data Column {
   label: Text,
   meaning: Meaning,
+  // A declared variable's position. Any other column leaves this out.
+  position: Size = 0,
   is_integer: Bool = false,
   lower: Number? = none,
   upper: Number? = none,
   // A helper whose rows are gone is left out of the text. It keeps its column and its label, since
-  // those decide the positions and the names of the variables that were declared after it.
+  // those decide the columns and the names of the variables that were declared after it.
   is_retired: Bool = false,
 }
 
@@ -77,10 +79,18 @@ internal fn Column.retired(self) -> Column {
   Column { label: @label, meaning: @meaning, is_retired: true }
 }
 
-internal fn declares(columns: [Column], variable: Variable) -> Bool {
-  columns.get(variable.column) is some(column)
-    and column.is_declared()
-    and column.label == variable.label
+internal fn Column.variable(self) -> Variable { Variable { position: @position, label: @label } }
+
+internal fn Column.declares(self, variable: Variable) -> Bool {
+  @is_declared() and @position == variable.position and @label == variable.label
+}
+
+// Returns a variable's column. `declared` has the column for each position.
+internal fn find_column(variable: Variable, columns: [Column], declared: [Size]) -> Size {
+  claim if succeeds { result < columns.size and columns[result].declares(variable) }
+
+  if declared.get(variable.position) is some(at) and columns[at].declares(variable) { return at }
+  fail Refusal.unknown_variable(variable.label)
 }
 
 // CPLEX, HiGHS and SCIP read a number of this size as infinite, and would solve another model.

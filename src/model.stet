@@ -3,10 +3,10 @@
 import ./condition { Condition }
 import ./expr { Expr, Numeric, Variable }
 import ./feasibility {
-  have_same_variables, is_as_good, is_feasible, is_in_domain, rows_fit, solves,
+  are_numbered, have_same_variables, is_as_good, is_feasible, is_in_domain, rows_fit, solves,
 }
 import ./lp_file { LpFile }
-import ./lp_text { Column, Direction, Program, Row, declares }
+import ./lp_text { Column, Direction, Program, Row, find_column }
 import ./plans { Plan }
 import ./ratio { Ratio, whole }
 import ./refusal { Refusal }
@@ -17,12 +17,16 @@ import ./variables { Domain, Family, Labeler }
 pub type Model {
   declared_names: Set<Text> = Set(),
   columns: List<Column> = [],
+  // The column of each declared variable, by its position.
+  declared: List<Size> = [],
   rows: List<Row> = [],
   constraints: List<Constraint> = [],
   // Rows and helpers are derived from bounds, so these can't be written once a bound has changed.
   are_rows_stale: Bool = false,
 }
   claim rows_fit(@rows, @columns.size)
+  // Positions count just the declared variables, whatever helpers stand between them.
+  claim are_numbered(@columns, @declared)
   // The rows allow the same plans as the constraints that are kept for checking.
   claim every plan: Plan {
     @are_rows_stale or is_feasible(plan, @columns, @rows) == obeys(plan, @columns, @constraints)
@@ -65,12 +69,12 @@ pub fn Model.variable(edit self, name: Str, domain: Domain) -> Expr fails Refusa
   }
 
   claim if succeeds {
-    every plan: Plan { result.value(plan) == plan.at(old @columns.size) }
+    every plan: Plan { result.value(plan) == plan.at(old @declared.size) }
   }
 
   if @declared_names.has(name) { fail :declared_twice(name) }
-  column = domain.column(:variable(name, none), label: name)
-  variable = Variable { column: @columns.size, label: name }
+  variable = Variable { position: @declared.size, label: name }
+  column = domain.column(:variable(name, none), variable)
 
   @declare(name, [column])
   Expr.of_variable(variable)
@@ -85,14 +89,14 @@ pub fn Model.variables<K: Key + Copy + Shown>(
 ) -> Family<K> fails Refusal {
   claim if fails { identical(self, old self) }
   claim if succeeds {
-    every at, key in keys { result.members.get(key)?.column == old @columns.size + at }
+    every at, key in keys { result.members.get(key)?.position == old @declared.size + at }
   }
 
   claim if succeeds {
     every plan: Plan {
       @allows(plan)
         == ((old self).allows(plan)
-          and every at in 0..keys.size { domain.has(plan.at(old @columns.size + at)) })
+          and every at in 0..keys.size { domain.has(plan.at(old @declared.size + at)) })
     }
   }
 
@@ -108,7 +112,7 @@ pub fn Model.variables_by<K: Key + Copy + Shown, E>(
 ) -> Family<K> fails Refusal | E {
   claim if fails { identical(self, old self) }
   claim if succeeds {
-    every at, key in keys { result.members.get(key)?.column == old @columns.size + at }
+    every at, key in keys { result.members.get(key)?.position == old @declared.size + at }
   }
 
   @family(name, keys, keys.map(key => domain_of(key)))
@@ -123,9 +127,9 @@ fn Model.family<K: Key + Copy + Shown>(
   proved require domains.size == keys.size
   claim if fails { identical(self, old self) }
 
-  // Each key gets a new column of its own.
+  // Each key gets a new position of its own.
   claim if succeeds {
-    every at, key in keys { result.members.get(key)?.column == old @columns.size + at }
+    every at, key in keys { result.members.get(key)?.position == old @declared.size + at }
   }
 
   // The plans that are left are exactly those that give each key a value in its own domain.
@@ -133,7 +137,7 @@ fn Model.family<K: Key + Copy + Shown>(
     every plan: Plan {
       @allows(plan)
         == ((old self).allows(plan)
-          and every at, domain in domains { domain.has(plan.at(old @columns.size + at)) })
+          and every at, domain in domains { domain.has(plan.at(old @declared.size + at)) })
     }
   }
 
@@ -142,9 +146,10 @@ fn Model.family<K: Key + Copy + Shown>(
   labeler = Labeler(name, printed)
   var members = Map<K, Variable>(), columns = List<Column>()
   for at, key in keys {
-    column = domains[at].column(:variable(name, printed[at]), labeler.label(printed[at]))
+    variable = Variable { position: @declared.size + at, label: labeler.label(printed[at]) }
+    column = domains[at].column(:variable(name, printed[at]), variable)
     if members.has(key) { fail :declared_twice(column.label) }
-    members[key] = Variable { column: @columns.size + columns.size, label: column.label }
+    members[key] = variable
     columns.push(column)
   }
 
@@ -153,17 +158,21 @@ fn Model.family<K: Key + Copy + Shown>(
 }
 
 fn Model.declare(edit self, name: Str, take columns: List<Column>) {
-  proved require every column in columns { column.meaning is :variable(_, _) }
+  proved require every at, column in columns {
+    column.meaning is :variable(_, _) and column.position == @declared.size + at
+  }
+
   claim @columns == old @columns + columns
   claim every plan: Plan {
     @allows(plan)
       == ((old self).allows(plan)
-        and every at, column in columns { is_in_domain(plan.at(old @columns.size + at), column) })
+        and every column in columns { is_in_domain(plan.at(column.position), column) })
   } by {
     feasibility.variables_join(plan, old @columns, @rows, columns)
   }
 
   @declared_names.add(name)
+  @declared.append(List.filled_by(columns.size, at => @columns.size + at))
   @columns.append(columns)
 }
 
@@ -178,7 +187,7 @@ pub fn Model.add(edit self, name: Str, take required: Condition) fails Refusal {
     }
   }
 
-  Additions { helpers, rows } = take rewrite_constraint(name, required, @columns)
+  Additions { helpers, rows } = take rewrite_constraint(name, required, @columns, @declared)
   proof feasibility.solutions_join(@columns, @rows, helpers, rows)
   @columns.append(helpers)
   @rows.append(rows)
@@ -194,31 +203,35 @@ pub fn Model.set_bounds(edit self, variable: Expr, lower: any Numeric, upper: an
 
   // No other variable changes.
   claim every at, column in @columns {
-    variable.as_variable()?.column == at or column == (old @columns)[at]
+    (variable.as_variable() is some(own) and @declared.get(own.position) == at)
+      or column == (old @columns)[at]
   }
 
-  // Each keeps its label and its key, and stays integer or continuous.
+  // Each keeps its position, its label and its key, and stays integer or continuous.
   claim every at, column in @columns {
     before = (old @columns)[at]
-    column.label == before.label
+    column.variable() == before.variable()
       and column.meaning == before.meaning
       and column.is_integer == before.is_integer
   }
 
   // This one takes just the values that it would if it had been declared with these bounds.
   claim if succeeds {
-    variable.as_variable() is some(own) and declares(@columns, own) and every value: Ratio {
-      is_in_domain(value, @columns[own.column])
-        == variables.domain(@columns[own.column].is_integer, lower, upper).has(value)
-    }
+    variable.as_variable() is some(own)
+      and @declared.get(own.position) is some(at)
+      and @columns[at].declares(own)
+      and every value: Ratio {
+        is_in_domain(value, @columns[at])
+          == variables.domain(@columns[at].is_integer, lower, upper).has(value)
+      }
   }
 
   target = variable.as_variable() else fail :bounds_on_expression
-  if not declares(@columns, target) { fail :unknown_variable(target.label) }
+  at = find_column(target, @columns, @declared)
 
-  column = @columns[target.column]
+  column = @columns[at]
   domain = variables.domain(column.is_integer, lower, upper)
-  @columns[target.column] = domain.column(column.meaning, column.label)
+  @columns[at] = domain.column(column.meaning, target)
   @are_rows_stale = true
 }
 
@@ -267,8 +280,9 @@ fn Model.program(self, goal: Goal) -> Program fails Refusal {
   (columns, rows) = if @are_rows_stale { @rewritten() } else { (@columns, @rows) }
   direction: Direction = if goal is :maximize(_) { :maximize } else { :minimize }
   (objective, added) = match goal {
-    :minimize(amount) | :maximize(amount) => rewrite_objective(amount, direction, columns)
-    :any_feasible => rewrite_objective(expr.sum([]), direction, columns)
+    :minimize(amount) | :maximize(amount) =>
+      rewrite_objective(amount, direction, columns, @declared)
+    :any_feasible => rewrite_objective(expr.sum([]), direction, columns, @declared)
   }
 
   proof feasibility.solutions_join(columns, rows, added.helpers, added.rows)
@@ -298,7 +312,9 @@ fn Model.rewritten(self) -> (List<Column>, List<Row>) fails Refusal {
   prove every plan: Plan {
     is_feasible(plan, columns, rows) == obeys_domains(plan, @columns)
   } by {
-    prove if obeys_domains(plan, @columns) { solves(plan, plan, columns, rows) }
+    prove if obeys_domains(plan, @columns) {
+      solves(feasibility.copied(plan, plan, 0, columns), plan, columns, rows)
+    }
   }
 
   for at, constraint in @constraints {
@@ -306,7 +322,7 @@ fn Model.rewritten(self) -> (List<Column>, List<Row>) fails Refusal {
       is_feasible(plan, columns, rows) == obeys(plan, @columns, @constraints[..at])
     }
 
-    added = rewrite_constraint(constraint.name, constraint.required, columns)
+    added = rewrite_constraint(constraint.name, constraint.required, columns, @declared)
     proof feasibility.solutions_join(columns, rows, added.helpers, added.rows)
     columns.append(added.helpers)
     rows.append(added.rows)

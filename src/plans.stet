@@ -1,4 +1,5 @@
-// A value for every column, for claims to range over. None of this is built.
+// Numbered values, for claims to range over. A planner's plan goes by her variables' positions, and
+// a solver's by the file's columns. None of this is built.
 
 import ./ratio { Ratio, whole }
 

@@ -36,7 +36,12 @@ internal spec fn Additions.are_solved(self, solved: Plan, plan: Plan, known: [Co
   solves(solved, plan, known + @helpers, @rows)
 }
 
-internal fn rewrite_constraint(name: Str, required: Condition, known: [Column]) -> Additions {
+internal fn rewrite_constraint(
+  name: Str,
+  required: Condition,
+  known: [Column],
+  declared: [Size],
+) -> Additions {
   claim if succeeds { result.fit_after(known) }
 
   // No plan is let in.
@@ -63,7 +68,7 @@ internal fn rewrite_constraint(name: Str, required: Condition, known: [Column]) 
     }
   }
 
-  var rewriter = Rewriter(name, known)
+  var rewriter = Rewriter(name, known, declared)
   rewriter.impose(required)
   rewriter.finish()
 }
@@ -72,6 +77,7 @@ internal fn rewrite_objective(
   objective: Expr,
   direction: Direction,
   known: [Column],
+  declared: [Size],
 ) -> (Linear, Additions) {
   claim if succeeds {
     result.1.fit_after(known) and result.0.fits(known.size + result.1.helpers.size)
@@ -103,7 +109,7 @@ internal fn rewrite_objective(
     }
   }
 
-  var rewriter = Rewriter(objective_label, known)
+  var rewriter = Rewriter(objective_label, known, declared)
   sum = rewriter.linear(objective)
   check_objective_sizes(sum)
   side: Side = if direction == :minimize { :lower } else { :upper }
@@ -131,11 +137,11 @@ const never_waived = Linear.of_constant(zero)
 // grow as the square of the condition, so a waiver with more terms than this is written just once.
 const longest_repeated_waiver = 32
 
-fn Rewriter.new(name: Str, known: [Column]) -> Rewriter {
+fn Rewriter.new(name: Str, known: [Column], declared: [Size]) -> Rewriter {
   claim result.is_valid() and result.scope.known == known
   claim every plan: Plan { satisfies(plan, result.rows) }
 
-  Rewriter { scope: Columns(name, known) }
+  Rewriter { scope: Columns(name, known, declared) }
 }
 
 fn Rewriter.linear(edit self, expression: Expr) -> Linear {

@@ -53,7 +53,7 @@ internal spec fn Solution.is_near(self, other: Solution, limit: Ratio) -> Bool {
 }
 
 internal spec fn Solution.is_part_of(self, plan: Plan) -> Bool {
-  every variable, number in @numbers { plan.at(variable.column) == number.value() }
+  every variable, number in @numbers { plan.at(variable.position) == number.value() }
 }
 
 internal fn Solution.evaluate(self, expression: Expr) -> Number fails Refusal {

@@ -1,9 +1,9 @@
 // A model as the planner stated it, which a file keeps so that plans can be held against it.
 
 import ./condition { Condition }
-import ./expr { Expr, Variable }
+import ./expr { Expr }
 import ./feasibility { is_in_domain }
-import ./lp_text { Column, declares }
+import ./lp_text { Column }
 import ./misses { is_fair, miss_of }
 import ./number { Number }
 import ./plans { Plan }
@@ -14,7 +14,9 @@ import ./solution { Solution }
 
 internal data Constraint { name: Text, required: Condition }
 
+// The columns are just the declared variables', so each stands at its variable's position.
 internal data StatedModel { columns: List<Column>, constraints: List<Constraint>, goal: Expr? }
+  where columns.all(column => column.is_declared())
 
 // Says that a plan is in the declared variables' domains, and that each constraint is true of it.
 internal spec fn obeys(plan: Plan, columns: [Column], constraints: [Constraint]) -> Bool {
@@ -22,8 +24,8 @@ internal spec fn obeys(plan: Plan, columns: [Column], constraints: [Constraint])
 }
 
 internal spec fn obeys_domains(plan: Plan, columns: [Column]) -> Bool {
-  every at, column in columns {
-    if column.meaning is :variable(_, _) { is_in_domain(plan.at(at), column) }
+  every column in columns {
+    if column.meaning is :variable(_, _) { is_in_domain(plan.at(column.position), column) }
   }
 }
 
@@ -34,18 +36,14 @@ internal spec fn obeys_constraints(plan: Plan, constraints: [Constraint]) -> Boo
 // Refuses a plan unless it has a value for each declared variable, and for nothing else.
 internal fn StatedModel.check_variables(self, given: Solution) fails Refusal {
   for variable, _ in given.numbers {
-    if not declares(@columns, variable) { fail :unknown_variable(variable.label) }
-  }
-
-  for at, column in @columns {
-    if column.is_declared() and not given.numbers.has(@variable(at)) {
-      fail :missing_from_plan(column.label)
+    if not (@columns.get(variable.position) is some(column) and column.declares(variable)) {
+      fail :unknown_variable(variable.label)
     }
   }
-}
 
-fn StatedModel.variable(self, column: Size) -> Variable {
-  Variable { column, label: @columns[column].label }
+  for column in @columns {
+    if not given.numbers.has(column.variable()) { fail :missing_from_plan(column.label) }
+  }
 }
 
 internal fn StatedModel.check(self, given: Solution, tolerance: Number) -> Report fails Refusal {
@@ -78,16 +76,14 @@ fn StatedModel.clean(self, given: Solution, tolerance: Number) -> (Solution, Lis
       }
     }
 
-    if not column.is_declared() { continue }
-
-    value = given.number_of(@variable(at))
+    value = given.number_of(column.variable())
     nearest = nearest_allowed(value, column)
     distance = value.distance_to(nearest)
     proof ratio.sign_of_distance(value.value(), nearest.value())
     if tolerance.is_below(distance) {
       findings.push(:variable(described(column, value), reported(distance)))
     } else {
-      cleaned.numbers[@variable(at)] = nearest
+      cleaned.numbers[column.variable()] = nearest
     }
   }
 
@@ -124,8 +120,10 @@ fn StatedModel.broken_constraints(self, cleaned: Solution, tolerance: Number) ->
 
 fn StatedModel.values_in(self, required: Condition, cleaned: Solution) -> List<VariableValue> {
   var mentioned = Set<Size>()
-  required.add_columns_to(edit mentioned)
-  mentioned.keys().sorted().map(at => described(@columns[at], cleaned.number_of(@variable(at))))
+  required.add_positions_to(edit mentioned)
+  mentioned.keys()
+    .sorted()
+    .map(at => described(@columns[at], cleaned.number_of(@columns[at].variable())))
 }
 
 fn described(column: Column, value: Number) -> VariableValue {

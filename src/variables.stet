@@ -34,8 +34,8 @@ fn bound(number: any Numeric, no_bound: F64) -> Number? {
 }
 
 // Some solvers refuse a fractional bound on an integer, so those are rounded inward.
-internal fn Domain.column(self, take meaning: Meaning, take label: Text) -> Column {
-  claim if succeeds { result.meaning == meaning }
+internal fn Domain.column(self, take meaning: Meaning, take variable: Variable) -> Column {
+  claim if succeeds { result.meaning == meaning and result.variable() == variable }
   claim if succeeds {
     every value: Ratio { is_in_domain(value, result) == @has(value) }
   }
@@ -43,10 +43,11 @@ internal fn Domain.column(self, take meaning: Meaning, take label: Text) -> Colu
   lower = if @is_integer { @lower.map(number => number.ceiling()) } else { @lower }
   upper = if @is_integer { @upper.map(number => number.floor()) } else { @upper }
   if lower is some(least) and upper is some(most) and most.is_below(least) {
-    fail Refusal.empty_domain(label)
+    fail Refusal.empty_domain(variable.label)
   }
 
-  column = Column { label, meaning, is_integer: @is_integer, lower, upper }
+  Variable { position, label } = take variable
+  column = Column { label, meaning, position, is_integer: @is_integer, lower, upper }
   column.check_bounds()
   column
 }

@@ -74,20 +74,22 @@ internal proof fn solutions_join(columns: [Column], rows: [Row], more: [Column],
   }
 }
 
-// Returns `start`, with the plan's values in `count` columns from `first` on.
-spec fn copied(start: Plan, plan: Plan, first: Int, count: Int) -> Plan {
-  decreases max(count, 0)
+// Returns `start`, with the plan's values for these columns, which stand from `first` on.
+internal spec fn copied(start: Plan, plan: Plan, first: Int, columns: [Column]) -> Plan {
   claim every column in 0..first { result.at(column) == start.at(column) }
-  claim every column in first..first + count { result.at(column) == plan.at(column) }
+  claim every at in first..first + columns.size {
+    result.at(at) == plan.at(columns[at - first].position)
+  }
 
-  if count <= 0 { return start }
-  copied(start, plan, first, count - 1).with_value(first + count - 1, plan.at(first + count - 1))
+  last = columns.last() else return start
+  rest = columns[..columns.size - 1]
+  copied(start, plan, first, rest).with_value(first + rest.size, plan.at(last.position))
 }
 
 internal proof fn variables_join(plan: Plan, columns: [Column], rows: [Row], more: [Column]) {
   require rows_fit(rows, columns.size), every column in more { column.meaning is :variable(_, _) }
 
-  spec is_in_range = every at, column in more { is_in_domain(plan.at(columns.size + at), column) }
+  spec is_in_range = every column in more { is_in_domain(plan.at(column.position), column) }
   claim is_feasible(plan, columns + more, rows)
     == (is_feasible(plan, columns, rows) and is_in_range)
 
@@ -102,7 +104,7 @@ internal proof fn variables_join(plan: Plan, columns: [Column], rows: [Row], mor
       is_feasible(plan, columns + more, rows)
     }
   } by {
-    solved = copied(start, plan, columns.size, more.size)
+    solved = copied(start, plan, columns.size, more)
     solution_ignores_later_columns(start, solved, plan, columns, rows)
     prove is_in_domains(solved, columns + more)
   }
