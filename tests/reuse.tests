@@ -1,6 +1,6 @@
 // Uses expressions again and again. Written out in full, most of these would fill any memory.
 
-import lpmodel { Model, all_of, constant, continuous, maximum, minimum }
+import lpmodel { Expr, Model, all_of, constant, continuous, maximum, minimum }
 import ./helpers { cheaply, counting_to, misses }
 
 test "a year of selling what I have and keeping the rest" {
@@ -57,5 +57,75 @@ test "fifty jobs pass through ten machines" {
     file = model.to_lp(:minimize(done[10]))
     report = file.check(file.plan(visits.map(visit => (time.at(visit), 2))))
     expect report.findings.is_empty() and report.goal_value == 118.0
+  })
+}
+
+// None of these makes a value larger in size, so no number outgrows a file.
+type Blend = mean | half_gap | there_and_back | maximum | minimum
+
+fn Blend.stated(self, first: Expr, second: Expr) -> Expr {
+  match self {
+    :mean => first.plus(second).times(0.5)
+    :half_gap => first.minus(second).abs().times(0.5)
+    :there_and_back => second.minus(first).minus(second)
+    :maximum => maximum([first, second])
+    :minimum => minimum([first, second])
+  }
+}
+
+fn Blend.value(self, first: F64, second: F64) -> F64 {
+  match self {
+    :mean => (first + second) / 2.0
+    :half_gap => (first - second).abs() / 2.0
+    :there_and_back => -first
+    :maximum => max(first, second)
+    :minimum => min(first, second)
+  }
+}
+
+// A move replaces one of three running amounts with a blend of it and another, or of it and itself.
+type Which = Int where 0 <= it <= 2
+data Move { target: Which, blend: Blend, other: Which }
+
+const rounds = 40
+
+fn stated_after(moves: [Move], take amounts: List<Expr>) -> List<Expr> {
+  for _ in 0..rounds {
+    for move in moves {
+      amounts[move.target] = move.blend.stated(amounts[move.target], amounts[move.other])
+    }
+  }
+
+  amounts
+}
+
+fn values_after(moves: [Move], take values: List<F64>) -> List<F64> {
+  for _ in 0..rounds {
+    for move in moves {
+      values[move.target] = move.blend.value(values[move.target], values[move.other])
+    }
+  }
+
+  values
+}
+
+test "any rule that feeds on its own results is cheap, even if I build it twice" (
+  moves: [Move; 4],
+) {
+  set_time_limit(120s)
+  cheaply(() => {
+    var model = Model()
+    variables = ["a", "b", "c"].map(name => model.variable(name, continuous(-9, 9)))
+    (amounts, twins) = (stated_after(moves, variables), stated_after(moves, variables))
+    for at, amount in amounts { model.add("low", amount.plus(twins[at]).at_most(-20)) }
+    file = model.to_lp(:maximize(amounts[0]))
+
+    start: List<F64> = [7.0, -3.0, 1.0]
+    report = file.check(file.plan(List.filled_by(3, at => (variables[at], start[at]))))
+    for at, value in values_after(moves, start) {
+      // The test's own floats are rounded at each move.
+      expect (report.cleaned.value(amounts[at]) - value).abs() < 1e-12
+      expect (misses(report)[at].1 - (2.0 * value + 20.0)).abs() < 1e-12
+    }
   })
 }
