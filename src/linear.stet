@@ -1,4 +1,5 @@
-// Sums of a file's columns, with like terms collected. Every row of a file is made from one.
+// Sums of a file's columns or a sheet's cells, with like terms collected. Every row of a file is
+// made from one.
 
 import ./number { Number, one, zero }
 import ./plans { Plan }
@@ -166,6 +167,24 @@ internal fn Linear.minus(self, other: Linear) -> Linear {
   }
 
   Linear.sum([self, other.negated()])
+}
+
+// Works out the sum from a number for each column.
+internal fn Linear.evaluate(self, numbers: [Number]) -> Number {
+  claim every plan: Plan {
+    if plan.starts_with(numbers) { result.value() == @value(plan) }
+  }
+
+  var so_far = zero
+  for at, term in @terms {
+    invariant every plan: Plan {
+      if plan.starts_with(numbers) { so_far.value() == total(@terms[..at], plan) }
+    }
+
+    so_far = so_far.plus(term.coefficient.times(numbers[term.column]))
+  }
+
+  so_far.plus(@constant)
 }
 
 // Returns the same sum, with its constant as the coefficient of a column that's always 1.

@@ -1,10 +1,12 @@
 // A value for each of a file's variables, which the planner reads by her own keys and expressions.
 
 import ./expr { Expr, Variable }
-import ./number { Number, greatest, zero }
+import ./layout { lay_out_expression }
+import ./number { Number, greatest }
 import ./plans { Plan }
 import ./ratio { Ratio }
 import ./refusal { Refusal }
+import ./sheet { Calculation, Sheet }
 import ./variables { Family }
 
 // The values are as they were given, unless this is a report's cleaned plan.
@@ -61,40 +63,33 @@ internal fn Solution.evaluate(self, expression: Expr) -> Number fails Refusal {
     if succeeds and @is_part_of(plan) { result.value() == expression.value(plan) }
   }
 
-  var total = zero
-  for at, term in expression.terms {
-    invariant every plan: Plan {
-      if @is_part_of(plan) {
-        total.value() == expr.total_of_first(expression.terms, at, plan)
-      }
-    }
-
-    value = match term.quantity {
-      :variable(variable) => @number_of(variable)
-      :maximum(arguments) => @greatest_of(arguments)
-      :abs(argument) => @evaluate(argument).abs()
-    }
-
-    total = total.plus(term.coefficient.times(value))
-  }
-
-  total.plus(expression.constant)
+  @calculate(lay_out_expression(expression))
 }
 
-fn Solution.greatest_of(self, arguments: [Expr]) -> Number fails Refusal {
+internal fn Solution.calculate(self, calculation: Calculation) -> Number fails Refusal {
   claim every plan: Plan {
-    if succeeds and @is_part_of(plan) {
-      result.value() == expr.greatest_of_first(arguments, arguments.size, plan)
-    }
+    if succeeds and @is_part_of(plan) { result.value() == calculation.value(plan) }
   }
 
-  proof expr.greatest_is_reached(arguments, arguments.size)
-  values = arguments.map(argument => @evaluate(argument))
-  prove every plan: Plan {
-    if @is_part_of(plan) {
-      every at, argument in arguments { values[at].value() == argument.value(plan) }
-    }
+  calculation.amount.sum.evaluate(@work_out(calculation.sheet))
+}
+
+// Returns the value of each cell.
+internal fn Solution.work_out(self, sheet: Sheet) -> List<Number> fails Refusal {
+  claim every plan: Plan {
+    if succeeds and @is_part_of(plan) { sheet.values(plan).starts_with(result) }
   }
 
-  greatest(values) else panic("a maximum has an argument")
+  var numbers = List<Number>()
+  for cell in sheet.cells {
+    number = match cell {
+      :variable(variable) => @number_of(variable)
+      :maximum(arguments) => greatest(arguments.map(sum => sum.evaluate(numbers)))
+        else panic("a maximum has an argument")
+    }
+
+    numbers.push(number)
+  }
+
+  numbers
 }

@@ -1,0 +1,47 @@
+// Lays out what the planner wrote on a sheet.
+
+import ./expr { Expr, Quantity, Variable }
+import ./linear { Linear, Term }
+import ./plans { Plan }
+import ./sheet { Amount, Calculation, Sheet }
+
+// Cells are in the order that the planner first wrote them, each after those inside it. A file's
+// helpers follow that order.
+type Layout { sheet: Sheet = Sheet(), variable_cells: Map<Variable, Size> = Map() }
+
+internal fn lay_out_expression(expression: Expr) -> Calculation {
+  claim every plan: Plan { result.value(plan) == expression.value(plan) }
+
+  var layout = Layout {}
+  amount = layout.amount(expression)
+  Calculation { sheet: layout.sheet, amount }
+}
+
+fn Layout.amount(edit self, expression: Expr) -> Amount {
+  sum = @sum(expression)
+  Amount { sum, cell_count: @sheet.cells.size }
+}
+
+fn Layout.sum(edit self, expression: Expr) -> Linear {
+  terms = expression.terms.map(term => Term {
+    column: @place(term.quantity),
+    coefficient: term.coefficient,
+  })
+
+  Linear(terms, expression.constant)
+}
+
+fn Layout.place(edit self, quantity: Quantity) -> Size {
+  match quantity {
+    :variable(variable) =>
+      @variable_cells.get_or_insert_by(variable, () => @sheet.add(:variable(variable)))
+    :maximum(arguments) => {
+      sums = arguments.map(argument => @sum(argument))
+      @sheet.add(:maximum(sums))
+    }
+    :abs(argument) => {
+      sum = @sum(argument)
+      @sheet.add(:maximum([sum, sum.negated()]))
+    }
+  }
+}

@@ -1,0 +1,65 @@
+// The quantities of one constraint or expression, laid out as in a spreadsheet. Each cell refers
+// only to earlier ones, so one pass over them can rewrite it or work it out.
+
+import ./expr { Variable }
+import ./linear { Linear, all_fit, greatest_of_sums }
+import ./plans { Plan }
+import ./ratio { Ratio }
+
+part proofs/sheet
+
+// The columns of these sums are the sheet's cells.
+internal type Cell = variable(Variable) | maximum(List<Linear>)
+
+internal type Sheet { internal readonly cells: List<Cell> }
+  claim every at, cell in @cells { cell.fits(at) }
+
+// An expression, as a sum of cells. All that it mentions is in the first `cell_count` of them, even
+// what has canceled from the sum.
+internal data Amount { sum: Linear, cell_count: Size }
+
+// An expression with a sheet of its own.
+internal data Calculation { sheet: Sheet, amount: Amount }
+
+internal spec fn Calculation.value(self, plan: Plan) -> Ratio {
+  @amount.sum.value(@sheet.values(plan))
+}
+
+internal spec fn Cell.fits(self, count: Int) -> Bool {
+  match self {
+    :variable(_) => true
+    :maximum(arguments) => all_fit(arguments, count)
+  }
+}
+
+// What a cell comes to, for these values of the cells and of the planner's variables.
+internal spec fn Cell.value(self, values: Plan, plan: Plan) -> Ratio {
+  match self {
+    :variable(variable) => plan.at(variable.position)
+    :maximum(arguments) => greatest_of_sums(arguments, values)
+  }
+}
+
+// Says that each cell has the value that it comes to.
+internal spec fn Sheet.is_worked_out(self, values: Plan, plan: Plan) -> Bool {
+  every at, cell in @cells { values.at(at) == cell.value(values, plan) }
+}
+
+internal spec fn Sheet.values(self, plan: Plan) -> Plan {
+  opaque
+
+  claim @is_worked_out(result, plan) by { one_pass_is_enough(@cells, @cells.size, plan) }
+
+  values_of_first(@cells, @cells.size, plan)
+}
+
+internal fn Sheet.new() -> Sheet { Sheet { cells: [] } }
+
+// Returns the new cell's number.
+internal fn Sheet.add(edit self, take cell: Cell) -> Size {
+  proved require cell.fits(@cells.size)
+  claim @cells == old @cells + [cell] and result == old @cells.size
+
+  @cells.push(cell)
+  @cells.size - 1
+}
