@@ -1,13 +1,14 @@
 // The columns that one constraint can use, and what their bounds say about a sum of them.
 
-import ./expr { Expr, Quantity, Variable }
+import ./expr { Variable }
 import ./feasibility { is_bit, is_in_domain, is_in_domains, is_zero_or_one, share_variables }
-import ./linear { Linear, Term, all_fit, greatest_of_sums, total_of_sums }
+import ./linear { Linear, Term, all_fit, come_to, greatest_of_sums }
 import ./lp_text { Column, check_size, find_column }
 import ./number { Number, greatest, one, zero }
 import ./plans { Plan }
 import ./ratio { Ratio, whole }
 import ./refusal { Refusal, Side }
+import ./sheet { Amount, Cell, Sheet }
 
 part proofs/bounds, proofs/helpers
 
@@ -15,6 +16,7 @@ part proofs/bounds, proofs/helpers
 // constraint has been accepted.
 internal type Columns {
   internal readonly constraint: Str,
+  internal readonly sheet: read Sheet,
   internal readonly known: [Column],
   // The column of each declared variable, by its position.
   declared: [Size],
@@ -22,6 +24,8 @@ internal type Columns {
   // The helpers that stand for maximums, by column. Each comes after those in its arguments.
   internal readonly maximums: Map<Size, Maximum> = Map(),
   maximum_columns: Map<List<Linear>, Size> = Map(),
+  // The sheet's cells as sums of columns, as far as they've been needed.
+  cell_sums: List<Linear> = [],
 }
 
 internal data Maximum { arguments: List<Linear>, lower: Bound, upper: Bound, step: Step }
@@ -88,7 +92,7 @@ internal spec fn Columns.is_sound(self) -> Bool {
 // Says that each helper is a binary or a maximum, and has room for the value that it's meant to
 // hold.
 internal spec fn Columns.is_valid(self) -> Bool {
-  @is_sound() and @is_well_formed() and @is_indexed()
+  @is_sound() and @is_well_formed() and @is_indexed() and @has_true_cell_sums()
 }
 
 internal spec fn Columns.is_well_formed(self) -> Bool {
@@ -118,9 +122,20 @@ internal spec fn Columns.is_indexed(self) -> Bool {
   every arguments, column in @maximum_columns { @maximums.get(column)?.arguments == arguments }
 }
 
+internal spec fn Columns.has_true_cell_sums(self) -> Bool {
+  opaque
+
+  all_fit(@cell_sums, @count()) and every solved: Plan {
+    every plan: Plan {
+      if @completes(solved, plan) { come_to(@cell_sums, solved, @sheet.values(plan)) }
+    }
+  }
+}
+
 // Says that helpers have only been added.
 internal spec fn Columns.extends(self, earlier: Columns) -> Bool {
   @is_valid()
+    and @sheet == earlier.sheet
     and @known == earlier.known
     and earlier.count() <= @count()
     and (every column in 0..earlier.count() {
@@ -137,10 +152,20 @@ internal spec fn Columns.completes(self, solved: Plan, plan: Plan) -> Bool {
   @is_true_to(solved) and share_variables(solved, plan, @known)
 }
 
-internal fn Columns.new(constraint: Str, known: [Column], declared: [Size]) -> Columns {
-  claim result.is_valid() and result.known == known and result.helpers.is_empty()
+internal spec fn Columns.value_of(self, amount: Amount, plan: Plan) -> Ratio {
+  amount.sum.value(@sheet.values(plan))
+}
 
-  Columns { constraint, known, declared }
+internal fn Columns.new(
+  constraint: Str,
+  sheet: Sheet,
+  known: [Column],
+  declared: [Size],
+) -> Columns {
+  claim result.is_valid() and result.known == known and result.helpers.is_empty()
+  claim result.sheet == sheet
+
+  Columns { constraint, sheet, known, declared }
 }
 
 internal fn Columns.at(self, column: Size) -> read Column {
@@ -176,71 +201,51 @@ internal fn Columns.add_choice(edit self) -> Size {
   column
 }
 
-// Returns the expression with a helper in place of each maximum.
-internal fn Columns.linear(edit self, expression: Expr) -> Linear {
+// Returns the amount with a helper in place of each maximum.
+internal fn Columns.linear(edit self, amount: Amount) -> Linear {
   proved require @is_valid()
   claim if succeeds { @extends(old self) and result.fits(@count()) }
   claim if succeeds {
     every solved: Plan {
       every plan: Plan {
-        if @completes(solved, plan) { result.value(solved) == expression.value(plan) }
+        if @completes(solved, plan) { result.value(solved) == @value_of(amount, plan) }
       }
     }
   }
 
-  var parts = List<Linear>()
-  for at, term in expression.terms {
-    invariant @extends(old self) and all_fit(parts, @count())
-    invariant every solved: Plan {
-      every plan: Plan {
-        if @completes(solved, plan) {
-          total_of_sums(parts, solved) == expr.total_of_first(expression.terms, at, plan)
-        }
-      }
-    }
+  for _ in @cell_sums.size..amount.cell_count {
+    invariant @extends(old self)
 
-    parts.push(@quantity(term.quantity).times(term.coefficient))
+    @rewrite_next_cell()
   }
 
-  parts.push(Linear.of_constant(expression.constant))
-  Linear.sum(parts)
+  @in_columns(amount.sum)
 }
 
-fn Columns.quantity(edit self, quantity: Quantity) -> Linear {
+fn Columns.rewrite_next_cell(edit self) {
   proved require @is_valid()
-  claim if succeeds { @extends(old self) and result.fits(@count()) }
-  claim if succeeds {
-    every solved: Plan {
-      every plan: Plan {
-        if @completes(solved, plan) { result.value(solved) == quantity.value(plan) }
-      }
-    }
-  }
+  claim if succeeds { @extends(old self) }
 
-  match quantity {
+  sheet = @sheet
+  sum = match sheet.cells[@cell_sums.size] {
     :variable(variable) => Linear.of_column(@find(variable))
-    :maximum(arguments) => {
-      var candidates = List<Linear>()
-      for at, argument in arguments {
-        invariant @extends(old self) and all_fit(candidates, @count()) and candidates.size == at
-        invariant every solved: Plan {
-          every plan: Plan {
-            if @completes(solved, plan) {
-              greatest_of_sums(candidates, solved) == expr.greatest_of_first(arguments, at, plan)
-            }
-          }
-        }
+    :maximum(arguments) => @maximum(arguments.map(argument => @in_columns(argument)))
+  }
 
-        candidates.push(@linear(argument))
-      }
+  @cell_sums.push(sum)
+}
 
-      @maximum(candidates)
-    }
-    :abs(argument) => {
-      sum = @linear(argument)
-      @maximum([sum, sum.negated()])
+// Turns a sum of cells into a sum of columns.
+fn Columns.in_columns(self, sum: Linear) -> Linear {
+  proved require @has_true_cell_sums()
+  claim result.fits(@count())
+  claim every solved: Plan {
+    every plan: Plan {
+      if @completes(solved, plan) { result.value(solved) == sum.value(@sheet.values(plan)) }
     }
   }
+
+  sum.substituting(@cell_sums)
 }
 
 // Equal maximums share a helper, so that they're collected as like terms.

@@ -16,7 +16,6 @@ internal type Relation = below | at_most | equal | at_least | above | unequal
 // A comparison is between its expression and zero.
 internal type Form = comparison(Expr, Relation) | all_of(List<Condition>) | any_of(List<Condition>)
 
-// What a condition means. It's what the rows that it becomes are proved against.
 internal spec fn Condition.holds(self, plan: Plan) -> Bool {
   match @form {
     :comparison(difference, relation) => relation.holds(difference.value(plan))
@@ -66,14 +65,6 @@ pub fn Condition.negated(self) -> Condition {
   }
 
   Condition { form, is_from_if_then: @is_from_if_then }
-}
-
-// Adds the position of each variable that the condition mentions.
-internal fn Condition.add_positions_to(self, edit positions: Set<Size>) {
-  match @form {
-    :comparison(difference, _) => difference.add_positions_to(edit positions)
-    :all_of(parts) | :any_of(parts) => for part in parts { part.add_positions_to(edit positions) }
-  }
 }
 
 table Relation.negated(self) -> Relation {

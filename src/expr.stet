@@ -93,16 +93,6 @@ internal fn Expr.as_variable(self) -> Variable? {
   if term.coefficient == one and @constant.is_zero() { variable } else { none }
 }
 
-internal fn Expr.add_positions_to(self, edit positions: Set<Size>) {
-  for term in @terms {
-    match term.quantity {
-      :variable(variable) => positions.add(variable.position)
-      :maximum(arguments) => for argument in arguments { argument.add_positions_to(edit positions) }
-      :abs(argument) => argument.add_positions_to(edit positions)
-    }
-  }
-}
-
 fn Expr.of_quantity(take quantity: Quantity) -> Expr {
   claim every plan: Plan { result.value(plan) == quantity.value(plan) }
 

@@ -1,12 +1,13 @@
 // Reduces a condition to one kind of comparison, and drops the parts that the bounds decide.
 
 import ./columns { Columns }
-import ./condition { Condition, Relation }
+import ./condition { Relation }
 import ./linear { Linear }
 import ./number { Number }
 import ./plans { Plan }
 import ./ratio { Ratio, over, whole }
 import ./refusal { Refusal }
+import ./rule { Rule }
 
 part proofs/formula
 
@@ -41,25 +42,27 @@ internal spec fn Formula.fits(self, count: Int) -> Bool {
   }
 }
 
-internal fn Formula.new(source: Condition, edit scope: Columns) -> Formula {
+internal fn Formula.new(source: Rule, edit scope: Columns) -> Formula {
   proved require scope.is_valid()
   claim if succeeds { scope.extends(old scope) and result.fits(scope.count()) }
   claim if succeeds {
     every solved: Plan {
       every plan: Plan {
-        if scope.completes(solved, plan) { result.says(solved, source.holds(plan)) }
+        if scope.completes(solved, plan) {
+          result.says(solved, source.holds(scope.sheet.values(plan)))
+        }
       }
     }
   }
 
-  match source.form {
+  match source {
     :comparison(difference, relation) => comparison(scope.linear(difference), relation, scope)
     :all_of(parts) => conjunction(formulas(parts, edit scope))
-    :any_of(parts) => disjunction(formulas(parts, edit scope))
+    :any_of(parts, _) => disjunction(formulas(parts, edit scope))
   }
 }
 
-fn formulas(sources: [Condition], edit scope: Columns) -> List<Formula> {
+fn formulas(sources: [Rule], edit scope: Columns) -> List<Formula> {
   proved require scope.is_valid()
   claim if succeeds {
     scope.extends(old scope) and result.size == sources.size and translate(result, sources, scope)
@@ -75,11 +78,13 @@ fn formulas(sources: [Condition], edit scope: Columns) -> List<Formula> {
   parts
 }
 
-spec fn translate(parts: [Formula], sources: [Condition], scope: Columns) -> Bool {
+spec fn translate(parts: [Formula], sources: [Rule], scope: Columns) -> Bool {
   parts.size <= sources.size and every at, part in parts {
     part.fits(scope.count()) and every solved: Plan {
       every plan: Plan {
-        if scope.completes(solved, plan) { part.says(solved, sources[at].holds(plan)) }
+        if scope.completes(solved, plan) {
+          part.says(solved, sources[at].holds(scope.sheet.values(plan)))
+        }
       }
     }
   }

@@ -1,8 +1,10 @@
 // Lays out what the planner wrote on a sheet.
 
+import ./condition { Condition }
 import ./expr { Expr, Quantity, Variable }
 import ./linear { Linear, Term }
 import ./plans { Plan }
+import ./rule { Constraint, Rule }
 import ./sheet { Amount, Calculation, Sheet }
 
 // Cells are in the order that the planner first wrote them, each after those inside it. A file's
@@ -15,6 +17,22 @@ internal fn lay_out_expression(expression: Expr) -> Calculation {
   var layout = Layout {}
   amount = layout.amount(expression)
   Calculation { sheet: layout.sheet, amount }
+}
+
+internal fn lay_out_constraint(name: Str, required: Condition) -> Constraint {
+  claim every plan: Plan { result.holds(plan) == required.holds(plan) }
+
+  var layout = Layout {}
+  rule = layout.rule(required)
+  Constraint { name, sheet: layout.sheet, rule }
+}
+
+fn Layout.rule(edit self, source: Condition) -> Rule {
+  match source.form {
+    :comparison(difference, relation) => :comparison(@amount(difference), relation)
+    :all_of(parts) => :all_of(parts.map(part => @rule(part)))
+    :any_of(parts) => :any_of(parts.map(part => @rule(part)), source.is_from_if_then)
+  }
 }
 
 fn Layout.amount(edit self, expression: Expr) -> Amount {

@@ -57,6 +57,11 @@ internal spec fn all_fit(parts: [Linear], count: Int) -> Bool {
   every part in parts { part.fits(count) }
 }
 
+// Says that at this plan, each sum comes to the value of the same number.
+internal spec fn come_to(sums: [Linear], plan: Plan, values: Plan) -> Bool {
+  every at, sum in sums { sum.value(plan) == values.at(at) }
+}
+
 // Collects like terms, and leaves out those that cancel.
 internal fn Linear.new(take terms: List<Term>, take constant: Number) -> Linear {
   claim every plan: Plan {
@@ -167,6 +172,33 @@ internal fn Linear.minus(self, other: Linear) -> Linear {
   }
 
   Linear.sum([self, other.negated()])
+}
+
+// Returns the sum with each column replaced by the sum that's given for it.
+internal fn Linear.substituting(self, sums: [Linear]) -> Linear {
+  claim every count: Int {
+    if all_fit(sums, count) { result.fits(count) }
+  }
+
+  claim every plan: Plan {
+    every values: Plan {
+      if come_to(sums, plan, values) { result.value(plan) == @value(values) }
+    }
+  }
+
+  var parts = List<Linear>()
+  for at, term in @terms {
+    invariant every plan: Plan {
+      every values: Plan {
+        if come_to(sums, plan, values) { total_of_sums(parts, plan) == total(@terms[..at], values) }
+      }
+    }
+
+    parts.push(sums[term.column].times(term.coefficient))
+  }
+
+  parts.push(Linear.of_constant(@constant))
+  Linear.sum(parts)
 }
 
 // Works out the sum from a number for each column.

@@ -9,8 +9,10 @@ import ./plans { Plan }
 import ./ratio { whole }
 import ./refusal { Refusal }
 import ./report { Report }
+import ./rule { Constraint }
+import ./sheet { Calculation }
 import ./solution { Solution }
-import ./stated { Constraint, StatedModel, obeys }
+import ./stated { StatedModel, obeys }
 
 pub type LpFile {
   pub readonly text: Text,
@@ -58,7 +60,7 @@ internal spec fn is_indexed_by(
 internal fn LpFile.new(
   take program: Program,
   take constraints: List<Constraint>,
-  take goal: Expr?,
+  take goal: Calculation?,
 ) -> LpFile {
   proved require have_own_positions(program.columns)
   claim result.text == program.write().text

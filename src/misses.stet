@@ -1,37 +1,34 @@
 // Judges a condition at a plan, and measures how far a broken one is from holding.
 
-import ./condition { Condition, Relation }
+import ./condition { Relation }
 import ./number { Number, zero }
 import ./plans { Plan }
 import ./ratio { whole }
-import ./refusal { Refusal }
-import ./solution { Solution }
+import ./rule { Rule }
 
 // Says that whatever is true passes, and that nothing else does if the tolerance is 0.
 internal spec fn is_fair(passes: Bool, is_true: Bool, tolerance: Number) -> Bool {
   if tolerance.value() == whole(0) { passes == is_true } else { passes or not is_true }
 }
 
-// Returns none if the condition holds. One that's broken may still miss by 0.
-internal fn miss_of(required: Condition, values: Solution, tolerance: Number) -> Number?
-    fails Refusal {
+// Returns none if the rule holds for these values of its cells. One that's broken may still miss
+// by 0.
+internal fn miss_of(required: Rule, values: [Number], tolerance: Number) -> Number? {
   proved require whole(0).at_most(tolerance.value())
   claim every plan: Plan {
-    if succeeds and values.is_part_of(plan) {
-      is_fair(result is none, required.holds(plan), tolerance)
-    }
+    if plan.starts_with(values) { is_fair(result is none, required.holds(plan), tolerance) }
   }
 
-  match required.form {
+  match required {
     :comparison(difference, relation) => {
-      gap = values.evaluate(difference)
+      gap = difference.sum.evaluate(values)
       if is_met(relation, gap, tolerance) { none } else { gap.abs() }
     }
     :all_of(parts) => {
       var largest: Number? = none
       for at, part in parts {
         invariant every plan: Plan {
-          if values.is_part_of(plan) {
+          if plan.starts_with(values) {
             is_fair(largest is none, every done in 0..at { parts[done].holds(plan) }, tolerance)
           }
         }
@@ -42,11 +39,11 @@ internal fn miss_of(required: Condition, values: Solution, tolerance: Number) ->
 
       largest
     }
-    :any_of([negated_if, consequence]) if required.is_from_if_then => {
+    :any_of([negated_if, consequence], is_if_then) if is_if_then => {
       if miss_of(negated_if, values, tolerance) is none { return none }
       miss_of(consequence, values, tolerance)
     }
-    :any_of(parts) => {
+    :any_of(parts, _) => {
       var smallest = zero
       for at, part in parts {
         miss = try miss_of(part, values, tolerance)

@@ -5,13 +5,16 @@ import ./expr { Expr, Numeric, Variable }
 import ./feasibility {
   are_numbered, have_same_variables, is_as_good, is_feasible, is_in_domain, rows_fit, solves,
 }
+import ./layout { lay_out_constraint, lay_out_expression }
 import ./lp_file { LpFile }
 import ./lp_text { Column, Direction, Program, Row, find_column }
 import ./plans { Plan }
 import ./ratio { Ratio, whole }
 import ./refusal { Refusal }
 import ./rewrite { Additions, rewrite_constraint, rewrite_objective }
-import ./stated { Constraint, obeys, obeys_domains }
+import ./rule { Constraint }
+import ./sheet { Calculation }
+import ./stated { obeys, obeys_domains }
 import ./variables { Domain, Family, Labeler }
 
 pub type Model {
@@ -46,10 +49,19 @@ spec fn Goal.value(self, plan: Plan) -> Ratio {
   if self is :minimize(amount) | :maximize(amount) { amount.value(plan) } else { whole(0) }
 }
 
-fn Goal.amount(take self) -> Expr? {
-  match take self {
-    :minimize(amount) | :maximize(amount) => amount
-    :any_feasible => none
+// A goal as a model writes it.
+data Objective { direction: Direction, amount: Calculation? }
+
+spec fn Objective.value(self, plan: Plan) -> Ratio { @amount?.value(plan) else whole(0) }
+
+fn Goal.laid_out(self) -> Objective {
+  claim (result.direction == :maximize) == (self is :maximize(_))
+  claim every plan: Plan { result.value(plan) == @value(plan) }
+
+  match self {
+    :minimize(cost) => Objective { direction: :minimize, amount: lay_out_expression(cost) }
+    :maximize(gain) => Objective { direction: :maximize, amount: lay_out_expression(gain) }
+    :any_feasible => Objective { direction: :minimize, amount: none }
   }
 }
 
@@ -177,7 +189,7 @@ fn Model.declare(edit self, name: Str, take columns: List<Column>) {
 }
 
 // Requires a condition to hold. Its rows are named after `name`, which needn't be unique.
-pub fn Model.add(edit self, name: Str, take required: Condition) fails Refusal {
+pub fn Model.add(edit self, name: Str, required: Condition) fails Refusal {
   claim if fails { identical(self, old self) }
 
   // The plans that are left are exactly those that the condition is true of.
@@ -187,11 +199,12 @@ pub fn Model.add(edit self, name: Str, take required: Condition) fails Refusal {
     }
   }
 
-  Additions { helpers, rows } = take rewrite_constraint(name, required, @columns, @declared)
+  constraint = lay_out_constraint(name, required)
+  Additions { helpers, rows } = take rewrite_constraint(constraint, @columns, @declared)
   proof feasibility.solutions_join(@columns, @rows, helpers, rows)
   @columns.append(helpers)
   @rows.append(rows)
-  @constraints.push(Constraint { name, required })
+  @constraints.push(constraint)
 }
 
 // Replaces a variable's bounds, which are given as in a declaration. If a constraint can't be
@@ -236,9 +249,9 @@ pub fn Model.set_bounds(edit self, variable: Expr, lower: any Numeric, upper: an
 }
 
 // Writes the model with this goal. The model doesn't change, so it can be written with another.
-pub fn Model.to_lp(self, take goal: Goal = :any_feasible) -> LpFile fails Refusal {
+pub fn Model.to_lp(self, goal: Goal = :any_feasible) -> LpFile fails Refusal {
   claim if succeeds {
-    identical(result, LpFile(@program(goal), @constraints, goal.amount()))
+    identical(result, LpFile(@program(goal.laid_out()), @constraints, goal.laid_out().amount))
   }
 
   // The file checks plans against this model.
@@ -246,12 +259,13 @@ pub fn Model.to_lp(self, take goal: Goal = :any_feasible) -> LpFile fails Refusa
     every plan: Plan { result.allows(plan) == @allows(plan) }
   }
 
-  program = @program(goal)
-  LpFile(program, @constraints, goal.amount())
+  objective = goal.laid_out()
+  program = @program(objective)
+  LpFile(program, @constraints, objective.amount)
 }
 
-fn Model.program(self, goal: Goal) -> Program fails Refusal {
-  claim if succeeds { (result.direction == :maximize) == (goal is :maximize(_)) }
+fn Model.program(self, goal: Objective) -> Program fails Refusal {
+  claim if succeeds { result.direction == goal.direction }
   claim if succeeds { have_same_variables(@columns, result.columns) }
 
   // A solution is a plan that the model allows, and is at least as good as the solver thinks.
@@ -278,18 +292,15 @@ fn Model.program(self, goal: Goal) -> Program fails Refusal {
   }
 
   (columns, rows) = if @are_rows_stale { @rewritten() } else { (@columns, @rows) }
-  direction: Direction = if goal is :maximize(_) { :maximize } else { :minimize }
-  (objective, added) = match goal {
-    :minimize(amount) | :maximize(amount) =>
-      rewrite_objective(amount, direction, columns, @declared)
-    :any_feasible => rewrite_objective(expr.sum([]), direction, columns, @declared)
-  }
+  nothing = lay_out_expression(expr.sum([]))
+  (objective, added) =
+    rewrite_objective(goal.amount else nothing, goal.direction, columns, @declared)
 
   proof feasibility.solutions_join(columns, rows, added.helpers, added.rows)
   var program = Program {
     columns: columns + added.helpers,
     rows: rows + added.rows,
-    direction,
+    direction: goal.direction,
     objective,
   }
 
@@ -322,7 +333,7 @@ fn Model.rewritten(self) -> (List<Column>, List<Row>) fails Refusal {
       is_feasible(plan, columns, rows) == obeys(plan, @columns, @constraints[..at])
     }
 
-    added = rewrite_constraint(constraint.name, constraint.required, columns, @declared)
+    added = rewrite_constraint(constraint, columns, @declared)
     proof feasibility.solutions_join(columns, rows, added.helpers, added.rows)
     columns.append(added.helpers)
     rows.append(added.rows)

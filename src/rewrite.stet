@@ -8,8 +8,6 @@
 // direction that eases a row or improves the objective, so rows are only added to stop that one.
 
 import ./columns { Columns, Maximum, are_settled }
-import ./condition { Condition }
-import ./expr { Expr }
 import ./feasibility {
   has_sign, is_as_good, is_bit, is_in_domain, is_in_domains, rows_fit, satisfies, share_variables,
   solves,
@@ -21,6 +19,8 @@ import ./number { one, zero }
 import ./plans { Plan }
 import ./ratio { Ratio, whole }
 import ./refusal { Refusal, Side }
+import ./rule { Constraint, Rule }
+import ./sheet { Amount, Calculation, Sheet }
 
 part proofs/rewriter, proofs/waivers, proofs/maximums, proofs/solutions
 
@@ -37,8 +37,7 @@ internal spec fn Additions.are_solved(self, solved: Plan, plan: Plan, known: [Co
 }
 
 internal fn rewrite_constraint(
-  name: Str,
-  required: Condition,
+  required: Constraint,
   known: [Column],
   declared: [Size],
 ) -> Additions {
@@ -68,13 +67,13 @@ internal fn rewrite_constraint(
     }
   }
 
-  var rewriter = Rewriter(name, known, declared)
-  rewriter.impose(required)
+  var rewriter = Rewriter(required.name, required.sheet, known, declared)
+  rewriter.impose(required.rule)
   rewriter.finish()
 }
 
 internal fn rewrite_objective(
-  objective: Expr,
+  objective: Calculation,
   direction: Direction,
   known: [Column],
   declared: [Size],
@@ -109,8 +108,8 @@ internal fn rewrite_objective(
     }
   }
 
-  var rewriter = Rewriter(objective_label, known, declared)
-  sum = rewriter.linear(objective)
+  var rewriter = Rewriter(objective_label, objective.sheet, known, declared)
+  sum = rewriter.linear(objective.amount)
   check_objective_sizes(sum)
   side: Side = if direction == :minimize { :lower } else { :upper }
   spec before = rewriter
@@ -137,14 +136,14 @@ const never_waived = Linear.of_constant(zero)
 // grow as the square of the condition, so a waiver with more terms than this is written just once.
 const longest_repeated_waiver = 32
 
-fn Rewriter.new(name: Str, known: [Column], declared: [Size]) -> Rewriter {
-  claim result.is_valid() and result.scope.known == known
+fn Rewriter.new(name: Str, sheet: Sheet, known: [Column], declared: [Size]) -> Rewriter {
+  claim result.is_valid() and result.scope.known == known and result.scope.sheet == sheet
   claim every plan: Plan { satisfies(plan, result.rows) }
 
-  Rewriter { scope: Columns(name, known, declared) }
+  Rewriter { scope: Columns(name, sheet, known, declared) }
 }
 
-fn Rewriter.linear(edit self, expression: Expr) -> Linear {
+fn Rewriter.linear(edit self, amount: Amount) -> Linear {
   proved require @is_valid()
   claim if succeeds {
     @extends(old self) and @rows == old @rows and result.fits(@scope.count())
@@ -153,30 +152,32 @@ fn Rewriter.linear(edit self, expression: Expr) -> Linear {
   claim if succeeds {
     every solved: Plan {
       every plan: Plan {
-        if @scope.completes(solved, plan) { result.value(solved) == expression.value(plan) }
+        if @scope.completes(solved, plan) { result.value(solved) == @scope.value_of(amount, plan) }
       }
     }
   }
 
-  sum = @scope.linear(expression)
+  sum = @scope.linear(amount)
   proof wider_scope_is_valid(old self, self)
   sum
 }
 
 // A plain linear constraint is written as it stands, even if the bounds decide it, since the
 // planner may look for its row in the solver's report.
-fn Rewriter.impose(edit self, required: Condition) {
+fn Rewriter.impose(edit self, required: Rule) {
   proved require @is_valid()
   claim if succeeds { @extends(old self) }
   claim if succeeds {
     every solved: Plan {
       every plan: Plan {
-        if @scope.completes(solved, plan) { @decides(old self, solved, required.holds(plan)) }
+        if @scope.completes(solved, plan) {
+          @decides(old self, solved, required.holds(@scope.sheet.values(plan)))
+        }
       }
     }
   }
 
-  match required.form {
+  match required {
     :comparison(difference, :at_most) => @add_comparison(difference, :at_most)
     :comparison(difference, :equal) => @add_comparison(difference, :equal)
     :comparison(difference, :at_least) => @add_comparison(difference, :at_least)
@@ -184,25 +185,27 @@ fn Rewriter.impose(edit self, required: Condition) {
       invariant every solved: Plan {
         every plan: Plan {
           if @scope.completes(solved, plan) {
-            @decides(old self, solved, every done in 0..at { parts[done].holds(plan) })
+            @decides(old self, solved, every done in 0..at {
+              parts[done].holds(@scope.sheet.values(plan))
+            })
           }
         }
       }
 
       @impose(part)
     }
-    :comparison(_, _) | :any_of(_) => @add_formula(required)
+    :comparison(_, _) | :any_of(_, _) => @add_formula(required)
   }
 }
 
-fn Rewriter.add_comparison(edit self, difference: Expr, sense: Sense) {
+fn Rewriter.add_comparison(edit self, difference: Amount, sense: Sense) {
   proved require @is_valid()
   claim if succeeds { @extends(old self) }
   claim if succeeds {
     every solved: Plan {
       every plan: Plan {
         if @scope.completes(solved, plan) {
-          @decides(old self, solved, has_sign(difference.value(plan), sense))
+          @decides(old self, solved, has_sign(@scope.value_of(difference, plan), sense))
         }
       }
     }
@@ -211,13 +214,15 @@ fn Rewriter.add_comparison(edit self, difference: Expr, sense: Sense) {
   @add_row(@linear(difference), sense)
 }
 
-fn Rewriter.add_formula(edit self, required: Condition) {
+fn Rewriter.add_formula(edit self, required: Rule) {
   proved require @is_valid()
   claim if succeeds { @extends(old self) }
   claim if succeeds {
     every solved: Plan {
       every plan: Plan {
-        if @scope.completes(solved, plan) { @decides(old self, solved, required.holds(plan)) }
+        if @scope.completes(solved, plan) {
+          @decides(old self, solved, required.holds(@scope.sheet.values(plan)))
+        }
       }
     }
   }

@@ -53,6 +53,14 @@ internal spec fn Sheet.values(self, plan: Plan) -> Plan {
   values_of_first(@cells, @cells.size, plan)
 }
 
+// Returns each variable that the sheet mentions, in the order that they were declared.
+internal fn Sheet.variables(self) -> List<Variable> {
+  var found =
+    @cells.filter_map(cell => if cell is :variable(variable) { some(variable) } else { none })
+  found.sort_by_int(variable => variable.position)
+  found
+}
+
 internal fn Sheet.new() -> Sheet { Sheet { cells: [] } }
 
 // Returns the new cell's number.

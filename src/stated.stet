@@ -1,7 +1,5 @@
 // A model as the planner stated it, which a file keeps so that plans can be held against it.
 
-import ./condition { Condition }
-import ./expr { Expr }
 import ./feasibility { is_in_domain }
 import ./lp_text { Column }
 import ./misses { is_fair, miss_of }
@@ -10,13 +8,16 @@ import ./plans { Plan }
 import ./ratio { whole }
 import ./refusal { Refusal }
 import ./report { Finding, Report, VariableValue }
+import ./rule { Constraint }
+import ./sheet { Calculation, Sheet }
 import ./solution { Solution }
 
-internal data Constraint { name: Text, required: Condition }
-
 // The columns are just the declared variables', so each stands at its variable's position.
-internal data StatedModel { columns: List<Column>, constraints: List<Constraint>, goal: Expr? }
-  where columns.all(column => column.is_declared())
+internal data StatedModel {
+  columns: List<Column>,
+  constraints: List<Constraint>,
+  goal: Calculation?,
+} where columns.all(column => column.is_declared())
 
 // Says that a plan is in the declared variables' domains, and that each constraint is true of it.
 internal spec fn obeys(plan: Plan, columns: [Column], constraints: [Constraint]) -> Bool {
@@ -30,7 +31,7 @@ internal spec fn obeys_domains(plan: Plan, columns: [Column]) -> Bool {
 }
 
 internal spec fn obeys_constraints(plan: Plan, constraints: [Constraint]) -> Bool {
-  every constraint in constraints { constraint.required.holds(plan) }
+  every constraint in constraints { constraint.holds(plan) }
 }
 
 // Refuses a plan unless it has a value for each declared variable, and for nothing else.
@@ -52,7 +53,7 @@ internal fn StatedModel.check(self, given: Solution, tolerance: Number) -> Repor
   @check_variables(given)
   (cleaned, out_of_domain) = @clean(given, tolerance)
   findings = out_of_domain + @broken_constraints(cleaned, tolerance)
-  goal_value = if @goal is some(amount) { some(reported(cleaned.evaluate(amount))) } else { none }
+  goal_value = if @goal is some(amount) { some(reported(cleaned.calculate(amount))) } else { none }
   Report { cleaned, goal_value, findings }
 }
 
@@ -110,20 +111,16 @@ fn StatedModel.broken_constraints(self, cleaned: Solution, tolerance: Number) ->
   var findings = List<Finding>(), counts = Map<Text, Int>()
   for constraint in @constraints {
     counts.increment(constraint.name)
-    miss = miss_of(constraint.required, cleaned, tolerance) else continue
-    variables = @values_in(constraint.required, cleaned)
+    miss = miss_of(constraint.rule, cleaned.work_out(constraint.sheet), tolerance) else continue
+    variables = @values_in(constraint.sheet, cleaned)
     findings.push(:constraint(constraint.name, counts[constraint.name], reported(miss), variables))
   }
 
   findings
 }
 
-fn StatedModel.values_in(self, required: Condition, cleaned: Solution) -> List<VariableValue> {
-  var mentioned = Set<Size>()
-  required.add_positions_to(edit mentioned)
-  mentioned.keys()
-    .sorted()
-    .map(at => described(@columns[at], cleaned.number_of(@columns[at].variable())))
+fn StatedModel.values_in(self, sheet: Sheet, cleaned: Solution) -> List<VariableValue> {
+  sheet.variables().map(each => described(@columns[each.position], cleaned.number_of(each)))
 }
 
 fn described(column: Column, value: Number) -> VariableValue {

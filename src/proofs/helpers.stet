@@ -26,6 +26,7 @@ proof fn earlier_columns_stay(before: Columns, after: Columns, helper: Column) {
 
 proof fn choice_keeps_validity(before: Columns, after: Columns, helper: Column) {
   require before.is_valid(), after.known == before.known, after.helpers == before.helpers + [helper]
+  require after.sheet == before.sheet, after.cell_sums == before.cell_sums
   require helper.meaning is :helper(_), is_zero_or_one(helper)
   require identical(after.maximums, before.maximums)
   require identical(after.maximum_columns, before.maximum_columns)
@@ -36,6 +37,7 @@ proof fn choice_keeps_validity(before: Columns, after: Columns, helper: Column) 
 
 proof fn maximum_keeps_validity(before: Columns, after: Columns, helper: Column, added: Maximum) {
   require before.is_valid(), after.known == before.known, after.helpers == before.helpers + [helper]
+  require after.sheet == before.sheet, after.cell_sums == before.cell_sums
   require helper.meaning is :helper(_), not helper.is_integer
   require helper.lower == added.lower.value(), helper.upper == added.upper.value()
   require after.maximums.get(before.count()) == added
