@@ -1,6 +1,6 @@
 // Conditions as the planner wrote them, except that a negation is pushed down to the comparisons.
 
-import ./expr { Expr }
+import ./expr { Expr, Legend }
 import ./plans { Plan }
 import ./ratio { Ratio, whole }
 
@@ -21,6 +21,17 @@ internal spec fn Condition.holds(self, plan: Plan) -> Bool {
     :comparison(difference, relation) => relation.holds(difference.value(plan))
     :all_of(parts) => every part in parts { part.holds(plan) }
     :any_of(parts) => any part in parts { part.holds(plan) }
+  }
+}
+
+internal spec fn Condition.has_no_collision(self) -> Bool {
+  any legend: Legend { @follows(legend) }
+}
+
+internal spec fn Condition.follows(self, legend: Legend) -> Bool {
+  match @form {
+    :comparison(difference, _) => difference.follows(legend)
+    :all_of(parts) | :any_of(parts) => every part in parts { part.follows(legend) }
   }
 }
 

@@ -1,5 +1,6 @@
 // Expressions as the planner wrote them. They're plain values, and building one changes no model.
 
+import sha256
 import ./condition { Condition }
 import ./number { Number, one, zero }
 import ./plans { Plan }
@@ -42,8 +43,20 @@ every other Numeric is Operand {
 // lets a model tell its own variable from another model's in the same position.
 internal data Variable { position: Size, label: Text }
 
+// Every expression that uses a node shares it.
+internal type Quantity = variable(Variable) | node(Frozen<Node>)
+
 // A maximum has at least one argument. A minimum is written as a maximum.
-internal type Quantity = variable(Variable) | maximum(List<Expr>) | abs(Expr)
+internal type Operation = maximum(List<Expr>) | abs(Expr)
+
+// A node is recognized by its fingerprint. Don't compare two with `==`: if they're equal but were
+// built apart, that follows every path through them, and those can double at each node.
+internal type Node {
+  internal readonly fingerprint: Fingerprint,
+  internal readonly operation: Operation,
+}
+
+internal type Fingerprint = [u8; 32]
 
 internal data Multiple { coefficient: Number, quantity: Quantity }
 
@@ -58,6 +71,12 @@ internal spec fn Expr.value(self, plan: Plan) -> Ratio {
 internal spec fn Quantity.value(self, plan: Plan) -> Ratio {
   match self {
     :variable(variable) => plan.at(variable.position)
+    :node(node) => node.operation.value(plan)
+  }
+}
+
+internal spec fn Operation.value(self, plan: Plan) -> Ratio {
+  match self {
     :maximum(arguments) => greatest_of_first(arguments, arguments.size, plan)
     :abs(argument) => argument.value(plan).abs()
   }
@@ -74,6 +93,31 @@ internal spec fn greatest_of_first(arguments: [Expr], count: Int, plan: Plan) ->
   if count <= 0 or count > arguments.size { return whole(0) }
   last = arguments[count - 1].value(plan)
   if count == 1 { last } else { greatest_of_first(arguments, count - 1, plan).max(last) }
+}
+
+// What each fingerprint stands for.
+internal type Legend = SpecMap<Fingerprint, Operation>
+
+// Says that no two different operations in the expression have the same fingerprint. Nobody knows
+// of two inputs that SHA-256 confuses, but some exist, so this can't be proved.
+internal spec fn Expr.has_no_collision(self) -> Bool {
+  any legend: Legend { @follows(legend) }
+}
+
+internal spec fn Expr.follows(self, legend: Legend) -> Bool {
+  every term in @terms { term.quantity.follows(legend) }
+}
+
+internal spec fn Quantity.follows(self, legend: Legend) -> Bool {
+  :node(node) = self else return true
+  legend.get(node.fingerprint) == node.operation and node.operation.follows(legend)
+}
+
+internal spec fn Operation.follows(self, legend: Legend) -> Bool {
+  match self {
+    :maximum(arguments) => every argument in arguments { argument.follows(legend) }
+    :abs(argument) => argument.follows(legend)
+  }
 }
 
 internal fn Expr.of_variable(take variable: Variable) -> Expr {
@@ -97,6 +141,38 @@ fn Expr.of_quantity(take quantity: Quantity) -> Expr {
   claim every plan: Plan { result.value(plan) == quantity.value(plan) }
 
   Expr { terms: [Multiple { coefficient: one, quantity }], constant: zero }
+}
+
+fn Expr.of_operation(take operation: Operation) -> Expr {
+  claim every plan: Plan { result.value(plan) == operation.value(plan) }
+
+  fingerprint = sha256.sha256(operation.spelling())
+  Expr.of_quantity(:node(Frozen.of(Node { fingerprint, operation })))
+}
+
+// Different operations have to be spelled differently. A node inside stands as its fingerprint.
+fn Operation.spelling(self) -> List<u8> {
+  var bytes = List<u8>()
+  match self {
+    :maximum(arguments) => for argument in arguments { argument.spell("max", edit bytes) }
+    :abs(argument) => argument.spell("abs", edit bytes)
+  }
+
+  bytes
+}
+
+fn Expr.spell(self, role: Str, edit bytes: List<u8>) {
+  bytes.extend("{role} {@constant} {@terms.size} ")
+  for term in @terms {
+    match term.quantity {
+      :variable(Variable { position, label }) =>
+        bytes.extend("{term.coefficient} variable {position} {label.size} {label}")
+      :node(node) => {
+        bytes.extend("{term.coefficient} node ")
+        bytes.extend(node.fingerprint)
+      }
+    }
+  }
 }
 
 pub fn constant(number: any Numeric) -> Expr {
@@ -132,7 +208,7 @@ pub fn maximum(take arguments: List<Expr>) -> Expr {
   proof greatest_is_reached(arguments, arguments.size)
 
   if arguments.is_empty() { fail Refusal.no_arguments }
-  Expr.of_quantity(:maximum(arguments))
+  Expr.of_operation(:maximum(arguments))
 }
 
 pub fn minimum(take arguments: List<Expr>) -> Expr {
@@ -208,7 +284,7 @@ pub fn Expr.negated(take self) -> Expr {
 pub fn Expr.abs(take self) -> Expr {
   claim every plan: Plan { result.value(plan) == @value(plan).abs() }
 
-  Expr.of_quantity(:abs(self))
+  Expr.of_operation(:abs(self))
 }
 
 fn Expr.scaled(take self, factor: Number) -> Expr {

@@ -1,18 +1,25 @@
-// Lays out what the planner wrote on a sheet.
+// Lays out what the planner wrote on a sheet, with one cell for each quantity however often it's
+// used.
 
 import ./condition { Condition }
-import ./expr { Expr, Quantity, Variable }
+import ./expr { Expr, Fingerprint, Operation, Quantity, Variable }
 import ./linear { Linear, Term }
 import ./plans { Plan }
 import ./rule { Constraint, Rule }
-import ./sheet { Amount, Calculation, Sheet }
+import ./sheet { Amount, Calculation, Cell, Sheet }
 
 // Cells are in the order that the planner first wrote them, each after those inside it. A file's
 // helpers follow that order.
-type Layout { sheet: Sheet = Sheet(), variable_cells: Map<Variable, Size> = Map() }
+type Layout {
+  sheet: Sheet = Sheet(),
+  variable_cells: Map<Variable, Size> = Map(),
+  node_cells: Map<Fingerprint, Size> = Map(),
+}
 
 internal fn lay_out_expression(expression: Expr) -> Calculation {
-  claim every plan: Plan { result.value(plan) == expression.value(plan) }
+  claim if expression.has_no_collision() {
+    every plan: Plan { result.value(plan) == expression.value(plan) }
+  }
 
   var layout = Layout {}
   amount = layout.amount(expression)
@@ -20,7 +27,9 @@ internal fn lay_out_expression(expression: Expr) -> Calculation {
 }
 
 internal fn lay_out_constraint(name: Str, required: Condition) -> Constraint {
-  claim every plan: Plan { result.holds(plan) == required.holds(plan) }
+  claim if required.has_no_collision() {
+    every plan: Plan { result.holds(plan) == required.holds(plan) }
+  }
 
   var layout = Layout {}
   rule = layout.rule(required)
@@ -53,13 +62,23 @@ fn Layout.place(edit self, quantity: Quantity) -> Size {
   match quantity {
     :variable(variable) =>
       @variable_cells.get_or_insert_by(variable, () => @sheet.add(:variable(variable)))
-    :maximum(arguments) => {
-      sums = arguments.map(argument => @sum(argument))
-      @sheet.add(:maximum(sums))
+    :node(node) => {
+      if not @node_cells.has(node.fingerprint) {
+        cell = @cell(node.operation)
+        @node_cells[node.fingerprint] = @sheet.add(cell)
+      }
+
+      @node_cells[node.fingerprint]
     }
+  }
+}
+
+fn Layout.cell(edit self, operation: Operation) -> Cell {
+  match operation {
+    :maximum(arguments) => :maximum(arguments.map(argument => @sum(argument)))
     :abs(argument) => {
       sum = @sum(argument)
-      @sheet.add(:maximum([sum, sum.negated()]))
+      :maximum([sum, sum.negated()])
     }
   }
 }

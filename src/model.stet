@@ -49,6 +49,10 @@ spec fn Goal.value(self, plan: Plan) -> Ratio {
   if self is :minimize(amount) | :maximize(amount) { amount.value(plan) } else { whole(0) }
 }
 
+spec fn Goal.has_no_collision(self) -> Bool {
+  if self is :minimize(amount) | :maximize(amount) { amount.has_no_collision() } else { true }
+}
+
 // A goal as a model writes it.
 data Objective { direction: Direction, amount: Calculation? }
 
@@ -56,7 +60,9 @@ spec fn Objective.value(self, plan: Plan) -> Ratio { @amount?.value(plan) else w
 
 fn Goal.laid_out(self) -> Objective {
   claim (result.direction == :maximize) == (self is :maximize(_))
-  claim every plan: Plan { result.value(plan) == @value(plan) }
+  claim if @has_no_collision() {
+    every plan: Plan { result.value(plan) == @value(plan) }
+  }
 
   match self {
     :minimize(cost) => Objective { direction: :minimize, amount: lay_out_expression(cost) }
@@ -193,7 +199,7 @@ pub fn Model.add(edit self, name: Str, required: Condition) fails Refusal {
   claim if fails { identical(self, old self) }
 
   // The plans that are left are exactly those that the condition is true of.
-  claim if succeeds {
+  claim if succeeds and required.has_no_collision() {
     every plan: Plan {
       @allows(plan) == ((old self).allows(plan) and required.holds(plan))
     }

@@ -60,7 +60,9 @@ internal spec fn Solution.is_part_of(self, plan: Plan) -> Bool {
 
 internal fn Solution.evaluate(self, expression: Expr) -> Number fails Refusal {
   claim every plan: Plan {
-    if succeeds and @is_part_of(plan) { result.value() == expression.value(plan) }
+    if succeeds and @is_part_of(plan) and expression.has_no_collision() {
+      result.value() == expression.value(plan)
+    }
   }
 
   @calculate(lay_out_expression(expression))

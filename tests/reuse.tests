@@ -129,3 +129,36 @@ test "any rule that feeds on its own results is cheap, even if I build it twice"
     }
   })
 }
+
+test "parts that differ in any one way aren't taken for each other" {
+  var model = Model(), other = Model()
+  x = model.variable("x(1)", continuous(-9, 9))
+  namesake = model.variables("x", [1], continuous(-9, 9)).at(1)
+  plan = model.to_lp().plan([(x, -2), (namesake, -3)])
+
+  parts = [
+    x.abs(),
+    namesake.abs(),
+    x.times(2).abs(),
+    x.times(0.2).abs(),
+    x.plus(1).abs(),
+    x.minus(1).abs(),
+    x.plus(namesake).abs(),
+    maximum([x]),
+    maximum([x.plus(namesake)]),
+    maximum([x, namesake]),
+    maximum([x, constant(0)]),
+    maximum([x.abs()]),
+    maximum([x.abs().times(3)]),
+    maximum([namesake.abs()]),
+  ]
+
+  for first in parts {
+    for second in parts {
+      expect plan.value(first.minus(second)) == plan.value(first.minus(plan.value(second)))
+    }
+  }
+
+  stranger = other.variable("y(1)", continuous(-9, 9))
+  expect plan.value(x.abs().plus(stranger.abs())) fails :unknown_variable("y(1)")
+}
