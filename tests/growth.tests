@@ -2,6 +2,7 @@
 
 import lpmodel { Condition, Expr, Model, all_of, any_of, binary, continuous, maximum, minimum }
 import tasks
+import ./helpers { cheaply, counting_to }
 
 const modest = tasks.Limits { memory: 32 << 20 }
 
@@ -17,12 +18,14 @@ test "twenty absolute values, one inside another, take little memory" {
   expect text.contains("objective.max.20 ")
 }
 
-type Operation = plus | minus | times | negated | abs | maximum | minimum
+type Operation = plus | minus | added_to | taken_from | times | negated | abs | maximum | minimum
 
 fn Operation.applied(self, take so_far: Expr, take next: Expr) -> Expr {
   match self {
     :plus => so_far.plus(next)
     :minus => so_far.minus(next)
+    :added_to => next.plus(so_far)
+    :taken_from => next.minus(so_far)
     :times => maximum([so_far, next]).times(-1)
     :negated => maximum([so_far, next]).negated()
     :abs => so_far.minus(next).abs()
@@ -46,6 +49,42 @@ test "no operation copies the expression that it extends" {
   })
 
   expect text.size < 1000 * keys.size
+}
+
+test "extending an expression is cheap even if I keep every earlier version" {
+  set_time_limit(120s)
+  operation = each(Operation.all)
+  cheaply(() => {
+    keys = counting_to(20_000)
+    var model = Model()
+    x = model.variables("x", keys, continuous(-1, 1))
+    var versions: List<Expr> = [x.at(1)]
+    for at, key in keys { versions.push(operation.applied(versions[at], x.at(key))) }
+    expect model.to_lp(:minimize(versions[keys.size])).text.size < 1000 * keys.size
+  })
+}
+
+type Link = all_of | any_of | implies | implied_by | unless
+
+fn Link.applied(self, take so_far: Condition, take next: Condition) -> Condition {
+  match self {
+    :all_of => all_of([so_far, next])
+    :any_of => any_of([so_far, next])
+    :implies => so_far.implies(next)
+    :implied_by => next.implies(so_far)
+    :unless => all_of([next, so_far.negated()])
+  }
+}
+
+test "so is extending a condition" {
+  set_time_limit(120s)
+  link = each(Link.all)
+  cheaply(() => {
+    var model = Model()
+    on = model.variable("on", binary).equal_to(1)
+    var versions: List<Condition> = [on]
+    for at in 0..20_000 { versions.push(link.applied(versions[at], on)) }
+  })
 }
 
 test "if 500 sites are all closed then 500 routes are all empty, in a small file" {
