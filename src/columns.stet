@@ -2,7 +2,7 @@
 
 import ./expr { Variable }
 import ./feasibility { is_bit, is_in_domain, is_in_domains, is_zero_or_one, share_variables }
-import ./linear { Linear, Term, all_fit, come_to, greatest_of_sums }
+import ./linear { Linear, Term, all_fit, come_to, given_sums_fit, greatest_of_sums }
 import ./lp_text { Column, check_size, find_column }
 import ./number { Number, greatest, one, zero }
 import ./plans { Plan }
@@ -24,8 +24,9 @@ internal type Columns {
   // The helpers that stand for maximums, by column. Each comes after those in its arguments.
   internal readonly maximums: Map<Size, Maximum> = Map(),
   maximum_columns: Map<List<Linear>, Size> = Map(),
-  // The sheet's cells as sums of columns, as far as they've been needed.
-  cell_sums: List<Linear> = [],
+  // The sheet's cells as sums of columns, as far as they've been needed. A subtotal has none, since
+  // writing out each of a long chain would take the square of its length.
+  cell_sums: List<Linear?> = [],
 }
 
 internal data Maximum { arguments: List<Linear>, lower: Bound, upper: Bound, step: Step }
@@ -125,7 +126,7 @@ internal spec fn Columns.is_indexed(self) -> Bool {
 internal spec fn Columns.has_true_cell_sums(self) -> Bool {
   opaque
 
-  all_fit(@cell_sums, @count()) and every solved: Plan {
+  given_sums_fit(@cell_sums, @count()) and every solved: Plan {
     every plan: Plan {
       if @completes(solved, plan) { come_to(@cell_sums, solved, @sheet.values(plan)) }
     }
@@ -227,9 +228,10 @@ fn Columns.rewrite_next_cell(edit self) {
   claim if succeeds { @extends(old self) }
 
   sheet = @sheet
-  sum = match sheet.cells[@cell_sums.size] {
+  sum: Linear? = match sheet.cells[@cell_sums.size] {
     :variable(variable) => Linear.of_column(@find(variable))
     :maximum(arguments) => @maximum(arguments.map(argument => @in_columns(argument)))
+    :subtotal(_) => none
   }
 
   @cell_sums.push(sum)
@@ -245,7 +247,7 @@ fn Columns.in_columns(self, sum: Linear) -> Linear {
     }
   }
 
-  sum.substituting(@cell_sums)
+  @sheet.without_subtotals(sum).substituting(@cell_sums)
 }
 
 // Equal maximums share a helper, so that they're collected as like terms.

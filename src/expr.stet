@@ -47,7 +47,7 @@ internal data Variable { position: Size, label: Text }
 internal type Quantity = variable(Variable) | node(Frozen<Node>)
 
 // A maximum has at least one argument. A minimum is written as a maximum.
-internal type Operation = maximum(List<Expr>) | abs(Expr)
+internal type Operation = maximum(List<Expr>) | abs(Expr) | sum(List<Multiple>)
 
 // A node is recognized by its fingerprint. Don't compare two with `==`: if they're equal but were
 // built apart, that follows every path through them, and those can double at each node.
@@ -60,8 +60,11 @@ internal type Fingerprint = [u8; 32]
 
 internal data Multiple { coefficient: Number, quantity: Quantity }
 
-// Like terms are collected when a model takes the expression, so that adding to it stays cheap.
+// A longer sum becomes a node, so an expression is cheap to copy or scale, however much it holds.
+const most_terms = 32
+
 pub type Expr { internal terms: List<Multiple>, internal constant: Number }
+  where terms.size <= most_terms
 
 // What an expression comes to, for these values of its variables.
 internal spec fn Expr.value(self, plan: Plan) -> Ratio {
@@ -79,6 +82,7 @@ internal spec fn Operation.value(self, plan: Plan) -> Ratio {
   match self {
     :maximum(arguments) => greatest_of_first(arguments, arguments.size, plan)
     :abs(argument) => argument.value(plan).abs()
+    :sum(terms) => total_of_first(terms, terms.size, plan)
   }
 }
 
@@ -117,6 +121,7 @@ internal spec fn Operation.follows(self, legend: Legend) -> Bool {
   match self {
     :maximum(arguments) => every argument in arguments { argument.follows(legend) }
     :abs(argument) => argument.follows(legend)
+    :sum(terms) => every term in terms { term.quantity.follows(legend) }
   }
 }
 
@@ -154,16 +159,19 @@ fn Expr.of_operation(take operation: Operation) -> Expr {
 fn Operation.spelling(self) -> List<u8> {
   var bytes = List<u8>()
   match self {
-    :maximum(arguments) => for argument in arguments { argument.spell("max", edit bytes) }
-    :abs(argument) => argument.spell("abs", edit bytes)
+    :maximum(arguments) => for argument in arguments {
+      spell_terms("max {argument.constant}", argument.terms, edit bytes)
+    }
+    :abs(argument) => spell_terms("abs {argument.constant}", argument.terms, edit bytes)
+    :sum(terms) => spell_terms("sum", terms, edit bytes)
   }
 
   bytes
 }
 
-fn Expr.spell(self, role: Str, edit bytes: List<u8>) {
-  bytes.extend("{role} {@constant} {@terms.size} ")
-  for term in @terms {
+fn spell_terms(heading: Str, terms: [Multiple], edit bytes: List<u8>) {
+  bytes.extend("{heading} {terms.size} ")
+  for term in terms {
     match term.quantity {
       :variable(Variable { position, label }) =>
         bytes.extend("{term.coefficient} variable {position} {label.size} {label}")
@@ -192,7 +200,7 @@ pub fn sum(take addends: List<Expr>) -> Expr {
   claim every plan: Plan { result.value(plan) == total_of(addends, plan) }
 
   var total = Expr { terms: [], constant: zero }
-  for addend in take addends { total.add(addend) }
+  for addend in take addends { total = total.joined(addend) }
 
   total
 }
@@ -232,15 +240,15 @@ pub fn minimum(take arguments: List<Expr>) -> Expr {
   maximum(mirrored).negated()
 }
 
-fn Expr.add(edit self, take addend: Expr) {
-  claim every plan: Plan {
-    @value(plan) == (old self).value(plan).plus(addend.value(plan))
-  } by {
-    value_of_join(old self, addend, self, plan)
+fn Expr.joined(take self, take addend: Expr) -> Expr {
+  claim every plan: Plan { result.value(plan) == @value(plan).plus(addend.value(plan)) } by {
+    value_of_join(self, addend, plan)
   }
 
-  @constant = @constant.plus(addend.constant)
-  @terms.append(addend.terms)
+  var terms = take @terms
+  terms.append(addend.terms)
+  if terms.size > most_terms { terms = Expr.of_operation(:sum(terms)).terms }
+  Expr { terms, constant: @constant.plus(addend.constant) }
 }
 
 pub fn Expr.plus(take self, other: any Operand) -> Expr fails Refusal {
@@ -250,9 +258,7 @@ pub fn Expr.plus(take self, other: any Operand) -> Expr fails Refusal {
     }
   }
 
-  var total = take self
-  total.add(other.to_expr())
-  total
+  @joined(other.to_expr())
 }
 
 pub fn Expr.minus(take self, other: any Operand) -> Expr fails Refusal {

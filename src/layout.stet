@@ -2,7 +2,7 @@
 // used.
 
 import ./condition { Condition }
-import ./expr { Expr, Fingerprint, Operation, Quantity, Variable }
+import ./expr { Expr, Fingerprint, Multiple, Operation, Quantity, Variable }
 import ./linear { Linear, Term }
 import ./plans { Plan }
 import ./rule { Constraint, Rule }
@@ -50,12 +50,11 @@ fn Layout.amount(edit self, expression: Expr) -> Amount {
 }
 
 fn Layout.sum(edit self, expression: Expr) -> Linear {
-  terms = expression.terms.map(term => Term {
-    column: @place(term.quantity),
-    coefficient: term.coefficient,
-  })
+  Linear(@terms(expression.terms), expression.constant)
+}
 
-  Linear(terms, expression.constant)
+fn Layout.terms(edit self, multiples: [Multiple]) -> List<Term> {
+  multiples.map(each => Term { column: @place(each.quantity), coefficient: each.coefficient })
 }
 
 fn Layout.place(edit self, quantity: Quantity) -> Size {
@@ -80,5 +79,6 @@ fn Layout.cell(edit self, operation: Operation) -> Cell {
       sum = @sum(argument)
       :maximum([sum, sum.negated()])
     }
+    :sum(multiples) => :subtotal(@terms(multiples))
   }
 }

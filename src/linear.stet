@@ -57,9 +57,13 @@ internal spec fn all_fit(parts: [Linear], count: Int) -> Bool {
   every part in parts { part.fits(count) }
 }
 
+internal spec fn given_sums_fit(sums: [Linear?], count: Int) -> Bool {
+  every given in sums { given is not some(sum) or sum.fits(count) }
+}
+
 // Says that at this plan, each sum comes to the value of the same number.
-internal spec fn come_to(sums: [Linear], plan: Plan, values: Plan) -> Bool {
-  every at, sum in sums { sum.value(plan) == values.at(at) }
+internal spec fn come_to(sums: [Linear?], plan: Plan, values: Plan) -> Bool {
+  every at, given in sums { given is not some(sum) or sum.value(plan) == values.at(at) }
 }
 
 // Collects like terms, and leaves out those that cancel.
@@ -175,9 +179,9 @@ internal fn Linear.minus(self, other: Linear) -> Linear {
 }
 
 // Returns the sum with each column replaced by the sum that's given for it.
-internal fn Linear.substituting(self, sums: [Linear]) -> Linear {
+internal fn Linear.substituting(self, sums: [Linear?]) -> Linear {
   claim every count: Int {
-    if all_fit(sums, count) { result.fits(count) }
+    if given_sums_fit(sums, count) { result.fits(count) }
   }
 
   claim every plan: Plan {
@@ -194,7 +198,8 @@ internal fn Linear.substituting(self, sums: [Linear]) -> Linear {
       }
     }
 
-    parts.push(sums[term.column].times(term.coefficient))
+    sum = sums[term.column] else panic("each column that's used is given a sum")
+    parts.push(sum.times(term.coefficient))
   }
 
   parts.push(Linear.of_constant(@constant))
@@ -207,16 +212,24 @@ internal fn Linear.evaluate(self, numbers: [Number]) -> Number {
     if plan.starts_with(numbers) { result.value() == @value(plan) }
   }
 
+  add_up(@terms, numbers).plus(@constant)
+}
+
+internal fn add_up(terms: [Term], numbers: [Number]) -> Number {
+  claim every plan: Plan {
+    if plan.starts_with(numbers) { result.value() == total(terms, plan) }
+  }
+
   var so_far = zero
-  for at, term in @terms {
+  for at, term in terms {
     invariant every plan: Plan {
-      if plan.starts_with(numbers) { so_far.value() == total(@terms[..at], plan) }
+      if plan.starts_with(numbers) { so_far.value() == total(terms[..at], plan) }
     }
 
     so_far = so_far.plus(term.coefficient.times(numbers[term.column]))
   }
 
-  so_far.plus(@constant)
+  so_far
 }
 
 // Returns the same sum, with its constant as the coefficient of a column that's always 1.

@@ -2,14 +2,15 @@
 // only to earlier ones, so one pass over them can rewrite it or work it out.
 
 import ./expr { Variable }
-import ./linear { Linear, all_fit, greatest_of_sums }
+import ./linear { Linear, Term, all_fit, greatest_of_sums, total }
+import ./number { Number }
 import ./plans { Plan }
 import ./ratio { Ratio }
 
 part proofs/sheet
 
 // The columns of these sums are the sheet's cells.
-internal type Cell = variable(Variable) | maximum(List<Linear>)
+internal type Cell = variable(Variable) | maximum(List<Linear>) | subtotal(List<Term>)
 
 internal type Sheet { internal readonly cells: List<Cell> }
   claim every at, cell in @cells { cell.fits(at) }
@@ -29,6 +30,7 @@ internal spec fn Cell.fits(self, count: Int) -> Bool {
   match self {
     :variable(_) => true
     :maximum(arguments) => all_fit(arguments, count)
+    :subtotal(terms) => every term in terms { term.column < count }
   }
 }
 
@@ -37,6 +39,7 @@ internal spec fn Cell.value(self, values: Plan, plan: Plan) -> Ratio {
   match self {
     :variable(variable) => plan.at(variable.position)
     :maximum(arguments) => greatest_of_sums(arguments, values)
+    :subtotal(terms) => total(terms, values)
   }
 }
 
@@ -70,4 +73,39 @@ internal fn Sheet.add(edit self, take cell: Cell) -> Size {
 
   @cells.push(cell)
   @cells.size - 1
+}
+
+// Returns the same sum, with each subtotal multiplied out. The latest cell goes first, so all the
+// multiples of a subtotal have been collected by its turn, and it's only opened once.
+internal fn Sheet.without_subtotals(self, sum: Linear) -> Linear {
+  claim every plan: Plan { result.value(@values(plan)) == sum.value(@values(plan)) }
+
+  var pending = Heap.of(sum.terms, is_later), kept = List<Term>()
+  while pop_like_terms(edit pending) is some(term) {
+    if term.coefficient.is_zero() { continue }
+    match @cells[term.column] {
+      :subtotal(terms) => push_multiples(edit pending, terms, term.coefficient)
+      :variable(_) | :maximum(_) => kept.push(term)
+    }
+  }
+
+  Linear(kept, sum.constant)
+}
+
+fn is_later(term: Term, other: Term) -> Bool { term.column > other.column }
+
+// Removes the terms for the latest cell, and returns their total.
+fn pop_like_terms(edit pending: Heap<Term>) -> Term? {
+  var term = try pending.pop(is_later)
+  while pending.peek()?.column == term.column and pending.pop(is_later) is some(like) {
+    term.coefficient = term.coefficient.plus(like.coefficient)
+  }
+
+  term
+}
+
+fn push_multiples(edit pending: Heap<Term>, terms: [Term], factor: Number) {
+  for term in terms {
+    pending.push(Term { ..term, coefficient: term.coefficient.times(factor) }, is_later)
+  }
 }

@@ -2,6 +2,7 @@
 
 import ./expr { Expr, Variable }
 import ./layout { lay_out_expression }
+import ./linear { add_up }
 import ./number { Number, greatest }
 import ./plans { Plan }
 import ./ratio { Ratio }
@@ -88,6 +89,7 @@ internal fn Solution.work_out(self, sheet: Sheet) -> List<Number> fails Refusal 
       :variable(variable) => @number_of(variable)
       :maximum(arguments) => greatest(arguments.map(sum => sum.evaluate(numbers)))
         else panic("a maximum has an argument")
+      :subtotal(terms) => add_up(terms, numbers)
     }
 
     numbers.push(number)

@@ -17,10 +17,11 @@ proof fn total_of_join(first: [Multiple], second: [Multiple], count: Int, plan: 
   }
 }
 
-proof fn value_of_join(first: Expr, second: Expr, joined: Expr, plan: Plan) {
-  require joined.terms == first.terms + second.terms
-  require joined.constant.value() == first.constant.value().plus(second.constant.value())
-  claim joined.value(plan) == first.value(plan).plus(second.value(plan))
+proof fn value_of_join(first: Expr, second: Expr, plan: Plan) {
+  spec terms = first.terms + second.terms
+  claim total_of_first(terms, terms.size, plan)
+      .plus(first.constant.value().plus(second.constant.value()))
+    == first.value(plan).plus(second.value(plan))
 
   total_of_join(first.terms, second.terms, second.terms.size, plan)
   ratio.pairs_regroup(

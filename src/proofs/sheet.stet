@@ -17,6 +17,11 @@ proof fn cell_ignores_later_cells(cell: Cell, at: Int, values: Plan, other: Plan
   if cell is :maximum(arguments) {
     linear.greatest_ignores_later_columns(arguments, values, other, at)
   }
+
+  if cell is :subtotal(terms) {
+    linear.total_keeps_order(terms, values, other)
+    linear.total_keeps_order(terms, other, values)
+  }
 }
 
 proof fn one_pass_is_enough(cells: [Cell], count: Int, plan: Plan) {
