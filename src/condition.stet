@@ -1,4 +1,5 @@
-// Conditions as the planner wrote them, except that a negation is pushed down to the comparisons.
+// Conditions as the planner wrote them. They share their parts, so one of any size is cheap to copy
+// or negate.
 
 import ./expr { Expr, Legend }
 import ./plans { Plan }
@@ -9,18 +10,23 @@ pub type Condition {
   // An if-then is an `any_of` whose last part is its then, which gives a broken one its miss. Its
   // negation keeps the mark, so that negating that gives the if-then back.
   internal is_from_if_then: Bool = false,
+  // A negation is only carried down to the parts when they're asked for.
+  internal are_parts_negated: Bool = false,
 }
 
 internal type Relation = below | at_most | equal | at_least | above | unequal
 
 // A comparison is between its expression and zero.
-internal type Form = comparison(Expr, Relation) | all_of(List<Condition>) | any_of(List<Condition>)
+internal type Form =
+  | comparison(Expr, Relation)
+  | all_of(Frozen<List<Condition>>)
+  | any_of(Frozen<List<Condition>>)
 
 internal spec fn Condition.holds(self, plan: Plan) -> Bool {
   match @form {
     :comparison(difference, relation) => relation.holds(difference.value(plan))
-    :all_of(parts) => every part in parts { part.holds(plan) }
-    :any_of(parts) => any part in parts { part.holds(plan) }
+    :all_of(parts) => every part in parts { part.holds(plan) != @are_parts_negated }
+    :any_of(parts) => any part in parts { part.holds(plan) != @are_parts_negated }
   }
 }
 
@@ -46,8 +52,13 @@ internal spec fn Relation.holds(self, difference: Ratio) -> Bool {
   }
 }
 
-pub fn all_of(take parts: List<Condition>) -> Condition { Condition { form: :all_of(parts) } }
-pub fn any_of(take parts: List<Condition>) -> Condition { Condition { form: :any_of(parts) } }
+pub fn all_of(take parts: List<Condition>) -> Condition {
+  Condition { form: :all_of(Frozen.of(parts)) }
+}
+
+pub fn any_of(take parts: List<Condition>) -> Condition {
+  Condition { form: :any_of(Frozen.of(parts)) }
+}
 
 // If this condition holds, then the consequence has to.
 pub fn Condition.implies(take self, take consequence: Condition) -> Condition {
@@ -55,7 +66,7 @@ pub fn Condition.implies(take self, take consequence: Condition) -> Condition {
     result.holds(plan) == (not @holds(plan) or consequence.holds(plan))
   }
 
-  Condition { form: :any_of([@negated(), consequence]), is_from_if_then: true }
+  Condition { ..any_of([@negated(), consequence]), is_from_if_then: true }
 }
 
 // Both conditions hold, or neither does.
@@ -71,11 +82,20 @@ pub fn Condition.negated(self) -> Condition {
 
   form: Form = match @form {
     :comparison(difference, relation) => :comparison(difference, relation.negated())
-    :all_of(parts) => :any_of(parts.map(part => part.negated()))
-    :any_of(parts) => :all_of(parts.map(part => part.negated()))
+    :all_of(parts) => :any_of(parts)
+    :any_of(parts) => :all_of(parts)
   }
 
-  Condition { form, is_from_if_then: @is_from_if_then }
+  Condition { form, is_from_if_then: @is_from_if_then, are_parts_negated: not @are_parts_negated }
+}
+
+// A comparison has no parts.
+internal fn Condition.parts(self) -> List<Condition> {
+  match @form {
+    :comparison(_, _) => []
+    :all_of(parts) | :any_of(parts) =>
+      parts.map(part => if @are_parts_negated { part.negated() } else { part })
+  }
 }
 
 table Relation.negated(self) -> Relation {

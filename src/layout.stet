@@ -39,8 +39,8 @@ internal fn lay_out_constraint(name: Str, required: Condition) -> Constraint {
 fn Layout.rule(edit self, source: Condition) -> Rule {
   match source.form {
     :comparison(difference, relation) => :comparison(@amount(difference), relation)
-    :all_of(parts) => :all_of(parts.map(part => @rule(part)))
-    :any_of(parts) => :any_of(parts.map(part => @rule(part)), source.is_from_if_then)
+    :all_of(_) => :all_of(source.parts().map(part => @rule(part)))
+    :any_of(_) => :any_of(source.parts().map(part => @rule(part)), source.is_from_if_then)
   }
 }
 
