@@ -1,6 +1,9 @@
 // Builds models that are deeper than a stack can follow.
 
-import lpmodel { Family, LpFile, Model, Report, all_of, constant, continuous, maximum }
+import lpmodel {
+  Condition, Expr, Family, LpFile, Model, Report, all_of, any_of, constant, continuous, integer,
+  maximum, minimum,
+}
 
 data Hours { model: Model, x: Family<Int>, keys: List<Int> }
 
@@ -44,7 +47,68 @@ fn extend_a_constraint(count: Size) {
   if not report.findings.is_empty() { panic("the extended constraint has a finding") }
 }
 
+// A stack of 64 MiB leaves each of this many levels less than 170 bytes.
+const past_any_stack = 400_000
+
+type Wrapper = abs | maximum | minimum | doubled_and_taken_back
+
+fn Wrapper.around(self, inner: Expr, x: Expr) -> Expr {
+  match self {
+    :abs => inner.negated().abs()
+    :maximum => maximum([inner, x])
+    :minimum => minimum([x, inner])
+    :doubled_and_taken_back => inner.plus(inner).minus(inner)
+  }
+}
+
+fn nest_an_expression(wrapper: Wrapper) {
+  var model = Model()
+  x = model.variable("x", continuous(0, 10))
+  var same = x.abs()
+  for _ in 0..past_any_stack { same = wrapper.around(same, x) }
+  model.add("cap", same.at_most(4))
+
+  file = model.to_lp()
+  plan = file.plan([(x, 6)])
+  if plan.value(same) != 6.0 or file.check(plan).findings.size != 1 { panic("{wrapper} is wrong") }
+}
+
+type Link = all_of | any_of | by_turns | as_the_if | as_the_then | negated
+
+// Each of these keeps the rule true of a plan that the part is true of.
+fn Link.around(self, inner: Condition, part: Condition, level: Int) -> Condition {
+  both: List<Condition> = if level % 3 == 0 { [inner, part] } else { [part, inner] }
+  match self {
+    :all_of => all_of(both)
+    :any_of => any_of(both)
+    :by_turns => if level % 2 == 0 { all_of(both) } else { any_of(both) }
+    :as_the_if => inner.implies(part)
+    :as_the_then => part.implies(inner)
+    :negated => any_of(both.map(each => each.negated())).negated()
+  }
+}
+
+// Returns whether the rule was accepted.
+fn nest_a_condition(link: Link, depth: Size) -> Bool {
+  var model = Model()
+  n = model.variable("n", integer(0, 10))
+  part = n.unequal_to(3)
+  var rule = copy part
+  for level in 0..depth { rule = link.around(rule, part, level) }
+  model.add("rule", rule) catch _ { return false }
+
+  file = model.to_lp()
+  if not file.check(file.plan([(n, 6)])).findings.is_empty() { panic("{link} has a finding") }
+  true
+}
+
 fn main() {
+  for wrapper in Wrapper.all { nest_an_expression(wrapper) }
+  for link in Link.all {
+    if not nest_a_condition(link, 20_000) { panic("{link} is refused") }
+    _ = nest_a_condition(link, past_any_stack)
+  }
+
   within_ten_seconds(() => carry_a_backlog(105_120))
   within_ten_seconds(() => carry_a_backlog(131_400))
   within_ten_seconds(() => extend_a_constraint(500_000))

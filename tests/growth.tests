@@ -84,6 +84,8 @@ test "so is extending a condition" {
     on = model.variable("on", binary).equal_to(1)
     var versions: List<Condition> = [on]
     for at in 0..20_000 { versions.push(link.applied(versions[at], on)) }
+    model.add("rule", versions[20_000])
+    expect model.to_lp().text.size < 1000 * versions.size
   })
 }
 
