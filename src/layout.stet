@@ -2,7 +2,7 @@
 // used.
 
 import ./condition { Condition }
-import ./expr { Expr, Fingerprint, Multiple, Operation, Quantity, Variable }
+import ./expr { Expr, Fingerprint, Multiple, Operation, Quantity, Variable, quantities_in }
 import ./linear { Linear, Term }
 import ./plans { Plan }
 import ./rule { Constraint, Rule }
@@ -45,34 +45,39 @@ fn Layout.rule(edit self, source: Condition) -> Rule {
 }
 
 fn Layout.amount(edit self, expression: Expr) -> Amount {
-  sum = @sum(expression)
-  Amount { sum, cell_count: @sheet.cells.size }
-}
+  // An expression can be deeper than the stack, so this keeps its own.
+  var pending = quantities_in(expression.terms).reversed()
+  while pending.pop() is some(next) {
+    if @find(next) is not none { continue }
 
-fn Layout.sum(edit self, expression: Expr) -> Linear {
-  Linear(@terms(expression.terms), expression.constant)
-}
-
-fn Layout.terms(edit self, multiples: [Multiple]) -> List<Term> {
-  multiples.map(each => Term { column: @place(each.quantity), coefficient: each.coefficient })
-}
-
-fn Layout.place(edit self, quantity: Quantity) -> Size {
-  match quantity {
-    :variable(variable) =>
-      @variable_cells.get_or_insert_by(variable, () => @sheet.add(:variable(variable)))
-    :node(node) => {
-      if not @node_cells.has(node.fingerprint) {
-        cell = @cell(node.operation)
-        @node_cells[node.fingerprint] = @sheet.add(cell)
-      }
-
-      @node_cells[node.fingerprint]
+    missing = next.operands().filter(operand => @find(operand) is none)
+    if missing.is_empty() {
+      @place(next)
+    } else {
+      pending.push(next)
+      pending.append(missing.reversed())
     }
+  }
+
+  Amount { sum: @sum(expression), cell_count: @sheet.cells.size }
+}
+
+fn Layout.find(self, quantity: Quantity) -> Size? {
+  match quantity {
+    :variable(variable) => @variable_cells.get(variable)
+    :node(node) => @node_cells.get(node.fingerprint)
   }
 }
 
-fn Layout.cell(edit self, operation: Operation) -> Cell {
+// Gives a cell to a quantity whose operands all have theirs.
+fn Layout.place(edit self, quantity: Quantity) {
+  match quantity {
+    :variable(variable) => @variable_cells[variable] = @sheet.add(:variable(variable))
+    :node(node) => @node_cells[node.fingerprint] = @sheet.add(@cell(node.operation))
+  }
+}
+
+fn Layout.cell(self, operation: Operation) -> Cell {
   match operation {
     :maximum(arguments) => :maximum(arguments.map(argument => @sum(argument)))
     :abs(argument) => {
@@ -81,4 +86,15 @@ fn Layout.cell(edit self, operation: Operation) -> Cell {
     }
     :sum(multiples) => :subtotal(@terms(multiples))
   }
+}
+
+fn Layout.sum(self, expression: Expr) -> Linear {
+  Linear(@terms(expression.terms), expression.constant)
+}
+
+fn Layout.terms(self, multiples: [Multiple]) -> List<Term> {
+  multiples.map(each => Term {
+    column: @find(each.quantity) else panic("an operand is placed first"),
+    coefficient: each.coefficient,
+  })
 }
