@@ -18,6 +18,8 @@ None.
 12. Changing one variable's bounds changes those of none of my other variables.
 13. A file that I've already made keeps its text, and gives the same reports.
 14. Whether a plan fits a file depends only on the variables that I declared, and never on constraints or bounds.
+15. However deep my model is, I get an answer or a refusal that I can catch.
+16. A model that's been written keeps its text and its reports, unless it's beyond the limit on depth that README.md gives.
 
 ## Other rules
 - An integer variable's bounds are rounded inward, and bounds that leave no value are refused.

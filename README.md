@@ -148,12 +148,13 @@ The `Report` has `cleaned`, which is a `Solution`, the `goal_value` there if the
 **Passing doesn't mean that a plan is the best.** It only means that the plan keeps your rules, within the tolerance.
 
 ## What's refused
-A call fails with a `Refusal`. Apart from slips such as an unknown key, a model can be refused in five ways:
+A call fails with a `Refusal`. Apart from slips such as an unknown key, a model can be refused in six ways:
 - **`:missing_bound`** names the variable and the side. A comparison that only applies some of the time needs bounds on how far it can be broken. So does a maximum or an absolute value that the solver would like to be larger, or a minimum that it would like to be smaller. Limiting or minimizing a maximum needs none.
 - **`:strict_on_continuous`** names the variable. No LP file can say `x < 5` of a continuous x, and "if x >= 5 then …" needs just that. Use `above` or `below` in the if, and `at_most`, `at_least` or `equal_to` in what's required.
 - **`:step_too_fine`** names the constraint and gives the step of a strict comparison over integer variables, if that's too fine for a solver. See below.
 - **`:too_large`** means that the file would hold a number of 1e20 or more, which solvers read as infinity.
 - **`:too_long`** means that it would hold a number of more than 255 characters, which some solvers can't read. Nothing is rounded, so each `times(1.0 / 1.05)` adds 16 digits. Work out such a factor as a float, and multiply by it once.
+- **`:too_deep`** means that a constraint has conditions nested more than 20,000 deep. Each `all_of`, `any_of` or `implies` is one level, and `exactly_when` is two. But an `all_of` directly inside another adds no level, and nor does an `any_of` inside an `any_of`, so you can extend either one as often as you like. Expressions have no limit on depth, so a running backlog can cover any number of hours.
 
 ### Steps that are too fine
 Over integer variables, a strict comparison has a *step*, the spacing of the values that its terms can take. It's written by moving its limit to the last step before it, so `20 chairs + 60 desks < 480` has a step of 20, and becomes `<= 460`. A solver has tolerances and reads numbers as 64-bit floats, so it would miss a very small move. **A step is refused if it's below 0.00001, or below a trillionth (1e-12) of the size of the constant that the terms are compared with.** So `n < 1e12` is accepted, and `n < 1e17` isn't.

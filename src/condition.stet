@@ -89,8 +89,30 @@ pub fn Condition.negated(self) -> Condition {
   Condition { form, is_from_if_then: @is_from_if_then, are_parts_negated: not @are_parts_negated }
 }
 
+// Returns the parts, with each that only adds to the same list replaced by its own. So a rule
+// that's extended one part at a time isn't deep.
+internal fn Condition.merged_parts(self) -> List<Condition> {
+  var merged = List<Condition>(), pending = @parts()
+  while pending.pop() is some(last) {
+    if @can_merge(last) { pending.append(last.parts()) } else { merged.push(last) }
+  }
+
+  merged.reverse()
+  merged
+}
+
+// An if-then and an empty `any_of` have their own ways to miss, which merging would lose.
+fn Condition.can_merge(self, part: Condition) -> Bool {
+  match part.form {
+    :comparison(_, _) => false
+    :all_of(_) => @form is :all_of(_)
+    :any_of(options) =>
+      @form is :any_of(_) and not (@is_from_if_then or part.is_from_if_then or options.is_empty())
+  }
+}
+
 // A comparison has no parts.
-internal fn Condition.parts(self) -> List<Condition> {
+fn Condition.parts(self) -> List<Condition> {
   match @form {
     :comparison(_, _) => []
     :all_of(parts) | :any_of(parts) =>

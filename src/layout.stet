@@ -5,6 +5,7 @@ import ./condition { Condition }
 import ./expr { Expr, Fingerprint, Multiple, Operation, Quantity, Variable, quantities_in }
 import ./linear { Linear, Term }
 import ./plans { Plan }
+import ./refusal { Refusal }
 import ./rule { Constraint, Rule }
 import ./sheet { Amount, Calculation, Cell, Sheet }
 
@@ -26,21 +27,33 @@ internal fn lay_out_expression(expression: Expr) -> Calculation {
   Calculation { sheet: layout.sheet, amount }
 }
 
-internal fn lay_out_constraint(name: Str, required: Condition) -> Constraint {
-  claim if required.has_no_collision() {
+internal fn lay_out_constraint(name: Str, required: Condition) -> Constraint fails Refusal {
+  claim if succeeds and required.has_no_collision() {
     every plan: Plan { result.holds(plan) == required.holds(plan) }
   }
 
   var layout = Layout {}
-  rule = layout.rule(required)
+  rule = layout.rule(required, name, depth: 0)
   Constraint { name, sheet: layout.sheet, rule }
 }
 
-fn Layout.rule(edit self, source: Condition) -> Rule {
+// Rewriting and checking recurse into a rule's parts, and this many levels fit on the stack with
+// room to spare. test/deep.stet tries that.
+const deepest_rule = 20_000
+
+// The depth counts the lists of parts that the source is inside.
+fn Layout.rule(edit self, source: Condition, name: Str, depth: Size) -> Rule fails Refusal {
+  decreases max(deepest_rule + 1 - depth, 0)
+
+  if depth > deepest_rule { fail :too_deep(name, deepest_rule) }
+
   match source.form {
     :comparison(difference, relation) => :comparison(@amount(difference), relation)
-    :all_of(_) => :all_of(source.parts().map(part => @rule(part)))
-    :any_of(_) => :any_of(source.parts().map(part => @rule(part)), source.is_from_if_then)
+    :all_of(_) => :all_of(source.merged_parts().map(part => @rule(part, name, depth + 1)))
+    :any_of(_) => :any_of(
+      source.merged_parts().map(part => @rule(part, name, depth + 1)),
+      source.is_from_if_then,
+    )
   }
 }
 

@@ -18,6 +18,7 @@ pub type Refusal =
   | not_finite(number: Text)
   | too_large(within: Text, number: Text)
   | too_long(within: Text, characters: Int)
+  | too_deep(within: Text, limit: Int)
   | no_arguments
   | empty_domain(variable: Text)
   | declared_twice(name: Text)
@@ -48,6 +49,10 @@ pub Refusal is Shown {
       :too_long(within, characters) => {
         "{within} needs a number of {characters} characters, which is too long for some solvers. "
           + "Multiply your factors together first, and apply the result once"
+      }
+      :too_deep(within, limit) => {
+        "{within} has conditions nested more than {limit} deep. "
+          + "Give an inner one a binary and a constraint of its own"
       }
       :no_arguments => "an empty list has no maximum or minimum"
       :empty_domain(variable) => "no value is within the bounds of {variable}"

@@ -52,7 +52,7 @@ const past_any_stack = 400_000
 
 type Wrapper = abs | maximum | minimum | doubled_and_taken_back
 
-fn Wrapper.around(self, inner: Expr, x: Expr) -> Expr {
+fn Wrapper.around(self, take inner: Expr, x: Expr) -> Expr {
   match self {
     :abs => inner.negated().abs()
     :maximum => maximum([inner, x])
@@ -76,7 +76,7 @@ fn nest_an_expression(wrapper: Wrapper) {
 type Link = all_of | any_of | by_turns | as_the_if | as_the_then | negated
 
 // Each of these keeps the rule true of a plan that the part is true of.
-fn Link.around(self, inner: Condition, part: Condition, level: Int) -> Condition {
+fn Link.around(self, take inner: Condition, part: Condition, level: Int) -> Condition {
   both: List<Condition> = if level % 3 == 0 { [inner, part] } else { [part, inner] }
   match self {
     :all_of => all_of(both)
@@ -95,7 +95,7 @@ fn nest_a_condition(link: Link, depth: Size) -> Bool {
   part = n.unequal_to(3)
   var rule = copy part
   for level in 0..depth { rule = link.around(rule, part, level) }
-  model.add("rule", rule) catch _ { return false }
+  model.add("rule", rule) catch :too_deep("rule", 20_000) { return false }
 
   file = model.to_lp()
   if not file.check(file.plan([(n, 6)])).findings.is_empty() { panic("{link} has a finding") }
@@ -106,7 +106,10 @@ fn main() {
   for wrapper in Wrapper.all { nest_an_expression(wrapper) }
   for link in Link.all {
     if not nest_a_condition(link, 20_000) { panic("{link} is refused") }
-    _ = nest_a_condition(link, past_any_stack)
+    for depth in [20_001, past_any_stack] {
+      is_one_list = link is :all_of | :any_of | :negated
+      if nest_a_condition(link, depth) != is_one_list { panic("{link} has the wrong limit") }
+    }
   }
 
   within_ten_seconds(() => carry_a_backlog(105_120))
