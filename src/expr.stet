@@ -49,12 +49,16 @@ internal type Quantity = variable(Variable) | node(Frozen<Node>)
 // A maximum has at least one argument. A minimum is written as a maximum.
 internal type Operation = maximum(List<Expr>) | abs(Expr) | sum(List<Multiple>)
 
-// A node is recognized by its fingerprint. Don't compare two with `==`: if they're equal but were
-// built apart, that follows every path through them, and those can double at each node.
+// A node is recognized by its fingerprint. Don't compare large ones with `==`: if they're equal but
+// were built apart, that follows every path through them, and those can double at each node.
 internal type Node {
   internal readonly fingerprint: Fingerprint,
+  // How many quantities it has when it's written out in full, or `large_size` if that's fewer.
+  size: Size,
   internal readonly operation: Operation,
 }
+
+const large_size = 1000
 
 internal type Fingerprint = [u8; 32]
 
@@ -144,10 +148,9 @@ internal fn Expr.as_variable(self) -> Variable? {
 
 internal fn quantities_in(terms: [Multiple]) -> List<Quantity> { terms.map(term => term.quantity) }
 
-// Returns the quantities that this one is directly made from, in the order written.
-internal fn Quantity.operands(self) -> List<Quantity> {
-  :node(node) = self else return []
-  match node.operation {
+// Returns the quantities that the operation is directly made from, in the order written.
+internal fn Operation.operands(self) -> List<Quantity> {
+  match self {
     :maximum(arguments) => arguments.flat_map(argument => quantities_in(argument.terms))
     :abs(argument) => quantities_in(argument.terms)
     :sum(terms) => quantities_in(terms)
@@ -164,7 +167,21 @@ fn Expr.of_operation(take operation: Operation) -> Expr {
   claim every plan: Plan { result.value(plan) == operation.value(plan) }
 
   fingerprint = sha256.sha256(operation.spelling())
-  Expr.of_quantity(:node(Frozen.of(Node { fingerprint, operation })))
+  Expr.of_quantity(:node(Frozen.of(Node { fingerprint, size: operation.size(), operation })))
+}
+
+fn Operation.size(self) -> Size {
+  inside = match self {
+    :maximum(arguments) => arguments.sum(argument => size_of(argument.terms) + 1)
+    :abs(argument) => size_of(argument.terms)
+    :sum(terms) => size_of(terms)
+  }
+
+  min(inside + 1, large_size)
+}
+
+fn size_of(terms: [Multiple]) -> Int {
+  terms.sum(term => if term.quantity is :node(node) { node.size } else { 1 })
 }
 
 // Different operations have to be spelled differently. A node inside stands as its fingerprint.
@@ -259,8 +276,32 @@ fn Expr.joined(take self, take addend: Expr) -> Expr {
 
   var terms = take @terms
   terms.append(addend.terms)
+  if terms.size > most_terms { terms = collected(terms) }
   if terms.size > most_terms { terms = Expr.of_operation(:sum(terms)).terms }
   Expr { terms, constant: @constant.plus(addend.constant) }
+}
+
+// Collects like terms, so that a running total of a few quantities stays short. One that cancels is
+// kept, since it still gets its helper and is listed in a finding.
+fn collected(take terms: List<Multiple>) -> List<Multiple> {
+  claim every plan: Plan {
+    total_of_first(result, result.size, plan) == total_of_first(terms, terms.size, plan)
+  }
+
+  var kept = List<Multiple>()
+  for term in take terms {
+    match kept.find_where(earlier => earlier.quantity.is_plainly(term.quantity)) {
+      some(like) => kept[like].coefficient = kept[like].coefficient.plus(term.coefficient)
+      none => kept.push(term)
+    }
+  }
+
+  kept
+}
+
+// Returns true if the two are equal and that's quick to see.
+fn Quantity.is_plainly(self, other: Quantity) -> Bool {
+  (self is not :node(node) or node.size < large_size) and self == other
 }
 
 pub fn Expr.plus(take self, other: any Operand) -> Expr fails Refusal {

@@ -63,7 +63,8 @@ fn Layout.amount(edit self, expression: Expr) -> Amount {
   while pending.pop() is some(next) {
     if @find(next) is not none { continue }
 
-    missing = next.operands().filter(operand => @find(operand) is none)
+    operands = if next is :node(node) { node.operation.operands() } else { [] }
+    missing = operands.filter(operand => @find(operand) is none)
     if missing.is_empty() {
       @place(next)
     } else {

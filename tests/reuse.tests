@@ -60,6 +60,25 @@ test "fifty jobs pass through ten machines" {
   })
 }
 
+test "a tank that's filled by a daily schedule is limited in each hour of a year" {
+  set_time_limit(120s)
+  is_capped = each(false, true)
+  cheaply(() => {
+    var model = Model(), level = constant(0)
+    pump = model.variables("pump", counting_to(4), continuous(0, 10))
+    for hour in 0..8760 {
+      rate = pump.at(hour % 24 / 6 + 1)
+      level = level.plus(if is_capped { minimum([rate, constant(4)]) } else { rate }).minus(3)
+      model.add("wet", level.at_least(0))
+    }
+
+    file = model.to_lp()
+    report = file.check(file.plan(counting_to(4).map(shift => (pump.at(shift), 5))))
+    expect report.findings.is_empty()
+    expect report.cleaned.value(level) == if is_capped { 8760.0 } else { 17_520.0 }
+  })
+}
+
 // None of these makes a value larger in size, so no number outgrows a file.
 type Blend = mean | half_gap | there_and_back | maximum | minimum
 
