@@ -146,17 +146,6 @@ internal fn Expr.as_variable(self) -> Variable? {
   if term.coefficient == one and @constant.is_zero() { variable } else { none }
 }
 
-internal fn quantities_in(terms: [Multiple]) -> List<Quantity> { terms.map(term => term.quantity) }
-
-// Returns the quantities that the operation is directly made from, in the order written.
-internal fn Operation.operands(self) -> List<Quantity> {
-  match self {
-    :maximum(arguments) => arguments.flat_map(argument => quantities_in(argument.terms))
-    :abs(argument) => quantities_in(argument.terms)
-    :sum(terms) => quantities_in(terms)
-  }
-}
-
 fn Expr.of_quantity(take quantity: Quantity) -> Expr {
   claim every plan: Plan { result.value(plan) == quantity.value(plan) }
 

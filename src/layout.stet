@@ -2,7 +2,7 @@
 // used.
 
 import ./condition { Condition }
-import ./expr { Expr, Fingerprint, Multiple, Operation, Quantity, Variable, quantities_in }
+import ./expr { Expr, Fingerprint, Multiple, Node, Operation, Quantity, Variable }
 import ./linear { Linear, Term }
 import ./plans { Plan }
 import ./refusal { Refusal }
@@ -57,38 +57,46 @@ fn Layout.rule(edit self, source: Condition, name: Str, depth: Size) -> Rule fai
   }
 }
 
+type Task = visit(Quantity) | place(Frozen<Node>)
+
 fn Layout.amount(edit self, expression: Expr) -> Amount {
   // An expression can be deeper than the stack, so this keeps its own.
-  var pending = quantities_in(expression.terms).reversed()
-  while pending.pop() is some(next) {
-    if @find(next) is not none { continue }
-
-    operands = if next is :node(node) { node.operation.operands() } else { [] }
-    missing = operands.filter(operand => @find(operand) is none)
-    if missing.is_empty() {
-      @place(next)
-    } else {
-      pending.push(next)
-      pending.append(missing.reversed())
+  var pending = List<Task>()
+  plan_visits(edit pending, expression.terms)
+  while pending.pop() is some(task) {
+    match take task {
+      :visit(:variable(variable)) => @place_variable(variable)
+      :visit(:node(node)) => if not @node_cells.has(node.fingerprint) { open(edit pending, node) }
+      :place(node) => @place_node(node)
     }
   }
 
   Amount { sum: @sum(expression), cell_count: @sheet.cells.size }
 }
 
-fn Layout.find(self, quantity: Quantity) -> Size? {
-  match quantity {
-    :variable(variable) => @variable_cells.get(variable)
-    :node(node) => @node_cells.get(node.fingerprint)
+// Plans to visit a node's operands in the order written, and then to place it.
+fn open(edit pending: List<Task>, node: Frozen<Node>) {
+  pending.push(:place(node))
+  match node.operation {
+    :maximum(arguments) => for argument in reverse arguments {
+      plan_visits(edit pending, argument.terms)
+    }
+    :abs(argument) => plan_visits(edit pending, argument.terms)
+    :sum(multiples) => plan_visits(edit pending, multiples)
   }
 }
 
-// Gives a cell to a quantity whose operands all have theirs.
-fn Layout.place(edit self, quantity: Quantity) {
-  match quantity {
-    :variable(variable) => @variable_cells[variable] = @sheet.add(:variable(variable))
-    :node(node) => @node_cells[node.fingerprint] = @sheet.add(@cell(node.operation))
-  }
+fn plan_visits(edit pending: List<Task>, multiples: [Multiple]) {
+  for multiple in reverse multiples { pending.push(:visit(multiple.quantity)) }
+}
+
+fn Layout.place_variable(edit self, variable: Variable) {
+  if @variable_cells.has(variable) { return }
+  @variable_cells[variable] = @sheet.add(:variable(variable))
+}
+
+fn Layout.place_node(edit self, node: Node) {
+  @node_cells[node.fingerprint] = @sheet.add(@cell(node.operation))
 }
 
 fn Layout.cell(self, operation: Operation) -> Cell {
@@ -107,8 +115,13 @@ fn Layout.sum(self, expression: Expr) -> Linear {
 }
 
 fn Layout.terms(self, multiples: [Multiple]) -> List<Term> {
-  multiples.map(each => Term {
-    column: @find(each.quantity) else panic("an operand is placed first"),
-    coefficient: each.coefficient,
-  })
+  multiples.map(each => Term { column: @cell_of(each.quantity), coefficient: each.coefficient })
+}
+
+// The quantity has to have been placed.
+fn Layout.cell_of(self, quantity: Quantity) -> Size {
+  match quantity {
+    :variable(variable) => @variable_cells[variable]
+    :node(node) => @node_cells[node.fingerprint]
+  }
 }

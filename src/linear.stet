@@ -77,13 +77,14 @@ internal fn Linear.new(take terms: List<Term>, take constant: Number) -> Linear 
     if every term in terms { term.column < count } { result.fits(count) }
   }
 
-  sorted = terms.sorted_by(each => each.column)
+  terms.sort_by(each => each.column)
+  spec sorted = terms
   prove every plan: Plan { total(sorted, plan) == total(old terms, plan) } by {
     total_ignores_order(sorted, old terms, plan)
   }
 
   var collected = List<Term>()
-  for at, term in sorted {
+  for at, term in take terms {
     invariant every plan: Plan { total(collected, plan) == total(sorted[..at], plan) }
 
     add_last_term(edit collected, term)
@@ -92,7 +93,7 @@ internal fn Linear.new(take terms: List<Term>, take constant: Number) -> Linear 
   Linear { terms: collected, constant }
 }
 
-fn add_last_term(edit collected: List<Term>, term: Term) {
+fn add_last_term(edit collected: List<Term>, take term: Term) {
   proved require is_rising(collected), every kept in collected { kept.column <= term.column }
   claim is_rising(collected), every kept in collected { kept.column <= term.column }
   claim every plan: Plan {
@@ -122,28 +123,28 @@ internal fn Linear.of_column(column: Size) -> Linear {
   Linear { terms: [Term { column, coefficient: one }], constant: zero }
 }
 
-internal fn Linear.sum(parts: [Linear]) -> Linear {
+internal fn Linear.sum(take parts: List<Linear>) -> Linear {
   claim every plan: Plan { result.value(plan) == total_of_sums(parts, plan) }
   claim every count: Int {
     if all_fit(parts, count) { result.fits(count) }
   }
 
   var terms = List<Term>(), constant = zero
-  for at, part in parts {
+  for at, part in take parts {
     invariant every plan: Plan {
-      total(terms, plan).plus(constant.value()) == total_of_sums(parts[..at], plan)
+      total(terms, plan).plus(constant.value()) == total_of_sums((old parts)[..at], plan)
     }
 
     invariant every count: Int {
-      if all_fit(parts, count) {
+      if all_fit(old parts, count) {
         every term in terms { term.column < count }
       }
     }
 
     proof sums_add(terms, constant, part)
 
-    terms.extend(part.terms)
     constant = constant.plus(part.constant)
+    terms.append(part.terms)
   }
 
   Linear(terms, constant)

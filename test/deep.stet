@@ -92,7 +92,7 @@ fn Link.around(self, take inner: Condition, part: Condition, level: Int) -> Cond
 fn nest_a_condition(link: Link, depth: Size) -> Bool {
   var model = Model()
   n = model.variable("n", integer(0, 10))
-  part = n.unequal_to(3)
+  part = n.at_least(3)
   var rule = copy part
   for level in 0..depth { rule = link.around(rule, part, level) }
   model.add("rule", rule) catch :too_deep("rule", 20_000) { return false }
