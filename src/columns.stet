@@ -230,11 +230,38 @@ fn Columns.rewrite_next_cell(edit self) {
   sheet = @sheet
   sum: Linear? = match sheet.cells[@cell_sums.size] {
     :variable(variable) => Linear.of_column(@find(variable))
-    :maximum(arguments) => @maximum(arguments.map(argument => @in_columns(argument)))
+    :maximum(arguments) => @maximum(@each_in_columns(arguments))
     :subtotal(_) => none
   }
 
   @cell_sums.push(sum)
+}
+
+fn Columns.each_in_columns(self, sums: [Linear]) -> List<Linear> {
+  proved require @has_true_cell_sums()
+  claim all_fit(result, @count())
+  claim every solved: Plan {
+    every plan: Plan {
+      if @completes(solved, plan) {
+        greatest_of_sums(result, solved) == greatest_of_sums(sums, @sheet.values(plan))
+      }
+    }
+  }
+
+  var turned = List<Linear>()
+  for at, sum in sums {
+    invariant turned.size == at and every solved: Plan {
+      every plan: Plan {
+        if @completes(solved, plan) {
+          greatest_of_sums(turned, solved) == greatest_of_sums(sums[..at], @sheet.values(plan))
+        }
+      }
+    }
+
+    turned.push(@in_columns(sum))
+  }
+
+  turned
 }
 
 // Turns a sum of cells into a sum of columns.

@@ -37,7 +37,20 @@ internal spec fn Condition.has_no_collision(self) -> Bool {
 internal spec fn Condition.follows(self, legend: Legend) -> Bool {
   match @form {
     :comparison(difference, _) => difference.follows(legend)
-    :all_of(parts) | :any_of(parts) => every part in parts { part.follows(legend) }
+    :all_of(parts) | :any_of(parts) => parts_follow(parts, legend)
+  }
+}
+
+internal spec fn parts_follow(parts: [Condition], legend: Legend) -> Bool {
+  every part in parts { part.follows(legend) }
+}
+
+// Says that the condition would mean the same with these parts.
+internal spec fn Condition.is_made_of(self, parts: [Condition], plan: Plan) -> Bool {
+  match @form {
+    :comparison(_, _) => parts.size == 0
+    :all_of(_) => @holds(plan) == every part in parts { part.holds(plan) }
+    :any_of(_) => @holds(plan) == any part in parts { part.holds(plan) }
   }
 }
 
@@ -79,6 +92,7 @@ pub fn Condition.exactly_when(take self, take other: Condition) -> Condition {
 // Holds exactly when this condition doesn't.
 pub fn Condition.negated(self) -> Condition {
   claim every plan: Plan { result.holds(plan) == not @holds(plan) }
+  claim every legend: Legend { result.follows(legend) == @follows(legend) }
 
   form: Form = match @form {
     :comparison(difference, relation) => :comparison(difference, relation.negated())
@@ -92,8 +106,20 @@ pub fn Condition.negated(self) -> Condition {
 // Returns the parts, with each that only adds to the same list replaced by its own. So a rule
 // that's extended one part at a time isn't deep.
 internal fn Condition.merged_parts(self) -> List<Condition> {
+  claim every plan: Plan { @is_made_of(result, plan) }
+  claim every legend: Legend {
+    if @follows(legend) { parts_follow(result, legend) }
+  }
+
   var merged = List<Condition>(), pending = @parts()
   while pending.pop() is some(last) {
+    invariant every plan: Plan { @is_made_of(merged + pending, plan) }
+    invariant every legend: Legend {
+      if @follows(legend) {
+        parts_follow(merged, legend) and parts_follow(pending, legend)
+      }
+    }
+
     if @can_merge(last) { pending.append(last.parts()) } else { merged.push(last) }
   }
 
@@ -113,6 +139,11 @@ fn Condition.can_merge(self, part: Condition) -> Bool {
 
 // A comparison has no parts.
 fn Condition.parts(self) -> List<Condition> {
+  claim every plan: Plan { @is_made_of(result, plan) }
+  claim every legend: Legend {
+    if @follows(legend) { parts_follow(result, legend) }
+  }
+
   match @form {
     :comparison(_, _) => []
     :all_of(parts) | :any_of(parts) =>

@@ -112,20 +112,25 @@ internal spec fn Expr.has_no_collision(self) -> Bool {
   any legend: Legend { @follows(legend) }
 }
 
-internal spec fn Expr.follows(self, legend: Legend) -> Bool {
-  every term in @terms { term.quantity.follows(legend) }
+internal spec fn Expr.follows(self, legend: Legend) -> Bool { terms_follow(@terms, legend) }
+
+internal spec fn terms_follow(terms: [Multiple], legend: Legend) -> Bool {
+  every term in terms { term.quantity.follows(legend) }
 }
 
 internal spec fn Quantity.follows(self, legend: Legend) -> Bool {
-  :node(node) = self else return true
-  legend.get(node.fingerprint) == node.operation and node.operation.follows(legend)
+  self is not :node(node) or node.follows(legend)
+}
+
+internal spec fn Node.follows(self, legend: Legend) -> Bool {
+  legend.get(@fingerprint) == @operation and @operation.follows(legend)
 }
 
 internal spec fn Operation.follows(self, legend: Legend) -> Bool {
   match self {
     :maximum(arguments) => every argument in arguments { argument.follows(legend) }
     :abs(argument) => argument.follows(legend)
-    :sum(terms) => every term in terms { term.quantity.follows(legend) }
+    :sum(terms) => terms_follow(terms, legend)
   }
 }
 
@@ -152,11 +157,11 @@ fn Expr.of_quantity(take quantity: Quantity) -> Expr {
   Expr { terms: [Multiple { coefficient: one, quantity }], constant: zero }
 }
 
-fn Expr.of_operation(take operation: Operation) -> Expr {
+fn node_for(take operation: Operation) -> Quantity {
   claim every plan: Plan { result.value(plan) == operation.value(plan) }
 
   fingerprint = sha256.sha256(operation.spelling())
-  Expr.of_quantity(:node(Frozen.of(Node { fingerprint, size: operation.size(), operation })))
+  :node(Frozen.of(Node { fingerprint, size: operation.size(), operation }))
 }
 
 fn Operation.size(self) -> Size {
@@ -234,7 +239,7 @@ pub fn maximum(take arguments: List<Expr>) -> Expr {
   proof greatest_is_reached(arguments, arguments.size)
 
   if arguments.is_empty() { fail Refusal.no_arguments }
-  Expr.of_operation(:maximum(arguments))
+  Expr.of_quantity(node_for(:maximum(arguments)))
 }
 
 pub fn minimum(take arguments: List<Expr>) -> Expr {
@@ -266,8 +271,16 @@ fn Expr.joined(take self, take addend: Expr) -> Expr {
   var terms = take @terms
   terms.append(addend.terms)
   if terms.size > most_terms { terms = collected(terms) }
-  if terms.size > most_terms { terms = Expr.of_operation(:sum(terms)).terms }
+  if terms.size > most_terms { terms = as_subtotal(terms) }
   Expr { terms, constant: @constant.plus(addend.constant) }
+}
+
+fn as_subtotal(take terms: List<Multiple>) -> List<Multiple> {
+  claim every plan: Plan {
+    total_of_first(result, result.size, plan) == total_of_first(terms, terms.size, plan)
+  }
+
+  [Multiple { coefficient: one, quantity: node_for(:sum(terms)) }]
 }
 
 // Collects like terms, so that a running total of a few quantities stays short. One that cancels is
@@ -278,10 +291,21 @@ fn collected(take terms: List<Multiple>) -> List<Multiple> {
   }
 
   var kept = List<Multiple>()
-  for term in take terms {
+  for at, term in take terms {
+    invariant every plan: Plan {
+      total_of_first(kept, kept.size, plan) == total_of_first(old terms, at, plan)
+    }
+
+    spec before = kept
     match kept.find_where(earlier => earlier.quantity.is_plainly(term.quantity)) {
-      some(like) => kept[like].coefficient = kept[like].coefficient.plus(term.coefficient)
-      none => kept.push(term)
+      some(like) => {
+        kept[like].coefficient = kept[like].coefficient.plus(term.coefficient)
+        proof like_terms_add(before, term, like, kept, kept.size)
+      }
+      none => {
+        proof one_more_term(kept, term)
+        kept.push(term)
+      }
     }
   }
 
@@ -332,7 +356,7 @@ pub fn Expr.negated(take self) -> Expr {
 pub fn Expr.abs(take self) -> Expr {
   claim every plan: Plan { result.value(plan) == @value(plan).abs() }
 
-  Expr.of_operation(:abs(self))
+  Expr.of_quantity(node_for(:abs(self)))
 }
 
 fn Expr.scaled(take self, factor: Number) -> Expr {

@@ -1,13 +1,17 @@
 // Lays out what the planner wrote on a sheet, with one cell for each quantity however often it's
 // used.
 
-import ./condition { Condition }
-import ./expr { Expr, Fingerprint, Multiple, Node, Operation, Quantity, Variable }
+import ./condition { Condition, parts_follow }
+import ./expr {
+  Expr, Fingerprint, Legend, Multiple, Node, Operation, Quantity, Variable, terms_follow,
+}
 import ./linear { Linear, Term }
 import ./plans { Plan }
 import ./refusal { Refusal }
 import ./rule { Constraint, Rule }
 import ./sheet { Amount, Calculation, Cell, Sheet }
+
+part proofs/layout
 
 // Cells are in the order that the planner first wrote them, each after those inside it. A file's
 // helpers follow that order.
@@ -16,6 +20,8 @@ type Layout {
   variable_cells: Map<Variable, Size> = Map(),
   node_cells: Map<Fingerprint, Size> = Map(),
 }
+  claim every _, cell in @variable_cells { cell < @sheet.cells.size }
+  claim every _, cell in @node_cells { cell < @sheet.cells.size }
 
 internal fn lay_out_expression(expression: Expr) -> Calculation {
   claim if expression.has_no_collision() {
@@ -23,7 +29,18 @@ internal fn lay_out_expression(expression: Expr) -> Calculation {
   }
 
   var layout = Layout {}
+  spec empty = layout
   amount = layout.amount(expression)
+  prove every legend: Legend {
+    every plan: Plan {
+      if expression.follows(legend) {
+        amount.sum.value(layout.sheet.values(plan)) == expression.value(plan)
+      }
+    }
+  } by {
+    prove layout.builds_on(empty, Reading { plan, values: layout.sheet.values(plan), legend })
+  }
+
   Calculation { sheet: layout.sheet, amount }
 }
 
@@ -33,7 +50,18 @@ internal fn lay_out_constraint(name: Str, required: Condition) -> Constraint fai
   }
 
   var layout = Layout {}
+  spec empty = layout
   rule = layout.rule(required, name, depth: 0)
+  prove every legend: Legend {
+    every plan: Plan {
+      if required.follows(legend) {
+        rule.holds(layout.sheet.values(plan)) == required.holds(plan)
+      }
+    }
+  } by {
+    prove layout.builds_on(empty, Reading { plan, values: layout.sheet.values(plan), legend })
+  }
+
   Constraint { name, sheet: layout.sheet, rule }
 }
 
@@ -43,27 +71,76 @@ const deepest_rule = 20_000
 
 // The depth counts the lists of parts that the source is inside.
 fn Layout.rule(edit self, source: Condition, name: Str, depth: Size) -> Rule fails Refusal {
-  decreases max(deepest_rule + 1 - depth, 0)
+  claim @extends(old self)
+  claim every reading: Reading {
+    if succeeds and @builds_on(old self, reading) and source.follows(reading.legend) {
+      @is_faithful(reading) and result.holds(reading.values) == source.holds(reading.plan)
+    }
+  }
 
   if depth > deepest_rule { fail :too_deep(name, deepest_rule) }
 
   match source.form {
     :comparison(difference, relation) => :comparison(@amount(difference), relation)
-    :all_of(_) => :all_of(source.merged_parts().map(part => @rule(part, name, depth + 1)))
-    :any_of(_) => :any_of(
-      source.merged_parts().map(part => @rule(part, name, depth + 1)),
-      source.is_from_if_then,
-    )
+    :all_of(_) => :all_of(@rules(source.merged_parts(), name, depth + 1))
+    :any_of(_) => :any_of(@rules(source.merged_parts(), name, depth + 1), source.is_from_if_then)
   }
+}
+
+fn Layout.rules(edit self, sources: [Condition], name: Str, depth: Size) -> List<Rule>
+    fails Refusal {
+  claim @extends(old self), if succeeds { result.size == sources.size }
+  claim every reading: Reading {
+    if succeeds and @builds_on(old self, reading) and parts_follow(sources, reading.legend) {
+      @is_faithful(reading) and every at, rule in result {
+        rule.holds(reading.values) == sources[at].holds(reading.plan)
+      }
+    }
+  }
+
+  var rules = List<Rule>()
+  for at, source in sources {
+    invariant @extends(old self) and rules.size == at
+    invariant every reading: Reading {
+      if @builds_on(old self, reading) and parts_follow(sources, reading.legend) {
+        @is_faithful(reading) and every done, rule in rules {
+          rule.holds(reading.values) == sources[done].holds(reading.plan)
+        }
+      }
+    }
+
+    // allow(may-not-terminate): each level adds to the depth, which has a limit.
+    rules.push(@rule(source, name, depth))
+  }
+
+  rules
 }
 
 type Task = visit(Quantity) | place(Frozen<Node>)
 
 fn Layout.amount(edit self, expression: Expr) -> Amount {
+  claim @extends(old self)
+  claim every reading: Reading {
+    if @builds_on(old self, reading) and expression.follows(reading.legend) {
+      @is_faithful(reading) and result.sum.value(reading.values) == expression.value(reading.plan)
+    }
+  }
+
   // An expression can be deeper than the stack, so this keeps its own.
   var pending = List<Task>()
-  plan_visits(edit pending, expression.terms)
+  push_visits(edit pending, expression.terms)
   while pending.pop() is some(task) {
+    invariant @extends(old self)
+    invariant every legend: Legend {
+      if expression.follows(legend) { tasks_follow(pending, legend) }
+    }
+
+    invariant every reading: Reading {
+      if @builds_on(old self, reading) and expression.follows(reading.legend) {
+        @is_faithful(reading)
+      }
+    }
+
     match take task {
       :visit(:variable(variable)) => @place_variable(variable)
       :visit(:node(node)) => if not @node_cells.has(node.fingerprint) { open(edit pending, node) }
@@ -74,34 +151,64 @@ fn Layout.amount(edit self, expression: Expr) -> Amount {
   Amount { sum: @sum(expression), cell_count: @sheet.cells.size }
 }
 
-// Plans to visit a node's operands in the order written, and then to place it.
+// Adds the tasks to visit a node's operands in the order written, and then to place it.
 fn open(edit pending: List<Task>, node: Frozen<Node>) {
+  claim every legend: Legend {
+    if tasks_follow(old pending, legend) and node.follows(legend) { tasks_follow(pending, legend) }
+  }
+
   pending.push(:place(node))
   match node.operation {
     :maximum(arguments) => for argument in reverse arguments {
-      plan_visits(edit pending, argument.terms)
+      push_visits(edit pending, argument.terms)
     }
-    :abs(argument) => plan_visits(edit pending, argument.terms)
-    :sum(multiples) => plan_visits(edit pending, multiples)
+    :abs(argument) => push_visits(edit pending, argument.terms)
+    :sum(multiples) => push_visits(edit pending, multiples)
   }
 }
 
-fn plan_visits(edit pending: List<Task>, multiples: [Multiple]) {
+fn push_visits(edit pending: List<Task>, multiples: [Multiple]) {
+  claim every legend: Legend {
+    if tasks_follow(old pending, legend) and terms_follow(multiples, legend) {
+      tasks_follow(pending, legend)
+    }
+  }
+
   for multiple in reverse multiples { pending.push(:visit(multiple.quantity)) }
 }
 
 fn Layout.place_variable(edit self, variable: Variable) {
+  claim @extends(old self)
+  claim every reading: Reading {
+    if @builds_on(old self, reading) { @is_faithful(reading) }
+  }
+
   if @variable_cells.has(variable) { return }
   @variable_cells[variable] = @sheet.add(:variable(variable))
 }
 
 fn Layout.place_node(edit self, node: Node) {
+  claim @extends(old self)
+  claim every reading: Reading {
+    if @builds_on(old self, reading) and node.follows(reading.legend) { @is_faithful(reading) }
+  }
+
   @node_cells[node.fingerprint] = @sheet.add(@cell(node.operation))
 }
 
 fn Layout.cell(self, operation: Operation) -> Cell {
+  claim result.fits(@sheet.cells.size)
+  claim every reading: Reading {
+    if @is_faithful(reading) and operation.follows(reading.legend) {
+      result.value(reading.values, reading.plan) == operation.value(reading.plan)
+    }
+  }
+
   match operation {
-    :maximum(arguments) => :maximum(arguments.map(argument => @sum(argument)))
+    :maximum(arguments) => {
+      proof expr.greatest_is_reached(arguments, arguments.size)
+      :maximum(arguments.map(argument => @sum(argument)))
+    }
     :abs(argument) => {
       sum = @sum(argument)
       :maximum([sum, sum.negated()])
@@ -111,15 +218,48 @@ fn Layout.cell(self, operation: Operation) -> Cell {
 }
 
 fn Layout.sum(self, expression: Expr) -> Linear {
+  claim result.fits(@sheet.cells.size)
+  claim every reading: Reading {
+    if @is_faithful(reading) and expression.follows(reading.legend) {
+      result.value(reading.values) == expression.value(reading.plan)
+    }
+  }
+
   Linear(@terms(expression.terms), expression.constant)
 }
 
 fn Layout.terms(self, multiples: [Multiple]) -> List<Term> {
-  multiples.map(each => Term { column: @cell_of(each.quantity), coefficient: each.coefficient })
+  claim every term in result { term.column < @sheet.cells.size }
+  claim every reading: Reading {
+    if @is_faithful(reading) and terms_follow(multiples, reading.legend) {
+      linear.total(result, reading.values)
+        == expr.total_of_first(multiples, multiples.size, reading.plan)
+    }
+  }
+
+  var terms = List<Term>()
+  for at, multiple in multiples {
+    invariant every reading: Reading {
+      if @is_faithful(reading) and terms_follow(multiples, reading.legend) {
+        linear.total(terms, reading.values) == expr.total_of_first(multiples, at, reading.plan)
+      }
+    }
+
+    terms.push(Term { column: @cell_of(multiple.quantity), coefficient: multiple.coefficient })
+  }
+
+  terms
 }
 
 // The quantity has to have been placed.
 fn Layout.cell_of(self, quantity: Quantity) -> Size {
+  claim result < @sheet.cells.size
+  claim every reading: Reading {
+    if @is_faithful(reading) and quantity.follows(reading.legend) {
+      reading.values.at(result) == quantity.value(reading.plan)
+    }
+  }
+
   match quantity {
     :variable(variable) => @variable_cells[variable]
     :node(node) => @node_cells[node.fingerprint]

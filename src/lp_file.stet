@@ -67,6 +67,9 @@ internal fn LpFile.new(
   claim is_indexed_by(result.declared, program.columns, program.write().column_names)
   claim result.stated.columns == program.columns.filter(column => column.is_declared())
   claim result.stated.constraints == constraints
+  claim every plan: Plan {
+    result.allows(plan) == obeys(plan, program.columns, constraints)
+  }
 
   written = program.write()
   var meanings = Map<Text, Meaning>()

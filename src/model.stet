@@ -267,7 +267,9 @@ pub fn Model.to_lp(self, goal: Goal = :any_feasible) -> LpFile fails Refusal {
 
   objective = goal.laid_out()
   program = @program(objective)
-  LpFile(program, @constraints, objective.amount)
+  file = LpFile(program, @constraints, objective.amount)
+  prove every plan: Plan { file.allows(plan) == @allows(plan) }
+  file
 }
 
 fn Model.program(self, goal: Objective) -> Program fails Refusal {
@@ -298,9 +300,8 @@ fn Model.program(self, goal: Objective) -> Program fails Refusal {
   }
 
   (columns, rows) = if @are_rows_stale { @rewritten() } else { (@columns, @rows) }
-  nothing = lay_out_expression(expr.sum([]))
   (objective, added) =
-    rewrite_objective(goal.amount else nothing, goal.direction, columns, @declared)
+    rewrite_objective(goal.amount else Calculation.zero(), goal.direction, columns, @declared)
 
   proof feasibility.solutions_join(columns, rows, added.helpers, added.rows)
   var program = Program {

@@ -3,9 +3,9 @@
 
 import ./expr { Variable }
 import ./linear { Linear, Term, all_fit, greatest_of_sums, total }
-import ./number { Number }
+import ./number { Number, zero }
 import ./plans { Plan }
-import ./ratio { Ratio }
+import ./ratio { Ratio, whole }
 
 part proofs/sheet
 
@@ -24,6 +24,12 @@ internal data Calculation { sheet: Sheet, amount: Amount }
 
 internal spec fn Calculation.value(self, plan: Plan) -> Ratio {
   @amount.sum.value(@sheet.values(plan))
+}
+
+internal fn Calculation.zero() -> Calculation {
+  claim every plan: Plan { result.value(plan) == whole(0) }
+
+  Calculation { sheet: Sheet(), amount: Amount { sum: Linear.of_constant(zero), cell_count: 0 } }
 }
 
 internal spec fn Cell.fits(self, count: Int) -> Bool {
@@ -81,7 +87,17 @@ internal fn Sheet.without_subtotals(self, sum: Linear) -> Linear {
   claim every plan: Plan { result.value(@values(plan)) == sum.value(@values(plan)) }
 
   var pending = Heap.of(sum.terms, is_later), kept = List<Term>()
+  prove every values: Plan { total(pending.items(), values) == total(sum.terms, values) } by {
+    linear.total_ignores_order(pending.items(), sum.terms, values)
+  }
+
   while pop_like_terms(edit pending) is some(term) {
+    invariant every plan: Plan {
+      total(kept, @values(plan)).plus(total(pending.items(), @values(plan)))
+        == total(sum.terms, @values(plan))
+    }
+
+    proof term_moves_over(kept, pending, term)
     if term.coefficient.is_zero() { continue }
     match @cells[term.column] {
       :subtotal(terms) => push_multiples(edit pending, terms, term.coefficient)
@@ -96,16 +112,53 @@ fn is_later(term: Term, other: Term) -> Bool { term.column > other.column }
 
 // Removes the terms for the latest cell, and returns their total.
 fn pop_like_terms(edit pending: Heap<Term>) -> Term? {
-  var term = try pending.pop(is_later)
-  while pending.peek()?.column == term.column and pending.pop(is_later) is some(like) {
+  claim every values: Plan { is_taken_from(old pending, result, pending, values) }
+
+  var term = try pop_term(edit pending)
+  while pending.peek()?.column == term.column {
+    invariant every values: Plan { is_taken_from(old pending, term, pending, values) }
+
+    like = pop_term(edit pending) else panic("a term was just seen")
+    proof like_terms_join(pending, term, like)
     term.coefficient = term.coefficient.plus(like.coefficient)
   }
 
   term
 }
 
-fn push_multiples(edit pending: Heap<Term>, terms: [Term], factor: Number) {
-  for term in terms {
-    pending.push(Term { ..term, coefficient: term.coefficient.times(factor) }, is_later)
+fn pop_term(edit pending: Heap<Term>) -> Term? {
+  claim result == (old pending).items().first()
+  claim every values: Plan { is_taken_from(old pending, result, pending, values) } by {
+    if result is some(term) {
+      linear.total_ignores_order(pending.items() + [term], (old pending).items(), values)
+    }
   }
+
+  pending.pop(is_later)
+}
+
+fn push_multiples(edit pending: Heap<Term>, terms: [Term], factor: Number) {
+  claim every values: Plan {
+    total(pending.items(), values)
+      == total((old pending).items(), values).plus(total(terms, values).times(factor.value()))
+  }
+
+  for at, term in terms {
+    invariant every values: Plan {
+      total(pending.items(), values) == total((old pending).items(), values)
+        .plus(total(terms[..at], values).times(factor.value()))
+    }
+
+    multiple = Term { ..term, coefficient: term.coefficient.times(factor) }
+    proof multiple_joins(old pending, terms[..at], term, multiple, factor.value())
+    push_term(edit pending, multiple)
+  }
+}
+
+fn push_term(edit pending: Heap<Term>, take term: Term) {
+  claim every values: Plan { is_taken_from(pending, term, old pending, values) } by {
+    linear.total_ignores_order(pending.items(), (old pending).items() + [term], values)
+  }
+
+  pending.push(term, is_later)
 }

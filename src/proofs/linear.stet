@@ -21,7 +21,7 @@ proof fn total_without(terms: [Term], at: Int, plan: Plan) {
   ratio.addends_swap(total(terms[..at], plan), terms[at].value(plan), total(terms[at + 1..], plan))
 }
 
-proof fn total_ignores_order(first: [Term], second: [Term], plan: Plan) {
+internal proof fn total_ignores_order(first: [Term], second: [Term], plan: Plan) {
   require is_permutation(first, second)
   decreases first.size
   claim total(first, plan) == total(second, plan)

@@ -1,4 +1,5 @@
-// A sheet can be worked out from its first cell to its last.
+// A sheet can be worked out from its first cell to its last, and opening a subtotal changes no
+// total.
 
 part of sheet
 
@@ -36,5 +37,62 @@ proof fn one_pass_is_enough(cells: [Cell], count: Int, plan: Plan) {
   one_pass_is_enough(cells, count - 1, plan)
   prove every at in 0..count { values.at(at) == cells[at].value(values, plan) } by {
     cell_ignores_later_cells(cells[at], at, values, values_of_first(cells, count - 1, plan), plan)
+  }
+}
+
+// Says that the term makes up the difference between two heaps, or else that there was none.
+spec fn is_taken_from(before: Heap<Term>, taken: Term?, after: Heap<Term>, values: Plan) -> Bool {
+  term = taken else return before.items().size == 0
+  total(before.items(), values) == total(after.items(), values).plus(term.value(values))
+}
+
+proof fn like_terms_join(rest: Heap<Term>, term: Term, like: Term) {
+  require term.column == like.column
+  claim every values: Plan {
+    total(rest.items(), values).plus(like.value(values)).plus(term.value(values))
+      == total(rest.items(), values)
+        .plus(term.coefficient.value().plus(like.coefficient.value()).times(values.at(term.column)))
+  } by {
+    ratio.times_distributes(
+      term.coefficient.value(),
+      like.coefficient.value(),
+      values.at(term.column),
+    )
+    ratio.plus_regroups(total(rest.items(), values), like.value(values), term.value(values))
+  }
+}
+
+proof fn term_moves_over(kept: [Term], rest: Heap<Term>, term: Term) {
+  claim every values: Plan {
+    total(kept + [term], values).plus(total(rest.items(), values))
+      == total(kept, values).plus(total(rest.items(), values).plus(term.value(values)))
+  } by {
+    ratio.plus_regroups(total(kept, values), term.value(values), total(rest.items(), values))
+  }
+}
+
+proof fn multiple_joins(
+  start: Heap<Term>,
+  done: [Term],
+  term: Term,
+  multiple: Term,
+  factor: Ratio,
+) {
+  require multiple.column == term.column
+  require multiple.coefficient.value() == term.coefficient.value().times(factor)
+  claim every values: Plan {
+    total(start.items(), values)
+        .plus(total(done, values).times(factor))
+        .plus(multiple.value(values))
+      == total(start.items(), values)
+        .plus(total(done, values).plus(term.value(values)).times(factor))
+  } by {
+    ratio.times_regroups(values.at(term.column), term.coefficient.value(), factor)
+    ratio.times_distributes(total(done, values), term.value(values), factor)
+    ratio.plus_regroups(
+      total(start.items(), values),
+      total(done, values).times(factor),
+      multiple.value(values),
+    )
   }
 }
