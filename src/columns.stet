@@ -214,11 +214,7 @@ internal fn Columns.linear(edit self, amount: Amount) -> Linear {
     }
   }
 
-  for _ in @cell_sums.size..amount.cell_count {
-    invariant @extends(old self)
-
-    @rewrite_next_cell()
-  }
+  for _ in @cell_sums.size..amount.cell_count { @rewrite_next_cell() }
 
   @in_columns(amount.sum)
 }

@@ -302,10 +302,7 @@ fn collected(take terms: List<Multiple>) -> List<Multiple> {
         kept[like].coefficient = kept[like].coefficient.plus(term.coefficient)
         proof like_terms_add(before, term, like, kept, kept.size)
       }
-      none => {
-        proof one_more_term(kept, term)
-        kept.push(term)
-      }
+      none => kept.push(term)
     }
   }
 

@@ -99,16 +99,7 @@ fn Layout.rules(edit self, sources: [Condition], name: Str, depth: Size) -> List
   }
 
   var rules = List<Rule>()
-  for at, source in sources {
-    invariant @extends(old self) and rules.size == at
-    invariant every reading: Reading {
-      if @builds_on(old self, reading) and parts_follow(sources, reading.legend) {
-        @is_faithful(reading) and every done, rule in rules {
-          rule.holds(reading.values) == sources[done].holds(reading.plan)
-        }
-      }
-    }
-
+  for source in sources {
     // allow(may-not-terminate): each level adds to the depth, which has a limit.
     rules.push(@rule(source, name, depth))
   }
@@ -130,7 +121,6 @@ fn Layout.amount(edit self, expression: Expr) -> Amount {
   var pending = List<Task>()
   push_visits(edit pending, expression.terms)
   while pending.pop() is some(task) {
-    invariant @extends(old self)
     invariant every legend: Legend {
       if expression.follows(legend) { tasks_follow(pending, legend) }
     }

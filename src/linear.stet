@@ -222,11 +222,7 @@ internal fn add_up(terms: [Term], numbers: [Number]) -> Number {
   }
 
   var so_far = zero
-  for at, term in terms {
-    invariant every plan: Plan {
-      if plan.starts_with(numbers) { so_far.value() == total(terms[..at], plan) }
-    }
-
+  for term in terms {
     so_far = so_far.plus(term.coefficient.times(numbers[term.column]))
   }
 

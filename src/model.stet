@@ -268,6 +268,8 @@ pub fn Model.to_lp(self, goal: Goal = :any_feasible) -> LpFile fails Refusal {
   objective = goal.laid_out()
   program = @program(objective)
   file = LpFile(program, @constraints, objective.amount)
+
+  // The program has this model's variables, and its helpers limit none of the planner's values.
   prove every plan: Plan { file.allows(plan) == @allows(plan) }
   file
 }

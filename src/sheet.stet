@@ -116,8 +116,6 @@ fn pop_like_terms(edit pending: Heap<Term>) -> Term? {
 
   var term = try pop_term(edit pending)
   while pending.peek()?.column == term.column {
-    invariant every values: Plan { is_taken_from(old pending, term, pending, values) }
-
     like = pop_term(edit pending) else panic("a term was just seen")
     proof like_terms_join(pending, term, like)
     term.coefficient = term.coefficient.plus(like.coefficient)

@@ -32,15 +32,6 @@ proof fn value_of_join(first: Expr, second: Expr, plan: Plan) {
   )
 }
 
-proof fn one_more_term(terms: [Multiple], term: Multiple) {
-  claim every plan: Plan {
-    total_of_first(terms + [term], terms.size + 1, plan)
-      == total_of_first(terms, terms.size, plan).plus(term.value(plan))
-  } by {
-    total_of_join(terms, [term], 1, plan)
-  }
-}
-
 spec fn Multiple.value(self, plan: Plan) -> Ratio {
   @quantity.value(plan).times(@coefficient.value())
 }

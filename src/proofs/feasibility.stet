@@ -106,7 +106,6 @@ internal proof fn variables_join(plan: Plan, columns: [Column], rows: [Row], mor
   } by {
     solved = copied(start, plan, columns.size, more)
     solution_ignores_later_columns(start, solved, plan, columns, rows)
-    prove is_in_domains(solved, columns + more)
   }
 }
 
@@ -129,7 +128,6 @@ internal proof fn unit_column_joins(
   } by {
     solution_splits(solved, plan, columns, rows, [unit], [row])
     ratio.sign_of_difference(solved.at(columns.size), whole(1))
-    prove satisfies(solved, [row])
   }
 
   claim every start: Plan {

@@ -50,8 +50,6 @@ proof fn helper_has_room(now: Rewriter, column: Size, plan: Plan) {
   require is_in_domains(plan, all[..column])
 
   claim is_in_domain(now.intended_value(column, plan), all[column])
-
-  if now.scope.maximums.has(column) { facts_of_maximum(now.scope, column) }
 }
 
 proof fn filling_works(now: Rewriter, start: Plan, end: Int) {
