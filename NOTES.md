@@ -19,7 +19,7 @@ None.
 13. A file that I've already made keeps its text, and gives the same reports.
 14. Whether a plan fits a file depends only on the variables that I declared, and never on constraints or bounds.
 15. However deep my model is, I get an answer or a refusal that I can catch.
-16. A model that's been written keeps its text and its reports, unless it's beyond the limit on depth that README.md gives.
+16. A model keeps its text and its reports from one version of the package to the next, unless it's beyond the limit on depth that README.md gives.
 
 ## Other rules
 - An integer variable's bounds are rounded inward, and bounds that leave no value are refused.

@@ -81,7 +81,19 @@ demo/main.stet is a larger example, with tuples for keys.
 
 A number is an Int, an F64 or a Decimal, except that a tolerance has to be an F64. Each stands for the decimal that it prints as, and the package's arithmetic never rounds, so `0.1 x + 0.2 x - 0.3 x` cancels. A solver still has tolerances, so keep bounds tight and coefficients of similar sizes.
 
-For a large model, give `sum`, `maximum`, `all_of` and `any_of` whole lists. In a loop, write `total.plus(term)`, since `term.plus(total)` copies the total. `exactly_when` states both of its sides twice, so a chain of them doubles at each link. Give each link a binary and a constraint of its own.
+## Large models
+An expression shares what it's made from, so you can use one as often as you like, and extending one costs the same however much it holds. A total can be kept in a list, in a table by key, or in a loop that catches a refusal. The compiler may warn that it's copied there, but that's 32 terms at most.
+
+```stet
+for job in jobs {
+  load = loads.get(job % 3) else constant(0)
+  loads[job % 3] = load.plus(x.at(job)) catch :unknown_variable(_) { continue }
+}
+```
+
+Each constraint, and each call of `value`, goes once through all that its expressions are made from. So if thousands of comparisons share something large, such as a year's peak, put them in one `all_of`. Separate constraints would each get its rows again.
+
+A condition is written out wherever it's used. `exactly_when` states both of its sides twice, so a chain of them doubles at each link. Give each link a binary and a constraint of its own.
 
 ## Asking what if
 `set_bounds` replaces the bounds of one variable, or one key of a family, as often as you like. What if the line could make 150 chairs in place of 100?
@@ -176,10 +188,13 @@ model.add("shift", minutes.at_least(480).implies(overtime.equal_to(1)))
 ## What's proved and what's tested
 A *plan* gives a value to each variable. The proofs cover every plan whose values are fractions, which includes all finite floats. They're about calls that return, and they rely on the claims of Stet's `std` and `big`. What they say about families is proved for two types of key: Ints, and the pairs in the demo.
 
+A maximum, minimum, absolute value or long sum that you use again is recognized by a SHA-256 fingerprint. So wherever a proof speaks of a constraint, a goal or an expression as you wrote it, it supposes that no two different parts of that have the same fingerprint. That they don't is only tested. That a file's rows and its reports agree with each other is proved without it.
+
 Proved:
 - **Rewriting keeps exactly the feasible plans.** Once a constraint is accepted, the helpers can satisfy the rows for just those plans that were allowed before and that the condition is true of. That takes in the totals of like terms, the bounds of sums, the constants derived from them, maximums, and moving a strict comparison's limit. The claims are on `Model.add` and `Model.program`.
 - **The objective keeps its value.** Adding a goal loses no plan and lets none in, and the best that the helpers can make of a plan is its true value.
 - **A declaration limits just its own variables,** each to its domain, and no constraint is lost. That `variables_by` passes on the domains that your closure returns is only tested.
+- **A variable's position counts only the variables that were declared before it.** That a plan then fits any file with the same variables is only tested, on generated pairs of models.
 - **New bounds change just their own variable.** It takes the values that it would if it had been declared with them, keeps its key, and stays integer or continuous. No constraint is lost, and the next file's rows allow exactly the plans that are within the new bounds and keep every constraint.
 - **Arithmetic and logic are exact.** `plus`, `minus`, `times`, `negated`, `abs`, the comparisons, `implies` and `exactly_when` mean what their names say. So does the code behind `constant`, `sum`, `maximum`, `minimum` and the domains, though the one-line functions that you call it by are only tested. Rounding an integer's bounds inward changes none of its values. That `all_of` means all and `any_of` means any is only tested, as is reading your numbers as decimals.
 - **A strict comparison is never written with too fine a step.** A plan that it forbids misses the moved limit by at least 0.00001, and by at least 1e-12 of the size of the constant that its terms are compared with. That doesn't prove that a solver will reject the plan. It may still let one in if a maximum is scaled up, if a large constant is inside one, as in `abs(n - 1e17) < 1`, or if an if-then has wide bounds. So check its answer.
@@ -197,9 +212,10 @@ Only tested:
 - **The rest of a report:** which other plans pass at a tolerance above 0, where their values move to, each finding's miss, order, number, variables and printed line, and the goal's value. For thousands of generated models, a slow auditor works out the cleaned plan and the findings from the rules' wording. Which texts, plans and tolerances are refused is tested on examples.
 - **A file that you've made keeps its text and its reports** when bounds change. It holds its own copy of the model, and that's tried on thousands of generated changes. If the variables were declared first, such changes also have to give the very text, or the refusal, that building the model again would. Which bounds are refused, and that a variable keeps its name in the text, are tested on examples.
 - `meanings` describes each name, a refusal tells apart keys that print differently, and another model's variable is refused unless it has the same name and position as one of yours.
-- No name is a keyword, reads as an exponent or an infinity, or is too long. No line is too long, and no number is too long or too large.
+- No name is a keyword, reads as an exponent or an infinity, or is too long. No line is too long, and no number is too long or too large. One that's refused as too large has the sign that the file would have given it.
 - **Another program can use the package with no trust and no permissions.** test/other_program.sh adds it to a new program, and from there runs the first example above, the what-if, the demo and everything in tests/. Both examples have to print just what's shown.
-- Extending an expression doesn't copy it, and a file's size keeps in step with a wide or deep mix of `all_of` and `any_of`.
+- Using an expression again is cheap, and so is extending an expression or a condition. A file's size keeps in step with a wide or deep mix of `all_of` and `any_of`.
+- **A deep model gets an answer or a refusal.** test/deep.stet nests each kind of expression and condition 400,000 deep, and writes and checks conditions that are just within the limit.
 
 No real solver has read these files yet, and the tests' answers weren't taken from one.
 

@@ -77,3 +77,14 @@ test "a long if means the same whether or not it's repeated in each row of the t
   plan["ship"] = Fraction(shipped)
   expect Judge(file.text).allows(plan) == (open_count > 0 or shipped == 4)
 }
+
+test "a rule that's nested too deep is refused, and leaves the model as it was" {
+  var model = Model()
+  on = model.variable("on", binary).equal_to(1)
+  before = model.to_lp().text
+  var rule = copy on
+  for _ in 0..20_001 { rule = rule.implies(on) }
+
+  expect model.add("chain", rule) fails :too_deep("chain", 20_000)
+  expect model.to_lp().text == before
+}
