@@ -33,6 +33,7 @@ None.
 - Only bounds from a declaration or `set_bounds` count. A constraint such as `x <= 10` doesn't supply a missing one.
 - Once I've changed a bound, each file has every constraint rewritten with the bounds of that time. So its constants and helpers may differ from an earlier file's, and a part that the old bounds decided comes back. My variables' names never change.
 - A constraint is accepted or refused by the bounds at the time that I add it. One that was refused isn't brought back by new bounds.
+- A value that shares its parts, such as a maximum or an `all_of`, can't be a Stet `const`. A function can return it instead.
 - Helpers are shared within a constraint, and not between constraints.
 - A part that takes several rows, and is let off by any of more than 32 binaries, gets one binary of its own, so that those aren't repeated in each row.
 - A helper is written without a bound that a file can't hold. It's only refused if a row's constant has to be derived from that bound.
