@@ -2,7 +2,7 @@
 
 A Stet package that turns indexed variables, linear expressions and logical conditions into CPLEX LP text for an outside solver. It rewrites maximums, absolute values and if-then conditions as linear rows, with constants that it derives from your bounds. It reads the solver's answer back by your own keys, and checks that or any other plan against your rules.
 
-Add it to your program with `stet add PATH planning/lpmodel`, where PATH is this folder. It needs no trust and no permissions.
+The package is for Stet programs, and exports nothing to other languages. Add it to your program with `stet add PATH planning/lpmodel`, where PATH is this folder. It needs no trust and no permissions.
 
 ```stet
 import planning/lpmodel { Model, binary, continuous, sum }
