@@ -136,6 +136,14 @@ test "only a variable can be given bounds" {
   expect model.set_bounds(expression, 0, 10) fails :bounds_on_expression
 }
 
+test "another model's variable with the same name and position stands for this model's own" {
+  var model = Model(), other = Model()
+  _ = model.variable("trucks", integer(0, 3))
+  model.set_bounds(other.variable("trucks", continuous(0, 50)), 0.5, 10.5)
+  expect model.to_lp().text.contains("\n 1 <= trucks <= 10\n")
+  expect model.to_lp().text.contains("\nGenerals\n trucks\n")
+}
+
 test "a copy of a model has bounds of its own" {
   plant = Plant()
   var what_if = copy plant

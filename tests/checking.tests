@@ -125,6 +125,17 @@ test "an if-then takes the miss of its then, wherever negations leave one" {
   expect miss_at_zero(n => n.at_least(7).implies(n.at_most(2)).negated()) == 7.0
 }
 
+test "an if-then, an any-of and an empty any-of each keep their own miss inside an any-of" {
+  var model = Model()
+  n = model.variable("n", integer(-99, 99))
+  parts = [n.at_most(1).implies(n.at_least(7)), any_of([n.above(1), n.at_least(7)]), any_of([])]
+  for part in parts { model.add("pick", any_of([n.at_least(9), part])) }
+
+  file = model.to_lp()
+  expect misses(file.check(file.plan([(n, 0)])))
+    == [("pick 1", 7.0), ("pick 2", 1.0), ("pick 3", 0.0)]
+}
+
 test "a finding has each variable that's mentioned, once, in the order declared" {
   var model = Model()
   x = model.variables("x", [9, 3, 7, 1], continuous(0, 10))

@@ -88,3 +88,16 @@ test "a rule that's nested too deep is refused, and leaves the model as it was" 
   expect model.add("chain", rule) fails :too_deep("chain", 20_000)
   expect model.to_lp().text == before
 }
+
+test "a chain of 20,000 if-thens is accepted, and the refusal of a longer one says what to do" {
+  var model = Model()
+  on = model.variable("on", binary).equal_to(1)
+  var rule = copy on
+  for _ in 0..20_000 { rule = on.implies(rule) }
+  model.add("chain", rule)
+
+  expect model.add("chain", on.implies(rule)) fails refusal
+    and "{refusal}"
+      == "chain has conditions nested more than 20000 deep. "
+        + "Give an inner one a binary and a constraint of its own"
+}

@@ -1,4 +1,4 @@
-import lpmodel { Model, Report, binary, sum }
+import lpmodel { Model, Report, binary, continuous, infinity, sum }
 import ./shop { Shop, closed_shop_answer }
 
 fn lines(report: Report) -> List<Text> { report.findings.map(finding => "{finding}") }
@@ -7,6 +7,17 @@ test "a finding prints with its miss and its variables" {
   file = Shop().file
   expect lines(file.check(file.read_text(closed_shop_answer, :plain)))
     == [`constraint "setup" 1 misses by 1, with make(chair) = 300, make(desk) = 500, open = 0`]
+}
+
+test "a miss that's too large for a float is infinite, and a value that large is refused" {
+  var model = Model()
+  x = model.variable("x", continuous(-infinity, infinity))
+  model.add("cap", x.times(10).at_most(5))
+  file = model.to_lp()
+  plan = file.plan([(x, 1e308)])
+
+  expect lines(file.check(plan)) == [`constraint "cap" 1 misses by Infinity, with x = 1e+308`]
+  expect plan.value(x.times(10)) fails :too_large(_, _)
 }
 
 // Returns the line for a broken constraint that has this many variables.

@@ -32,6 +32,23 @@ test "a model with another variable in that position refuses the plan" {
   expect other.check(file.read_text("hours 40\ncrews 1", :plain)) fails :unknown_variable("crews")
 }
 
+// Returns the file, and its variable for the key A+.
+fn blood_bank(groups: [Text]) -> (LpFile, Expr) {
+  var model = Model()
+  stock = model.variables("stock", groups, continuous(0, 100))
+  (model.to_lp(), stock.at("A+"))
+}
+
+test "a file with like keys in another order swaps a text's values, and refuses a solution" {
+  (first, first_stock) = blood_bank(["A+", "A-"])
+  (second, second_stock) = blood_bank(["A-", "A+"])
+  text = "stock(A_) 30\nstock(A_).2 70"
+
+  expect first.read_text(text, :plain).value(first_stock) == 30.0
+  expect second.read_text(text, :plain).value(second_stock) == 70.0
+  expect second.check(first.read_text(text, :plain)) fails :unknown_variable("stock(A+)")
+}
+
 // Declares the usual variables with drawn bounds, and adds a drawn constraint after each.
 fn drawn_model(edit dice: Dice) -> (Model, List<Expr>) {
   var model = Model(), variables = List<Expr>()

@@ -1,10 +1,38 @@
-// Adds to totals in places where the compiler has to copy them first.
+// Builds totals that are long enough to be kept in shared subtotals.
 
 import lpmodel { Expr, Model, constant, continuous, infinity, sum }
 import ./dice { Dice, Numbers }
-import ./helpers { cheaply, counting_to, misses }
+import ./helpers { cheaply, counting_to, misses, rows_of }
 import ./rules { Name, Statement }
 
+test "two long totals that differ only in their last term are told apart" {
+  keys = counting_to(34)
+  var model = Model()
+  x = model.variables("x", keys, continuous(0, 10))
+  totals = [34, 33].map(left_out => sum(keys.filter(key => key != left_out), key => x.at(key)))
+  model.add("lead", totals[0].minus(totals[1]).at_least(1))
+  expect rows_of(model) == "lead: x(33) - x(34) >= 1"
+
+  file = model.to_lp()
+  plan = file.plan(keys.map(key => (x.at(key), if key == 33 { 2 } else { 1 })))
+  expect file.check(plan).findings.is_empty()
+}
+
+test "terms that cancel between long totals leave the row, and stay in the finding" {
+  keys = counting_to(40)
+  var model = Model()
+  x = model.variables("x", keys, continuous(0, 10))
+  model.add("net", sum(keys, key => x.at(key)).minus(sum(keys[1..], key => x.at(key))).at_least(5))
+  expect rows_of(model) == "net: x(1) >= 5"
+
+  file = model.to_lp()
+  report = file.check(file.plan(keys.map(key => (x.at(key), 1))))
+  expect misses(report) == [("net 1", 4.0)]
+  expect report.findings[0] is :constraint(_, _, _, variables) and variables.size == 40
+  expect "{report.findings[0]}".ends_with("x(10) = 1 and 30 more")
+}
+
+// In this test and the next, the compiler has to copy a total before it's added to.
 test "100,000 jobs are added to three loads, in a list and in a table by key" {
   set_time_limit(120s)
   cheaply(() => {

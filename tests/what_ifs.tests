@@ -85,6 +85,27 @@ test "a constraint that a change doesn't touch keeps its rows and its helpers' n
   expect second.meanings == first.meanings
 }
 
+test "a later constraint's helper takes the name of one that new bounds made needless" {
+  var model = Model()
+  x = model.variable("x", continuous(-5, 5))
+  model.add("gap", x.abs().at_most(4))
+  model.set_bounds(x, 0, 5)
+  y = model.variable("y", continuous(-3, 3))
+  model.add("gap", y.abs().at_most(2))
+
+  expect rows_of(model) == """
+    gap: x <= 4
+    gap.2: gap.max <= 2
+    gap.3: y - gap.max <= 0
+    gap.4: - y - gap.max <= 0
+    """
+
+  file = model.to_lp()
+  expect file.meanings.count((_, meaning) => meaning is :helper(_)) == 1
+  expect file.text.contains("\n 0 <= gap.max <= 3\n")
+  expect misses(file.check(file.plan([(x, 5.0), (y, -2.5)]))) == [("gap 1", 1.0), ("gap 2", 0.5)]
+}
+
 test "a helper can't be given bounds through another model's variable" {
   var model = Model(), other = Model()
   model.add("load", model.variable("x", continuous(-5, 5)).abs().at_most(4))
