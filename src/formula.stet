@@ -1,6 +1,6 @@
 // Reduces a condition to one kind of comparison, and drops the parts that the bounds decide.
 
-import ./columns { Columns }
+import ./scope as columns { Scope }
 import ./condition { Relation }
 import ./linear { Linear }
 import ./number { Number }
@@ -42,7 +42,7 @@ internal spec fn Formula.fits(self, count: Int) -> Bool {
   }
 }
 
-internal fn Formula.new(source: Rule, edit scope: Columns) -> Formula {
+internal fn Formula.new(source: Rule, edit scope: Scope) -> Formula {
   proved require scope.is_valid()
   claim if succeeds { scope.extends(old scope) and result.fits(scope.count()) }
   claim if succeeds {
@@ -62,7 +62,7 @@ internal fn Formula.new(source: Rule, edit scope: Columns) -> Formula {
   }
 }
 
-fn formulas(sources: [Rule], edit scope: Columns) -> List<Formula> {
+fn formulas(sources: [Rule], edit scope: Scope) -> List<Formula> {
   proved require scope.is_valid()
   claim if succeeds {
     scope.extends(old scope) and result.size == sources.size and translate(result, sources, scope)
@@ -78,7 +78,7 @@ fn formulas(sources: [Rule], edit scope: Columns) -> List<Formula> {
   parts
 }
 
-spec fn translate(parts: [Formula], sources: [Rule], scope: Columns) -> Bool {
+spec fn translate(parts: [Formula], sources: [Rule], scope: Scope) -> Bool {
   parts.size <= sources.size and every at, part in parts {
     part.fits(scope.count()) and every solved: Plan {
       every plan: Plan {
@@ -90,7 +90,7 @@ spec fn translate(parts: [Formula], sources: [Rule], scope: Columns) -> Bool {
   }
 }
 
-fn comparison(take sum: Linear, relation: Relation, scope: Columns) -> Formula {
+fn comparison(take sum: Linear, relation: Relation, scope: Scope) -> Formula {
   proved require scope.is_sound(), sum.fits(scope.count())
   claim result.fits(scope.count())
   claim every plan: Plan {
@@ -109,7 +109,7 @@ fn comparison(take sum: Linear, relation: Relation, scope: Columns) -> Formula {
   }
 }
 
-fn at_most_zero(take sum: Linear, scope: Columns) -> Formula {
+fn at_most_zero(take sum: Linear, scope: Scope) -> Formula {
   proved require scope.is_sound(), sum.fits(scope.count())
   claim result.fits(scope.count())
   claim every plan: Plan {
@@ -122,7 +122,7 @@ fn at_most_zero(take sum: Linear, scope: Columns) -> Formula {
 }
 
 // If the terms move in steps, being below a limit is being at most the last step before it.
-fn below_zero(take sum: Linear, scope: Columns) -> Formula {
+fn below_zero(take sum: Linear, scope: Scope) -> Formula {
   proved require scope.is_sound(), sum.fits(scope.count())
   claim result.fits(scope.count())
 

@@ -7,7 +7,7 @@
 // A maximum is replaced by a helper. A solver only gains by a wrong value for that helper in the
 // direction that eases a row or improves the objective, so rows are only added to stop that one.
 
-import ./columns { Columns, Maximum, are_settled }
+import ./scope as columns { Scope, Maximum, are_settled }
 import ./feasibility {
   has_sign, is_as_good, is_bit, is_in_domain, is_in_domains, rows_fit, satisfies, share_variables,
   solves,
@@ -122,7 +122,7 @@ internal fn rewrite_objective(
 type Gains = Set<(Size, Side)>
 
 type Rewriter {
-  scope: Columns,
+  scope: Scope,
   rows: List<Row> = [],
   // The maximums' helpers that a solver would gain by moving, and toward which side.
   gains: Gains = Set(),
@@ -140,7 +140,7 @@ fn Rewriter.new(name: Str, sheet: Sheet, known: [Column], declared: [Size]) -> R
   claim result.is_valid() and result.scope.known == known and result.scope.sheet == sheet
   claim every plan: Plan { satisfies(plan, result.rows) }
 
-  Rewriter { scope: Columns(name, sheet, known, declared) }
+  Rewriter { scope: Scope(name, sheet, known, declared) }
 }
 
 fn Rewriter.linear(edit self, amount: Amount) -> Linear {

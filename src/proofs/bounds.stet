@@ -1,6 +1,6 @@
 // How a bound or a step of some terms extends to one more.
 
-part of columns
+part of scope
 
 spec fn value_so_far(sum: Linear, count: Int, plan: Plan) -> Ratio {
   require 0 <= count <= sum.terms.size

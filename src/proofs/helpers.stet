@@ -1,8 +1,8 @@
 // Adding a helper keeps all that's known of the earlier columns.
 
-part of columns
+part of scope
 
-internal proof fn binaries_are_bits(scope: Columns, column: Int) {
+internal proof fn binaries_are_bits(scope: Scope, column: Int) {
   require 0 <= column < scope.count(), is_zero_or_one((scope.known + scope.helpers)[column])
   claim every plan: Plan {
     if scope.admits(plan) { is_bit(plan.at(column)) }
@@ -11,7 +11,7 @@ internal proof fn binaries_are_bits(scope: Columns, column: Int) {
   }
 }
 
-proof fn earlier_columns_stay(before: Columns, after: Columns, helper: Column) {
+proof fn earlier_columns_stay(before: Scope, after: Scope, helper: Column) {
   require after.known == before.known, after.helpers == before.helpers + [helper]
   claim every plan: Plan {
     if after.admits(plan) {
@@ -24,7 +24,7 @@ proof fn earlier_columns_stay(before: Columns, after: Columns, helper: Column) {
   }
 }
 
-proof fn choice_keeps_validity(before: Columns, after: Columns, helper: Column) {
+proof fn choice_keeps_validity(before: Scope, after: Scope, helper: Column) {
   require before.is_valid(), after.known == before.known, after.helpers == before.helpers + [helper]
   require after.sheet == before.sheet, after.cell_sums == before.cell_sums
   require helper.meaning is :helper(_), is_zero_or_one(helper)
@@ -35,7 +35,7 @@ proof fn choice_keeps_validity(before: Columns, after: Columns, helper: Column) 
   earlier_columns_stay(before, after, helper)
 }
 
-proof fn maximum_keeps_validity(before: Columns, after: Columns, helper: Column, added: Maximum) {
+proof fn maximum_keeps_validity(before: Scope, after: Scope, helper: Column, added: Maximum) {
   require before.is_valid(), after.known == before.known, after.helpers == before.helpers + [helper]
   require after.sheet == before.sheet, after.cell_sums == before.cell_sums
   require helper.meaning is :helper(_), not helper.is_integer

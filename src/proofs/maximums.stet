@@ -49,7 +49,7 @@ spec fn Rewriter.can_repair(self, start: Rewriter, from: Int) -> Bool {
   }
 }
 
-proof fn facts_of_maximum(scope: Columns, column: Size) {
+proof fn facts_of_maximum(scope: Scope, column: Size) {
   require scope.is_valid(), scope.maximums.has(column)
 
   spec arguments = scope.maximums[column].arguments
@@ -114,13 +114,13 @@ proof fn easing_keeps_rows(now: Rewriter, repaired: Plan, plan: Plan) {
   }
 }
 
-spec fn settled(plan: Plan, scope: Columns, column: Size) -> Plan {
+spec fn settled(plan: Plan, scope: Scope, column: Size) -> Plan {
   require scope.maximums.has(column)
 
   plan.with_value(column, greatest_of_sums(scope.maximums[column].arguments, plan))
 }
 
-proof fn settling_stays_in_bounds(scope: Columns, plan: Plan, column: Size) {
+proof fn settling_stays_in_bounds(scope: Scope, plan: Plan, column: Size) {
   require scope.is_valid(), scope.maximums.has(column)
   require scope.admits(plan), are_settled_before(scope.maximums, plan, column)
 

@@ -14,7 +14,7 @@ part proofs/bounds, proofs/helpers
 
 // Helpers are numbered after the model's columns, and are kept apart from them until the whole
 // constraint has been accepted.
-internal type Columns {
+internal type Scope {
   internal readonly constraint: Str,
   internal readonly sheet: read Sheet,
   internal readonly known: [Column],
@@ -60,13 +60,13 @@ internal spec fn Step.reaches(self, value: Ratio) -> Bool {
   self is not :discrete(size) or value.is_multiple_of(size.value())
 }
 
-internal spec fn Columns.count(self) -> Int { @known.size + @helpers.size }
+internal spec fn Scope.count(self) -> Int { @known.size + @helpers.size }
 
 // Says that each column, and each helper, has a value in its domain.
-internal spec fn Columns.admits(self, plan: Plan) -> Bool { is_in_domains(plan, @known + @helpers) }
+internal spec fn Scope.admits(self, plan: Plan) -> Bool { is_in_domains(plan, @known + @helpers) }
 
 // Says that each maximum's helper also holds that maximum.
-internal spec fn Columns.is_true_to(self, plan: Plan) -> Bool {
+internal spec fn Scope.is_true_to(self, plan: Plan) -> Bool {
   @admits(plan) and are_settled(@maximums, plan)
 }
 
@@ -77,7 +77,7 @@ internal spec fn are_settled(maximums: Map<Size, Maximum>, plan: Plan) -> Bool {
 }
 
 // Says that what's recorded of each maximum is true.
-internal spec fn Columns.is_sound(self) -> Bool {
+internal spec fn Scope.is_sound(self) -> Bool {
   opaque
 
   every column, helper in @maximums {
@@ -92,11 +92,11 @@ internal spec fn Columns.is_sound(self) -> Bool {
 
 // Says that each helper is a binary or a maximum, and has room for the value that it's meant to
 // hold.
-internal spec fn Columns.is_valid(self) -> Bool {
+internal spec fn Scope.is_valid(self) -> Bool {
   @is_sound() and @is_well_formed() and @is_indexed() and @has_true_cell_sums()
 }
 
-internal spec fn Columns.is_well_formed(self) -> Bool {
+internal spec fn Scope.is_well_formed(self) -> Bool {
   opaque
 
   (every at, helper in @helpers {
@@ -117,13 +117,13 @@ internal spec fn can_hold(helper: Column, arguments: [Linear], earlier: [Column]
   }
 }
 
-internal spec fn Columns.is_indexed(self) -> Bool {
+internal spec fn Scope.is_indexed(self) -> Bool {
   opaque
 
   every arguments, column in @maximum_columns { @maximums.get(column)?.arguments == arguments }
 }
 
-internal spec fn Columns.has_true_cell_sums(self) -> Bool {
+internal spec fn Scope.has_true_cell_sums(self) -> Bool {
   opaque
 
   given_sums_fit(@cell_sums, @count()) and every solved: Plan {
@@ -134,7 +134,7 @@ internal spec fn Columns.has_true_cell_sums(self) -> Bool {
 }
 
 // Says that helpers have only been added.
-internal spec fn Columns.extends(self, earlier: Columns) -> Bool {
+internal spec fn Scope.extends(self, earlier: Scope) -> Bool {
   @is_valid()
     and @sheet == earlier.sheet
     and @known == earlier.known
@@ -149,39 +149,34 @@ internal spec fn Columns.extends(self, earlier: Columns) -> Bool {
 }
 
 // Says that `solved` is the planner's plan, with true values for the helpers.
-internal spec fn Columns.completes(self, solved: Plan, plan: Plan) -> Bool {
+internal spec fn Scope.completes(self, solved: Plan, plan: Plan) -> Bool {
   @is_true_to(solved) and share_variables(solved, plan, @known)
 }
 
-internal spec fn Columns.value_of(self, amount: Amount, plan: Plan) -> Ratio {
+internal spec fn Scope.value_of(self, amount: Amount, plan: Plan) -> Ratio {
   amount.sum.value(@sheet.values(plan))
 }
 
-internal fn Columns.new(
-  constraint: Str,
-  sheet: Sheet,
-  known: [Column],
-  declared: [Size],
-) -> Columns {
+internal fn Scope.new(constraint: Str, sheet: Sheet, known: [Column], declared: [Size]) -> Scope {
   claim result.is_valid() and result.known == known and result.helpers.is_empty()
   claim result.sheet == sheet
 
-  Columns { constraint, sheet, known, declared }
+  Scope { constraint, sheet, known, declared }
 }
 
-internal fn Columns.at(self, column: Size) -> read Column {
+internal fn Scope.at(self, column: Size) -> read Column {
   claim column < @count() and result == (@known + @helpers)[column]
 
   if column < @known.size { @known[column] } else { @helpers[column - @known.size] }
 }
 
-fn Columns.add_helper(edit self, take helper: Column) -> Size {
+fn Scope.add_helper(edit self, take helper: Column) -> Size {
   @helpers.push(helper)
   @known.size + @helpers.size - 1
 }
 
 // Adds a binary helper.
-internal fn Columns.add_choice(edit self) -> Size {
+internal fn Scope.add_choice(edit self) -> Size {
   proved require @is_valid()
   claim @extends(old self) and identical(@maximums, old @maximums)
   claim result == (old self).count() and @count() == result + 1
@@ -203,7 +198,7 @@ internal fn Columns.add_choice(edit self) -> Size {
 }
 
 // Returns the amount with a helper in place of each maximum.
-internal fn Columns.linear(edit self, amount: Amount) -> Linear {
+internal fn Scope.linear(edit self, amount: Amount) -> Linear {
   proved require @is_valid()
   claim if succeeds { @extends(old self) and result.fits(@count()) }
   claim if succeeds {
@@ -219,7 +214,7 @@ internal fn Columns.linear(edit self, amount: Amount) -> Linear {
   @in_columns(amount.sum)
 }
 
-fn Columns.rewrite_next_cell(edit self) {
+fn Scope.rewrite_next_cell(edit self) {
   proved require @is_valid()
   claim if succeeds { @extends(old self) }
 
@@ -233,7 +228,7 @@ fn Columns.rewrite_next_cell(edit self) {
   @cell_sums.push(sum)
 }
 
-fn Columns.each_in_columns(self, sums: [Linear]) -> List<Linear> {
+fn Scope.each_in_columns(self, sums: [Linear]) -> List<Linear> {
   proved require @has_true_cell_sums()
   claim all_fit(result, @count())
   claim every solved: Plan {
@@ -261,7 +256,7 @@ fn Columns.each_in_columns(self, sums: [Linear]) -> List<Linear> {
 }
 
 // Turns a sum of cells into a sum of columns.
-fn Columns.in_columns(self, sum: Linear) -> Linear {
+fn Scope.in_columns(self, sum: Linear) -> Linear {
   proved require @has_true_cell_sums()
   claim result.fits(@count())
   claim every solved: Plan {
@@ -274,7 +269,7 @@ fn Columns.in_columns(self, sum: Linear) -> Linear {
 }
 
 // Equal maximums share a helper, so that they're collected as like terms.
-fn Columns.maximum(edit self, candidates: [Linear]) -> Linear {
+fn Scope.maximum(edit self, candidates: [Linear]) -> Linear {
   proved require @is_valid(), all_fit(candidates, @count())
   claim if succeeds { @extends(old self) and result.fits(@count()) }
   claim if succeeds {
@@ -307,7 +302,7 @@ fn Columns.maximum(edit self, candidates: [Linear]) -> Linear {
 }
 
 // An absolute value is never negative.
-fn Columns.floor_of_maximum(self, arguments: [Linear]) -> Bound {
+fn Scope.floor_of_maximum(self, arguments: [Linear]) -> Bound {
   claim every plan: Plan {
     if @is_sound() and @admits(plan) { result.limits(greatest_of_sums(arguments, plan), :lower) }
   } by {
@@ -320,7 +315,7 @@ fn Columns.floor_of_maximum(self, arguments: [Linear]) -> Bound {
 
 // The floor is the greatest of the candidates' lower bounds. This returns the candidates that can
 // be above it, and the floor itself if all of those can be below it.
-fn Columns.contenders(self, candidates: [Linear]) -> List<Linear> {
+fn Scope.contenders(self, candidates: [Linear]) -> List<Linear> {
   claim result.size > 0, if all_fit(candidates, @count()) { all_fit(result, @count()) }
   claim every plan: Plan {
     if @is_sound() and @admits(plan) {
@@ -342,7 +337,7 @@ fn Columns.contenders(self, candidates: [Linear]) -> List<Linear> {
   if kept.any(each => @bound(each, :lower).value() == least) { kept } else { kept + [floor] }
 }
 
-fn Columns.is_never_above(self, sum: Linear, other: Linear) -> Bool {
+fn Scope.is_never_above(self, sum: Linear, other: Linear) -> Bool {
   claim every plan: Plan {
     if result and @is_sound() and @admits(plan) { sum.value(plan).at_most(other.value(plan)) }
   } by {
@@ -353,7 +348,7 @@ fn Columns.is_never_above(self, sum: Linear, other: Linear) -> Bool {
 }
 
 // One argument's lower bound is enough to bound a maximum.
-fn Columns.highest_lower_bound(self, arguments: [Linear]) -> Bound {
+fn Scope.highest_lower_bound(self, arguments: [Linear]) -> Bound {
   claim every plan: Plan {
     if @is_sound() and @admits(plan) { result.limits(greatest_of_sums(arguments, plan), :lower) }
   }
@@ -362,7 +357,7 @@ fn Columns.highest_lower_bound(self, arguments: [Linear]) -> Bound {
   :finite(greatest(bounds.filter_map(bound => bound.value())) else return bounds[0])
 }
 
-fn Columns.highest_upper_bound(self, arguments: [Linear]) -> Bound {
+fn Scope.highest_upper_bound(self, arguments: [Linear]) -> Bound {
   claim every plan: Plan {
     if @is_sound() and @admits(plan) { result.limits(greatest_of_sums(arguments, plan), :upper) }
   }
@@ -373,7 +368,7 @@ fn Columns.highest_upper_bound(self, arguments: [Linear]) -> Bound {
   :finite(most else panic("a maximum has an argument"))
 }
 
-fn Columns.common_step(self, arguments: [Linear]) -> Step {
+fn Scope.common_step(self, arguments: [Linear]) -> Step {
   claim every plan: Plan {
     if @is_sound() and @is_true_to(plan) {
       every argument in arguments { result.reaches(argument.value(plan)) }
@@ -393,7 +388,7 @@ fn Columns.common_step(self, arguments: [Linear]) -> Step {
   :discrete(common)
 }
 
-fn Columns.find(self, variable: Variable) -> Size {
+fn Scope.find(self, variable: Variable) -> Size {
   claim if succeeds { result < @known.size }
   claim if succeeds {
     every solved: Plan {
@@ -407,7 +402,7 @@ fn Columns.find(self, variable: Variable) -> Size {
 }
 
 // Returns a number that the sum can't pass on this side while each column is within its bounds.
-internal fn Columns.bound(self, sum: Linear, side: Side) -> Bound {
+internal fn Scope.bound(self, sum: Linear, side: Side) -> Bound {
   claim every plan: Plan {
     if @is_sound() and @admits(plan) { result.limits(sum.value(plan), side) }
   }
@@ -430,7 +425,7 @@ internal fn Columns.bound(self, sum: Linear, side: Side) -> Bound {
   :finite(total)
 }
 
-fn Columns.column_bound(self, column: Size, side: Side) -> Bound {
+fn Scope.column_bound(self, column: Size, side: Side) -> Bound {
   claim every plan: Plan {
     if @is_sound() and @admits(plan) { result.limits(plan.at(column), side) }
   }
@@ -444,7 +439,7 @@ fn Columns.column_bound(self, column: Size, side: Side) -> Bound {
   :finite(value else return :missing(:missing_bound(@constraint, found.label, side)))
 }
 
-internal fn Columns.is_always_positive(self, sum: Linear) -> Bool {
+internal fn Scope.is_always_positive(self, sum: Linear) -> Bool {
   claim every plan: Plan {
     if result and @is_sound() and @admits(plan) { whole(0).below(sum.value(plan)) }
   }
@@ -452,7 +447,7 @@ internal fn Columns.is_always_positive(self, sum: Linear) -> Bool {
   @bound(sum, :lower) is :finite(least) and least.sign() > 0
 }
 
-internal fn Columns.is_never_positive(self, sum: Linear) -> Bool {
+internal fn Scope.is_never_positive(self, sum: Linear) -> Bool {
   claim every plan: Plan {
     if result and @is_sound() and @admits(plan) { sum.value(plan).at_most(whole(0)) }
   }
@@ -461,7 +456,7 @@ internal fn Columns.is_never_positive(self, sum: Linear) -> Bool {
 }
 
 // Returns the step of the sum's terms, without its constant.
-internal fn Columns.step(self, sum: Linear) -> Step {
+internal fn Scope.step(self, sum: Linear) -> Step {
   claim every plan: Plan {
     if @is_sound() and @is_true_to(plan) { result.reaches(linear.total(sum.terms, plan)) }
   }
@@ -485,7 +480,7 @@ internal fn Columns.step(self, sum: Linear) -> Step {
   :discrete(common)
 }
 
-fn Columns.column_step(self, column: Size) -> Step {
+fn Scope.column_step(self, column: Size) -> Step {
   claim every plan: Plan {
     if @is_sound() and @is_true_to(plan) { result.reaches(plan.at(column)) }
   } by {
