@@ -13,6 +13,7 @@ import ./src/refusal
 import ./src/report
 import ./src/solution
 import ./src/variables
+import ./src/meaning
 
 pub type Model = model.Model
 pub type Goal = model.Goal
@@ -21,7 +22,7 @@ pub type Family<K: Key> = variables.Family<K>
 pub type Expr = expr.Expr
 pub type Condition = condition.Condition
 pub type LpFile = lp_file.LpFile
-pub type Meaning = lp_text.Meaning
+pub type Meaning = meaning.Meaning
 pub type AnswerForm = answer.AnswerForm
 pub type Solution = solution.Solution
 pub type Report = report.Report

@@ -1,8 +1,9 @@
 // Which plans some columns and rows allow. These are words for claims, and none of them is built.
 
+import ./columns { Column }
 import ./linear
-import ./lp_text { Column, Direction, Row, Sense }
 import ./plans { Plan }
+import ./program { Direction, Row, Sense }
 import ./ratio { Ratio, whole }
 
 part proofs/feasibility

@@ -1,6 +1,5 @@
 // Reduces a condition to one kind of comparison, and drops the parts that the bounds decide.
 
-import ./scope as columns { Scope }
 import ./condition { Relation }
 import ./linear { Linear }
 import ./number { Number }
@@ -8,6 +7,7 @@ import ./plans { Plan }
 import ./ratio { Ratio, over, whole }
 import ./refusal { Refusal }
 import ./rule { Rule }
+import ./scope { Scope }
 
 part proofs/formula
 

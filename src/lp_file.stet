@@ -1,11 +1,14 @@
 // A model's text, and the way back from a solver's names to the planner's variables.
 
 import ./answer { AnswerForm, parse_cbc, parse_plain }
+import ./columns { Column }
 import ./expr { Expr, Numeric, Variable, exact }
-import ./lp_text { Column, Meaning, Program }
+import ./lp_text { write_program }
+import ./meaning { Meaning }
 import ./names { are_distinct }
 import ./number { Number, half }
 import ./plans { Plan }
+import ./program { Program }
 import ./ratio { whole }
 import ./refusal { Refusal }
 import ./report { Report }
@@ -63,15 +66,15 @@ internal fn LpFile.new(
   take goal: Calculation?,
 ) -> LpFile {
   proved require have_own_positions(program.columns)
-  claim result.text == program.write().text
-  claim is_indexed_by(result.declared, program.columns, program.write().column_names)
+  claim result.text == write_program(program).text
+  claim is_indexed_by(result.declared, program.columns, write_program(program).column_names)
   claim result.stated.columns == program.columns.filter(column => column.is_declared())
   claim result.stated.constraints == constraints
   claim every plan: Plan {
     result.allows(plan) == obeys(plan, program.columns, constraints)
   }
 
-  written = program.write()
+  written = write_program(program)
   var meanings = Map<Text, Meaning>()
   for at, column in program.columns {
     if not column.is_retired { meanings[written.column_names[at]] = column.meaning }

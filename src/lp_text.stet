@@ -1,66 +1,14 @@
 // Writes columns and rows in the CPLEX LP format, keeping to what other solvers' readers take too.
 
-import ./expr { Variable }
-import ./feasibility { rows_fit, solves }
+import ./columns { Column }
 import ./linear { Linear, Term }
 import ./names { are_distinct, is_legal, unique_names }
 import ./number { Number, one, zero }
-import ./plans { Plan }
+import ./program { Program, Row, Sense, objective_label }
 import ./ratio
-import ./refusal { Refusal }
-import ./words { add_blank, add_heading, add_word, is_word }
+import ./words { add_blank, add_heading, add_word }
 
 part lp_words
-
-// What a name in a file stands for.
-pub type Meaning =
-  // A declared variable. The key is as it prints, or none if the variable has no key.
-  | variable(family: Text, key: Text?)
-  // A variable that was added to rewrite a constraint.
-  | helper(constraint: Text)
-  // One of the rows that a constraint became.
-  | row(constraint: Text)
-  | objective
-  // The column that's always 1, or the row that keeps it there.
-  | constant
-
-// A label is in the planner's words. It becomes a name when the file is written.
-internal data Column {
-  label: Text,
-  meaning: Meaning,
-  // A declared variable's position. Any other column leaves this out.
-  position: Size = 0,
-  is_integer: Bool = false,
-  lower: Number? = none,
-  upper: Number? = none,
-  // A helper whose rows are gone is left out of the text. It keeps its column and its label, since
-  // those decide the columns and the names of the variables that were declared after it.
-  is_retired: Bool = false,
-}
-
-internal table Sense | symbol: Str {
-  at_most            | "<="
-  equal              | "="
-  at_least           | ">="
-}
-
-// Compares a sum with zero.
-internal data Row { label: Text, meaning: Meaning, sum: Linear, sense: Sense }
-
-// The number that the text compares the row's terms with.
-fn Row.limit(self) -> Number { @sum.constant.negated() }
-
-internal table Direction | heading: Str {
-  minimize               | "Minimize"
-  maximize               | "Maximize"
-}
-
-internal data Program {
-  columns: List<Column>,
-  rows: List<Row>,
-  direction: Direction,
-  objective: Linear,
-}
 
 // The names are in the order of the program's columns and rows.
 internal data Written {
@@ -70,147 +18,43 @@ internal data Written {
   objective_name: Text,
 }
 
-internal const objective_label = "objective"
-
-internal fn Column.is_declared(self) -> Bool { @meaning is :variable(_, _) }
-internal fn Column.is_binary(self) -> Bool { @is_integer and @lower == zero and @upper == one }
-
-internal fn Column.retired(self) -> Column {
-  Column { label: @label, meaning: @meaning, is_retired: true }
-}
-
-internal fn Column.variable(self) -> Variable { Variable { position: @position, label: @label } }
-
-internal fn Column.declares(self, variable: Variable) -> Bool {
-  @is_declared() and @position == variable.position and @label == variable.label
-}
-
-// Returns a variable's column. `declared` has the column for each position.
-internal fn find_column(variable: Variable, columns: [Column], declared: [Size]) -> Size {
-  claim if succeeds { result < columns.size and columns[result].declares(variable) }
-
-  if declared.get(variable.position) is some(at) and columns[at].declares(variable) { return at }
-  fail Refusal.unknown_variable(variable.label)
-}
-
-// CPLEX, HiGHS and SCIP read a number of this size as infinite, and would solve another model.
-const solver_infinity = 1e20
-
-// GLPK reads no longer word. Exact products get this long, as in discounting over many years.
-const longest_number = 255
-
-internal fn check_size(number: Number, within: Str) {
-  fits = number.to_float() is some(float) and float.abs() < solver_infinity
-  if not fits { fail Refusal.too_large(within, "{number}") }
-
-  size = number.abs().text().size
-  if size > longest_number { fail Refusal.too_long(within, size) }
-}
-
-internal fn Row.check_sizes(self) {
-  for term in @sum.terms { check_size(term.coefficient, @label) }
-  check_size(@limit(), @label)
-}
-
-internal fn check_objective_sizes(objective: Linear) {
-  for term in objective.terms { check_size(term.coefficient, objective_label) }
-  check_size(objective.constant, objective_label)
-}
-
-internal fn Column.check_bounds(self) {
-  if @lower is some(least) { check_size(least, @label) }
-  if @upper is some(most) { check_size(most, @label) }
-}
-
-internal spec fn Program.is_solved(self, solved: Plan, plan: Plan) -> Bool {
-  solves(solved, plan, @columns, @rows)
-}
-
-// Some readers refuse a file with no column or no row, or drop an objective's constant. A column
-// that a row fixes at 1 covers all three.
-internal fn Program.make_portable(edit self) {
-  proved require rows_fit(@rows, @columns.size), @objective.fits(@columns.size)
-  claim @direction == old @direction, (old @columns).is_prefix_of(@columns)
-  claim every solved: Plan {
-    every plan: Plan {
-      if @is_solved(solved, plan) {
-        (old self).is_solved(solved, plan)
-          and @objective.value(solved) == (old @objective).value(solved)
-      }
-    }
-  }
-
-  claim every start: Plan {
-    every plan: Plan {
-      if (old self).is_solved(start, plan) {
-        any solved: Plan {
-          @is_solved(solved, plan) and @objective.value(solved) == (old @objective).value(start)
-        }
-      }
-    }
-  }
-
-  if @is_portable() { return }
-
-  column = Column { label: "constant", meaning: :constant }
-  row = Row {
-    label: "constant.is_one",
-    meaning: :constant,
-    sum: Linear.of_column(@columns.size).minus(Linear.of_constant(one)),
-    sense: :equal,
-  }
-
-  proof feasibility.unit_column_joins(@columns, @rows, column, row, @objective)
-  @objective = @objective.with_constant_on(@columns.size)
-  @columns.push(column)
-  @rows.push(row)
-}
-
-fn Program.is_portable(self) -> Bool {
-  @objective.constant.is_zero() and not @columns.is_empty() and not @rows.is_empty()
-}
-
-// Says that each retired column is a helper that no sum uses, so the text loses nothing with it.
-fn Program.can_omit_retired(self) -> Bool {
-  not @columns.any(column => column.is_retired and column.is_declared())
-    and not @uses_retired(@objective)
-    and not @rows.any(row => @uses_retired(row.sum))
-}
-
-// An empty sum is written with the first column.
-fn Program.uses_retired(self, sum: Linear) -> Bool {
-  if sum.terms.is_empty() { return @columns[0].is_retired }
-  sum.terms.any(term => @columns[term.column].is_retired)
-}
-
-internal fn Program.write(self) -> Written {
-  require @is_portable(), @can_omit_retired()
-  claim result.column_names.size == @columns.size and result.row_names.size == @rows.size
+internal fn write_program(program: Program) -> Written {
+  require program.is_portable(), program.can_omit_retired()
+  claim result.column_names.size == program.columns.size
+    and result.row_names.size == program.rows.size
   claim are_distinct(result.column_names + result.row_names + [result.objective_name])
   claim are_legal(result.column_names + result.row_names + [result.objective_name])
-  claim result.text.word_list() == @words(
-    @objective.mentioning(@unconstrained()),
+  claim result.text.word_list() == program_words(
+    program,
+    program.objective.mentioning(program.unconstrained()),
     result.objective_name,
     result.row_names,
     result.column_names,
   )
 
-  labels = @columns.map(column => column.label) + @rows.map(row => row.label) + [objective_label]
+  labels = program.columns.map(column => column.label)
+    + program.rows.map(row => row.label)
+    + [objective_label]
   var all_names = unique_names(labels)
-  pass_on_names(edit all_names, @columns)
-  column_names = all_names[..@columns.size]
-  row_names = all_names[@columns.size..all_names.size - 1]
+  pass_on_names(edit all_names, program.columns)
+  column_names = all_names[..program.columns.size]
+  row_names = all_names[program.columns.size..all_names.size - 1]
   objective_name = all_names[all_names.size - 1]
 
   var text = ""
-  add_heading(edit text, @direction.heading)
-  add_sum(edit text, objective_name, @objective.mentioning(@unconstrained()), column_names)
+  add_heading(edit text, program.direction.heading)
+  add_sum(
+    edit text,
+    objective_name,
+    program.objective.mentioning(program.unconstrained()),
+    column_names,
+  )
   add_heading(edit text, "Subject")
   add_word(edit text, "To")
-  add_rows(edit text, @rows, row_names, column_names)
-  add_section(edit text, :bounds, @columns, column_names)
-  add_section(edit text, :generals, @columns, column_names)
-  add_section(edit text, :binaries, @columns, column_names)
+  add_rows(edit text, program.rows, row_names, column_names)
+  add_section(edit text, :bounds, program.columns, column_names)
+  add_section(edit text, :generals, program.columns, column_names)
+  add_section(edit text, :binaries, program.columns, column_names)
   add_heading(edit text, "End")
   add_blank(edit text, '\n')
   Written { text, column_names, row_names, objective_name }
@@ -278,17 +122,6 @@ fn add_number(edit text: Text, number: Number) {
   claim text.word_list() == (old text).word_list() + [number.spelling()]
 
   add_word(edit text, number.text())
-}
-
-// Says of each column whether it's in the file but in no row. Some readers would leave such a
-// column out of the solution, unless the objective mentions it.
-fn Program.unconstrained(self) -> List<Bool> {
-  var is_unconstrained = @columns.map(column => not column.is_retired)
-  for row in @rows {
-    for term in row.sum.terms { is_unconstrained[term.column] = false }
-  }
-
-  is_unconstrained
 }
 
 data NamedTerm { name: Text, coefficient: Number }

@@ -11,7 +11,7 @@ fn sum_of(factors: [Int], constant: Int = 0) -> Linear {
 fn text_of(take columns: List<Column>, take rows: List<Row>, take objective: Linear) -> Text {
   var program = Program { columns, rows, direction: :minimize, objective }
   program.make_portable()
-  program.write().text
+  write_program(program).text
 }
 
 test "each kind of bound is written, and a column that's in no row is still mentioned" {
@@ -84,10 +84,4 @@ test "a long sum is spread over short lines" {
   text = text_of(columns, [], sum_of(List.filled(100, Int.max_value())))
   expect text.lines().all(line => line.size < 255)
   expect text.count("{Int.max_value()} x") == 100
-}
-
-test "a number that a solver would read as infinity is refused" {
-  check_size(whole(Int.max_value()), "cap")
-  large = whole(10_000_000_000).times(whole(-10_000_000_000))
-  expect check_size(large, "cap") fails :too_large("cap", "-100000000000000000000")
 }

@@ -5,21 +5,21 @@ part of lp_text
 
 type Words = List<List<u8>>
 
-internal spec fn Program.words(
-  self,
+internal spec fn program_words(
+  program: Program,
   objective: Linear,
   objective_name: [u8],
   row_names: [Text],
   column_names: [Text],
 ) -> Words {
-  word(if @direction == :minimize { "Minimize" } else { "Maximize" })
+  word(if program.direction == :minimize { "Minimize" } else { "Maximize" })
     + sum_words(objective_name, objective, column_names)
     + word("Subject")
     + word("To")
-    + row_words(@rows, @rows.size, row_names, column_names)
-    + section_words(:bounds, @columns, column_names)
-    + section_words(:generals, @columns, column_names)
-    + section_words(:binaries, @columns, column_names)
+    + row_words(program.rows, program.rows.size, row_names, column_names)
+    + section_words(:bounds, program.columns, column_names)
+    + section_words(:generals, program.columns, column_names)
+    + section_words(:binaries, program.columns, column_names)
     + word("End")
 }
 

@@ -1,5 +1,6 @@
 // Collects a planner's variables and constraints, and writes them as a file.
 
+import ./columns { Column, find_column }
 import ./condition { Condition }
 import ./expr { Expr, Numeric, Variable }
 import ./feasibility {
@@ -7,8 +8,8 @@ import ./feasibility {
 }
 import ./layout { lay_out_constraint, lay_out_expression }
 import ./lp_file { LpFile }
-import ./lp_text { Column, Direction, Program, Row, find_column }
 import ./plans { Plan }
+import ./program { Direction, Program, Row }
 import ./ratio { Ratio, whole }
 import ./refusal { Refusal }
 import ./rewrite { Additions, rewrite_constraint, rewrite_objective }

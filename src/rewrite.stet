@@ -7,19 +7,19 @@
 // A maximum is replaced by a helper. A solver only gains by a wrong value for that helper in the
 // direction that eases a row or improves the objective, so rows are only added to stop that one.
 
-import ./scope as columns { Scope, Maximum, are_settled }
+import ./columns { Column }
 import ./feasibility {
-  has_sign, is_as_good, is_bit, is_in_domain, is_in_domains, rows_fit, satisfies, share_variables,
-  solves,
+  has_sign, is_as_good, is_in_domain, is_in_domains, rows_fit, satisfies, share_variables, solves,
 }
 import ./formula { Formula }
 import ./linear { Linear, Term, all_fit, greatest_of_sums, total_of_sums }
-import ./lp_text { Column, Direction, Row, Sense, check_objective_sizes, objective_label }
 import ./number { one, zero }
 import ./plans { Plan }
+import ./program { Direction, Row, Sense, check_objective_sizes, objective_label }
 import ./ratio { Ratio, whole }
-import ./refusal { Refusal, Side }
+import ./refusal { Side }
 import ./rule { Constraint, Rule }
+import ./scope { Maximum, Scope, are_settled, binaries_are_bits }
 import ./sheet { Amount, Calculation, Sheet }
 
 part proofs/rewriter, proofs/waivers, proofs/maximums, proofs/solutions
@@ -401,7 +401,7 @@ fn Rewriter.own_flag(self, option: Formula) -> Linear? {
   [term] = sum.terms else return none
   if not @scope.at(term.column).is_binary() { return none }
 
-  proof columns.binaries_are_bits(@scope, term.column)
+  proof binaries_are_bits(@scope, term.column)
   prove every plan: Plan {
     sum.value(plan) == term.value(plan).plus(sum.constant.value())
   }

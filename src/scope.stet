@@ -1,14 +1,15 @@
 // The columns that one constraint can use, and what their bounds say about a sum of them.
 
+import ./columns { Column, find_column }
 import ./expr { Variable }
 import ./feasibility { is_bit, is_in_domain, is_in_domains, is_zero_or_one, share_variables }
-import ./linear { Linear, Term, all_fit, come_to, given_sums_fit, greatest_of_sums }
-import ./lp_text { Column, check_size, find_column }
+import ./linear { Linear, all_fit, come_to, given_sums_fit, greatest_of_sums }
 import ./number { Number, greatest, one, zero }
+import ./number_limits { check_size }
 import ./plans { Plan }
 import ./ratio { Ratio, whole }
 import ./refusal { Refusal, Side }
-import ./sheet { Amount, Cell, Sheet }
+import ./sheet { Amount, Sheet }
 
 part proofs/bounds, proofs/helpers
 

@@ -1,7 +1,7 @@
 // A model as the planner stated it, which a file keeps so that plans can be held against it.
 
+import ./columns { Column }
 import ./feasibility { is_in_domain }
-import ./lp_text { Column }
 import ./misses { is_fair, miss_of }
 import ./number { Number }
 import ./plans { Plan }

@@ -1,10 +1,11 @@
 // The values that a variable may take, and families of variables that are indexed by keys.
 
+import ./columns { Column }
 import ./expr { Expr, Numeric, Variable, exact }
 import ./feasibility { is_in_domain }
-import ./lp_text { Column, Meaning }
-import ./number { Number, one }
-import ./ratio { Ratio, whole }
+import ./meaning { Meaning }
+import ./number { Number }
+import ./ratio { Ratio }
 import ./refusal { Refusal }
 
 pub type Domain { is_integer: Bool, lower: Number?, upper: Number? }

@@ -1,0 +1,117 @@
+// A linear program: the columns, rows and objective that a model has been rewritten as.
+
+import ./columns { Column }
+import ./feasibility { rows_fit, solves }
+import ./linear { Linear }
+import ./meaning { Meaning }
+import ./number { Number, one }
+import ./number_limits { check_size }
+import ./plans { Plan }
+
+internal table Sense | symbol: Str {
+  at_most            | "<="
+  equal              | "="
+  at_least           | ">="
+}
+
+// Compares a sum with zero.
+internal data Row { label: Text, meaning: Meaning, sum: Linear, sense: Sense }
+
+// The number that the text compares the row's terms with.
+internal fn Row.limit(self) -> Number { @sum.constant.negated() }
+
+internal table Direction | heading: Str {
+  minimize               | "Minimize"
+  maximize               | "Maximize"
+}
+
+internal data Program {
+  columns: List<Column>,
+  rows: List<Row>,
+  direction: Direction,
+  objective: Linear,
+}
+
+internal const objective_label = "objective"
+
+internal fn Row.check_sizes(self) {
+  for term in @sum.terms { check_size(term.coefficient, @label) }
+  check_size(@limit(), @label)
+}
+
+internal fn check_objective_sizes(objective: Linear) {
+  for term in objective.terms { check_size(term.coefficient, objective_label) }
+  check_size(objective.constant, objective_label)
+}
+
+internal spec fn Program.is_solved(self, solved: Plan, plan: Plan) -> Bool {
+  solves(solved, plan, @columns, @rows)
+}
+
+// Some readers refuse a file with no column or no row, or drop an objective's constant. A column
+// that a row fixes at 1 covers all three.
+internal fn Program.make_portable(edit self) {
+  proved require rows_fit(@rows, @columns.size), @objective.fits(@columns.size)
+  claim @direction == old @direction, (old @columns).is_prefix_of(@columns)
+  claim every solved: Plan {
+    every plan: Plan {
+      if @is_solved(solved, plan) {
+        (old self).is_solved(solved, plan)
+          and @objective.value(solved) == (old @objective).value(solved)
+      }
+    }
+  }
+
+  claim every start: Plan {
+    every plan: Plan {
+      if (old self).is_solved(start, plan) {
+        any solved: Plan {
+          @is_solved(solved, plan) and @objective.value(solved) == (old @objective).value(start)
+        }
+      }
+    }
+  }
+
+  if @is_portable() { return }
+
+  column = Column { label: "constant", meaning: :constant }
+  row = Row {
+    label: "constant.is_one",
+    meaning: :constant,
+    sum: Linear.of_column(@columns.size).minus(Linear.of_constant(one)),
+    sense: :equal,
+  }
+
+  proof feasibility.unit_column_joins(@columns, @rows, column, row, @objective)
+  @objective = @objective.with_constant_on(@columns.size)
+  @columns.push(column)
+  @rows.push(row)
+}
+
+internal fn Program.is_portable(self) -> Bool {
+  @objective.constant.is_zero() and not @columns.is_empty() and not @rows.is_empty()
+}
+
+// Says that each retired column is a helper that no sum uses, so the text loses nothing with it.
+internal fn Program.can_omit_retired(self) -> Bool {
+  not @columns.any(column => column.is_retired and column.is_declared())
+    and not @uses_retired(@objective)
+    and not @rows.any(row => @uses_retired(row.sum))
+}
+
+// An empty sum is written with the first column.
+fn Program.uses_retired(self, sum: Linear) -> Bool {
+  if sum.terms.is_empty() { return @columns[0].is_retired }
+  sum.terms.any(term => @columns[term.column].is_retired)
+}
+
+// Says of each column whether it's in the file but in no row. Some readers would leave such a
+// column out of the solution, unless the objective mentions it.
+internal fn Program.unconstrained(self) -> List<Bool> {
+  var is_unconstrained = @columns.map(column => not column.is_retired)
+  for row in @rows {
+    for term in row.sum.terms { is_unconstrained[term.column] = false }
+  }
+
+  is_unconstrained
+}
