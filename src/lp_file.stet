@@ -1,6 +1,8 @@
 // A model's text, and the way back from a solver's names to the planner's variables.
 
+import ./allowed { obeys }
 import ./answer { AnswerForm, parse_cbc, parse_plain }
+import ./checker { Checker }
 import ./columns { Column }
 import ./expr { Expr, Numeric, Variable, exact }
 import ./lp_text { write_program }
@@ -15,7 +17,6 @@ import ./report { Report }
 import ./rule { Constraint }
 import ./sheet { Calculation }
 import ./solution { Solution }
-import ./stated { StatedModel, obeys }
 
 pub type LpFile {
   pub readonly text: Text,
@@ -23,12 +24,12 @@ pub type LpFile {
   pub readonly meanings: Map<Text, Meaning>,
   // The planner's variables, by their names in the text.
   declared: Map<Text, Variable>,
-  stated: StatedModel,
+  checker: Checker,
 }
   claim has_one_name_each(@declared)
 
 internal spec fn LpFile.allows(self, plan: Plan) -> Bool {
-  obeys(plan, @stated.columns, @stated.constraints)
+  obeys(plan, @checker.columns, @checker.constraints)
 }
 
 spec fn has_one_name_each(declared: Map<Text, Variable>) -> Bool {
@@ -68,8 +69,8 @@ internal fn LpFile.new(
   proved require have_own_positions(program.columns)
   claim result.text == write_program(program).text
   claim is_indexed_by(result.declared, program.columns, write_program(program).column_names)
-  claim result.stated.columns == program.columns.filter(column => column.is_declared())
-  claim result.stated.constraints == constraints
+  claim result.checker.columns == program.columns.filter(column => column.is_declared())
+  claim result.checker.constraints == constraints
   claim every plan: Plan {
     result.allows(plan) == obeys(plan, program.columns, constraints)
   }
@@ -85,8 +86,8 @@ internal fn LpFile.new(
   declared = variables_by_name(program.columns, written.column_names)
   var columns = take program.columns
   columns.retain(column => column.is_declared())
-  stated = StatedModel { columns, constraints, goal }
-  LpFile { text: written.text, meanings, declared, stated }
+  checker = Checker { columns, constraints, goal }
+  LpFile { text: written.text, meanings, declared, checker }
 }
 
 fn variables_by_name(columns: [Column], column_names: [Text]) -> Map<Text, Variable> {
@@ -189,7 +190,7 @@ pub fn LpFile.plan<N: Numeric>(self, values: [(Expr, N)]) -> Solution fails Refu
     own.numbers[variable] = exact(value)
   }
 
-  @stated.check_variables(own)
+  @checker.check_variables(own)
   own
 }
 
@@ -213,7 +214,7 @@ pub fn LpFile.check(self, given: Solution, tolerance: F64 = 0.00001) -> Report f
   // No value moves by more than the tolerance.
   claim if succeeds { result.cleaned.is_near(given, exact(tolerance).value()) }
 
-  @stated.check(given, exact_tolerance(tolerance.printed()))
+  @checker.check(given, exact_tolerance(tolerance.printed()))
 }
 
 // At 0.5, a value could be within the tolerance of two whole numbers.

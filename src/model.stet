@@ -1,5 +1,6 @@
 // Collects a planner's variables and constraints, and writes them as a file.
 
+import ./allowed { obeys, obeys_domains }
 import ./columns { Column, find_column }
 import ./condition { Condition }
 import ./expr { Expr, Numeric, Variable }
@@ -15,7 +16,6 @@ import ./refusal { Refusal }
 import ./rewrite { Additions, rewrite_constraint, rewrite_objective }
 import ./rule { Constraint }
 import ./sheet { Calculation }
-import ./stated { obeys, obeys_domains }
 import ./variables { Domain, Family, Labeler }
 
 pub type Model {

@@ -1,5 +1,6 @@
-// A model as the planner stated it, which a file keeps so that plans can be held against it.
+// Cleans a plan, and checks it against a model as the planner stated it.
 
+import ./allowed { obeys_constraints, obeys_domains }
 import ./columns { Column }
 import ./feasibility { is_in_domain }
 import ./misses { is_fair, miss_of }
@@ -12,30 +13,13 @@ import ./rule { Constraint }
 import ./sheet { Calculation, Sheet }
 import ./solution { Solution }
 
-// The columns are just the declared variables', so each stands at its variable's position.
-internal data StatedModel {
-  columns: List<Column>,
-  constraints: List<Constraint>,
-  goal: Calculation?,
-} where columns.all(column => column.is_declared())
-
-// Says that a plan is in the declared variables' domains, and that each constraint is true of it.
-internal spec fn obeys(plan: Plan, columns: [Column], constraints: [Constraint]) -> Bool {
-  obeys_domains(plan, columns) and obeys_constraints(plan, constraints)
-}
-
-internal spec fn obeys_domains(plan: Plan, columns: [Column]) -> Bool {
-  every column in columns {
-    if column.meaning is :variable(_, _) { is_in_domain(plan.at(column.position), column) }
-  }
-}
-
-internal spec fn obeys_constraints(plan: Plan, constraints: [Constraint]) -> Bool {
-  every constraint in constraints { constraint.holds(plan) }
-}
+// A file's own copy of its model. The columns are just the declared variables', so each stands at
+// its variable's position.
+internal data Checker { columns: List<Column>, constraints: List<Constraint>, goal: Calculation? }
+  where columns.all(column => column.is_declared())
 
 // Refuses a plan unless it has a value for each declared variable, and for nothing else.
-internal fn StatedModel.check_variables(self, given: Solution) fails Refusal {
+internal fn Checker.check_variables(self, given: Solution) fails Refusal {
   for variable, _ in given.numbers {
     if not (@columns.get(variable.position) is some(column) and column.declares(variable)) {
       fail :unknown_variable(variable.label)
@@ -47,7 +31,7 @@ internal fn StatedModel.check_variables(self, given: Solution) fails Refusal {
   }
 }
 
-internal fn StatedModel.check(self, given: Solution, tolerance: Number) -> Report fails Refusal {
+internal fn Checker.check(self, given: Solution, tolerance: Number) -> Report fails Refusal {
   proved require whole(0).at_most(tolerance.value())
 
   @check_variables(given)
@@ -58,7 +42,7 @@ internal fn StatedModel.check(self, given: Solution, tolerance: Number) -> Repor
 }
 
 // Returns the cleaned plan, and a finding for each value that's too far from its domain to move.
-fn StatedModel.clean(self, given: Solution, tolerance: Number) -> (Solution, List<Finding>) {
+fn Checker.clean(self, given: Solution, tolerance: Number) -> (Solution, List<Finding>) {
   proved require whole(0).at_most(tolerance.value())
   claim if succeeds { result.0.is_near(given, tolerance.value()) }
   claim every plan: Plan {
@@ -100,7 +84,7 @@ fn nearest_allowed(value: Number, column: Column) -> Number {
   if column.is_integer { value.round() } else { value }
 }
 
-fn StatedModel.broken_constraints(self, cleaned: Solution, tolerance: Number) -> List<Finding> {
+fn Checker.broken_constraints(self, cleaned: Solution, tolerance: Number) -> List<Finding> {
   proved require whole(0).at_most(tolerance.value())
   claim every plan: Plan {
     if succeeds and cleaned.is_part_of(plan) {
@@ -119,7 +103,7 @@ fn StatedModel.broken_constraints(self, cleaned: Solution, tolerance: Number) ->
   findings
 }
 
-fn StatedModel.values_in(self, sheet: Sheet, cleaned: Solution) -> List<VariableValue> {
+fn Checker.values_in(self, sheet: Sheet, cleaned: Solution) -> List<VariableValue> {
   sheet.variables().map(each => described(@columns[each.position], cleaned.number_of(each)))
 }
 
