@@ -5,19 +5,19 @@ pub module
 
 import ./src/answer
 import ./src/condition
+import ./src/domains
 import ./src/expr
 import ./src/lp_file
-import ./src/lp_text
+import ./src/meaning
 import ./src/model
 import ./src/refusal
 import ./src/report
 import ./src/solution
 import ./src/variables
-import ./src/meaning
 
 pub type Model = model.Model
 pub type Goal = model.Goal
-pub type Domain = variables.Domain
+pub type Domain = domains.Domain
 pub type Family<K: Key> = variables.Family<K>
 pub type Expr = expr.Expr
 pub type Condition = condition.Condition
@@ -40,16 +40,16 @@ pub const infinity: F64 = F64.infinity()
 
 // Any number from `lower` to `upper`.
 pub fn continuous(lower: any Numeric, upper: any Numeric) -> Domain fails Refusal {
-  variables.domain(is_integer: false, lower: lower, upper: upper)
+  domains.domain(is_integer: false, lower: lower, upper: upper)
 }
 
 // Any whole number from `lower` to `upper`.
 pub fn integer(lower: any Numeric, upper: any Numeric) -> Domain fails Refusal {
-  variables.domain(is_integer: true, lower: lower, upper: upper)
+  domains.domain(is_integer: true, lower: lower, upper: upper)
 }
 
 // 0 or 1.
-pub const binary: variables.Domain = integer(0, 1)
+pub const binary: domains.Domain = integer(0, 1)
 
 pub fn constant(number: any Numeric) -> Expr fails Refusal { expr.constant(number) }
 

@@ -1,8 +1,7 @@
 // Cleans a plan, and checks it against a model as the planner stated it.
 
 import ./allowed { obeys_constraints, obeys_domains }
-import ./columns { Column }
-import ./feasibility { is_in_domain }
+import ./domains { Domain }
 import ./misses { is_fair, miss_of }
 import ./number { Number }
 import ./plans { Plan }
@@ -12,22 +11,27 @@ import ./report { Finding, Report, VariableValue }
 import ./rule { Constraint }
 import ./sheet { Calculation, Sheet }
 import ./solution { Solution }
+import ./variables { Declaration }
 
-// A file's own copy of its model. The columns are just the declared variables', so each stands at
-// its variable's position.
-internal data Checker { columns: List<Column>, constraints: List<Constraint>, goal: Calculation? }
-  where columns.all(column => column.is_declared())
+// A file's own copy of its model. Each declaration stands at its variable's position.
+internal data Checker {
+  declarations: List<Declaration>,
+  constraints: List<Constraint>,
+  goal: Calculation?,
+}
 
 // Refuses a plan unless it has a value for each declared variable, and for nothing else.
 internal fn Checker.check_variables(self, given: Solution) fails Refusal {
   for variable, _ in given.numbers {
-    if not (@columns.get(variable.position) is some(column) and column.declares(variable)) {
+    if not (@declarations.get(variable.position) is some(own) and own.variable == variable) {
       fail :unknown_variable(variable.label)
     }
   }
 
-  for column in @columns {
-    if not given.numbers.has(column.variable()) { fail :missing_from_plan(column.label) }
+  for declaration in @declarations {
+    if not given.numbers.has(declaration.variable) {
+      fail :missing_from_plan(declaration.variable.label)
+    }
   }
 }
 
@@ -47,28 +51,28 @@ fn Checker.clean(self, given: Solution, tolerance: Number) -> (Solution, List<Fi
   claim if succeeds { result.0.is_near(given, tolerance.value()) }
   claim every plan: Plan {
     if succeeds and given.is_part_of(plan) {
-      is_fair(result.1.is_empty(), obeys_domains(plan, @columns), tolerance)
-        and if obeys_domains(plan, @columns) { result.0.is_part_of(plan) }
+      is_fair(result.1.is_empty(), obeys_domains(plan, @declarations), tolerance)
+        and if obeys_domains(plan, @declarations) { result.0.is_part_of(plan) }
     }
   }
 
   var cleaned = given, findings = List<Finding>()
-  for at, column in @columns {
+  for at, declaration in @declarations {
     invariant every plan: Plan {
       if given.is_part_of(plan) {
-        is_fair(findings.is_empty(), obeys_domains(plan, @columns[..at]), tolerance)
-          and if obeys_domains(plan, @columns[..at]) { cleaned.is_part_of(plan) }
+        is_fair(findings.is_empty(), obeys_domains(plan, @declarations[..at]), tolerance)
+          and if obeys_domains(plan, @declarations[..at]) { cleaned.is_part_of(plan) }
       }
     }
 
-    value = given.number_of(column.variable())
-    nearest = nearest_allowed(value, column)
+    value = given.number_of(declaration.variable)
+    nearest = nearest_allowed(value, declaration.domain)
     distance = value.distance_to(nearest)
     proof ratio.sign_of_distance(value.value(), nearest.value())
     if tolerance.is_below(distance) {
-      findings.push(:variable(described(column, value), reported(distance)))
+      findings.push(:variable(described(declaration, value), reported(distance)))
     } else {
-      cleaned.numbers[column.variable()] = nearest
+      cleaned.numbers[declaration.variable] = nearest
     }
   }
 
@@ -76,12 +80,12 @@ fn Checker.clean(self, given: Solution, tolerance: Number) -> (Solution, List<Fi
 }
 
 // An integer's bounds are whole, so rounding a value that's between them can't pass one.
-fn nearest_allowed(value: Number, column: Column) -> Number {
-  claim (result.value() == value.value()) == is_in_domain(value.value(), column)
+fn nearest_allowed(value: Number, domain: Domain) -> Number {
+  claim (result.value() == value.value()) == domain.has(value.value())
 
-  if column.lower is some(least) and value.is_below(least) { return least }
-  if column.upper is some(most) and most.is_below(value) { return most }
-  if column.is_integer { value.round() } else { value }
+  if domain.lower is some(least) and value.is_below(least) { return least }
+  if domain.upper is some(most) and most.is_below(value) { return most }
+  if domain.is_integer { value.round() } else { value }
 }
 
 fn Checker.broken_constraints(self, cleaned: Solution, tolerance: Number) -> List<Finding> {
@@ -104,12 +108,12 @@ fn Checker.broken_constraints(self, cleaned: Solution, tolerance: Number) -> Lis
 }
 
 fn Checker.values_in(self, sheet: Sheet, cleaned: Solution) -> List<VariableValue> {
-  sheet.variables().map(each => described(@columns[each.position], cleaned.number_of(each)))
+  sheet.variables().map(each => described(@declarations[each.position], cleaned.number_of(each)))
 }
 
-fn described(column: Column, value: Number) -> VariableValue {
-  :variable(name, key) = column.meaning else panic("a plan has only declared variables")
-  VariableValue { name, key, label: column.label, value: reported(value) }
+fn described(declaration: Declaration, value: Number) -> VariableValue {
+  Declaration { variable, name, key, .. } = declaration
+  VariableValue { name, key, label: variable.label, value: reported(value) }
 }
 
 // A plan that's wildly wrong still gets its report, so this overflows as float arithmetic would.

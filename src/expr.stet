@@ -6,6 +6,7 @@ import ./number { Number, one, zero }
 import ./plans { Plan }
 import ./ratio { Ratio, whole }
 import ./refusal { Refusal }
+import ./variables { Variable }
 
 part proofs/expr
 
@@ -38,10 +39,6 @@ pub Expr is Operand {
 every other Numeric is Operand {
   fn to_expr(self) -> Expr { constant(self) }
 }
-
-// The position counts the variables that were declared before this one, and no helpers. The label
-// lets a model tell its own variable from another model's in the same position.
-internal data Variable { position: Size, label: Text }
 
 // Every expression that uses a node shares it.
 internal type Quantity = variable(Variable) | node(Frozen<Node>)

@@ -8,11 +8,7 @@ import ./ratio { Ratio, whole }
 
 part proofs/feasibility
 
-internal spec fn is_in_domain(value: Ratio, column: Column) -> Bool {
-  (column.lower is not some(least) or least.value().at_most(value))
-    and (column.upper is not some(most) or value.at_most(most.value()))
-    and (value.is_whole() or not column.is_integer)
-}
+internal spec fn is_in_domain(value: Ratio, column: Column) -> Bool { column.domain().has(value) }
 
 internal spec fn is_in_domains(plan: Plan, columns: [Column]) -> Bool {
   opaque
@@ -21,7 +17,8 @@ internal spec fn is_in_domains(plan: Plan, columns: [Column]) -> Bool {
 }
 
 internal spec fn is_zero_or_one(column: Column) -> Bool {
-  column.is_integer and column.lower?.value() == whole(0) and column.upper?.value() == whole(1)
+  domain = column.domain()
+  domain.is_integer and domain.lower?.value() == whole(0) and domain.upper?.value() == whole(1)
 }
 
 internal spec fn is_bit(value: Ratio) -> Bool { value == whole(0) or value == whole(1) }
@@ -45,29 +42,27 @@ internal spec fn share_variables(solved: Plan, plan: Plan, columns: [Column]) ->
   opaque
 
   every at, column in columns {
-    if column.meaning is :variable(_, _) { solved.at(at) == plan.at(column.position) }
+    if column is :declared(own) { solved.at(at) == plan.at(own.variable.position) }
   }
 }
 
 // Says that the declared variables' positions count them from 0, and `declared` has their columns.
 internal spec fn are_numbered(columns: [Column], declared: [Size]) -> Bool {
   (every at, column in columns {
-    if column.meaning is :variable(_, _) { declared.get(column.position) == at }
+    if column is :declared(own) { declared.get(own.variable.position) == at }
   })
     and every position, at in declared {
-      at < columns.size
-        and columns[at].meaning is :variable(_, _)
-        and columns[at].position == position
+      at < columns.size and columns[at] is :declared(own) and own.variable.position == position
     }
 }
 
 // Says that `later` has the same declared variables in the same columns, whatever its helpers are.
 internal spec fn have_same_variables(columns: [Column], later: [Column]) -> Bool {
   columns.size <= later.size and every at, column in later {
-    if at < columns.size and columns[at].meaning is :variable(_, _) {
+    if at < columns.size and columns[at] is :declared(_) {
       column == columns[at]
     } else {
-      column.meaning is not :variable(_, _)
+      column is not :declared(_)
     }
   }
 }

@@ -2,14 +2,13 @@
 // used.
 
 import ./condition { Condition, parts_follow }
-import ./expr {
-  Expr, Fingerprint, Legend, Multiple, Node, Operation, Quantity, Variable, terms_follow,
-}
+import ./expr { Expr, Fingerprint, Legend, Multiple, Node, Operation, Quantity, terms_follow }
 import ./linear { Linear, Term }
 import ./plans { Plan }
 import ./refusal { Refusal }
 import ./rule { Constraint, Rule }
 import ./sheet { Amount, Calculation, Cell, Sheet }
+import ./variables { Variable }
 
 part proofs/layout
 

@@ -3,8 +3,8 @@
 import ./allowed { obeys }
 import ./answer { AnswerForm, parse_cbc, parse_plain }
 import ./checker { Checker }
-import ./columns { Column }
-import ./expr { Expr, Numeric, Variable, exact }
+import ./columns { Column, declarations_in }
+import ./expr { Expr, Numeric, exact }
 import ./lp_text { write_program }
 import ./meaning { Meaning }
 import ./names { are_distinct }
@@ -17,24 +17,25 @@ import ./report { Report }
 import ./rule { Constraint }
 import ./sheet { Calculation }
 import ./solution { Solution }
+import ./variables { Declaration, Variable }
 
 pub type LpFile {
   pub readonly text: Text,
   // What each name in the text stands for: the columns, then the rows, then the objective.
   pub readonly meanings: Map<Text, Meaning>,
   // The planner's variables, by their names in the text.
-  declared: Map<Text, Variable>,
+  variables_by_name: Map<Text, Variable>,
   checker: Checker,
 }
-  claim has_one_name_each(@declared)
+  claim has_one_name_each(@variables_by_name)
 
 internal spec fn LpFile.allows(self, plan: Plan) -> Bool {
-  obeys(plan, @checker.columns, @checker.constraints)
+  obeys(plan, @checker.declarations, @checker.constraints)
 }
 
-spec fn has_one_name_each(declared: Map<Text, Variable>) -> Bool {
-  every name, variable in declared {
-    every other_name, other in declared {
+spec fn has_one_name_each(variables: Map<Text, Variable>) -> Bool {
+  every name, variable in variables {
+    every other_name, other in variables {
       name == other_name or variable.position != other.position
     }
   }
@@ -43,8 +44,8 @@ spec fn has_one_name_each(declared: Map<Text, Variable>) -> Bool {
 spec fn have_own_positions(columns: [Column]) -> Bool {
   every at, column in columns {
     every other_at, other in columns {
-      if column.is_declared() and other.is_declared() and at != other_at {
-        column.position != other.position
+      if column is :declared(first) and other is :declared(second) and at != other_at {
+        first.variable.position != second.variable.position
       }
     }
   }
@@ -52,12 +53,12 @@ spec fn have_own_positions(columns: [Column]) -> Bool {
 
 // Says that each declared column is found under the name that's in its position.
 internal spec fn is_indexed_by(
-  declared: Map<Text, Variable>,
+  variables: Map<Text, Variable>,
   columns: [Column],
   column_names: [Text],
 ) -> Bool {
   columns.size <= column_names.size and every at, column in columns {
-    if column.meaning is :variable(_, _) { declared.get(column_names[at]) == column.variable() }
+    if column is :declared(own) { variables.get(column_names[at]) == own.variable }
   }
 }
 
@@ -68,58 +69,68 @@ internal fn LpFile.new(
 ) -> LpFile {
   proved require have_own_positions(program.columns)
   claim result.text == write_program(program).text
-  claim is_indexed_by(result.declared, program.columns, write_program(program).column_names)
-  claim result.checker.columns == program.columns.filter(column => column.is_declared())
+  claim is_indexed_by(
+    result.variables_by_name,
+    program.columns,
+    write_program(program).column_names,
+  )
+  claim result.checker.declarations == declarations_in(program.columns)
   claim result.checker.constraints == constraints
   claim every plan: Plan {
-    result.allows(plan) == obeys(plan, program.columns, constraints)
+    result.allows(plan) == obeys(plan, declarations_in(program.columns), constraints)
   }
 
   written = write_program(program)
   var meanings = Map<Text, Meaning>()
   for at, column in program.columns {
-    if not column.is_retired { meanings[written.column_names[at]] = column.meaning }
+    if column is not :retired(_) { meanings[written.column_names[at]] = column.meaning() }
   }
 
   for at, row in program.rows { meanings[written.row_names[at]] = row.meaning }
   meanings[written.objective_name] = :objective
-  declared = variables_by_name(program.columns, written.column_names)
-  var columns = take program.columns
-  columns.retain(column => column.is_declared())
-  checker = Checker { columns, constraints, goal }
-  LpFile { text: written.text, meanings, declared, checker }
+  variables_by_name = index_by_name(program.columns, written.column_names)
+  var declarations = List<Declaration>()
+  for column in take program.columns {
+    match take column {
+      :declared(declaration) => declarations.push(declaration)
+      :helper(_) | :retired(_) | :constant => {}
+    }
+  }
+
+  checker = Checker { declarations, constraints, goal }
+  LpFile { text: written.text, meanings, variables_by_name, checker }
 }
 
-fn variables_by_name(columns: [Column], column_names: [Text]) -> Map<Text, Variable> {
+fn index_by_name(columns: [Column], column_names: [Text]) -> Map<Text, Variable> {
   proved require are_distinct(column_names), column_names.size == columns.size
   proved require have_own_positions(columns)
   claim is_indexed_by(result, columns, column_names), has_one_name_each(result)
 
-  var declared = Map<Text, Variable>()
+  var variables = Map<Text, Variable>()
   for at, column in columns {
-    invariant every name, variable in declared {
+    invariant every name, variable in variables {
       any done in 0..at {
         column_names[done] == name and columns[done].declares(variable)
       }
     }
 
-    if column.is_declared() { declared[column_names[at]] = column.variable() }
+    if column is :declared(own) { variables[column_names[at]] = own.variable }
   }
 
-  declared
+  variables
 }
 
 // Reads a solver's answer, which has to give a value for each declared variable. It may also give
 // values for helpers and rows. Any other name means that it's another file's answer.
 pub fn LpFile.read(self, answer: Map<Text, F64>) -> Solution fails Refusal {
   claim if succeeds {
-    every name, variable in @declared {
+    every name, variable in @variables_by_name {
       answer.has(name)
         and result.numbers.get(variable) == Number.of_float(answer.get(name) else 0.0)
     }
   }
 
-  for name, variable in @declared {
+  for name, variable in @variables_by_name {
     if not answer.has(name) { fail :missing_value(variable.label) }
   }
 
@@ -130,7 +141,7 @@ pub fn LpFile.read(self, answer: Map<Text, F64>) -> Solution fails Refusal {
 pub fn LpFile.read_sparse(self, answer: Map<Text, F64>) -> Solution fails Refusal {
   // Each variable gets the value that the solver gave to its name.
   claim if succeeds {
-    every name, variable in @declared {
+    every name, variable in @variables_by_name {
       result.numbers.get(variable) == Number.of_float(answer.get(name) else 0.0)
     }
   }
@@ -138,8 +149,8 @@ pub fn LpFile.read_sparse(self, answer: Map<Text, F64>) -> Solution fails Refusa
   @check_names(answer)
 
   var numbers = Map<Variable, Number>()
-  for name, variable in @declared {
-    invariant every done, earlier in @declared {
+  for name, variable in @variables_by_name {
+    invariant every done, earlier in @variables_by_name {
       _rest.has(done) or numbers.get(earlier) == Number.of_float(answer.get(done) else 0.0)
     }
 

@@ -1,6 +1,7 @@
 // Writes columns and rows in the CPLEX LP format, keeping to what other solvers' readers take too.
 
 import ./columns { Column }
+import ./domains { Domain }
 import ./linear { Linear, Term }
 import ./names { are_distinct, is_legal, unique_names }
 import ./number { Number, one, zero }
@@ -32,7 +33,7 @@ internal fn write_program(program: Program) -> Written {
     result.column_names,
   )
 
-  labels = program.columns.map(column => column.label)
+  labels = program.columns.map(column => Text(column.label()))
     + program.rows.map(row => row.label)
     + [objective_label]
   var all_names = unique_names(labels)
@@ -69,10 +70,10 @@ fn pass_on_names(edit all_names: List<Text>, columns: [Column]) {
   // The retired columns for each label, in the order of the names that they hold.
   var retired = Map<Text, Deque<Size>>()
   for at, column in columns {
-    if column.is_retired {
-      retired.get_or_insert(column.label, Deque()).push_back(at)
-    } else if column.meaning is :helper(_) {
-      edit holders = retired.get(column.label) else continue
+    if column is :retired(_) {
+      retired.get_or_insert(column.label(), Deque()).push_back(at)
+    } else if column is :helper(_) {
+      edit holders = retired.get(column.label()) else continue
       holder = holders.pop_front() else panic("a label keeps its retired columns")
       all_names.swap(holder, at)
 
@@ -189,12 +190,13 @@ table Section | heading: Str {
 fn Section.lists(self, column: Column) -> Bool {
   claim result == is_listed(column, self)
 
-  if column.is_retired { return false }
+  if column is :retired(_) { return false }
 
+  domain = column.domain()
   match self {
-    :bounds => not column.is_binary()
-    :generals => column.is_integer and not column.is_binary()
-    :binaries => column.is_binary()
+    :bounds => not domain.is_binary()
+    :generals => domain.is_integer and not domain.is_binary()
+    :binaries => domain.is_binary()
   }
 }
 
@@ -210,16 +212,20 @@ fn add_section(edit text: Text, section: Section, columns: [Column], column_name
     if not section.lists(column) { continue }
     add_blank(edit text, '\n')
     name = column_names[at]
-    if section == :bounds { add_bounds(edit text, column, name) } else { add_word(edit text, name) }
+    if section == :bounds {
+      add_bounds(edit text, column.domain(), name)
+    } else {
+      add_word(edit text, name)
+    }
   }
 }
 
 // The lower bound is always written, since a reader would assume 0.
-fn add_bounds(edit text: Text, column: Column, name: Str) {
+fn add_bounds(edit text: Text, domain: Domain, name: Str) {
   proved require is_legal(name)
-  claim text.word_list() == (old text).word_list() + bound_words(column, name)
+  claim text.word_list() == (old text).word_list() + bound_words(domain, name)
 
-  match (column.lower, column.upper) {
+  match (domain.lower, domain.upper) {
     (lower, some(upper)) => {
       if lower is some(least) { add_number(edit text, least) } else { add_word(edit text, "-inf") }
       add_word(edit text, "<=")

@@ -1,6 +1,21 @@
+import ./variables { Declaration, Variable }
+
 fn whole(value: Int) -> Number { Number.from_int(value) }
 
-fn free(label: Str) -> Column { Column { label, meaning: :variable(label, none) } }
+fn declared(
+  label: Str,
+  is_integer: Bool = false,
+  lower: Number? = none,
+  upper: Number? = none,
+) -> Column {
+  variable = Variable { position: 0, label }
+  :declared(Declaration {
+    variable,
+    name: label,
+    key: none,
+    domain: Domain { is_integer, lower, upper },
+  })
+}
 
 fn sum_of(factors: [Int], constant: Int = 0) -> Linear {
   terms =
@@ -16,11 +31,11 @@ fn text_of(take columns: List<Column>, take rows: List<Row>, take objective: Lin
 
 test "each kind of bound is written, and a column that's in no row is still mentioned" {
   columns: List<Column> = [
-    free("a"),
-    Column { ..free("b"), upper: whole(-4) },
-    Column { ..free("c"), is_integer: true, lower: zero },
-    Column { ..free("d"), is_integer: true, lower: zero, upper: one },
-    Column { ..free("f"), lower: zero, upper: one },
+    declared("a"),
+    declared("b", upper: whole(-4)),
+    declared("c", is_integer: true, lower: zero),
+    declared("d", is_integer: true, lower: zero, upper: one),
+    declared("f", lower: zero, upper: one),
   ]
 
   rows: List<Row> = [
@@ -62,8 +77,7 @@ test "an objective's constant multiplies a column that's fixed at 1" {
 }
 
 test "a retired helper is left out, and a variable that it clashed with keeps its name" {
-  helper = Column { label: "gap.max", meaning: :helper("gap"), lower: zero }
-  columns: List<Column> = [free("x"), helper.retired(), free("gap.max")]
+  columns: List<Column> = [declared("x"), :retired("gap.max"), declared("gap.max")]
   row = Row { label: "gap", meaning: :row("gap"), sum: sum_of([1, 0, 1]), sense: :at_most }
 
   expect text_of(columns, [row], sum_of([1])) == """
@@ -80,7 +94,7 @@ test "a retired helper is left out, and a variable that it clashed with keeps it
 }
 
 test "a long sum is spread over short lines" {
-  columns = List.filled(100, free("x".repeat(200)))
+  columns = List.filled(100, declared("x".repeat(200)))
   text = text_of(columns, [], sum_of(List.filled(100, Int.max_value())))
   expect text.lines().all(line => line.size < 255)
   expect text.count("{Int.max_value()} x") == 100

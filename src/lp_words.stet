@@ -88,12 +88,13 @@ spec fn section_words(section: Section, columns: [Column], column_names: [Text])
 }
 
 spec fn is_listed(column: Column, section: Section) -> Bool {
-  if column.is_retired { return false }
-  if column.is_integer and column.lower == zero and column.upper == one {
+  if column is :retired(_) { return false }
+  domain = column.domain()
+  if domain.is_integer and domain.lower == zero and domain.upper == one {
     return section == :binaries
   }
 
-  section == :bounds or (section == :generals and column.is_integer)
+  section == :bounds or (section == :generals and domain.is_integer)
 }
 
 spec fn entry_words(
@@ -106,14 +107,14 @@ spec fn entry_words(
   earlier = entry_words(section, columns, count - 1, column_names)
   (column, name) = (columns[count - 1], name_at(column_names, count - 1))
   if not is_listed(column, section) { return earlier }
-  earlier + if section == :bounds { bound_words(column, name) } else { word(name) }
+  earlier + if section == :bounds { bound_words(column.domain(), name) } else { word(name) }
 }
 
-spec fn bound_words(column: Column, name: [u8]) -> Words {
+spec fn bound_words(domain: Domain, name: [u8]) -> Words {
   opaque
 
   between = word("<=") + word(name) + word("<=")
-  match (column.lower, column.upper) {
+  match (domain.lower, domain.upper) {
     (some(lower), some(upper)) => word(lower.spelling()) + between + word(upper.spelling())
     (none, some(upper)) => word("-inf") + between + word(upper.spelling())
     (some(lower), none) => word(name) + word(">=") + word(lower.spelling())

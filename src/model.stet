@@ -1,11 +1,12 @@
 // Collects a planner's variables and constraints, and writes them as a file.
 
 import ./allowed { obeys, obeys_domains }
-import ./columns { Column, find_column }
+import ./columns { Column, declarations_in, find_column }
 import ./condition { Condition }
-import ./expr { Expr, Numeric, Variable }
+import ./domains { Domain }
+import ./expr { Expr, Numeric }
 import ./feasibility {
-  are_numbered, have_same_variables, is_as_good, is_feasible, is_in_domain, rows_fit, solves,
+  are_numbered, have_same_variables, is_as_good, is_feasible, rows_fit, solves,
 }
 import ./layout { lay_out_constraint, lay_out_expression }
 import ./lp_file { LpFile }
@@ -16,7 +17,7 @@ import ./refusal { Refusal }
 import ./rewrite { Additions, rewrite_constraint, rewrite_objective }
 import ./rule { Constraint }
 import ./sheet { Calculation }
-import ./variables { Domain, Family, Labeler }
+import ./variables { Declaration, Family, Labeler, Variable }
 
 pub type Model {
   declared_names: Set<Text> = Set(),
@@ -33,7 +34,8 @@ pub type Model {
   claim are_numbered(@columns, @declared)
   // The rows allow the same plans as the constraints that are kept for checking.
   claim every plan: Plan {
-    @are_rows_stale or is_feasible(plan, @columns, @rows) == obeys(plan, @columns, @constraints)
+    @are_rows_stale
+      or is_feasible(plan, @columns, @rows) == obeys(plan, declarations_in(@columns), @constraints)
   }
   // A variable keeps its column, and that column keeps its domain until it's given new bounds.
   claim every method except [set_bounds] { (old @columns).is_prefix_of(@columns) }
@@ -42,7 +44,9 @@ pub type Model {
     (old @rows).is_prefix_of(@rows) and (old @constraints).is_prefix_of(@constraints)
   }
 
-internal spec fn Model.allows(self, plan: Plan) -> Bool { obeys(plan, @columns, @constraints) }
+internal spec fn Model.allows(self, plan: Plan) -> Bool {
+  obeys(plan, declarations_in(@columns), @constraints)
+}
 
 pub type Goal = minimize(Expr) | maximize(Expr) | any_feasible
 
@@ -93,9 +97,9 @@ pub fn Model.variable(edit self, name: Str, domain: Domain) -> Expr fails Refusa
 
   if @declared_names.has(name) { fail :declared_twice(name) }
   variable = Variable { position: @declared.size, label: name }
-  column = domain.column(:variable(name, none), variable)
+  declaration = Declaration { variable, name, key: none, domain: domain.made_writable(name) }
 
-  @declare(name, [column])
+  @declare(name, [declaration])
   Expr.of_variable(variable)
 }
 
@@ -163,36 +167,35 @@ fn Model.family<K: Key + Copy + Shown>(
   if @declared_names.has(name) { fail :declared_twice(name) }
   printed = keys.map(key => "{key}")
   labeler = Labeler(name, printed)
-  var members = Map<K, Variable>(), columns = List<Column>()
+  var members = Map<K, Variable>(), declarations = List<Declaration>()
   for at, key in keys {
     variable = Variable { position: @declared.size + at, label: labeler.label(printed[at]) }
-    column = domains[at].column(:variable(name, printed[at]), variable)
-    if members.has(key) { fail :declared_twice(column.label) }
+    domain = domains[at].made_writable(variable.label)
+    if members.has(key) { fail :declared_twice(variable.label) }
     members[key] = variable
-    columns.push(column)
+    declarations.push(Declaration { variable, name, key: printed[at], domain })
   }
 
-  @declare(name, columns)
+  @declare(name, declarations)
   Family { labeler, members }
 }
 
-fn Model.declare(edit self, name: Str, take columns: List<Column>) {
-  proved require every at, column in columns {
-    column.meaning is :variable(_, _) and column.position == @declared.size + at
-  }
+fn Model.declare(edit self, name: Str, take declarations: List<Declaration>) {
+  proved require every at, each in declarations { each.variable.position == @declared.size + at }
 
-  claim @columns == old @columns + columns
+  spec added = (old declarations).map(each => Column.declared(each))
+  claim @columns == old @columns + added
   claim every plan: Plan {
-    @allows(plan)
-      == ((old self).allows(plan)
-        and every column in columns { is_in_domain(plan.at(column.position), column) })
+    @allows(plan) == ((old self).allows(plan) and obeys_domains(plan, declarations))
   } by {
-    feasibility.variables_join(plan, old @columns, @rows, columns)
+    feasibility.variables_join(plan, old @columns, @rows, added)
   }
 
   @declared_names.add(name)
-  @declared.append(List.filled_by(columns.size, at => @columns.size + at))
-  @columns.append(columns)
+  for declaration in take declarations {
+    @declared.push(@columns.size)
+    @columns.push(:declared(declaration))
+  }
 }
 
 // Requires a condition to hold. Its rows are named after `name`, which needn't be unique.
@@ -227,31 +230,27 @@ pub fn Model.set_bounds(edit self, variable: Expr, lower: any Numeric, upper: an
       or column == (old @columns)[at]
   }
 
-  // Each keeps its position, its label and its key, and stays integer or continuous.
-  claim every at, column in @columns {
-    before = (old @columns)[at]
-    column.variable() == before.variable()
-      and column.meaning == before.meaning
-      and column.is_integer == before.is_integer
-  }
-
-  // This one takes just the values that it would if it had been declared with these bounds.
+  // This one keeps its position, its label and its key, and stays integer or continuous. It takes
+  // just the values that it would if it had been declared with these bounds.
   claim if succeeds {
     variable.as_variable() is some(own)
       and @declared.get(own.position) is some(at)
-      and @columns[at].declares(own)
+      and (old @columns)[at] is :declared(before)
+      and @columns[at] is :declared(after)
+      and before.variable == own
+      and after == Declaration { ..before, domain: after.domain }
+      and after.domain.is_integer == before.domain.is_integer
       and every value: Ratio {
-        is_in_domain(value, @columns[at])
-          == variables.domain(@columns[at].is_integer, lower, upper).has(value)
+        after.domain.has(value) == domains.domain(before.domain.is_integer, lower, upper).has(value)
       }
   }
 
   target = variable.as_variable() else fail :bounds_on_expression
   at = find_column(target, @columns, @declared)
 
-  column = @columns[at]
-  domain = variables.domain(column.is_integer, lower, upper)
-  @columns[at] = domain.column(column.meaning, target)
+  :declared(declaration) = @columns[at] else panic("a variable's column declares it")
+  domain = domains.domain(declaration.domain.is_integer, lower, upper).made_writable(target.label)
+  @columns[at] = :declared(Declaration { ..declaration, domain })
   @are_rows_stale = true
 }
 
@@ -328,19 +327,24 @@ fn Model.rewritten(self) -> (List<Column>, List<Row>) fails Refusal {
     every plan: Plan { is_feasible(plan, result.0, result.1) == @allows(plan) }
   }
 
-  var columns = @columns.map(column => if column.is_declared() { column } else { column.retired() })
+  var columns = @columns.map(column => if column is :helper(helper) {
+    Column.retired(helper.label)
+  } else {
+    column
+  })
+
   var rows = List<Row>()
   prove every plan: Plan {
-    is_feasible(plan, columns, rows) == obeys_domains(plan, @columns)
+    is_feasible(plan, columns, rows) == obeys_domains(plan, declarations_in(@columns))
   } by {
-    prove if obeys_domains(plan, @columns) {
+    prove if obeys_domains(plan, declarations_in(@columns)) {
       solves(feasibility.copied(plan, plan, 0, columns), plan, columns, rows)
     }
   }
 
   for at, constraint in @constraints {
     invariant every plan: Plan {
-      is_feasible(plan, columns, rows) == obeys(plan, @columns, @constraints[..at])
+      is_feasible(plan, columns, rows) == obeys(plan, declarations_in(@columns), @constraints[..at])
     }
 
     added = rewrite_constraint(constraint, columns, @declared)

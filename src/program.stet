@@ -74,7 +74,6 @@ internal fn Program.make_portable(edit self) {
 
   if @is_portable() { return }
 
-  column = Column { label: "constant", meaning: :constant }
   row = Row {
     label: "constant.is_one",
     meaning: :constant,
@@ -82,9 +81,9 @@ internal fn Program.make_portable(edit self) {
     sense: :equal,
   }
 
-  proof feasibility.unit_column_joins(@columns, @rows, column, row, @objective)
+  proof feasibility.unit_column_joins(@columns, @rows, row, @objective)
   @objective = @objective.with_constant_on(@columns.size)
-  @columns.push(column)
+  @columns.push(:constant)
   @rows.push(row)
 }
 
@@ -92,23 +91,21 @@ internal fn Program.is_portable(self) -> Bool {
   @objective.constant.is_zero() and not @columns.is_empty() and not @rows.is_empty()
 }
 
-// Says that each retired column is a helper that no sum uses, so the text loses nothing with it.
+// Says that no sum uses a retired column, so the text loses nothing with it.
 internal fn Program.can_omit_retired(self) -> Bool {
-  not @columns.any(column => column.is_retired and column.is_declared())
-    and not @uses_retired(@objective)
-    and not @rows.any(row => @uses_retired(row.sum))
+  not @uses_retired(@objective) and not @rows.any(row => @uses_retired(row.sum))
 }
 
 // An empty sum is written with the first column.
 fn Program.uses_retired(self, sum: Linear) -> Bool {
-  if sum.terms.is_empty() { return @columns[0].is_retired }
-  sum.terms.any(term => @columns[term.column].is_retired)
+  if sum.terms.is_empty() { return @columns[0] is :retired(_) }
+  sum.terms.any(term => @columns[term.column] is :retired(_))
 }
 
 // Says of each column whether it's in the file but in no row. Some readers would leave such a
 // column out of the solution, unless the objective mentions it.
 internal fn Program.unconstrained(self) -> List<Bool> {
-  var is_unconstrained = @columns.map(column => not column.is_retired)
+  var is_unconstrained = @columns.map(column => column is not :retired(_))
   for row in @rows {
     for term in row.sum.terms { is_unconstrained[term.column] = false }
   }

@@ -29,7 +29,7 @@ internal data Additions { helpers: List<Column>, rows: List<Row> }
 
 internal spec fn Additions.fit_after(self, known: [Column]) -> Bool {
   rows_fit(@rows, known.size + @helpers.size)
-    and every helper in @helpers { helper.meaning is not :variable(_, _) }
+    and every helper in @helpers { helper is not :declared(_) }
 }
 
 internal spec fn Additions.are_solved(self, solved: Plan, plan: Plan, known: [Column]) -> Bool {
@@ -399,7 +399,7 @@ fn Rewriter.own_flag(self, option: Formula) -> Linear? {
 
   :at_most_zero(sum) = option else return none
   [term] = sum.terms else return none
-  if not @scope.at(term.column).is_binary() { return none }
+  if not @scope.at(term.column).domain().is_binary() { return none }
 
   proof binaries_are_bits(@scope, term.column)
   prove every plan: Plan {

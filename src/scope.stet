@@ -1,7 +1,7 @@
 // The columns that one constraint can use, and what their bounds say about a sum of them.
 
-import ./columns { Column, find_column }
-import ./expr { Variable }
+import ./columns { Column, Helper, find_column }
+import ./domains { Domain }
 import ./feasibility { is_bit, is_in_domain, is_in_domains, is_zero_or_one, share_variables }
 import ./linear { Linear, all_fit, come_to, given_sums_fit, greatest_of_sums }
 import ./number { Number, greatest, one, zero }
@@ -10,6 +10,7 @@ import ./plans { Plan }
 import ./ratio { Ratio, whole }
 import ./refusal { Refusal, Side }
 import ./sheet { Amount, Sheet }
+import ./variables { Variable }
 
 part proofs/bounds, proofs/helpers
 
@@ -101,7 +102,7 @@ internal spec fn Scope.is_well_formed(self) -> Bool {
   opaque
 
   (every at, helper in @helpers {
-    helper.meaning is :helper(_) and (@maximums.has(@known.size + at) or is_zero_or_one(helper))
+    helper is :helper(_) and (@maximums.has(@known.size + at) or is_zero_or_one(helper))
   })
     and every column, helper in @maximums {
       @known.size <= column < @count()
@@ -171,8 +172,8 @@ internal fn Scope.at(self, column: Size) -> read Column {
   if column < @known.size { @known[column] } else { @helpers[column - @known.size] }
 }
 
-fn Scope.add_helper(edit self, take helper: Column) -> Size {
-  @helpers.push(helper)
+fn Scope.add_helper(edit self, take label: Text, take domain: Domain) -> Size {
+  @helpers.push(:helper(Helper { label, constraint: @constraint, domain }))
   @known.size + @helpers.size - 1
 }
 
@@ -185,14 +186,8 @@ internal fn Scope.add_choice(edit self) -> Size {
     if @admits(plan) { is_bit(plan.at(result)) }
   }
 
-  column = @add_helper(Column {
-    label: "{@constraint}.choice",
-    meaning: :helper(@constraint),
-    is_integer: true,
-    lower: zero,
-    upper: one,
-  })
-
+  domain = Domain { is_integer: true, lower: zero, upper: one }
+  column = @add_helper("{@constraint}.choice", domain)
   proof choice_keeps_validity(old self, self, @helpers[@helpers.size - 1])
   proof binaries_are_bits(self, column)
   column
@@ -287,15 +282,9 @@ fn Scope.maximum(edit self, candidates: [Linear]) -> Linear {
 
   lower = @floor_of_maximum(arguments).if_writable(@constraint)
   upper = @highest_upper_bound(arguments).if_writable(@constraint)
-  helper = Column {
-    label: "{@constraint}.max",
-    meaning: :helper(@constraint),
-    lower: lower.value(),
-    upper: upper.value(),
-  }
-
+  domain = Domain { is_integer: false, lower: lower.value(), upper: upper.value() }
   step = @common_step(arguments)
-  column = @add_helper(helper)
+  column = @add_helper("{@constraint}.max", domain)
   @maximum_columns[arguments] = column
   @maximums[column] = Maximum { lower, upper, step, arguments }
   proof maximum_keeps_validity(old self, self, @helpers[@helpers.size - 1], @maximums[column])
@@ -436,8 +425,8 @@ fn Scope.column_bound(self, column: Size, side: Side) -> Bound {
   }
 
   found = @at(column)
-  value = if side == :lower { found.lower } else { found.upper }
-  :finite(value else return :missing(:missing_bound(@constraint, found.label, side)))
+  value = if side == :lower { found.domain().lower } else { found.domain().upper }
+  :finite(value else return :missing(:missing_bound(@constraint, found.label(), side)))
 }
 
 internal fn Scope.is_always_positive(self, sum: Linear) -> Bool {
@@ -491,5 +480,5 @@ fn Scope.column_step(self, column: Size) -> Step {
   if @maximums.get(column) is some(helper) { return helper.step }
 
   found = @at(column)
-  if found.is_integer { :discrete(one) } else { :continuous(found.label) }
+  if found.domain().is_integer { :discrete(one) } else { :continuous(found.label()) }
 }

@@ -1,11 +1,11 @@
 // The quantities of one constraint or expression, laid out as in a spreadsheet. Each cell refers
 // only to earlier ones, so one pass over them can rewrite it or work it out.
 
-import ./expr { Variable }
 import ./linear { Linear, Term, all_fit, greatest_of_sums, total }
 import ./number { Number, zero }
 import ./plans { Plan }
 import ./ratio { Ratio, whole }
+import ./variables { Variable }
 
 part proofs/sheet
 

@@ -1,6 +1,6 @@
 // A value for each of a file's variables, which the planner reads by her own keys and expressions.
 
-import ./expr { Expr, Variable }
+import ./expr { Expr }
 import ./layout { lay_out_expression }
 import ./linear { add_up }
 import ./number { Number, greatest }
@@ -8,7 +8,7 @@ import ./plans { Plan }
 import ./ratio { Ratio }
 import ./refusal { Refusal }
 import ./sheet { Calculation, Sheet }
-import ./variables { Family }
+import ./variables { Family, Variable }
 
 // The values are as they were given, unless this is a report's cleaned plan.
 pub type Solution {

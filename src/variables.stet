@@ -1,57 +1,17 @@
-// The values that a variable may take, and families of variables that are indexed by keys.
+// The variables that a planner declares, singly or in families that are indexed by keys.
 
-import ./columns { Column }
-import ./expr { Expr, Numeric, Variable, exact }
-import ./feasibility { is_in_domain }
-import ./meaning { Meaning }
-import ./number { Number }
-import ./ratio { Ratio }
+import ./domains { Domain }
+import ./expr { Expr }
 import ./refusal { Refusal }
 
-pub type Domain { is_integer: Bool, lower: Number?, upper: Number? }
+// How an expression or a plan refers to a declared variable. The position counts the variables that
+// were declared before this one, and no helpers. The label lets a model tell its own variable from
+// another model's in the same position.
+internal data Variable { position: Size, label: Text }
 
-internal spec fn Domain.has(self, value: Ratio) -> Bool {
-  if @is_integer and not value.is_whole() { return false }
-  if @lower is some(least) and value.below(least.value()) { return false }
-  @upper is not some(most) or value.at_most(most.value())
-}
-
-pub fn domain(is_integer: Bool, lower: any Numeric, upper: any Numeric) -> Domain {
-  claim if succeeds {
-    every value: Ratio {
-      result.has(value)
-        == ((value.is_whole() or not is_integer)
-          and (lower.printed() == (-F64.infinity()).printed()
-            or exact(lower).value().at_most(value))
-          and (upper.printed() == F64.infinity().printed() or value.at_most(exact(upper).value())))
-    }
-  }
-
-  Domain { is_integer, lower: bound(lower, -F64.infinity()), upper: bound(upper, F64.infinity()) }
-}
-
-fn bound(number: any Numeric, no_bound: F64) -> Number? {
-  if number.printed() == no_bound.printed() { none } else { exact(number) }
-}
-
-// Some solvers refuse a fractional bound on an integer, so those are rounded inward.
-internal fn Domain.column(self, take meaning: Meaning, take variable: Variable) -> Column {
-  claim if succeeds { result.meaning == meaning and result.variable() == variable }
-  claim if succeeds {
-    every value: Ratio { is_in_domain(value, result) == @has(value) }
-  }
-
-  lower = if @is_integer { @lower.map(number => number.ceiling()) } else { @lower }
-  upper = if @is_integer { @upper.map(number => number.floor()) } else { @upper }
-  if lower is some(least) and upper is some(most) and most.is_below(least) {
-    fail Refusal.empty_domain(variable.label)
-  }
-
-  Variable { position, label } = take variable
-  column = Column { label, meaning, position, is_integer: @is_integer, lower, upper }
-  column.check_bounds()
-  column
-}
+// All that a model or a file knows of a declared variable. The key is as it prints, if there is
+// one.
+internal data Declaration { variable: Variable, name: Text, key: Text?, domain: Domain }
 
 // One variable for each key.
 pub type Family<K: Key> { internal labeler: Labeler, internal members: Map<K, Variable> }

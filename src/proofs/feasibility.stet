@@ -8,7 +8,7 @@ internal proof fn helpers_are_not_shared(
   known: [Column],
   helpers: [Column],
 ) {
-  require every helper in helpers { helper.meaning is not :variable(_, _) }
+  require every helper in helpers { helper is not :declared(_) }
   claim share_variables(plan, other, known + helpers) == share_variables(plan, other, known)
 }
 
@@ -78,18 +78,23 @@ internal proof fn solutions_join(columns: [Column], rows: [Row], more: [Column],
 internal spec fn copied(start: Plan, plan: Plan, first: Int, columns: [Column]) -> Plan {
   claim every column in 0..first { result.at(column) == start.at(column) }
   claim every at in first..first + columns.size {
-    result.at(at) == plan.at(columns[at - first].position)
+    if columns[at - first] is :declared(own) { result.at(at) == plan.at(own.variable.position) }
   }
 
   last = columns.last() else return start
   rest = columns[..columns.size - 1]
-  copied(start, plan, first, rest).with_value(first + rest.size, plan.at(last.position))
+  earlier = copied(start, plan, first, rest)
+  :declared(declaration) = last else return earlier
+  earlier.with_value(first + rest.size, plan.at(declaration.variable.position))
 }
 
 internal proof fn variables_join(plan: Plan, columns: [Column], rows: [Row], more: [Column]) {
-  require rows_fit(rows, columns.size), every column in more { column.meaning is :variable(_, _) }
+  require rows_fit(rows, columns.size), every column in more { column is :declared(_) }
 
-  spec is_in_range = every column in more { is_in_domain(plan.at(column.position), column) }
+  spec is_in_range = every column in more {
+    if column is :declared(own) { own.domain.has(plan.at(own.variable.position)) }
+  }
+
   claim is_feasible(plan, columns + more, rows)
     == (is_feasible(plan, columns, rows) and is_in_range)
 
@@ -109,24 +114,18 @@ internal proof fn variables_join(plan: Plan, columns: [Column], rows: [Row], mor
   }
 }
 
-internal proof fn unit_column_joins(
-  columns: [Column],
-  rows: [Row],
-  unit: Column,
-  row: Row,
-  sum: linear.Linear,
-) {
+internal proof fn unit_column_joins(columns: [Column], rows: [Row], row: Row, sum: linear.Linear) {
   require rows_fit(rows, columns.size), sum.fits(columns.size)
-  require unit.meaning == :constant, unit.lower is none, unit.upper is none, row.sense == :equal
+  require row.sense == :equal
   require every plan: Plan { row.sum.value(plan) == plan.at(columns.size).minus(whole(1)) }
   claim every solved: Plan {
     every plan: Plan {
-      if solves(solved, plan, columns + [unit], rows + [row]) {
+      if solves(solved, plan, columns + [Column.constant], rows + [row]) {
         solves(solved, plan, columns, rows) and solved.at(columns.size) == whole(1)
       }
     }
   } by {
-    solution_splits(solved, plan, columns, rows, [unit], [row])
+    solution_splits(solved, plan, columns, rows, [Column.constant], [row])
     ratio.sign_of_difference(solved.at(columns.size), whole(1))
   }
 
@@ -134,7 +133,7 @@ internal proof fn unit_column_joins(
     every plan: Plan {
       if solves(start, plan, columns, rows) {
         any solved: Plan {
-          solves(solved, plan, columns + [unit], rows + [row])
+          solves(solved, plan, columns + [Column.constant], rows + [row])
             and sum.value(solved) == sum.value(start)
         }
       }

@@ -27,7 +27,7 @@ proof fn earlier_columns_stay(before: Scope, after: Scope, helper: Column) {
 proof fn choice_keeps_validity(before: Scope, after: Scope, helper: Column) {
   require before.is_valid(), after.known == before.known, after.helpers == before.helpers + [helper]
   require after.sheet == before.sheet, after.cell_sums == before.cell_sums
-  require helper.meaning is :helper(_), is_zero_or_one(helper)
+  require helper is :helper(_), is_zero_or_one(helper)
   require identical(after.maximums, before.maximums)
   require identical(after.maximum_columns, before.maximum_columns)
   claim after.extends(before)
@@ -38,8 +38,8 @@ proof fn choice_keeps_validity(before: Scope, after: Scope, helper: Column) {
 proof fn maximum_keeps_validity(before: Scope, after: Scope, helper: Column, added: Maximum) {
   require before.is_valid(), after.known == before.known, after.helpers == before.helpers + [helper]
   require after.sheet == before.sheet, after.cell_sums == before.cell_sums
-  require helper.meaning is :helper(_), not helper.is_integer
-  require helper.lower == added.lower.value(), helper.upper == added.upper.value()
+  require helper is :helper(_), not helper.domain().is_integer
+  require helper.domain().lower == added.lower.value(), helper.domain().upper == added.upper.value()
   require after.maximums.get(before.count()) == added
   require every other: Size {
     other == before.count() or after.maximums.get(other) == before.maximums.get(other)
