@@ -57,10 +57,61 @@ internal spec fn declarations_in(columns: [Column]) -> [Declaration] {
   columns.filter_map(column => column.declaration())
 }
 
-// Returns a variable's column. `declared` has the column for each position.
-internal fn find_column(variable: Variable, columns: [Column], declared: [Size]) -> Size {
-  claim if succeeds { result < columns.size and columns[result].declares(variable) }
+// A model's columns, in the order that they were added.
+internal type ColumnTable {
+  internal readonly all: List<Column> = [],
+  // The column of each declared variable, by its position.
+  internal readonly by_position: List<Size> = [],
+}
+  // Positions count just the declared variables from 0, whatever helpers stand between them.
+  claim every at, column in @all {
+    if column is :declared(own) { @by_position.get(own.variable.position) == at }
+  }
+  claim every position, at in @by_position {
+    at < @all.size and @all[at] is :declared(own) and own.variable.position == position
+  }
 
-  if declared.get(variable.position) is some(at) and columns[at].declares(variable) { return at }
+internal fn ColumnTable.new() -> ColumnTable { ColumnTable {} }
+
+// This is also the position of the next variable to be declared.
+internal fn ColumnTable.variable_count(self) -> Size { @by_position.size }
+
+internal fn ColumnTable.declare(edit self, take declarations: List<Declaration>) {
+  proved require every at, each in declarations { each.variable.position == @variable_count() + at }
+  claim @all == old @all + declarations.map(each => Column.declared(each))
+
+  for declaration in take declarations {
+    @by_position.push(@all.size)
+    @all.push(:declared(declaration))
+  }
+}
+
+internal fn ColumnTable.add_helpers(edit self, take helpers: List<Column>) {
+  proved require every helper in helpers { helper is not :declared(_) }
+  claim @all == old @all + helpers
+
+  @all.append(helpers)
+}
+
+// Returns a variable's column, or refuses a variable that isn't declared here.
+internal fn ColumnTable.find(self, variable: Variable) -> Size {
+  claim if succeeds { result < @all.size and @all[result].declares(variable) }
+
+  if @by_position.get(variable.position) is some(at) and @all[at].declares(variable) { return at }
   fail Refusal.unknown_variable(variable.label)
+}
+
+internal fn ColumnTable.set_domain(edit self, at: Size, take domain: Domain) {
+  declaration = @all[at].declaration() else panic("only a variable is given a new domain")
+  @all[at] = :declared(Declaration { ..declaration, domain })
+}
+
+internal fn ColumnTable.with_helpers_retired(self) -> ColumnTable {
+  all = @all.map(column => if column is :helper(helper) {
+    Column.retired(helper.label)
+  } else {
+    column
+  })
+
+  ColumnTable { all, by_position: @by_position }
 }

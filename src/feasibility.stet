@@ -46,16 +46,6 @@ internal spec fn share_variables(solved: Plan, plan: Plan, columns: [Column]) ->
   }
 }
 
-// Says that the declared variables' positions count them from 0, and `declared` has their columns.
-internal spec fn are_numbered(columns: [Column], declared: [Size]) -> Bool {
-  (every at, column in columns {
-    if column is :declared(own) { declared.get(own.variable.position) == at }
-  })
-    and every position, at in declared {
-      at < columns.size and columns[at] is :declared(own) and own.variable.position == position
-    }
-}
-
 // Says that `later` has the same declared variables in the same columns, whatever its helpers are.
 internal spec fn have_same_variables(columns: [Column], later: [Column]) -> Bool {
   columns.size <= later.size and every at, column in later {

@@ -1,13 +1,11 @@
 // Collects a planner's variables and constraints, and writes them as a file.
 
 import ./allowed { obeys, obeys_domains }
-import ./columns { Column, declarations_in, find_column }
+import ./columns { Column, ColumnTable, declarations_in }
 import ./condition { Condition }
 import ./domains { Domain }
 import ./expr { Expr, Numeric }
-import ./feasibility {
-  are_numbered, have_same_variables, is_as_good, is_feasible, rows_fit, solves,
-}
+import ./feasibility { have_same_variables, is_as_good, is_feasible, rows_fit, solves }
 import ./layout { lay_out_constraint, lay_out_expression }
 import ./lp_file { LpFile }
 import ./plans { Plan }
@@ -21,31 +19,28 @@ import ./variables { Declaration, Family, Labeler, Variable }
 
 pub type Model {
   declared_names: Set<Text> = Set(),
-  columns: List<Column> = [],
-  // The column of each declared variable, by its position.
-  declared: List<Size> = [],
+  columns: ColumnTable = ColumnTable(),
   rows: List<Row> = [],
   constraints: List<Constraint> = [],
   // Rows and helpers are derived from bounds, so these can't be written once a bound has changed.
   are_rows_stale: Bool = false,
 }
-  claim rows_fit(@rows, @columns.size)
-  // Positions count just the declared variables, whatever helpers stand between them.
-  claim are_numbered(@columns, @declared)
+  claim rows_fit(@rows, @columns.all.size)
   // The rows allow the same plans as the constraints that are kept for checking.
   claim every plan: Plan {
     @are_rows_stale
-      or is_feasible(plan, @columns, @rows) == obeys(plan, declarations_in(@columns), @constraints)
+      or is_feasible(plan, @columns.all, @rows)
+        == obeys(plan, declarations_in(@columns.all), @constraints)
   }
   // A variable keeps its column, and that column keeps its domain until it's given new bounds.
-  claim every method except [set_bounds] { (old @columns).is_prefix_of(@columns) }
+  claim every method except [set_bounds] { (old @columns.all).is_prefix_of(@columns.all) }
   // A constraint is never lost.
   claim every method {
     (old @rows).is_prefix_of(@rows) and (old @constraints).is_prefix_of(@constraints)
   }
 
 internal spec fn Model.allows(self, plan: Plan) -> Bool {
-  obeys(plan, declarations_in(@columns), @constraints)
+  obeys(plan, declarations_in(@columns.all), @constraints)
 }
 
 pub type Goal = minimize(Expr) | maximize(Expr) | any_feasible
@@ -92,11 +87,13 @@ pub fn Model.variable(edit self, name: Str, domain: Domain) -> Expr fails Refusa
   }
 
   claim if succeeds {
-    every plan: Plan { result.value(plan) == plan.at(old @declared.size) }
+    every plan: Plan {
+      result.value(plan) == plan.at((old @columns).variable_count())
+    }
   }
 
   if @declared_names.has(name) { fail :declared_twice(name) }
-  variable = Variable { position: @declared.size, label: name }
+  variable = Variable { position: @columns.variable_count(), label: name }
   declaration = Declaration { variable, name, key: none, domain: domain.made_writable(name) }
 
   @declare(name, [declaration])
@@ -112,14 +109,17 @@ pub fn Model.variables<K: Key + Copy + Shown>(
 ) -> Family<K> fails Refusal {
   claim if fails { identical(self, old self) }
   claim if succeeds {
-    every at, key in keys { result.members.get(key)?.position == old @declared.size + at }
+    every at, key in keys {
+      result.members.get(key)?.position == (old @columns).variable_count() + at
+    }
   }
 
   claim if succeeds {
     every plan: Plan {
       @allows(plan)
-        == ((old self).allows(plan)
-          and every at in 0..keys.size { domain.has(plan.at(old @declared.size + at)) })
+        == ((old self).allows(plan) and every at in 0..keys.size {
+          domain.has(plan.at((old @columns).variable_count() + at))
+        })
     }
   }
 
@@ -135,7 +135,9 @@ pub fn Model.variables_by<K: Key + Copy + Shown, E>(
 ) -> Family<K> fails Refusal | E {
   claim if fails { identical(self, old self) }
   claim if succeeds {
-    every at, key in keys { result.members.get(key)?.position == old @declared.size + at }
+    every at, key in keys {
+      result.members.get(key)?.position == (old @columns).variable_count() + at
+    }
   }
 
   @family(name, keys, keys.map(key => domain_of(key)))
@@ -152,15 +154,18 @@ fn Model.family<K: Key + Copy + Shown>(
 
   // Each key gets a new position of its own.
   claim if succeeds {
-    every at, key in keys { result.members.get(key)?.position == old @declared.size + at }
+    every at, key in keys {
+      result.members.get(key)?.position == (old @columns).variable_count() + at
+    }
   }
 
   // The plans that are left are exactly those that give each key a value in its own domain.
   claim if succeeds {
     every plan: Plan {
       @allows(plan)
-        == ((old self).allows(plan)
-          and every at, domain in domains { domain.has(plan.at(old @declared.size + at)) })
+        == ((old self).allows(plan) and every at, domain in domains {
+          domain.has(plan.at((old @columns).variable_count() + at))
+        })
     }
   }
 
@@ -169,7 +174,11 @@ fn Model.family<K: Key + Copy + Shown>(
   labeler = Labeler(name, printed)
   var members = Map<K, Variable>(), declarations = List<Declaration>()
   for at, key in keys {
-    variable = Variable { position: @declared.size + at, label: labeler.label(printed[at]) }
+    variable = Variable {
+      position: @columns.variable_count() + at,
+      label: labeler.label(printed[at]),
+    }
+
     domain = domains[at].made_writable(variable.label)
     if members.has(key) { fail :declared_twice(variable.label) }
     members[key] = variable
@@ -181,21 +190,20 @@ fn Model.family<K: Key + Copy + Shown>(
 }
 
 fn Model.declare(edit self, name: Str, take declarations: List<Declaration>) {
-  proved require every at, each in declarations { each.variable.position == @declared.size + at }
+  proved require every at, each in declarations {
+    each.variable.position == @columns.variable_count() + at
+  }
 
   spec added = (old declarations).map(each => Column.declared(each))
-  claim @columns == old @columns + added
+  claim @columns.all == old @columns.all + added
   claim every plan: Plan {
     @allows(plan) == ((old self).allows(plan) and obeys_domains(plan, declarations))
   } by {
-    feasibility.variables_join(plan, old @columns, @rows, added)
+    feasibility.variables_join(plan, old @columns.all, @rows, added)
   }
 
   @declared_names.add(name)
-  for declaration in take declarations {
-    @declared.push(@columns.size)
-    @columns.push(:declared(declaration))
-  }
+  @columns.declare(declarations)
 }
 
 // Requires a condition to hold. Its rows are named after `name`, which needn't be unique.
@@ -210,9 +218,9 @@ pub fn Model.add(edit self, name: Str, required: Condition) fails Refusal {
   }
 
   constraint = lay_out_constraint(name, required)
-  Additions { helpers, rows } = take rewrite_constraint(constraint, @columns, @declared)
-  proof feasibility.solutions_join(@columns, @rows, helpers, rows)
-  @columns.append(helpers)
+  Additions { helpers, rows } = take rewrite_constraint(constraint, @columns)
+  proof feasibility.solutions_join(@columns.all, @rows, helpers, rows)
+  @columns.add_helpers(helpers)
   @rows.append(rows)
   @constraints.push(constraint)
 }
@@ -222,21 +230,21 @@ pub fn Model.add(edit self, name: Str, required: Condition) fails Refusal {
 pub fn Model.set_bounds(edit self, variable: Expr, lower: any Numeric, upper: any Numeric)
     fails Refusal {
   claim if fails { identical(self, old self) }
-  claim @constraints == old @constraints and @columns.size == old @columns.size
+  claim @constraints == old @constraints and @columns.all.size == old @columns.all.size
 
   // No other variable changes.
-  claim every at, column in @columns {
-    (variable.as_variable() is some(own) and @declared.get(own.position) == at)
-      or column == (old @columns)[at]
+  claim every at, column in @columns.all {
+    (variable.as_variable() is some(own) and @columns.by_position.get(own.position) == at)
+      or column == (old @columns.all)[at]
   }
 
   // This one keeps its position, its label and its key, and stays integer or continuous. It takes
   // just the values that it would if it had been declared with these bounds.
   claim if succeeds {
     variable.as_variable() is some(own)
-      and @declared.get(own.position) is some(at)
-      and (old @columns)[at] is :declared(before)
-      and @columns[at] is :declared(after)
+      and @columns.by_position.get(own.position) is some(at)
+      and (old @columns.all)[at] is :declared(before)
+      and @columns.all[at] is :declared(after)
       and before.variable == own
       and after == Declaration { ..before, domain: after.domain }
       and after.domain.is_integer == before.domain.is_integer
@@ -246,11 +254,10 @@ pub fn Model.set_bounds(edit self, variable: Expr, lower: any Numeric, upper: an
   }
 
   target = variable.as_variable() else fail :bounds_on_expression
-  at = find_column(target, @columns, @declared)
+  at = @columns.find(target)
 
-  :declared(declaration) = @columns[at] else panic("a variable's column declares it")
-  domain = domains.domain(declaration.domain.is_integer, lower, upper).made_writable(target.label)
-  @columns[at] = :declared(Declaration { ..declaration, domain })
+  domain = domains.domain(@columns.all[at].domain().is_integer, lower, upper)
+  @columns.set_domain(at, domain.made_writable(target.label))
   @are_rows_stale = true
 }
 
@@ -276,7 +283,7 @@ pub fn Model.to_lp(self, goal: Goal = :any_feasible) -> LpFile fails Refusal {
 
 fn Model.program(self, goal: Objective) -> Program fails Refusal {
   claim if succeeds { result.direction == goal.direction }
-  claim if succeeds { have_same_variables(@columns, result.columns) }
+  claim if succeeds { have_same_variables(@columns.all, result.columns) }
 
   // A solution is a plan that the model allows, and is at least as good as the solver thinks.
   claim if succeeds {
@@ -303,11 +310,11 @@ fn Model.program(self, goal: Objective) -> Program fails Refusal {
 
   (columns, rows) = if @are_rows_stale { @rewritten() } else { (@columns, @rows) }
   (objective, added) =
-    rewrite_objective(goal.amount else Calculation.zero(), goal.direction, columns, @declared)
+    rewrite_objective(goal.amount else Calculation.zero(), goal.direction, columns)
 
-  proof feasibility.solutions_join(columns, rows, added.helpers, added.rows)
+  proof feasibility.solutions_join(columns.all, rows, added.helpers, added.rows)
   var program = Program {
-    columns: columns + added.helpers,
+    columns: columns.all + added.helpers,
     rows: rows + added.rows,
     direction: goal.direction,
     objective,
@@ -318,38 +325,34 @@ fn Model.program(self, goal: Objective) -> Program fails Refusal {
 }
 
 // Rewrites every constraint with the bounds as they are now, and with new helpers.
-fn Model.rewritten(self) -> (List<Column>, List<Row>) fails Refusal {
+fn Model.rewritten(self) -> (ColumnTable, List<Row>) fails Refusal {
   claim if succeeds {
-    have_same_variables(@columns, result.0) and rows_fit(result.1, result.0.size)
+    have_same_variables(@columns.all, result.0.all) and rows_fit(result.1, result.0.all.size)
   }
 
   claim if succeeds {
-    every plan: Plan { is_feasible(plan, result.0, result.1) == @allows(plan) }
+    every plan: Plan { is_feasible(plan, result.0.all, result.1) == @allows(plan) }
   }
 
-  var columns = @columns.map(column => if column is :helper(helper) {
-    Column.retired(helper.label)
-  } else {
-    column
-  })
-
+  var columns = @columns.with_helpers_retired()
   var rows = List<Row>()
   prove every plan: Plan {
-    is_feasible(plan, columns, rows) == obeys_domains(plan, declarations_in(@columns))
+    is_feasible(plan, columns.all, rows) == obeys_domains(plan, declarations_in(@columns.all))
   } by {
-    prove if obeys_domains(plan, declarations_in(@columns)) {
-      solves(feasibility.copied(plan, plan, 0, columns), plan, columns, rows)
+    prove if obeys_domains(plan, declarations_in(@columns.all)) {
+      solves(feasibility.copied(plan, plan, 0, columns.all), plan, columns.all, rows)
     }
   }
 
   for at, constraint in @constraints {
     invariant every plan: Plan {
-      is_feasible(plan, columns, rows) == obeys(plan, declarations_in(@columns), @constraints[..at])
+      is_feasible(plan, columns.all, rows)
+        == obeys(plan, declarations_in(@columns.all), @constraints[..at])
     }
 
-    added = rewrite_constraint(constraint, columns, @declared)
-    proof feasibility.solutions_join(columns, rows, added.helpers, added.rows)
-    columns.append(added.helpers)
+    added = rewrite_constraint(constraint, columns)
+    proof feasibility.solutions_join(columns.all, rows, added.helpers, added.rows)
+    columns.add_helpers(added.helpers)
     rows.append(added.rows)
   }
 

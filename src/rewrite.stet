@@ -7,7 +7,7 @@
 // A maximum is replaced by a helper. A solver only gains by a wrong value for that helper in the
 // direction that eases a row or improves the objective, so rows are only added to stop that one.
 
-import ./columns { Column }
+import ./columns { Column, ColumnTable }
 import ./feasibility {
   has_sign, is_as_good, is_in_domain, is_in_domains, rows_fit, satisfies, share_variables, solves,
 }
@@ -36,18 +36,14 @@ internal spec fn Additions.are_solved(self, solved: Plan, plan: Plan, known: [Co
   solves(solved, plan, known + @helpers, @rows)
 }
 
-internal fn rewrite_constraint(
-  required: Constraint,
-  known: [Column],
-  declared: [Size],
-) -> Additions {
-  claim if succeeds { result.fit_after(known) }
+internal fn rewrite_constraint(required: Constraint, known: ColumnTable) -> Additions {
+  claim if succeeds { result.fit_after(known.all) }
 
   // No plan is let in.
   claim if succeeds {
     every solved: Plan {
       every plan: Plan {
-        if result.are_solved(solved, plan, known) { required.holds(plan) }
+        if result.are_solved(solved, plan, known.all) { required.holds(plan) }
       }
     }
   }
@@ -56,18 +52,18 @@ internal fn rewrite_constraint(
   claim if succeeds {
     every start: Plan {
       every plan: Plan {
-        if is_in_domains(start, known)
-            and share_variables(start, plan, known)
+        if is_in_domains(start, known.all)
+            and share_variables(start, plan, known.all)
             and required.holds(plan) {
           any solved: Plan {
-            solved.agrees_with(start, known.size) and result.are_solved(solved, plan, known)
+            solved.agrees_with(start, known.all.size) and result.are_solved(solved, plan, known.all)
           }
         }
       }
     }
   }
 
-  var rewriter = Rewriter(required.name, required.sheet, known, declared)
+  var rewriter = Rewriter(required.name, required.sheet, known)
   rewriter.impose(required.rule)
   rewriter.finish()
 }
@@ -75,18 +71,17 @@ internal fn rewrite_constraint(
 internal fn rewrite_objective(
   objective: Calculation,
   direction: Direction,
-  known: [Column],
-  declared: [Size],
+  known: ColumnTable,
 ) -> (Linear, Additions) {
   claim if succeeds {
-    result.1.fit_after(known) and result.0.fits(known.size + result.1.helpers.size)
+    result.1.fit_after(known.all) and result.0.fits(known.all.size + result.1.helpers.size)
   }
 
   // No values for the helpers make a plan look better than it is.
   claim if succeeds {
     every solved: Plan {
       every plan: Plan {
-        if result.1.are_solved(solved, plan, known) {
+        if result.1.are_solved(solved, plan, known.all) {
           is_as_good(objective.value(plan), result.0.value(solved), direction)
         }
       }
@@ -97,10 +92,10 @@ internal fn rewrite_objective(
   claim if succeeds {
     every start: Plan {
       every plan: Plan {
-        if is_in_domains(start, known) and share_variables(start, plan, known) {
+        if is_in_domains(start, known.all) and share_variables(start, plan, known.all) {
           any solved: Plan {
-            solved.agrees_with(start, known.size)
-              and result.1.are_solved(solved, plan, known)
+            solved.agrees_with(start, known.all.size)
+              and result.1.are_solved(solved, plan, known.all)
               and result.0.value(solved) == objective.value(plan)
           }
         }
@@ -108,7 +103,7 @@ internal fn rewrite_objective(
     }
   }
 
-  var rewriter = Rewriter(objective_label, objective.sheet, known, declared)
+  var rewriter = Rewriter(objective_label, objective.sheet, known)
   sum = rewriter.linear(objective.amount)
   check_objective_sizes(sum)
   side: Side = if direction == :minimize { :lower } else { :upper }
@@ -136,11 +131,11 @@ const never_waived = Linear.of_constant(zero)
 // grow as the square of the condition, so a waiver with more terms than this is written just once.
 const longest_repeated_waiver = 32
 
-fn Rewriter.new(name: Str, sheet: Sheet, known: [Column], declared: [Size]) -> Rewriter {
+fn Rewriter.new(name: Str, sheet: Sheet, known: ColumnTable) -> Rewriter {
   claim result.is_valid() and result.scope.known == known and result.scope.sheet == sheet
   claim every plan: Plan { satisfies(plan, result.rows) }
 
-  Rewriter { scope: Scope(name, sheet, known, declared) }
+  Rewriter { scope: Scope(name, sheet, known) }
 }
 
 fn Rewriter.linear(edit self, amount: Amount) -> Linear {
@@ -482,7 +477,7 @@ fn Rewriter.pin_maximums(edit self) {
   claim if succeeds { @can_repair(old self, from: 0) }
 
   // An outer maximum goes first, since its rows decide what the inner ones need.
-  first = @scope.known.size
+  first = @scope.known.all.size
   end = first + @scope.helpers.size
   for column in reverse first..end {
     spec before = self

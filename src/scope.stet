@@ -1,6 +1,6 @@
 // The columns that one constraint can use, and what their bounds say about a sum of them.
 
-import ./columns { Column, Helper, find_column }
+import ./columns { Column, ColumnTable, Helper }
 import ./domains { Domain }
 import ./feasibility { is_bit, is_in_domain, is_in_domains, is_zero_or_one, share_variables }
 import ./linear { Linear, all_fit, come_to, given_sums_fit, greatest_of_sums }
@@ -19,9 +19,8 @@ part proofs/bounds, proofs/helpers
 internal type Scope {
   internal readonly constraint: Str,
   internal readonly sheet: read Sheet,
-  internal readonly known: [Column],
-  // The column of each declared variable, by its position.
-  declared: [Size],
+  // The model's columns, from before this constraint.
+  internal readonly known: read ColumnTable,
   internal readonly helpers: List<Column> = [],
   // The helpers that stand for maximums, by column. Each comes after those in its arguments.
   internal readonly maximums: Map<Size, Maximum> = Map(),
@@ -62,10 +61,12 @@ internal spec fn Step.reaches(self, value: Ratio) -> Bool {
   self is not :discrete(size) or value.is_multiple_of(size.value())
 }
 
-internal spec fn Scope.count(self) -> Int { @known.size + @helpers.size }
+internal spec fn Scope.count(self) -> Int { @known.all.size + @helpers.size }
 
 // Says that each column, and each helper, has a value in its domain.
-internal spec fn Scope.admits(self, plan: Plan) -> Bool { is_in_domains(plan, @known + @helpers) }
+internal spec fn Scope.admits(self, plan: Plan) -> Bool {
+  is_in_domains(plan, @known.all + @helpers)
+}
 
 // Says that each maximum's helper also holds that maximum.
 internal spec fn Scope.is_true_to(self, plan: Plan) -> Bool {
@@ -102,11 +103,15 @@ internal spec fn Scope.is_well_formed(self) -> Bool {
   opaque
 
   (every at, helper in @helpers {
-    helper is :helper(_) and (@maximums.has(@known.size + at) or is_zero_or_one(helper))
+    helper is :helper(_) and (@maximums.has(@known.all.size + at) or is_zero_or_one(helper))
   })
     and every column, helper in @maximums {
-      @known.size <= column < @count()
-        and can_hold((@known + @helpers)[column], helper.arguments, (@known + @helpers)[..column])
+      @known.all.size <= column < @count()
+        and can_hold(
+          (@known.all + @helpers)[column],
+          helper.arguments,
+          (@known.all + @helpers)[..column],
+        )
     }
 }
 
@@ -152,29 +157,29 @@ internal spec fn Scope.extends(self, earlier: Scope) -> Bool {
 
 // Says that `solved` is the planner's plan, with true values for the helpers.
 internal spec fn Scope.completes(self, solved: Plan, plan: Plan) -> Bool {
-  @is_true_to(solved) and share_variables(solved, plan, @known)
+  @is_true_to(solved) and share_variables(solved, plan, @known.all)
 }
 
 internal spec fn Scope.value_of(self, amount: Amount, plan: Plan) -> Ratio {
   amount.sum.value(@sheet.values(plan))
 }
 
-internal fn Scope.new(constraint: Str, sheet: Sheet, known: [Column], declared: [Size]) -> Scope {
+internal fn Scope.new(constraint: Str, sheet: Sheet, known: ColumnTable) -> Scope {
   claim result.is_valid() and result.known == known and result.helpers.is_empty()
   claim result.sheet == sheet
 
-  Scope { constraint, sheet, known, declared }
+  Scope { constraint, sheet, known }
 }
 
 internal fn Scope.at(self, column: Size) -> read Column {
-  claim column < @count() and result == (@known + @helpers)[column]
+  claim column < @count() and result == (@known.all + @helpers)[column]
 
-  if column < @known.size { @known[column] } else { @helpers[column - @known.size] }
+  if column < @known.all.size { @known.all[column] } else { @helpers[column - @known.all.size] }
 }
 
 fn Scope.add_helper(edit self, take label: Text, take domain: Domain) -> Size {
   @helpers.push(:helper(Helper { label, constraint: @constraint, domain }))
-  @known.size + @helpers.size - 1
+  @known.all.size + @helpers.size - 1
 }
 
 // Adds a binary helper.
@@ -379,16 +384,18 @@ fn Scope.common_step(self, arguments: [Linear]) -> Step {
 }
 
 fn Scope.find(self, variable: Variable) -> Size {
-  claim if succeeds { result < @known.size }
+  claim if succeeds { result < @known.all.size }
   claim if succeeds {
     every solved: Plan {
       every plan: Plan {
-        if share_variables(solved, plan, @known) { solved.at(result) == plan.at(variable.position) }
+        if share_variables(solved, plan, @known.all) {
+          solved.at(result) == plan.at(variable.position)
+        }
       }
     }
   }
 
-  find_column(variable, @known, @declared)
+  @known.find(variable)
 }
 
 // Returns a number that the sum can't pass on this side while each column is within its bounds.

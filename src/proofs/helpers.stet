@@ -3,11 +3,11 @@
 part of scope
 
 internal proof fn binaries_are_bits(scope: Scope, column: Int) {
-  require 0 <= column < scope.count(), is_zero_or_one((scope.known + scope.helpers)[column])
+  require 0 <= column < scope.count(), is_zero_or_one((scope.known.all + scope.helpers)[column])
   claim every plan: Plan {
     if scope.admits(plan) { is_bit(plan.at(column)) }
   } by {
-    prove is_in_domain(plan.at(column), (scope.known + scope.helpers)[column])
+    prove is_in_domain(plan.at(column), (scope.known.all + scope.helpers)[column])
   }
 }
 
@@ -20,7 +20,7 @@ proof fn earlier_columns_stay(before: Scope, after: Scope, helper: Column) {
   }
 
   claim every count in 0..=before.count() {
-    (after.known + after.helpers)[..count] == (before.known + before.helpers)[..count]
+    (after.known.all + after.helpers)[..count] == (before.known.all + before.helpers)[..count]
   }
 }
 
@@ -70,7 +70,7 @@ proof fn maximum_keeps_validity(before: Scope, after: Scope, helper: Column, add
     }
   }
 
-  prove can_hold(helper, added.arguments, before.known + before.helpers)
+  prove can_hold(helper, added.arguments, before.known.all + before.helpers)
   prove after.is_sound()
   prove after.is_indexed()
   prove after.is_well_formed()

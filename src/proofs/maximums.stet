@@ -53,8 +53,10 @@ proof fn facts_of_maximum(scope: Scope, column: Size) {
   require scope.is_valid(), scope.maximums.has(column)
 
   spec arguments = scope.maximums[column].arguments
-  spec all = scope.known + scope.helpers
-  claim scope.known.size <= column < scope.count(), arguments.size > 0, all_fit(arguments, column)
+  spec all = scope.known.all + scope.helpers
+  claim scope.known.all.size <= column < scope.count(),
+    arguments.size > 0,
+    all_fit(arguments, column)
   claim every plan: Plan {
     if are_settled(scope.maximums, plan) { plan.at(column) == greatest_of_sums(arguments, plan) }
   }

@@ -84,7 +84,7 @@ spec fn Rewriter.has_ordered_choices(self) -> Bool {
   opaque
 
   every column, option in @choices {
-    @scope.known.size <= column < @scope.count()
+    @scope.known.all.size <= column < @scope.count()
       and not @scope.maximums.has(column)
       and option.fits(column)
   }

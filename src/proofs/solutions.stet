@@ -14,18 +14,20 @@ spec fn Rewriter.intended_value(self, column: Size, plan: Plan) -> Ratio {
 spec fn Rewriter.is_filled(self, plan: Plan, start: Plan, end: Int) -> Bool {
   opaque
 
-  require @scope.known.size <= end <= @scope.count()
+  require @scope.known.all.size <= end <= @scope.count()
 
-  plan.agrees_with(start, @scope.known.size)
-    and is_in_domains(plan, (@scope.known + @scope.helpers)[..end])
-    and every column in @scope.known.size..end { plan.at(column) == @intended_value(column, plan) }
+  plan.agrees_with(start, @scope.known.all.size)
+    and is_in_domains(plan, (@scope.known.all + @scope.helpers)[..end])
+    and every column in @scope.known.all.size..end {
+      plan.at(column) == @intended_value(column, plan)
+    }
 }
 
 spec fn Rewriter.filled(self, start: Plan, end: Int) -> Plan {
   require end <= @scope.count()
   decreases max(end, 0)
 
-  if end <= @scope.known.size { return start }
+  if end <= @scope.known.all.size { return start }
   earlier = @filled(start, end - 1)
   earlier.with_value(end - 1, @intended_value(end - 1, earlier))
 }
@@ -44,26 +46,26 @@ proof fn helper_ignores_later_columns(now: Rewriter, column: Size, plan: Plan, o
 }
 
 proof fn helper_has_room(now: Rewriter, column: Size, plan: Plan) {
-  spec all = now.scope.known + now.scope.helpers
+  spec all = now.scope.known.all + now.scope.helpers
 
-  require now.is_valid(), now.scope.known.size <= column < now.scope.count()
+  require now.is_valid(), now.scope.known.all.size <= column < now.scope.count()
   require is_in_domains(plan, all[..column])
 
   claim is_in_domain(now.intended_value(column, plan), all[column])
 }
 
 proof fn filling_works(now: Rewriter, start: Plan, end: Int) {
-  require now.is_valid(), is_in_domains(start, now.scope.known)
-  require now.scope.known.size <= end <= now.scope.count()
+  require now.is_valid(), is_in_domains(start, now.scope.known.all)
+  require now.scope.known.all.size <= end <= now.scope.count()
   decreases end
   claim now.is_filled(now.filled(start, end), start, end)
 
-  if end == now.scope.known.size { return }
+  if end == now.scope.known.all.size { return }
 
   (earlier, plan) = (now.filled(start, end - 1), now.filled(start, end))
   filling_works(now, start, end - 1)
   helper_has_room(now, end - 1, earlier)
-  prove every column in now.scope.known.size..end {
+  prove every column in now.scope.known.all.size..end {
     plan.at(column) == now.intended_value(column, plan)
   } by {
     helper_ignores_later_columns(now, column, plan, earlier)
@@ -71,10 +73,10 @@ proof fn filling_works(now: Rewriter, start: Plan, end: Int) {
 }
 
 proof fn intended_values_exist(now: Rewriter, start: Plan) {
-  require now.is_valid(), is_in_domains(start, now.scope.known)
+  require now.is_valid(), is_in_domains(start, now.scope.known.all)
 
   spec plan = now.filled(start, now.scope.count())
-  claim now.intends(plan) and plan.agrees_with(start, now.scope.known.size)
+  claim now.intends(plan) and plan.agrees_with(start, now.scope.known.all.size)
 
   filling_works(now, start, now.scope.count())
   unfold now.is_filled(plan, start, now.scope.count())
@@ -87,13 +89,13 @@ proof fn intended_values_exist(now: Rewriter, start: Plan) {
 
 // Says that the additions allow just what this rewriter's rows do when each maximum is true.
 spec fn Rewriter.is_finished_by(self, added: Additions) -> Bool {
-  added.fit_after(@scope.known) and @lets_none_in(added) and @loses_none(added)
+  added.fit_after(@scope.known.all) and @lets_none_in(added) and @loses_none(added)
 }
 
 spec fn Rewriter.lets_none_in(self, added: Additions) -> Bool {
   every solved: Plan {
     every plan: Plan {
-      if added.are_solved(solved, plan, @scope.known) {
+      if added.are_solved(solved, plan, @scope.known.all) {
         any repaired: Plan {
           @is_repair(repaired, solved) and @scope.completes(repaired, plan)
         }
@@ -105,7 +107,7 @@ spec fn Rewriter.lets_none_in(self, added: Additions) -> Bool {
 spec fn Rewriter.loses_none(self, added: Additions) -> Bool {
   every start: Plan {
     every plan: Plan {
-      if is_in_domains(start, @scope.known) and share_variables(start, plan, @scope.known) {
+      if is_in_domains(start, @scope.known.all) and share_variables(start, plan, @scope.known.all) {
         any solved: Plan { @is_witness(added, solved, start, plan) }
       }
     }
@@ -113,10 +115,10 @@ spec fn Rewriter.loses_none(self, added: Additions) -> Bool {
 }
 
 spec fn Rewriter.is_witness(self, added: Additions, solved: Plan, start: Plan, plan: Plan) -> Bool {
-  solved.agrees_with(start, @scope.known.size)
+  solved.agrees_with(start, @scope.known.all.size)
     and @intends(solved)
-    and share_variables(solved, plan, @scope.known)
-    and if satisfies(solved, @rows) { added.are_solved(solved, plan, @scope.known) }
+    and share_variables(solved, plan, @scope.known.all)
+    and if satisfies(solved, @rows) { added.are_solved(solved, plan, @scope.known.all) }
 }
 
 proof fn finishing_is_exact(before: Rewriter, after: Rewriter, added: Additions) {
@@ -125,7 +127,7 @@ proof fn finishing_is_exact(before: Rewriter, after: Rewriter, added: Additions)
   require added.helpers == after.scope.helpers, added.rows == after.rows
   claim before.is_finished_by(added)
 
-  known = before.scope.known
+  known = before.scope.known.all
   prove every column in 0..known.size { not before.scope.maximums.has(column) }
   prove every solved: Plan {
     every plan: Plan {
@@ -153,9 +155,9 @@ proof fn finishing_is_exact(before: Rewriter, after: Rewriter, added: Additions)
 }
 
 proof fn solution_is_repaired(before: Rewriter, after: Rewriter, solved: Plan, plan: Plan) {
-  spec known = before.scope.known
+  spec known = before.scope.known.all
 
-  require after.scope.known == known, after.can_repair(before, from: 0)
+  require after.scope.known.all == known, after.can_repair(before, from: 0)
   require solves(solved, plan, known + after.scope.helpers, after.rows)
   require every column in 0..known.size { not before.scope.maximums.has(column) }
 
