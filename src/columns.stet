@@ -8,9 +8,6 @@ import ./variables { Declaration, Variable }
 internal type Column =
   | declared(Declaration)
   | helper(Helper)
-  // A helper whose rows are gone is left out of the text. It keeps its column and its label, since
-  // those decide the columns and the names of the variables that were declared after it.
-  | retired(label: Text)
   // The column that a row fixes at 1.
   | constant
 
@@ -26,7 +23,6 @@ internal fn Column.label(self) -> Str {
   match self {
     :declared(declaration) => declaration.variable.label
     :helper(helper) => helper.label
-    :retired(label) => label
     :constant => "constant"
   }
 }
@@ -35,7 +31,7 @@ internal fn Column.domain(self) -> read Domain {
   match self {
     :declared(declaration) => declaration.domain
     :helper(helper) => helper.domain
-    :retired(_) | :constant => unbounded
+    :constant => unbounded
   }
 }
 
@@ -43,7 +39,6 @@ internal fn Column.meaning(self) -> Meaning {
   match self {
     :declared(declaration) => :variable(declaration.name, declaration.key)
     :helper(helper) => :helper(helper.constraint)
-    :retired(_) => panic("a retired helper isn't in the file")
     :constant => :constant
   }
 }
@@ -55,6 +50,12 @@ internal fn Column.declares(self, variable: Variable) -> Bool {
 // Returns the declarations among these columns, in order.
 internal spec fn declarations_in(columns: [Column]) -> [Declaration] {
   columns.filter_map(column => column.declaration())
+}
+
+// Says that both have the same declared variables, whatever their helpers are.
+internal spec fn have_same_variables(columns: [Column], others: [Column]) -> Bool {
+  (every column in columns { column is not :declared(_) or others.has(column) })
+    and every other in others { other is not :declared(_) or columns.has(other) }
 }
 
 // A model's columns, in the order that they were added.
@@ -106,12 +107,12 @@ internal fn ColumnTable.set_domain(edit self, at: Size, take domain: Domain) {
   @all[at] = :declared(Declaration { ..declaration, domain })
 }
 
-internal fn ColumnTable.with_helpers_retired(self) -> ColumnTable {
-  all = @all.map(column => if column is :helper(helper) {
-    Column.retired(helper.label)
-  } else {
-    column
-  })
+internal fn ColumnTable.without_helpers(self) -> ColumnTable {
+  claim have_same_variables(@all, result.all)
+  claim every at, column in result.all { column is :declared(own) and own.variable.position == at }
 
-  ColumnTable { all, by_position: @by_position }
+  ColumnTable {
+    all: @by_position.map(at => @all[at]),
+    by_position: List.filled_by(@variable_count(), position => position),
+  }
 }

@@ -46,17 +46,6 @@ internal spec fn share_variables(solved: Plan, plan: Plan, columns: [Column]) ->
   }
 }
 
-// Says that `later` has the same declared variables in the same columns, whatever its helpers are.
-internal spec fn have_same_variables(columns: [Column], later: [Column]) -> Bool {
-  columns.size <= later.size and every at, column in later {
-    if at < columns.size and columns[at] is :declared(_) {
-      column == columns[at]
-    } else {
-      column is not :declared(_)
-    }
-  }
-}
-
 // Says that `solved` is the plan, with values for the helpers that satisfy every domain and row.
 internal spec fn solves(solved: Plan, plan: Plan, columns: [Column], rows: [Row]) -> Bool {
   opaque

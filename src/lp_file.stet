@@ -82,9 +82,7 @@ internal fn LpFile.new(
 
   written = write_program(program)
   var meanings = Map<Text, Meaning>()
-  for at, column in program.columns {
-    if column is not :retired(_) { meanings[written.column_names[at]] = column.meaning() }
-  }
+  for at, column in program.columns { meanings[written.column_names[at]] = column.meaning() }
 
   for at, row in program.rows { meanings[written.row_names[at]] = row.meaning }
   meanings[written.objective_name] = :objective
@@ -93,7 +91,7 @@ internal fn LpFile.new(
   for column in take program.columns {
     match take column {
       :declared(declaration) => declarations.push(declaration)
-      :helper(_) | :retired(_) | :constant => {}
+      :helper(_) | :constant => {}
     }
   }
 

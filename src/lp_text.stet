@@ -3,9 +3,9 @@
 import ./columns { Column }
 import ./domains { Domain }
 import ./linear { Linear, Term }
-import ./names { are_distinct, is_legal, unique_names }
+import ./names { are_distinct, are_legal, is_legal }
 import ./number { Number, one, zero }
-import ./program { Program, Row, Sense, objective_label }
+import ./program { Program, Row, Sense }
 import ./ratio
 import ./words { add_blank, add_heading, add_word }
 
@@ -20,7 +20,7 @@ internal data Written {
 }
 
 internal fn write_program(program: Program) -> Written {
-  require program.is_portable(), program.can_omit_retired()
+  require program.is_portable()
   claim result.column_names.size == program.columns.size
     and result.row_names.size == program.rows.size
   claim are_distinct(result.column_names + result.row_names + [result.objective_name])
@@ -33,11 +33,7 @@ internal fn write_program(program: Program) -> Written {
     result.column_names,
   )
 
-  labels = program.columns.map(column => Text(column.label()))
-    + program.rows.map(row => row.label)
-    + [objective_label]
-  var all_names = unique_names(labels)
-  pass_on_names(edit all_names, program.columns)
+  all_names = program.names()
   column_names = all_names[..program.columns.size]
   row_names = all_names[program.columns.size..all_names.size - 1]
   objective_name = all_names[all_names.size - 1]
@@ -59,28 +55,6 @@ internal fn write_program(program: Program) -> Written {
   add_heading(edit text, "End")
   add_blank(edit text, '\n')
   Written { text, column_names, row_names, objective_name }
-}
-
-// Gives the names of retired helpers to those that replace them, so that two files of one model
-// don't differ in every helper.
-fn pass_on_names(edit all_names: List<Text>, columns: [Column]) {
-  proved require are_distinct(all_names), are_legal(all_names)
-  claim all_names.size == old all_names.size, are_distinct(all_names), are_legal(all_names)
-
-  // The retired columns for each label, in the order of the names that they hold.
-  var retired = Map<Text, Deque<Size>>()
-  for at, column in columns {
-    if column is :retired(_) {
-      retired.get_or_insert(column.label(), Deque()).push_back(at)
-    } else if column is :helper(_) {
-      edit holders = retired.get(column.label()) else continue
-      holder = holders.pop_front() else panic("a label keeps its retired columns")
-      all_names.swap(holder, at)
-
-      // The name that it got in return goes to a later helper, so that no suffix is skipped.
-      holders.push_back(holder)
-    }
-  }
 }
 
 fn add_rows(edit text: Text, rows: [Row], row_names: [Text], column_names: [Text]) {
@@ -189,8 +163,6 @@ table Section | heading: Str {
 
 fn Section.lists(self, column: Column) -> Bool {
   claim result == is_listed(column, self)
-
-  if column is :retired(_) { return false }
 
   domain = column.domain()
   match self {

@@ -1,3 +1,6 @@
+import ./columns { Helper }
+import ./domains { unbounded }
+import ./retired { RetiredHelpers }
 import ./variables { Declaration, Variable }
 
 fn whole(value: Int) -> Number { Number.from_int(value) }
@@ -23,8 +26,13 @@ fn sum_of(factors: [Int], constant: Int = 0) -> Linear {
   Linear(terms, whole(constant))
 }
 
-fn text_of(take columns: List<Column>, take rows: List<Row>, take objective: Linear) -> Text {
-  var program = Program { columns, rows, direction: :minimize, objective }
+fn text_of(
+  take columns: List<Column>,
+  take rows: List<Row>,
+  take objective: Linear,
+  take retired: RetiredHelpers = RetiredHelpers.among([]),
+) -> Text {
+  var program = Program { columns, rows, direction: :minimize, objective, retired }
   program.make_portable()
   write_program(program).text
 }
@@ -77,10 +85,11 @@ test "an objective's constant multiplies a column that's fixed at 1" {
 }
 
 test "a retired helper is left out, and a variable that it clashed with keeps its name" {
-  columns: List<Column> = [declared("x"), :retired("gap.max"), declared("gap.max")]
-  row = Row { label: "gap", meaning: :row("gap"), sum: sum_of([1, 0, 1]), sense: :at_most }
+  helper = Column.helper(Helper { label: "gap.max", constraint: "gap", domain: unbounded })
+  retired = RetiredHelpers.among([declared("x"), helper, declared("gap.max")])
+  row = Row { label: "gap", meaning: :row("gap"), sum: sum_of([1, 1]), sense: :at_most }
 
-  expect text_of(columns, [row], sum_of([1])) == """
+  expect text_of([declared("x"), declared("gap.max")], [row], sum_of([1]), retired) == """
     Minimize
      objective: x
     Subject To

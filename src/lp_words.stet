@@ -29,10 +29,6 @@ spec fn name_at(list: [Text], at: Int) -> [u8] {
   if 0 <= at < list.size { list[at].bytes } else { [] }
 }
 
-internal spec fn are_legal(list: [Text]) -> Bool {
-  every name in list { is_legal(name) }
-}
-
 spec fn row_words(rows: [Row], count: Int, row_names: [Text], column_names: [Text]) -> Words {
   if count <= 0 or count > rows.size { return [] }
   row = rows[count - 1]
@@ -88,7 +84,6 @@ spec fn section_words(section: Section, columns: [Column], column_names: [Text])
 }
 
 spec fn is_listed(column: Column, section: Section) -> Bool {
-  if column is :retired(_) { return false }
   domain = column.domain()
   if domain.is_integer and domain.lower == zero and domain.upper == one {
     return section == :binaries

@@ -1,17 +1,18 @@
 // Collects a planner's variables and constraints, and writes them as a file.
 
 import ./allowed { obeys, obeys_domains }
-import ./columns { Column, ColumnTable, declarations_in }
+import ./columns { Column, ColumnTable, declarations_in, have_same_variables }
 import ./condition { Condition }
 import ./domains { Domain }
 import ./expr { Expr, Numeric }
-import ./feasibility { have_same_variables, is_as_good, is_feasible, rows_fit, solves }
+import ./feasibility { is_as_good, is_feasible, rows_fit, solves }
 import ./layout { lay_out_constraint, lay_out_expression }
 import ./lp_file { LpFile }
 import ./plans { Plan }
 import ./program { Direction, Program, Row }
 import ./ratio { Ratio, whole }
 import ./refusal { Refusal }
+import ./retired { RetiredHelpers }
 import ./rewrite { Additions, rewrite_constraint, rewrite_objective }
 import ./rule { Constraint }
 import ./sheet { Calculation }
@@ -318,13 +319,15 @@ fn Model.program(self, goal: Objective) -> Program fails Refusal {
     rows: rows + added.rows,
     direction: goal.direction,
     objective,
+    retired: RetiredHelpers.among(if @are_rows_stale { @columns.all[..] } else { [] }),
   }
 
   program.make_portable()
   program
 }
 
-// Rewrites every constraint with the bounds as they are now, and with new helpers.
+// Rewrites every constraint with the bounds as they are now, and with new helpers. retired.stet
+// says what becomes of the old ones.
 fn Model.rewritten(self) -> (ColumnTable, List<Row>) fails Refusal {
   claim if succeeds {
     have_same_variables(@columns.all, result.0.all) and rows_fit(result.1, result.0.all.size)
@@ -334,7 +337,7 @@ fn Model.rewritten(self) -> (ColumnTable, List<Row>) fails Refusal {
     every plan: Plan { is_feasible(plan, result.0.all, result.1) == @allows(plan) }
   }
 
-  var columns = @columns.with_helpers_retired()
+  var columns = @columns.without_helpers()
   var rows = List<Row>()
   prove every plan: Plan {
     is_feasible(plan, columns.all, rows) == obeys_domains(plan, declarations_in(@columns.all))

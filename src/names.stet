@@ -32,6 +32,10 @@ internal spec fn are_distinct(names: [Text]) -> Bool {
   }
 }
 
+internal spec fn are_legal(list: [Text]) -> Bool {
+  every name in list { is_legal(name) }
+}
+
 // Says that a name has only the format's characters, and can't be taken for a sign or digits.
 internal spec fn is_legal(name: [u8]) -> Bool {
   starts_like_a_name(name) and every byte in name { is_name_byte(byte) }

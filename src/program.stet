@@ -4,9 +4,11 @@ import ./columns { Column }
 import ./feasibility { rows_fit, solves }
 import ./linear { Linear }
 import ./meaning { Meaning }
+import ./names { are_distinct, are_legal }
 import ./number { Number, one }
 import ./number_limits { check_size }
 import ./plans { Plan }
+import ./retired { RetiredHelpers }
 
 internal table Sense | symbol: Str {
   at_most            | "<="
@@ -30,6 +32,7 @@ internal data Program {
   rows: List<Row>,
   direction: Direction,
   objective: Linear,
+  retired: RetiredHelpers,
 }
 
 internal const objective_label = "objective"
@@ -91,21 +94,19 @@ internal fn Program.is_portable(self) -> Bool {
   @objective.constant.is_zero() and not @columns.is_empty() and not @rows.is_empty()
 }
 
-// Says that no sum uses a retired column, so the text loses nothing with it.
-internal fn Program.can_omit_retired(self) -> Bool {
-  not @uses_retired(@objective) and not @rows.any(row => @uses_retired(row.sum))
+// Returns a name for each column, then for each row, and then for the objective.
+internal fn Program.names(self) -> List<Text> {
+  claim result.size == @columns.size + @rows.size + 1, are_distinct(result), are_legal(result)
+
+  labels =
+    @columns.map(column => Text(column.label())) + @rows.map(row => row.label) + [objective_label]
+  @retired.names_for(labels, @columns)
 }
 
-// An empty sum is written with the first column.
-fn Program.uses_retired(self, sum: Linear) -> Bool {
-  if sum.terms.is_empty() { return @columns[0] is :retired(_) }
-  sum.terms.any(term => @columns[term.column] is :retired(_))
-}
-
-// Says of each column whether it's in the file but in no row. Some readers would leave such a
+// Says of each column whether it's in no row. Some readers would leave such a
 // column out of the solution, unless the objective mentions it.
 internal fn Program.unconstrained(self) -> List<Bool> {
-  var is_unconstrained = @columns.map(column => column is not :retired(_))
+  var is_unconstrained = List.filled(@columns.size, true)
   for row in @rows {
     for term in row.sum.terms { is_unconstrained[term.column] = false }
   }
