@@ -175,6 +175,11 @@ fn Model.family<K: Key + Copy + Shown>(
   labeler = Labeler(name, printed)
   var members = Map<K, Variable>(), declarations = List<Declaration>()
   for at, key in keys {
+    invariant declarations.size == at and every plan: Plan {
+      obeys_domains(plan, declarations)
+        == every done in 0..at { domains[done].has(plan.at(@columns.variable_count() + done)) }
+    }
+
     variable = Variable {
       position: @columns.variable_count() + at,
       label: labeler.label(printed[at]),
