@@ -10,6 +10,7 @@ import ./src/expr
 import ./src/lp_file
 import ./src/meaning
 import ./src/model
+import ./src/numeric
 import ./src/refusal
 import ./src/report
 import ./src/solution
@@ -32,7 +33,7 @@ pub type Refusal = refusal.Refusal
 pub type LineFault = refusal.LineFault
 pub type Side = refusal.Side
 
-pub trait Numeric = expr.Numeric
+pub trait Numeric = numeric.Numeric
 pub trait Operand = expr.Operand
 
 // As a bound, `infinity` or `-infinity` says that there's none on that side.

@@ -1,7 +1,8 @@
 // Conditions as the planner wrote them. They share their parts, so one of any size is cheap to copy
 // or negate.
 
-import ./expr { Expr, Legend }
+import ./collisions { Legend, terms_follow }
+import ./expr { Expr }
 import ./plans { Plan }
 import ./ratio { Ratio, whole }
 
@@ -36,7 +37,7 @@ internal spec fn Condition.has_no_collision(self) -> Bool {
 
 internal spec fn Condition.follows(self, legend: Legend) -> Bool {
   match @form {
-    :comparison(difference, _) => difference.follows(legend)
+    :comparison(difference, _) => terms_follow(difference.terms, legend)
     :all_of(parts) | :any_of(parts) => parts_follow(parts, legend)
   }
 }

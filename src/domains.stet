@@ -1,8 +1,8 @@
 // The values that a variable or a helper may take.
 
-import ./expr { Numeric, exact }
 import ./number { Number, one, zero }
 import ./number_limits { check_size }
+import ./numeric { Numeric, exact }
 import ./ratio { Ratio }
 import ./refusal { Refusal }
 

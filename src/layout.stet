@@ -1,9 +1,12 @@
 // Lays out what the planner wrote on a sheet, with one cell for each quantity however often it's
 // used.
 
+import ./collisions { Legend, node_follows, operands_follow, quantity_follows, terms_follow }
 import ./condition { Condition, parts_follow }
-import ./expr { Expr, Fingerprint, Legend, Multiple, Node, Operation, Quantity, terms_follow }
+import ./expr { Expr }
+import ./fingerprint { Fingerprint }
 import ./linear { Linear, Term }
+import ./node { Multiple, Node, Operation, Quantity, total_of_first }
 import ./plans { Plan }
 import ./refusal { Refusal }
 import ./rule { Constraint, Rule }
@@ -32,7 +35,7 @@ internal fn lay_out_expression(expression: Expr) -> Calculation {
   amount = layout.amount(expression)
   prove every legend: Legend {
     every plan: Plan {
-      if expression.follows(legend) {
+      if terms_follow(expression.terms, legend) {
         amount.sum.value(layout.sheet.values(plan)) == expression.value(plan)
       }
     }
@@ -111,7 +114,7 @@ type Task = visit(Quantity) | place(Frozen<Node>)
 fn Layout.amount(edit self, expression: Expr) -> Amount {
   claim @extends(old self)
   claim every reading: Reading {
-    if @builds_on(old self, reading) and expression.follows(reading.legend) {
+    if @builds_on(old self, reading) and terms_follow(expression.terms, reading.legend) {
       @is_faithful(reading) and result.sum.value(reading.values) == expression.value(reading.plan)
     }
   }
@@ -121,11 +124,11 @@ fn Layout.amount(edit self, expression: Expr) -> Amount {
   push_visits(edit pending, expression.terms)
   while pending.pop() is some(task) {
     invariant every legend: Legend {
-      if expression.follows(legend) { tasks_follow(pending, legend) }
+      if terms_follow(expression.terms, legend) { tasks_follow(pending, legend) }
     }
 
     invariant every reading: Reading {
-      if @builds_on(old self, reading) and expression.follows(reading.legend) {
+      if @builds_on(old self, reading) and terms_follow(expression.terms, reading.legend) {
         @is_faithful(reading)
       }
     }
@@ -143,7 +146,9 @@ fn Layout.amount(edit self, expression: Expr) -> Amount {
 // Adds the tasks to visit a node's operands in the order written, and then to place it.
 fn open(edit pending: List<Task>, node: Frozen<Node>) {
   claim every legend: Legend {
-    if tasks_follow(old pending, legend) and node.follows(legend) { tasks_follow(pending, legend) }
+    if tasks_follow(old pending, legend) and node_follows(node, legend) {
+      tasks_follow(pending, legend)
+    }
   }
 
   pending.push(:place(node))
@@ -152,7 +157,7 @@ fn open(edit pending: List<Task>, node: Frozen<Node>) {
       push_visits(edit pending, argument.terms)
     }
     :abs(argument) => push_visits(edit pending, argument.terms)
-    :sum(multiples) => push_visits(edit pending, multiples)
+    :subtotal(multiples) => push_visits(edit pending, multiples)
   }
 }
 
@@ -179,7 +184,9 @@ fn Layout.place_variable(edit self, variable: Variable) {
 fn Layout.place_node(edit self, node: Node) {
   claim @extends(old self)
   claim every reading: Reading {
-    if @builds_on(old self, reading) and node.follows(reading.legend) { @is_faithful(reading) }
+    if @builds_on(old self, reading) and node_follows(node, reading.legend) {
+      @is_faithful(reading)
+    }
   }
 
   @node_cells[node.fingerprint] = @sheet.add(@cell(node.operation))
@@ -188,7 +195,7 @@ fn Layout.place_node(edit self, node: Node) {
 fn Layout.cell(self, operation: Operation) -> Cell {
   claim result.fits(@sheet.cells.size)
   claim every reading: Reading {
-    if @is_faithful(reading) and operation.follows(reading.legend) {
+    if @is_faithful(reading) and operands_follow(operation, reading.legend) {
       result.value(reading.values, reading.plan) == operation.value(reading.plan)
     }
   }
@@ -202,14 +209,14 @@ fn Layout.cell(self, operation: Operation) -> Cell {
       sum = @sum(argument)
       :maximum([sum, sum.negated()])
     }
-    :sum(multiples) => :subtotal(@terms(multiples))
+    :subtotal(multiples) => :subtotal(@terms(multiples))
   }
 }
 
 fn Layout.sum(self, expression: Expr) -> Linear {
   claim result.fits(@sheet.cells.size)
   claim every reading: Reading {
-    if @is_faithful(reading) and expression.follows(reading.legend) {
+    if @is_faithful(reading) and terms_follow(expression.terms, reading.legend) {
       result.value(reading.values) == expression.value(reading.plan)
     }
   }
@@ -222,7 +229,7 @@ fn Layout.terms(self, multiples: [Multiple]) -> List<Term> {
   claim every reading: Reading {
     if @is_faithful(reading) and terms_follow(multiples, reading.legend) {
       linear.total(result, reading.values)
-        == expr.total_of_first(multiples, multiples.size, reading.plan)
+        == total_of_first(multiples, multiples.size, reading.plan)
     }
   }
 
@@ -230,7 +237,7 @@ fn Layout.terms(self, multiples: [Multiple]) -> List<Term> {
   for at, multiple in multiples {
     invariant every reading: Reading {
       if @is_faithful(reading) and terms_follow(multiples, reading.legend) {
-        linear.total(terms, reading.values) == expr.total_of_first(multiples, at, reading.plan)
+        linear.total(terms, reading.values) == total_of_first(multiples, at, reading.plan)
       }
     }
 
@@ -244,7 +251,7 @@ fn Layout.terms(self, multiples: [Multiple]) -> List<Term> {
 fn Layout.cell_of(self, quantity: Quantity) -> Size {
   claim result < @sheet.cells.size
   claim every reading: Reading {
-    if @is_faithful(reading) and quantity.follows(reading.legend) {
+    if @is_faithful(reading) and quantity_follows(quantity, reading.legend) {
       reading.values.at(result) == quantity.value(reading.plan)
     }
   }

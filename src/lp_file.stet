@@ -4,11 +4,12 @@ import ./allowed { obeys }
 import ./answer { AnswerForm, parse_cbc, parse_plain }
 import ./checker { Checker }
 import ./columns { Column, declarations_in }
-import ./expr { Expr, Numeric, exact }
+import ./expr { Expr }
 import ./lp_text { write_program }
 import ./meaning { Meaning }
 import ./names { are_distinct }
 import ./number { Number, half }
+import ./numeric { Numeric, exact }
 import ./plans { Plan }
 import ./program { Program }
 import ./ratio { whole }

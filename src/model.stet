@@ -4,10 +4,11 @@ import ./allowed { obeys, obeys_domains }
 import ./columns { Column, ColumnTable, declarations_in, have_same_variables }
 import ./condition { Condition }
 import ./domains { Domain }
-import ./expr { Expr, Numeric }
+import ./expr { Expr }
 import ./feasibility { is_as_good, is_feasible, rows_fit, solves }
 import ./layout { lay_out_constraint, lay_out_expression }
 import ./lp_file { LpFile }
+import ./numeric { Numeric }
 import ./plans { Plan }
 import ./program { Direction, Program, Row }
 import ./ratio { Ratio, whole }

@@ -35,8 +35,8 @@ spec fn Layout.extends(self, earlier: Layout) -> Bool {
 
 spec fn Task.follows(self, legend: Legend) -> Bool {
   match self {
-    :visit(quantity) => quantity.follows(legend)
-    :place(node) => node.follows(legend)
+    :visit(quantity) => quantity_follows(quantity, legend)
+    :place(node) => node_follows(node, legend)
   }
 }
 
