@@ -41,7 +41,12 @@ internal fn Checker.check(self, given: Solution, tolerance: Number) -> Report fa
   @check_variables(given)
   (cleaned, out_of_domain) = @clean(given, tolerance)
   findings = out_of_domain + @broken_constraints(cleaned, tolerance)
-  goal_value = if @goal is some(amount) { some(reported(cleaned.calculate(amount))) } else { none }
+  goal_value = if @goal is some(amount) {
+    some(reported(cleaned.value_of_calculation(amount)))
+  } else {
+    none
+  }
+
   Report { cleaned, goal_value, findings }
 }
 
@@ -99,7 +104,8 @@ fn Checker.broken_constraints(self, cleaned: Solution, tolerance: Number) -> Lis
   var findings = List<Finding>(), counts = Map<Text, Int>()
   for constraint in @constraints {
     counts.increment(constraint.name)
-    miss = miss_of(constraint.rule, cleaned.work_out(constraint.sheet), tolerance) else continue
+    miss =
+      miss_of(constraint.rule, cleaned.values_of_cells(constraint.sheet), tolerance) else continue
     variables = @values_in(constraint.sheet, cleaned)
     findings.push(:constraint(constraint.name, counts[constraint.name], reported(miss), variables))
   }

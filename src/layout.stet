@@ -225,7 +225,7 @@ fn Layout.sum(self, expression: Expr) -> Linear {
 }
 
 fn Layout.terms(self, multiples: [Multiple]) -> List<Term> {
-  claim every term in result { term.column < @sheet.cells.size }
+  claim every term in result { term.index < @sheet.cells.size }
   claim every reading: Reading {
     if @is_faithful(reading) and terms_follow(multiples, reading.legend) {
       linear.total(result, reading.values)
@@ -241,7 +241,7 @@ fn Layout.terms(self, multiples: [Multiple]) -> List<Term> {
       }
     }
 
-    terms.push(Term { column: @cell_of(multiple.quantity), coefficient: multiple.coefficient })
+    terms.push(Term { index: @cell_of(multiple.quantity), coefficient: multiple.coefficient })
   }
 
   terms

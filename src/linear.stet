@@ -7,20 +7,21 @@ import ./ratio { Ratio, whole }
 
 part proofs/linear
 
-internal data Term { column: Size, coefficient: Number }
+// The index is a column's number in a row or an objective, and a cell's number on a sheet.
+internal data Term { index: Size, coefficient: Number }
 
 internal type Linear { internal readonly terms: List<Term>, internal readonly constant: Number }
-  // No column appears twice.
+  // No index appears twice.
   claim is_rising(@terms)
 
 spec fn is_rising(terms: [Term]) -> Bool {
   every later in 0..terms.size {
-    every earlier in 0..later { terms[earlier].column < terms[later].column }
+    every earlier in 0..later { terms[earlier].index < terms[later].index }
   }
 }
 
 internal spec fn Term.value(self, plan: Plan) -> Ratio {
-  @coefficient.value().times(plan.at(@column))
+  @coefficient.value().times(plan.at(@index))
 }
 
 internal spec fn total(terms: [Term], plan: Plan) -> Ratio {
@@ -34,9 +35,9 @@ internal spec fn Linear.value(self, plan: Plan) -> Ratio {
   total(@terms, plan).plus(@constant.value())
 }
 
-// Says that the sum only uses the first `count` columns.
+// Says that the sum only uses the first `count` indexes.
 internal spec fn Linear.fits(self, count: Int) -> Bool {
-  every term in @terms { term.column < count }
+  every term in @terms { term.index < count }
 }
 
 internal spec fn total_of_sums(parts: [Linear], plan: Plan) -> Ratio {
@@ -74,10 +75,10 @@ internal fn Linear.new(take terms: List<Term>, take constant: Number) -> Linear 
 
   claim result.constant == constant
   claim every count: Int {
-    if every term in terms { term.column < count } { result.fits(count) }
+    if every term in terms { term.index < count } { result.fits(count) }
   }
 
-  terms.sort_by(each => each.column)
+  terms.sort_by(each => each.index)
   spec sorted = terms
   prove every plan: Plan { total(sorted, plan) == total(old terms, plan) } by {
     total_ignores_order(sorted, old terms, plan)
@@ -94,13 +95,13 @@ internal fn Linear.new(take terms: List<Term>, take constant: Number) -> Linear 
 }
 
 fn add_last_term(edit collected: List<Term>, take term: Term) {
-  proved require is_rising(collected), every kept in collected { kept.column <= term.column }
-  claim is_rising(collected), every kept in collected { kept.column <= term.column }
+  proved require is_rising(collected), every kept in collected { kept.index <= term.index }
+  claim is_rising(collected), every kept in collected { kept.index <= term.index }
   claim every plan: Plan {
     total(collected, plan) == total(old collected, plan).plus(term.value(plan))
   }
 
-  if collected.last()?.column == term.column {
+  if collected.last()?.index == term.index {
     edit like = collected[collected.size - 1]
     like.coefficient = like.coefficient.plus(term.coefficient)
     proof like_terms_add(old collected, term, collected)
@@ -120,7 +121,7 @@ internal fn Linear.of_constant(take constant: Number) -> Linear {
 internal fn Linear.of_column(column: Size) -> Linear {
   claim result.fits(column + 1), every plan: Plan { result.value(plan) == plan.at(column) }
 
-  Linear { terms: [Term { column, coefficient: one }], constant: zero }
+  Linear { terms: [Term { index: column, coefficient: one }], constant: zero }
 }
 
 internal fn Linear.sum(take parts: List<Linear>) -> Linear {
@@ -137,7 +138,7 @@ internal fn Linear.sum(take parts: List<Linear>) -> Linear {
 
     invariant every count: Int {
       if all_fit(old parts, count) {
-        every term in terms { term.column < count }
+        every term in terms { term.index < count }
       }
     }
 
@@ -179,7 +180,7 @@ internal fn Linear.minus(self, other: Linear) -> Linear {
   Linear.sum([self, other.negated()])
 }
 
-// Returns the sum with each column replaced by the sum that's given for it.
+// Returns the sum with each index replaced by the sum that's given for it.
 internal fn Linear.substituting(self, sums: [Linear?]) -> Linear {
   claim every count: Int {
     if given_sums_fit(sums, count) { result.fits(count) }
@@ -199,7 +200,7 @@ internal fn Linear.substituting(self, sums: [Linear?]) -> Linear {
       }
     }
 
-    sum = sums[term.column] else panic("each column that's used is given a sum")
+    sum = sums[term.index] else panic("each index that's used is given a sum")
     parts.push(sum.times(term.coefficient))
   }
 
@@ -207,7 +208,7 @@ internal fn Linear.substituting(self, sums: [Linear?]) -> Linear {
   Linear.sum(parts)
 }
 
-// Works out the sum from a number for each column.
+// Works out the sum from a number for each index.
 internal fn Linear.evaluate(self, numbers: [Number]) -> Number {
   claim every plan: Plan {
     if plan.starts_with(numbers) { result.value() == @value(plan) }
@@ -223,7 +224,7 @@ internal fn add_up(terms: [Term], numbers: [Number]) -> Number {
 
   var so_far = zero
   for term in terms {
-    so_far = so_far.plus(term.coefficient.times(numbers[term.column]))
+    so_far = so_far.plus(term.coefficient.times(numbers[term.index]))
   }
 
   so_far
@@ -235,7 +236,7 @@ internal fn Linear.with_constant_on(take self, column: Size) -> Linear {
     if plan.at(column) == whole(1) { result.value(plan) == @value(plan) }
   }
 
-  Linear(@terms + [Term { column, coefficient: @constant }], zero)
+  Linear(@terms + [Term { index: column, coefficient: @constant }], zero)
 }
 
 // Returns the same sum, with a term of 0 for each column that it lacks and `is_wanted` marks.
@@ -249,23 +250,23 @@ internal fn Linear.mentioning(self, is_wanted: [Bool]) -> Linear {
   var coefficients = is_wanted.map(wanted => if wanted { some(zero) } else { none })
   for at, term in @terms {
     invariant every done in 0..at {
-      coefficients.get(@terms[done].column) == some(some(@terms[done].coefficient))
+      coefficients.get(@terms[done].index) == some(some(@terms[done].coefficient))
     }
 
     invariant every column, found in coefficients {
       found is not some(coefficient)
         or coefficient.value() == whole(0)
-        or @terms.has(Term { column, coefficient })
+        or @terms.has(Term { index: column, coefficient })
     }
 
-    coefficients[term.column] = term.coefficient
+    coefficients[term.index] = term.coefficient
   }
 
   var terms = List<Term>()
   for column, found in coefficients {
-    invariant every each in @terms { each.column >= column or terms.has(each) }
+    invariant every each in @terms { each.index >= column or terms.has(each) }
 
-    if found is some(coefficient) { terms.push(Term { column, coefficient }) }
+    if found is some(coefficient) { terms.push(Term { index: column, coefficient }) }
   }
 
   Linear { terms, constant: @constant }

@@ -110,10 +110,7 @@ fn named_terms(sum: Linear, column_names: [Text]) -> List<NamedTerm> {
     return [NamedTerm { name: column_names[0], coefficient: zero }]
   }
 
-  sum.terms.map(term => NamedTerm {
-    name: column_names[term.column],
-    coefficient: term.coefficient,
-  })
+  sum.terms.map(term => NamedTerm { name: column_names[term.index], coefficient: term.coefficient })
 }
 
 // A sum moves to a new line after this many characters, which leaves room for the longest term.

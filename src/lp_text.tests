@@ -21,8 +21,11 @@ fn declared(
 }
 
 fn sum_of(factors: [Int], constant: Int = 0) -> Linear {
-  terms =
-    List.filled_by(factors.size, column => Term { column, coefficient: whole(factors[column]) })
+  terms = List.filled_by(factors.size, column => Term {
+    index: column,
+    coefficient: whole(factors[column]),
+  })
+
   Linear(terms, whole(constant))
 }
 

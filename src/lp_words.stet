@@ -53,10 +53,10 @@ spec fn sum_words(row_name: [u8], sum: Linear, column_names: [Text]) -> Words {
 // An empty sum is written as 0 times the first column.
 spec fn first_term_words(sum: Linear, count: Int, column_names: [Text]) -> Words {
   if count <= 0 { return [] }
-  term = sum.terms.get(count - 1) else Term { column: 0, coefficient: zero }
+  term = sum.terms.get(count - 1) else Term { index: 0, coefficient: zero }
   first_term_words(sum, count - 1, column_names)
     + factor_words(term.coefficient, is_first: count == 1)
-    + word(name_at(column_names, term.column))
+    + word(name_at(column_names, term.index))
 }
 
 spec fn factor_words(coefficient: Number, is_first: Bool) -> Words {
@@ -138,7 +138,7 @@ proof fn name_is_printed_for_its_term(sum: Linear, count: Int, column_names: [Te
   spec printed = first_term_words(sum, count, column_names).count_of(name_at(column_names, column))
   claim printed <= min(count, 1)
   claim if printed > 0 and sum.terms.size > 0 {
-    any at in 0..count { sum.terms[at].column == column }
+    any at in 0..count { sum.terms[at].index == column }
   }
 
   if count > 0 {

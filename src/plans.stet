@@ -6,32 +6,32 @@ import ./ratio { Ratio, whole }
 
 internal spec type Plan = zeros | changed(Plan, Int, Ratio)
 
-internal spec fn Plan.at(self, column: Int) -> Ratio {
+internal spec fn Plan.at(self, index: Int) -> Ratio {
   opaque
 
   match self {
     :zeros => whole(0)
-    :changed(earlier, changed, value) => if column == changed { value } else { earlier.at(column) }
+    :changed(earlier, changed, value) => if index == changed { value } else { earlier.at(index) }
   }
 }
 
-internal spec fn Plan.with_value(self, column: Int, value: Ratio) -> Plan {
+internal spec fn Plan.with_value(self, index: Int, value: Ratio) -> Plan {
   opaque
 
-  :changed(self, column, value)
+  :changed(self, index, value)
 }
 
-// Says that both plans have the same values in their first `count` columns.
+// Says that both plans have the same values at their first `count` indexes.
 internal spec fn Plan.agrees_with(self, other: Plan, count: Int) -> Bool {
-  every column in 0..count { @at(column) == other.at(column) }
+  every index in 0..count { @at(index) == other.at(index) }
 }
 
 internal spec fn Plan.starts_with(self, numbers: [Number]) -> Bool {
-  every column, number in numbers { @at(column) == number.value() }
+  every index, number in numbers { @at(index) == number.value() }
 }
 
-internal proof fn one_value_changes(plan: Plan, column: Int, value: Ratio, other: Int) {
-  about plan.with_value(column, value).at(other)
-  claim plan.with_value(column, value).at(other)
-    == if other == column { value } else { plan.at(other) }
+internal proof fn one_value_changes(plan: Plan, index: Int, value: Ratio, other: Int) {
+  about plan.with_value(index, value).at(other)
+  claim plan.with_value(index, value).at(other)
+    == if other == index { value } else { plan.at(other) }
 }

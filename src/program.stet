@@ -108,7 +108,7 @@ internal fn Program.names(self) -> List<Text> {
 internal fn Program.unconstrained(self) -> List<Bool> {
   var is_unconstrained = List.filled(@columns.size, true)
   for row in @rows {
-    for term in row.sum.terms { is_unconstrained[term.column] = false }
+    for term in row.sum.terms { is_unconstrained[term.index] = false }
   }
 
   is_unconstrained

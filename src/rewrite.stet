@@ -394,14 +394,14 @@ fn Rewriter.own_flag(self, option: Formula) -> Linear? {
 
   :at_most_zero(sum) = option else return none
   [term] = sum.terms else return none
-  if not @scope.at(term.column).domain().is_binary() { return none }
+  if not @scope.at(term.index).domain().is_binary() { return none }
 
-  proof binaries_are_bits(@scope, term.column)
+  proof binaries_are_bits(@scope, term.index)
   prove every plan: Plan {
     sum.value(plan) == term.value(plan).plus(sum.constant.value())
   }
 
-  binary = Linear.of_column(term.column)
+  binary = Linear.of_column(term.index)
   holds_at_zero = sum.constant.sign() <= 0
   holds_at_one = term.coefficient.plus(sum.constant).sign() <= 0
   if holds_at_zero == holds_at_one { return none }
@@ -452,8 +452,8 @@ fn Rewriter.note_gain(edit self, sum: Linear, side: Side) {
       is_term_noted(sum.terms[done], side, @gains, @scope.maximums)
     }
 
-    if @scope.maximums.has(term.column) {
-      @gains.add((term.column, if term.coefficient.sign() > 0 { side } else { side.opposite() }))
+    if @scope.maximums.has(term.index) {
+      @gains.add((term.index, if term.coefficient.sign() > 0 { side } else { side.opposite() }))
     }
   }
 }

@@ -413,7 +413,7 @@ internal fn Scope.bound(self, sum: Linear, side: Side) -> Bound {
     }
 
     bound =
-      @column_bound(term.column, if term.coefficient.sign() > 0 { side } else { side.opposite() })
+      @column_bound(term.index, if term.coefficient.sign() > 0 { side } else { side.opposite() })
     :finite(value) = bound else return bound
     proof bounds_add(sum, at, total.value(), value.value())
     total = total.plus(term.coefficient.times(value))
@@ -467,7 +467,7 @@ internal fn Scope.step(self, sum: Linear) -> Step {
       }
     }
 
-    step = @column_step(term.column)
+    step = @column_step(term.index)
     :discrete(size) = step else return step
     spec earlier = common
     common = common.gcd(term.coefficient.times(size))

@@ -9,7 +9,7 @@ import ./variables { Variable }
 
 part proofs/sheet
 
-// The columns of these sums are the sheet's cells.
+// Each term of these sums refers to an earlier cell.
 internal type Cell = variable(Variable) | maximum(List<Linear>) | subtotal(List<Term>)
 
 internal type Sheet { internal readonly cells: List<Cell> }
@@ -36,7 +36,7 @@ internal spec fn Cell.fits(self, count: Int) -> Bool {
   match self {
     :variable(_) => true
     :maximum(arguments) => all_fit(arguments, count)
-    :subtotal(terms) => every term in terms { term.column < count }
+    :subtotal(terms) => every term in terms { term.index < count }
   }
 }
 
@@ -99,7 +99,7 @@ internal fn Sheet.without_subtotals(self, sum: Linear) -> Linear {
 
     proof term_moves_over(kept, pending, term)
     if term.coefficient.is_zero() { continue }
-    match @cells[term.column] {
+    match @cells[term.index] {
       :subtotal(terms) => push_multiples(edit pending, terms, term.coefficient)
       :variable(_) | :maximum(_) => kept.push(term)
     }
@@ -108,14 +108,14 @@ internal fn Sheet.without_subtotals(self, sum: Linear) -> Linear {
   Linear(kept, sum.constant)
 }
 
-fn is_later(term: Term, other: Term) -> Bool { term.column > other.column }
+fn is_later(term: Term, other: Term) -> Bool { term.index > other.index }
 
 // Removes the terms for the latest cell, and returns their total.
 fn pop_like_terms(edit pending: Heap<Term>) -> Term? {
   claim every values: Plan { is_taken_from(old pending, result, pending, values) }
 
   var term = try pop_term(edit pending)
-  while pending.peek()?.column == term.column {
+  while pending.peek()?.index == term.index {
     like = pop_term(edit pending) else panic("a term was just seen")
     proof like_terms_join(pending, term, like)
     term.coefficient = term.coefficient.plus(like.coefficient)

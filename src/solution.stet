@@ -17,11 +17,11 @@ pub type Solution {
   pub status: Text? = none,
 }
 
-// Works out an expression from the declared variables' values.
+// Works out an expression from the declared variables' values, and returns the nearest float.
 pub fn Solution.value(self, expression: Expr) -> F64 fails Refusal {
-  claim if succeeds { identical(some(result), @evaluate(expression).to_float()) }
+  claim if succeeds { identical(some(result), @exact_value(expression).to_float()) }
 
-  nearest_float(@evaluate(expression))
+  nearest_float(@exact_value(expression))
 }
 
 fn nearest_float(number: Number) -> F64 fails Refusal {
@@ -59,26 +59,26 @@ internal spec fn Solution.is_part_of(self, plan: Plan) -> Bool {
   every variable, number in @numbers { plan.at(variable.position) == number.value() }
 }
 
-internal fn Solution.evaluate(self, expression: Expr) -> Number fails Refusal {
+internal fn Solution.exact_value(self, expression: Expr) -> Number fails Refusal {
   claim every plan: Plan {
     if succeeds and @is_part_of(plan) and expression.has_no_collision() {
       result.value() == expression.value(plan)
     }
   }
 
-  @calculate(lay_out_expression(expression))
+  @value_of_calculation(lay_out_expression(expression))
 }
 
-internal fn Solution.calculate(self, calculation: Calculation) -> Number fails Refusal {
+// This is for an expression that's already been laid out, as a file's goal has.
+internal fn Solution.value_of_calculation(self, calculation: Calculation) -> Number fails Refusal {
   claim every plan: Plan {
     if succeeds and @is_part_of(plan) { result.value() == calculation.value(plan) }
   }
 
-  calculation.amount.sum.evaluate(@work_out(calculation.sheet))
+  calculation.amount.sum.evaluate(@values_of_cells(calculation.sheet))
 }
 
-// Returns the value of each cell.
-internal fn Solution.work_out(self, sheet: Sheet) -> List<Number> fails Refusal {
+internal fn Solution.values_of_cells(self, sheet: Sheet) -> List<Number> fails Refusal {
   claim every plan: Plan {
     if succeeds and @is_part_of(plan) { sheet.values(plan).starts_with(result) }
   }

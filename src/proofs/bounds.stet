@@ -12,7 +12,7 @@ proof fn bounds_add(sum: Linear, at: Int, total: Ratio, limit: Ratio) {
   require 0 <= at < sum.terms.size
 
   spec factor = sum.terms[at].coefficient.value()
-  spec column = sum.terms[at].column
+  spec column = sum.terms[at].index
   spec next = total.plus(factor.times(limit))
   claim every plan: Plan {
     (before, after) = (value_so_far(sum, at, plan), value_so_far(sum, at + 1, plan))
@@ -45,12 +45,12 @@ proof fn steps_add(sum: Linear, at: Int, earlier: Ratio, size: Ratio, common: Ra
 
   claim every plan: Plan {
     if linear.total(sum.terms[..at], plan).is_multiple_of(earlier)
-        and plan.at(term.column).is_multiple_of(size) {
+        and plan.at(term.index).is_multiple_of(size) {
       linear.total(sum.terms[..at + 1], plan).is_multiple_of(common)
     }
   } by {
     before = linear.total(sum.terms[..at], plan)
-    ratio.multiples_scale(term.coefficient.value(), plan.at(term.column), size)
+    ratio.multiples_scale(term.coefficient.value(), plan.at(term.index), size)
     ratio.multiples_chain(term.value(plan), term.coefficient.value().times(size), common)
     ratio.multiples_chain(before, earlier, common)
     ratio.multiples_add(before, term.value(plan), common)

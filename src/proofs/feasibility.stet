@@ -24,7 +24,7 @@ proof fn solution_ignores_later_columns(
     solves(other, plan, columns, rows)
   } by {
     prove every row in rows { row.sum.value(other) == row.sum.value(solved) } by {
-      linear.sum_ignores_later_columns(row.sum, other, solved, columns.size)
+      linear.sum_ignores_later_indexes(row.sum, other, solved, columns.size)
     }
   }
 }
@@ -140,7 +140,7 @@ internal proof fn unit_column_joins(columns: [Column], rows: [Row], row: Row, su
     }
   } by {
     next = start.with_value(columns.size, whole(1))
-    linear.sum_ignores_later_columns(sum, next, start, columns.size)
+    linear.sum_ignores_later_indexes(sum, next, start, columns.size)
     ratio.negation_cancels(whole(1))
   }
 }

@@ -45,7 +45,7 @@ internal proof fn ignores_later_columns(part: Formula, plan: Plan, other: Plan, 
   require part.fits(count), plan.agrees_with(other, count)
   claim part.holds(plan, unknown: true) == part.holds(other, unknown: true)
 
-  if part is :at_most_zero(sum) { linear.sum_ignores_later_columns(sum, plan, other, count) }
+  if part is :at_most_zero(sum) { linear.sum_ignores_later_indexes(sum, plan, other, count) }
   if part is :all_of(inner) | :any_of(inner) {
     prove every each in inner {
       each.holds(plan, unknown: true) == each.holds(other, unknown: true)

@@ -38,7 +38,7 @@ proof fn like_terms_add(before: [Term], term: Term, after: [Term]) {
   spec last = before.size - 1
 
   require before.size > 0 and after.size == before.size and after[..last] == before[..last]
-  require before[last].column == term.column and after[last].column == term.column
+  require before[last].index == term.index and after[last].index == term.index
   require after[last].coefficient.value()
     == before[last].coefficient.value().plus(term.coefficient.value())
 
@@ -48,7 +48,7 @@ proof fn like_terms_add(before: [Term], term: Term, after: [Term]) {
     ratio.times_distributes(
       before[last].coefficient.value(),
       term.coefficient.value(),
-      plan.at(term.column),
+      plan.at(term.index),
     )
     ratio.plus_regroups(total(before[..last], plan), before[last].value(plan), term.value(plan))
   }
@@ -71,7 +71,7 @@ proof fn sums_add(terms: [Term], constant: Number, part: Linear) {
 
 spec fn are_scaled(terms: [Term], scaled: [Term], factor: Ratio) -> Bool {
   scaled.size == terms.size and every at in 0..terms.size {
-    scaled[at].column == terms[at].column
+    scaled[at].index == terms[at].index
       and scaled[at].coefficient.value() == terms[at].coefficient.value().times(factor)
   }
 }
@@ -85,7 +85,7 @@ proof fn total_scales(terms: [Term], scaled: [Term], factor: Ratio, plan: Plan) 
     rest = terms[..terms.size - 1]
     total_scales(rest, scaled[..rest.size], factor, plan)
     ratio.times_distributes(total(rest, plan), last.value(plan), factor)
-    ratio.times_regroups(plan.at(last.column), last.coefficient.value(), factor)
+    ratio.times_regroups(plan.at(last.index), last.coefficient.value(), factor)
   }
 }
 
@@ -116,7 +116,7 @@ internal proof fn total_keeps_order(terms: [Term], plan: Plan, other: Plan) {
   }
 }
 
-internal proof fn sum_ignores_later_columns(sum: Linear, plan: Plan, other: Plan, count: Int) {
+internal proof fn sum_ignores_later_indexes(sum: Linear, plan: Plan, other: Plan, count: Int) {
   require sum.fits(count), plan.agrees_with(other, count)
   claim sum.value(plan) == sum.value(other)
 
@@ -124,7 +124,7 @@ internal proof fn sum_ignores_later_columns(sum: Linear, plan: Plan, other: Plan
   total_keeps_order(sum.terms, other, plan)
 }
 
-internal proof fn greatest_ignores_later_columns(
+internal proof fn greatest_ignores_later_indexes(
   parts: [Linear],
   plan: Plan,
   other: Plan,
@@ -134,7 +134,7 @@ internal proof fn greatest_ignores_later_columns(
   claim greatest_of_sums(parts, plan) == greatest_of_sums(parts, other)
 
   prove every part in parts { part.value(plan) == part.value(other) } by {
-    sum_ignores_later_columns(part, plan, other, count)
+    sum_ignores_later_indexes(part, plan, other, count)
   }
 }
 

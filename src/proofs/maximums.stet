@@ -85,13 +85,13 @@ proof fn noted_sum_improves(sum: Linear, side: Side, repaired: Plan, plan: Plan,
     prove every term in sum.terms { term.value(low).at_most(term.value(high)) } by {
       ratio.order_of_multiples(
         term.coefficient.value(),
-        repaired.at(term.column),
-        plan.at(term.column),
+        repaired.at(term.index),
+        plan.at(term.index),
       )
       ratio.order_of_multiples(
         term.coefficient.value(),
-        plan.at(term.column),
-        repaired.at(term.column),
+        plan.at(term.index),
+        repaired.at(term.index),
       )
     }
 
@@ -134,7 +134,7 @@ proof fn settling_stays_in_bounds(scope: Scope, plan: Plan, column: Size) {
     if other <= column { next.at(other) == greatest_of_sums(helper.arguments, next) }
   } by {
     facts_of_maximum(scope, other)
-    linear.greatest_ignores_later_columns(helper.arguments, plan, next, column)
+    linear.greatest_ignores_later_indexes(helper.arguments, plan, next, column)
   }
 }
 

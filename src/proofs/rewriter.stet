@@ -71,8 +71,8 @@ spec fn is_noted(sum: Linear, side: Side, gains: Gains, maximums: Map<Size, Maxi
 
 spec fn is_term_noted(term: Term, side: Side, gains: Gains, maximums: Map<Size, Maximum>) -> Bool {
   goes_down = whole(0).below(term.coefficient.value()) == (side == :lower)
-  not maximums.has(term.column)
-    or gains.has((term.column, if goes_down { Side.lower } else { Side.upper }))
+  not maximums.has(term.index)
+    or gains.has((term.index, if goes_down { Side.lower } else { Side.upper }))
 }
 
 spec fn has_gains(gains: Gains, earlier: Gains) -> Bool {

@@ -16,7 +16,7 @@ proof fn cell_ignores_later_cells(cell: Cell, at: Int, values: Plan, other: Plan
   claim cell.value(values, plan) == cell.value(other, plan)
 
   if cell is :maximum(arguments) {
-    linear.greatest_ignores_later_columns(arguments, values, other, at)
+    linear.greatest_ignores_later_indexes(arguments, values, other, at)
   }
 
   if cell is :subtotal(terms) {
@@ -47,16 +47,16 @@ spec fn is_taken_from(before: Heap<Term>, taken: Term?, after: Heap<Term>, value
 }
 
 proof fn like_terms_join(rest: Heap<Term>, term: Term, like: Term) {
-  require term.column == like.column
+  require term.index == like.index
   claim every values: Plan {
     total(rest.items(), values).plus(like.value(values)).plus(term.value(values))
       == total(rest.items(), values)
-        .plus(term.coefficient.value().plus(like.coefficient.value()).times(values.at(term.column)))
+        .plus(term.coefficient.value().plus(like.coefficient.value()).times(values.at(term.index)))
   } by {
     ratio.times_distributes(
       term.coefficient.value(),
       like.coefficient.value(),
-      values.at(term.column),
+      values.at(term.index),
     )
     ratio.plus_regroups(total(rest.items(), values), like.value(values), term.value(values))
   }
@@ -78,7 +78,7 @@ proof fn multiple_joins(
   multiple: Term,
   factor: Ratio,
 ) {
-  require multiple.column == term.column
+  require multiple.index == term.index
   require multiple.coefficient.value() == term.coefficient.value().times(factor)
   claim every values: Plan {
     total(start.items(), values)
@@ -87,7 +87,7 @@ proof fn multiple_joins(
       == total(start.items(), values)
         .plus(total(done, values).plus(term.value(values)).times(factor))
   } by {
-    ratio.times_regroups(values.at(term.column), term.coefficient.value(), factor)
+    ratio.times_regroups(values.at(term.index), term.coefficient.value(), factor)
     ratio.times_distributes(total(done, values), term.value(values), factor)
     ratio.plus_regroups(
       total(start.items(), values),

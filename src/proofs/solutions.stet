@@ -37,7 +37,7 @@ proof fn helper_ignores_later_columns(now: Rewriter, column: Size, plan: Plan, o
   claim now.intended_value(column, plan) == now.intended_value(column, other)
 
   if now.scope.maximums.get(column) is some(helper) {
-    linear.greatest_ignores_later_columns(helper.arguments, plan, other, column)
+    linear.greatest_ignores_later_indexes(helper.arguments, plan, other, column)
   }
 
   if now.choices.get(column) is some(option) {
