@@ -1,13 +1,16 @@
-// What the claims suppose about fingerprints. None of this is built.
+// What the claims suppose about SHA-256, and why that's enough to recognize a node. None of this is
+// built.
 
-import ./fingerprint { Fingerprint }
-import ./node { Multiple, Node, Operation, Quantity }
+import sha256
+import ./node { Multiple, Node, Operation, Quantity, greatest_of_first, total_of_first }
+import ./plans { Plan }
+import ./spelling { operation_spelling, terms_match }
 
-// What each fingerprint stands for.
-internal type Legend = SpecMap<Fingerprint, Operation>
+// One input of SHA-256 for each digest.
+internal type Legend = SpecMap<List<u8>, List<u8>>
 
-// Says that no two different operations in the terms have the same fingerprint. Nobody knows
-// of two inputs that SHA-256 confuses, but some exist, so this can't be proved.
+// Says that SHA-256 gives no two different spellings in the terms the same digest. Nobody knows of
+// two inputs that it confuses, but some exist, so this can't be proved.
 internal spec fn terms_have_no_collision(terms: [Multiple]) -> Bool {
   any legend: Legend { terms_follow(terms, legend) }
 }
@@ -21,7 +24,8 @@ internal spec fn quantity_follows(quantity: Quantity, legend: Legend) -> Bool {
 }
 
 internal spec fn node_follows(node: Node, legend: Legend) -> Bool {
-  legend.get(node.fingerprint) == node.operation and operands_follow(node.operation, legend)
+  input = operation_spelling(node.operation)
+  legend.get(sha256.sha256_of(input)) == input and operands_follow(node.operation, legend)
 }
 
 internal spec fn operands_follow(operation: Operation, legend: Legend) -> Bool {
@@ -29,5 +33,46 @@ internal spec fn operands_follow(operation: Operation, legend: Legend) -> Bool {
     :maximum(arguments) => every argument in arguments { terms_follow(argument.terms, legend) }
     :abs(argument) => terms_follow(argument.terms, legend)
     :subtotal(terms) => terms_follow(terms, legend)
+  }
+}
+
+// So unless SHA-256 has a collision, a node can stand for any other that has its fingerprint.
+internal proof fn fingerprint_decides_value(first: Node, second: Node, legend: Legend, plan: Plan) {
+  require node_follows(first, legend), node_follows(second, legend)
+  require first.fingerprint == second.fingerprint
+  claim first.operation.value(plan) == second.operation.value(plan)
+
+  spelling.different_operations_are_spelled_differently(first.operation, second.operation)
+  if first.operation is :maximum(left) and second.operation is :maximum(right) {
+    prove every at, argument in left { argument.value(plan) == right[at].value(plan) } by {
+      matching_terms_agree(argument.terms, right[at].terms, legend, plan)
+    }
+
+    prove every count in 0..=left.size {
+      greatest_of_first(left, count, plan) == greatest_of_first(right, count, plan)
+    }
+  }
+
+  if first.operation is :abs(left) and second.operation is :abs(right) {
+    matching_terms_agree(left.terms, right.terms, legend, plan)
+  }
+
+  if first.operation is :subtotal(left) and second.operation is :subtotal(right) {
+    matching_terms_agree(left, right, legend, plan)
+  }
+}
+
+proof fn matching_terms_agree(first: [Multiple], second: [Multiple], legend: Legend, plan: Plan) {
+  require terms_follow(first, legend), terms_follow(second, legend), terms_match(first, second)
+  claim total_of_first(first, first.size, plan) == total_of_first(second, second.size, plan)
+
+  prove every at, term in first { term.value(plan) == second[at].value(plan) } by {
+    if term.quantity is :node(left) and second[at].quantity is :node(right) {
+      fingerprint_decides_value(left, right, legend, plan)
+    }
+  }
+
+  prove every count in 0..=first.size {
+    total_of_first(first, count, plan) == total_of_first(second, count, plan)
   }
 }

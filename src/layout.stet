@@ -8,6 +8,7 @@ import ./fingerprint { Fingerprint }
 import ./linear { Linear, Term }
 import ./node { Multiple, Node, Operation, Quantity, total_of_first }
 import ./plans { Plan }
+import ./ratio { Ratio }
 import ./refusal { Refusal }
 import ./rule { Constraint, Rule }
 import ./sheet { Amount, Calculation, Cell, Sheet }
@@ -189,6 +190,7 @@ fn Layout.place_node(edit self, node: Node) {
     }
   }
 
+  proof fingerprint_stands_for_value(node)
   @node_cells[node.fingerprint] = @sheet.add(@cell(node.operation))
 }
 

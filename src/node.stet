@@ -4,11 +4,13 @@
 // it could double at every step. Instead a maximum, an absolute value or a long sum is a *node*,
 // and each expression that uses it only points to it.
 
+import sha256
 import ./expr { Expr }
 import ./fingerprint { Fingerprint, fingerprint_of }
 import ./number { Number }
 import ./plans { Plan }
 import ./ratio { Ratio, whole }
+import ./spelling { operation_spelling }
 import ./variables { Variable }
 
 internal data Multiple { coefficient: Number, quantity: Quantity }
@@ -26,6 +28,7 @@ internal type Node {
   cost_to_compare: Size,
   internal readonly operation: Operation,
 }
+  claim @fingerprint[..] == sha256.sha256_of(operation_spelling(@operation))
 
 internal fn node_for(take operation: Operation) -> Quantity {
   claim every plan: Plan { result.value(plan) == operation.value(plan) }

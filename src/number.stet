@@ -9,7 +9,7 @@ import ./ratio { Ratio, over, whole }
 part proofs/number
 
 // The value is digits / 10^places. A fraction never ends in a zero, so `==` compares values.
-internal type Number { digits: Integer, places: Size }
+internal type Number { internal readonly digits: Integer, internal readonly places: Size }
 
 internal spec fn Number.value(self) -> Ratio {
   opaque

@@ -2,7 +2,7 @@
 
 part of layout
 
-// A planner's plan, with a value for each cell and a meaning for each fingerprint.
+// A planner's plan, with a value for each cell and a spelling for each fingerprint.
 spec data Reading { plan: Plan, values: Plan, legend: Legend }
 
 spec fn Layout.is_worked_out(self, reading: Reading) -> Bool {
@@ -17,8 +17,35 @@ spec fn Layout.is_faithful(self, reading: Reading) -> Bool {
     reading.values.at(cell) == reading.plan.at(variable.position)
   })
     and every fingerprint, cell in @node_cells {
-      reading.legend.get(fingerprint)?.value(reading.plan) == reading.values.at(cell)
+      stands_for(fingerprint, reading.values.at(cell), reading)
     }
+}
+
+// Says that each node with this fingerprint has this value.
+spec fn stands_for(fingerprint: Fingerprint, value: Ratio, reading: Reading) -> Bool {
+  opaque
+
+  every node: Node {
+    if node.fingerprint == fingerprint and node_follows(node, reading.legend) {
+      node.operation.value(reading.plan) == value
+    }
+  }
+}
+
+proof fn fingerprint_stands_for_value(node: Node) {
+  claim every reading: Reading {
+    if node_follows(node, reading.legend) {
+      stands_for(node.fingerprint, node.operation.value(reading.plan), reading)
+    }
+  } by {
+    prove every other: Node {
+      if other.fingerprint == node.fingerprint and node_follows(other, reading.legend) {
+        other.operation.value(reading.plan) == node.operation.value(reading.plan)
+      }
+    } by {
+      collisions.fingerprint_decides_value(other, node, reading.legend, reading.plan)
+    }
+  }
 }
 
 // Says that the earlier layout was faithful, and that the cells since then are worked out too.
