@@ -4,6 +4,7 @@ import lpmodel {
   Condition, Expr, Family, LpFile, Model, Report, all_of, any_of, constant, continuous, integer,
   maximum, minimum,
 }
+import ./timing { within_ten_seconds }
 
 data Hours { model: Model, x: Family<Int>, keys: List<Int> }
 
@@ -16,13 +17,6 @@ fn Hours.new(count: Size) -> Hours {
 
 fn Hours.check_all_at(self, value: Int, file: LpFile) -> Report {
   file.check(file.plan(@keys.map(hour => (@x.at(hour), value))))
-}
-
-fn within_ten_seconds<E>(work: fn() fails E) {
-  start = Clock.monotonic()
-  work()
-  elapsed = Clock.monotonic() - start
-  if elapsed >= 10s { panic("a model took {elapsed}") }
 }
 
 fn carry_a_backlog(count: Size) {
@@ -112,7 +106,7 @@ fn main() {
     }
   }
 
-  within_ten_seconds(() => carry_a_backlog(105_120))
-  within_ten_seconds(() => carry_a_backlog(131_400))
-  within_ten_seconds(() => extend_a_constraint(500_000))
+  within_ten_seconds("a backlog of 12 years", () => carry_a_backlog(105_120))
+  within_ten_seconds("a backlog of 15 years", () => carry_a_backlog(131_400))
+  within_ten_seconds("extending a constraint", () => extend_a_constraint(500_000))
 }

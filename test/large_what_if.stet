@@ -2,6 +2,7 @@
 // or copied the model, or even the constraints that use its variable.
 
 import lpmodel { Model, binary, continuous, sum }
+import ./timing { within_ten_seconds }
 
 fn fix_half_of_a_family() {
   keys = List.filled_by(20_000, at => at + 1)
@@ -35,10 +36,6 @@ fn widen_all_of_one_constraint() {
 }
 
 fn main() {
-  start = Clock.monotonic()
-  fix_half_of_a_family()
-  elapsed = Clock.monotonic() - start
-  if elapsed >= 10s { panic("fixing half of a family took {elapsed}") }
-
+  within_ten_seconds("fixing half of a family", () => fix_half_of_a_family())
   widen_all_of_one_constraint()
 }

@@ -4,7 +4,7 @@ import lpmodel { Finding, Model }
 import ./dice { Dice, Numbers }
 import ./fraction { Fraction }
 import ./judge { Judge }
-import ./rules { Amount, Name, Plan, Range, Relation, Rule, exact }
+import ./rules { Amount, Name, Plan, Range, Relation, Rule, declare_all, exact }
 
 fn is_below(left: Fraction, right: Fraction) -> Bool { left.compare(right) < 0 }
 fn distance(left: Fraction, right: Fraction) -> Fraction { left.minus(right).abs() }
@@ -156,7 +156,7 @@ type Outcome = allowed | tolerated | out_of_domain | broke_a_rule
 fn run_trial(seed: u64, numbers: Numbers) -> List<Outcome> {
   var dice = Dice(seed, numbers), model = Model(), rules = List<(Text, Rule)>()
   ranges = dice.ranges()
-  variables = Name.all.map(name => ranges[Int(name)].declare(name.name, edit model))
+  variables = declare_all(ranges, edit model)
   for _ in 0..dice.roll(1, 4) {
     (title, rule) = ("rule {dice.roll(1, 2)}", dice.rule(dice.roll(0, 3)))
     model.add(title, rule.stated(variables)) catch _ { continue }

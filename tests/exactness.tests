@@ -6,7 +6,7 @@ import ./dice { Dice, Numbers }
 import ./fraction { Fraction }
 import ./judge { Judge }
 import ./needs { goal_needs, is_fair, rule_needs }
-import ./rules { Amount, Name, Range, Rule, is_in_range }
+import ./rules { Amount, Name, Range, Rule, declare_all, is_in_range }
 
 // A trial says most if its rules allow some of the plans that are in range, and not others.
 type Trial = refused | one_sided | telling
@@ -14,7 +14,7 @@ type Trial = refused | one_sided | telling
 fn run_trial(seed: u64, numbers: Numbers) -> Trial {
   var dice = Dice(seed, numbers), model = Model()
   ranges = dice.ranges()
-  variables = Name.all.map(name => ranges[Int(name)].declare(name.name, edit model))
+  variables = declare_all(ranges, edit model)
   var rules = List<Rule>()
   wanted = dice.roll(1, 2)
   for _ in 0..10 {
@@ -84,7 +84,7 @@ fn better_than(value: Fraction, is_cost: Bool) -> Fraction {
 fn run_objective_trial(seed: u64, numbers: Numbers) -> Bool {
   var dice = Dice(seed, numbers), model = Model()
   ranges = dice.ranges()
-  variables = Name.all.map(name => ranges[Int(name)].declare(name.name, edit model))
+  variables = declare_all(ranges, edit model)
   amount = dice.amount(3)
   is_cost = dice.roll(0, 1) == 0
   file = Judge(text_with_goal(model, amount, variables, is_cost, ranges) else return false)
@@ -124,7 +124,7 @@ fn add_feasible_rule(
 fn run_whole_trial(seed: u64, numbers: Numbers) -> Bool {
   var dice = Dice(seed, numbers), model = Model()
   ranges = dice.ranges()
-  variables = Name.all.map(name => ranges[Int(name)].declare(name.name, edit model))
+  variables = declare_all(ranges, edit model)
   first = add_feasible_rule(edit dice, variables, ranges, edit model)
 
   var late_variables = copy variables

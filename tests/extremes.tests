@@ -2,7 +2,7 @@
 
 import lpmodel { Goal, Model, binary, constant, continuous, maximum }
 import ./dice { Dice }
-import ./rules { Name, Range, Statement }
+import ./rules { Range, Statement, declare_all }
 
 // This knows the format's limits, and nothing about where the package puts its numbers.
 fn expect_readable(text: Str) {
@@ -32,7 +32,7 @@ fn expect_wide_bounds_do_no_harm(seed: u64) {
 
 fn text_of(statement: Statement, ranges: [Range]) -> Text {
   var model = Model()
-  variables = Name.all.map(name => ranges[Int(name)].declare(name.name, edit model))
+  variables = declare_all(ranges, edit model)
   statement.written(variables, model)
 }
 

@@ -4,7 +4,7 @@ import lpmodel { Expr, Model, Refusal, Side, continuous, infinity, integer }
 import ./dice { Dice }
 import ./helpers { rows_in }
 import ./needs { Need, goal_needs, rule_needs }
-import ./rules { Name, Range, Statement }
+import ./rules { Name, Range, Statement, declare_all }
 
 fn Statement.needs(self) -> List<Need> {
   match self {
@@ -88,7 +88,7 @@ fn declared(name: Str) -> Name { Name.from_name(name) else panic("{name} wasn't 
 fn run_trial(seed: u64) -> Refusal? {
   var dice = Dice(seed, :halves), model = Model()
   ranges = dice.ranges()
-  variables = Name.all.map(name => ranges[Int(name)].declare(name.name, edit model))
+  variables = declare_all(ranges, edit model)
   statement = dice.statement()
 
   _ = statement.written(variables, model) catch refusal {

@@ -133,3 +133,8 @@ pub fn Range.declare(self, name: Str, edit model: Model) -> Expr {
   upper = @upper else infinity
   model.variable(name, if @is_whole { integer(lower, upper) } else { continuous(lower, upper) })
 }
+
+// Declares a variable for each name, with the range that stands in its place.
+pub fn declare_all(ranges: [Range], edit model: Model) -> List<Expr> {
+  Name.all.map(name => ranges[Int(name)].declare(name.name, edit model))
+}

@@ -3,7 +3,7 @@
 import lpmodel { Expr, Model, constant, continuous, infinity, sum }
 import ./dice { Dice, Numbers }
 import ./helpers { cheaply, counting_to, misses, rows_of }
-import ./rules { Name, Statement }
+import ./rules { Statement, declare_all }
 
 test "two long totals that differ only in their last term are told apart" {
   keys = counting_to(34)
@@ -83,7 +83,7 @@ test "a long total that comes to one variable gives the same text and values as 
 ) {
   var dice = Dice(seed, numbers), model = Model()
   ranges = dice.ranges()
-  plain = Name.all.map(name => ranges[Int(name)].declare(name.name, edit model))
+  plain = declare_all(ranges, edit model)
   filler = model.variables("filler", counting_to(70), continuous(-infinity, infinity))
   padded = plain.map(variable => {
     keys = counting_to(dice.roll(0, 70))
