@@ -1,4 +1,4 @@
-import lpmodel { Model, Refusal, Solution, binary }
+import lpmodel { Model, Refusal, Solution, binary, continuous }
 import ./shop { Shop, closed_shop_answer, optimal_answer, stopped_answer }
 
 fn plain(text: Str) -> Solution { Shop().file.read_text(text, :plain) }
@@ -58,6 +58,18 @@ test "any finite float reads back from its text, and no other is read" (value: F
   } else {
     expect open_from("{value}") fails :bad_line(4, :not_finite(_))
   }
+}
+
+test "a value in a solver's text is the nearest float, even with a tolerance of 0" {
+  var model = Model()
+  x = model.variable("x", continuous(0, 1))
+  model.add("cap", x.at_most(0.1))
+  file = model.to_lp()
+
+  (text, value) = each(("x 0.10000000000000001", 0.1), ("x 1e-999", 0.0))
+  solution = file.read_text(text, :plain)
+  expect solution.value(x) == value
+  expect file.check(solution, tolerance: 0).findings.is_empty()
 }
 
 fn cbc(text: Str) -> Solution { Shop().file.read_text(text, :cbc) }

@@ -1,7 +1,7 @@
 import lpmodel {
   Condition, Expr, Finding, Model, Report, all_of, any_of, binary, continuous, integer, maximum,
 }
-import ./helpers { misses }
+import ./excerpts { misses }
 import ./shop { Shop, closed_shop_answer, optimal_answer, stopped_answer }
 
 fn values_in(finding: Finding) -> List<(Text, F64)> {

@@ -1,7 +1,5 @@
-import lpmodel {
-  Domain, Finding, Model, Refusal, VariableValue, binary, continuous, infinity, integer,
-}
-import ./shop { Shop, closed_shop_answer, optimal_answer }
+import lpmodel { Domain, Model, binary, continuous, infinity, integer }
+import ./shop { Shop, closed_shop_answer }
 
 // Returns the cleaned value, and its miss if it's reported.
 fn cleaned(domain: Domain, value: F64, tolerance: F64 = 0.00001) -> (F64, F64?) {
@@ -51,38 +49,3 @@ test "there's a goal's value only if there's a goal" {
   file = model.to_lp(:minimize(x.times(-10)))
   expect file.check(file.plan([(x, 1e308)])).goal_value == -infinity
 }
-
-test "a finding has a variable's name and key as I wrote them" {
-  var model = Model()
-  stock = model.variables("end stock", ["New York"], continuous(0, 10))
-  file = model.to_lp()
-  found = VariableValue {
-    name: "end stock",
-    key: "New York",
-    label: "end stock(New York)",
-    value: 12.0,
-  }
-
-  expect file.check(file.plan([(stock.at("New York"), 12)])).findings
-    == [Finding.variable(found, 2.0)]
-}
-
-test "a tolerance is at least 0 and below 0.5" {
-  file = Shop().file
-  solution = file.read_text(optimal_answer, :cbc)
-  expect file.check(solution, each(0.5, -0.1, -5e-324, infinity, 0.0 / 0.0)) fails :bad_tolerance(_)
-  expect file.check(solution, each(-0.0, 0.49999999999999994)) succeeds
-  expect file.check(solution, tolerance: 0) succeeds
-}
-
-test "another file's plan has to have just this file's variables" {
-  var model = Model()
-  x = model.variable("x", binary)
-  earlier = model.to_lp()
-  y = model.variable("y", binary)
-  later = model.to_lp()
-  expect later.check(earlier.plan([(x, 1)])) fails :missing_from_plan("y")
-  expect earlier.check(later.plan([(x, 1), (y, 1)])) fails :unknown_variable("y")
-}
-
-expect "{Refusal.bad_tolerance("0.7")}" == "a tolerance has to be at least 0 and below 0.5, not 0.7"

@@ -1,6 +1,6 @@
 import lpmodel { Model, all_of, any_of, binary, continuous, infinity }
+import ./excerpts { rows_of }
 import ./fraction { Fraction }
-import ./helpers { rows_of }
 import ./judge { Judge }
 
 test "a choice of two gets one binary helper, and constants from the bounds" {

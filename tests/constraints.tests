@@ -1,5 +1,5 @@
 import lpmodel { Model, constant, continuous, infinity, sum }
-import ./helpers { rows_of }
+import ./excerpts { rows_of }
 
 test "a linear constraint is one row, with its variables on the left, and needs no bounds" {
   var model = Model()

@@ -1,7 +1,22 @@
-import lpmodel { Model, Report, binary, continuous, infinity, sum }
+import lpmodel { Finding, Model, Report, VariableValue, binary, continuous, infinity, sum }
 import ./shop { Shop, closed_shop_answer }
 
 fn lines(report: Report) -> List<Text> { report.findings.map(finding => "{finding}") }
+
+test "a finding has a variable's name and key as I wrote them" {
+  var model = Model()
+  stock = model.variables("end stock", ["New York"], continuous(0, 10))
+  file = model.to_lp()
+  found = VariableValue {
+    name: "end stock",
+    key: "New York",
+    label: "end stock(New York)",
+    value: 12.0,
+  }
+
+  expect file.check(file.plan([(stock.at("New York"), 12)])).findings
+    == [Finding.variable(found, 2.0)]
+}
 
 test "a finding prints with its miss and its variables" {
   file = Shop().file

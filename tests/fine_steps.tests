@@ -2,7 +2,7 @@ import lpmodel {
   Condition, Expr, Model, Refusal, all_of, any_of, binary, constant, infinity, integer, maximum,
   minimum,
 }
-import ./helpers { rows_of }
+import ./excerpts { rows_of }
 
 data Workshop { model: Model, chairs: Expr, desks: Expr, n: Expr, hours: Expr, overtime: Expr }
 

@@ -3,7 +3,7 @@
 
 import lpmodel { Condition, Expr, Model, binary, constant, integer, maximum, minimum }
 import random
-import ./helpers { rows_of }
+import ./excerpts { rows_of }
 
 type Shape = sum | maximum | minimum | abs
 type Relation = below | above | unequal_to

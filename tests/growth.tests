@@ -2,7 +2,7 @@
 
 import lpmodel { Condition, Expr, Model, all_of, any_of, binary, continuous, maximum, minimum }
 import tasks
-import ./helpers { cheaply, counting_to }
+import ./scale { cheaply, counting_to }
 
 const modest = tasks.Limits { memory: 32 << 20 }
 

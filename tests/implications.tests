@@ -1,5 +1,5 @@
 import lpmodel { Model, Refusal, any_of, binary, continuous, infinity, integer }
-import ./helpers { rows_of }
+import ./excerpts { rows_of }
 
 test "an if-then with a binary on either side is the textbook row" {
   var model = Model()

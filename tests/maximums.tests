@@ -1,5 +1,5 @@
 import lpmodel { Model, binary, constant, continuous, infinity, integer, maximum, minimum }
-import ./helpers { rows_of }
+import ./excerpts { rows_of }
 
 test "a limit on an absolute value needs no bounds or binaries, and equal ones are collected" {
   var model = Model()

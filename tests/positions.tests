@@ -1,8 +1,8 @@
 // Carries variables and plans between models that declare the same variables.
 
-import lpmodel { Expr, LpFile, Model, constant, continuous, integer, maximum }
+import lpmodel { Expr, LpFile, Model, binary, constant, continuous, integer, maximum }
 import ./dice { Dice }
-import ./helpers { misses }
+import ./excerpts { misses }
 import ./rules { Name }
 
 // Returns the file and its second variable. Overtime only needs a helper if the top is above 40.
@@ -30,6 +30,16 @@ test "a model with another variable in that position refuses the plan" {
   (file, _) = week(each(40, 60), "crews")
   (other, _) = week(each(40, 60), "trucks")
   expect other.check(file.read_text("hours 40\ncrews 1", :plain)) fails :unknown_variable("crews")
+}
+
+test "another file's plan has to have just this file's variables" {
+  var model = Model()
+  x = model.variable("x", binary)
+  earlier = model.to_lp()
+  y = model.variable("y", binary)
+  later = model.to_lp()
+  expect later.check(earlier.plan([(x, 1)])) fails :missing_from_plan("y")
+  expect earlier.check(later.plan([(x, 1), (y, 1)])) fails :unknown_variable("y")
 }
 
 // Returns the file, and its variable for the key A+.

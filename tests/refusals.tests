@@ -2,7 +2,7 @@
 
 import lpmodel { Expr, Model, Refusal, Side, continuous, infinity, integer }
 import ./dice { Dice }
-import ./helpers { rows_in }
+import ./excerpts { rows_in }
 import ./needs { Need, goal_needs, rule_needs }
 import ./rules { Name, Range, Statement, declare_all }
 

@@ -1,7 +1,8 @@
 // Uses expressions again and again. Written out in full, most of these would fill any memory.
 
 import lpmodel { Expr, Model, all_of, constant, continuous, maximum, minimum }
-import ./helpers { cheaply, counting_to, misses }
+import ./excerpts { misses }
+import ./scale { cheaply, counting_to }
 
 test "a year of selling what I have and keeping the rest" {
   cheaply(() => {

@@ -1,4 +1,5 @@
-import lpmodel { Expr, LpFile, Model, Report, Solution, binary, continuous, infinity }
+import lpmodel { Expr, LpFile, Model, Refusal, Report, Solution, binary, continuous, infinity }
+import ./shop { Shop, optimal_answer }
 
 // A model with one binary and no constraint, and my own plan for it.
 data Door { open: Expr, file: LpFile, plan: Solution }
@@ -39,22 +40,23 @@ test "a tolerance stands for the decimal that it prints as" {
     == (0.7, ["variable open = 0.7 misses its allowed values by 0.3"])
 }
 
-test "a bad tolerance is refused as it prints, even for a plan that's allowed" {
-  door = Door(1.0)
-  expect door.file.check(door.plan, tolerance: 0.5) fails :bad_tolerance("0.5")
-  expect door.file.check(door.plan, tolerance: -0.1) fails :bad_tolerance("-0.1")
-  expect door.file.check(door.plan, tolerance: 1) fails :bad_tolerance("1")
-  expect door.file.check(door.plan, tolerance: infinity) fails :bad_tolerance("Infinity")
+test "a tolerance can be anything from 0 to just below 0.5" {
+  file = Shop().file
+  solution = file.read_text(optimal_answer, :cbc)
+  expect file.check(solution, each(0.0, -0.0, 0.49999999999999994)) succeeds
 }
 
-test "a value in a solver's text is the nearest float, even with a tolerance of 0" {
-  var model = Model()
-  x = model.variable("x", continuous(0, 1))
-  model.add("cap", x.at_most(0.1))
-  file = model.to_lp()
-
-  (text, value) = each(("x 0.10000000000000001", 0.1), ("x 1e-999", 0.0))
-  solution = file.read_text(text, :plain)
-  expect solution.value(x) == value
-  expect file.check(solution, tolerance: 0).findings.is_empty()
+test "a bad tolerance is refused as it prints, whether or not the plan is allowed" {
+  (tolerance, printed) = each(
+    (0.5, "0.5"),
+    (-0.1, "-0.1"),
+    (-5e-324, "-5e-324"),
+    (1.0, "1"),
+    (infinity, "Infinity"),
+    (0.0 / 0.0, "NaN"),
+  )
+  door = Door(each(1.0, 0.9999999))
+  expect door.file.check(door.plan, tolerance) fails :bad_tolerance(given) and given == printed
 }
+
+expect "{Refusal.bad_tolerance("0.7")}" == "a tolerance has to be at least 0 and below 0.5, not 0.7"

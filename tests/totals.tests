@@ -2,8 +2,9 @@
 
 import lpmodel { Expr, Model, constant, continuous, infinity, sum }
 import ./dice { Dice, Numbers }
-import ./helpers { cheaply, counting_to, misses, rows_of }
+import ./excerpts { misses, rows_of }
 import ./rules { Statement, declare_all }
+import ./scale { cheaply, counting_to }
 
 test "two long totals that differ only in their last term are told apart" {
   keys = counting_to(34)

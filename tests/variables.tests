@@ -1,5 +1,5 @@
 import lpmodel { Expr, Model, binary, constant, continuous, infinity, integer, sum }
-import ./helpers { rows_of }
+import ./excerpts { rows_of }
 
 type Shift = early | late
 type Usd = Decimal(2)

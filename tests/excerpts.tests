@@ -1,5 +1,6 @@
+// Picks out the parts of a file or a report that tests compare.
+
 import lpmodel { Goal, Model, Report }
-import tasks
 
 // Returns the rows of a model's file, one on each line.
 pub fn rows_of(model: Model, goal: Goal = :any_feasible) -> Text { rows_in(model.to_lp(goal).text) }
@@ -24,11 +25,4 @@ pub fn misses(report: Report) -> List<(Text, F64)> {
     :variable(variable, miss) => (variable.label, miss)
     :constraint(name, number, miss, _) => ("{name} {number}", miss)
   })
-}
-
-pub fn counting_to(last: Size) -> List<Int> { List.filled_by(last, at => at + 1) }
-
-// Fails if the work takes 10 seconds or 500 MB.
-pub fn cheaply<E: Copy>(work: fn() fails E) {
-  tasks.isolated(limits: tasks.Limits { cpu: :total(10s), memory: 500_000_000 }, () => work())
 }

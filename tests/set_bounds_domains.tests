@@ -1,9 +1,9 @@
-// Gives new bounds to the variables of a model that has no helpers.
+// What `set_bounds` does to a variable's own domain, and which calls it refuses.
 
 import lpmodel {
   Expr, Family, LpFile, Model, Refusal, Report, binary, constant, continuous, infinity, integer,
 }
-import ./helpers { misses }
+import ./excerpts { misses }
 
 type Usd = Decimal(2)
 
@@ -142,6 +142,16 @@ test "another model's variable with the same name and position stands for this m
   model.set_bounds(other.variable("trucks", continuous(0, 50)), 0.5, 10.5)
   expect model.to_lp().text.contains("\n 1 <= trucks <= 10\n")
   expect model.to_lp().text.contains("\nGenerals\n trucks\n")
+}
+
+test "a helper can't be given bounds through another model's variable" {
+  var model = Model(), other = Model()
+  model.add("load", model.variable("x", continuous(-5, 5)).abs().at_most(4))
+  _ = other.variable("x", binary)
+
+  like_helper = other.variable("load.max", binary)
+  expect model.set_bounds(like_helper, 0, 1) fails :unknown_variable("load.max")
+  expect model.set_bounds(other.variable("later", binary), 0, 1) fails :unknown_variable("later")
 }
 
 test "a copy of a model has bounds of its own" {

@@ -3,7 +3,7 @@
 
 import lpmodel { Expr, Goal, LpFile, Model, Refusal, Solution, infinity }
 import ./dice { Dice, Numbers }
-import ./helpers { rows_in }
+import ./excerpts { rows_in }
 import ./judge { Judge }
 import ./needs { is_fair, rule_needs }
 import ./rules { Name, Range, Rule, exact, is_in_range }

@@ -1,7 +1,7 @@
-// Changes the bounds that a constraint's rows and helpers were derived from.
+// What `set_bounds` does to the rows and helpers that were derived from the old bounds.
 
 import lpmodel { Model, binary, continuous, infinity, integer }
-import ./helpers { misses, rows_of }
+import ./excerpts { misses, rows_of }
 
 test "a constant that came from a bound follows that bound" {
   var model = Model()
@@ -104,14 +104,4 @@ test "a later constraint's helper takes the name of one that new bounds made nee
   expect file.meanings.count((_, meaning) => meaning is :helper(_)) == 1
   expect file.text.contains("\n 0 <= gap.max <= 3\n")
   expect misses(file.check(file.plan([(x, 5.0), (y, -2.5)]))) == [("gap 1", 1.0), ("gap 2", 0.5)]
-}
-
-test "a helper can't be given bounds through another model's variable" {
-  var model = Model(), other = Model()
-  model.add("load", model.variable("x", continuous(-5, 5)).abs().at_most(4))
-  _ = other.variable("x", binary)
-
-  like_helper = other.variable("load.max", binary)
-  expect model.set_bounds(like_helper, 0, 1) fails :unknown_variable("load.max")
-  expect model.set_bounds(other.variable("later", binary), 0, 1) fails :unknown_variable("later")
 }
