@@ -32,7 +32,7 @@ test "a bad line is refused by its number" {
   )
 }
 
-test "a helper's line is held to the same rules" {
+test "a helper's line is refused for a bad value or a repeated name" {
   expect plain(closed_shop_answer.replace("999", "nan")) fails :bad_line(5, :not_finite("nan"))
   expect plain(closed_shop_answer + "\nbalance.max 1") fails :bad_line(6, :repeated("balance.max"))
 }

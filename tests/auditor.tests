@@ -198,7 +198,7 @@ test "a report is the same as the auditor's" (seed: u64, numbers: Numbers) {
   _ = run_trial(seed, numbers)
 }
 
-test "the same holds for a thousand fixed seeds, with many outcomes of each kind" {
+test "reports match the auditor's for a thousand fixed seeds, with many outcomes of each kind" {
   set_time_limit(120s)
   numbers = each(Numbers.all)
   outcomes = List.filled_by(1000, seed => u64(seed)).flat_map(seed => run_trial(seed, numbers))

@@ -48,7 +48,7 @@ test "a file allows exactly the plans that obey its rules" (seed: u64, numbers: 
   _ = run_trial(seed, numbers)
 }
 
-test "the same holds for a thousand fixed seeds, and many of those trials are telling" {
+test "files allow just their rules' plans for a thousand fixed seeds, many of them telling" {
   set_time_limit(120s)
   numbers = each(Numbers.all)
   trials = List.filled_by(1000, seed => run_trial(u64(seed), numbers))
@@ -164,4 +164,9 @@ test "rules and a goal in one file keep their plans and its value" {
   expect telling.count(was_telling => was_telling) > 50
 }
 
-test "they do so for any seed" (seed: u64, numbers: Numbers) { _ = run_whole_trial(seed, numbers) }
+test "rules and a goal in one file keep their plans and its value, for any seed" (
+  seed: u64,
+  numbers: Numbers,
+) {
+  _ = run_whole_trial(seed, numbers)
+}

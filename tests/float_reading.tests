@@ -218,7 +218,7 @@ test "a strict comparison that's accepted means the same to a solver" (seed: u64
   _ = run_trial(seed)
 }
 
-test "the same holds for two thousand fixed seeds, and many of those rules are accepted" {
+test "of two thousand fixed strict comparisons, many are accepted and mean the same to a solver" {
   set_time_limit(120s)
   accepted = List.filled_by(2000, seed => run_trial(u64(seed)))
   expect accepted.count(was_accepted => was_accepted) > 800

@@ -76,7 +76,7 @@ fn Link.applied(self, take so_far: Condition, take next: Condition) -> Condition
   }
 }
 
-test "so is extending a condition" {
+test "extending a condition is cheap even if I keep every earlier version" {
   set_time_limit(120s)
   link = each(Link.all)
   cheaply(() => {

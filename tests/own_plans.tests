@@ -49,7 +49,7 @@ test "an Int keeps digits that a float would lose" {
   expect plan.value(n.minus(9_007_199_254_740_992)) == 1.0
 }
 
-test "a value has to be finite" {
+test "a value in my own plan has to be finite" {
   var model = Model()
   n = model.variable("n", integer(0, infinity))
   expect model.to_lp().plan([(n, each(infinity, 0.0 / 0.0))]) fails :not_finite(_)

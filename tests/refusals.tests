@@ -110,7 +110,7 @@ test "the fault that's named is refused by itself, and once it's mended the rows
   _ = run_trial(seed)
 }
 
-test "the same holds for five thousand fixed seeds, with many refusals of each kind" {
+test "the named fault matters for five thousand fixed seeds, with many refusals of each kind" {
   set_time_limit(120s)
   refusals = List.filled_by(5000, seed => run_trial(u64(seed)))
   expect refusals.count(refusal => refusal is some(:missing_bound(_, _, _))) > 150

@@ -68,7 +68,7 @@ test "an integer's new bounds are rounded inward" {
   expect misses(plant.check(file, [0, 0, 1, 0])) == [("crews", 1.0)]
 }
 
-test "a binary counts as an integer" {
+test "a binary that's given new bounds counts as an integer" {
   var plant = Plant()
   plant.model.set_bounds(plant.rush, 1, 1)
   file = plant.file()

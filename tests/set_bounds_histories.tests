@@ -89,7 +89,7 @@ test "new bounds give the text or the refusal that building the model again woul
   _ = run_rebuilding_trial(seed, numbers)
 }
 
-test "they do so for a thousand fixed seeds, with many effects of each kind" {
+test "new bounds match a rebuilt model for a thousand fixed seeds, with many effects of each kind" {
   set_time_limit(120s)
   numbers = each(Numbers.all)
   seeds = List.filled_by(1000, seed => u64(seed))
@@ -142,7 +142,7 @@ test "each file allows just the plans of the bounds and the rules of its time" (
   _ = run_judged_trial(seed, numbers)
 }
 
-test "the same holds for a thousand fixed seeds, where many plans are allowed and many aren't" {
+test "files keep to the bounds of their time for a thousand fixed seeds, with many plans each way" {
   set_time_limit(120s)
   numbers = each(Numbers.all)
   seeds = List.filled_by(1000, seed => u64(seed))
