@@ -28,6 +28,9 @@ internal fn Checker.check_variables(self, given: Solution) fails Refusal {
     }
   }
 
+  // Each of those has a position of its own, so one can only be missing if there are too few.
+  if given.numbers.size == @declarations.size { return }
+
   for declaration in @declarations {
     if not given.numbers.has(declaration.variable) {
       fail :missing_from_plan(declaration.variable.label)
@@ -76,7 +79,7 @@ fn Checker.clean(self, given: Solution, tolerance: Number) -> (Solution, List<Fi
     proof ratio.sign_of_distance(value.value(), nearest.value())
     if tolerance.is_below(distance) {
       findings.push(:variable(described(declaration, value), reported(distance)))
-    } else {
+    } else if not distance.is_zero() {
       cleaned.numbers[declaration.variable] = nearest
     }
   }

@@ -14,7 +14,7 @@ internal type Column =
 // A variable that's added to rewrite a constraint or a goal.
 internal data Helper { label: Text, constraint: Text, domain: Domain }
 
-internal fn Column.declaration(self) -> Declaration? {
+spec fn Column.declaration(self) -> Declaration? {
   if self is :declared(declaration) { declaration } else { none }
 }
 
@@ -52,6 +52,17 @@ internal spec fn declarations_in(columns: [Column]) -> [Declaration] {
   columns.filter_map(column => column.declaration())
 }
 
+// Says that no two declared variables have the same position.
+internal spec fn have_own_positions(columns: [Column]) -> Bool {
+  every at, column in columns {
+    every other_at, other in columns {
+      if column is :declared(first) and other is :declared(second) and at != other_at {
+        first.variable.position != second.variable.position
+      }
+    }
+  }
+}
+
 // Says that both have the same declared variables, whatever their helpers are.
 internal spec fn have_same_variables(columns: [Column], others: [Column]) -> Bool {
   (every column in columns { column is not :declared(_) or others.has(column) })
@@ -81,6 +92,7 @@ internal fn ColumnTable.declare(edit self, take declarations: List<Declaration>)
   proved require every at, each in declarations { each.variable.position == @variable_count() + at }
   claim @all == old @all + declarations.map(each => Column.declared(each))
 
+  @all.reserve(declarations.size)
   for declaration in take declarations {
     @by_position.push(@all.size)
     @all.push(:declared(declaration))
@@ -103,8 +115,10 @@ internal fn ColumnTable.find(self, variable: Variable) -> Size {
 }
 
 internal fn ColumnTable.set_domain(edit self, at: Size, take domain: Domain) {
-  declaration = @all[at].declaration() else panic("only a variable is given a new domain")
-  @all[at] = :declared(Declaration { ..declaration, domain })
+  match edit @all[at] {
+    :declared(declaration) => declaration.domain = domain
+    :helper(_) | :constant => panic("only a variable is given a new domain")
+  }
 }
 
 internal fn ColumnTable.without_helpers(self) -> ColumnTable {
@@ -115,4 +129,12 @@ internal fn ColumnTable.without_helpers(self) -> ColumnTable {
     all: @by_position.map(at => @all[at]),
     by_position: List.filled_by(@variable_count(), position => position),
   }
+}
+
+internal fn ColumnTable.followed_by(take self, take helpers: List<Column>) -> List<Column> {
+  claim result == @all + helpers
+
+  var all = take @all
+  all.append(helpers)
+  all
 }

@@ -3,7 +3,7 @@
 import ./allowed { obeys }
 import ./answer { AnswerForm, parse_cbc, parse_plain }
 import ./checker { Checker }
-import ./columns { Column, declarations_in }
+import ./columns { Column, declarations_in, have_own_positions }
 import ./expr { Expr }
 import ./lp_text { write_program }
 import ./meaning { Meaning }
@@ -38,16 +38,6 @@ spec fn has_one_name_each(variables: Map<Text, Variable>) -> Bool {
   every name, variable in variables {
     every other_name, other in variables {
       name == other_name or variable.position != other.position
-    }
-  }
-}
-
-spec fn have_own_positions(columns: [Column]) -> Bool {
-  every at, column in columns {
-    every other_at, other in columns {
-      if column is :declared(first) and other is :declared(second) and at != other_at {
-        first.variable.position != second.variable.position
-      }
     }
   }
 }
@@ -89,6 +79,7 @@ internal fn LpFile.new(
   meanings[written.objective_name] = :objective
   variables_by_name = index_by_name(program.columns, written.column_names)
   var declarations = List<Declaration>()
+  declarations.reserve(variables_by_name.size)
   for column in take program.columns {
     match take column {
       :declared(declaration) => declarations.push(declaration)
@@ -148,6 +139,7 @@ pub fn LpFile.read_sparse(self, answer: Map<Text, F64>) -> Solution fails Refusa
   @check_names(answer)
 
   var numbers = Map<Variable, Number>()
+  numbers.reserve(@variables_by_name.size)
   for name, variable in @variables_by_name {
     invariant every done, earlier in @variables_by_name {
       _rest.has(done) or numbers.get(earlier) == Number.of_float(answer.get(done) else 0.0)

@@ -33,10 +33,9 @@ internal fn write_program(program: Program) -> Written {
     result.column_names,
   )
 
-  all_names = program.names()
-  column_names = all_names[..program.columns.size]
-  row_names = all_names[program.columns.size..all_names.size - 1]
-  objective_name = all_names[all_names.size - 1]
+  var column_names = program.names()
+  var row_names = column_names.split_off(program.columns.size)
+  objective_name = row_names.remove(program.rows.size)
 
   var text = ""
   add_heading(edit text, program.direction.heading)
@@ -99,7 +98,7 @@ fn add_number(edit text: Text, number: Number) {
   add_word(edit text, number.text())
 }
 
-data NamedTerm { name: Text, coefficient: Number }
+data NamedTerm { name: Text, coefficient: read Number }
 
 // The format has no empty sum, so that's written as 0 times a column.
 fn named_terms(sum: Linear, column_names: [Text]) -> List<NamedTerm> {

@@ -1,7 +1,7 @@
 // Collects a planner's variables and constraints, and writes them as a file.
 
 import ./allowed { obeys, obeys_domains }
-import ./columns { Column, ColumnTable, declarations_in, have_same_variables }
+import ./columns { Column, ColumnTable, declarations_in, have_own_positions, have_same_variables }
 import ./condition { Condition }
 import ./domains { Domain }
 import ./expr { Expr }
@@ -281,16 +281,20 @@ pub fn Model.to_lp(self, goal: Goal = :any_feasible) -> LpFile fails Refusal {
 
   objective = goal.laid_out()
   program = @program(objective)
-  file = LpFile(program, @constraints, objective.amount)
 
   // The program has this model's variables, and its helpers limit none of the planner's values.
-  prove every plan: Plan { file.allows(plan) == @allows(plan) }
-  file
+  prove every plan: Plan {
+    obeys_domains(plan, declarations_in(program.columns))
+      == obeys_domains(plan, declarations_in(@columns.all))
+  }
+
+  LpFile(program, @constraints, objective.amount)
 }
 
 fn Model.program(self, goal: Objective) -> Program fails Refusal {
   claim if succeeds { result.direction == goal.direction }
   claim if succeeds { have_same_variables(@columns.all, result.columns) }
+  claim if succeeds { have_own_positions(result.columns) }
 
   // A solution is a plan that the model allows, and is at least as good as the solver thinks.
   claim if succeeds {
@@ -315,13 +319,13 @@ fn Model.program(self, goal: Objective) -> Program fails Refusal {
     }
   }
 
-  (columns, rows) = if @are_rows_stale { @rewritten() } else { (@columns, @rows) }
+  (columns, rows) = if @are_rows_stale { @rewritten() } else { (copy @columns, @rows) }
   (objective, added) =
     rewrite_objective(goal.amount else Calculation.zero(), goal.direction, columns)
 
   proof feasibility.solutions_join(columns.all, rows, added.helpers, added.rows)
   var program = Program {
-    columns: columns.all + added.helpers,
+    columns: columns.followed_by(added.helpers),
     rows: rows + added.rows,
     direction: goal.direction,
     objective,

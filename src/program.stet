@@ -98,8 +98,11 @@ internal fn Program.is_portable(self) -> Bool {
 internal fn Program.names(self) -> List<Text> {
   claim result.size == @columns.size + @rows.size + 1, are_distinct(result), are_legal(result)
 
-  labels =
-    @columns.map(column => Text(column.label())) + @rows.map(row => row.label) + [objective_label]
+  var labels = List<Text>()
+  labels.reserve(@columns.size + @rows.size + 1)
+  for column in @columns { labels.push(column.label()) }
+  for row in @rows { labels.push(row.label) }
+  labels.push(objective_label)
   @retired.names_for(labels, @columns)
 }
 

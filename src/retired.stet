@@ -35,6 +35,8 @@ internal fn RetiredHelpers.names_for(
 ) -> List<Text> {
   claim result.size == labels.size, are_distinct(result), are_legal(result)
 
+  if @labels.is_empty() { return unique_names(labels) }
+
   count = labels.size
   var all_names = unique_names(@put_back_into(labels))
   @pass_on(edit all_names, columns)
