@@ -1,5 +1,6 @@
 // Turns indexed variables, linear expressions and logical conditions into LP text for a solver, and
-// checks the solver's answer against them. Start with Model.
+// checks the solver's answer against them. Start with Model. DESIGN.md follows a constraint from
+// here to its rows.
 
 pub module
 
