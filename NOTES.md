@@ -21,7 +21,7 @@ These rules are in the planner's voice. README.md explains their terms, such as 
 ### Variables and bounds
 - An integer variable's bounds are rounded inward, and bounds that leave no value are refused.
 - A variable's or family's name can be declared once, and a key once in its family. Constraints may share a name.
-- Every call, including `set_bounds`, refuses another model's variable, unless this model declared one in the same position whose name prints the same with its key. Then it's taken for this model's own, whatever its domain was. A helper is never taken for one.
+- Every call, including `set_bounds`, refuses another model's variable, unless this model declared one in the same position whose name prints the same with its key. Then it's taken for this model's own, whatever its domain was, as when one function builds both models. A position counts only the variables that I declared, and a helper is never taken for one.
 - Only bounds from a declaration or `set_bounds` count. A constraint such as `x <= 10` doesn't supply a missing one.
 - A constraint is accepted or refused by the bounds at the time that I add it. One that was refused isn't brought back by new bounds.
 - After a change of bounds, a file's helpers may differ from an earlier file's, and a part that the old bounds decided comes back. My variables' names never change, and the order in which I change several variables doesn't matter.

@@ -1,8 +1,19 @@
 # lpmodel
 
-A Stet package that turns indexed variables, linear expressions and logical conditions into CPLEX LP text for an outside solver. It rewrites maximums, absolute values and if-then conditions as linear rows, with constants that it derives from your bounds. It reads the solver's answer back by your own keys, and checks that or any other plan against your rules.
+This is a Stet package for planners who give their optimization models to an outside solver. You declare variables by your own keys, and state your rules with sums, maximums, absolute values and if-thens. The package writes them as text in the CPLEX LP format, which solvers read. It doesn't solve the model, but it reads the solver's answer back by your keys, and checks that or any other plan against your rules. A *plan* is a value for each of your variables.
 
-The package is for Stet programs, and exports nothing to other languages. Add it to your program with `stet add PATH planning/lpmodel`, where PATH is this folder. It needs no trust and no permissions.
+A solver only takes linear comparisons, which are called *rows*. To say anything else in rows, the package derives constants from your variables' bounds, and may add variables of its own, which are called *helpers*. A helper holds a maximum or an absolute value, or chooses which part of a condition applies. You'll see helpers in the text, but you never have to give or read their values.
+
+## A first model
+The package is for Stet programs, and exports nothing to other languages. It needs no trust and no permissions. These commands start a program that uses it, where PATH is this folder:
+
+```sh
+stet new planner tool empty
+cd planner
+stet add PATH planning/lpmodel
+```
+
+Put this in src/main.stet, and run it with `stet run`:
 
 ```stet
 import planning/lpmodel { Model, binary, continuous, sum }
@@ -36,6 +47,9 @@ fn main() {
   for finding in file.check(last_week).findings { Console.print("last week: {finding}") }
 }
 ```
+
+It prints this:
+
 ```text
 Minimize
  objective: 2.5 make(chair) + 2.5 make(desk) + 1000 open
@@ -59,7 +73,7 @@ solver: constraint "setup" 1 misses by 1, with make(chair) = 400, make(desk) = 4
 last week: constraint "balance" 1 misses by 50, with make(chair) = 600, make(desk) = 300
 ```
 
-With bounds this wide, open = 0.0000004 satisfies the setup row, and a solver counts that as a whole number. The check shows that it's running a closed factory.
+Here `balance.max` is a helper, which stands for the absolute value. With bounds this wide, open = 0.0000004 satisfies the setup row, and a solver counts that as a whole number. The check shows that it's running a closed factory.
 
 demo/main.stet is a larger example, with tuples for keys.
 
@@ -91,7 +105,9 @@ for job in jobs {
 }
 ```
 
-Each constraint, and each call of `value`, goes once through all that its expressions are made from. So if thousands of comparisons share something large, such as a year's peak, put them in one `all_of`. Separate constraints would each get its rows again.
+Each constraint, and each call of `value`, goes once through all that its expressions are made from. **So reading or limiting every step of a long running total can take the square of its length.** Twice as many steps then take four times as long, and if each has a constraint, four times the memory. To avoid that, declare a variable for each step, with a constraint that ties it to the step before.
+
+For the same reason, if thousands of comparisons share something large, such as a year's peak, put them in one `all_of`. Separate constraints would each get its rows again.
 
 A condition is written out wherever it's used. `exactly_when` states both of its sides twice, so a chain of them doubles at each link. Give each link a binary and a constraint of its own.
 
@@ -117,6 +133,9 @@ fn main() {
   for finding in today.check(busy).findings { Console.print("today: {finding}") }
 }
 ```
+
+It prints this:
+
 ```text
 Maximize
  objective: chairs
@@ -132,7 +151,7 @@ what if: 0 findings
 today: variable chairs = 150 misses its allowed values by 50
 ```
 
-Bounds are given, rounded and refused as in a declaration. Equal ones fix the variable, and `infinity` or `-infinity` leaves a side open. A continuous variable stays continuous, and an integer or a binary stays an integer. An expression such as `chairs.times(2)` is refused with `:bounds_on_expression`, and another model's variable with `:unknown_variable`. But if that variable has the same name and position as one of this model's, as when one function builds both models, it's taken for this model's own. A position counts only the variables that you declared.
+Bounds are given, rounded and refused as in a declaration. Equal ones fix the variable, and `infinity` or `-infinity` leaves a side open. A continuous variable stays continuous, and an integer or a binary stays an integer. An expression such as `chairs.times(2)` is refused with `:bounds_on_expression`, and a variable that the model doesn't have with `:unknown_variable`. NOTES.md says when another model's variable is taken for this model's own.
 
 The next file has your constraints rewritten with the new bounds, as the 150 in setup shows. If one can't be, it's `to_lp` that refuses. Here, leaving chairs with no upper bound would give `:missing_bound` until you set one again. Files that you've already made stay as they were.
 
@@ -142,7 +161,7 @@ The next file has your constraints rewritten with the new bounds, as the 150 in 
 
 Spaces or tabs separate fields, blank lines are skipped, and Windows line ends are fine. Values are read as floats. A line that doesn't fit, a value that isn't finite or a repeated name is refused with `:bad_line`, which has the line's number, counting every line from 1.
 
-**A solver's text belongs only to the file that it answers.** Keys such as A+ and A- are told apart there only by their order, as `stock(A_)` and `stock(A_).2`. A file that has them the other way round would read the text with their values swapped, and no refusal. So read a text with its own file, and give the `Solution` to any other.
+**A solver's text belongs only to the file that it answers.** Keys such as A+ and A- are told apart there only by their order, as `stock(A_)` and `stock(A_).2`. A file that has them the other way round would read the text with their values swapped, and no refusal. So read a text with its own file. Another file can check the `Solution` that you get, but only if its model declared the same variables in the same order. The file with the keys the other way round refuses it with `:unknown_variable`. To carry a plan over to that one, read the values by key with `values(family)`, and give them to its `plan`.
 
 ## Checking a plan
 A plan fits any file whose model declared the same variables in the same order, whatever its constraints and bounds.
@@ -186,37 +205,47 @@ model.add("shift", minutes.at_least(480).implies(overtime.equal_to(1)))
 ```
 
 ## What's proved and what's tested
-A *plan* gives a value to each variable. The proofs cover every plan whose values are fractions, which includes all finite floats. They're about calls that return, and they rely on the claims of Stet's `std` and `big`. What they say about families is proved for two types of key: Ints, and the pairs in the demo.
+The proofs cover every plan whose values are fractions, which includes all finite floats. They're about calls that return, and they rely on the claims of Stet's `std` and `big`. What they say about families is proved for two types of key: Ints, and the pairs in the demo.
 
-A maximum, minimum, absolute value or long sum that you use again is recognized by a SHA-256 fingerprint. So wherever a proof speaks of a constraint, a goal or an expression as you wrote it, it supposes that no two different parts of that have the same fingerprint. That they don't is only tested. That a file's rows and its reports agree with each other is proved without it.
+They also trust SHA-256, by which the package recognizes a maximum, minimum, absolute value or long sum that you use again. Wherever a proof speaks of a constraint, a goal or an expression as you wrote it, it supposes that SHA-256 gives no two different inputs from there the same digest.
 
-Proved:
-- **Rewriting keeps exactly the feasible plans.** Once a constraint is accepted, the helpers can satisfy the rows for just those plans that were allowed before and that the condition is true of. That takes in the totals of like terms, the bounds of sums, the constants derived from them, maximums, and moving a strict comparison's limit. The claims are on `Model.add` and `Model.program`.
+### Proved
+- **Rewriting keeps exactly the feasible plans.** Once a constraint is accepted, the helpers can satisfy the rows for just those plans that were allowed before and that the condition is true of. That takes in the totals of like terms, the bounds of sums, the constants derived from them, maximums, and moving a strict comparison's limit.
 - **The objective keeps its value.** Adding a goal loses no plan and lets none in, and the best that the helpers can make of a plan is its true value.
-- **A declaration limits just its own variables,** each to its domain, and no constraint is lost. That `variables_by` passes on the domains that your closure returns is only tested.
-- **A variable's position counts only the variables that were declared before it.** That a plan then fits any file with the same variables is only tested, on generated pairs of models.
+- **Different parts of an expression give SHA-256 different inputs.** An input spells out the part's operation, every number and variable in it, and the digest of each part inside it. So one part can only be mistaken for another through a collision in SHA-256 itself.
+- **A declaration limits just its own variables,** each to its domain, and no constraint is lost. A variable's position counts only the variables that were declared before it.
 - **New bounds change just their own variable.** It takes the values that it would if it had been declared with them, keeps its key, and stays integer or continuous. No constraint is lost, and the next file's rows allow exactly the plans that are within the new bounds and keep every constraint.
-- **Arithmetic and logic are exact.** `plus`, `minus`, `times`, `negated`, `abs`, the comparisons, `implies` and `exactly_when` mean what their names say. So does the code behind `constant`, `sum`, `maximum`, `minimum` and the domains, though the one-line functions that you call it by are only tested. Rounding an integer's bounds inward changes none of its values. That `all_of` means all and `any_of` means any is only tested, as is reading your numbers as decimals.
-- **A strict comparison is never written with too fine a step.** A plan that it forbids misses the moved limit by at least 0.00001, and by at least 1e-12 of the size of the constant that its terms are compared with. That doesn't prove that a solver will reject the plan. It may still let one in if a maximum is scaled up, if a large constant is inside one, as in `abs(n - 1e17) < 1`, or if an if-then has wide bounds. So check its answer.
-- **The text states the rows, the objective and the domains, and nothing else.** Each heading, name, sign, number and comparison is there, in order. That a number's printed digits read back as its value is only tested, as is where lines break. Helpers from before a change of bounds are left out, and it's checked on every call that no row uses one.
-- The names of a file's columns, rows and objective are all different, and no variable's name is printed twice in a row or the objective. Each starts with a letter or `_`, and has only letters, digits and `_(),.`. That a name spells out your own name and key, as `make(chair)` does, is only tested.
-- **A value is read back under the right key.** Each key has a column of its own, and gets the value that the answer has for that column's printed name. An expression is worked out exactly from those values. In your own plan, each variable gets the value that you list it with. Reading a solver's text, and converting values from and to floats, are only tested.
-- **With a tolerance of 0, a report is empty exactly when the model allowed the plan** at the time that the file was made.
+- **Arithmetic and logic are exact.** `plus`, `minus`, `times`, `negated`, `abs`, the comparisons, `implies` and `exactly_when` mean what their names say. So does the code behind `constant`, `sum`, `maximum`, `minimum` and the domains. Rounding an integer's bounds inward changes none of its values.
+- **A strict comparison is never written with too fine a step.** A plan that it forbids misses the moved limit by at least 0.00001, and by at least 1e-12 of the size of the constant that its terms are compared with.
+- **The text states the rows, the objective and the domains, and nothing else.** Each heading, name, sign, number and comparison is there, in order.
+- **The names in a file are all different,** and no variable's name is printed twice in a row or the objective. Each starts with a letter or `_`, and has only letters, digits and `_(),.`.
+- **A value is read back under the right key.** Each key has a variable of its own, and gets the value that the answer has for that variable's name in the text. An expression is worked out exactly from those values. In your own plan, each variable gets the value that you list it with.
+- **With a tolerance of 0, a report is empty exactly when the model allowed the plan** at the time that the file was made. So a file's rows and its reports agree with each other, and that doesn't rest on SHA-256.
 - **Checking moves no value by more than the tolerance,** and a plan that the model allows passes unchanged at every tolerance.
-- A declaration, a constraint or a change of bounds that's refused leaves the model as it was.
+- **A refusal leaves the model as it was,** whether it's of a declaration, a constraint or a change of bounds.
 
-Only tested:
-- **What's accepted and what's refused.** The proofs would hold if too much were refused. In thousands of generated models, each refusal has to name a bound or a step that the condition really needs. If any one of several bounds would do, it may name any of them.
-- A strict comparison's step is the largest one that fits, so it's refused no sooner than it has to be. One that's accepted allows the same plans when its rows are read as floats, with a tolerance. That's tried on thousands of generated rules, whose variables have narrow ranges and whose maximums aren't scaled. It can fail for others, which NOTES.md lists.
-- The whole way from your numbers to the text, including what the proofs leave out. For thousands of generated models, with decimals of many sizes and with constraints, a goal or both, an exact judge reads the text and searches for helper values at sampled plans. It shares only `big` with the package.
-- **The rest of a report:** which other plans pass at a tolerance above 0, where their values move to, each finding's miss, order, number, variables and printed line, and the goal's value. For thousands of generated models, a slow auditor works out the cleaned plan and the findings from the rules' wording. Which texts, plans and tolerances are refused is tested on examples.
-- **A file that you've made keeps its text and its reports** when bounds change. It holds its own copy of the model, and that's tried on thousands of generated changes. If the variables were declared first, such changes also have to give the very text, or the refusal, that building the model again would. Which bounds are refused, and that a variable keeps its name in the text, are tested on examples.
-- `meanings` describes each name, a refusal tells apart keys that print differently, and another model's variable is refused unless it has the same name and position as one of yours.
-- No name is a keyword, reads as an exponent or an infinity, or is too long. No line is too long, and no number is too long or too large. One that's refused as too large has the sign that the file would have given it.
+### Only tested
+- **The right models are accepted and refused.** The proofs would hold if too much were refused. In thousands of generated models, each refusal has to name a bound or a step that the condition really needs. If any one of several bounds would do, it may name any of them.
+- **Your calls reach the proved code as you meant them.** That covers the one-line functions by which you call `constant`, `sum`, `maximum`, `minimum` and the domains. It also covers that `all_of` means all, that `any_of` means any, and that `variables_by` passes on the domains that your closure returns.
+- **Numbers are read and printed correctly.** Yours are read as decimals, a solver's text is parsed, values are converted from and to floats, and a number's printed digits read back as its value.
+- **The whole way from your numbers to the text is right.** For thousands of generated models, with decimals of many sizes and with constraints, a goal or both, an exact judge reads the text and searches for helper values at sampled plans. It shares only `big` with the package.
+- **A strict comparison is refused no sooner than it has to be, and one that's accepted survives being read as floats.** That's tried, with a tolerance, on thousands of generated rules whose variables have narrow ranges and whose maximums aren't scaled. A solver may still let in a forbidden plan if a maximum is scaled up, if a large constant is inside one, or if an if-then has wide bounds, so check its answer. NOTES.md has examples.
+- **The rest of a report is right.** That means which other plans pass at a tolerance above 0, where their values move to, each finding's miss, order, number, variables and printed line, and the goal's value. For thousands of generated models, a slow auditor works out the cleaned plan and the findings from the rules' wording. Examples show which texts, plans and tolerances are refused.
+- **A plan fits any file that has the same variables in the same order.** That's tried on generated pairs of models. Examples show when another model's variable is refused.
+- **A file that you've made keeps its text and its reports** when bounds change. That's tried on thousands of generated changes. If the variables were declared first, such changes also have to give the very text, or the refusal, that building the model again would. Examples show which bounds are refused, and that a variable keeps its name in the text.
+- **A name spells out your own name and key,** as `make(chair)` does. `meanings` describes each name, and a refusal tells apart keys that print differently.
+- **The text keeps to the format's limits.** No name is a keyword, reads as an exponent or an infinity, or is too long. Lines break where they may, and none is too long. No number is too long or too large, and one that's refused as too large has the sign that the file would have given it.
 - **Another program can use the package with no trust and no permissions.** test/other_program.sh adds it to a new program, and from there runs the first example above, the what-if, the demo and everything in tests/. Both examples have to print just what's shown.
-- Using an expression again is cheap, and so is extending an expression or a condition. A file's size keeps in step with a wide or deep mix of `all_of` and `any_of`.
+- **Using an expression again is cheap,** and so is extending an expression or a condition. A file's size keeps in step with a wide or deep mix of `all_of` and `any_of`.
 - **A deep model gets an answer or a refusal.** test/deep.stet nests each kind of expression and condition 400,000 deep, and writes and checks conditions that are just within the limit.
 
 No real solver has read these files yet, and the tests' answers weren't taken from one.
 
-To read the claims, start with src/model.stet, and then src/feasibility.stet and src/lp_words.stet for their words. Those on checking are in src/lp_file.stet. The lemmas are in src/proofs/.
+### Reading the claims
+1. Start with `obeys` in src/allowed.stet. It defines which plans a model allows, and the main claims rest on it.
+2. The claims in src/model.stet say how each call changes those plans. The ones on `Model.program` say that the rows allow just the same plans, in the words of src/feasibility.stet.
+3. src/lp_words.stet says what the text has to hold, and `write_program` in src/lp_text.stet claims that it does.
+4. The claims on reading and checking a plan are in src/lp_file.stet and src/solution.stet.
+5. src/collisions.stet says what's supposed of SHA-256, and src/spelling.stet shows that its inputs differ.
+
+Most of the lemmas are in src/proofs/. DESIGN.md explains how the code fits together.
