@@ -47,16 +47,14 @@ internal proof fn fingerprint_decides_value(first: Node, second: Node, legend: L
     prove every at, argument in left { argument.value(plan) == right[at].value(plan) } by {
       matching_terms_agree(argument.terms, right[at].terms, legend, plan)
     }
-
-    prove every count in 0..=left.size {
-      greatest_of_first(left, count, plan) == greatest_of_first(right, count, plan)
-    }
   }
 
+  // An absolute value has the terms of its one argument.
   if first.operation is :abs(left) and second.operation is :abs(right) {
     matching_terms_agree(left.terms, right.terms, legend, plan)
   }
 
+  // A subtotal is just its terms.
   if first.operation is :subtotal(left) and second.operation is :subtotal(right) {
     matching_terms_agree(left, right, legend, plan)
   }

@@ -42,11 +42,7 @@ fn add_arguments(edit bytes: List<u8>, arguments: [Expr]) {
   claim bytes == old bytes + arguments_spelling(arguments, arguments.size)
 
   add_size(edit bytes, arguments.size)
-  for at, argument in arguments {
-    invariant bytes == old bytes + arguments_spelling(arguments, at)
-
-    add_expression(edit bytes, argument)
-  }
+  for argument in arguments { add_expression(edit bytes, argument) }
 }
 
 fn add_expression(edit bytes: List<u8>, expression: Expr) {
@@ -60,9 +56,7 @@ fn add_terms(edit bytes: List<u8>, terms: [Multiple]) {
   claim bytes == old bytes + terms_spelling(terms, terms.size)
 
   add_size(edit bytes, terms.size)
-  for at, term in terms {
-    invariant bytes == old bytes + terms_spelling(terms, at)
-
+  for term in terms {
     add_number(edit bytes, term.coefficient)
     add_quantity(edit bytes, term.quantity)
   }

@@ -101,9 +101,6 @@ internal proof fn different_operations_are_spelled_differently(
   require operation_spelling(first) == operation_spelling(second)
   claim operations_match(first, second)
 
-  prove operation_spelling(first)[0] == operation_spelling(second)[0]
-  prove operation_spelling(first)[1..] == operation_spelling(second)[1..]
-
   match (first, second) {
     (:maximum(left), :maximum(right)) => arguments_read_back(left, right, [], [])
     (:abs(left), :abs(right)) => expression_reads_back(left, right, [], [])

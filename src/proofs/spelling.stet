@@ -5,17 +5,11 @@ part of spelling
 proof fn int_ends_at_its_space(a: Int, b: Int, after_a: [u8], after_b: [u8]) {
   require int_spelling(a) + after_a == int_spelling(b) + after_b
   claim a == b, after_a == after_b
-
-  cut_join(signed_decimal(a), ' ', after_a)
-  cut_join(signed_decimal(b), ' ', after_b)
-  distinct_ints_print_differently(a, b)
 }
 
 proof fn one_int_comes_first(a: Int, b: Int, bytes: [u8]) {
   require int_spelling(a).is_prefix_of(bytes), int_spelling(b).is_prefix_of(bytes)
   claim a == b
-
-  int_ends_at_its_space(a, b, bytes[int_spelling(a).size..], bytes[int_spelling(b).size..])
 }
 
 proof fn digits_read_back(a: Number, b: Number, after_a: [u8], after_b: [u8]) {
@@ -28,7 +22,6 @@ proof fn digits_read_back(a: Number, b: Number, after_a: [u8], after_b: [u8]) {
     int_spelling(a.places) + after_a,
     int_spelling(b.places) + after_b,
   )
-  int_ends_at_its_space(a.places, b.places, after_a, after_b)
   a.digits.equals_by_value(b.digits)
 }
 
@@ -36,12 +29,8 @@ proof fn quantity_reads_back(a: Quantity, b: Quantity, after_a: [u8], after_b: [
   require quantity_spelling(a) + after_a == quantity_spelling(b) + after_b
   claim quantities_match(a, b), after_a == after_b
 
-  bytes = quantity_spelling(a) + after_a
-  prove (bytes[0] == 'v') == (a is :variable(_)) and (bytes[0] == 'v') == (b is :variable(_))
   if a is :variable(x) and b is :variable(y) {
     (rest_a, rest_b) = (x.label.bytes + after_a, y.label.bytes + after_b)
-    prove bytes[1..] == int_spelling(x.position) + (int_spelling(x.label.size) + rest_a)
-    prove bytes[1..] == int_spelling(y.position) + (int_spelling(y.label.size) + rest_b)
     int_ends_at_its_space(
       x.position,
       y.position,
@@ -49,11 +38,6 @@ proof fn quantity_reads_back(a: Quantity, b: Quantity, after_a: [u8], after_b: [
       int_spelling(y.label.size) + rest_b,
     )
     int_ends_at_its_space(x.label.size, y.label.size, rest_a, rest_b)
-    prove rest_a[..x.label.size] == x.label.bytes and rest_b[..x.label.size] == y.label.bytes
-  }
-
-  if a is :node(x) and b is :node(y) {
-    prove bytes[1..33] == x.fingerprint[..] and bytes[1..33] == y.fingerprint[..]
   }
 }
 
@@ -98,6 +82,7 @@ proof fn terms_read_back(a: [Multiple], b: [Multiple], after_a: [u8], after_b: [
     after_a == after_b,
     every at in 0..a.size { multiples_match(a[at], b[at]) }
 
+  // Both start with how many there are, so there are as many of each.
   terms_start_with_size(a, a.size)
   terms_start_with_size(b, b.size)
   one_int_comes_first(a.size, b.size, terms_spelling(a, a.size) + after_a)
@@ -151,6 +136,8 @@ proof fn arguments_read_back(a: [Expr], b: [Expr], after_a: [u8], after_b: [u8])
 
   arguments_start_with_size(a, a.size)
   arguments_start_with_size(b, b.size)
+
+  // So there are as many of each.
   one_int_comes_first(a.size, b.size, arguments_spelling(a, a.size) + after_a)
   first_arguments_read_back(a, b, a.size, after_a, after_b)
 }
