@@ -2,7 +2,7 @@
 // built.
 
 import sha256
-import ./node { Multiple, Node, Operation, Quantity, greatest_of_first, total_of_first }
+import ./node { Multiple, Node, Operation, Quantity, total_of_first }
 import ./plans { Plan }
 import ./spelling { operation_spelling, terms_match }
 

@@ -52,12 +52,12 @@ internal spec fn declarations_in(columns: [Column]) -> [Declaration] {
   columns.filter_map(column => column.declaration())
 }
 
-// Says that no two declared variables have the same position.
-internal spec fn have_own_positions(columns: [Column]) -> Bool {
+// Says that each declared variable has a higher position than those before it.
+internal spec fn are_in_declared_order(columns: [Column]) -> Bool {
   every at, column in columns {
     every other_at, other in columns {
-      if column is :declared(first) and other is :declared(second) and at != other_at {
-        first.variable.position != second.variable.position
+      if column is :declared(first) and other is :declared(second) and at < other_at {
+        first.variable.position < second.variable.position
       }
     }
   }
@@ -75,6 +75,7 @@ internal type ColumnTable {
   // The column of each declared variable, by its position.
   internal readonly by_position: List<Size> = [],
 }
+  claim are_in_declared_order(@all)
   // Positions count just the declared variables from 0, whatever helpers stand between them.
   claim every at, column in @all {
     if column is :declared(own) { @by_position.get(own.variable.position) == at }

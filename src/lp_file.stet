@@ -3,7 +3,7 @@
 import ./allowed { obeys }
 import ./answer { AnswerForm, parse_cbc, parse_plain }
 import ./checker { Checker }
-import ./columns { Column, declarations_in, have_own_positions }
+import ./columns { Column, are_in_declared_order, declarations_in }
 import ./expr { Expr }
 import ./lp_text { write_program }
 import ./meaning { Meaning }
@@ -58,7 +58,7 @@ internal fn LpFile.new(
   take constraints: List<Constraint>,
   take goal: Calculation?,
 ) -> LpFile {
-  proved require have_own_positions(program.columns)
+  proved require are_in_declared_order(program.columns)
   claim result.text == write_program(program).text
   claim is_indexed_by(
     result.variables_by_name,
@@ -74,9 +74,9 @@ internal fn LpFile.new(
   written = write_program(program)
   var meanings = Map<Text, Meaning>()
   for at, column in program.columns { meanings[written.column_names[at]] = column.meaning() }
-
   for at, row in program.rows { meanings[written.row_names[at]] = row.meaning }
   meanings[written.objective_name] = :objective
+
   variables_by_name = index_by_name(program.columns, written.column_names)
   var declarations = List<Declaration>()
   declarations.reserve(variables_by_name.size)
@@ -93,7 +93,7 @@ internal fn LpFile.new(
 
 fn index_by_name(columns: [Column], column_names: [Text]) -> Map<Text, Variable> {
   proved require are_distinct(column_names), column_names.size == columns.size
-  proved require have_own_positions(columns)
+  proved require are_in_declared_order(columns)
   claim is_indexed_by(result, columns, column_names), has_one_name_each(result)
 
   var variables = Map<Text, Variable>()

@@ -1,7 +1,9 @@
 // Collects a planner's variables and constraints, and writes them as a file.
 
 import ./allowed { obeys, obeys_domains }
-import ./columns { Column, ColumnTable, declarations_in, have_own_positions, have_same_variables }
+import ./columns {
+  Column, ColumnTable, are_in_declared_order, declarations_in, have_same_variables,
+}
 import ./condition { Condition }
 import ./domains { Domain }
 import ./expr { Expr }
@@ -294,7 +296,7 @@ pub fn Model.to_lp(self, goal: Goal = :any_feasible) -> LpFile fails Refusal {
 fn Model.program(self, goal: Objective) -> Program fails Refusal {
   claim if succeeds { result.direction == goal.direction }
   claim if succeeds { have_same_variables(@columns.all, result.columns) }
-  claim if succeeds { have_own_positions(result.columns) }
+  claim if succeeds { are_in_declared_order(result.columns) }
 
   // A solution is a plan that the model allows, and is at least as good as the solver thinks.
   claim if succeeds {
